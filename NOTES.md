@@ -1,0 +1,14 @@
+# Notes
+
+## Open questions
+- **May the held-back summaries help to choose predictors?** SPEC.md can be read either way. Here they never do, since an error measured on rows that guided the choice looks better than it is.
+- **What makes a predictor useful?** SPEC.md doesn't say. Here it has to lower the Bayesian information criterion (BIC), unless the caller sets another bar.
+- **Which of two copies is the repeat?** Here it's the later column, unless the caller requires that one.
+
+## Rules that must always hold
+1. Every row that I add is counted exactly once, as used or as skipped, however I batch and merge.
+2. A row with a missing value changes none of my means or sums.
+3. My coefficients agree with a plain fit of the same rows, within the stated tolerance.
+4. A predictor that merely repeats others is never in my model, and I'm told its name.
+5. The validation error is what I'd get by predicting each held-back row, and those rows never shape the model.
+6. A batch or a merge that's refused leaves my summary as it was.

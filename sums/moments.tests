@@ -1,0 +1,31 @@
+fn point(x: F64, y: F64) -> Moments {
+  Moments { ..Moments.new(2), rows: 1, means: [Precise { high: x }, Precise { high: y }] }
+}
+
+test "merged points give the sums worked out by hand, however far they are from zero" {
+  offset = each(0.0, 1e15)
+  var total = Moments.new(2)
+  for (x, y) in [(1.0, 2.0), (2.0, 1.0), (4.0, 6.0), (5.0, 7.0)] {
+    total.merge(point(offset + x, y))
+  }
+
+  expect total.rows == 4
+  expect total.means.map(mean => mean.high) == [offset + 3.0, 4.0]
+  expect total.product(0, 0).is_near(10.0, 1e-14)
+  expect total.product(0, 1).is_near(15.0, 1e-14)
+  expect total.product(1, 1).is_near(26.0, 1e-14)
+}
+
+test "a column varies even if its squares round to zero" {
+  var total = point(1e-200, 0.1)
+  total.merge(point(2e-200, 0.1))
+  expect total.varies == [true, false]
+  expect total.product(0, 0) == 0.0 and total.product(1, 1) == 0.0
+}
+
+test "rounding doesn't pile up over many merges" {
+  var pair = point(0.1, 0.0), total = Moments.new(2)
+  pair.merge(point(0.4, 0.0))
+  for _ in 0..100_000 { total.merge(pair) }
+  expect total.product(0, 0) == 100_000.0 * pair.product(0, 0)
+}

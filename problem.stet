@@ -1,0 +1,27 @@
+// Everything that the package refuses.
+
+import ./sums/screen { largest_value }
+
+// A value's place in a batch. The batch's first row is 0.
+pub data Cell { row: Int, column: Text }
+
+pub type Problem =
+  | no_columns
+  | duplicate_column(Text)
+  | partial_row
+  | too_large(Cell)
+  | different_columns
+  | too_many_rows
+
+Problem is Shown {
+  fn text(self) -> Text {
+    match self {
+      :no_columns => "a summary needs at least one column"
+      :duplicate_column(name) => "two columns are named {name}"
+      :partial_row => "the values don't make whole rows"
+      :too_large(cell) => "{cell.column} is beyond ±{largest_value} in row {cell.row} of the batch"
+      :different_columns => "the summaries don't have the same columns in the same order"
+      :too_many_rows => "the number of rows would pass {Int.max_value()}"
+    }
+  }
+}

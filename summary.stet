@@ -1,0 +1,82 @@
+// Named columns, their running sums, and an exact count of the rows.
+
+import ./problem { Cell, Problem }
+import ./sums/batch
+import ./sums/moments { Moments }
+
+// All that a fit needs to know about any number of rows. Its size depends only on the columns.
+pub type Summary {
+  pub readonly columns: List<Text>,
+  // The number of rows that had a missing value.
+  pub readonly skipped: Int where it >= 0,
+  moments: Moments,
+}
+  claim @columns.size > 0
+  claim @moments.rows <= Int.max_value() - @skipped
+
+// Makes a summary of no rows. Any of its columns can later be a target or a predictor.
+pub fn Summary.new(columns: [Str]) -> Summary fails Problem {
+  claim if succeeds { result.rows() == 0 and result.skipped == 0 }
+
+  if columns.is_empty() { fail :no_columns }
+  var seen = Set<Text>()
+  for name in columns {
+    if seen.has(name) { fail :duplicate_column(name) }
+    seen.add(name)
+  }
+
+  Summary { columns: columns.map(name => "{name}"), skipped: 0, moments: Moments.new(columns.size) }
+}
+
+// The number of complete rows, which are the ones in the sums.
+pub fn Summary.rows(self) -> Int { @moments.rows }
+
+// Adds a batch, which holds one row after another, with NaN for a missing value.
+pub fn Summary.add(edit self, values: [F64]) fails Problem {
+  spec total = old @rows() + old @skipped + values.size / old @columns.size
+
+  claim if succeeds { @rows() + @skipped == total }
+  claim @rows() >= old @rows() and @skipped >= old @skipped
+  claim if fails { identical(self, old self) }
+
+  width = @columns.size
+  if values.size % width != 0 { fail :partial_row }
+  if not @has_room_for(values.size / width) { fail :too_many_rows }
+
+  added = batch.reduce(values, width) catch e {
+    fail :too_large(Cell { row: e.at / width, column: @columns[e.at % width] })
+  }
+
+  skipped: Size = values.size / width - added.rows
+  @moments.merge(added)
+  @skipped += skipped
+}
+
+// Adds the rows of another summary, as if its batches had been added to this one.
+pub fn Summary.merge(edit self, other: Summary) fails Problem {
+  spec total = old @rows() + old @skipped + other.rows() + other.skipped
+
+  claim fails == (old @columns != other.columns or total > Int.max_value())
+  claim if succeeds { @rows() == old @rows() + other.rows() }
+  claim if succeeds { @skipped == old @skipped + other.skipped }
+  claim if fails { identical(self, old self) }
+
+  if @columns != other.columns { fail :different_columns }
+  if not @has_room_for(other.rows() + other.skipped) { fail :too_many_rows }
+
+  @moments.merge(other.moments)
+  @skipped += other.skipped
+}
+
+fn Summary.has_room_for(self, rows: Int) -> Bool { rows <= Int.max_value() - @skipped - @rows() }
+
+// Returns none if there's no such column, or no complete row.
+pub fn Summary.mean(self, column: Str) -> F64? {
+  if @rows() == 0 { return none }
+  @moments.means[try @columns.find(column)].high
+}
+
+// The sum of (a - mean a) * (b - mean b) over the complete rows, or none for an unknown column.
+pub fn Summary.cross_product(self, a: Str, b: Str) -> F64? {
+  @moments.product(try @columns.find(a), try @columns.find(b))
+}

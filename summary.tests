@@ -1,0 +1,84 @@
+import math
+import ./tests/plain
+
+fn summary_of(values: [F64]) -> Summary {
+  var summary = Summary.new(["x", "y"])
+  summary.add(values)
+  summary
+}
+
+test "a row with a missing value is counted, and is in none of the sums" {
+  summary = summary_of([1.0, 2.0, 500.0, F64.nan(), 3.0, 6.0, F64.nan(), F64.infinity()])
+  expect summary.rows() == 2 and summary.skipped == 2
+  expect summary.mean("x") == 2.0 and summary.mean("y") == 4.0
+  expect summary.cross_product("x", "y") == 4.0
+  expect summary.moments == summary_of([1.0, 2.0, 3.0, 6.0]).moments
+}
+
+test "there's no mean of no rows, and nothing for an unknown column" {
+  expect summary_of([F64.nan(), 1.0]).mean("y") is none
+  expect summary_of([1.0, 1.0]).mean("z") is none
+  expect summary_of([1.0, 1.0]).cross_product("x", "z") is none
+}
+
+test "columns need names of their own" {
+  expect Summary.new([]) fails :no_columns
+  expect Summary.new(["x", "y", "x"]) fails :duplicate_column("x")
+}
+
+test "what's refused changes nothing" {
+  var summary = summary_of([1.0, 2.0])
+  expect summary.add([1.0, 2.0, 3.0]) fails :partial_row
+  expect summary.add([1.0, 2.0, 3.0, F64.infinity()]) fails :too_large(Cell { row: 1, column: "y" })
+  expect summary.merge(Summary.new(["y", "x"])) fails :different_columns
+  expect summary == summary_of([1.0, 2.0])
+}
+
+test "counts stay exact past 2^53, up to the last Int" {
+  one = summary_of([1e140, -1e140])
+  var summary = summary_of([-1e140, 1e140])
+  for _ in 0..62 {
+    summary.merge(copy summary)
+    summary.merge(one)
+  }
+
+  expect summary.rows() == Int.max_value()
+  expect summary.cross_product("x", "y") is some(sum) and sum.is_finite()
+  expect summary.merge(one) fails :too_many_rows
+  expect summary.add([F64.nan(), 1.0]) fails :too_many_rows
+}
+
+type Place = left | middle | right
+type Step = add(Place, List<(i8?, i8?)>) | move(Place, Place)
+
+fn cell(value: i8?, offset: F64) -> F64 { value.map(n => offset + F64(n) / 10.0) else F64.nan() }
+
+test "any mix of batches and merges agrees with lists of the rows" (steps: List<Step>) {
+  var summaries = List.filled(3, summary_of([])), lists = List.filled(3, List<List<F64>>())
+  for step in steps {
+    match step {
+      :add(to, pairs) => {
+        var rows = List<List<F64>>()
+        for (x, y) in pairs { rows.push([cell(x, 1e12), cell(y, 0.0)]) }
+        summaries[Int(to)].add(rows.flatten())
+        lists[Int(to)].append(rows)
+      }
+      :move(from, to) => {
+        summary = replace(edit summaries[Int(from)], summary_of([]))
+        summaries[Int(to)].merge(summary)
+        rows = replace(edit lists[Int(from)], [])
+        lists[Int(to)].append(rows)
+      }
+    }
+  }
+
+  for at, summary in summaries {
+    kept = plain.complete(lists[at])
+    expect summary.rows() == kept.size and summary.skipped == lists[at].size - kept.size
+
+    xs = plain.centered(plain.column(kept, 0))
+    ys = plain.centered(plain.column(kept, 1))
+    expect summary.cross_product("x", "y") is some(sum)
+      and sum.is_near(math.exact_dot(xs, ys), 1e-14 * plain.length(xs) * plain.length(ys))
+  }
+}

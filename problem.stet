@@ -1,5 +1,6 @@
 // Everything that the package refuses.
 
+import ./fitting/sweep { smallest_deviation }
 import ./sums/screen { largest_value }
 
 // A value's place in a batch. The batch's first row is 0.
@@ -12,6 +13,9 @@ pub type Problem =
   | too_large(Cell)
   | different_columns
   | too_many_rows
+  | unknown_column(Text)
+  | too_few_rows(Int)
+  | too_small(Text)
 
 Problem is Shown {
   fn text(self) -> Text {
@@ -22,6 +26,9 @@ Problem is Shown {
       :too_large(cell) => "{cell.column} is beyond ±{largest_value} in row {cell.row} of the batch"
       :different_columns => "the summaries don't have the same columns in the same order"
       :too_many_rows => "the number of rows would pass {Int.max_value()}"
+      :unknown_column(name) => "the summary has no column named {name}"
+      :too_few_rows(needed) => "too few complete rows: it takes at least {needed}"
+      :too_small(name) => "{name} varies by less than {smallest_deviation}, so scale it up"
     }
   }
 }

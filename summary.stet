@@ -9,7 +9,7 @@ pub type Summary {
   pub readonly columns: List<Text>,
   // The number of rows that had a missing value.
   pub readonly skipped: Int where it >= 0,
-  moments: Moments,
+  internal readonly moments: Moments,
 }
   claim @columns.size > 0
   claim @moments.rows <= Int.max_value() - @skipped
@@ -79,4 +79,8 @@ pub fn Summary.mean(self, column: Str) -> F64? {
 // The sum of (a - mean a) * (b - mean b) over the complete rows, or none for an unknown column.
 pub fn Summary.cross_product(self, a: Str, b: Str) -> F64? {
   @moments.product(try @columns.find(a), try @columns.find(b))
+}
+
+internal fn Summary.position(self, column: Str) -> Size fails Problem {
+  @columns.find(column) else fail :unknown_column(column)
 }

@@ -11,7 +11,7 @@ pub const smallest_deviation = 1e-140
 
 // How far rounding may move a correlation. A block's sums can lose 3e-14 at worst, merges add next
 // to nothing, and the rest is room for the sweeps.
-const rounding = 1e-13
+pub const rounding = 1e-13
 
 // A combination of columns has canceled if this fraction of its parts' lengths is all that's left.
 // Its square is 1,000 times `rounding`, so rounding can't make a repeat look new.

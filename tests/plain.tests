@@ -22,3 +22,65 @@ pub fn centered(values: [F64]) -> List<F64> {
 }
 
 pub fn length(values: [F64]) -> F64 { math.exact_dot(values, values).sqrt() }
+
+// The lists begin with the intercept.
+pub data Fit {
+  coefficients: List<F64>,
+  standard_errors: List<F64>,
+  squared_error: F64,
+  spare_rows: Int,
+}
+
+// Least squares by Gram-Schmidt on the rows, which never forms a matrix of cross products.
+pub fn fit(rows: [List<F64>], target: Int, predictors: [Int]) -> Fit {
+  size = predictors.size + 1
+  var basis = List<Direction>()
+  for at in 0..size {
+    var next = Direction { values: List.filled(rows.size, 1.0), recipe: List.filled(size, 0.0) }
+    next.recipe[at] = 1.0
+    if at > 0 {
+      next.values = centered(column(rows, predictors[at - 1]))
+      next.recipe[0] = -mean(column(rows, predictors[at - 1]))
+    }
+
+    next.remove(basis)
+    scale = length(next.values)
+    basis.push(Direction {
+      values: next.values.map(x => x / scale),
+      recipe: next.recipe.map(x => x / scale),
+    })
+  }
+
+  var residual = Direction {
+    values: centered(column(rows, target)),
+    recipe: List.filled(size, 0.0),
+  }
+
+  residual.recipe[0] = -mean(column(rows, target))
+  residual.remove(basis)
+
+  spare_rows = rows.size - size
+  deviation = length(residual.values) / F64(spare_rows).sqrt()
+  Fit {
+    coefficients: residual.recipe.map(amount => -amount),
+    standard_errors: List.filled_by(
+      size,
+      at => deviation * length(basis.map(unit => unit.recipe[at])),
+    ),
+    squared_error: length(residual.values).powi(2),
+    spare_rows,
+  }
+}
+
+// A value for each row, and how much of the intercept and of each predictor went into them.
+type Direction { values: List<F64>, recipe: List<F64> }
+
+fn Direction.remove(edit self, basis: [Direction]) {
+  for _ in 0..2 {
+    for unit in basis {
+      amount = math.dot(unit.values, @values)
+      for at, edit value in @values { value -= amount * unit.values[at] }
+      for at, edit part in @recipe { part -= amount * unit.recipe[at] }
+    }
+  }
+}

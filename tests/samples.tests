@@ -1,0 +1,32 @@
+// Rows for the tests. The first column is always the target, y.
+
+import random
+import runfit { Summary }
+
+pub const names: List<Text> = ["y", "a", "b", "c", "d", "e", "f", "g", "h", "i", "j"]
+
+pub fn position(name: Str) -> Int { names.find(name) else panic("no column is named {name}") }
+
+// Makes each row from a dozen independent normal numbers.
+pub fn draw(seed: Int, count: Size, make: fn([F64]) -> List<F64>) -> List<List<F64>> {
+  var rng = random.new(seed), rows = List<List<F64>>(), normals = [0.0; 12]
+  for _ in 0..count {
+    for edit normal in normals { normal = rng.normal() }
+    rows.push(make(normals))
+  }
+
+  rows
+}
+
+// Summarizes each batch by itself, and merges the summaries.
+pub fn summarize(rows: [List<F64>], batch_rows: Size = 1000) -> Summary {
+  empty = Summary.new(names[..rows[0].size].map(name => name[..]))
+  var total = copy empty
+  for batch in rows.chunks(batch_rows) {
+    var part = copy empty
+    part.add(batch.flatten())
+    total.merge(part)
+  }
+
+  total
+}

@@ -2,7 +2,7 @@
 
 ## Open questions
 - **May the held-back summaries help to choose predictors?** SPEC.md can be read either way. Here they never do, since an error measured on rows that guided the choice looks better than it is.
-- **What makes a predictor useful?** SPEC.md doesn't say. Here it has to lower the Bayesian information criterion (BIC), unless the caller sets another bar.
+- **What makes a predictor useful?** SPEC.md doesn't say. Here its coefficient has to be more than max(2, √ln rows) standard errors from zero, which for many rows is the Bayesian information criterion (BIC), unless the caller sets another bar.
 - **Which of two copies is the repeat?** Here it's the later column, unless the caller requires that one.
 
 ## Rules that must always hold

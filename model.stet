@@ -20,7 +20,7 @@ pub type Model {
   pub readonly intercept: Term,
   // The predictors, in the order that they entered.
   pub readonly terms: List<Term>,
-  // Every other candidate.
+  // Every other candidate, in the order of the columns.
   pub readonly left_out: List<LeftOut>,
   // The estimated standard deviation of a row's error.
   pub readonly residual_error: F64,
@@ -49,7 +49,7 @@ pub fn of(training: Summary, selection: Selection) -> Model {
     rows: training.rows(),
     intercept: intercept(training, selection, terms, residual_error),
     terms,
-    left_out: selection.left_out,
+    left_out: selection.left_out(),
     residual_error,
     r_squared: if sweep.lengths[target] > 0.0 { 1.0 - sweep.unexplained(target) } else { none },
   }

@@ -14,6 +14,7 @@ pub type Problem =
   | different_columns
   | too_many_rows
   | unknown_column(Text)
+  | target_as_predictor
   | too_few_rows(Int)
   | too_small(Text)
 
@@ -27,6 +28,7 @@ Problem is Shown {
       :different_columns => "the summaries don't have the same columns in the same order"
       :too_many_rows => "the number of rows would pass {Int.max_value()}"
       :unknown_column(name) => "the summary has no column named {name}"
+      :target_as_predictor => "the target can't be one of its own predictors"
       :too_few_rows(needed) => "too few complete rows: it takes at least {needed}"
       :too_small(name) => "{name} varies by less than {smallest_deviation}, so scale it up"
     }

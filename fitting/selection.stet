@@ -4,11 +4,31 @@ import ../problem { Problem }
 import ../summary { Summary }
 import ./sweep { Sweep }
 
+// Columns that repeat each other have gains that are much closer than this ratio.
+const near_tie = 0.999
+
+pub type Threshold = F64 where it >= 0.0
+
+pub data Options {
+  // These enter first, useful or not, unless they repeat the ones before them.
+  required: List<Text> = [],
+  // The columns to choose more predictors from. By default that's all but the target.
+  candidates: List<Text>? = none,
+  // The most predictors to add to the required ones.
+  max_added: Size? = none,
+  // A candidate is useful if its coefficient would be more than this many standard errors from
+  // zero. The default is the square root of ln(rows), as in BIC, but at least 2.
+  min_t: Threshold? = none,
+}
+
 pub type Reason =
   // It has the same value in every row, so it repeats the intercept.
   | constant
   // It's a linear combination of these columns.
   | repeats(List<Text>)
+  | not_useful
+  // The search stopped early, at `max_added` or because there were too few rows to go on.
+  | no_room
 
 pub data LeftOut { name: Text, reason: Reason }
 
@@ -17,30 +37,48 @@ LeftOut is Shown {
     match @reason {
       :constant => "{@name} is constant"
       :repeats(names) => "{@name} repeats {names.join(", ")}"
+      :not_useful => "{@name} explains too little"
+      :no_room => "{@name} had no room"
     }
   }
 }
 
-// Each candidate is in one place: `waiting`, the sweep's predictors or `left_out`.
+// Each candidate is waiting, is one of the sweep's predictors, or has a reason to be left out.
 pub type Selection {
   pub readonly target: Size,
   pub readonly sweep: Sweep,
-  pub readonly left_out: List<LeftOut> = [],
   waiting: List<Size>,
+  reasons: List<Reason?>,
   names: List<Text>,
   rows: Int,
 }
 
-pub fn select(training: Summary, target: Size) -> Selection fails Problem {
-  candidates = List<Size>.filled_by(training.columns.size, at => at).filter(at => at != target)
-  var selection = Selection.new(training, target, candidates)
-  for column in candidates {
+pub fn select(training: Summary, target: Str, options: Options) -> Selection fails Problem {
+  target_at = training.position(target)
+  required = options.required.map(name => training.position(name))
+  offered = options.candidates else training.columns.filter(name => name != target)
+  var candidates = (required + offered.map(name => training.position(name))).sorted()
+  candidates.dedup()
+  if candidates.has(target_at) { fail :target_as_predictor }
+
+  var selection = Selection.new(training, target_at, candidates)
+  for column in required {
     if not selection.waiting.has(column) { continue }
     if selection.spare_rows() < 1 { fail :too_few_rows(training.rows() + 1) }
     selection.enter(column)
   }
 
+  selection.leave_out_rest(selection.add_useful(options))
   selection
+}
+
+pub fn Selection.left_out(self) -> List<LeftOut> {
+  var left_out = List<LeftOut>()
+  for column, name in @names {
+    if @reasons[column] is some(reason) { left_out.push(LeftOut { name, reason }) }
+  }
+
+  left_out
 }
 
 fn Selection.new(training: Summary, target: Size, take candidates: List<Size>) -> Selection
@@ -58,12 +96,51 @@ fn Selection.new(training: Summary, target: Size, take candidates: List<Size>) -
     target,
     sweep,
     waiting: candidates,
+    reasons: List<Reason?>.filled(training.columns.size, none),
     names: training.columns,
     rows: training.rows(),
   }
 
   selection.drop_repeats()
   selection
+}
+
+// Adds candidates one at a time, and returns the reason that it stopped.
+fn Selection.add_useful(edit self, options: Options) -> Reason {
+  min_t: F64 = options.min_t else max(2.0, F64(@rows).ln().sqrt())
+  for _ in 0..(options.max_added else @waiting.size) {
+    if @spare_rows() < 1 { break }
+    best = @best_candidate() else break
+    if @sweep.t_to_enter(best, @target, @spare_rows()) <= min_t { return :not_useful }
+    @enter(best)
+  }
+
+  :no_room
+}
+
+// Of candidates that could stand in for each other, it returns the first. Rounding would otherwise
+// choose among them, so the model would depend on how the rows were batched.
+fn Selection.best_candidate(self) -> Size? {
+  best = try @waiting.max_by(column => @sweep.gain(column, @target))
+  bar = near_tie * @sweep.gain(best, @target)
+  rivals = @waiting.filter(column => column < best and @sweep.gain(column, @target) >= bar)
+  if rivals.is_empty() { return best }
+
+  var trial = copy @sweep
+  trial.enter(best)
+  rivals.first_where(column => trial.repeated_by(column) is not none) else best
+}
+
+// Gives the remaining candidates this reason, except those that repeat earlier ones. To find those,
+// it enters each in turn into a copy of the model.
+fn Selection.leave_out_rest(edit self, reason: Reason) {
+  var trial = copy self
+  for column in replace(edit @waiting, []) {
+    @reasons[column] = trial.reasons[column] else reason
+
+    // With no spare rows, every column would be a combination of the others.
+    if trial.reasons[column] is none and trial.spare_rows() >= 1 { trial.enter(column) }
+  }
 }
 
 // The degrees of freedom that would be left to measure the error if one more predictor entered.
@@ -77,16 +154,10 @@ fn Selection.enter(edit self, column: Size) {
 
 fn Selection.drop_repeats(edit self) {
   for column in replace(edit @waiting, []) {
-    if @sweep.repeated_by(column) is some(parts) {
-      reason: Reason = if parts.is_empty() {
-        :constant
-      } else {
-        :repeats(parts.map(at => @names[at]))
-      }
-
-      @left_out.push(LeftOut { name: @names[column], reason })
-    } else {
-      @waiting.push(column)
+    match @sweep.repeated_by(column) {
+      none => @waiting.push(column)
+      some([]) => @reasons[column] = :constant
+      some(parts) => @reasons[column] = :repeats(parts.map(at => @names[at]))
     }
   }
 }

@@ -85,7 +85,23 @@ pub fn resolution(parts_length: F64) -> F64 { rounding.sqrt() * parts_length }
 // left, which may be negative. So this is never less than the sums can resolve, and claims no false
 // certainty.
 pub fn Sweep.unexplained(self, column: Size) -> F64 {
-  max(@cell(column, column), resolution(@parts_length(column)).powi(2))
+  max(@cell(column, column), @smallest_share(column))
+}
+
+fn Sweep.smallest_share(self, column: Size) -> F64 { resolution(@parts_length(column)).powi(2) }
+
+// The further share of the target's variance that a candidate would explain if it entered.
+pub fn Sweep.gain(self, candidate: Size, target: Size) -> F64 {
+  @cell(target, candidate).powi(2) / @cell(candidate, candidate)
+}
+
+// How many standard errors from zero a candidate's coefficient would be if it entered, with
+// `spare_rows` degrees of freedom left. A gain that's too small to resolve counts as none.
+pub fn Sweep.t_to_enter(self, candidate: Size, target: Size, spare_rows: Int) -> F64 {
+  gain = @gain(candidate, target)
+  smallest = @smallest_share(target)
+  if gain <= smallest { return 0.0 }
+  (gain * F64(spare_rows) / max(@unexplained(target) - gain, smallest)).sqrt()
 }
 
 // How far a weight moves, to first order, if each correlation is off by `rounding`.

@@ -1,10 +1,10 @@
 import random
-import runfit { LeftOut, Model, fit }
+import runfit { LeftOut, Model, Options, fit }
 import ./plain
-import ./samples { draw, position, summarize }
+import ./samples { draw, names, position, summarize }
 
 fn fit_all(rows: [List<F64>], batch_rows: Size = 1000) -> Model {
-  fit(summarize(rows, batch_rows), "y")
+  fit(summarize(rows, batch_rows), "y", Options { required: names[1..rows[0].size] })
 }
 
 fn expect_plain_coefficients(model: Model, rows: [List<F64>]) -> plain.Fit {

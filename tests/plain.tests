@@ -84,3 +84,18 @@ fn Direction.remove(edit self, basis: [Direction]) {
     }
   }
 }
+
+// Forward selection that fits the rows again for every candidate at every step.
+pub fn select(rows: [List<F64>], target: Int) -> List<Int> {
+  var chosen = List<Int>()
+  loop {
+    others =
+      List.filled_by(rows[0].size, at => Int(at)).filter(at => at != target and not chosen.has(at))
+    best = others.min_by(at => fit(rows, target, chosen + [at]).squared_error) else return chosen
+
+    larger = fit(rows, target, chosen + [best])
+    t = larger.coefficients[chosen.size + 1] / larger.standard_errors[chosen.size + 1]
+    if t * t <= 4.0 or t * t <= F64(rows.size).ln() { return chosen }
+    chosen.push(best)
+  }
+}

@@ -1,0 +1,94 @@
+import random
+import runfit { Model, Options, Summary, fit }
+import ./plain
+import ./samples { draw, position, summarize }
+
+fn chosen(model: Model) -> Text { model.terms.map(term => term.name).join(" ") }
+fn reasons(model: Model) -> Text { model.left_out.map(column => "{column}").join("; ") }
+
+// c matters most and then a, while b is noise.
+fn sample() -> Summary {
+  summarize(draw(1, 500, z => [z[0] + z[1] - 3.0 * z[3], z[1], z[2], z[3]]))
+}
+
+test "useful predictors enter, the strongest first" {
+  model = fit(sample(), "y")
+  expect chosen(model) == "c a" and reasons(model) == "b explains too little"
+}
+
+test "any column can be the target" { expect chosen(fit(sample(), "c")) == "y a" }
+
+test "the choices are those of plain forward selection" (seed: Int, size: u8) {
+  var rng = random.new(seed), effects = [0.0; 5]
+  for edit effect in effects { effect = 0.3 * rng.normal() }
+  rows = draw(seed, 12 + Int(size), z => {
+    var row: List<F64> = [z[10]]
+    for at, effect in effects {
+      row.push(z[at] + z[11])
+      row[0] += effect * row[at + 1]
+    }
+
+    row
+  })
+
+  model = fit(summarize(rows, 50), "y")
+  expect model.terms.map(term => position(term.name)) == plain.select(rows, 0)
+
+  accounted_for = model.terms.map(term => term.name) + model.left_out.map(column => column.name)
+  expect accounted_for.sorted() == ["a", "b", "c", "d", "e"]
+}
+
+test "the first of several copies is kept, however the rows are batched" (
+  seed: Int,
+  batch_rows: u8,
+) {
+  rows = draw(seed, 300, z => [z[0] + 2.0 * z[1], z[1], 1.8 * z[1] + 32.0, -z[1], F64(F32(z[1]))])
+  model = fit(summarize(rows, 1 + Int(batch_rows)), "y")
+  expect chosen(model) == "a" and reasons(model) == "b repeats a; c repeats a; d repeats a"
+}
+
+test "a total and its parts never all enter" (seed: Int) {
+  rows = draw(seed, 300, z => [0.1 * z[0] + 2.0 * z[1] + 3.0 * z[2], z[1], z[2], z[1] + z[2]])
+  model = fit(summarize(rows), "y", Options { min_t: 0.0 })
+  expect chosen(model) == "c a" and reasons(model) == "b repeats a, c"
+}
+
+test "a column that's only similar doesn't win a tie" {
+  rows = draw(1, 300, z => [z[0], z[0] + 1e-3 * z[1], z[0]])
+  expect chosen(fit(summarize(rows), "y")) == "b"
+}
+
+test "a repeat of a column that wasn't chosen is still named" {
+  model = fit(summarize(draw(1, 500, z => [z[0] + z[1], z[1], z[2], 2.0 * z[2], 5.0])), "y")
+  expect reasons(model) == "b explains too little; c repeats b; d is constant"
+}
+
+test "nothing is added to a perfect fit, or for a constant target" (seed: Int) {
+  summary = summarize(draw(seed, 100, z => [0.3 * z[0] + 7.0, z[1], z[0], z[2], 4.0]))
+  expect chosen(fit(summary, "y", Options { min_t: 0.0 })) == "b"
+  expect chosen(fit(summary, "d", Options { min_t: 0.0 })) == ""
+}
+
+test "with more columns than rows, one degree of freedom is kept" {
+  model = fit(summarize(draw(1, 5, z => copy z[..9])), "y", Options { min_t: 0.0 })
+  expect model.terms.size == 3 and model.residual_error.is_finite()
+  expect model.left_out.count(column => column.reason is :no_room) == 5
+}
+
+test "the options steer the search" {
+  expect chosen(fit(sample(), "y", Options { required: ["b", "b"] })) == "b c a"
+  expect chosen(fit(sample(), "y", Options { min_t: 30.0 })) == "c"
+
+  limited = fit(sample(), "y", Options { required: ["b"], max_added: 1 })
+  expect chosen(limited) == "b c" and reasons(limited) == "a had no room"
+
+  narrowed = fit(sample(), "y", Options { required: ["b"], candidates: ["a"] })
+  expect chosen(narrowed) == "b a" and reasons(narrowed) == ""
+}
+
+test "options that name the wrong columns are refused" {
+  expect fit(sample(), "y", Options { required: ["z"] }) fails :unknown_column("z")
+  expect fit(sample(), "y", Options { candidates: ["z"] }) fails :unknown_column("z")
+  expect fit(sample(), "y", Options { required: ["y"] }) fails :target_as_predictor
+  expect fit(sample(), "y", Options { candidates: ["a", "y"] }) fails :target_as_predictor
+}

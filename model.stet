@@ -1,8 +1,10 @@
 // A fitted model, in the units of the data.
 
 import ./fitting/selection { LeftOut, Selection }
-import ./fitting/sweep { rounding }
+import ./fitting/sweep { resolution, rounding }
+import ./problem { Problem }
 import ./summary { Summary }
+import ./sums/precise { Precise }
 
 pub data Term {
   name: Text,
@@ -26,6 +28,20 @@ pub type Model {
   pub readonly residual_error: F64,
   // The share of the target's variance that's explained, or none if the target is constant.
   pub readonly r_squared: F64?,
+  // Predictions start from the training means. Starting from the intercept would lose digits.
+  target_mean: Precise,
+  predictor_means: List<Precise>,
+}
+
+// How well a model predicts some rows. A row's error is its target less the prediction.
+pub data Validation {
+  rows: Int,
+  // The root of the mean squared error.
+  rmse: F64,
+  mean_error: F64,
+  // Below 0 if these rows' own mean would predict them better. It's none if their target is
+  // constant.
+  r_squared: F64?,
 }
 
 pub fn of(training: Summary, selection: Selection) -> Model {
@@ -52,6 +68,8 @@ pub fn of(training: Summary, selection: Selection) -> Model {
     left_out: selection.left_out(),
     residual_error,
     r_squared: if sweep.lengths[target] > 0.0 { 1.0 - sweep.unexplained(target) } else { none },
+    target_mean: training.moments.means[target],
+    predictor_means: sweep.predictors.map(column => training.moments.means[column]),
   }
 }
 
@@ -84,3 +102,49 @@ fn intercept(training: Summary, selection: Selection, terms: [Term], residual_er
 
 // Returns none if the column isn't one of the model's predictors.
 pub fn Model.term(self, name: Str) -> read Term? { @terms.first_where(term => term.name == name) }
+
+// Predicts the target of one row, given a function that looks up the row's value for a predictor.
+// Returns none if one of those is absent or NaN.
+pub fn Model.predict(self, value_of: fn(Str) -> F64?) -> F64? fails Problem {
+  var values = List<F64>()
+  for term in @terms { values.push(try value_of(term.name)) }
+  if values.any(value => value.is_nan()) { return none }
+
+  var prediction = @target_mean
+  for at, term in @terms {
+    deviation = Precise { high: values[at] }.minus(@predictor_means[at])
+    prediction = prediction.plus(term.coefficient * deviation)
+  }
+
+  if not prediction.high.is_finite() { fail :overflow }
+  prediction.high
+}
+
+// Measures the error on a summary's rows. It needs the target and the predictors, in any order.
+pub fn Model.validate(self, held_back: Summary) -> Validation fails Problem {
+  // A row's error is a weighted sum of these columns, each less its training mean.
+  columns = [held_back.position(@target)] + @terms.map(term => held_back.position(term.name))
+  weights = [1.0] + @terms.map(term => -term.coefficient)
+  training_means = [@target_mean] + @predictor_means
+
+  if held_back.rows() == 0 { fail :too_few_rows(1) }
+  for column in columns { held_back.check_spread(column) }
+
+  moments = held_back.moments
+  var mean_error = 0.0, centered_squares = 0.0, parts_length = 0.0
+  for i, a in columns {
+    mean_error += weights[i] * moments.means[a].minus(training_means[i])
+    parts_length += weights[i].abs() * moments.length(a)
+    for j, b in columns {
+      centered_squares += weights[i] * moments.product(a, b) * weights[j]
+    }
+  }
+
+  rows = F64(held_back.rows())
+  squares = max(centered_squares, resolution(parts_length).powi(2)) + rows * mean_error.powi(2)
+  total = moments.product(columns[0], columns[0])
+  r_squared = if total > 0.0 { some(1.0 - squares / total) } else { none }
+  if not [centered_squares, squares, r_squared else 0.0].all(x => x.is_finite()) { fail :overflow }
+
+  Validation { rows: held_back.rows(), rmse: (squares / rows).sqrt(), mean_error, r_squared }
+}

@@ -1,6 +1,6 @@
 // Everything that the package refuses.
 
-import ./fitting/sweep { smallest_deviation }
+import ./sums/moments { smallest_deviation }
 import ./sums/screen { largest_value }
 
 // A value's place in a batch. The batch's first row is 0.
@@ -17,6 +17,7 @@ pub type Problem =
   | target_as_predictor
   | too_few_rows(Int)
   | too_small(Text)
+  | overflow
 
 Problem is Shown {
   fn text(self) -> Text {
@@ -31,6 +32,7 @@ Problem is Shown {
       :target_as_predictor => "the target can't be one of its own predictors"
       :too_few_rows(needed) => "too few complete rows: it takes at least {needed}"
       :too_small(name) => "{name} varies by less than {smallest_deviation}, so scale it up"
+      :overflow => "the answer is too large for an F64"
     }
   }
 }

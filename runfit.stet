@@ -14,6 +14,7 @@ pub type Summary = summary.Summary
 pub type Options = selection.Options
 pub type Model = model.Model
 pub type Term = model.Term
+pub type Validation = model.Validation
 pub type LeftOut = selection.LeftOut
 pub type Reason = selection.Reason
 

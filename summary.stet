@@ -84,3 +84,10 @@ pub fn Summary.cross_product(self, a: Str, b: Str) -> F64? {
 internal fn Summary.position(self, column: Str) -> Size fails Problem {
   @columns.find(column) else fail :unknown_column(column)
 }
+
+// Refuses a column that varies too little to measure, which would otherwise pass for a constant.
+internal fn Summary.check_spread(self, column: Size) fails Problem {
+  if @moments.varies[column] and @moments.length(column) == 0.0 {
+    fail :too_small(@columns[column])
+  }
+}

@@ -84,17 +84,11 @@ pub fn Selection.left_out(self) -> List<LeftOut> {
 fn Selection.new(training: Summary, target: Size, take candidates: List<Size>) -> Selection
     fails Problem {
   if training.rows() < 2 { fail :too_few_rows(2) }
-
-  sweep = Sweep.new(training.moments)
-  for column in [target] + candidates {
-    if training.moments.varies[column] and sweep.lengths[column] == 0.0 {
-      fail :too_small(training.columns[column])
-    }
-  }
+  for column in [target] + candidates { training.check_spread(column) }
 
   var selection = Selection {
     target,
-    sweep,
+    sweep: Sweep.new(training.moments),
     waiting: candidates,
     reasons: List<Reason?>.filled(training.columns.size, none),
     names: training.columns,

@@ -6,9 +6,6 @@
 import math
 import ../sums/moments { Moments }
 
-// A standard deviation below this has a square that's too close to underflow to keep its digits.
-pub const smallest_deviation = 1e-140
-
 // How far rounding may move a correlation. A block's sums can lose 3e-14 at worst, merges add next
 // to nothing, and the rest is room for the sweeps.
 pub const rounding = 1e-13
@@ -29,11 +26,7 @@ pub type Sweep {
 
 pub fn Sweep.new(moments: Moments) -> Sweep {
   width = moments.means.size
-  shortest = smallest_deviation * F64(moments.rows).sqrt()
-  lengths = List.filled_by(width, column => {
-    length = moments.product(column, column).sqrt()
-    if length >= shortest { length } else { 0.0 }
-  })
+  lengths = List.filled_by(width, column => moments.length(column))
 
   var cells = List<F64>()
   for a in 0..width {

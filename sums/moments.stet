@@ -2,6 +2,9 @@
 
 import ./precise { Precise }
 
+// A standard deviation below this has a square that's too close to underflow to keep its digits.
+pub const smallest_deviation = 1e-140
+
 pub data Moments {
   rows: Int where it >= 0,
   means: List<Precise>,
@@ -27,6 +30,12 @@ pub fn Moments.new(width: Size) -> Moments {
 
 pub fn Moments.product(self, a: Int, b: Int) -> F64 {
   @products[triangle(max(a, b)) + min(a, b)].high
+}
+
+// The square root of a column's centered squares, or 0 if it has no measurable spread.
+pub fn Moments.length(self, column: Int) -> F64 {
+  length = @product(column, column).sqrt()
+  if length >= smallest_deviation * F64(@rows).sqrt() { length } else { 0.0 }
 }
 
 // Chan's update: the products add up, with a term for the gap between the two sets' means.

@@ -1,0 +1,84 @@
+import runfit { Model, Options, Summary, fit }
+import ./plain
+import ./samples { draw, position, summarize }
+
+// The model is y = 1.5 a - 0.5, and b is left out.
+fn line() -> Model {
+  fit(summarize([[2.0, 1.0, 0.0], [1.0, 2.0, 0.0], [6.0, 4.0, 0.0], [7.0, 5.0, 0.0]]), "y")
+}
+
+fn plain_error(model: Model, row: [F64]) -> F64 {
+  var error = row[0] - model.intercept.coefficient
+  for term in model.terms { error -= term.coefficient * row[position(term.name)] }
+  error
+}
+
+test "the validation error is that of predicting each held-back row" (
+  seed: Int,
+  size: u8,
+  drift: i8,
+) {
+  model = fit(summarize(draw(seed, 200, z => [z[0] + z[1] - z[3], z[1], z[2], z[1] + z[3]])), "y")
+  var rows = draw(~seed, 5 + Int(size), z => [z[0] + z[1], z[1] + F64(drift), z[2], 2.0 * z[3]])
+  rows[1][2] = F64.nan()
+
+  kept = plain.complete(rows)
+  errors = kept.map(row => plain_error(model, row))
+  unexplained = (plain.length(errors) / plain.length(plain.centered(plain.column(kept, 0)))).powi(2)
+
+  validation = model.validate(summarize(rows, 17))
+  expect validation.rows == rows.size - 1
+  expect validation.rmse.is_near(plain.length(errors) / F64(kept.size).sqrt(), 1e-12)
+  expect validation.mean_error.is_near(plain.mean(errors), 1e-12)
+  expect validation.r_squared is some(share)
+    and share.is_near(1.0 - unexplained, 1e-12 * unexplained)
+}
+
+test "a large offset costs the validation error no digits" {
+  errors = [0.0, 1e15].map(offset => {
+    rows =
+      draw(1, 200, z => [offset + (9.0 * (z[0] + z[1])).round(), offset + (7.0 * z[1]).round()])
+    fit(summarize(rows[..100], 7), "y").validate(summarize(rows[100..], 7)).rmse
+  })
+
+  expect errors[0].is_near(errors[1], 1e-13)
+}
+
+test "a perfect model's error is tiny, and never zero or NaN" (seed: Int) {
+  rows = draw(seed, 100, z => [3.0 * z[0] + 0.1, z[0]])
+  expect 0.0 < fit(summarize(rows[..50]), "y").validate(summarize(rows[50..])).rmse < 4e-6
+}
+
+test "held-back columns are matched by name" {
+  var held_back = Summary.new(["a", "y"])
+  expect line().validate(held_back) fails :too_few_rows(1)
+
+  held_back.add([3.0, 2.0])
+  validation = line().validate(held_back)
+  expect validation.rmse == 2.0 and validation.mean_error == -2.0 and validation.r_squared is none
+  expect line().validate(Summary.new(["y", "b"])) fails :unknown_column("a")
+}
+
+test "the largest and smallest scales work together" {
+  (y_unit, a_unit) = each((1e139, 1e-139), (1e-139, 1e139), (1e139, 1e139), (1e-139, 1e-139))
+  errors = [(1.0, 1.0), (y_unit, a_unit)].map(((y, a)) => {
+    rows = draw(1, 200, z => [y * (z[0] + z[1]), a * z[1]])
+    fit(summarize(rows[..100]), "y").validate(summarize(rows[100..])).rmse / y
+  })
+
+  expect errors[0].is_near(errors[1], 1e-13)
+}
+
+test "an error that an F64 can't hold is refused" {
+  steep = fit(summarize(draw(1, 9, z => [1e100 * z[0], z[0]])), "y", Options { required: ["a"] })
+  expect steep.validate(summarize([[0.0, 1e100], [1.0, -1e100]])) fails :overflow
+  expect steep.validate(summarize([[0.0, 1e-200], [1.0, -1e-200]])) fails :too_small("a")
+}
+
+test "a prediction needs a value for each predictor, and no others" {
+  row = Map<Text, F64>.of_pairs([("a", 9.0)])
+  expect line().predict(name => row.get(name)) is some(y) and y.is_near(13.0, 1e-14)
+  expect line().predict(_ => none) is none
+  expect line().predict(_ => F64.nan()) is none
+  expect line().predict(_ => F64.max_value()) fails :overflow
+}

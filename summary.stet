@@ -1,5 +1,6 @@
 // Named columns, their running sums, and an exact count of the rows.
 
+import bytes { Bytes }
 import ./problem { Cell, Problem }
 import ./sums/batch
 import ./sums/moments { Moments }
@@ -10,9 +11,12 @@ pub type Summary {
   // The number of rows that had a missing value.
   pub readonly skipped: Int where it >= 0,
   internal readonly moments: Moments,
-}
+} where moments.has_width(columns.size)
   claim @columns.size > 0
   claim @moments.rows <= Int.max_value() - @skipped
+
+// So that a summary can be kept for later, or merged on another machine.
+pub Summary is Bytes
 
 // Makes a summary of no rows. Any of its columns can later be a target or a predictor.
 pub fn Summary.new(columns: [Str]) -> Summary fails Problem {

@@ -28,6 +28,12 @@ pub fn Moments.new(width: Size) -> Moments {
   }
 }
 
+pub fn Moments.has_width(self, width: Size) -> Bool {
+  @means.size == width
+    and @varies.size == width
+    and 2 * i128(@products.size) == i128(width) * (width + 1)
+}
+
 pub fn Moments.product(self, a: Int, b: Int) -> F64 {
   @products[triangle(max(a, b)) + min(a, b)].high
 }

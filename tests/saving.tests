@@ -1,0 +1,31 @@
+import bytes { Bytes }
+import runfit { Summary, fit }
+import ../sums/moments { Moments }
+import ./samples { draw, summarize }
+
+test "a summary that's read back from bytes gives the very same model" (seed: Int) {
+  var summary = summarize(draw(seed, 50, z => [z[0] + 3.0 * z[1], 1e12 + z[1], 4.0]), 7)
+  summary.add([1.0, F64.nan(), 2.0])
+
+  restored = bytes.try_decode<Summary>(bytes.encode(summary)) else panic("it should read back")
+  expect restored.rows() == 50 and restored.skipped == 1
+  expect restored == summary and fit(restored, "y") == fit(summary, "y")
+}
+
+data Forged is Bytes { columns: List<Text>, skipped: Int, moments: Moments }
+
+fn is_accepted(forged: Forged) -> Bool {
+  bytes.try_decode<Summary>(bytes.encode(forged)) is not none
+}
+
+test "bytes with impossible sizes or counts are refused" {
+  sound = Forged { columns: ["y", "a"], skipped: 1, moments: Moments.new(2) }
+  expect is_accepted(sound)
+  expect not is_accepted(Forged { ..sound, columns: ["y"] })
+  expect not is_accepted(Forged { ..sound, skipped: -1 })
+  expect not is_accepted(Forged { ..sound, moments: Moments { ..sound.moments, products: [] } })
+  expect not is_accepted(Forged {
+    ..sound,
+    moments: Moments { ..sound.moments, rows: Int.max_value() },
+  })
+}

@@ -1,5 +1,6 @@
 // A fitted model, in the units of the data.
 
+import unicode
 import ./fitting/selection { LeftOut, Selection }
 import ./fitting/sweep { resolution, rounding }
 import ./problem { Problem }
@@ -147,4 +148,32 @@ pub fn Model.validate(self, held_back: Summary) -> Validation fails Problem {
   if not [centered_squares, squares, r_squared else 0.0].all(x => x.is_finite()) { fail :overflow }
 
   Validation { rows: held_back.rows(), rmse: (squares / rows).sqrt(), mean_error, r_squared }
+}
+
+// A table of the terms, and a line for each candidate that was left out.
+Model is Shown {
+  fn text(self) -> Text {
+    var cells: List<List<Text>> = [[@target, "coefficient", "standard error"]]
+    for term in [@intercept] + @terms {
+      cells.push([term.name, rounded(term.coefficient, 7), rounded(term.standard_error, 3)])
+    }
+
+    lines = unicode.format_table(cells, [:left, :right, :right])
+    lines.trim_end() + @left_out.map(column => "\nleft out: {column}").join("")
+  }
+}
+
+// Coefficients come in any scale, so a fixed number of decimal places could show one as 0.
+fn rounded(value: F64, significant: Int) -> Text {
+  (digits, exponent) = value.abs().decimal_digits() else return "{value}"
+  dropped = max("{digits}".size - significant, 0)
+  step = 10.pow(dropped)
+  "{F64.from_decimal((digits + step / 2) / step, exponent + dropped).copysign(value)}"
+}
+
+test rounded {
+  0.0, 3         => "0"
+  1.5, 3         => "1.5"
+  -999.96, 3     => "-1000"
+  1.23456e-20, 3 => "1.23e-20"
 }

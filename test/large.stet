@@ -1,0 +1,31 @@
+// Runs 36 GB of rows through built code, where batches are really split among threads.
+
+import runfit { Summary }
+
+const batch_rows = 1_000_000
+const batches = 1500
+
+fn main() {
+  // Each five rows are a gap and every pairing of two x's and two errors, so the exact fit is
+  // known.
+  var values = List<F64>()
+  for _ in 0..batch_rows / 5 {
+    for (x, error) in [(1e9, 0.5), (1e9, -0.5), (1e9 + 3.0, 0.5), (1e9 + 3.0, -0.5)] {
+      values.extend([2.0 * x + error, x, 3.0 * x])
+    }
+
+    values.extend([1e100, F64.nan(), 0.0])
+  }
+
+  var summary = Summary.new(["y", "x", "triple"])
+  for _ in 0..batches { summary.add(values) }
+  if summary.skipped != batches * batch_rows / 5 or summary.rows() != 4 * summary.skipped {
+    panic("miscounted: {summary.rows()} used and {summary.skipped} skipped")
+  }
+
+  model = runfit.fit(summary, "y")
+  slope = model.term("x") else panic("x wasn't chosen")
+  if not slope.coefficient.is_near(2.0, slope.tolerance) { panic("wrong slope") }
+  if "{model.left_out[0]}" != "triple repeats x" { panic("the repeat wasn't named") }
+  if not model.validate(summary).rmse.is_near(0.5, 1e-13) { panic("wrong error") }
+}

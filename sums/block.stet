@@ -25,7 +25,8 @@ pub fn reduce(values: [F64], starts: [Size], edit panels: List<Vector>, edit blo
   for first in 0..width by lanes {
     center = fill_panel(values[first..], starts, edit panels.chunk(first / lanes, rows))
     for k in 0..min(lanes, width - first) {
-      block.means[first + k] = Precise.sum(center.origin[k], center.offset[k])
+      block.means[first + k] =
+        Precise.sum(center.origin[k], center.offset[k]).plus(center.correction[k])
       block.varies[first + k] = center.distance[k] > 0.0
     }
   }
@@ -35,8 +36,8 @@ pub fn reduce(values: [F64], starts: [Size], edit panels: List<Vector>, edit blo
   block.rows = rows
 }
 
-// A column's mean is origin + offset, and `distance` adds up how far its values are from origin.
-type Center { origin: Vector, offset: Vector, distance: Vector }
+// A column's mean is origin + offset + correction. `distance` totals how far it strays from origin.
+type Center { origin: Vector, offset: Vector, correction: Vector, distance: Vector }
 
 // Copies eight columns into a panel, less their means. The first row is subtracted before anything
 // is added up, so a large common part, as in timestamps, costs no digits.
@@ -54,11 +55,17 @@ simd fn fill_panel(values: [F64], starts: [Size], edit panel: [Vector]) -> Cente
   }
 
   for k in 0..lanes { offset[k] /= F64(starts.size) }
+
+  // If the first row is an outlier, `offset` is large and so is its rounding error. The centered
+  // values should add up to zero, so their actual total measures that error.
+  var correction = [0.0; lanes]
   for edit row in panel {
     for k in 0..lanes { row[k] -= offset[k] }
+    for k in 0..lanes { correction[k] += row[k] }
   }
 
-  Center { origin, offset, distance }
+  for k in 0..lanes { correction[k] /= F64(starts.size) }
+  Center { origin, offset, correction, distance }
 }
 
 // In a row's last panel, the spare lanes get whatever follows the row, even a NaN. That's cheaper

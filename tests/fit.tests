@@ -154,3 +154,10 @@ test "what can't be fitted is refused" {
   expect fit_all(draw(1, 9, z => [z[0], 1e-200 * z[0]])) fails :too_small("a")
   expect fit_all(draw(1, 9, z => [1e-150 * z[0], z[0]])) fails :too_small("y")
 }
+
+// The rest of the block is then the same distance from its first row, so rounding errors add up.
+test "a lone spike in a block's first row stays within the tolerance" {
+  spike = F64(each(1..100)) / 97.0
+  rows = List<List<F64>>.filled_by(256, at => [if at == 0 { spike } else { 0.0 }])
+  _ = expect_plain_coefficients(fit_all(rows), rows)
+}

@@ -1,11 +1,17 @@
-// Runs 36 GB of rows through built code, where batches are really split among threads.
+// Runs large batches through built code, where they're really split among threads. Each is 24 MB,
+// and an argument can ask for more of them than memory would hold.
 
 import runfit { Summary }
 
 const batch_rows = 1_000_000
-const batches = 1500
+const default_batches = 100
 
 fn main() {
+  batches = match Env.args() {
+    [] => default_batches
+    [count, ..] => count.to_int() else panic("the argument should be a number of batches")
+  }
+
   // Each five rows are a gap and every pairing of two x's and two errors, so the exact fit is
   // known.
   var values = List<F64>()

@@ -36,3 +36,6 @@ Problem is Shown {
     }
   }
 }
+
+expect "{Problem.too_large(Cell { row: 7, column: "fare" })}"
+  == "fare is beyond ±1e+140 in row 7 of the batch"

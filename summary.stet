@@ -47,12 +47,12 @@ pub fn Summary.add(edit self, values: [F64]) fails Problem {
   if values.size % width != 0 { fail :partial_row }
   if not @has_room_for(values.size / width) { fail :too_many_rows }
 
-  added = batch.reduce(values, width) catch e {
+  rows_before = @rows()
+  batch.add(edit @moments, values, width) catch e {
     fail :too_large(Cell { row: e.at / width, column: @columns[e.at % width] })
   }
 
-  skipped: Size = values.size / width - added.rows
-  @moments.merge(added)
+  skipped: Size = values.size / width - (@rows() - rows_before)
   @skipped += skipped
 }
 

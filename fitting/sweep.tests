@@ -1,4 +1,4 @@
-import ../sums/batch
+import ../summary { Summary }
 
 // The columns are a, b, a + b, and a constant. The correlation of a and b is 0.6.
 fn sample() -> Sweep {
@@ -9,7 +9,9 @@ fn sample() -> Sweep {
     [4.0, 3.0, 7.0, 7.0],
   ]
 
-  Sweep.new(batch.reduce(rows.flatten(), 4))
+  var summary = Summary.new(["a", "b", "sum", "constant"])
+  summary.add(rows.flatten())
+  Sweep.new(summary.moments)
 }
 
 test "one predictor's weight is its correlation" {

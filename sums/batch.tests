@@ -3,6 +3,12 @@ import random
 import ../tests/plain
 import ./precise { Precise }
 
+fn reduce(values: [F64], width: Size) -> Moments {
+  var moments = Moments.new(width)
+  add(edit moments, values, width)
+  moments
+}
+
 // The columns differ in scale and offset, and about a tenth of the rows have a missing value.
 fn sample(seed: Int, count: Size, width: Size) -> List<List<F64>> {
   var rng = random.new(seed), rows = List<List<F64>>()
@@ -43,6 +49,11 @@ test "the sums are the plain ones at each edge of a tile, a panel and a block" {
   expect_plain_sums(sample(width, each(0, 1, 2, 255, 256, 257, 600), width), width)
 }
 
+test "the sums are the plain ones at each width that has code of its own" {
+  width = each(1..=narrow.max_width)
+  expect_plain_sums(sample(width, each(7, 8, 9, 65, 128, 129), width), width)
+}
+
 test "the sums are the plain ones for any shape" (seed: Int, count: u16, columns: u8) {
   width = Int(columns) % 26 + 1
   expect_plain_sums(sample(seed, count % 530, width), width)
@@ -50,6 +61,65 @@ test "the sums are the plain ones for any shape" (seed: Int, count: u16, columns
 
 test "the sums are the plain ones when a batch is split among cores" {
   expect_plain_sums(sample(1, part_values + 300, 3), 3)
+}
+
+test "the sums are the plain ones when a batch takes several rounds" {
+  expect_plain_sums(sample(1, narrow.max_rows + 300, 1), 1)
+}
+
+test "a sample that misleads costs no digits" {
+  width = each(3, 17)
+  var rows = sample(4, 2000, width)
+  for at, edit row in rows { row[0] = F64(at) }
+  for sampled in center.sample(rows.flatten(), width) {
+    rows[sampled[0].to_int() else panic("it's a row's number")][2] = 1e6
+  }
+
+  expect_plain_sums(rows, width)
+}
+
+test "a lone complete row is found, wherever it is" {
+  width = each(2, 17)
+  var rows = List.filled(101, List.filled(width, F64.nan()))
+  rows[each(0..101)].fill(0.1)
+  expect_plain_sums(rows, width)
+}
+
+test "a column varies if one value differs, however little" {
+  width = each(2, 17)
+  var rows = List.filled(300, List.filled(width, 0.0))
+  rows[each(0, 150, 299)][width - 1] = 5e-324
+  expect reduce(rows.flatten(), width).varies == List.filled_by(width, at => at == width - 1)
+}
+
+test "what a skipped row holds changes no bit of the sums" (seed: Int, columns: u8, filler: F64) {
+  width = Int(columns) % 26 + 2
+  rows = sample(seed, 200, width)
+  var changed = copy rows
+  for edit row in changed {
+    if not row.any(value => value.is_nan()) { continue }
+    row.fill(filler)
+    row[seed.floor_mod(width)] = F64.nan()
+  }
+
+  expect reduce(changed.flatten(), width) == reduce(rows.flatten(), width)
+}
+
+test "a value that's just too large is refused, whatever is around it" {
+  width = each(1, 3, 17)
+  var values = List.filled(100 * width, each(0.0, 2e139, 1e140, -1e140))
+  expect reduce(values, width).rows == 100
+
+  at = each(0, 1, 50 * width, 100 * width - 1)
+  values[at] = each(1.000001e140, -1e300, F64.infinity())
+  expect reduce(values, width) fails TooLarge { at }
+}
+
+test "a batch that's refused in a later round changes nothing" {
+  var moments = reduce([1.0, 2.0], 1), values = List.filled(narrow.max_rows + 9, 1.0)
+  values[narrow.max_rows + 5] = 1e200
+  expect add(edit moments, values, 1) fails TooLarge { at: narrow.max_rows + 5 }
+  expect moments == reduce([1.0, 2.0], 1)
 }
 
 test "a block with no complete row adds nothing" {

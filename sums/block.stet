@@ -3,7 +3,8 @@
 // The block is copied into panels of eight columns, and centered there while it's in the cache.
 // Then pairs of panels are multiplied, a tile at a time, with the tile's sums held in registers.
 
-import ./moments { Moments, triangle }
+import ./deviations { triangle }
+import ./moments { Moments }
 import ./precise { Precise }
 
 const lanes = 8

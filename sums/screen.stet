@@ -36,6 +36,13 @@ pub simd fn complete_rows(values: [F64], width: Size, from: Size, to: Size) -> L
   starts
 }
 
+// Fails with the first value that's too large in a complete row.
+pub fn check(values: [F64], width: Size) fails TooLarge {
+  require width > 0
+
+  _ = complete_rows(values, width, 0, values.size)
+}
+
 // False for a NaN too, so one comparison looks for both.
 inline fn is_ordinary(value: F64) -> Bool { value.abs() <= largest_value }
 

@@ -1,0 +1,86 @@
+// Guesses each column's mean from a sample of the rows, so that one pass can sum around it.
+
+const sample_rows = 48
+
+// A smaller sample can't spare its two extremes.
+const rows_to_trim = 16
+
+// Returns complete rows from all over `values`, and at least one if there is one.
+pub simd fn sample(values: [F64], width: Size) -> List<[F64]> {
+  require width > 0
+
+  rows = values.size / width
+  count = min(rows, sample_rows)
+  var stretches = List<(Size, Size, Size)>()
+  for number in 0..count {
+    (from, to) = (rows * number / count, rows * (number + 1) / count)
+
+    // Evenly spaced rows could all have the same hour or shop, so each is moved a different way.
+    start = from + (to - from) * (number * 159 % 256) / 256
+    values.prefetch(start * width)
+    values.prefetch(start * width + width - 1)
+    stretches.push((from, start, to))
+  }
+
+  stretches.filter_map(((from, start, to)) => {
+    first_complete(values[start * width..to * width], width)
+      else first_complete(values[from * width..start * width], width)
+  })
+}
+
+inline fn first_complete(values: [F64], width: Size) -> [F64]? {
+  require width > 0
+
+  for at in 0..values.size by width {
+    row = values[at..][..width]
+    var missing = 0
+    for value in row { missing |= Int(value.is_nan()) }
+    if missing == 0 { return row }
+  }
+
+  none
+}
+
+// Each column's mean in the sample, leaving out its highest and lowest value, which may be wild.
+// The first row is subtracted before anything is added up, so a constant comes out exactly.
+pub simd fn of(sample: [[F64]]) -> List<F64> {
+  require sample.size > 0
+
+  origin = sample[0]
+  width = origin.size
+  var center = List.filled(width, 0.0), lowest = List.filled(width, 0.0)
+  var highest = List.filled(width, 0.0)
+  for row in sample[1..] {
+    add_offsets(row, origin, edit center, edit lowest, edit highest)
+  }
+
+  for column, edit value in center {
+    offset = if sample.size >= rows_to_trim {
+      (value - lowest[column] - highest[column]) / F64(sample.size - 2)
+    } else {
+      value / F64(sample.size)
+    }
+
+    value = origin[column] + offset
+  }
+
+  center
+}
+
+inline fn add_offsets(
+  row: [F64],
+  origin: [F64],
+  edit totals: [F64],
+  edit lowest: [F64],
+  edit highest: [F64],
+) {
+  require origin.size == row.size, totals.size == row.size
+  require lowest.size == row.size, highest.size == row.size
+
+  for column, value in row {
+    offset = value - origin[column]
+    totals[column] += offset
+    lowest[column] = if offset < lowest[column] { offset } else { lowest[column] }
+    highest[column] = if offset > highest[column] { offset } else { highest[column] }
+  }
+}

@@ -1,0 +1,38 @@
+// Sums over some complete rows, of each value's deviation from its column's center.
+
+import ./precise { Precise }
+
+// Moving the products from the center to the mean cancels some of their digits. With the square of
+// that distance at most this share of the variance, their rounding error grows at most 3.3 times.
+const max_drift = 0.5
+
+pub data Deviations {
+  rows: Size,
+  center: List<F64>,
+  totals: List<F64>,
+  // Whether any deviation isn't zero. Squares can't tell, as tiny ones round to 0.
+  varies: List<Bool>,
+  // The lower triangle of the matrix of sums of one deviation times another, row by row.
+  products: List<F64>,
+}
+
+// The number of entries in a triangle's first `rows` rows, which is where the next row starts.
+pub inline fn triangle(rows: Int) -> Int { rows * (rows + 1) / 2 }
+
+pub fn Deviations.squares(self, column: Size) -> F64 { @products[triangle(column) + column] }
+
+// How far a column's mean is from its center.
+pub fn Deviations.shift(self, column: Size) -> F64 { @totals[column] / F64(@rows) }
+
+pub fn Deviations.means(self) -> List<Precise> {
+  List.filled_by(@center.size, column => Precise.sum(@center[column], @shift(column)))
+}
+
+pub fn Deviations.is_well_centered(self) -> Bool {
+  for column, total in @totals {
+    from_shift = total * @shift(column)
+    if from_shift > max_drift * (@squares(column) - from_shift) { return false }
+  }
+
+  true
+}

@@ -1,0 +1,238 @@
+// Sums a table of a few columns, whose rows are too short to fill vectors.
+//
+// Each group of eight rows is turned on its side, so that a vector holds one column and each lane a
+// row. Every product then fills a vector, and an incomplete row is just a lane of zeros.
+
+import parallel
+import ./deviations { Deviations, triangle }
+import ./vector { Vector, add_lanes, lanes, lanes_where, load, plus, plus_products, zeros }
+
+pub const max_width = 12
+
+// Memory delivers about a third more to a core that reads from several places at once.
+const streams = 8
+
+// A block, and the next one that's on its way, fit in a 32 KB cache.
+const block_groups = 16
+
+// These keep each chain of additions short, which limits its rounding.
+const max_part_rows = 32 * block_groups * lanes
+const max_parts = 32
+pub const max_rows = max_parts * max_part_rows
+
+// Less than this isn't worth waking another core for.
+const min_part_values = 2048
+
+pub fn sum(values: [F64], center: [F64]) -> Deviations {
+  require 0 < center.size <= max_width
+
+  match center.size {
+    1 => sum_parts<1>(values, center)
+    2 => sum_parts<2>(values, center)
+    3 => sum_parts<3>(values, center)
+    4 => sum_parts<4>(values, center)
+    5 => sum_parts<5>(values, center)
+    6 => sum_parts<6>(values, center)
+    7 => sum_parts<7>(values, center)
+    8 => sum_parts<8>(values, center)
+    9 => sum_parts<9>(values, center)
+    10 => sum_parts<10>(values, center)
+    11 => sum_parts<11>(values, center)
+    else => sum_parts<12>(values, center)
+  }
+}
+
+// A column's `sums` are its products with each column up to itself, and then its total.
+type Part<width> { rows: Size, varies: [Bool; width], sums: [[F64; width + 1]; width] }
+
+fn sum_parts<width>(values: [F64], center: [F64]) -> Deviations {
+  require width > 0, center.size == width
+
+  // The split doesn't depend on the number of cores, so that every machine gives the same bits.
+  groups = values.size.ceil_div(lanes * width)
+  parts = if values.size < 4 * min_part_values {
+    1
+  } else {
+    (groups * lanes).ceil_div(max_part_rows).round_up(4)
+  }
+
+  part_size = groups.ceil_div(parts).round_up(streams) * lanes * width
+  var fixed_center = [0.0; width]
+  fixed_center.copy_from(center)
+  results = parallel.filled_by(
+    values.size.ceil_div(part_size),
+    number => sum_part<width>(values.chunk_up_to(number, part_size), fixed_center),
+  )
+
+  var total = Deviations {
+    rows: 0,
+    center,
+    totals: List.filled(width, 0.0),
+    varies: List.filled(width, false),
+    products: List.filled(triangle(width), 0.0),
+  }
+
+  for part in results {
+    total.rows += part.rows
+    for a in 0..width {
+      total.totals[a] += part.sums[a][width]
+      total.varies[a] = total.varies[a] | part.varies[a]
+      for b, edit product in total.products[triangle(a)..][..a + 1] { product += part.sums[a][b] }
+    }
+  }
+
+  total
+}
+
+// The next block's values: `at` is where they start in the first stream.
+type Upcoming { values: [F64], at: Int, stride: Int }
+
+// Asks for some lines of 64 bytes. Over a block's groups that goes round the streams, and covers
+// the share of each that follows `lines_done` for every group.
+inline fn Upcoming.fetch(self, group: Size, lines_done: Int, lines: Int) {
+  line = lines_done * (block_groups / streams) + group / streams * lines
+  start = @at + group % streams * @stride + line * lanes
+  for next in 0..lines { @values.prefetch(start + next * lanes) }
+}
+
+simd fn sum_part<width>(values: [F64], center: [F64; width]) -> Part<width> {
+  require width > 0
+
+  group_size = lanes * width
+  stream_groups = values.size.ceil_div(group_size).ceil_div(streams)
+  stride = stream_groups * group_size
+
+  var part = Part { rows: 0, varies: [false; width], sums: [[0.0; width + 1]; width] }
+  var block = [[zeros; width]; block_groups], sums = [[zeros; width + 1]; width]
+  var complete = 0
+
+  // A last group that's short is filled up with incomplete rows.
+  var last = [F64.nan(); lanes * width]
+  last[..values.size % group_size].copy_from(values.last_items(values.size % group_size))
+
+  for first in 0..stream_groups by block_groups / streams {
+    upcoming = Upcoming { values, at: (first + block_groups / streams) * group_size, stride }
+    var filled: Size = 0
+    for group in 0..min(block_groups, (stream_groups - first) * streams) {
+      upcoming.fetch(group, 0, width - 2 * band_count(width))
+      at = group % streams * stride + (first + group / streams) * group_size
+      if at >= values.size { continue }
+
+      rows = if at + group_size <= values.size { values[at..][..group_size] } else { last[..] }
+      complete += center_group(columns_of<width>(rows), center, edit block[filled])
+      filled += 1
+    }
+
+    add_bands(block[..filled], upcoming, edit sums)
+    for column in 0..width {
+      if not part.varies[column] {
+        part.varies[column] =
+          block[..filled].any(group => lanes_where(group[column], x => x != 0.0) != 0)
+      }
+    }
+  }
+
+  part.rows = complete
+  for a in 0..width {
+    part.sums[a][width] = add_lanes(sums[a][width])
+    for b in 0..=a { part.sums[a][b] = add_lanes(sums[a][b]) }
+  }
+
+  part
+}
+
+// Turns eight rows into columns. Interleaving the two halves of a list moves each item from i to
+// 2i, modulo the last position, so three rounds take row * width + column to column * 8 + row.
+inline fn columns_of<width>(rows: [F64]) -> [Vector; width] {
+  require rows.size == lanes * width
+
+  var vectors = [zeros; width]
+  for i in 0..width { vectors[i] = load(rows, i * lanes) }
+  for _ in 0..3 {
+    var next = [zeros; width]
+    for i in 0..width {
+      (early, late) = (vectors[i / 2], vectors[(i + width) / 2])
+      for k in 0..lanes {
+        next[i][k] = if k % 2 == 0 {
+          early[i % 2 * 4 + k / 2]
+        } else {
+          late[(i + width) % 2 * 4 + k / 2]
+        }
+      }
+    }
+
+    vectors = next
+  }
+
+  vectors
+}
+
+// Writes each value's deviation, or 0 if its row is incomplete, and counts the complete rows.
+inline fn center_group<width>(
+  columns: [Vector; width],
+  center: [F64; width],
+  edit group: [Vector; width],
+) -> Size {
+  // No square is negative, so even with infinities their sum is only a NaN if a value is.
+  var halves = [[0.0; lanes]; 2]
+  for i in 0..width {
+    halves[i % 2] = plus_products(halves[i % 2], columns[i], columns[i])
+  }
+
+  squares = plus(halves[0], halves[1])
+
+  for i in 0..width {
+    for k in 0..lanes {
+      group[i][k] = if squares[k].is_nan() { 0.0 } else { columns[i][k] - center[i] }
+    }
+  }
+
+  lanes - lanes_where(squares, x => x.is_nan()).count_ones()
+}
+
+// The triangle is summed in bands of columns, each with as many sums as AVX-512's registers hold.
+inline fn add_bands<width>(
+  block: [[Vector; width]],
+  upcoming: Upcoming,
+  edit sums: [[Vector; width + 1]; width],
+) {
+  lines = width - 2 * band_count(width)
+  add_band<width, 0, 5>(block, upcoming, lines, edit sums)
+  if width > 5 { add_band<width, 5, 8>(block, upcoming, lines + 2, edit sums) }
+  if width > 8 {
+    add_band<width, 8, 10>(block, upcoming, lines + 4, edit sums)
+  }
+
+  if width > 10 {
+    add_band<width, 10, 12>(block, upcoming, lines + 6, edit sums)
+  }
+}
+
+inline fn band_count(width: Int) -> Int { 1 + Int(width > 5) + Int(width > 8) + Int(width > 10) }
+
+inline fn add_band<width, from, to>(
+  block: [[Vector; width]],
+  upcoming: Upcoming,
+  lines_done: Int,
+  edit sums: [[Vector; width + 1]; width],
+) {
+  var band = [[zeros; width + 1]; width]
+  for number, group in block {
+    upcoming.fetch(number, lines_done, 2)
+    for a in 0..width {
+      if not (from <= a < to) { continue }
+      band[a][width] = plus(band[a][width], group[a])
+      for b in 0..width {
+        if b <= a { band[a][b] = plus_products(band[a][b], group[a], group[b]) }
+      }
+    }
+  }
+
+  for a in 0..width {
+    if not (from <= a < to) { continue }
+    sums[a][width] = plus(sums[a][width], band[a][width])
+    for b in 0..width {
+      if b <= a { sums[a][b] = plus(sums[a][b], band[a][b]) }
+    }
+  }
+}

@@ -1,0 +1,41 @@
+// Eight floats side by side, which a `simd fn` keeps in one or two registers.
+
+pub const lanes = 8
+
+pub type Vector = [F64; lanes]
+
+pub const zeros: Vector = [0.0; lanes]
+
+pub inline fn load(values: [F64], at: Size) -> Vector {
+  require at + lanes <= values.size
+
+  var vector = zeros
+  for k in 0..lanes { vector[k] = values[at + k] }
+  vector
+}
+
+pub inline fn plus(a: Vector, b: Vector) -> Vector {
+  var sum = zeros
+  for k in 0..lanes { sum[k] = a[k] + b[k] }
+  sum
+}
+
+pub inline fn plus_products(sum: Vector, a: Vector, b: Vector) -> Vector {
+  var total = zeros
+  for k in 0..lanes { total[k] = a[k].mul_add(b[k], sum[k]) }
+  total
+}
+
+pub inline fn add_lanes(a: Vector) -> F64 {
+  ((a[0] + a[4]) + (a[2] + a[6])) + ((a[1] + a[5]) + (a[3] + a[7]))
+}
+
+// Bit k is set if lane k passes the test.
+pub inline fn lanes_where(a: Vector, passes: fn(F64) -> Bool) -> u8 {
+  var found: u8 = 0
+  for k in 0..lanes {
+    found |= if passes(a[k]) { u8(1) << k } else { 0 }
+  }
+
+  found
+}

@@ -45,7 +45,7 @@ fn expect_plain_sums(rows: [List<F64>], width: Size) {
 }
 
 test "the sums are the plain ones at each edge of a tile, a panel and a block" {
-  width = each(1, 2, 4, 5, 7, 8, 9, 12, 13, 17)
+  width = each(1, 2, 4, 5, 7, 8, 9, 12, 13, 16, 17)
   expect_plain_sums(sample(width, each(0, 1, 2, 255, 256, 257, 600), width), width)
 }
 
@@ -54,13 +54,19 @@ test "the sums are the plain ones at each width that has code of its own" {
   expect_plain_sums(sample(width, each(7, 8, 9, 65, 128, 129), width), width)
 }
 
+test "the sums are the plain ones for any number of panels and bands" {
+  width = each(24, 25, 33, 40, 48, 49, 73, 190)
+  expect_plain_sums(sample(width, 70, width), width)
+}
+
 test "the sums are the plain ones for any shape" (seed: Int, count: u16, columns: u8) {
   width = Int(columns) % 26 + 1
   expect_plain_sums(sample(seed, count % 530, width), width)
 }
 
 test "the sums are the plain ones when a batch is split among cores" {
-  expect_plain_sums(sample(1, part_values + 300, 3), 3)
+  (count, width) = each((65_836, 3), (3001, 13), (301, 45))
+  expect_plain_sums(sample(1, count, width), width)
 }
 
 test "the sums are the plain ones when a batch takes several rounds" {
@@ -123,13 +129,15 @@ test "a batch that's refused in a later round changes nothing" {
 }
 
 test "a block with no complete row adds nothing" {
-  var rows = sample(2, 3 * block_rows, 3)
-  for edit row in rows.chunk(each(0..3), block_rows) { row[1] = F64.nan() }
-  expect_plain_sums(rows, 3)
+  width = each(3, 13)
+  var rows = sample(2, 3 * 256, width)
+  for edit row in rows.chunk(each(0..3), 256) { row[1] = F64.nan() }
+  expect_plain_sums(rows, width)
 }
 
 test "a wild first row, a constant, two levels and the largest values keep their digits" {
-  var rows = sample(3, 700, 4)
+  width = each(4, 13)
+  var rows = sample(3, 700, width)
   for at, edit row in rows {
     row[1] = 0.1
     row[2] = if at % 2 == 0 { 0.1 } else { 0.7 }
@@ -137,12 +145,12 @@ test "a wild first row, a constant, two levels and the largest values keep their
   }
 
   rows[0][0] = 1e12
-  expect_plain_sums(rows, 4)
+  expect_plain_sums(rows, width)
 }
 
 test "the first value that's too large is the one reported, whichever core finds it" {
-  var values = List.filled(3 * part_values, 1.0)
-  values[part_values + 5] = 1e200
-  values[2 * part_values] = 1e200
-  expect reduce(values, 8) fails screen.TooLarge { at: part_values + 5 }
+  var values = List.filled(3 * 65_536, 1.0)
+  values[65_536 + 5] = 1e200
+  values[2 * 65_536] = 1e200
+  expect reduce(values, 8) fails screen.TooLarge { at: 65_536 + 5 }
 }

@@ -1,6 +1,7 @@
 // Sums over some complete rows, of each value's deviation from its column's center.
 
 import ./precise { Precise }
+import ./triangle { triangle }
 
 // Moving the products from the center to the mean cancels some of their digits. With the square of
 // that distance at most this share of the variance, their rounding error grows at most 3.3 times.
@@ -15,9 +16,6 @@ pub data Deviations {
   // The lower triangle of the matrix of sums of one deviation times another, row by row.
   products: List<F64>,
 }
-
-// The number of entries in a triangle's first `rows` rows, which is where the next row starts.
-pub inline fn triangle(rows: Int) -> Int { rows * (rows + 1) / 2 }
 
 pub fn Deviations.squares(self, column: Size) -> F64 { @products[triangle(column) + column] }
 

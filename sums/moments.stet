@@ -1,6 +1,7 @@
 // The means and centered cross products of some complete rows, and how two such sets merge.
 
-import ./deviations { Deviations, triangle }
+import ./deviations { Deviations }
+import ./triangle { for_each_row, triangle }
 import ./precise { Precise }
 
 // A standard deviation below this has a square that's too close to underflow to keep its digits.
@@ -55,7 +56,11 @@ pub fn Moments.merge(edit self, other: Moments) {
   }
 
   gaps = @merge_means(other.rows, other.means, other.varies)
-  merge_products(edit @products, other.products, gaps)
+  for_each_row(
+    edit @products,
+    gaps.sizes.size,
+    (a, edit row) => merge_row(edit row, a, other, gaps),
+  )
 }
 
 // The same update, which first moves the new rows' products from their center to their means.
@@ -63,9 +68,12 @@ pub fn Moments.add(edit self, added: Deviations) {
   require 0 < added.rows <= Int.max_value() - @rows
   claim @rows == old @rows + added.rows
 
-  if @rows == 0 { @products.fill(Precise {}) }
+  was_empty = @rows == 0
   gaps = @merge_means(added.rows, added.means(), added.varies)
-  add_products(edit @products, added, gaps)
+  for_each_row(edit @products, gaps.sizes.size, (a, edit row) => {
+    if was_empty { row.fill(Precise {}) }
+    add_row(edit row, a, added, gaps)
+  })
 }
 
 // Each product grows by `weight` times its two columns' gaps.
@@ -102,24 +110,19 @@ fn Moments.merge_means(edit self, added_rows: Int, means: [Precise], varies: [Bo
   Gaps { sizes, weight }
 }
 
-simd fn merge_products(edit totals: [Precise], others: [Precise], gaps: Gaps) {
-  for a, gap in gaps.sizes {
-    edit row = totals[triangle(a)..][..a + 1]
-    other_row = others[triangle(a)..][..a + 1]
-    for b in 0..a + 1 {
-      row[b] = row[b].plus(other_row[b].high + gaps.weight * gap * gaps.sizes[b])
-    }
+simd fn merge_row(edit row: [Precise], a: Size, other: Moments, gaps: Gaps) {
+  (products, sizes) = (other.products[triangle(a)..][..row.size], gaps.sizes[..row.size])
+  weighted_gap = gaps.weight * gaps.sizes[a]
+  for b in 0..row.size {
+    row[b] = row[b].plus(products[b].high + weighted_gap * sizes[b])
   }
 }
 
-simd fn add_products(edit totals: [Precise], added: Deviations, gaps: Gaps) {
-  for a, gap in gaps.sizes {
-    edit row = totals[triangle(a)..][..a + 1]
-    added_row = added.products[triangle(a)..][..a + 1]
-    (added_totals, sizes) = (added.totals[..a + 1], gaps.sizes[..a + 1])
-    (shift, weighted_gap) = (added.shift(a), gaps.weight * gap)
-    for b in 0..a + 1 {
-      row[b] = row[b].plus(added_row[b] - shift * added_totals[b] + weighted_gap * sizes[b])
-    }
+simd fn add_row(edit row: [Precise], a: Size, added: Deviations, gaps: Gaps) {
+  products = added.products[triangle(a)..][..row.size]
+  (totals, sizes) = (added.totals[..row.size], gaps.sizes[..row.size])
+  (shift, weighted_gap) = (added.shift(a), gaps.weight * gaps.sizes[a])
+  for b in 0..row.size {
+    row[b] = row[b].plus(products[b] - shift * totals[b] + weighted_gap * sizes[b])
   }
 }

@@ -4,7 +4,8 @@
 // row. Every product then fills a vector, and an incomplete row is just a lane of zeros.
 
 import parallel
-import ./deviations { Deviations, triangle }
+import ./deviations { Deviations }
+import ./triangle { triangle }
 import ./vector { Vector, add_lanes, lanes, lanes_where, load, plus, plus_products, zeros }
 
 pub const max_width = 12

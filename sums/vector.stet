@@ -20,6 +20,12 @@ pub inline fn plus(a: Vector, b: Vector) -> Vector {
   sum
 }
 
+pub inline fn minus(a: Vector, b: Vector) -> Vector {
+  var difference = zeros
+  for k in 0..lanes { difference[k] = a[k] - b[k] }
+  difference
+}
+
 pub inline fn plus_products(sum: Vector, a: Vector, b: Vector) -> Vector {
   var total = zeros
   for k in 0..lanes { total[k] = a[k].mul_add(b[k], sum[k]) }

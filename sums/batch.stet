@@ -5,6 +5,7 @@ import ./deviations { Deviations }
 import ./moments { Moments }
 import ./narrow
 import ./screen { TooLarge, largest_value }
+import ./tiles { very_wide }
 import ./wide
 
 // Adds the complete rows in `values`, which holds one row after another.
@@ -41,9 +42,11 @@ fn sum_round(values: [F64], width: Size) -> Deviations? fails TooLarge {
   sample = center.sample(values, width)
   if sample.is_empty() { return none }
 
+  var guess = center.of(sample)
+  if width > very_wide { center.snap_indicators(sample, edit guess) }
+
   // A value that's too large leaves its mark on the center or on the squares, so only then is it
   // looked for. An infinite center would make complete rows look incomplete, so that comes first.
-  guess = center.of(sample)
   if not guess.all(value => value.abs() <= largest_value / 4.0) { screen.check(values, width) }
   sums = sum_around(values, guess)
   for column in 0..width {

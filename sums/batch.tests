@@ -59,6 +59,50 @@ test "the sums are the plain ones for any number of panels and bands" {
   expect_plain_sums(sample(width, 70, width), width)
 }
 
+// Makes a column 0 or 1 if `chance_of_one` has a chance for it.
+fn with_indicators(take rows: List<List<F64>>, chance_of_one: fn(Int) -> F64?) -> List<List<F64>> {
+  var rng = random.new(5), changed = rows
+  for edit row in changed {
+    for at, edit value in row {
+      if chance_of_one(at) is some(chance) and not value.is_nan() {
+        value = if rng.chance(chance) { 1.0 } else { 0.0 }
+      }
+    }
+  }
+
+  changed
+}
+
+test "the sums are the plain ones wherever a very wide table has its indicators" {
+  (width, period, from, to) = each(
+    (129, 1, 0, 129),
+    (131, 4, 0, 131),
+    (144, 1, 0, 50),
+    (150, 1, 100, 150),
+    (137, 1, 3, 5),
+    (170, 2, 0, 170),
+  )
+
+  rows = with_indicators(sample(width, 75, width), at => {
+    if from <= at < to and at % period == 0 { F64(at % 11) / 10.0 } else { none }
+  })
+
+  expect_plain_sums(rows, width)
+}
+
+test "a column that only looks like an indicator keeps its other values" {
+  var rows = with_indicators(sample(1, 300, 130), at => if at % 3 == 0 { 0.3 } else { none })
+  for at, edit row in rows { row[1] = F64(at) }
+  sampled = center.sample(rows.flatten(), 130).map(row => row[1])
+  unusual = each(7, 1)
+  for edit row in rows {
+    if sampled.has(row[1]) or row.any(value => value.is_nan()) { continue }
+    if row[1] % F64(unusual) == 0.0 { (row[0], row[129]) = (2.0, -0.37) }
+  }
+
+  expect_plain_sums(rows, 130)
+}
+
 test "the sums are the plain ones for any shape" (seed: Int, count: u16, columns: u8) {
   width = Int(columns) % 26 + 1
   expect_plain_sums(sample(seed, count % 530, width), width)

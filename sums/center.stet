@@ -84,3 +84,17 @@ inline fn add_offsets(
     highest[column] = if offset > highest[column] { offset } else { highest[column] }
   }
 }
+
+// Centers each column that's only 0 or 1 in the sample on the more common of the two.
+pub simd fn snap_indicators(sample: [[F64]], edit center: [F64]) {
+  var misfits = List.filled(center.size, 0.0)
+  for row in sample {
+    for column, value in row[..misfits.size] { misfits[column] += (value * (value - 1.0)).abs() }
+  }
+
+  for column, edit value in center {
+    if misfits[column] == 0.0 {
+      value = if value > 0.5 { 1.0 } else { 0.0 }
+    }
+  }
+}

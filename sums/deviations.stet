@@ -7,6 +7,10 @@ import ./triangle { triangle }
 // that distance at most this share of the variance, their rounding error grows at most 3.3 times.
 const max_drift = 0.5
 
+// An indicator's own sums are exact, so it can be centered on a value that a quarter of its rows
+// have.
+const max_indicator_drift = 3.0
+
 pub data Deviations {
   rows: Size,
   center: List<F64>,
@@ -29,7 +33,8 @@ pub fn Deviations.means(self) -> List<Precise> {
 pub fn Deviations.is_well_centered(self) -> Bool {
   for column, total in @totals {
     from_shift = total * @shift(column)
-    if from_shift > max_drift * (@squares(column) - from_shift) { return false }
+    limit = if @squares(column) == total.abs() { max_indicator_drift } else { max_drift }
+    if from_shift > limit * (@squares(column) - from_shift) { return false }
   }
 
   true

@@ -1,8 +1,9 @@
 // Multiplies panels of eight columns, and keeps the sums in the order that they're worked on.
 
+import masks
 import parallel
 import ./triangle { for_each_row, triangle }
-import ./vector { Vector, lanes, plus, zeros }
+import ./vector { Vector, lanes, plus, plus_multiple, zeros }
 
 pub const block_rows = 64
 
@@ -17,15 +18,20 @@ pub const streams = 4
 const band_panels = 3
 const band_slots = band_panels * lanes
 
-// With fewer panels than this, a block isn't worth sharing among cores.
-const min_shared_panels = 24
+// With more columns than this, a block is worth sharing among cores, and skipping its zeros pays.
+pub const very_wide = 128
 
 // The spare row also keeps one row's vectors from competing for the same place in the cache.
 pub type Panel = [Vector; block_rows + 1]
 pub type RowCount = Int where 0 <= it <= block_rows
 
 // A *slot* is a column's place in a block: its panel's number times 8, plus its lane.
-pub data Block { rows: RowCount, panels: List<Panel> }
+// The last few panels may be *sparse*, which means mostly zeros, and have an item in `sparse` too.
+pub data Block { rows: RowCount, panels: List<Panel>, sparse: List<Marks> }
+
+// For each lane, a bit for each row that has `unit`, which is 1 or -1, and for each that has any
+// other value but 0.
+pub data Marks { unit: Vector, units: [u64; lanes] = [0; lanes], others: [u64; lanes] = [0; lanes] }
 
 // Some values that will be needed soon: `size` of them from each stream, from `at` in the first.
 pub data Upcoming { values: [F64], at: Size, stride: Size, size: Size }
@@ -34,10 +40,13 @@ pub data Upcoming { values: [F64], at: Size, stride: Size, size: Size }
 // products for each slot from its own first one on.
 pub type Tiles { starts: List<Int>, pub readonly sums: List<Vector> }
 
+// The vectors in a band that's multiplied by this many panels.
+fn band_size(panels: Size) -> Size { band_panels + panels * band_slots }
+
 pub fn Tiles.new(panels: Size) -> Tiles {
   var starts: List<Int> = [0], size = 0
   for first in 0..panels by band_panels {
-    size += band_panels * (1 + (panels - first) * lanes)
+    size += band_size(panels - first)
     starts.push(size)
   }
 
@@ -47,43 +56,80 @@ pub fn Tiles.new(panels: Size) -> Tiles {
 pub fn Tiles.add_block(edit self, block: Block, upcoming: Upcoming) {
   starts = @starts[..]
   edit sums = @sums[..]
-  if block.panels.size < min_shared_panels {
-    for band in 0..starts.size - 1 {
-      add_band<in_loops>(block, band, starts, upcoming, edit sums[starts[band]..starts[band + 1]])
+  bands = starts.size - 1
+  tiles = sums.size / band_slots
+  share = Upcoming { ..upcoming, size: upcoming.size.ceil_div(tiles) }
+  if block.panels.size * lanes <= very_wide {
+    for band in 0..bands {
+      panels = block.panels[band * band_panels..]
+      edit band_sums = sums[starts[band]..starts[band + 1]]
+      add_band<in_loops>(panels, block.rows, share.after(starts[band] / band_slots), edit band_sums)
     }
   } else {
-    parallel.parts(edit sums, starts, (band, edit band_sums) => {
-      add_band<between_loops>(block, band, starts, upcoming, edit band_sums)
+    bounds = List.filled_by(bands.ceil_div(2) + 1, pair => starts[min(2 * pair, bands)])
+    parallel.parts(edit sums, bounds, (pair, edit pair_sums) => {
+      add_band_pair(
+        block,
+        2 * pair * band_panels,
+        share.after(bounds[pair] / band_slots),
+        edit pair_sums,
+      )
     })
   }
+}
+
+// Each tile asks for an equal share of the next block. This is the share for a later tile.
+inline fn Upcoming.after(self, tiles: Int) -> Upcoming {
+  Upcoming { ..self, at: @at + tiles * @size }
+}
+
+inline fn Upcoming.fetch(self) {
+  for at in @at..@at + @size by lanes {
+    for stream in 0..streams { @values.prefetch(at + stream * @stride) }
+  }
+}
+
+// Sparse panels are multiplied by two bands at once, since one has too few sums to hide how long
+// each addition takes.
+fn add_band_pair(block: Block, first: Size, share: Upcoming, edit sums: [Vector]) {
+  panels = block.panels[first..]
+  dense = min(max(panels.size - block.sparse.size, 2 * band_panels), panels.size)
+  sums.edit_split(band_size(panels.size), (edit early, edit late) => {
+    add_band<between_loops>(panels[..dense], block.rows, share, edit early)
+    if dense > band_panels {
+      add_band<between_loops>(panels[band_panels..dense], block.rows, share.after(dense), edit late)
+    }
+
+    if dense < panels.size {
+      add_sparse(
+        panels,
+        panels[dense..],
+        block.sparse.last_items(panels.size - dense),
+        share.after(2 * dense - band_panels),
+        edit early[band_size(dense)..],
+        edit late[band_size(dense - band_panels)..],
+      )
+    }
+  })
 }
 
 // How the next block is asked for. A few panels need it within their loops to keep up.
 const in_loops = 1
 const between_loops = 0
 
-simd fn add_band<fetching>(
-  block: Block,
-  band: Size,
-  starts: [Int],
-  upcoming: Upcoming,
-  edit sums: [Vector],
-) {
-  panels = block.panels[band * band_panels..]
+// Multiplies the first three panels by all of them.
+simd fn add_band<fetching>(panels: [Panel], rows: RowCount, share: Upcoming, edit sums: [Vector]) {
   for at, panel in panels.first_items(band_panels) {
-    sums[at] = plus(sums[at], total_of(panel[..block.rows]))
+    sums[at] = plus(sums[at], total_of(panel[..rows]))
   }
 
-  steps = block.rows.ceil_div(step_rows)
-  size = upcoming.size.ceil_div(starts[starts.size - 1] / band_slots)
-  first = upcoming.at + starts[band] / band_slots * size
-  for down in 0..panels.size {
-    share = Upcoming { ..upcoming, at: first + down * size, size }
+  steps = rows.ceil_div(step_rows)
+  for down, factors in panels {
     edit tile = sums[band_panels..].chunk(down, band_slots)
     match down {
-      0 => add_tile<1, fetching>(panels[..1], panels[down], steps, share, edit tile)
-      1 => add_tile<2, fetching>(panels[..2], panels[down], steps, share, edit tile)
-      else => add_tile<3, fetching>(panels[..3], panels[down], steps, share, edit tile)
+      0 => add_tile<1, fetching>(panels[..1], factors, steps, share, edit tile)
+      1 => add_tile<2, fetching>(panels[..2], factors, steps, share.after(1), edit tile)
+      else => add_tile<3, fetching>(panels[..3], factors, steps, share.after(down), edit tile)
     }
   }
 }
@@ -112,9 +158,8 @@ inline fn add_tile<count, fetching>(
   require steps <= block_rows / step_rows
 
   if fetching == between_loops {
-    for at in upcoming.at..upcoming.at + upcoming.size by lanes {
-      for stream in 0..streams { upcoming.values.prefetch(at + stream * upcoming.stride) }
-    }
+    upcoming.fetch()
+    for at in 0..band_slots { tile.prefetch(at) }
   }
 
   pace: Size = upcoming.size.ceil_div(max(steps, 1))
@@ -150,6 +195,52 @@ inline fn add_tile<count, fetching>(
       }
     },
   )
+}
+
+// Multiplies two bands' panels by each sparse column, in just the rows where that isn't zero.
+simd fn add_sparse(
+  panels: [Panel],
+  sparse: [Panel],
+  marks: [Marks],
+  share: Upcoming,
+  edit early: [Vector],
+  edit late: [Vector],
+) {
+  across = panels[..2 * band_panels]
+  for down, factors in sparse {
+    Upcoming { ..share.after(2 * down), size: 2 * share.size }.fetch()
+    edit early_tile = early.chunk(down, band_slots)
+    edit late_tile = late.chunk(down, band_slots)
+    for lane in 0..lanes {
+      for panel in 0..band_panels {
+        early_tile.prefetch((lane + 2) * band_panels + panel)
+        late_tile.prefetch((lane + 2) * band_panels + panel)
+      }
+
+      unit = marks[down].unit[lane]
+      var sums = [[0.0; lanes]; 2 * band_panels], rows = marks[down].units[lane]
+      while rows != 0 {
+        row = masks.first_set_bit(rows)
+        rows = masks.clear_first_set_bit(rows)
+        for panel in 0..2 * band_panels { sums[panel] = plus(sums[panel], across[panel][row]) }
+      }
+
+      rows = marks[down].others[lane]
+      while rows != 0 {
+        row = masks.first_set_bit(rows)
+        rows = masks.clear_first_set_bit(rows)
+        for panel in 0..2 * band_panels {
+          sums[panel] = plus_multiple(sums[panel], unit * factors[row][lane], across[panel][row])
+        }
+      }
+
+      for panel in 0..band_panels {
+        at = lane * band_panels + panel
+        early_tile[at] = plus_multiple(early_tile[at], unit, sums[panel])
+        late_tile[at] = plus_multiple(late_tile[at], unit, sums[band_panels + panel])
+      }
+    }
+  }
 }
 
 pub fn Tiles.add_all(edit self, others: [[Vector]]) {

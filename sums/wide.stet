@@ -6,7 +6,7 @@
 import parallel
 import ./deviations { Deviations }
 import ./triangle { triangle }
-import ./tiles { Block, Tiles, Upcoming, block_rows, streams }
+import ./tiles { Block, Marks, Tiles, Upcoming, block_rows, streams, very_wide }
 import ./vector { Vector, lanes, lanes_where, load, minus, plus_products, zeros }
 
 // This keeps each chain of additions short, which limits its rounding.
@@ -20,7 +20,7 @@ const min_shared_products = 1 << 18
 
 // Each part has a triangle of its own, so a wide table gets few. Idle cores then share a part.
 fn max_parts(width: Size) -> Size {
-  if width <= 128 { 32 } else { 4 }
+  if width <= very_wide { 32 } else { 4 }
 }
 
 pub fn max_rows(width: Size) -> Size { max_parts(width) * max_part_rows }
@@ -31,8 +31,16 @@ fn part_count(rows: Size, width: Size) -> Size {
   min(rows.ceil_div(part_rows).round_up(4), max_parts(width))
 }
 
-// Which column is in each lane of each panel.
-type Layout { width: Size, center: List<Vector>, slots: List<Size> }
+type Layout {
+  width: Size,
+  // For each panel, as it's packed.
+  center: List<Vector>,
+  // The pairs of slots that then change places, so that the last panels are sparse.
+  swaps: List<(Size, Size)>,
+  sparse: List<Marks>,
+  // Where each column ends up.
+  slots: List<Size>,
+}
 
 // The last panel overlaps the one before it, so that it can be read without passing the row's end.
 fn Layout.new(center: [F64]) -> Layout {
@@ -41,10 +49,39 @@ fn Layout.new(center: [F64]) -> Layout {
   width = center.size
   panels = width.ceil_div(lanes)
   overlap = panels * lanes - width
-  Layout {
+  var layout = Layout {
     width,
     center: List.filled_by(panels, panel => load(center, min(panel * lanes, width - lanes))),
+    swaps: [],
+    sparse: [],
     slots: List.filled_by(width, at => if at / lanes < panels - 1 { at } else { at + overlap }),
+  }
+
+  if width > very_wide { layout.move_indicators_last(center) }
+  layout
+}
+
+// An indicator is centered on its usual value, so most of its deviations are zero. Taking another
+// column for one only costs time.
+fn Layout.move_indicators_last(edit self, center: [F64]) {
+  is_indicator = center.map(value => value == 0.0 or value == 1.0)
+  dense = min(is_indicator.count(is_one => not is_one).round_up(lanes), @width)
+
+  var early = 0
+  for late in dense..@width {
+    if is_indicator[late] { continue }
+    while not is_indicator[early] { early += 1 }
+    @swaps.push((@slots[early], @slots[late]))
+    @slots.swap(early, late)
+    early += 1
+  }
+
+  first = dense.ceil_div(lanes)
+  @sparse = List.filled(@center.size - first, Marks { unit: [1.0; lanes] })
+  for column, slot in @slots {
+    if slot >= first * lanes and center[column] == 1.0 {
+      @sparse[slot / lanes - first].unit[slot % lanes] = -1.0
+    }
   }
 }
 
@@ -84,7 +121,12 @@ fn sum_part(values: [F64], layout: Layout) -> Part {
   stride = (values.size / width).ceil_div(streams) * width
   step = block_rows / streams * width
 
-  var block = Block { rows: 0, panels: List.filled(panels, [zeros; block_rows + 1]) }
+  var block = Block {
+    rows: 0,
+    panels: List.filled(panels, [zeros; block_rows + 1]),
+    sparse: layout.sparse,
+  }
+
   var part = Part { rows: 0, varies: List.filled(panels, u8(0)), tiles: Tiles.new(panels) }
   for at in 0..stride by step {
     current = Upcoming { values, at, stride, size: min(step, stride - at) }
@@ -97,6 +139,7 @@ fn sum_part(values: [F64], layout: Layout) -> Part {
       else => pack_many(current, layout, edit block)
     }
 
+    if not layout.sparse.is_empty() { mark_sparse(layout.swaps, edit block) }
     part.rows += block.rows
     note_varying(block, edit part.varies)
     part.tiles.add_block(block, Upcoming { values, at: at + step, stride, size: step })
@@ -145,6 +188,36 @@ inline fn pack(rows: Upcoming, width: Size, center: [Vector], edit panels: [tile
 
   for edit panel in panels { panel[kept] = zeros }
   kept
+}
+
+// Moves the sparse columns to their panels, and marks the rows where each isn't zero.
+simd fn mark_sparse(swaps: [(Size, Size)], edit block: Block) {
+  rows = block.rows
+  for (early, late) in swaps {
+    block.panels.edit_two(early / lanes, late / lanes, (edit from, edit to) => {
+      for row in 0..rows {
+        swap(edit from[row][early % lanes], edit to[row][late % lanes])
+      }
+    })
+  }
+
+  for at, panel in block.panels.last_items(block.sparse.size) {
+    unit = block.sparse[at].unit
+    var units = [u64(0); lanes], nonzero = [u64(0); lanes]
+    for row in 0..rows {
+      (bit, deviations) = (u64(1) << row, panel[row])
+      for k in 0..lanes {
+        units[k] |= if deviations[k] == unit[k] { bit } else { 0 }
+      }
+
+      for k in 0..lanes {
+        nonzero[k] |= if deviations[k] != 0.0 { bit } else { 0 }
+      }
+    }
+
+    for k in 0..lanes { nonzero[k] &= ~units[k] }
+    block.sparse[at] = Marks { unit, units, others: nonzero }
+  }
 }
 
 simd fn note_varying(block: Block, edit varies: [u8]) {

@@ -1,8 +1,9 @@
 // A fitted model, in the units of the data.
 
+import math
 import unicode
-import ./fitting/selection { LeftOut, Selection }
-import ./fitting/sweep { resolution, rounding }
+import ./fitting/selection { Choice, LeftOut }
+import ./fitting/sweep { Solution, resolution, rounding }
 import ./problem { Problem }
 import ./summary { Summary }
 import ./sums/precise { Precise }
@@ -45,52 +46,50 @@ pub data Validation {
   r_squared: F64?,
 }
 
-pub fn of(training: Summary, selection: Selection) -> Model {
-  sweep = selection.sweep
-  target = selection.target
-  spare_rows = training.rows() - sweep.predictors.size - 1
-  residual_error = sweep.lengths[target] * (sweep.unexplained(target) / F64(spare_rows)).sqrt()
+pub fn of(training: Summary, take choice: Choice) -> Model {
+  Choice { solution, left_out } = take choice
+  (target, lengths) = (solution.target, solution.lengths[..])
+  spare_rows = training.rows() - solution.predictors.size - 1
+  residual_error = lengths[target] * (solution.unexplained / F64(spare_rows)).sqrt()
 
-  terms = sweep.predictors.map(column => {
-    to_units = sweep.lengths[target] / sweep.lengths[column]
+  terms = List.filled_by(solution.predictors.size, at => {
+    column = solution.predictors[at]
+    to_units = lengths[target] / lengths[column]
     Term {
       name: training.columns[column],
-      coefficient: sweep.weight(column, target) * to_units,
-      standard_error: residual_error * sweep.inverse(column, column).sqrt() / sweep.lengths[column],
-      tolerance: sweep.tolerance(column, target) * to_units,
+      coefficient: solution.weights[at] * to_units,
+      standard_error: residual_error * solution.inverse_row(at)[at].sqrt() / lengths[column],
+      tolerance: solution.tolerance(at) * to_units,
     }
   })
 
   Model {
     target: training.columns[target],
     rows: training.rows(),
-    intercept: intercept(training, selection, terms, residual_error),
+    intercept: intercept(training, solution, terms, residual_error),
     terms,
-    left_out: selection.left_out(),
+    left_out,
     residual_error,
-    r_squared: if sweep.lengths[target] > 0.0 { 1.0 - sweep.unexplained(target) } else { none },
+    r_squared: if lengths[target] > 0.0 { 1.0 - solution.unexplained } else { none },
     target_mean: training.moments.means[target],
-    predictor_means: sweep.predictors.map(column => training.moments.means[column]),
+    predictor_means: solution.predictors.map(column => training.moments.means[column]),
   }
 }
 
 // The fit passes through the means, so the intercept is its prediction from there back to zero.
-fn intercept(training: Summary, selection: Selection, terms: [Term], residual_error: F64) -> Term {
-  sweep = selection.sweep
+fn intercept(training: Summary, solution: Solution, terms: [Term], residual_error: F64) -> Term {
   means = training.moments.means.map(mean => mean.high)
   rows = F64(training.rows())
-  sizes = List.filled_by(means.size, at => means[at].abs() + sweep.lengths[at] / rows.sqrt())
+  sizes = List.filled_by(means.size, at => means[at].abs() + solution.lengths[at] / rows.sqrt())
+  distances = solution.predictors.map(column => means[column] / solution.lengths[column])
 
-  var coefficient = means[selection.target], leverage = 1.0 / rows
-  var tolerance = rounding * sizes[selection.target]
-  for at, a in sweep.predictors {
+  var coefficient = means[solution.target], leverage = 1.0 / rows
+  var tolerance = rounding * sizes[solution.target]
+  for at, a in solution.predictors {
     term = terms[at]
     coefficient -= term.coefficient * means[a]
     tolerance += term.tolerance * means[a].abs() + rounding * term.coefficient.abs() * sizes[a]
-    for b in sweep.predictors {
-      leverage += sweep.inverse(a, b) * (means[a] / sweep.lengths[a])
-        * (means[b] / sweep.lengths[b])
-    }
+    leverage += distances[at] * math.dot(solution.inverse_row(at), distances)
   }
 
   Term {

@@ -2,7 +2,7 @@
 
 import ../problem { Problem }
 import ../summary { Summary }
-import ./sweep { Sweep }
+import ./sweep { Solution, Sweep }
 
 // Columns that repeat each other have gains that are much closer than this ratio.
 const near_tie = 0.999
@@ -43,17 +43,18 @@ LeftOut is Shown {
   }
 }
 
+pub data Choice { solution: Solution, left_out: List<LeftOut> }
+
 // Each candidate is waiting, is one of the sweep's predictors, or has a reason to be left out.
-pub type Selection {
-  pub readonly target: Size,
-  pub readonly sweep: Sweep,
+type Selection {
+  sweep: Sweep,
   waiting: List<Size>,
   reasons: List<Reason?>,
-  names: List<Text>,
+  names: [Text],
   rows: Int,
 }
 
-pub fn select(training: Summary, target: Str, options: Options) -> Selection fails Problem {
+pub fn select(training: Summary, target: Str, options: Options) -> Choice fails Problem {
   target_at = training.position(target)
   required = options.required.map(name => training.position(name))
   offered = options.candidates else training.columns.filter(name => name != target)
@@ -68,11 +69,13 @@ pub fn select(training: Summary, target: Str, options: Options) -> Selection fai
     selection.enter(column)
   }
 
-  selection.leave_out_rest(selection.add_useful(options))
-  selection
+  reason = selection.add_useful(options)
+  solution = selection.sweep.solution()
+  selection.leave_out_rest(reason)
+  Choice { solution, left_out: selection.left_out() }
 }
 
-pub fn Selection.left_out(self) -> List<LeftOut> {
+fn Selection.left_out(self) -> List<LeftOut> {
   var left_out = List<LeftOut>()
   for column, name in @names {
     if @reasons[column] is some(reason) { left_out.push(LeftOut { name, reason }) }
@@ -87,8 +90,7 @@ fn Selection.new(training: Summary, target: Size, take candidates: List<Size>) -
   for column in [target] + candidates { training.check_spread(column) }
 
   var selection = Selection {
-    target,
-    sweep: Sweep.new(training.moments),
+    sweep: Sweep.new(training.moments, target, candidates),
     waiting: candidates,
     reasons: List<Reason?>.filled(training.columns.size, none),
     names: training.columns,
@@ -105,7 +107,7 @@ fn Selection.add_useful(edit self, options: Options) -> Reason {
   for _ in 0..(options.max_added else @waiting.size) {
     if @spare_rows() < 1 { break }
     best = @best_candidate() else break
-    if @sweep.t_to_enter(best, @target, @spare_rows()) <= min_t { return :not_useful }
+    if @sweep.t_to_enter(best, @spare_rows()) <= min_t { return :not_useful }
     @enter(best)
   }
 
@@ -115,25 +117,23 @@ fn Selection.add_useful(edit self, options: Options) -> Reason {
 // Of candidates that could stand in for each other, it returns the first. Rounding would otherwise
 // choose among them, so the model would depend on how the rows were batched.
 fn Selection.best_candidate(self) -> Size? {
-  best = try @waiting.max_by(column => @sweep.gain(column, @target))
-  bar = near_tie * @sweep.gain(best, @target)
-  rivals = @waiting.filter(column => column < best and @sweep.gain(column, @target) >= bar)
+  best = try @waiting.max_by(column => @sweep.gain(column))
+  bar = near_tie * @sweep.gain(best)
+  rivals = @waiting.filter(column => column < best and @sweep.gain(column) >= bar)
   if rivals.is_empty() { return best }
 
-  var trial = copy @sweep
-  trial.enter(best)
-  rivals.first_where(column => trial.repeated_by(column) is not none) else best
+  @sweep.first_repeat_after(best, rivals) else best
 }
 
 // Gives the remaining candidates this reason, except those that repeat earlier ones. To find those,
-// it enters each in turn into a copy of the model.
+// it enters each in turn, so the sweep is no longer the model's afterward.
 fn Selection.leave_out_rest(edit self, reason: Reason) {
-  var trial = copy self
-  for column in replace(edit @waiting, []) {
-    @reasons[column] = trial.reasons[column] else reason
+  for column in copy @waiting {
+    if @reasons[column] is not none { continue }
+    @reasons[column] = reason
 
     // With no spare rows, every column would be a combination of the others.
-    if trial.reasons[column] is none and trial.spare_rows() >= 1 { trial.enter(column) }
+    if @spare_rows() >= 1 { @enter(column) }
   }
 }
 
@@ -147,11 +147,16 @@ fn Selection.enter(edit self, column: Size) {
 }
 
 fn Selection.drop_repeats(edit self) {
-  for column in replace(edit @waiting, []) {
-    match @sweep.repeated_by(column) {
-      none => @waiting.push(column)
-      some([]) => @reasons[column] = :constant
-      some(parts) => @reasons[column] = :repeats(parts.map(at => @names[at]))
+  for column in @waiting {
+    parts = @sweep.repeated_by(column) else continue
+    @reasons[column] = if parts.is_empty() {
+      :constant
+    } else {
+      :repeats(parts.map(at => @names[at]))
     }
+
+    @sweep.drop(column)
   }
+
+  @waiting.retain(column => @reasons[column] is none)
 }

@@ -1,7 +1,7 @@
 import ../summary { Summary }
 
 // The columns are a, b, a + b, and a constant. The correlation of a and b is 0.6.
-fn sample() -> Sweep {
+fn sample() -> Summary {
   rows: List<List<F64>> = [
     [1.0, 2.0, 3.0, 7.0],
     [2.0, 1.0, 3.0, 7.0],
@@ -11,30 +11,37 @@ fn sample() -> Sweep {
 
   var summary = Summary.new(["a", "b", "sum", "constant"])
   summary.add(rows.flatten())
-  Sweep.new(summary.moments)
+  summary
+}
+
+fn solve(target: Size, predictors: [Size]) -> Solution {
+  summary = sample()
+  var sweep = Sweep.new(summary.moments, target, predictors)
+  for column in predictors { sweep.enter(column) }
+  sweep.solution()
 }
 
 test "one predictor's weight is its correlation" {
-  var sweep = sample()
-  sweep.enter(0)
-  expect sweep.weight(0, 1).is_near(0.6, 1e-15)
-  expect sweep.unexplained(1).is_near(0.64, 1e-15)
-  expect sweep.weight(0, 3) == 0.0 and sweep.lengths[3] == 0.0
+  expect solve(1, [0]).weights[0].is_near(0.6, 1e-15)
+  expect solve(1, [0]).unexplained.is_near(0.64, 1e-15)
+  expect solve(3, [0]).weights[0] == 0.0 and solve(3, [0]).lengths[3] == 0.0
 }
 
 test "two predictors give the inverse of their correlations" {
-  var sweep = sample()
-  sweep.enter(1)
-  sweep.enter(0)
-  expect sweep.inverse(0, 0).is_near(1.0 / 0.64, 1e-14)
-  expect sweep.inverse(0, 1).is_near(-0.6 / 0.64, 1e-14)
+  solution = solve(3, [1, 0])
+  expect solution.inverse_row(1)[1].is_near(1.0 / 0.64, 1e-14)
+  expect solution.inverse_row(1)[0].is_near(-0.6 / 0.64, 1e-14)
+  expect solution.inverse_row(0)[0].is_near(1.0 / 0.64, 1e-14)
+  expect solution.inverse_row(0)[1].is_near(-0.6 / 0.64, 1e-14)
 }
 
 test "a sum is a repeat once both of its parts have entered" {
-  var sweep = sample()
+  summary = sample()
+  var sweep = Sweep.new(summary.moments, 3, [0, 1, 2])
   sweep.enter(1)
   expect sweep.repeated_by(2) is none
+  expect sweep.first_repeat_after(0, [2]) is some(2)
   sweep.enter(0)
   expect sweep.repeated_by(2) is some(parts) and parts == [0, 1]
-  expect 0.0 < sweep.unexplained(2) < 1e-12
+  expect 0.0 < solve(2, [1, 0]).unexplained < 1e-12
 }

@@ -38,6 +38,12 @@ pub inline fn plus_multiple(sum: Vector, factor: F64, a: Vector) -> Vector {
   total
 }
 
+pub inline fn plus_magnitudes(sum: Vector, a: Vector) -> Vector {
+  var total = zeros
+  for k in 0..lanes { total[k] = sum[k] + a[k].abs() }
+  total
+}
+
 pub inline fn add_lanes(a: Vector) -> F64 {
   ((a[0] + a[4]) + (a[2] + a[6])) + ((a[1] + a[5]) + (a[3] + a[7]))
 }

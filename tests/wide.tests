@@ -1,0 +1,57 @@
+// Tables with enough columns to fill many vectors.
+
+import random
+import runfit { Options, Summary, fit }
+import ./plain
+
+// Column 0 depends on the first few others, every fourth is an indicator, and the last is a repeat.
+fn draw(seed: Int, count: Size, width: Size) -> List<List<F64>> {
+  var rng = random.new(seed), rows = List<List<F64>>()
+  for number in 0..count {
+    factor = rng.normal()
+    var row: List<F64> = [rng.normal(), 1.8e9 + F64(number)]
+    for at in 2..width - 1 {
+      row.push(if at % 4 == 0 { F64(Int(rng.chance(0.3))) } else { 50.0 + factor + rng.normal() })
+      if at < 14 { row[0] += row[at] }
+    }
+
+    row.push(row[2] - 3.0 * row[4])
+    if rng.chance(0.05) { row[rng.below(width)] = F64.nan() }
+    rows.push(row)
+  }
+
+  rows
+}
+
+fn summarize(rows: [List<F64>]) -> Summary {
+  names = List.filled_by(rows[0].size, at => "{at}")
+  var summary = Summary.new(names)
+  summary.add(rows[..100].flatten())
+  summary.add(rows[100..].flatten())
+  summary
+}
+
+fn position(name: Str) -> Int {
+  name.to_int() else panic("columns are named by their positions")
+}
+
+test "seventy predictors give the plain fit, and a repeat of two of them is named" {
+  set_time_limit(120s)
+  rows = draw(1, 200, 135)
+  summary = summarize(rows)
+  model = fit(summary, "0", Options { required: summary.columns[1..=70], max_added: 0 })
+  expect model.terms.size == 70 and "{model.left_out[63]}" == "134 repeats 2, 4"
+
+  expected = plain.fit(plain.complete(rows), 0, model.terms.map(term => position(term.name)))
+  for at, term in [model.intercept] + model.terms {
+    expect term.coefficient.is_near(expected.coefficients[at], term.tolerance)
+    expect term.standard_error.is_near(expected.standard_errors[at], 1e-11 * term.standard_error)
+  }
+}
+
+test "a long search makes the choices of plain forward selection" {
+  rows = draw(each(1..=3), 200, 19).map(row => copy row[..18])
+  model = fit(summarize(rows), "0")
+  expect model.terms.size > 8
+  expect model.terms.map(term => position(term.name)) == plain.select(plain.complete(rows), 0)
+}

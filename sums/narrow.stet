@@ -17,8 +17,8 @@ const streams = 8
 const block_groups = 16
 
 // These keep each chain of additions short, which limits its rounding.
-const max_part_rows = 32 * block_groups * lanes
-const max_parts = 32
+const max_part_rows = 96 * block_groups * lanes
+const max_parts = 16
 pub const max_rows = max_parts * max_part_rows
 
 // Less than this isn't worth waking another core for.

@@ -92,20 +92,7 @@ pub fn sum(values: [F64], center: [F64]) -> Deviations {
   require center.size >= lanes
 
   layout = Layout.new(center)
-  width = center.size
-  rows = values.size / width
-  count = part_count(rows, width)
-  var parts = parallel.filled_by(count, number => {
-    sum_part(values[rows * number / count * width..rows * (number + 1) / count * width], layout)
-  })
-
-  var total = parts.remove(0)
-  for part in parts {
-    total.rows += part.rows
-    for panel, edit bits in total.varies { bits |= part.varies[panel] }
-  }
-
-  total.tiles.add_all(parts.map(part => part.tiles.sums[..]))
+  total = sum_parts(values, layout)
   Deviations {
     rows: total.rows,
     center,
@@ -113,6 +100,26 @@ pub fn sum(values: [F64], center: [F64]) -> Deviations {
     varies: layout.slots.map(slot => (total.varies[slot / lanes] >> (slot % lanes)) & 1 != 0),
     products: total.tiles.products(layout.slots),
   }
+}
+
+fn sum_parts(values: [F64], layout: Layout) -> Part {
+  width = layout.width
+  rows = values.size / width
+  count = part_count(rows, width)
+  var parts = parallel.filled_by(count, number => {
+    sum_part(values[rows * number / count * width..rows * (number + 1) / count * width], layout)
+  })
+
+  var total = parts.remove(0)
+  if parts.is_empty() { return total }
+
+  for part in parts {
+    total.rows += part.rows
+    for panel, edit bits in total.varies { bits |= part.varies[panel] }
+  }
+
+  total.tiles.add_all(parts.map(part => part.tiles.sums[..]))
+  total
 }
 
 fn sum_part(values: [F64], layout: Layout) -> Part {

@@ -128,6 +128,18 @@ test "a sample that misleads costs no digits" {
   expect_plain_sums(rows, width)
 }
 
+test "a missing value drops just its own row, wherever it is" {
+  width = each(1, 3, 20)
+  at = each(0..60)
+  var rows = List<List<F64>>()
+  for start in 0..60 by width {
+    rows.push(List.filled_by(width, column => F64(start + column)))
+  }
+
+  rows[at / width][at % width] = F64.nan()
+  expect_plain_sums(rows, width)
+}
+
 test "a lone complete row is found, wherever it is" {
   width = each(2, 17)
   var rows = List.filled(101, List.filled(width, F64.nan()))

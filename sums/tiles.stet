@@ -30,7 +30,7 @@ pub type RowCount = Int where 0 <= it <= block_rows
 pub data Block { rows: RowCount, panels: List<Panel>, sparse: List<Marks> }
 
 // For each lane, a bit for each row that has `unit`, which is 1 or -1, and for each that has any
-// other value but 0.
+// other value but 0. A lane that holds no column of its own has a `unit` of 0, and no bits.
 pub data Marks { unit: Vector, units: [u64; lanes] = [0; lanes], others: [u64; lanes] = [0; lanes] }
 
 // Some values that will be needed soon: `size` of them from each stream, from `at` in the first.

@@ -77,10 +77,10 @@ fn Layout.move_indicators_last(edit self, center: [F64]) {
   }
 
   first = dense.ceil_div(lanes)
-  @sparse = List.filled(@center.size - first, Marks { unit: [1.0; lanes] })
+  @sparse = List.filled(@center.size - first, Marks { unit: zeros })
   for column, slot in @slots {
-    if slot >= first * lanes and center[column] == 1.0 {
-      @sparse[slot / lanes - first].unit[slot % lanes] = -1.0
+    if slot >= first * lanes {
+      @sparse[slot / lanes - first].unit[slot % lanes] = 1.0 - 2.0 * center[column]
     }
   }
 }
@@ -222,7 +222,14 @@ simd fn mark_sparse(swaps: [(Size, Size)], edit block: Block) {
       }
     }
 
-    for k in 0..lanes { nonzero[k] &= ~units[k] }
+    for k in 0..lanes {
+      (units[k], nonzero[k]) = if unit[k] == 0.0 {
+        (0, 0)
+      } else {
+        (units[k], nonzero[k] & ~units[k])
+      }
+    }
+
     block.sparse[at] = Marks { unit, units, others: nonzero }
   }
 }

@@ -5,7 +5,8 @@
 
 import math
 import ../sums/moments { Moments }
-import ../sums/vector { add_lanes, lanes, load, plus_magnitudes, plus_multiple, zeros }
+import ../sums/vector { Vector, add_lanes, lanes, plus_magnitudes, plus_multiple, plus_products }
+import ./rows { Rows }
 
 // How far rounding may move a correlation. A batch's sums can lose about 5e-14 at worst, merges add
 // next to nothing, and the rest is room for the sweeps.
@@ -15,25 +16,20 @@ pub const rounding = 1e-13
 // Its square is 1,000 times `rounding`, so rounding can't make a repeat look new.
 const repeat_fraction = 1e-5
 
-// What the predictors leave of a column that isn't one. The lists have an item for each predictor.
+// What the predictors leave of a column.
 type Residual {
+  column: Size,
   // Its share of the column's variance.
   share: F64,
   // Its product with the target's residual.
   with_target: F64,
   // The total length of the parts that make it: the column itself and each weighted predictor.
   parts_length: F64 = 1.0,
-  weights: List<F64> = [],
-  // The column's product with the residual that each predictor had when it entered.
-  products: List<F64> = [],
 }
 
-// A column that's about to be a predictor. `steps` is its `products`, each divided by the share
-// that that predictor had.
-type Pivot { residual: Residual, steps: List<F64> }
-
-// A predictor's share and weights at the time that it entered.
-type Entered { share: F64, weights: List<F64> }
+// A column that's about to be predictor `number`. `steps` is its products, each divided by the
+// share that that predictor had.
+type Pivot { residual: Residual, number: Size, weights: List<Vector>, steps: List<Vector> }
 
 pub type Sweep {
   moments: read Moments,
@@ -42,24 +38,32 @@ pub type Sweep {
   pub readonly predictors: List<Size>,
   // Each centered column's length in its own units, or 0 if it has no measurable spread.
   lengths: List<F64>,
-  entered: List<Entered>,
-  // None for a column that has entered, was dropped or was never a candidate.
-  residuals: List<Residual?>,
+  // First each predictor's, as it was when it entered. The target's and the waiting candidates'
+  // follow in any order.
+  residuals: List<Residual>,
+  // Where each column's residual is. It's none once the column has entered or been dropped.
+  places: List<Size?>,
+  // A row for each residual, with a weight for each predictor and then zeros. The predictors come
+  // first, so the row at place p needs room for only p of them, and one more for a trial.
+  weights: Rows,
+  // Likewise the column's product with the residual that each predictor had when it entered.
+  products: Rows,
 }
 
 pub fn Sweep.new(moments: Moments, target: Size, candidates: [Size]) -> Sweep {
   width = moments.means.size
   lengths = List.filled_by(width, column => moments.length(column))
 
-  var residuals = List<Residual?>.filled(width, none)
+  var residuals = List<Residual>(), places = List<Size?>.filled(width, none)
   for column in candidates + [target] {
-    residuals[column] = Residual {
-      share: correlation(moments, lengths, column, column),
-      with_target: correlation(moments, lengths, column, target),
-    }
+    places[column] = residuals.size
+    share = correlation(moments, lengths, column, column)
+    with_target = correlation(moments, lengths, column, target)
+    residuals.push(Residual { column, share, with_target })
   }
 
-  Sweep { moments, target, predictors: [], lengths, entered: [], residuals }
+  (weights, products) = (Rows.new(residuals.size), Rows.new(residuals.size))
+  Sweep { moments, target, predictors: [], lengths, residuals, places, weights, products }
 }
 
 fn correlation(moments: Moments, lengths: [F64], a: Size, b: Size) -> F64 {
@@ -67,65 +71,95 @@ fn correlation(moments: Moments, lengths: [F64], a: Size, b: Size) -> F64 {
   if scale > 0.0 { moments.product(a, b) / scale } else { 0.0 }
 }
 
-fn Sweep.residual(self, column: Size) -> read Residual {
-  @residuals[column] else panic("only the target and the waiting candidates are asked about")
+fn Sweep.place(self, column: Size) -> Size {
+  @places[column] else panic("only the target and the waiting candidates are asked about")
+}
+
+fn Sweep.residual(self, column: Size) -> Residual { @residuals[@place(column)] }
+
+fn Sweep.weights_of(self, column: Size) -> List<F64> {
+  @weights.numbers(@place(column), @predictors.size)
 }
 
 // Makes a candidate a predictor.
-pub fn Sweep.enter(edit self, column: Size) {
-  pivot = @pivot(column)
-  @drop(column)
-
-  for other, edit residual in @residuals {
-    if edit residual is some(rest) {
-      rest.remove(pivot, correlation(@moments, @lengths, other, column))
-    }
-  }
-
+pub simd fn Sweep.enter(edit self, column: Size) {
+  (pivot, place) = (@pivot(column), @predictors.size)
+  @move_to(place, column)
+  @places[column] = none
   @predictors.push(column)
-  @entered.push(Entered { share: pivot.residual.share, weights: pivot.residual.weights })
+
+  // These are scattered, so they're read together, where the waits for memory overlap.
+  waiting = @residuals[place + 1..]
+  correlations = waiting.map(other => correlation(@moments, @lengths, other.column, column))
+  for offset, with_pivot in correlations {
+    at = place + 1 + offset
+    @residuals[at].remove(pivot, with_pivot, edit @weights.row(at), edit @products.row(at))
+  }
 }
 
 // Stops keeping track of a candidate.
-pub fn Sweep.drop(edit self, column: Size) { @residuals[column] = none }
+pub fn Sweep.drop(edit self, column: Size) {
+  @move_to(@residuals.size - 1, column)
+  @places[column] = none
+  @residuals.truncate(@residuals.size - 1)
+}
+
+// Has a candidate change places with whichever column is at `to`.
+fn Sweep.move_to(edit self, to: Size, column: Size) {
+  from = @place(column)
+  @places.swap(column, @residuals[to].column)
+  @residuals.swap(from, to)
+  @weights.swap(from, to)
+  @products.swap(from, to)
+}
 
 fn Sweep.pivot(self, column: Size) -> Pivot {
-  residual = @residual(column)
-  steps = List.filled_by(@entered.size, at => residual.products[at] / @entered[at].share)
-  Pivot { residual, steps }
+  (place, number) = (@place(column), @predictors.size)
+  size = number.ceil_div(lanes)
+  var steps = copy @products.row(place)[..size]
+  for at in 0..number { steps[at / lanes][at % lanes] /= @residuals[at].share }
+  Pivot { residual: @residuals[place], number, weights: @weights.row(place)[..size], steps }
 }
 
 // Takes out what the pivot explains, given the two columns' correlation.
-simd fn Residual.remove(edit self, pivot: Pivot, with_pivot: F64) {
+inline fn Residual.remove(
+  edit self,
+  pivot: Pivot,
+  with_pivot: F64,
+  edit weights: [Vector],
+  edit products: [Vector],
+) {
   require pivot.residual.share > 0.0
 
-  product = with_pivot - math.dot(@products, pivot.steps)
+  size = pivot.steps.size
+  product = with_pivot - dot(products[..size], pivot.steps)
   weight = product / pivot.residual.share
   @share -= weight * product
   @with_target -= weight * pivot.residual.with_target
-  @parts_length = 1.0 + weight.abs() + add_multiple(edit @weights, -weight, pivot.residual.weights)
-  @weights.push(weight)
-  @products.push(product)
+  @parts_length = 1.0 + weight.abs() + add_multiple(edit weights[..size], -weight, pivot.weights)
+  weights[pivot.number / lanes][pivot.number % lanes] = weight
+  products[pivot.number / lanes][pivot.number % lanes] = product
+}
+
+inline fn dot(a: [Vector], b: [Vector]) -> F64 {
+  require a.size == b.size
+
+  var sum = [0.0; lanes]
+  for at in 0..a.size { sum = plus_products(sum, a[at], b[at]) }
+  add_lanes(sum)
 }
 
 // Returns the total magnitude of the new values.
-inline fn add_multiple(edit values: [F64], factor: F64, others: [F64]) -> F64 {
-  added = others[..values.size]
-  var magnitudes = zeros, at: Size = 0
-  while at + lanes <= values.size {
-    sum = plus_multiple(load(values, at), factor, load(added, at))
-    for k in 0..lanes { values[at + k] = sum[k] }
-    magnitudes = plus_magnitudes(magnitudes, sum)
-    at += lanes
+inline fn add_multiple(edit values: [Vector], factor: F64, others: [Vector]) -> F64 {
+  require values.size == others.size
+
+  var magnitudes = [0.0; lanes]
+  for at, edit vector in values {
+    vector = plus_multiple(vector, factor, others[at])
+    magnitudes = plus_magnitudes(magnitudes, vector)
   }
 
-  var total = add_lanes(magnitudes)
-  for rest in at..values.size {
-    values[rest] = factor.mul_add(added[rest], values[rest])
-    total += values[rest].abs()
-  }
-
-  total
+  add_lanes(magnitudes)
 }
 
 // The shortest residual that sums can tell from none, given the total length of its parts.
@@ -162,7 +196,7 @@ pub fn Sweep.repeated_by(self, candidate: Size) -> List<Size>? {
   if not residual.has_canceled() { return none }
 
   var parts = List<Size>()
-  for at, weight in residual.weights {
+  for at, weight in @weights_of(candidate) {
     if weight.abs() > residual.negligible_length() { parts.push(@predictors[at]) }
   }
 
@@ -173,8 +207,11 @@ pub fn Sweep.repeated_by(self, candidate: Size) -> List<Size>? {
 pub fn Sweep.first_repeat_after(self, next: Size, candidates: [Size]) -> Size? {
   pivot = @pivot(next)
   for candidate in candidates {
-    var trial = copy @residual(candidate)
-    trial.remove(pivot, correlation(@moments, @lengths, candidate, next))
+    place = @place(candidate)
+    var trial = @residuals[place]
+    var weights = copy @weights.row(place), products = copy @products.row(place)
+    with_pivot = correlation(@moments, @lengths, candidate, next)
+    trial.remove(pivot, with_pivot, edit weights, edit products)
     if trial.has_canceled() { return candidate }
   }
 
@@ -199,30 +236,31 @@ pub fn Sweep.solution(self) -> Solution {
     target: @target,
     predictors: @predictors,
     lengths: @lengths,
-    weights: residual.weights,
+    weights: @weights_of(@target),
     unexplained: residual.unexplained(),
     parts_length: residual.parts_length,
-    inverse: inverse_of(@entered),
+    inverse: @inverse(),
   }
 }
 
 // A predictor's residual was itself less its weighted forerunners. Each adds the products of those
 // amounts, over its share.
-simd fn inverse_of(entered: [Entered]) -> List<F64> {
-  size = entered.size
+simd fn Sweep.inverse(self) -> List<F64> {
+  size = @predictors.size
   var inverse = List.filled(size * size, 0.0)
   for a in 0..size {
-    edit row = inverse.chunk(a, size)[..a + 1]
-    for b, weight in entered[a].weights { row[b] = -weight / entered[a].share }
-    row[a] = 1.0 / entered[a].share
-    for later in entered[a + 1..] {
-      (weights, factor) = (later.weights[..row.size], later.weights[a] / later.share)
-      for b in 0..row.size { row[b] += factor * weights[b] }
+    var row = List.filled(a / lanes + 1, [0.0; lanes])
+    _ = add_multiple(edit row, -1.0 / @residuals[a].share, @weights.row(a))
+    row[a / lanes][a % lanes] = 1.0 / @residuals[a].share
+    for later in a + 1..size {
+      weights = @weights.row(later)[..row.size]
+      _ = add_multiple(edit row, weights[a / lanes][a % lanes] / @residuals[later].share, weights)
     }
-  }
 
-  for a in 0..size {
-    for b in 0..a { inverse[b * size + a] = inverse[a * size + b] }
+    for b in 0..=a {
+      inverse[a * size + b] = row[b / lanes][b % lanes]
+      inverse[b * size + a] = row[b / lanes][b % lanes]
+    }
   }
 
   inverse

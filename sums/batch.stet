@@ -48,6 +48,8 @@ fn sum_round(values: [F64], width: Size) -> Deviations? fails TooLarge {
   // A value that's too large leaves its mark on the center or on the squares, so only then is it
   // looked for. An infinite center would make complete rows look incomplete, so that comes first.
   if not guess.all(value => value.abs() <= largest_value / 4.0) { screen.check(values, width) }
+  if values.size == width { return Deviations.of_row(guess) }
+
   sums = sum_around(values, guess)
   for column in 0..width {
     if not (sums.squares(column) <= largest_value * largest_value / 4.0) {

@@ -140,6 +140,15 @@ test "a missing value drops just its own row, wherever it is" {
   expect_plain_sums(rows, width)
 }
 
+test "a batch of one row gives that row, or is refused like any other" {
+  width = each(1, 3, 17, 130)
+  var row = List.filled_by(width, at => [0.1, 0.0, 1.0, -1e140][at % 4])
+  expect_plain_sums([row], width)
+
+  row[width - 1] = each(1.000001e140, -F64.infinity())
+  expect reduce(row, width) fails TooLarge { at: width - 1 }
+}
+
 test "a lone complete row is found, wherever it is" {
   width = each(2, 17)
   var rows = List.filled(101, List.filled(width, F64.nan()))

@@ -21,6 +21,18 @@ pub data Deviations {
   products: List<F64>,
 }
 
+// A lone row is its own center, so it has nothing to sum.
+pub fn Deviations.of_row(take row: List<F64>) -> Deviations {
+  width = row.size
+  Deviations {
+    rows: 1,
+    center: row,
+    totals: List.filled(width, 0.0),
+    varies: List.filled(width, false),
+    products: List.filled(triangle(width), 0.0),
+  }
+}
+
 pub fn Deviations.squares(self, column: Size) -> F64 { @products[triangle(column) + column] }
 
 // How far a column's mean is from its center.

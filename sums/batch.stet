@@ -12,13 +12,15 @@ import ./wide
 pub fn add(edit moments: Moments, values: [F64], width: Size) fails TooLarge {
   require width > 0, values.size % width == 0
   require moments.rows <= Int.max_value() - values.size / width
-  tested claim old moments.rows <= moments.rows <= old moments.rows + values.size / width
-  tested claim if fails { identical(moments, old moments) }
+  claim old moments.rows <= moments.rows <= old moments.rows + values.size / width
+  claim if fails { identical(moments, old moments) }
 
   round_size = width
     * if width <= narrow.max_width { narrow.max_rows } else { wide.max_rows(width) }
   if values.size <= round_size {
-    if sum_round(values, width) is some(added) { moments.add(added) }
+    added = sum_round(values, width) else return
+    check_count(added.rows, values.size / width)
+    moments.add(added)
     return
   }
 
@@ -32,7 +34,15 @@ pub fn add(edit moments: Moments, values: [F64], width: Size) fails TooLarge {
     if added is some(sums) { rounds.add(sums) }
   }
 
+  check_count(rounds.rows, values.size / width)
   moments.merge(rounds)
+}
+
+// The vector code's count isn't proved, so it's checked before the moments change.
+fn check_count(complete: Int, rows: Int) {
+  claim complete <= rows
+
+  if complete > rows { panic("a batch can't have more complete rows than rows") }
 }
 
 // Returns none if no row is complete.

@@ -78,23 +78,23 @@ Sums can't resolve an error below 3.2e-7 × (1 + Σ|b|) × sd(target). So a perf
 
 ## Speed
 
-These are from bench/main.stet, on four 2.1 GHz Xeon cores with AVX-512, with 1% of the rows incomplete. Peak memory was the batch plus 5 MB for a few columns, and plus 210 MB for 1,000.
+These are from bench/year.stet, on four shared 2.1 GHz Xeon cores with AVX-512. It streams 360 days of batches, of 1,000 to 100,000 rows with 5% incomplete, merges each day's summary, and fits and validates a model every 30 days. The batches come from 1 GB of rows in memory, which the last column leaves out.
 
-| Columns | Rows | Data | Adding | Fitting |
-|-:|-:|-:|-:|-:|
-| 2 | 5 billion | 80 GB | 10 s | under 1 ms |
-| 8 | 1 billion | 64 GB | 3.4 s | under 1 ms |
-| 32 | 200 million | 51 GB | 4.1 s | under 1 ms |
-| 200 | 10 million | 16 GB | 4.9 s | 4 ms |
-| 1,000 | 200,000 | 1.6 GB | 2.7 s | 0.6 s |
+| Columns | Rows | Data | In all | Each fit | Peak memory |
+|-:|-:|-:|-:|-:|-:|
+| 10 | 500 million | 40 GB | 1.3 s | under 1 ms | 1.5 MB |
+| 40 | 100 million | 32 GB | 1.7 s | under 1 ms | 3 MB |
+| 500 | 5 million | 20 GB | 6.3 s | 15 ms | 17 MB |
 
-A batch of 1 MB or more is split among cores, and the sums don't depend on how many there are. Adding a row at a time is about 100 times slower.
+To repeat one, run `stet build bench/year.stet -o tmp/year && tmp/year 40 100000000`. bench/main.stet times batches of any one size.
+
+A batch of a few thousand rows or more is split among cores. The sums don't depend on how many there are, or on whether they have AVX-512. Adding a row at a time is about 200 times slower.
 
 ## What's proved, and what's tested
 
 Proved, for every call that doesn't panic:
 - A merge adds both row counts exactly. It's refused only if the columns differ or the total would pass 2⁶³ − 1.
-- A batch that's accepted raises the total of used and skipped rows by exactly its number of rows.
+- A batch that's accepted raises the total of used and skipped rows by exactly its number of rows. That it uses no more rows than it has is checked on every call.
 - A batch or a merge that's refused leaves the summary as it was.
 
 Only tested:

@@ -8,7 +8,7 @@ import ../sums/moments { Moments }
 import ../sums/vector { Vector, add_lanes, lanes, plus_magnitudes, plus_multiple, plus_products }
 import ./rows { Rows }
 
-// How far rounding may move a correlation. A batch's sums can lose about 5e-14 at worst, merges add
+// How far rounding may move a correlation. A batch's sums can lose about 7e-14 at worst, merges add
 // next to nothing, and the rest is room for the sweeps.
 pub const rounding = 1e-13
 

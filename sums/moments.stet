@@ -114,7 +114,7 @@ simd fn merge_row(edit row: [Precise], a: Size, other: Moments, gaps: Gaps) {
   (products, sizes) = (other.products[triangle(a)..][..row.size], gaps.sizes[..row.size])
   weighted_gap = gaps.weight * gaps.sizes[a]
   for b in 0..row.size {
-    row[b] = row[b].plus(products[b].high + weighted_gap * sizes[b])
+    row[b] = row[b].plus_both(products[b], weighted_gap * sizes[b])
   }
 }
 

@@ -29,3 +29,15 @@ test "rounding doesn't pile up over many merges" {
   for _ in 0..100_000 { total.merge(pair) }
   expect total.product(0, 0) == 100_000.0 * pair.product(0, 0)
 }
+
+test "rounding doesn't pile up when it's the larger set that's merged into the smaller" {
+  var pair = point(0.1, 0.0), total = Moments.new(2)
+  pair.merge(point(0.4, 0.0))
+  for _ in 0..100_000 {
+    var today = copy pair
+    today.merge(total)
+    total = today
+  }
+
+  expect total.product(0, 0) == 100_000.0 * pair.product(0, 0)
+}

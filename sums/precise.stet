@@ -15,6 +15,12 @@ pub inline fn Precise.plus(self, amount: F64) -> Precise {
   Precise.sum(sum.high, sum.low + @low)
 }
 
+// Both numbers keep all their digits, so only `amount` is rounded as an F64 would be.
+pub inline fn Precise.plus_both(self, other: Precise, amount: F64) -> Precise {
+  sum = Precise.sum(@high, other.high)
+  Precise.sum(sum.high, (sum.low + (@low + other.low)) + amount)
+}
+
 // The difference keeps all its digits even when the two numbers are large and close.
 pub inline fn Precise.minus(self, other: Precise) -> F64 {
   (@high - other.high) + (@low - other.low)

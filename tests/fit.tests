@@ -161,3 +161,17 @@ test "a lone spike in a block's first row stays within the tolerance" {
   rows = List<List<F64>>.filled_by(256, at => [if at == 0 { spike } else { 0.0 }])
   _ = expect_plain_coefficients(fit_all(rows), rows)
 }
+
+// The other way round is more usual, but nothing tells a caller which summary should be edited.
+test "merging the history into each new day's summary stays within the tolerance" {
+  rows = draw(each(1..=3), 5, z => [z[0] + z[1], z[1]])
+  day = summarize(rows)
+  var history = copy day
+  for _ in 0..50_000 {
+    var today = copy day
+    today.merge(history)
+    history = today
+  }
+
+  _ = expect_plain_coefficients(fit(history, "y", Options { required: ["a"] }), rows)
+}

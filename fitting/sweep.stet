@@ -8,8 +8,8 @@ import ../sums/moments { Moments }
 import ../sums/vector { Vector, add_lanes, lanes, plus_magnitudes, plus_multiple, plus_products }
 import ./rows { Rows }
 
-// How far rounding may move a correlation. A batch's sums can lose about 7e-14 at worst, merges add
-// next to nothing, and the rest is room for the sweeps.
+// How far rounding may move a correlation. A batch's sums can lose 9e-14 at worst, as
+// tests/rounding.tests works out. Merges add next to nothing, and the rest is room for the sweeps.
 pub const rounding = 1e-13
 
 // A combination of columns has canceled if this fraction of its parts' lengths is all that's left.

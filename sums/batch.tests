@@ -1,6 +1,7 @@
 import math
 import random
 import ../tests/plain
+import ./deviations
 import ./precise { Precise }
 
 fn reduce(values: [F64], width: Size) -> Moments {
@@ -123,6 +124,54 @@ test "a sample that misleads costs no digits" {
   for at, edit row in rows { row[0] = F64(at) }
   for sampled in center.sample(rows.flatten(), width) {
     rows[sampled[0].to_int() else panic("it's a row's number")][2] = 1e6
+  }
+
+  expect_plain_sums(rows, width)
+}
+
+// Column 0 numbers the rows, and `value` makes the last column, given whether the row is sampled.
+fn with_misleading_sample(width: Size, value: fn(Int, Bool) -> F64) -> List<List<F64>> {
+  var rows = List<List<F64>>.filled_by(600, at => List.filled(width, F64(at)))
+  sampled = center.sample(rows.flatten(), width).map(row => row[0])
+  for at, edit row in rows { row[width - 1] = value(at, sampled.has(row[0])) }
+  rows
+}
+
+// The square of the distance from the center that was used to the mean, over the variance.
+fn drift_of_last_column(rows: [List<F64>]) -> F64 {
+  width = rows[0].size
+  sums = sum_round(rows.flatten(), width) else panic("the rows are complete")
+  column = plain.column(rows, width - 1)
+  variance = plain.length(plain.centered(column)).powi(2) / F64(rows.size)
+  (sums.center[width - 1] - plain.mean(column)).powi(2) / variance
+}
+
+// The tolerance counts on these limits, in tests/rounding.tests.
+test "the center that's used is near the mean, however far off the sample is" {
+  distance = each(-1.0, 1.0) * each(0.5, 0.75, 0.8, 0.9, 1.2, 2.0, 1e6)
+  rows = with_misleading_sample(each(2, 13), (at, is_sampled) => {
+    if is_sampled { distance } else { [-1.0, 1.0][at % 2] }
+  })
+
+  expect drift_of_last_column(rows) <= deviations.max_drift
+}
+
+test "only a column whose sums are exact may be centered further from its mean" {
+  (tenths, level) = (each(3, 4, 6, 8, 9, 10), each(1.0, -1.0, 0.1, 1.1))
+  rows = with_misleading_sample(each(2, 13), (at, is_sampled) => {
+    if is_sampled or at % 10 >= tenths { 0.0 } else { level }
+  })
+
+  limit = if level.abs() == 1.0 { deviations.max_indicator_drift } else { deviations.max_drift }
+  expect drift_of_last_column(rows) <= limit
+}
+
+// No F64 is near enough to the mean, so it's the sums' exactness that saves the digits.
+test "a column of two neighboring floats keeps its digits" {
+  (width, tenths) = (each(3, 13), each(1, 4, 5, 6))
+  var rows = sample(6, 600, width)
+  for at, edit row in rows {
+    row[1] = if at % 10 < tenths { 1e15 } else { 1e15 + 0.125 }
   }
 
   expect_plain_sums(rows, width)

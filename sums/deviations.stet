@@ -5,11 +5,11 @@ import ./triangle { triangle }
 
 // Moving the products from the center to the mean cancels some of their digits. With the square of
 // that distance at most this share of the variance, their rounding error grows at most 3.3 times.
-const max_drift = 0.5
+pub const max_drift = 0.5
 
 // An indicator's own sums are exact, so it can be centered on a value that a quarter of its rows
 // have.
-const max_indicator_drift = 3.0
+pub const max_indicator_drift = 3.0
 
 pub data Deviations {
   rows: Size,

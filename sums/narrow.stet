@@ -17,9 +17,15 @@ const streams = 8
 const block_groups = 16
 
 // These keep each chain of additions short, which limits its rounding.
-const max_part_rows = 96 * block_groups * lanes
+const max_part_blocks = 96
 const max_parts = 16
+
+const max_part_rows = max_part_blocks * block_groups * lanes
 pub const max_rows = max_parts * max_part_rows
+
+// The most additions that a product goes through: in its block, in its part, across the lanes and
+// among the parts. tests/rounding.tests checks that the stated tolerance has room for them.
+pub const longest_chain = block_groups + max_part_blocks + 3 + max_parts
 
 // Less than this isn't worth waking another core for.
 const min_part_values = 2048

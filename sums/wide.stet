@@ -10,7 +10,8 @@ import ./tiles { Block, Marks, Tiles, Upcoming, block_rows, streams, very_wide }
 import ./vector { Vector, lanes, lanes_where, load, minus, plus_products, zeros }
 
 // This keeps each chain of additions short, which limits its rounding.
-const max_part_rows = 64 * block_rows
+const max_part_blocks = 64
+const max_part_rows = max_part_blocks * block_rows
 
 // Smaller parts let a fast core make up for a slow one.
 const part_rows = 32 * block_rows
@@ -24,6 +25,10 @@ fn max_parts(width: Size) -> Size {
 }
 
 pub fn max_rows(width: Size) -> Size { max_parts(width) * max_part_rows }
+
+// The most additions that a product goes through: in its block, in its part and among the parts.
+// tests/rounding.tests checks that the stated tolerance has room for them.
+pub fn longest_chain(width: Size) -> Int { block_rows + max_part_blocks + max_parts(width) }
 
 // This doesn't depend on the number of cores, so that every machine gives the same bits.
 fn part_count(rows: Size, width: Size) -> Size {

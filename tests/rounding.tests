@@ -1,0 +1,59 @@
+// Works out the worst that rounding can do to a batch's sums, from the limits in the code.
+//
+// An error here is a share of the product of two columns' centered lengths, to first order.
+// sums/batch.tests checks that the center keeps to its limits, and test/chains.stet that the chains
+// of additions are no longer than they're said to be.
+
+import runfit { Options, fit }
+import ../fitting/sweep { rounding }
+import ../sums/deviations { max_drift, max_indicator_drift }
+import ../sums/narrow
+import ../sums/wide
+import ./samples { summarize }
+
+// The two deviations are rounded before the chain, and the move to the means and the merge after.
+const other_roundings = 10
+
+// `drift` is the square of the distance from the center to the mean, over the variance.
+type Column { drift: F64, has_exact_total: Bool }
+
+// Errors are shares of the length around the center, which is this much more than around the mean.
+fn Column.length(self) -> F64 { (1.0 + @drift).sqrt() }
+
+fn Column.total_error(self) -> F64 {
+  if @has_exact_total { 0.0 } else { @length() }
+}
+
+// How many times a chain's error a cross product's can be. Each total's error is multiplied by the
+// other column's distance from its center, and in a later merge by its gap from the other means.
+fn growth(a: Column, b: Column) -> F64 {
+  in_batch =
+    a.length() * b.length() + a.total_error() * b.drift.sqrt() + b.total_error() * a.drift.sqrt()
+  in_batch.hypot(a.total_error().hypot(b.total_error()))
+}
+
+fn longest_chain(width: Size) -> Int {
+  if width <= narrow.max_width { narrow.longest_chain } else { wide.longest_chain(width) }
+}
+
+test "the worst rounding in a batch leaves a tenth of the tolerance for the fit" {
+  measurement = Column { drift: max_drift, has_exact_total: false }
+  indicator = Column { drift: max_indicator_drift, has_exact_total: true }
+  worst_growth = max(growth(measurement, measurement), growth(measurement, indicator))
+  for width in 1..=10_000 {
+    chain_error = F64(longest_chain(width) + other_roundings) * F64.epsilon() / 2.0
+    expect worst_growth * chain_error <= 0.9 * rounding
+  }
+}
+
+// So that a wider tolerance can't be what makes the other tests pass.
+test "a term's tolerance is the one that the README states" {
+  // a and b have the same spread and a correlation of 0.6, and y is 2 a - b.
+  rows: List<List<F64>> = [[0.0, 1.0, 2.0], [3.0, 2.0, 1.0], [2.0, 3.0, 4.0], [5.0, 4.0, 3.0]]
+  spread_ratio = (13.0 / 5.0).sqrt()
+  stated = 1e-13 * (1.0 + 3.0 / spread_ratio) * (1.6 / 0.64) * spread_ratio
+
+  model = fit(summarize(rows), "y", Options { required: ["a", "b"] })
+  expect model.terms.size == 2
+  for term in model.terms { expect term.tolerance.is_near(stated, 1e-9 * stated) }
+}

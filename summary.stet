@@ -4,6 +4,7 @@ import bytes { Bytes }
 import ./problem { Cell, Problem }
 import ./sums/batch
 import ./sums/moments { Moments }
+import ./sums/rules
 
 // All that a fit needs to know about any number of rows. Its size depends only on the columns.
 pub type Summary {
@@ -37,8 +38,13 @@ pub fn Summary.rows(self) -> Int { @moments.rows }
 
 // Adds a batch, which holds one row after another, with NaN for a missing value.
 pub fn Summary.add(edit self, values: [F64]) fails Problem {
-  spec total = old @rows() + old @skipped + values.size / old @columns.size
+  spec row_size = old @columns.size
+  spec total = old @rows() + old @skipped + values.size / row_size
+  spec is_valid = values.size % row_size == 0
+    and total <= Int.max_value()
+    and rules.count(:too_large, values, row_size) == 0
 
+  claim if is_valid { succeeds }
   claim if succeeds { @rows() + @skipped == total }
   claim @rows() >= old @rows() and @skipped >= old @skipped
   claim if fails { identical(self, old self) }
@@ -49,6 +55,7 @@ pub fn Summary.add(edit self, values: [F64]) fails Problem {
 
   rows_before = @rows()
   batch.add(edit @moments, values, width) catch e {
+    proof rules.culprit_is_counted(values, width, e.at)
     fail :too_large(Cell { row: e.at / width, column: @columns[e.at % width] })
   }
 

@@ -4,6 +4,7 @@ import ./center
 import ./deviations { Deviations }
 import ./moments { Moments }
 import ./narrow
+import ./rules { is_culprit }
 import ./screen { TooLarge, largest_value }
 import ./tiles { very_wide }
 import ./wide
@@ -14,28 +15,35 @@ pub fn add(edit moments: Moments, values: [F64], width: Size) fails TooLarge {
   require moments.rows <= Int.max_value() - values.size / width
   claim old moments.rows <= moments.rows <= old moments.rows + values.size / width
   claim if fails { identical(moments, old moments) }
+  claim if fails problem { is_culprit(values, width, problem.at) }
 
-  round_size = width
-    * if width <= narrow.max_width { narrow.max_rows } else { wide.max_rows(width) }
-  if values.size <= round_size {
+  (rows, round_rows) = (values.size / width, max_rows(width))
+  if rows <= round_rows {
     added = sum_round(values, width) else return
-    check_count(added.rows, values.size / width)
+    check_count(added.rows, rows)
     moments.add(added)
     return
   }
 
   // A later round may still be refused, so the rounds are kept apart until the end.
   var rounds = Moments.new(width)
-  for start in 0..values.size by round_size {
-    added = sum_round(values[start..].first_items(round_size), width) catch e {
-      fail TooLarge { at: start + e.at }
+  for first in 0..rows by round_rows {
+    end = min(first + round_rows, rows)
+    added = sum_round(values[first * width..end * width], width) catch e {
+      proof rules.culprit_of_slice(values, width, first, end, e.at)
+      fail TooLarge { at: first * width + e.at }
     }
 
     if added is some(sums) { rounds.add(sums) }
   }
 
-  check_count(rounds.rows, values.size / width)
+  check_count(rounds.rows, rows)
   moments.merge(rounds)
+}
+
+// The most rows that are summed in one round.
+fn max_rows(width: Size) -> Size {
+  if width <= narrow.max_width { narrow.max_rows } else { wide.max_rows(width) }
 }
 
 // The vector code's count isn't proved, so it's checked before the moments change.
@@ -47,7 +55,8 @@ fn check_count(complete: Int, rows: Int) {
 
 // Returns none if no row is complete.
 fn sum_round(values: [F64], width: Size) -> Deviations? fails TooLarge {
-  require width > 0
+  require width > 0, values.size % width == 0
+  claim if fails problem { is_culprit(values, width, problem.at) }
 
   sample = center.sample(values, width)
   if sample.is_empty() { return none }

@@ -1,0 +1,84 @@
+// Which of a batch's rows are used, and which get it refused. Only claims use these, so they share
+// nothing with the code that they judge.
+
+// A row is complete if it has no missing value, and too large if it also has one beyond ±1e140.
+pub type Kind = complete | too_large
+
+pub spec fn is_kind(kind: Kind, row: [F64]) -> Bool {
+  (every value in row { not value.is_nan() })
+    and (kind == :complete or any value in row { value.abs() > 1e140 })
+}
+
+// `values` holds one row after another. A row that's past their end is of no kind.
+pub spec fn row_is(kind: Kind, values: [F64], width: Int, number: Int) -> Bool {
+  0 <= number * width < number * width + width <= values.size
+    and is_kind(kind, values[number * width..number * width + width])
+}
+
+// How many of the first `rows` rows are of this kind.
+pub spec fn count_first(kind: Kind, values: [F64], width: Int, rows: Int) -> Int {
+  decreases rows
+  claim 0 <= result <= max(rows, 0)
+
+  if rows <= 0 { return 0 }
+  count_first(kind, values, width, rows - 1) + Int(row_is(kind, values, width, rows - 1))
+}
+
+pub spec fn count(kind: Kind, values: [F64], width: Int) -> Int {
+  if width > 0 { count_first(kind, values, width, values.size / width) } else { 0 }
+}
+
+// Whether the value at this position is a reason to refuse the batch.
+pub spec fn is_culprit(values: [F64], width: Int, at: Int) -> Bool {
+  width > 0
+    and 0 <= at < values.size
+    and values[at].abs() > 1e140
+    and row_is(:complete, values, width, at / width)
+}
+
+pub proof fn zero_means_none(kind: Kind, values: [F64], width: Int, rows: Int) {
+  claim (count_first(kind, values, width, rows) == 0)
+    == every number in 0..rows { not row_is(kind, values, width, number) }
+
+  if rows > 0 { zero_means_none(kind, values, width, rows - 1) }
+}
+
+// Some whole rows count the same whether or not they're cut out of the batch.
+pub proof fn count_of_slice(kind: Kind, values: [F64], width: Int, from: Int, to: Int) {
+  require width > 0, 0 <= from <= to, to * width <= values.size
+  claim 0 <= from * width <= to * width
+  claim count(kind, values[from * width..to * width], width)
+    == count_first(kind, values, width, to) - count_first(kind, values, width, from)
+
+  spec slice = values[from * width..to * width]
+  prove slice.size / width == to - from
+  prove every rows in 0..to - from + 1 {
+    count_first(kind, slice, width, rows)
+      == count_first(kind, values, width, from + rows) - count_first(kind, values, width, from)
+  }
+}
+
+pub proof fn none_past_the_end(kind: Kind, values: [F64], width: Int, rows: Int) {
+  require width > 0, rows >= values.size / width
+  decreases rows
+  claim count_first(kind, values, width, rows) == count(kind, values, width)
+
+  if rows > values.size / width { none_past_the_end(kind, values, width, rows - 1) }
+}
+
+pub proof fn culprit_of_slice(values: [F64], width: Int, from: Int, to: Int, at: Int) {
+  require 0 <= from * width <= to * width <= values.size
+  require is_culprit(values[from * width..to * width], width, at)
+  claim is_culprit(values, width, from * width + at)
+
+  prove (from * width + at) / width == from + at / width
+}
+
+pub proof fn culprit_is_counted(values: [F64], width: Int, at: Int) {
+  require is_culprit(values, width, at)
+  claim count(:too_large, values, width) > 0
+
+  prove row_is(:too_large, values, width, at / width)
+
+  zero_means_none(:too_large, values, width, values.size / width)
+}

@@ -1,41 +1,84 @@
 // Guesses each column's mean from a sample of the rows, so that one pass can sum around it.
 
+import ./rules { count_first }
+
 const sample_rows = 48
 
 // A smaller sample can't spare its two extremes.
 const rows_to_trim = 16
 
+// Some rows, whose search for a complete one begins at `start` and wraps around.
+type Stretch { from: Size, start: Size, to: Size }
+
 // Returns complete rows from all over `values`, and at least one if there is one.
 pub simd fn sample(values: [F64], width: Size) -> List<[F64]> {
   require width > 0
+  claim result.is_empty() == (rules.count(:complete, values, width) == 0)
+  claim every row in result { row.size == width }
 
   rows = values.size / width
+  if rows == 0 { return [] }
+
   count = min(rows, sample_rows)
-  var stretches = List<(Size, Size, Size)>()
+  var stretches = List<Stretch>()
   for number in 0..count {
+    invariant stretches.size == number
+    invariant every at, each in stretches {
+      each.from == rows * at / count
+        and each.to == rows * (at + 1) / count
+        and each.from <= each.start <= each.to <= rows
+    }
+
     (from, to) = (rows * number / count, rows * (number + 1) / count)
 
     // Evenly spaced rows could all have the same hour or shop, so each is moved a different way.
     start = from + (to - from) * (number * 159 % 256) / 256
     values.prefetch(start * width)
     values.prefetch(start * width + width - 1)
-    stretches.push((from, start, to))
+    stretches.push(Stretch { from, start, to })
   }
 
-  stretches.filter_map(((from, start, to)) => {
-    first_complete(values[start * width..to * width], width)
-      else first_complete(values[from * width..start * width], width)
-  })
+  var found = List<[F64]>()
+  for number, stretch in stretches {
+    invariant found.is_empty()
+      == (count_first(:complete, values, width, rows * number / count) == 0)
+    invariant every row in found { row.size == width }
+
+    row = first_complete(values, width, stretch.start, stretch.to)
+      else first_complete(values, width, stretch.from, stretch.start)
+    if row is some(complete) { found.push(complete) }
+  }
+
+  found
 }
 
-inline fn first_complete(values: [F64], width: Size) -> [F64]? {
-  require width > 0
+inline fn first_complete(values: [F64], width: Size, from: Size, to: Size) -> [F64]? {
+  require width > 0, from <= to, to * width <= values.size
+  spec before = count_first(:complete, values, width, from)
 
-  for at in 0..values.size by width {
-    row = values[at..][..width]
+  claim count_first(:complete, values, width, to) >= before + Int(result is not none)
+  claim if result is some(row) {
+    row.size == width
+  } else {
+    count_first(:complete, values, width, to) == before
+  }
+
+  for number in from..to {
+    invariant count_first(:complete, values, width, number) == before
+
+    row = values[number * width..][..width]
     var missing = 0
-    for value in row { missing |= Int(value.is_nan()) }
-    if missing == 0 { return row }
+    for at, value in row {
+      invariant 0 <= missing <= 1 and (missing == 0) == every k in 0..at { not row[k].is_nan() }
+
+      missing |= Int(value.is_nan())
+    }
+
+    prove (missing == 0) == rules.row_is(:complete, values, width, number)
+    if missing == 0 {
+      proof rules.count_grows(:complete, values, width, number + 1, to)
+      return row
+    }
   }
 
   none

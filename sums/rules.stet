@@ -43,6 +43,13 @@ pub proof fn zero_means_none(kind: Kind, values: [F64], width: Int, rows: Int) {
   if rows > 0 { zero_means_none(kind, values, width, rows - 1) }
 }
 
+pub proof fn count_grows(kind: Kind, values: [F64], width: Int, from: Int, to: Int) {
+  require from <= to
+  claim 0
+    <= count_first(kind, values, width, to) - count_first(kind, values, width, from)
+    <= to - from
+}
+
 // Some whole rows count the same whether or not they're cut out of the batch.
 pub proof fn count_of_slice(kind: Kind, values: [F64], width: Int, from: Int, to: Int) {
   require width > 0, 0 <= from <= to, to * width <= values.size

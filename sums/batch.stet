@@ -56,6 +56,7 @@ fn check_count(complete: Int, rows: Int) {
 // Returns none if no row is complete.
 fn sum_round(values: [F64], width: Size) -> Deviations? fails TooLarge {
   require width > 0, values.size % width == 0
+  proved require values.size <= max_rows(width) * width
   claim if fails problem { is_culprit(values, width, problem.at) }
 
   sample = center.sample(values, width)
@@ -86,6 +87,9 @@ fn sum_round(values: [F64], width: Size) -> Deviations? fails TooLarge {
 }
 
 fn sum_around(values: [F64], centers: [F64]) -> Deviations {
+  proved require values.size <= max_rows(centers.size) * centers.size
+  claim result.center.size == centers.size
+
   if centers.size <= narrow.max_width {
     narrow.sum(values, centers)
   } else {

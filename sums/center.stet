@@ -88,6 +88,7 @@ inline fn first_complete(values: [F64], width: Size, from: Size, to: Size) -> [F
 // The first row is subtracted before anything is added up, so a constant comes out exactly.
 pub simd fn of(sample: [[F64]]) -> List<F64> {
   require sample.size > 0
+  claim result.size == sample[0].size
 
   origin = sample[0]
   width = origin.size

@@ -1,6 +1,7 @@
 // Sums over some complete rows, of each value's deviation from its column's center.
 
 import ./precise { Precise }
+import ./rules
 import ./triangle { triangle }
 
 // Moving the products from the center to the mean cancels some of their digits. With the square of
@@ -13,6 +14,8 @@ pub const max_indicator_drift = 3.0
 
 pub data Deviations {
   rows: Size,
+  // If this is false, no complete row has a value that's too large.
+  may_be_too_large: Bool,
   center: List<F64>,
   totals: List<F64>,
   // Whether any deviation isn't zero. Squares can't tell, as tiny ones round to 0.
@@ -21,11 +24,18 @@ pub data Deviations {
   products: List<F64>,
 }
 
+// Each complete row was counted once, and none that's too large went unnoticed.
+pub spec fn Deviations.is_tally_of(self, values: [F64], width: Int) -> Bool {
+  @rows == rules.count(:complete, values, width)
+    and (@may_be_too_large or rules.count(:too_large, values, width) == 0)
+}
+
 // A lone row is its own center, so it has nothing to sum.
 pub fn Deviations.of_row(take row: List<F64>) -> Deviations {
   width = row.size
   Deviations {
     rows: 1,
+    may_be_too_large: false,
     center: row,
     totals: List.filled(width, 0.0),
     varies: List.filled(width, false),
@@ -39,6 +49,8 @@ pub fn Deviations.squares(self, column: Size) -> F64 { @products[triangle(column
 pub fn Deviations.shift(self, column: Size) -> F64 { @totals[column] / F64(@rows) }
 
 pub fn Deviations.means(self) -> List<Precise> {
+  claim result.size == @center.size
+
   List.filled_by(@center.size, column => Precise.sum(@center[column], @shift(column)))
 }
 

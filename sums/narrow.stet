@@ -3,10 +3,17 @@
 // Each group of eight rows is turned on its side, so that a vector holds one column and each lane a
 // row. Every product then fills a vector, and an incomplete row is just a lane of zeros.
 
+part proofs/narrow
+
 import parallel
 import ./deviations { Deviations }
+import ./rules { Kind, count, count_between, count_first }
+import ./screen { largest_value }
+import ./streams as reading { Streams }
 import ./triangle { triangle }
-import ./vector { Vector, add_lanes, lanes, lanes_where, load, plus, plus_products, zeros }
+import ./vector {
+  Vector, add_lanes, lanes, lanes_where, load, plus, plus_magnitudes, plus_products, zeros,
+}
 
 pub const max_width = 12
 
@@ -15,6 +22,9 @@ const streams = 8
 
 // A block, and the next one that's on its way, fit in a 32 KB cache.
 const block_groups = 16
+
+// In a turn, each stream gives one group.
+const block_turns = block_groups / streams
 
 // These keep each chain of additions short, which limits its rounding.
 const max_part_blocks = 96
@@ -31,7 +41,9 @@ pub const longest_chain = block_groups + max_part_blocks + 3 + max_parts
 const min_part_values = 2048
 
 pub fn sum(values: [F64], center: [F64]) -> Deviations {
-  require 0 < center.size <= max_width
+  require 0 < center.size <= max_width, values.size > 0, values.size % center.size == 0
+  proved require values.size <= max_rows * center.size
+  claim result.is_tally_of(values, center.size) and result.center.size == center.size
 
   match center.size {
     1 => sum_parts<1>(values, center)
@@ -50,37 +62,60 @@ pub fn sum(values: [F64], center: [F64]) -> Deviations {
 }
 
 // A column's `sums` are its products with each column up to itself, and then its total.
-type Part<width> { rows: Size, varies: [Bool; width], sums: [[F64; width + 1]; width] }
+type Part<width> {
+  rows: Size,
+  may_be_too_large: Bool,
+  varies: [Bool; width],
+  sums: [[F64; width + 1]; width],
+}
 
 fn sum_parts<width>(values: [F64], center: [F64]) -> Deviations {
-  require width > 0, center.size == width
+  require width > 0, center.size == width, values.size > 0, values.size % width == 0
+  proved require values.size <= max_rows * width
+  claim result.is_tally_of(values, width) and result.center.size == width
 
   // The split doesn't depend on the number of cores, so that every machine gives the same bits.
-  groups = values.size.ceil_div(lanes * width)
+  rows = values.size / width
+  groups = rows.ceil_div(lanes)
   parts = if values.size < 4 * min_part_values {
     1
   } else {
     (groups * lanes).ceil_div(max_part_rows).round_up(4)
   }
 
-  part_size = groups.ceil_div(parts).round_up(streams) * lanes * width
+  part_rows = groups.ceil_div(parts).round_up(streams) * lanes
   var fixed_center = [0.0; width]
   fixed_center.copy_from(center)
-  results = parallel.filled_by(
-    values.size.ceil_div(part_size),
-    number => sum_part<width>(values.chunk_up_to(number, part_size), fixed_center),
-  )
+  results = parallel.filled_by(rows.ceil_div(part_rows), number => {
+    (from, to) = (number * part_rows, min((number + 1) * part_rows, rows))
+    sum_part<width>(values[from * width..to * width], fixed_center)
+  })
+
+  // `longest_chain` counts on this.
+  prove results.size <= max_parts
 
   var total = Deviations {
     rows: 0,
+    may_be_too_large: false,
     center,
     totals: List.filled(width, 0.0),
     varies: List.filled(width, false),
     products: List.filled(triangle(width), 0.0),
   }
 
-  for part in results {
+  for number, part in results {
+    invariant total.rows == count_first(:complete, values, width, min(number * part_rows, rows))
+    invariant total.may_be_too_large
+      or count_first(:too_large, values, width, min(number * part_rows, rows)) == 0
+
+    proof rules.count_of_slice(
+      values,
+      width,
+      number * part_rows,
+      min((number + 1) * part_rows, rows),
+    )
     total.rows += part.rows
+    total.may_be_too_large = total.may_be_too_large | part.may_be_too_large
     for a in 0..width {
       total.totals[a] += part.sums[a][width]
       total.varies[a] = total.varies[a] | part.varies[a]
@@ -97,36 +132,64 @@ type Upcoming { values: [F64], at: Int, stride: Int }
 // Asks for some lines of 64 bytes. Over a block's groups that goes round the streams, and covers
 // the share of each that follows `lines_done` for every group.
 inline fn Upcoming.fetch(self, group: Size, lines_done: Int, lines: Int) {
-  line = lines_done * (block_groups / streams) + group / streams * lines
+  line = lines_done * block_turns + group / streams * lines
   start = @at + group % streams * @stride + line * lanes
   for next in 0..lines { @values.prefetch(start + next * lanes) }
 }
 
 simd fn sum_part<width>(values: [F64], center: [F64; width]) -> Part<width> {
-  require width > 0
+  require width > 0, values.size % width == 0
+  proved require values.size <= max_part_rows * width
+  claim result.rows == count(:complete, values, width)
+  claim result.may_be_too_large or count(:too_large, values, width) == 0
 
   group_size = lanes * width
   stream_groups = values.size.ceil_div(group_size).ceil_div(streams)
   stride = stream_groups * group_size
+  spec order = Streams { values, width, count: streams, rows: stream_groups * lanes }
+  proof reading.cover_the_rows(order)
 
-  var part = Part { rows: 0, varies: [false; width], sums: [[0.0; width + 1]; width] }
+  var part = Part {
+    rows: 0,
+    may_be_too_large: false,
+    varies: [false; width],
+    sums: [[0.0; width + 1]; width],
+  }
+
   var block = [[zeros; width]; block_groups], sums = [[zeros; width + 1]; width]
-  var complete = 0
+  var complete = 0, large: u8 = 0
 
   // A last group that's short is filled up with incomplete rows.
   var last = [F64.nan(); lanes * width]
   last[..values.size % group_size].copy_from(values.last_items(values.size % group_size))
 
-  for first in 0..stream_groups by block_groups / streams {
-    upcoming = Upcoming { values, at: (first + block_groups / streams) * group_size, stride }
+  for number in 0..stream_groups.ceil_div(block_turns) {
+    invariant complete == seen(order, :complete, min(number * block_turns, stream_groups) * streams)
+    invariant large != 0
+      or seen(order, :too_large, min(number * block_turns, stream_groups) * streams) == 0
+
+    first = number * block_turns
+    upcoming = Upcoming { values, at: (first + block_turns) * group_size, stride }
     var filled: Size = 0
     for group in 0..min(block_groups, (stream_groups - first) * streams) {
+      invariant complete == seen(order, :complete, first * streams + group)
+      invariant large != 0 or seen(order, :too_large, first * streams + group) == 0
+
       upcoming.fetch(group, 0, width - 2 * band_count(width))
       at = group % streams * stride + (first + group / streams) * group_size
-      if at >= values.size { continue }
+      spec row = group % streams * order.rows + (first + group / streams) * lanes
+      prove at == row * width
+      proof next_group(order, first * streams + group, row)
+      if at >= values.size {
+        proof rules.count_of_padded(values, width, row, lanes, [])
+        continue
+      }
 
       rows = if at + group_size <= values.size { values[at..][..group_size] } else { last[..] }
-      complete += center_group(columns_of<width>(rows), center, edit block[filled])
+      proof rules.count_of_padded(values, width, row, lanes, rows)
+      (found, large_lanes) = center_group(rows, center, edit block[filled])
+      complete += found
+      large |= large_lanes
       filled += 1
     }
 
@@ -139,7 +202,7 @@ simd fn sum_part<width>(values: [F64], center: [F64; width]) -> Part<width> {
     }
   }
 
-  part.rows = complete
+  (part.rows, part.may_be_too_large) = (complete, large != 0)
   for a in 0..width {
     part.sums[a][width] = add_lanes(sums[a][width])
     for b in 0..=a { part.sums[a][b] = add_lanes(sums[a][b]) }
@@ -152,6 +215,9 @@ simd fn sum_part<width>(values: [F64], center: [F64; width]) -> Part<width> {
 // 2i, modulo the last position, so three rounds take row * width + column to column * 8 + row.
 inline fn columns_of<width>(rows: [F64]) -> [Vector; width] {
   require rows.size == lanes * width
+  claim every i in 0..width {
+    every k in 0..lanes { identical(result[i][k], rows[k * width + i]) }
+  }
 
   var vectors = [zeros; width]
   for i in 0..width { vectors[i] = load(rows, i * lanes) }
@@ -174,27 +240,69 @@ inline fn columns_of<width>(rows: [F64]) -> [Vector; width] {
   vectors
 }
 
-// Writes each value's deviation, or 0 if its row is incomplete, and counts the complete rows.
+// Writes each value's deviation, or 0 if its row is incomplete. Returns the number of complete
+// rows, and a bit for each of those that may be too large.
 inline fn center_group<width>(
-  columns: [Vector; width],
+  rows: [F64],
   center: [F64; width],
   edit group: [Vector; width],
-) -> Size {
-  // No square is negative, so even with infinities their sum is only a NaN if a value is.
-  var halves = [[0.0; lanes]; 2]
-  for i in 0..width {
-    halves[i % 2] = plus_products(halves[i % 2], columns[i], columns[i])
-  }
-
-  squares = plus(halves[0], halves[1])
-
-  for i in 0..width {
-    for k in 0..lanes {
-      group[i][k] = if squares[k].is_nan() { 0.0 } else { columns[i][k] - center[i] }
+) -> (Size, u8) {
+  require rows.size == lanes * width
+  claim result.0 == count(:complete, rows, width)
+  claim result.1 != 0 or count(:too_large, rows, width) == 0
+  claim every i in 0..width {
+    every k in 0..lanes {
+      identical(
+        group[i][k],
+        if rules.row_is(:complete, rows, width, k) { rows[k * width + i] - center[i] } else { 0.0 },
+      )
     }
   }
 
-  lanes - lanes_where(squares, x => x.is_nan()).count_ones()
+  columns = columns_of<width>(rows)
+  magnitudes = row_magnitudes(columns)
+  proof kinds_by_lane(magnitudes, columns, rows, width)
+  write_deviations(columns, center, magnitudes, edit group)
+  (lanes - vector.count_nans(magnitudes), vector.lanes_above(magnitudes, largest_value))
+}
+
+// No magnitude is negative, so even with infinities their sum is only a NaN if a value is.
+inline fn row_magnitudes<width>(columns: [Vector; width]) -> Vector {
+  claim every k in 0..lanes { is_magnitude_of(result[k], columns, k, width) }
+
+  var magnitudes = zeros
+  for i in 0..width {
+    invariant every k in 0..lanes { is_magnitude_of(magnitudes[k], columns, k, i) }
+
+    prove every k in 0..lanes {
+      is_magnitude_of(magnitudes[k] + columns[i][k].abs(), columns, k, i + 1)
+    } by {
+      next_column(magnitudes[k], columns, k, i)
+    }
+
+    magnitudes = plus_magnitudes(magnitudes, columns[i])
+  }
+
+  magnitudes
+}
+
+inline fn write_deviations<width>(
+  columns: [Vector; width],
+  center: [F64; width],
+  magnitudes: Vector,
+  edit group: [Vector; width],
+) {
+  claim every i in 0..width {
+    every k in 0..lanes {
+      identical(group[i][k], if magnitudes[k].is_nan() { 0.0 } else { columns[i][k] - center[i] })
+    }
+  }
+
+  for i in 0..width {
+    for k in 0..lanes {
+      group[i][k] = if magnitudes[k].is_nan() { 0.0 } else { columns[i][k] - center[i] }
+    }
+  }
 }
 
 // The triangle is summed in bands of columns, each with as many sums as AVX-512's registers hold.

@@ -24,6 +24,10 @@ pub spec fn count_first(kind: Kind, values: [F64], width: Int, rows: Int) -> Int
   count_first(kind, values, width, rows - 1) + Int(row_is(kind, values, width, rows - 1))
 }
 
+pub spec fn count_between(kind: Kind, values: [F64], width: Int, from: Int, to: Int) -> Int {
+  count_first(kind, values, width, to) - count_first(kind, values, width, from)
+}
+
 pub spec fn count(kind: Kind, values: [F64], width: Int) -> Int {
   if width > 0 { count_first(kind, values, width, values.size / width) } else { 0 }
 }
@@ -50,21 +54,6 @@ pub proof fn count_grows(kind: Kind, values: [F64], width: Int, from: Int, to: I
     <= to - from
 }
 
-// Some whole rows count the same whether or not they're cut out of the batch.
-pub proof fn count_of_slice(kind: Kind, values: [F64], width: Int, from: Int, to: Int) {
-  require width > 0, 0 <= from <= to, to * width <= values.size
-  claim 0 <= from * width <= to * width
-  claim count(kind, values[from * width..to * width], width)
-    == count_first(kind, values, width, to) - count_first(kind, values, width, from)
-
-  spec slice = values[from * width..to * width]
-  prove slice.size / width == to - from
-  prove every rows in 0..to - from + 1 {
-    count_first(kind, slice, width, rows)
-      == count_first(kind, values, width, from + rows) - count_first(kind, values, width, from)
-  }
-}
-
 pub proof fn none_past_the_end(kind: Kind, values: [F64], width: Int, rows: Int) {
   require width > 0, rows >= values.size / width
   decreases rows
@@ -88,4 +77,55 @@ pub proof fn culprit_is_counted(values: [F64], width: Int, at: Int) {
   prove row_is(:too_large, values, width, at / width)
 
   zero_means_none(:too_large, values, width, values.size / width)
+}
+
+// Some whole rows count the same whether or not they're cut out of the batch.
+pub proof fn count_of_slice(values: [F64], width: Int, from: Int, to: Int) {
+  require width > 0, 0 <= from <= to, to * width <= values.size
+  claim 0 <= from * width <= to * width
+  claim every kind: Kind {
+    count(kind, values[from * width..to * width], width)
+      == count_between(kind, values, width, from, to)
+  }
+
+  spec slice = values[from * width..to * width]
+  prove every kind: Kind {
+    count(kind, slice, width) == count_between(kind, values, width, from, to)
+  } by {
+    same_rows(kind, values, width, from, to - from, slice)
+  }
+}
+
+// `group` is a copy of some rows from `first` on, with NaN for any that are past the batch's end.
+pub proof fn count_of_padded(values: [F64], width: Int, first: Int, rows: Int, group: [F64]) {
+  require width > 0, first >= 0, rows >= 0, values.size % width == 0
+  require group.size == rows * width or (group.size == 0 and first * width >= values.size)
+  require every at in 0..group.size {
+    if first * width + at < values.size {
+      identical(group[at], values[first * width + at])
+    } else {
+      group[at].is_nan()
+    }
+  }
+
+  claim every kind: Kind {
+    count(kind, group, width) == count_between(kind, values, width, first, first + rows)
+  } by {
+    same_rows(kind, values, width, first, rows, group)
+  }
+}
+
+proof fn same_rows(kind: Kind, values: [F64], width: Int, first: Int, rows: Int, group: [F64]) {
+  require width > 0, rows >= 0, group.size <= rows * width
+  require every number in 0..rows {
+    row_is(kind, group, width, number) == row_is(kind, values, width, first + number)
+  },
+    first >= 0
+  claim count(kind, group, width) == count_between(kind, values, width, first, first + rows)
+
+  prove every done in 0..rows + 1 {
+    count_first(kind, group, width, done) == count_between(kind, values, width, first, first + done)
+  }
+
+  none_past_the_end(kind, group, width, rows)
 }

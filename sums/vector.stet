@@ -39,6 +39,8 @@ pub inline fn plus_multiple(sum: Vector, factor: F64, a: Vector) -> Vector {
 }
 
 pub inline fn plus_magnitudes(sum: Vector, a: Vector) -> Vector {
+  claim every k in 0..lanes { identical(result[k], sum[k] + a[k].abs()) }
+
   var total = zeros
   for k in 0..lanes { total[k] = sum[k] + a[k].abs() }
   total
@@ -56,4 +58,23 @@ pub inline fn lanes_where(a: Vector, passes: fn(F64) -> Bool) -> u8 {
   }
 
   found
+}
+
+pub inline fn lanes_above(a: Vector, limit: F64) -> u8 {
+  claim (result != 0) == any k in 0..lanes { a[k] > limit }
+
+  lanes_where(a, x => x > limit)
+}
+
+pub inline fn count_nans(a: Vector) -> Size {
+  claim result == nans_in_first(a, lanes)
+
+  lanes_where(a, x => x.is_nan()).count_ones()
+}
+
+pub spec fn nans_in_first(a: Vector, count: Int) -> Int {
+  require 0 <= count <= lanes
+  decreases count
+
+  if count == 0 { 0 } else { nans_in_first(a, count - 1) + Int(a[count - 1].is_nan()) }
 }

@@ -95,11 +95,13 @@ type Part { rows: Size, varies: List<u8>, tiles: Tiles }
 
 pub fn sum(values: [F64], center: [F64]) -> Deviations {
   require center.size >= lanes
+  claim result.center.size == center.size
 
   layout = Layout.new(center)
   total = sum_parts(values, layout)
   Deviations {
     rows: total.rows,
+    may_be_too_large: true,
     center,
     totals: layout.slots.map(slot => total.tiles.total(slot)),
     varies: layout.slots.map(slot => (total.varies[slot / lanes] >> (slot % lanes)) & 1 != 0),

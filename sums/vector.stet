@@ -8,6 +8,7 @@ pub const zeros: Vector = [0.0; lanes]
 
 pub inline fn load(values: [F64], at: Size) -> Vector {
   require at + lanes <= values.size
+  claim every k in 0..lanes { identical(result[k], values[at + k]) }
 
   var vector = zeros
   for k in 0..lanes { vector[k] = values[at + k] }
@@ -38,6 +39,14 @@ pub inline fn plus_multiple(sum: Vector, factor: F64, a: Vector) -> Vector {
   total
 }
 
+pub inline fn abs(a: Vector) -> Vector {
+  claim every k in 0..lanes { identical(result[k], a[k].abs()) }
+
+  var sizes = zeros
+  for k in 0..lanes { sizes[k] = a[k].abs() }
+  sizes
+}
+
 pub inline fn plus_magnitudes(sum: Vector, a: Vector) -> Vector {
   claim every k in 0..lanes { identical(result[k], sum[k] + a[k].abs()) }
 
@@ -64,6 +73,12 @@ pub inline fn lanes_above(a: Vector, limit: F64) -> u8 {
   claim (result != 0) == any k in 0..lanes { a[k] > limit }
 
   lanes_where(a, x => x > limit)
+}
+
+pub inline fn has_nan(a: Vector) -> Bool {
+  claim result == any k in 0..lanes { a[k].is_nan() }
+
+  lanes_where(a, x => x.is_nan()) != 0
 }
 
 pub inline fn count_nans(a: Vector) -> Size {

@@ -3,11 +3,17 @@
 // A block of rows is copied into panels of eight columns, as deviations and without its incomplete
 // rows. Then the panels are multiplied, a tile at a time, with the tile's sums held in registers.
 
+part proofs/wide
+
 import parallel
 import ./deviations { Deviations }
+import ./narrow
+import ./rules { Kind, count_between, count_first }
+import ./screen { largest_value }
+import ./streams as reading { Streams }
 import ./triangle { triangle }
-import ./tiles { Block, Marks, Tiles, Upcoming, block_rows, streams, very_wide }
-import ./vector { Vector, lanes, lanes_where, load, minus, plus_products, zeros }
+import ./tiles { Block, Marks, Panel, Tiles, Upcoming, block_rows, streams, very_wide }
+import ./vector { Vector, lanes, lanes_above, lanes_where, load, minus, plus_magnitudes, zeros }
 
 // This keeps each chain of additions short, which limits its rounding.
 const max_part_blocks = 64
@@ -15,6 +21,9 @@ const max_part_rows = max_part_blocks * block_rows
 
 // Smaller parts let a fast core make up for a slow one.
 const part_rows = 32 * block_rows
+
+// A block takes this many rows from each stream.
+const turn_rows = block_rows / streams
 
 // Less than this isn't worth waking other cores for.
 const min_shared_products = 1 << 18
@@ -32,6 +41,10 @@ pub fn longest_chain(width: Size) -> Int { block_rows + max_part_blocks + max_pa
 
 // This doesn't depend on the number of cores, so that every machine gives the same bits.
 fn part_count(rows: Size, width: Size) -> Size {
+  // `longest_chain` counts on these.
+  claim 1 <= result <= max_parts(width)
+  claim if width > narrow.max_width and rows <= max_rows(width) { rows <= result * max_part_rows }
+
   if rows < 4 * block_rows or triangle(width) < min_shared_products / rows { return 1 }
   min(rows.ceil_div(part_rows).round_up(4), max_parts(width))
 }
@@ -50,6 +63,7 @@ type Layout {
 // The last panel overlaps the one before it, so that it can be read without passing the row's end.
 fn Layout.new(center: [F64]) -> Layout {
   require center.size >= lanes
+  claim result.width == center.size
 
   width = center.size
   panels = width.ceil_div(lanes)
@@ -91,17 +105,18 @@ fn Layout.move_indicators_last(edit self, center: [F64]) {
 }
 
 // `varies` has a bit for each lane of each panel.
-type Part { rows: Size, varies: List<u8>, tiles: Tiles }
+type Part { rows: Size, may_be_too_large: Bool, varies: List<u8>, tiles: Tiles }
 
 pub fn sum(values: [F64], center: [F64]) -> Deviations {
-  require center.size >= lanes
-  claim result.center.size == center.size
+  require center.size > narrow.max_width, values.size % center.size == 0
+  proved require values.size <= max_rows(center.size) * center.size
+  claim result.is_tally_of(values, center.size) and result.center.size == center.size
 
   layout = Layout.new(center)
   total = sum_parts(values, layout)
   Deviations {
     rows: total.rows,
-    may_be_too_large: true,
+    may_be_too_large: total.may_be_too_large,
     center,
     totals: layout.slots.map(slot => total.tiles.total(slot)),
     varies: layout.slots.map(slot => (total.varies[slot / lanes] >> (slot % lanes)) & 1 != 0),
@@ -110,18 +125,52 @@ pub fn sum(values: [F64], center: [F64]) -> Deviations {
 }
 
 fn sum_parts(values: [F64], layout: Layout) -> Part {
+  require layout.width > narrow.max_width
+  proved require values.size <= max_rows(layout.width) * layout.width
+  claim result.rows == rules.count(:complete, values, layout.width)
+  claim result.may_be_too_large or rules.count(:too_large, values, layout.width) == 0
+
   width = layout.width
   rows = values.size / width
   count = part_count(rows, width)
   var parts = parallel.filled_by(count, number => {
-    sum_part(values[rows * number / count * width..rows * (number + 1) / count * width], layout)
+    (from, to) = (rows * number / count, rows * (number + 1) / count)
+    proof even_parts(rows, count, number)
+    sum_part(values[from * width..to * width], layout)
   })
 
+  prove every number, part in parts {
+    every kind: Kind {
+      part.has(
+        kind,
+        count_between(kind, values, width, rows * number / count, rows * (number + 1) / count),
+      )
+    }
+  } by {
+    even_parts(rows, count, number)
+    rules.count_of_slice(values, width, rows * number / count, rows * (number + 1) / count)
+  }
+
+  spec all = parts
   var total = parts.remove(0)
   if parts.is_empty() { return total }
 
-  for part in parts {
+  for at, part in parts {
+    invariant total.rows == count_first(:complete, values, width, rows * (at + 1) / count)
+    invariant total.may_be_too_large
+      or count_first(:too_large, values, width, rows * (at + 1) / count) == 0
+
+    prove identical(part, all[at + 1])
+    prove part.has(
+      :complete,
+      count_between(:complete, values, width, rows * (at + 1) / count, rows * (at + 2) / count),
+    )
+    prove part.has(
+      :too_large,
+      count_between(:too_large, values, width, rows * (at + 1) / count, rows * (at + 2) / count),
+    )
     total.rows += part.rows
+    total.may_be_too_large = total.may_be_too_large | part.may_be_too_large
     for panel, edit bits in total.varies { bits |= part.varies[panel] }
   }
 
@@ -129,11 +178,27 @@ fn sum_parts(values: [F64], layout: Layout) -> Part {
   total
 }
 
+// A block's rows: `count` from each stream, after the `done` that earlier blocks took.
+type Turn {
+  values: [F64],
+  rows: Size,
+  stream_rows: Size,
+  done: Size,
+  count: Int where 0 <= it <= turn_rows,
+}
+
 fn sum_part(values: [F64], layout: Layout) -> Part {
+  require layout.width >= lanes
+  proved require values.size <= max_part_rows * layout.width
+  claim result.rows == rules.count(:complete, values, layout.width)
+  claim result.may_be_too_large or rules.count(:too_large, values, layout.width) == 0
+
   width = layout.width
   panels = layout.center.size
-  stride = (values.size / width).ceil_div(streams) * width
-  step = block_rows / streams * width
+  rows = values.size / width
+  stream_rows = rows.ceil_div(streams)
+  spec order = Streams { values, width, count: streams, rows: stream_rows }
+  proof reading.cover_the_rows(order)
 
   var block = Block {
     rows: 0,
@@ -141,71 +206,147 @@ fn sum_part(values: [F64], layout: Layout) -> Part {
     sparse: layout.sparse,
   }
 
-  var part = Part { rows: 0, varies: List.filled(panels, u8(0)), tiles: Tiles.new(panels) }
-  for at in 0..stride by step {
-    current = Upcoming { values, at, stride, size: min(step, stride - at) }
-    match panels {
-      2 => pack_few<2>(current, layout, edit block)
-      3 => pack_few<3>(current, layout, edit block)
-      4 => pack_few<4>(current, layout, edit block)
-      5 => pack_few<5>(current, layout, edit block)
-      6 => pack_few<6>(current, layout, edit block)
-      else => pack_many(current, layout, edit block)
+  var part = Part {
+    rows: 0,
+    may_be_too_large: false,
+    varies: List.filled(panels, u8(0)),
+    tiles: Tiles.new(panels),
+  }
+
+  for number in 0..stream_rows.ceil_div(turn_rows) {
+    invariant part.rows == order.seen(:complete, streams, min(number * turn_rows, stream_rows))
+    invariant part.may_be_too_large
+      or order.seen(:too_large, streams, min(number * turn_rows, stream_rows)) == 0
+
+    done = number * turn_rows
+    turn = Turn { values, rows, stream_rows, done, count: min(turn_rows, stream_rows - done) }
+    may_be_too_large = match panels {
+      2 => pack_few<2>(turn, layout, edit block)
+      3 => pack_few<3>(turn, layout, edit block)
+      4 => pack_few<4>(turn, layout, edit block)
+      5 => pack_few<5>(turn, layout, edit block)
+      6 => pack_few<6>(turn, layout, edit block)
+      else => pack_many(turn, layout, edit block)
     }
 
     if not layout.sparse.is_empty() { mark_sparse(layout.swaps, edit block) }
     part.rows += block.rows
+    part.may_be_too_large = part.may_be_too_large | may_be_too_large
     note_varying(block, edit part.varies)
-    part.tiles.add_block(block, Upcoming { values, at: at + step, stride, size: step })
+    part.tiles.add_block(block, Upcoming {
+      values,
+      at: (done + turn_rows) * width,
+      stride: stream_rows * width,
+      size: turn_rows * width,
+    })
   }
 
   part
 }
 
-simd fn pack_few<count>(rows: Upcoming, layout: Layout, edit block: Block) {
+// Returns whether a row may be too large.
+simd fn pack_few<count>(turn: Turn, layout: Layout, edit block: Block) -> Bool {
+  proved require turn.rows == turn.values.size / layout.width
+  claim block.rows == turn.seen(layout.width, :complete, streams)
+  claim result or turn.seen(layout.width, :too_large, streams) == 0
+
   var center = [zeros; count]
   center.copy_from(layout.center)
-  block.rows = pack(rows, layout.width, center, edit block.panels[..count])
+  (rows, may_be_too_large) = pack(turn, layout.width, center, edit block.panels[..count])
+  block.rows = rows
+  may_be_too_large
 }
 
-simd fn pack_many(rows: Upcoming, layout: Layout, edit block: Block) {
-  block.rows = pack(rows, layout.width, layout.center, edit block.panels)
+simd fn pack_many(turn: Turn, layout: Layout, edit block: Block) -> Bool {
+  proved require turn.rows == turn.values.size / layout.width
+  claim block.rows == turn.seen(layout.width, :complete, streams)
+  claim result or turn.seen(layout.width, :too_large, streams) == 0
+
+  (rows, may_be_too_large) = pack(turn, layout.width, layout.center, edit block.panels)
+  block.rows = rows
+  may_be_too_large
 }
 
 // Writes each row's deviations, and lets the next row overwrite those of an incomplete one.
-inline fn pack(rows: Upcoming, width: Size, center: [Vector], edit panels: [tiles.Panel]) -> Size {
+// Returns the number of complete rows, and whether one of those may be too large.
+inline fn pack(turn: Turn, width: Size, center: [Vector], edit panels: [Panel]) -> (Size, Bool) {
   require width >= lanes, center.size == width.ceil_div(lanes), panels.size == center.size
+  proved require turn.rows == turn.values.size / width
+  claim result.0 == turn.seen(width, :complete, streams)
+  claim result.1 or turn.seen(width, :too_large, streams) == 0
 
-  last = center.size - 1
-  var kept = 0
+  var kept: Size = 0, large = 0
   for stream in 0..streams {
-    values =
-      rows.values[min(rows.at + stream * rows.stride, rows.values.size)..].first_items(rows.size)
-    var start = 0
-    while start + width <= values.size {
-      row = values[start..][..width]
-      start += width
+    invariant kept <= stream * turn_rows
+    invariant kept == turn.seen(width, :complete, stream)
+    invariant large != 0 or turn.seen(width, :too_large, stream) == 0
 
-      // No square is negative, so even with infinities their sum is only a NaN if a value is.
-      end = minus(load(row, width - lanes), center[last])
-      var squares = plus_products([0.0; lanes], end, end)
-      panels[last][kept] = end
-      for panel in 0..last {
-        deviations = minus(load(row, panel * lanes), center[panel])
-        squares = plus_products(squares, deviations, deviations)
-        panels[panel][kept] = deviations
+    from = stream * turn.stream_rows + turn.done
+    to = max(from, min(from + turn.count, turn.rows))
+    for number in from..to {
+      invariant kept <= stream * turn_rows + number - from
+      invariant kept
+        == turn.seen(width, :complete, stream)
+          + count_between(:complete, turn.values, width, from, number)
+      invariant large != 0
+        or turn.seen(width, :too_large, stream)
+            + count_between(:too_large, turn.values, width, from, number)
+          == 0
+
+      row = turn.values[number * width..][..width]
+      magnitudes = pack_row(row, center, kept, edit panels)
+      is_complete = not vector.has_nan(magnitudes)
+      prove is_complete == rules.row_is(:complete, turn.values, width, number)
+      prove if rules.row_is(:too_large, turn.values, width, number) {
+        any k in 0..lanes { magnitudes[k] > largest_value }
       }
 
-      kept += Int(lanes_where(squares, x => x.is_nan()) == 0)
+      kept += Int(is_complete)
+      large |= Int(lanes_above(magnitudes, largest_value)) * Int(is_complete)
     }
+
+    proof next_stream(turn, width, stream, from, to)
   }
 
   for edit panel in panels { panel[kept] = zeros }
-  kept
+  (kept, large != 0)
+}
+
+// Returns the sum of each lane's magnitudes. None is negative, so even with infinities that's only
+// a NaN if a value is.
+inline fn pack_row(row: [F64], center: [Vector], at: Size, edit panels: [Panel]) -> Vector {
+  require row.size >= lanes, center.size == row.size.ceil_div(lanes), panels.size == center.size
+  claim (every k in 0..lanes { not result[k].is_nan() }) == rules.is_kind(:complete, row)
+  claim if rules.is_kind(:too_large, row) {
+    any k in 0..lanes { result[k] > largest_value }
+  }
+
+  last = center.size - 1
+  end = load(row, row.size - lanes)
+  var magnitudes = vector.abs(end)
+  panels[last][at] = minus(end, center[last])
+  for panel in 0..last {
+    invariant every k in 0..lanes { is_magnitude_of(magnitudes[k], row, k, panel) }
+
+    values = load(row, panel * lanes)
+    prove every k in 0..lanes {
+      is_magnitude_of(magnitudes[k] + values[k].abs(), row, k, panel + 1)
+    } by {
+      next_panel(magnitudes[k], row, k, panel)
+    }
+
+    magnitudes = plus_magnitudes(magnitudes, values)
+    panels[panel][at] = minus(values, center[panel])
+  }
+
+  proof kind_of_row(magnitudes, row, last)
+  magnitudes
 }
 
 // Moves the sparse columns to their panels, and marks the rows where each isn't zero.
 simd fn mark_sparse(swaps: [(Size, Size)], edit block: Block) {
+  claim block.rows == old block.rows
+
   rows = block.rows
   for (early, late) in swaps {
     block.panels.edit_two(early / lanes, late / lanes, (edit from, edit to) => {

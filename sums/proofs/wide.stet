@@ -1,0 +1,78 @@
+// Why the wide kernel's parts, streams and panels count each row once.
+
+part of wide
+
+// Whether this agrees with `count` rows of that kind.
+spec fn Part.has(self, kind: Kind, count: Int) -> Bool {
+  if kind == :complete { @rows == count } else { @may_be_too_large or count == 0 }
+}
+
+proof fn even_parts(rows: Int, count: Int, number: Int) {
+  require 0 <= number < count, 0 <= rows <= count * max_part_rows
+  claim 0 <= rows * number / count <= rows * (number + 1) / count <= rows
+  claim rows * (number + 1) / count - rows * number / count <= max_part_rows
+}
+
+// How many rows of this kind the turn takes from the first `count` streams.
+spec fn Turn.seen(self, width: Int, kind: Kind, count: Int) -> Int {
+  order = Streams { values: @values, width, count: streams, rows: @stream_rows }
+  order.seen(kind, count, @done + @count) - order.seen(kind, count, @done)
+}
+
+proof fn next_stream(turn: Turn, width: Int, stream: Int, from: Int, to: Int) {
+  require width > 0, stream >= 0, turn.rows == turn.values.size / width
+  require from == stream * turn.stream_rows + turn.done
+  require to == max(from, min(from + turn.count, turn.rows))
+  claim every kind: Kind {
+    turn.seen(width, kind, stream + 1)
+      == turn.seen(width, kind, stream) + count_between(kind, turn.values, width, from, to)
+  } by {
+    if to < from + turn.count {
+      rules.none_past_the_end(kind, turn.values, width, to)
+      rules.none_past_the_end(kind, turn.values, width, from + turn.count)
+    }
+  }
+}
+
+// What's known of the sum of the magnitudes in one lane of the last panel and the first `done`.
+spec fn is_magnitude_of(total: F64, row: [F64], lane: Int, done: Int) -> Bool {
+  0 <= lane < lanes <= row.size
+    and 0 <= done * lanes <= row.size
+    and not (total < row[row.size - lanes + lane].abs())
+    and not (total < 0.0)
+    and total.is_nan()
+      == (row[row.size - lanes + lane].is_nan()
+        or any panel in 0..done { row[panel * lanes + lane].is_nan() })
+    and every panel in 0..done { not (total < row[panel * lanes + lane].abs()) }
+}
+
+proof fn next_panel(total: F64, row: [F64], lane: Int, done: Int) {
+  require is_magnitude_of(total, row, lane, done), (done + 1) * lanes <= row.size
+  claim is_magnitude_of(total + row[done * lanes + lane].abs(), row, lane, done + 1)
+}
+
+proof fn kind_of_row(magnitudes: Vector, row: [F64], last: Int) {
+  require (last + 1) * lanes >= row.size
+  require every k in 0..lanes { is_magnitude_of(magnitudes[k], row, k, last) }
+  claim (every k in 0..lanes { not magnitudes[k].is_nan() }) == rules.is_kind(:complete, row)
+  claim if rules.is_kind(:too_large, row) {
+    any k in 0..lanes { magnitudes[k] > largest_value }
+  }
+
+  prove every at in 0..row.size { is_covered(magnitudes, row[at]) } by {
+    if at < last * lanes {
+      prove is_magnitude_of(magnitudes[at % lanes], row, at % lanes, last)
+      prove at == at / lanes * lanes + at % lanes
+      prove covers(magnitudes[at % lanes], row[at / lanes * lanes + at % lanes])
+    } else {
+      prove is_magnitude_of(magnitudes[at - row.size + lanes], row, at - row.size + lanes, last)
+      prove covers(magnitudes[at - row.size + lanes], row[at])
+    }
+  }
+}
+
+spec fn covers(total: F64, value: F64) -> Bool { total.is_nan() or total >= value.abs() }
+
+spec fn is_covered(magnitudes: Vector, value: F64) -> Bool {
+  any k in 0..lanes { covers(magnitudes[k], value) }
+}

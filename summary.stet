@@ -38,16 +38,28 @@ pub fn Summary.rows(self) -> Int { @moments.rows }
 
 // Adds a batch, which holds one row after another, with NaN for a missing value.
 pub fn Summary.add(edit self, values: [F64]) fails Problem {
-  spec row_size = old @columns.size
-  spec total = old @rows() + old @skipped + values.size / row_size
-  spec is_valid = values.size % row_size == 0
-    and total <= Int.max_value()
-    and rules.count(:too_large, values, row_size) == 0
+  spec names = old @columns
+  spec batch_rows = values.size / names.size
+  spec complete = rules.count(:complete, values, names.size)
+  spec is_valid = values.size % names.size == 0
+    and old @rows() + old @skipped + batch_rows <= Int.max_value()
+    and rules.count(:too_large, values, names.size) == 0
 
-  claim if is_valid { succeeds }
-  claim if succeeds { @rows() + @skipped == total }
-  claim @rows() >= old @rows() and @skipped >= old @skipped
+  claim succeeds == is_valid
+  claim if succeeds { @rows() == old @rows() + complete }
+  claim if succeeds { @skipped == old @skipped + batch_rows - complete }
+  claim if complete == 0 { identical(@moments, old @moments) }
+  claim @columns == names
   claim if fails { identical(self, old self) }
+
+  // The cell that's named is too large, and its row is complete.
+  claim if fails problem {
+    if problem is :too_large(cell) {
+      any at, name in names {
+        name == cell.column and rules.is_culprit(values, names.size, cell.row * names.size + at)
+      }
+    }
+  }
 
   width = @columns.size
   if values.size % width != 0 { fail :partial_row }
@@ -55,7 +67,7 @@ pub fn Summary.add(edit self, values: [F64]) fails Problem {
 
   rows_before = @rows()
   batch.add(edit @moments, values, width) catch e {
-    proof rules.culprit_is_counted(values, width, e.at)
+    prove e.at == e.at / width * width + e.at % width
     fail :too_large(Cell { row: e.at / width, column: @columns[e.at % width] })
   }
 
@@ -70,6 +82,7 @@ pub fn Summary.merge(edit self, other: Summary) fails Problem {
   claim fails == (old @columns != other.columns or total > Int.max_value())
   claim if succeeds { @rows() == old @rows() + other.rows() }
   claim if succeeds { @skipped == old @skipped + other.skipped }
+  claim @columns == old @columns
   claim if fails { identical(self, old self) }
 
   if @columns != other.columns { fail :different_columns }

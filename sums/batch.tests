@@ -226,7 +226,7 @@ test "what a skipped row holds changes no bit of the sums" (seed: Int, columns: 
 }
 
 test "a value that's just too large is refused, whatever is around it" {
-  width = each(1, 3, 17)
+  width = each(1, 3, 17, 130)
   var values = List.filled(100 * width, each(0.0, 2e139, 1e140, -1e140))
   expect reduce(values, width).rows == 100
 

@@ -270,8 +270,8 @@ inline fn center_group<width>(
 inline fn row_magnitudes<width>(columns: [Vector; width]) -> Vector {
   claim every k in 0..lanes { is_magnitude_of(result[k], columns, k, width) }
 
-  var magnitudes = zeros
-  for i in 0..width {
+  var magnitudes = vector.abs(columns[0])
+  for i in 1..width {
     invariant every k in 0..lanes { is_magnitude_of(magnitudes[k], columns, k, i) }
 
     prove every k in 0..lanes {

@@ -54,6 +54,10 @@ pub proof fn count_grows(kind: Kind, values: [F64], width: Int, from: Int, to: I
     <= to - from
 }
 
+pub proof fn too_large_is_complete(values: [F64], width: Int, rows: Int) {
+  claim count_first(:too_large, values, width, rows) <= count_first(:complete, values, width, rows)
+}
+
 pub proof fn none_past_the_end(kind: Kind, values: [F64], width: Int, rows: Int) {
   require width > 0, rows >= values.size / width
   decreases rows

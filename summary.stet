@@ -14,6 +14,8 @@ pub type Summary {
   internal readonly moments: Moments,
 } where moments.has_width(columns.size)
   claim @columns.size > 0
+  // allow(slow-guard): the sums that are read with the names also grow with their square
+  claim every at, name in @columns { not @columns[..at].has(name) }
   claim @moments.rows <= Int.max_value() - @skipped
 
 // So that a summary can be kept for later, or merged on another machine.
@@ -25,7 +27,15 @@ pub fn Summary.new(columns: [Str]) -> Summary fails Problem {
 
   if columns.is_empty() { fail :no_columns }
   var seen = Set<Text>()
-  for name in columns {
+  for at, name in columns {
+    invariant every other: Text {
+      seen.has(other) == any earlier in 0..at { columns[earlier] == other }
+    }
+
+    invariant every later in 0..at {
+      every earlier in 0..later { columns[earlier] != columns[later] }
+    }
+
     if seen.has(name) { fail :duplicate_column(name) }
     seen.add(name)
   }

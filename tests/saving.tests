@@ -18,10 +18,11 @@ fn is_accepted(forged: Forged) -> Bool {
   bytes.try_decode<Summary>(bytes.encode(forged)) is not none
 }
 
-test "bytes with impossible sizes or counts are refused" {
+test "bytes with impossible names, sizes or counts are refused" {
   sound = Forged { columns: ["y", "a"], skipped: 1, moments: Moments.new(2) }
   expect is_accepted(sound)
   expect not is_accepted(Forged { ..sound, columns: ["y"] })
+  expect not is_accepted(Forged { ..sound, columns: ["y", "y"] })
   expect not is_accepted(Forged { ..sound, skipped: -1 })
   expect not is_accepted(Forged { ..sound, moments: Moments { ..sound.moments, products: [] } })
   expect not is_accepted(Forged {

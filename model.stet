@@ -47,6 +47,13 @@ pub data Validation {
 }
 
 pub fn of(training: Summary, take choice: Choice) -> Model {
+  spec columns = (old choice).solution.predictors
+
+  claim result.terms.size == columns.size
+    and every at, term in result.terms { training.columns.get(columns[at]) == term.name }
+  claim result.left_out == (old choice).left_out and result.rows == training.rows()
+  claim training.columns.get((old choice).solution.target) == result.target
+
   Choice { solution, left_out } = take choice
   (target, lengths) = (solution.target, solution.lengths[..])
   spare_rows = training.rows() - solution.predictors.size - 1
@@ -73,6 +80,19 @@ pub fn of(training: Summary, take choice: Choice) -> Model {
     r_squared: if lengths[target] > 0.0 { 1.0 - solution.unexplained } else { none },
     target_mean: training.moments.means[target],
     predictor_means: solution.predictors.map(column => training.moments.means[column]),
+  }
+}
+
+// No two columns have one name, so terms can be counted by either.
+pub proof fn count_by_name(terms: [Term], columns: [Size], names: [Text], name: Str) {
+  require every at, each in names { not names[..at].has(each) }
+  require terms.size == columns.size,
+    every at, term in terms { names.get(columns[at]) == term.name }
+  claim terms.count(term => term.name == name)
+    == if names.find(name) is some(column) { columns.count_of(column) } else { 0 }
+
+  if terms.size > 0 {
+    count_by_name(terms[..terms.size - 1], columns[..columns.size - 1], names, name)
   }
 }
 

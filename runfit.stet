@@ -24,5 +24,38 @@ pub type Cell = problem.Cell
 // Fits `target` by least squares, with an intercept. It starts with the required predictors, and
 // then adds the candidate that explains the most, for as long as that one is useful.
 pub fn fit(training: Summary, target: Str, options: Options = Options {}) -> Model fails Problem {
-  model.of(training, selection.select(training, target, options))
+  // Each candidate is either a term or named as left out, just once, and nothing else is either.
+  claim if succeeds {
+    every name: Text {
+      result.terms.count(term => term.name == name)
+          + result.left_out.count(column => column.name == name)
+        == Int(training.columns.has(name) and options.offers(target, name))
+    }
+  }
+
+  // No name in the options is ignored, and the target never predicts itself.
+  claim if succeeds {
+    every name in options.required + (options.candidates else []) { training.columns.has(name) }
+  }
+
+  claim if succeeds {
+    result.target == target and not options.offers(target, target)
+  }
+
+  // A degree of freedom is kept for the error.
+  claim if succeeds { result.terms.size + 2 <= result.rows == training.rows() }
+
+  choice = selection.select(training, target, options)
+  spec chosen = choice.solution.predictors
+  fitted = model.of(training, choice)
+  prove every name: Text {
+    fitted.terms.count(term => term.name == name)
+        + fitted.left_out.count(column => column.name == name)
+      == Int(training.columns.has(name) and options.offers(target, name))
+  } by {
+    model.count_by_name(fitted.terms, chosen, training.columns, name)
+    count_range(fitted.left_out, column => column.name == name)
+  }
+
+  fitted
 }

@@ -21,6 +21,11 @@ pub data Options {
   min_t: Threshold? = none,
 }
 
+// Whether a fit of `target` with these options considers this column.
+pub spec fn Options.offers(self, target: Str, name: Str) -> Bool {
+  @required.has(name) or if @candidates is some(names) { names.has(name) } else { name != target }
+}
+
 pub type Reason =
   // It has the same value in every row, so it repeats the intercept.
   | constant
@@ -54,16 +59,80 @@ type Selection {
   rows: Int,
 }
 
+// How many of those three a column is.
+spec fn Selection.states(self, column: Size) -> Int {
+  Int(@waiting.has(column)) + @sweep.predictors.count_of(column) + Int(@has_reason(column))
+}
+
+spec fn Selection.has_reason(self, column: Size) -> Bool {
+  column < @reasons.size and @reasons[column] is not none
+}
+
+spec fn Selection.is_sound(self) -> Bool {
+  @reasons.size == @names.size
+    and (every column in @waiting { column < @names.size })
+    and (every column in @sweep.predictors { column < @names.size })
+    and (every column in 0..@names.size { @states(column) <= 1 })
+    and @sweep.predictors.size + 2 <= @rows
+}
+
+// No column was lost or doubled since then, and no predictor was removed.
+spec fn Selection.follows(self, before: Selection) -> Bool {
+  @is_sound()
+    and @names == before.names
+    and @rows == before.rows
+    and @sweep.target == before.sweep.target
+    and every column in 0..@names.size {
+      @states(column) == before.states(column)
+        and @sweep.predictors.count_of(column) >= before.sweep.predictors.count_of(column)
+        and (@has_reason(column) or not before.has_reason(column))
+    }
+}
+
 pub fn select(training: Summary, target: Str, options: Options) -> Choice fails Problem {
+  spec names = training.columns
+
+  claim if succeeds {
+    every column in 0..names.size {
+      result.solution.predictors.count_of(column)
+          + result.left_out.count(each => each.name == names[column])
+        == Int(options.offers(target, names[column]))
+    }
+  }
+
+  claim if succeeds {
+    every column in result.solution.predictors { column < names.size }
+  }
+
+  claim if succeeds {
+    every each in result.left_out { names.has(each.name) }
+  }
+
+  claim if succeeds { result.solution.predictors.size + 2 <= training.rows() }
+  claim if succeeds {
+    names.get(result.solution.target) == target and not options.offers(target, target)
+  }
+
+  claim if succeeds {
+    every name in options.required + (options.candidates else []) { names.has(name) }
+  }
+
   target_at = training.position(target)
-  required = options.required.map(name => training.position(name))
+  required = positions(training, options.required)
   offered = options.candidates else training.columns.filter(name => name != target)
-  var candidates = (required + offered.map(name => training.position(name))).sorted()
+  var candidates = (required + positions(training, offered)).sorted()
   candidates.dedup()
+  prove every column in 0..names.size {
+    candidates.has(column) == options.offers(target, names[column])
+  }
+
   if candidates.has(target_at) { fail :target_as_predictor }
 
   var selection = Selection.new(training, target_at, candidates)
+  spec start = selection
   for column in required {
+    invariant selection.follows(start)
+
     if not selection.waiting.has(column) { continue }
     if selection.spare_rows() < 1 { fail :too_few_rows(training.rows() + 1) }
     selection.enter(column)
@@ -75,9 +144,41 @@ pub fn select(training: Summary, target: Str, options: Options) -> Choice fails 
   Choice { solution, left_out: selection.left_out() }
 }
 
+fn positions(training: Summary, names: [Text]) -> List<Size> fails Problem {
+  claim if succeeds {
+    every column in result { column < training.columns.size }
+  }
+
+  claim if succeeds {
+    every column in 0..training.columns.size {
+      result.has(column) == names.has(training.columns[column])
+    }
+  }
+
+  claim if succeeds {
+    every name in names { training.columns.has(name) }
+  }
+
+  names.map(name => training.position(name))
+}
+
 fn Selection.left_out(self) -> List<LeftOut> {
+  proved require every at, name in @names { not @names[..at].has(name) }
+  claim every column in 0..@names.size {
+    result.count(each => each.name == @names[column]) == Int(@has_reason(column))
+  }
+
+  claim every each in result { @names.has(each.name) }
+
   var left_out = List<LeftOut>()
   for column, name in @names {
+    invariant every other in 0..@names.size {
+      left_out.count(each => each.name == @names[other])
+        == Int(other < column and @has_reason(other))
+    }
+
+    invariant every each in left_out { @names.has(each.name) }
+
     if @reasons[column] is some(reason) { left_out.push(LeftOut { name, reason }) }
   }
 
@@ -86,6 +187,20 @@ fn Selection.left_out(self) -> List<LeftOut> {
 
 fn Selection.new(training: Summary, target: Size, take candidates: List<Size>) -> Selection
     fails Problem {
+  proved require every column in candidates { column < training.columns.size }
+  claim if succeeds {
+    result.is_sound()
+      and result.names == training.columns
+      and result.rows == training.rows()
+      and result.sweep.target == target
+  }
+
+  claim if succeeds {
+    every column in 0..training.columns.size {
+      result.states(column) == Int(candidates.has(column))
+    }
+  }
+
   if training.rows() < 2 { fail :too_few_rows(2) }
   for column in [target] + candidates { training.check_spread(column) }
 
@@ -103,8 +218,13 @@ fn Selection.new(training: Summary, target: Size, take candidates: List<Size>) -
 
 // Adds candidates one at a time, and returns the reason that it stopped.
 fn Selection.add_useful(edit self, options: Options) -> Reason {
+  proved require @is_sound()
+  claim @follows(old self)
+
   min_t: F64 = options.min_t else max(2.0, F64(@rows).ln().sqrt())
   for _ in 0..(options.max_added else @waiting.size) {
+    invariant @follows(old self)
+
     if @spare_rows() < 1 { break }
     best = @best_candidate() else break
     if @sweep.t_to_enter(best, @spare_rows()) <= min_t { return :not_useful }
@@ -117,6 +237,8 @@ fn Selection.add_useful(edit self, options: Options) -> Reason {
 // Of candidates that could stand in for each other, it returns the first. Rounding would otherwise
 // choose among them, so the model would depend on how the rows were batched.
 fn Selection.best_candidate(self) -> Size? {
+  claim if result is some(column) { @waiting.has(column) }
+
   best = try @waiting.max_by(column => @sweep.gain(column))
   bar = near_tie * @sweep.gain(best)
   rivals = @waiting.filter(column => column < best and @sweep.gain(column) >= bar)
@@ -128,12 +250,30 @@ fn Selection.best_candidate(self) -> Size? {
 // Gives the remaining candidates this reason, except those that repeat earlier ones. To find those,
 // it enters each in turn, so the sweep is no longer the model's afterward.
 fn Selection.leave_out_rest(edit self, reason: Reason) {
-  for column in copy @waiting {
-    if @reasons[column] is not none { continue }
-    @reasons[column] = reason
+  proved require @is_sound()
+  claim @names == old @names
+  claim every column in 0..@names.size {
+    @has_reason(column) == ((old self).has_reason(column) or (old @waiting).has(column))
+  }
 
-    // With no spare rows, every column would be a combination of the others.
-    if @spare_rows() >= 1 { @enter(column) }
+  rest = copy @waiting
+
+  // With no spare rows, every column would be a combination of the others.
+  while @spare_rows() >= 1 and @waiting.first() is some(column) {
+    invariant @follows(old self)
+    decreases @spare_rows()
+
+    @enter(column)
+  }
+
+  spec entered = self
+  for at, column in rest {
+    invariant @reasons.size == @names.size and @names == old @names
+    invariant every other in 0..@names.size {
+      @has_reason(other) == (entered.has_reason(other) or rest[..at].has(other))
+    }
+
+    if @reasons[column] is none { @reasons[column] = reason }
   }
 }
 
@@ -141,13 +281,26 @@ fn Selection.leave_out_rest(edit self, reason: Reason) {
 fn Selection.spare_rows(self) -> Int { @rows - @sweep.predictors.size - 2 }
 
 fn Selection.enter(edit self, column: Size) {
+  proved require @is_sound() and @waiting.has(column) and @spare_rows() >= 1
+  claim @follows(old self) and @sweep.predictors == old @sweep.predictors + [column]
+
   @sweep.enter(column)
   @waiting.retain(other => other != column)
   @drop_repeats()
 }
 
 fn Selection.drop_repeats(edit self) {
+  proved require @is_sound()
+  claim @follows(old self) and @sweep.predictors == old @sweep.predictors
+
   for column in @waiting {
+    invariant @reasons.size == @names.size
+      and @sweep.predictors == old @sweep.predictors
+      and @sweep.target == old @sweep.target
+    invariant every other in 0..@names.size {
+      @waiting.has(other) or @has_reason(other) == (old self).has_reason(other)
+    }
+
     parts = @sweep.repeated_by(column) else continue
     @reasons[column] = if parts.is_empty() {
       :constant

@@ -33,7 +33,7 @@ type Pivot { residual: Residual, number: Size, weights: List<Vector>, steps: Lis
 
 pub type Sweep {
   moments: read Moments,
-  target: Size,
+  pub readonly target: Size,
   // In the order that they entered.
   pub readonly predictors: List<Size>,
   // Each centered column's length in its own units, or 0 if it has no measurable spread.
@@ -51,6 +51,8 @@ pub type Sweep {
 }
 
 pub fn Sweep.new(moments: Moments, target: Size, candidates: [Size]) -> Sweep {
+  claim result.target == target and result.predictors.is_empty()
+
   width = moments.means.size
   lengths = List.filled_by(width, column => moments.length(column))
 
@@ -83,6 +85,8 @@ fn Sweep.weights_of(self, column: Size) -> List<F64> {
 
 // Makes a candidate a predictor.
 pub simd fn Sweep.enter(edit self, column: Size) {
+  claim @target == old @target and @predictors == old @predictors + [column]
+
   (pivot, place) = (@pivot(column), @predictors.size)
   @move_to(place, column)
   @places[column] = none
@@ -205,6 +209,8 @@ pub fn Sweep.repeated_by(self, candidate: Size) -> List<Size>? {
 
 // The first of some candidates that would be a combination of the predictors if `next` entered.
 pub fn Sweep.first_repeat_after(self, next: Size, candidates: [Size]) -> Size? {
+  claim if result is some(candidate) { candidates.has(candidate) }
+
   pivot = @pivot(next)
   for candidate in candidates {
     place = @place(candidate)
@@ -231,6 +237,8 @@ pub data Solution {
 }
 
 pub fn Sweep.solution(self) -> Solution {
+  claim result.target == @target and result.predictors == @predictors
+
   residual = @residual(@target)
   Solution {
     target: @target,

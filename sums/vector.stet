@@ -22,6 +22,8 @@ pub inline fn plus(a: Vector, b: Vector) -> Vector {
 }
 
 pub inline fn minus(a: Vector, b: Vector) -> Vector {
+  claim every k in 0..lanes { identical(result[k], a[k] - b[k]) }
+
   var difference = zeros
   for k in 0..lanes { difference[k] = a[k] - b[k] }
   difference

@@ -275,9 +275,14 @@ inline fn pack(turn: Turn, width: Size, center: [Vector], edit panels: [Panel]) 
   claim result.0 == turn.seen(width, :complete, streams)
   claim result.1 or turn.seen(width, :too_large, streams) == 0
 
+  // Each complete row has a place of its own, so there's none left for an incomplete one.
+  claim turn.is_packed(width, center, panels, result.0, streams, 0)
+  claim every panel in panels { identical(panel[result.0], zeros) }
+
   var kept: Size = 0, large = 0
   for stream in 0..streams {
     invariant kept <= stream * turn_rows
+    invariant turn.is_packed(width, center, panels, kept, stream, 0)
     invariant kept == turn.seen(width, :complete, stream)
     invariant large != 0 or turn.seen(width, :too_large, stream) == 0
 
@@ -285,6 +290,7 @@ inline fn pack(turn: Turn, width: Size, center: [Vector], edit panels: [Panel]) 
     to = max(from, min(from + turn.count, turn.rows))
     for number in from..to {
       invariant kept <= stream * turn_rows + number - from
+      invariant turn.is_packed(width, center, panels, kept, stream, number - from)
       invariant kept
         == turn.seen(width, :complete, stream)
           + count_between(:complete, turn.values, width, from, number)
@@ -294,7 +300,10 @@ inline fn pack(turn: Turn, width: Size, center: [Vector], edit panels: [Panel]) 
           == 0
 
       row = turn.values[number * width..][..width]
+      spec before = panels
       magnitudes = pack_row(row, center, kept, edit panels)
+      proof stays_packed(turn, width, center, before, panels, kept, stream, number - from)
+      proof next_row(turn, width, center, panels, kept, stream, number - from)
       is_complete = not vector.has_nan(magnitudes)
       prove is_complete == rules.row_is(:complete, turn.values, width, number)
       prove if rules.row_is(:too_large, turn.values, width, number) {
@@ -306,9 +315,12 @@ inline fn pack(turn: Turn, width: Size, center: [Vector], edit panels: [Panel]) 
     }
 
     proof next_stream(turn, width, stream, from, to)
+    proof stream_is_packed(turn, width, center, panels, kept, stream, to - from)
   }
 
+  spec packed = panels
   for edit panel in panels { panel[kept] = zeros }
+  proof stays_packed(turn, width, center, packed, panels, kept, streams, 0)
   (kept, large != 0)
 }
 
@@ -316,6 +328,8 @@ inline fn pack(turn: Turn, width: Size, center: [Vector], edit panels: [Panel]) 
 // a NaN if a value is.
 inline fn pack_row(row: [F64], center: [Vector], at: Size, edit panels: [Panel]) -> Vector {
   require row.size >= lanes, center.size == row.size.ceil_div(lanes), panels.size == center.size
+  require at <= block_rows
+  claim holds(panels, at, row, center) and same_before(at, old panels, panels)
   claim (every k in 0..lanes { not result[k].is_nan() }) == rules.is_kind(:complete, row)
   claim if rules.is_kind(:too_large, row) {
     any k in 0..lanes { result[k] > largest_value }
@@ -326,6 +340,11 @@ inline fn pack_row(row: [F64], center: [Vector], at: Size, edit panels: [Panel])
   var magnitudes = vector.abs(end)
   panels[last][at] = minus(end, center[last])
   for panel in 0..last {
+    invariant same_before(at, old panels, panels)
+    invariant every done in 0..center.size {
+      if done < panel or done == last { panel_holds(panels[done][at], row, center[done], done) }
+    }
+
     invariant every k in 0..lanes { is_magnitude_of(magnitudes[k], row, k, panel) }
 
     values = load(row, panel * lanes)

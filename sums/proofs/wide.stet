@@ -34,6 +34,124 @@ proof fn next_stream(turn: Turn, width: Int, stream: Int, from: Int, to: Int) {
   }
 }
 
+// Whether this is the part of a row's deviations that belongs in this panel.
+spec fn panel_holds(deviations: Vector, row: [F64], center: Vector, panel: Int) -> Bool {
+  start = min(panel * lanes, row.size - lanes)
+  start >= 0 and every k in 0..lanes { identical(deviations[k], row[start + k] - center[k]) }
+}
+
+spec fn holds(panels: [Panel], at: Int, row: [F64], center: [Vector]) -> Bool {
+  0 <= at <= block_rows
+    and panels.size == center.size
+    and every panel in 0..center.size { panel_holds(panels[panel][at], row, center[panel], panel) }
+}
+
+spec fn same_before(at: Int, before: [Panel], after: [Panel]) -> Bool {
+  at <= block_rows and before.size == after.size and every panel in 0..after.size {
+    every row in 0..at { identical(after[panel][row], before[panel][row]) }
+  }
+}
+
+// If the row at this offset in the stream's share is complete, it's in the block, right after the
+// complete rows that were read before it.
+spec fn Turn.has_row(
+  self,
+  width: Int,
+  center: [Vector],
+  panels: [Panel],
+  kept: Int,
+  stream: Int,
+  offset: Int,
+) -> Bool {
+  from = stream * @stream_rows + @done
+  place =
+    @seen(width, :complete, stream) + count_between(:complete, @values, width, from, from + offset)
+  not rules.row_is(:complete, @values, width, from + offset)
+    or (place < kept
+      and holds(
+        panels,
+        place,
+        @values[(from + offset) * width..(from + offset) * width + width],
+        center,
+      ))
+}
+
+// Whether that's so of all the rows before this offset in this stream.
+spec fn Turn.is_packed(
+  self,
+  width: Int,
+  center: [Vector],
+  panels: [Panel],
+  kept: Int,
+  stream: Int,
+  offset: Int,
+) -> Bool {
+  every earlier in 0..stream + 1 {
+    every at in 0..@count {
+      if earlier < stream or at < offset { @has_row(width, center, panels, kept, earlier, at) }
+    }
+  }
+}
+
+proof fn stays_packed(
+  turn: Turn,
+  width: Int,
+  center: [Vector],
+  before: [Panel],
+  after: [Panel],
+  kept: Int,
+  stream: Int,
+  offset: Int,
+) {
+  require turn.is_packed(width, center, before, kept, stream, offset),
+    same_before(kept, before, after)
+  claim turn.is_packed(width, center, after, kept, stream, offset)
+}
+
+proof fn next_row(
+  turn: Turn,
+  width: Int,
+  center: [Vector],
+  panels: [Panel],
+  kept: Int,
+  stream: Int,
+  offset: Int,
+) {
+  spec from = stream * turn.stream_rows + turn.done
+  spec start = (from + offset) * width
+
+  require 0 <= start < start + width <= turn.values.size
+  require turn.is_packed(width, center, panels, kept, stream, offset)
+  require kept
+    == turn.seen(width, :complete, stream)
+      + count_between(:complete, turn.values, width, from, from + offset)
+  require holds(panels, kept, turn.values[start..start + width], center)
+
+  claim turn.is_packed(
+    width,
+    center,
+    panels,
+    kept + Int(rules.row_is(:complete, turn.values, width, from + offset)),
+    stream,
+    offset + 1,
+  )
+}
+
+proof fn stream_is_packed(
+  turn: Turn,
+  width: Int,
+  center: [Vector],
+  panels: [Panel],
+  kept: Int,
+  stream: Int,
+  offset: Int,
+) {
+  require width > 0, turn.is_packed(width, center, panels, kept, stream, offset)
+  require offset == turn.count
+    or stream * turn.stream_rows + turn.done + offset >= turn.values.size / width
+  claim turn.is_packed(width, center, panels, kept, stream + 1, 0)
+}
+
 // What's known of the sum of the magnitudes in one lane of the last panel and the first `done`.
 spec fn is_magnitude_of(total: F64, row: [F64], lane: Int, done: Int) -> Bool {
   0 <= lane < lanes <= row.size

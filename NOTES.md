@@ -12,10 +12,14 @@
 4. A predictor that merely repeats others is never in my model, and I'm told its name.
 5. The validation error is what I'd get by predicting each held-back row, and those rows never shape the model.
 6. A batch or a merge that's refused leaves my summary as it was.
+7. A batch is refused only for a partial row, a value that's too large or too many rows, and always for those.
+8. Each candidate is either in my model or named as left out, and never both.
+9. The same batches and merges give me the same bits on any number of cores, with or without AVX-512.
 
 ## Other rules
 - Every model has an intercept, and keeps a degree of freedom for its error. So k predictors take k + 2 complete rows.
 - An infinity is refused as too large, and isn't taken as missing. But a row with a missing value is skipped, whatever else it holds.
+- Bytes that give two columns the same name don't read back as a summary.
 - A predictor that has entered is never removed, even if later ones make it useless.
 - A repeat is named as one even if what it repeats was left out too, as long as there are enough rows to tell.
 - A constant target is fitted by its intercept, with no error and no `r_squared`.

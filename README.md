@@ -93,13 +93,19 @@ A batch of a few thousand rows or more is split among cores. The sums don't depe
 ## What's proved, and what's tested
 
 Proved, for every call that doesn't panic:
-- A merge adds both row counts exactly. It's refused only if the columns differ or the total would pass 2⁶³ − 1.
-- A batch that's accepted raises the total of used and skipped rows by exactly its number of rows. That it uses no more rows than it has is checked on every call.
+- A batch is accepted exactly when its values make whole rows, no complete row has a value beyond ±1e140, and the total of rows stays within 2⁶³ − 1. A cell that's named as too large really is, and its row is complete.
+- A batch that's accepted raises `rows()` by exactly its number of rows with no missing value, and `skipped` by the rest. That's proved through the vector code, across its rounds, parts and streams.
+- The vector code's blocks hold each complete row's deviations from the center once, and nothing of an incomplete row. The proof stops there, so multiplying the blocks and adding them up are only tested. A batch with no complete row changes no sum.
+- A merge adds both row counts exactly. It's refused exactly when the columns differ or the total would pass 2⁶³ − 1.
 - A batch or a merge that's refused leaves the summary as it was.
+- A summary's columns have different names. For one that's read from bytes, that's checked as it's read.
+- In a model, each candidate is either a term or named in `left_out`, just once, and no other column is either. The target is never a term, and there are at least two more rows than terms.
 
 Only tested:
-- Which batches are accepted, which rows are skipped, and that those are in none of the sums.
-- All the floating-point results, and the tolerance. The sums, coefficients, standard errors, choices of predictors and validation errors are compared with plain versions that work on the rows (tests/plain.tests), and the fit with NIST's certified answers for the Longley data.
-- That repeats are left out and named, and that a summary reads back from bytes.
+- All the floating-point results. The sums, coefficients, standard errors, choices of predictors and validation errors are compared with plain versions that work on the rows (tests/plain.tests), and the fit with NIST's certified answers for the Longley data.
+- The tolerance. tests/rounding.tests works out a batch's worst rounding, to first order, from the limits on the center and on the chains of additions, and fails if it passes 9e-14. Other tests check those limits with misleading samples, and with values that make rounding errors add up. What the merges and the fit add is only tested, against plain fits.
+- Which columns count as repeats, the reason that's given for leaving a column out, and when a fit or a validation is refused.
+- That the bits are the same on 1, 2, 3 or 8 cores, and with or without AVX-512 (test/same-bits.sh). It takes a processor with AVX-512 to test the latter.
+- That the cell that's named as too large is the first one, and that a summary reads back from bytes.
 
 Indexes that aren't proved to be in range are checked at run time.

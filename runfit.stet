@@ -54,7 +54,6 @@ pub fn fit(training: Summary, target: Str, options: Options = Options {}) -> Mod
       == Int(training.columns.has(name) and options.offers(target, name))
   } by {
     model.count_by_name(fitted.terms, chosen, training.columns, name)
-    count_range(fitted.left_out, column => column.name == name)
   }
 
   fitted

@@ -77,7 +77,6 @@ pub fn Summary.add(edit self, values: [F64]) fails Problem {
 
   rows_before = @rows()
   batch.add(edit @moments, values, width) catch e {
-    prove e.at == e.at / width * width + e.at % width
     fail :too_large(Cell { row: e.at / width, column: @columns[e.at % width] })
   }
 

@@ -177,8 +177,6 @@ fn Selection.left_out(self) -> List<LeftOut> {
         == Int(other < column and @has_reason(other))
     }
 
-    invariant every each in left_out { @names.has(each.name) }
-
     if @reasons[column] is some(reason) { left_out.push(LeftOut { name, reason }) }
   }
 
@@ -223,8 +221,6 @@ fn Selection.add_useful(edit self, options: Options) -> Reason {
 
   min_t: F64 = options.min_t else max(2.0, F64(@rows).ln().sqrt())
   for _ in 0..(options.max_added else @waiting.size) {
-    invariant @follows(old self)
-
     if @spare_rows() < 1 { break }
     best = @best_candidate() else break
     if @sweep.t_to_enter(best, @spare_rows()) <= min_t { return :not_useful }
@@ -268,7 +264,6 @@ fn Selection.leave_out_rest(edit self, reason: Reason) {
 
   spec entered = self
   for at, column in rest {
-    invariant @reasons.size == @names.size and @names == old @names
     invariant every other in 0..@names.size {
       @has_reason(other) == (entered.has_reason(other) or rest[..at].has(other))
     }
@@ -294,9 +289,6 @@ fn Selection.drop_repeats(edit self) {
   claim @follows(old self) and @sweep.predictors == old @sweep.predictors
 
   for column in @waiting {
-    invariant @reasons.size == @names.size
-      and @sweep.predictors == old @sweep.predictors
-      and @sweep.target == old @sweep.target
     invariant every other in 0..@names.size {
       @waiting.has(other) or @has_reason(other) == (old self).has_reason(other)
     }

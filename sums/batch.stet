@@ -65,7 +65,6 @@ fn sum_round(values: [F64], width: Size) -> Deviations? fails TooLarge {
   }
 
   sample = center.sample(values, width)
-  proof rules.too_large_is_complete(values, width, values.size / width)
   if sample.is_empty() { return none }
 
   var guess = center.of(sample)

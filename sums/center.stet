@@ -42,7 +42,6 @@ pub simd fn sample(values: [F64], width: Size) -> List<[F64]> {
   for number, stretch in stretches {
     invariant found.is_empty()
       == (count_first(:complete, values, width, rows * number / count) == 0)
-    invariant every row in found { row.size == width }
 
     row = first_complete(values, width, stretch.start, stretch.to)
       else first_complete(values, width, stretch.from, stretch.start)
@@ -74,7 +73,6 @@ inline fn first_complete(values: [F64], width: Size, from: Size, to: Size) -> [F
       missing |= Int(value.is_nan())
     }
 
-    prove (missing == 0) == rules.row_is(:complete, values, width, number)
     if missing == 0 {
       proof rules.count_grows(:complete, values, width, number + 1, to)
       return row

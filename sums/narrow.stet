@@ -178,7 +178,6 @@ simd fn sum_part<width>(values: [F64], center: [F64; width]) -> Part<width> {
       upcoming.fetch(group, 0, width - 2 * band_count(width))
       at = group % streams * stride + (first + group / streams) * group_size
       spec row = group % streams * order.rows + (first + group / streams) * lanes
-      prove at == row * width
       proof next_group(order, first * streams + group, row)
       if at >= values.size {
         proof rules.count_of_padded(values, width, row, lanes, [])

@@ -70,17 +70,11 @@ pub proof fn culprit_of_slice(values: [F64], width: Int, from: Int, to: Int, at:
   require 0 <= from * width <= to * width <= values.size
   require is_culprit(values[from * width..to * width], width, at)
   claim is_culprit(values, width, from * width + at)
-
-  prove (from * width + at) / width == from + at / width
 }
 
 pub proof fn culprit_is_counted(values: [F64], width: Int, at: Int) {
   require is_culprit(values, width, at)
   claim count(:too_large, values, width) > 0
-
-  prove row_is(:too_large, values, width, at / width)
-
-  zero_means_none(:too_large, values, width, values.size / width)
 }
 
 // Some whole rows count the same whether or not they're cut out of the batch.
@@ -90,13 +84,6 @@ pub proof fn count_of_slice(values: [F64], width: Int, from: Int, to: Int) {
   claim every kind: Kind {
     count(kind, values[from * width..to * width], width)
       == count_between(kind, values, width, from, to)
-  }
-
-  spec slice = values[from * width..to * width]
-  prove every kind: Kind {
-    count(kind, slice, width) == count_between(kind, values, width, from, to)
-  } by {
-    same_rows(kind, values, width, from, to - from, slice)
   }
 }
 

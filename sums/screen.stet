@@ -15,7 +15,6 @@ pub simd fn check(values: [F64], width: Size) fails TooLarge {
   claim fails == (count(:too_large, values, width) > 0)
   claim if fails problem { is_culprit(values, width, problem.at) }
 
-  proof rules.zero_means_none(:too_large, values, width, values.size / width)
   var from = 0
   while values[from..].find_where(value => value.abs() > largest_value) is some(offset) {
     invariant 0 <= from <= values.size and from % width == 0
@@ -23,14 +22,11 @@ pub simd fn check(values: [F64], width: Size) fails TooLarge {
 
     at = from + offset
     start = at - at % width
-    prove start == at / width * width and start + width <= values.size
-    prove every number in from / width..at / width { not row_is(:too_large, values, width, number) }
     if not values[start..][..width].any(value => value.is_nan()) {
       prove row_is(:too_large, values, width, at / width)
       fail TooLarge { at }
     }
 
-    prove not row_is(:too_large, values, width, at / width)
     from = start + width
   }
 }

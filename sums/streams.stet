@@ -29,7 +29,6 @@ pub proof fn cover_the_rows(streams: Streams) {
         == rules.count(kind, streams.values, streams.width)
   } by {
     follow_each_other(streams, kind, streams.count)
-    rules.none_past_the_end(kind, streams.values, streams.width, streams.count * streams.rows)
   }
 }
 

@@ -147,11 +147,9 @@ fn sum_parts(values: [F64], layout: Layout) -> Part {
       )
     }
   } by {
-    even_parts(rows, count, number)
     rules.count_of_slice(values, width, rows * number / count, rows * (number + 1) / count)
   }
 
-  spec all = parts
   var total = parts.remove(0)
   if parts.is_empty() { return total }
 
@@ -160,15 +158,6 @@ fn sum_parts(values: [F64], layout: Layout) -> Part {
     invariant total.may_be_too_large
       or count_first(:too_large, values, width, rows * (at + 1) / count) == 0
 
-    prove identical(part, all[at + 1])
-    prove part.has(
-      :complete,
-      count_between(:complete, values, width, rows * (at + 1) / count, rows * (at + 2) / count),
-    )
-    prove part.has(
-      :too_large,
-      count_between(:too_large, values, width, rows * (at + 1) / count, rows * (at + 2) / count),
-    )
     total.rows += part.rows
     total.may_be_too_large = total.may_be_too_large | part.may_be_too_large
     for panel, edit bits in total.varies { bits |= part.varies[panel] }
@@ -289,8 +278,6 @@ inline fn pack(turn: Turn, width: Size, center: [Vector], edit panels: [Panel]) 
     from = stream * turn.stream_rows + turn.done
     to = max(from, min(from + turn.count, turn.rows))
     for number in from..to {
-      invariant kept <= stream * turn_rows + number - from
-      invariant turn.is_packed(width, center, panels, kept, stream, number - from)
       invariant kept
         == turn.seen(width, :complete, stream)
           + count_between(:complete, turn.values, width, from, number)
@@ -303,9 +290,7 @@ inline fn pack(turn: Turn, width: Size, center: [Vector], edit panels: [Panel]) 
       spec before = panels
       magnitudes = pack_row(row, center, kept, edit panels)
       proof stays_packed(turn, width, center, before, panels, kept, stream, number - from)
-      proof next_row(turn, width, center, panels, kept, stream, number - from)
       is_complete = not vector.has_nan(magnitudes)
-      prove is_complete == rules.row_is(:complete, turn.values, width, number)
       prove if rules.row_is(:too_large, turn.values, width, number) {
         any k in 0..lanes { magnitudes[k] > largest_value }
       }
@@ -315,12 +300,9 @@ inline fn pack(turn: Turn, width: Size, center: [Vector], edit panels: [Panel]) 
     }
 
     proof next_stream(turn, width, stream, from, to)
-    proof stream_is_packed(turn, width, center, panels, kept, stream, to - from)
   }
 
-  spec packed = panels
   for edit panel in panels { panel[kept] = zeros }
-  proof stays_packed(turn, width, center, packed, panels, kept, streams, 0)
   (kept, large != 0)
 }
 
@@ -340,7 +322,6 @@ inline fn pack_row(row: [F64], center: [Vector], at: Size, edit panels: [Panel])
   var magnitudes = vector.abs(end)
   panels[last][at] = minus(end, center[last])
   for panel in 0..last {
-    invariant same_before(at, old panels, panels)
     invariant every done in 0..center.size {
       if done < panel or done == last { panel_holds(panels[done][at], row, center[done], done) }
     }

@@ -56,8 +56,6 @@ proof fn kinds_by_lane(magnitudes: Vector, columns: [Vector], rows: [F64], width
   prove every k in 0..lanes + 1 {
     count_first(:complete, rows, width, k) == k - vector.nans_in_first(magnitudes, k)
   }
-
-  rules.zero_means_none(:too_large, rows, width, lanes)
 }
 
 proof fn kind_of_lane(total: F64, columns: [Vector], lane: Int, row: [F64]) {

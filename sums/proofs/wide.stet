@@ -27,10 +27,7 @@ proof fn next_stream(turn: Turn, width: Int, stream: Int, from: Int, to: Int) {
     turn.seen(width, kind, stream + 1)
       == turn.seen(width, kind, stream) + count_between(kind, turn.values, width, from, to)
   } by {
-    if to < from + turn.count {
-      rules.none_past_the_end(kind, turn.values, width, to)
-      rules.none_past_the_end(kind, turn.values, width, from + turn.count)
-    }
+    if to < from + turn.count { rules.none_past_the_end(kind, turn.values, width, to) }
   }
 }
 
@@ -108,50 +105,6 @@ proof fn stays_packed(
   claim turn.is_packed(width, center, after, kept, stream, offset)
 }
 
-proof fn next_row(
-  turn: Turn,
-  width: Int,
-  center: [Vector],
-  panels: [Panel],
-  kept: Int,
-  stream: Int,
-  offset: Int,
-) {
-  spec from = stream * turn.stream_rows + turn.done
-  spec start = (from + offset) * width
-
-  require 0 <= start < start + width <= turn.values.size
-  require turn.is_packed(width, center, panels, kept, stream, offset)
-  require kept
-    == turn.seen(width, :complete, stream)
-      + count_between(:complete, turn.values, width, from, from + offset)
-  require holds(panels, kept, turn.values[start..start + width], center)
-
-  claim turn.is_packed(
-    width,
-    center,
-    panels,
-    kept + Int(rules.row_is(:complete, turn.values, width, from + offset)),
-    stream,
-    offset + 1,
-  )
-}
-
-proof fn stream_is_packed(
-  turn: Turn,
-  width: Int,
-  center: [Vector],
-  panels: [Panel],
-  kept: Int,
-  stream: Int,
-  offset: Int,
-) {
-  require width > 0, turn.is_packed(width, center, panels, kept, stream, offset)
-  require offset == turn.count
-    or stream * turn.stream_rows + turn.done + offset >= turn.values.size / width
-  claim turn.is_packed(width, center, panels, kept, stream + 1, 0)
-}
-
 // What's known of the sum of the magnitudes in one lane of the last panel and the first `done`.
 spec fn is_magnitude_of(total: F64, row: [F64], lane: Int, done: Int) -> Bool {
   0 <= lane < lanes <= row.size
@@ -176,21 +129,4 @@ proof fn kind_of_row(magnitudes: Vector, row: [F64], last: Int) {
   claim if rules.is_kind(:too_large, row) {
     any k in 0..lanes { magnitudes[k] > largest_value }
   }
-
-  prove every at in 0..row.size { is_covered(magnitudes, row[at]) } by {
-    if at < last * lanes {
-      prove is_magnitude_of(magnitudes[at % lanes], row, at % lanes, last)
-      prove at == at / lanes * lanes + at % lanes
-      prove covers(magnitudes[at % lanes], row[at / lanes * lanes + at % lanes])
-    } else {
-      prove is_magnitude_of(magnitudes[at - row.size + lanes], row, at - row.size + lanes, last)
-      prove covers(magnitudes[at - row.size + lanes], row[at])
-    }
-  }
-}
-
-spec fn covers(total: F64, value: F64) -> Bool { total.is_nan() or total >= value.abs() }
-
-spec fn is_covered(magnitudes: Vector, value: F64) -> Bool {
-  any k in 0..lanes { covers(magnitudes[k], value) }
 }

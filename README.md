@@ -108,4 +108,4 @@ Only tested:
 - That the bits are the same on 1, 2, 3 or 8 cores, and with or without AVX-512 (test/same-bits.sh). It takes a processor with AVX-512 to test the latter.
 - That the cell that's named as too large is the first one, and that a summary reads back from bytes.
 
-Indexes that aren't proved to be in range are checked at run time.
+The code that reads a batch's rows (batch, center, screen, narrow and wide in sums/) is proved never to index out of range or overflow. Elsewhere, as in the tiles, the merges and the fit, what isn't proved of that is checked at run time.

@@ -1,5 +1,7 @@
 // Reduces a batch of any size, a block at a time, and a large one on several cores.
 
+must only panic explicitly
+
 import ./center
 import ./deviations { Deviations }
 import ./moments { Moments }
@@ -88,6 +90,7 @@ fn sum_round(values: [F64], width: Size) -> Deviations? fails TooLarge {
 }
 
 fn sum_around(values: [F64], centers: [F64]) -> Deviations {
+  require centers.size > 0, values.size > 0, values.size % centers.size == 0
   proved require values.size <= max_rows(centers.size) * centers.size
   claim result.is_tally_of(values, centers.size) and result.center.size == centers.size
 

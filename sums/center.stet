@@ -1,5 +1,7 @@
 // Guesses each column's mean from a sample of the rows, so that one pass can sum around it.
 
+must only panic explicitly
+
 import ./rules { count_first }
 
 const sample_rows = 48
@@ -86,6 +88,7 @@ inline fn first_complete(values: [F64], width: Size, from: Size, to: Size) -> [F
 // The first row is subtracted before anything is added up, so a constant comes out exactly.
 pub simd fn of(sample: [[F64]]) -> List<F64> {
   require sample.size > 0
+  proved require every row in sample { row.size == sample[0].size }
   claim result.size == sample[0].size
 
   origin = sample[0]
@@ -129,6 +132,8 @@ inline fn add_offsets(
 
 // Centers each column that's only 0 or 1 in the sample on the more common of the two.
 pub simd fn snap_indicators(sample: [[F64]], edit center: [F64]) {
+  proved require every row in sample { row.size == center.size }
+
   var misfits = List.filled(center.size, 0.0)
   for row in sample {
     for column, value in row[..misfits.size] { misfits[column] += (value * (value - 1.0)).abs() }

@@ -5,6 +5,8 @@
 
 part proofs/narrow
 
+must only panic explicitly
+
 import parallel
 import ./deviations { Deviations }
 import ./rules { Kind, count, count_between, count_first }

@@ -1,5 +1,7 @@
 // Finds a value that's too large to sum.
 
+must only panic explicitly
+
 import ./rules { count, is_culprit, row_is }
 
 // With values up to this size, even 2^63 rows of cross products can't overflow an F64.

@@ -1,5 +1,7 @@
 // Eight floats side by side, which a `simd fn` keeps in one or two registers.
 
+must only panic explicitly
+
 pub const lanes = 8
 
 pub type Vector = [F64; lanes]

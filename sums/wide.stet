@@ -5,6 +5,8 @@
 
 part proofs/wide
 
+must only panic explicitly
+
 import parallel
 import ./deviations { Deviations }
 import ./narrow
@@ -60,10 +62,18 @@ type Layout {
   slots: List<Size>,
 }
 
+spec fn Layout.is_sound(self) -> Bool {
+  @width >= lanes
+    and @center.size == @width.ceil_div(lanes)
+    and @slots.size == @width
+    and (every slot in @slots { slot < @center.size * lanes })
+    and every pair in @swaps { pair.0 / lanes < pair.1 / lanes < @center.size }
+}
+
 // The last panel overlaps the one before it, so that it can be read without passing the row's end.
 fn Layout.new(center: [F64]) -> Layout {
   require center.size >= lanes
-  claim result.width == center.size
+  claim result.width == center.size and result.is_sound()
 
   width = center.size
   panels = width.ceil_div(lanes)
@@ -83,13 +93,34 @@ fn Layout.new(center: [F64]) -> Layout {
 // An indicator is centered on its usual value, so most of its deviations are zero. Taking another
 // column for one only costs time.
 fn Layout.move_indicators_last(edit self, center: [F64]) {
+  proved require @is_sound() and @width == center.size
+  proved require every at, slot in @slots { slot / lanes == at / lanes }
+  claim @is_sound() and @width == old @width
+
   is_indicator = center.map(value => value == 0.0 or value == 1.0)
   dense = min(is_indicator.count(is_one => not is_one).round_up(lanes), @width)
 
   var early = 0
   for late in dense..@width {
+    invariant @is_sound() and 0 <= early <= dense
+    invariant every at in 0..@width {
+      if early <= at < dense or at >= late { @slots[at] / lanes == at / lanes }
+    }
+
+    // There's an early indicator left for each late column that isn't one.
+    invariant is_indicator[late..].count(is_one => not is_one)
+      <= dense - early - is_indicator[early..dense].count(is_one => not is_one)
+
     if is_indicator[late] { continue }
-    while not is_indicator[early] { early += 1 }
+    spec start = early
+    while not is_indicator[early] {
+      invariant start <= early < dense
+      invariant is_indicator[late..].count(is_one => not is_one)
+        <= dense - early - is_indicator[early..dense].count(is_one => not is_one)
+
+      early += 1
+    }
+
     @swaps.push((@slots[early], @slots[late]))
     @slots.swap(early, late)
     early += 1
@@ -126,7 +157,9 @@ pub fn sum(values: [F64], center: [F64]) -> Deviations {
 
 fn sum_parts(values: [F64], layout: Layout) -> Part {
   require layout.width > narrow.max_width
+  proved require layout.is_sound()
   proved require values.size <= max_rows(layout.width) * layout.width
+  claim result.varies.size == layout.center.size
   claim result.rows == rules.count(:complete, values, layout.width)
   claim result.may_be_too_large or rules.count(:too_large, values, layout.width) == 0
 
@@ -178,7 +211,9 @@ type Turn {
 
 fn sum_part(values: [F64], layout: Layout) -> Part {
   require layout.width >= lanes
+  proved require layout.is_sound()
   proved require values.size <= max_part_rows * layout.width
+  claim result.varies.size == layout.center.size
   claim result.rows == rules.count(:complete, values, layout.width)
   claim result.may_be_too_large or rules.count(:too_large, values, layout.width) == 0
 
@@ -235,7 +270,10 @@ fn sum_part(values: [F64], layout: Layout) -> Part {
 
 // Returns whether a row may be too large.
 simd fn pack_few<count>(turn: Turn, layout: Layout, edit block: Block) -> Bool {
+  proved require layout.center.size == count
+  proved require layout.is_sound() and block.panels.size == layout.center.size
   proved require turn.rows == turn.values.size / layout.width
+  claim block.panels.size == old block.panels.size
   claim block.rows == turn.seen(layout.width, :complete, streams)
   claim result or turn.seen(layout.width, :too_large, streams) == 0
 
@@ -247,7 +285,9 @@ simd fn pack_few<count>(turn: Turn, layout: Layout, edit block: Block) -> Bool {
 }
 
 simd fn pack_many(turn: Turn, layout: Layout, edit block: Block) -> Bool {
+  proved require layout.is_sound() and block.panels.size == layout.center.size
   proved require turn.rows == turn.values.size / layout.width
+  claim block.panels.size == old block.panels.size
   claim block.rows == turn.seen(layout.width, :complete, streams)
   claim result or turn.seen(layout.width, :too_large, streams) == 0
 
@@ -345,7 +385,8 @@ inline fn pack_row(row: [F64], center: [Vector], at: Size, edit panels: [Panel])
 
 // Moves the sparse columns to their panels, and marks the rows where each isn't zero.
 simd fn mark_sparse(swaps: [(Size, Size)], edit block: Block) {
-  claim block.rows == old block.rows
+  proved require every pair in swaps { pair.0 / lanes < pair.1 / lanes < block.panels.size }
+  claim block.rows == old block.rows and block.panels.size == old block.panels.size
 
   rows = block.rows
   for (early, late) in swaps {
@@ -383,6 +424,8 @@ simd fn mark_sparse(swaps: [(Size, Size)], edit block: Block) {
 }
 
 simd fn note_varying(block: Block, edit varies: [u8]) {
+  proved require varies.size == block.panels.size
+
   for number, edit bits in varies {
     if bits == 0xff { continue }
     for deviations in block.panels[number][..block.rows] {

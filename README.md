@@ -95,11 +95,12 @@ A batch of a few thousand rows or more is split among cores. The sums don't depe
 Proved, for every call that doesn't panic:
 - A batch is accepted exactly when its values make whole rows, no complete row has a value beyond ±1e140, and the total of rows stays within 2⁶³ − 1. A cell that's named as too large really is, and its row is complete.
 - A batch that's accepted raises `rows()` by exactly its number of rows with no missing value, and `skipped` by the rest. That's proved through the vector code, across its rounds, parts and streams.
-- The vector code's blocks hold each complete row's deviations from the center once, and nothing of an incomplete row. The proof stops there, so multiplying the blocks and adding them up are only tested. A batch with no complete row changes no sum.
+- The step that centers a few rows writes each complete row's deviations once, and nothing of an incomplete row. The proof stops there, so gathering those, multiplying them and adding them up are only tested. A batch with no complete row changes no sum.
 - A merge adds both row counts exactly. It's refused exactly when the columns differ or the total would pass 2⁶³ − 1.
 - A batch or a merge that's refused leaves the summary as it was.
 - A summary's columns have different names. For one that's read from bytes, that's checked as it's read.
 - In a model, each candidate is either a term or named in `left_out`, just once, and no other column is either. The target is never a term, and there are at least two more rows than terms.
+- No predictor enters a model, even a required one, unless it passes the test for repeats against those already there. The arithmetic of that test is only tested.
 
 Only tested:
 - All the floating-point results. The sums, coefficients, standard errors, choices of predictors and validation errors are compared with plain versions that work on the rows (tests/plain.tests), and the fit with NIST's certified answers for the Longley data.

@@ -69,16 +69,22 @@ spec fn Selection.has_reason(self, column: Size) -> Bool {
 }
 
 spec fn Selection.is_sound(self) -> Bool {
-  @reasons.size == @names.size
+  @sweep.is_sound()
+    and @reasons.size == @names.size
     and (every column in @waiting { column < @names.size })
     and (every column in @sweep.predictors { column < @names.size })
     and (every column in 0..@names.size { @states(column) <= 1 })
     and @sweep.predictors.size + 2 <= @rows
 }
 
+spec fn Selection.has_no_repeat_waiting(self) -> Bool {
+  every column in @waiting { @sweep.is_new(column) }
+}
+
 // No column was lost or doubled since then, and no predictor was removed.
 spec fn Selection.follows(self, before: Selection) -> Bool {
   @is_sound()
+    and @has_no_repeat_waiting()
     and @names == before.names
     and @rows == before.rows
     and @sweep.target == before.sweep.target
@@ -185,7 +191,12 @@ fn Selection.left_out(self) -> List<LeftOut> {
 
 fn Selection.new(training: Summary, target: Size, take candidates: List<Size>) -> Selection
     fails Problem {
-  proved require every column in candidates { column < training.columns.size }
+  proved require every column in candidates { column < training.columns.size and column != target }
+  proved require every later in 0..candidates.size {
+    every earlier in 0..later { candidates[earlier] < candidates[later] }
+  }
+
+  claim if succeeds { result.has_no_repeat_waiting() }
   claim if succeeds {
     result.is_sound()
       and result.names == training.columns
@@ -216,7 +227,7 @@ fn Selection.new(training: Summary, target: Size, take candidates: List<Size>) -
 
 // Adds candidates one at a time, and returns the reason that it stopped.
 fn Selection.add_useful(edit self, options: Options) -> Reason {
-  proved require @is_sound()
+  proved require @is_sound() and @has_no_repeat_waiting()
   claim @follows(old self)
 
   min_t: F64 = options.min_t else max(2.0, F64(@rows).ln().sqrt())
@@ -246,7 +257,7 @@ fn Selection.best_candidate(self) -> Size? {
 // Gives the remaining candidates this reason, except those that repeat earlier ones. To find those,
 // it enters each in turn, so the sweep is no longer the model's afterward.
 fn Selection.leave_out_rest(edit self, reason: Reason) {
-  proved require @is_sound()
+  proved require @is_sound() and @has_no_repeat_waiting()
   claim @names == old @names
   claim every column in 0..@names.size {
     @has_reason(column) == ((old self).has_reason(column) or (old @waiting).has(column))
@@ -276,7 +287,10 @@ fn Selection.leave_out_rest(edit self, reason: Reason) {
 fn Selection.spare_rows(self) -> Int { @rows - @sweep.predictors.size - 2 }
 
 fn Selection.enter(edit self, column: Size) {
-  proved require @is_sound() and @waiting.has(column) and @spare_rows() >= 1
+  proved require @is_sound()
+    and @has_no_repeat_waiting()
+    and @waiting.has(column)
+    and @spare_rows() >= 1
   claim @follows(old self) and @sweep.predictors == old @sweep.predictors + [column]
 
   @sweep.enter(column)
@@ -288,7 +302,12 @@ fn Selection.drop_repeats(edit self) {
   proved require @is_sound()
   claim @follows(old self) and @sweep.predictors == old @sweep.predictors
 
-  for column in @waiting {
+  for done, column in @waiting {
+    invariant @sweep.is_sound() and @reasons.size == @names.size
+    invariant every earlier in 0..done {
+      @has_reason(@waiting[earlier]) or @sweep.is_new(@waiting[earlier])
+    }
+
     invariant every other in 0..@names.size {
       @waiting.has(other) or @has_reason(other) == (old self).has_reason(other)
     }

@@ -50,14 +50,52 @@ pub type Sweep {
   products: Rows,
 }
 
+// `places` and `residuals` agree on where each column that's in play is.
+pub spec fn Sweep.is_sound(self) -> Bool {
+  @predictors.size <= @residuals.size
+    and (every at in @predictors.size..@residuals.size {
+      @residuals[at].column < @places.size and @places[@residuals[at].column] == at
+    })
+    and every column in 0..@places.size {
+      if @places[column] is some(at) {
+        @predictors.size <= at < @residuals.size and @residuals[at].column == column
+      }
+    }
+}
+
+// Whether the predictors leave enough of a candidate that it's no repeat of them.
+pub spec fn Sweep.is_new(self, column: Size) -> Bool {
+  column < @places.size
+    and @places[column] is some(at)
+    and at < @residuals.size
+    and not @residuals[at].has_canceled()
+}
+
 pub fn Sweep.new(moments: Moments, target: Size, candidates: [Size]) -> Sweep {
-  claim result.target == target and result.predictors.is_empty()
+  proved require not candidates.has(target)
+  proved require every later in 0..candidates.size {
+    every earlier in 0..later { candidates[earlier] != candidates[later] }
+  }
+
+  claim result.is_sound() and result.target == target and result.predictors.is_empty()
 
   width = moments.means.size
   lengths = List.filled_by(width, column => moments.length(column))
 
   var residuals = List<Residual>(), places = List<Size?>.filled(width, none)
-  for column in candidates + [target] {
+  columns = candidates + [target]
+  for at, column in columns {
+    invariant residuals.size == at
+    invariant every done in 0..at {
+      residuals[done].column == columns[done]
+        and columns[done] < places.size
+        and places[columns[done]] == done
+    }
+
+    invariant every other in 0..places.size {
+      if places[other] is some(place) { place < at and columns[place] == other }
+    }
+
     places[column] = residuals.size
     share = correlation(moments, lengths, column, column)
     with_target = correlation(moments, lengths, column, target)
@@ -85,7 +123,9 @@ fn Sweep.weights_of(self, column: Size) -> List<F64> {
 
 // Makes a candidate a predictor.
 pub simd fn Sweep.enter(edit self, column: Size) {
-  claim @target == old @target and @predictors == old @predictors + [column]
+  // So no caller can let a repeat into a model.
+  proved require @is_sound() and @is_new(column)
+  claim @is_sound() and @target == old @target and @predictors == old @predictors + [column]
 
   (pivot, place) = (@pivot(column), @predictors.size)
   @move_to(place, column)
@@ -95,7 +135,11 @@ pub simd fn Sweep.enter(edit self, column: Size) {
   // These are scattered, so they're read together, where the waits for memory overlap.
   waiting = @residuals[place + 1..]
   correlations = waiting.map(other => correlation(@moments, @lengths, other.column, column))
+  spec before = @residuals
   for offset, with_pivot in correlations {
+    invariant @residuals.size == before.size
+      and every each in 0..before.size { @residuals[each].column == before[each].column }
+
     at = place + 1 + offset
     @residuals[at].remove(pivot, with_pivot, edit @weights.row(at), edit @products.row(at))
   }
@@ -103,6 +147,11 @@ pub simd fn Sweep.enter(edit self, column: Size) {
 
 // Stops keeping track of a candidate.
 pub fn Sweep.drop(edit self, column: Size) {
+  proved require @is_sound()
+  claim @is_sound() and every other: Size {
+    other == column or @is_new(other) == (old self).is_new(other)
+  }
+
   @move_to(@residuals.size - 1, column)
   @places[column] = none
   @residuals.truncate(@residuals.size - 1)
@@ -110,6 +159,12 @@ pub fn Sweep.drop(edit self, column: Size) {
 
 // Has a candidate change places with whichever column is at `to`.
 fn Sweep.move_to(edit self, to: Size, column: Size) {
+  proved require @is_sound()
+    and (to >= @predictors.size or @places.get(column) is not some(some(_)))
+  claim @is_sound() and @places.size == old @places.size and @residuals.size == old @residuals.size
+  claim column < @places.size and @places[column] == to
+  claim every other: Size { @is_new(other) == (old self).is_new(other) }
+
   from = @place(column)
   @places.swap(column, @residuals[to].column)
   @residuals.swap(from, to)
@@ -134,6 +189,7 @@ inline fn Residual.remove(
   edit products: [Vector],
 ) {
   require pivot.residual.share > 0.0
+  claim @column == old @column
 
   size = pivot.steps.size
   product = with_pivot - dot(products[..size], pivot.steps)
@@ -196,6 +252,8 @@ pub fn Sweep.t_to_enter(self, candidate: Size, spare_rows: Int) -> F64 {
 
 // If a candidate is a combination of the predictors, returns those that take part in it.
 pub fn Sweep.repeated_by(self, candidate: Size) -> List<Size>? {
+  claim (result is none) == @is_new(candidate)
+
   residual = @residual(candidate)
   if not residual.has_canceled() { return none }
 

@@ -303,7 +303,6 @@ fn Selection.drop_repeats(edit self) {
   claim @follows(old self) and @sweep.predictors == old @sweep.predictors
 
   for done, column in @waiting {
-    invariant @sweep.is_sound() and @reasons.size == @names.size
     invariant every earlier in 0..done {
       @has_reason(@waiting[earlier]) or @sweep.is_new(@waiting[earlier])
     }

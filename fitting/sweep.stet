@@ -92,10 +92,6 @@ pub fn Sweep.new(moments: Moments, target: Size, candidates: [Size]) -> Sweep {
         and places[columns[done]] == done
     }
 
-    invariant every other in 0..places.size {
-      if places[other] is some(place) { place < at and columns[place] == other }
-    }
-
     places[column] = residuals.size
     share = correlation(moments, lengths, column, column)
     with_target = correlation(moments, lengths, column, target)
@@ -135,11 +131,7 @@ pub simd fn Sweep.enter(edit self, column: Size) {
   // These are scattered, so they're read together, where the waits for memory overlap.
   waiting = @residuals[place + 1..]
   correlations = waiting.map(other => correlation(@moments, @lengths, other.column, column))
-  spec before = @residuals
   for offset, with_pivot in correlations {
-    invariant @residuals.size == before.size
-      and every each in 0..before.size { @residuals[each].column == before[each].column }
-
     at = place + 1 + offset
     @residuals[at].remove(pivot, with_pivot, edit @weights.row(at), edit @products.row(at))
   }

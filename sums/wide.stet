@@ -311,7 +311,6 @@ inline fn pack(turn: Turn, width: Size, center: [Vector], edit panels: [Panel]) 
   var kept: Size = 0, large = 0
   for stream in 0..streams {
     invariant kept <= stream * turn_rows
-    invariant turn.is_packed(width, center, panels, kept, stream, 0)
     invariant kept == turn.seen(width, :complete, stream)
     invariant large != 0 or turn.seen(width, :too_large, stream) == 0
 

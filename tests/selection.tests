@@ -38,6 +38,22 @@ test "the choices are those of plain forward selection" (seed: Int, size: u8) {
   expect accounted_for.sorted() == ["a", "b", "c", "d", "e"]
 }
 
+test "a small effect is found beside a large one" {
+  // y is when a trip ended and a when it began, in seconds over a year. b adds three seconds.
+  rows = draw(1, 500, z => [1e7 * z[1] + 3.0 * z[2] + z[0], 1e7 * z[1], z[2]])
+  expect chosen(fit(summarize(rows), "y")) == "a b"
+}
+
+test "a small effect is found beside two predictors that are nearly alike" {
+  // y is a fare, a and b are when the trip began and ended, and c is a toll.
+  rows = draw(1, 2000, z => {
+    (start, seconds, toll) = (1.8e9 + 1e7 * z[1], 900.0 + 500.0 * z[2], 0.1 * z[3])
+    [0.02 * seconds + toll + 0.1 * z[0], start, start + seconds, toll]
+  })
+
+  expect chosen(fit(summarize(rows), "y", Options { required: ["a", "b"] })) == "a b c"
+}
+
 test "the first of several copies is kept, however the rows are batched" (
   seed: Int,
   batch_rows: u8,

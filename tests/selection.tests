@@ -54,6 +54,25 @@ test "a small effect is found beside two predictors that are nearly alike" {
   expect chosen(fit(summarize(rows), "y", Options { required: ["a", "b"] })) == "a b c"
 }
 
+test "a candidate enters just when its own term would clear the bar, at any scale" (seed: Int) {
+  var rng = random.new(seed)
+  (gap, effect, noise) = (tiny(edit rng, 4), tiny(edit rng, 8), tiny(edit rng, 8))
+  summary = summarize(draw(seed, 200, z => {
+    [z[1] + z[2] + effect * z[3] + noise * z[0], z[1], z[1] + gap * z[2], z[3]]
+  }))
+
+  term = fit(summary, "y", Options { required: ["a", "b", "c"] }).terms[2]
+  t = term.coefficient.abs() / term.standard_error
+  for (min_t, expected) in [(0.99 * t, "a b c"), (1.01 * t, "a b")] {
+    // Rounding may be all there is to a coefficient that's so near zero.
+    if expected == "a b c" and term.coefficient.abs() <= term.tolerance { continue }
+    expect chosen(fit(summary, "y", Options { required: ["a", "b"], min_t })) == expected
+  }
+}
+
+// A number from 1 down to 10^-digits.
+fn tiny(edit rng: random.Rng, digits: Int) -> F64 { 10.0.pow(-F64(digits) * rng.float()) }
+
 test "the first of several copies is kept, however the rows are batched" (
   seed: Int,
   batch_rows: u8,

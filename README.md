@@ -55,7 +55,7 @@ A call that's refused fails with a `Problem`. To keep squares within an F64, a v
 
 ## Choosing predictors
 
-`fit` keeps adding the candidate that explains the most, while its coefficient would be more than max(2, √ln rows) standard errors from zero. Every other candidate is named in `left_out`, as `constant`, `repeats(columns)`, `not_useful` or `no_room`. A column repeats others if subtracting a combination of them leaves at most 1e-5 of the total spread of the parts.
+`fit` keeps adding the candidate that explains the most, while its coefficient would be more than max(2, √ln rows) standard errors from zero, and further from it than its `tolerance`. Every other candidate is named in `left_out`, as `constant`, `repeats(columns)`, `not_useful` or `no_room`. A column repeats others if subtracting a combination of them leaves at most 1e-5 of the total spread of the parts.
 
 | `Options` field | Meaning |
 |-|-|

@@ -220,9 +220,7 @@ pub fn resolution(parts_length: F64) -> F64 { rounding.sqrt() * parts_length }
 // The share of a column's variance that the predictors leave. In a perfect fit only rounding is
 // left, which may be negative. So this is never less than the sums can resolve, and claims no false
 // certainty.
-fn Residual.unexplained(self) -> F64 { max(@share, @smallest_share()) }
-
-fn Residual.smallest_share(self) -> F64 { resolution(@parts_length).powi(2) }
+fn Residual.unexplained(self) -> F64 { max(@share, resolution(@parts_length).powi(2)) }
 
 fn Residual.negligible_length(self) -> F64 { repeat_fraction * @parts_length }
 
@@ -234,12 +232,23 @@ pub fn Sweep.gain(self, candidate: Size) -> F64 {
 }
 
 // How many standard errors from zero a candidate's coefficient would be if it entered, with
-// `spare_rows` degrees of freedom left. A gain that's too small to resolve counts as none.
+// `spare_rows` degrees of freedom left. One that would be within its tolerance of zero counts as 0.
 pub fn Sweep.t_to_enter(self, candidate: Size, spare_rows: Int) -> F64 {
-  gain = @gain(candidate)
-  smallest = @residual(@target).smallest_share()
-  if gain <= smallest { return 0.0 }
-  (gain * F64(spare_rows) / max(@residual(@target).unexplained() - gain, smallest)).sqrt()
+  pivot = @pivot(candidate)
+  left = @residual_after(pivot, @target)
+  doubt = rounding * left.parts_length * pivot.residual.parts_length
+  if pivot.residual.with_target.abs() <= doubt { return 0.0 }
+  (@gain(candidate) * F64(spare_rows) / left.unexplained()).sqrt()
+}
+
+// What would be left of a column if the pivot entered.
+fn Sweep.residual_after(self, pivot: Pivot, column: Size) -> Residual {
+  place = @place(column)
+  var trial = @residuals[place]
+  var weights = copy @weights.row(place), products = copy @products.row(place)
+  with_pivot = correlation(@moments, @lengths, column, pivot.residual.column)
+  trial.remove(pivot, with_pivot, edit weights, edit products)
+  trial
 }
 
 // If a candidate is a combination of the predictors, returns those that take part in it.
@@ -263,12 +272,7 @@ pub fn Sweep.first_repeat_after(self, next: Size, candidates: [Size]) -> Size? {
 
   pivot = @pivot(next)
   for candidate in candidates {
-    place = @place(candidate)
-    var trial = @residuals[place]
-    var weights = copy @weights.row(place), products = copy @products.row(place)
-    with_pivot = correlation(@moments, @lengths, candidate, next)
-    trial.remove(pivot, with_pivot, edit weights, edit products)
-    if trial.has_canceled() { return candidate }
+    if @residual_after(pivot, candidate).has_canceled() { return candidate }
   }
 
   none

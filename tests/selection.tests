@@ -110,6 +110,28 @@ test "with more columns than rows, one degree of freedom is kept" {
   expect model.left_out.count(column => column.reason is :no_room) == 5
 }
 
+// Every value is drawn by itself, so no column repeats others. They're named by their positions.
+fn unrelated_rows(seed: Int, count: Size, width: Size) -> List<List<F64>> {
+  var rng = random.new(seed), rows = List.filled(count, List<F64>())
+  for edit row in rows {
+    for _ in 0..width { row.push(rng.normal()) }
+  }
+
+  rows
+}
+
+fn named_repeats(rows: [List<F64>], options: Options) -> List<Text> {
+  names = List.filled_by(rows[0].size, at => "{at}")
+  var summary = Summary.new(names)
+  summary.add(rows.flatten())
+  left_out = fit(summary, "0", options).left_out
+  left_out.filter(column => column.reason is :repeats(_)).map(column => column.name)
+}
+
+test "with twice as many columns as rows, noise isn't named as a repeat" {
+  expect named_repeats(unrelated_rows(1, 150, 300), Options {}).is_empty()
+}
+
 test "the options steer the search" {
   expect chosen(fit(sample(), "y", Options { required: ["b", "b"] })) == "b c a"
   expect chosen(fit(sample(), "y", Options { min_t: 30.0 })) == "c"

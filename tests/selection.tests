@@ -132,6 +132,16 @@ test "with twice as many columns as rows, noise isn't named as a repeat" {
   expect named_repeats(unrelated_rows(1, 150, 300), Options {}).is_empty()
 }
 
+test "however few rows there are to spare, just the true repeat is named" (seed: Int, size: u8) {
+  set_time_limit(120s)
+  rows = unrelated_rows(seed, 30 + Int(size) % 70, 150).map(row => row + [row[1] - 2.0 * row[2]])
+
+  // With a bar of 0, the model itself uses up the rows.
+  for min_t in [0.0, 5.0] {
+    expect named_repeats(rows, Options { required: ["1", "2"], min_t }) == ["150"]
+  }
+}
+
 test "the options steer the search" {
   expect chosen(fit(sample(), "y", Options { required: ["b", "b"] })) == "b c a"
   expect chosen(fit(sample(), "y", Options { min_t: 30.0 })) == "c"

@@ -279,7 +279,7 @@ fn Selection.leave_out_rest(edit self, reason: Reason) {
       @has_reason(other) == (entered.has_reason(other) or rest[..at].has(other))
     }
 
-    if @reasons[column] is none { @reasons[column] = reason }
+    if @reasons[column] is none | some(:no_room) { @reasons[column] = reason }
   }
 }
 
@@ -314,6 +314,8 @@ fn Selection.drop_repeats(edit self) {
     parts = @sweep.repeated_by(column) else continue
     @reasons[column] = if parts.is_empty() {
       :constant
+    } else if @could_match_by_chance(parts.size) {
+      :no_room
     } else {
       :repeats(parts.map(at => @names[at]))
     }
@@ -323,3 +325,7 @@ fn Selection.drop_repeats(edit self) {
 
   @waiting.retain(column => @reasons[column] is none)
 }
+
+// Nearly as many columns as there are rows can be combined to match almost any other, so that shows
+// no repeat. The more rows there are, the more have to be spare.
+fn Selection.could_match_by_chance(self, parts: Size) -> Bool { parts + 2 > @rows - @rows / 10 }

@@ -147,6 +147,10 @@ test "a constant target is its own intercept" {
   expect model.residual_error == 0.0 and model.r_squared is none
 }
 
+test "a model with no predictor explains nothing" {
+  expect fit(summarize([[0.0], [0.0], [0.0], [2.0]]), "y").r_squared == 0.0
+}
+
 test "what can't be fitted is refused" {
   expect fit(summarize([[1.0, 2.0]]), "z") fails :unknown_column("z")
   expect fit_all([[1.0, 2.0], [F64.nan(), 3.0]]) fails :too_few_rows(2)

@@ -151,6 +151,16 @@ test "a model with no predictor explains nothing" {
   expect fit(summarize([[0.0], [0.0], [0.0], [2.0]]), "y").r_squared == 0.0
 }
 
+test "r_squared starts at 0, and each predictor raises it toward 1" (seed: Int, size: u8) {
+  summary = summarize(draw(seed, 5 + Int(size), z => [z[0] + z[1], z[1], z[2], z[0]]))
+  shares = List.filled_by(4, count => {
+    model = fit(summary, "y", Options { required: names[1..=count], max_added: 0 })
+    model.r_squared else panic("the target varies")
+  })
+
+  expect shares[0] == 0.0 and shares.is_sorted() and shares[3] <= 1.0
+}
+
 test "what can't be fitted is refused" {
   expect fit(summarize([[1.0, 2.0]]), "z") fails :unknown_column("z")
   expect fit_all([[1.0, 2.0], [F64.nan(), 3.0]]) fails :too_few_rows(2)

@@ -93,7 +93,7 @@ pub fn Sweep.new(moments: Moments, target: Size, candidates: [Size]) -> Sweep {
     }
 
     places[column] = residuals.size
-    share = correlation(moments, lengths, column, column)
+    share = if lengths[column] > 0.0 { 1.0 } else { 0.0 }
     with_target = correlation(moments, lengths, column, target)
     residuals.push(Residual { column, share, with_target })
   }

@@ -69,6 +69,11 @@ test "the largest and smallest scales work together" {
   expect errors[0].is_near(errors[1], 1e-13)
 }
 
+test "an error that's too small to square isn't reported as none" {
+  level = fit(summarize([[1e-170], [1e-170]]), "y")
+  expect level.validate(summarize([[3e-170]])).rmse.is_near(2e-170, 1e-184)
+}
+
 test "an error that an F64 can't hold is refused" {
   steep = fit(summarize(draw(1, 9, z => [1e100 * z[0], z[0]])), "y", Options { required: ["a"] })
   expect steep.validate(summarize([[0.0, 1e100], [1.0, -1e100]])) fails :overflow

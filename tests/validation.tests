@@ -1,3 +1,4 @@
+import random
 import runfit { Model, Options, Summary, fit }
 import ./plain
 import ./samples { draw, position, summarize }
@@ -72,6 +73,18 @@ test "the largest and smallest scales work together" {
 test "an error that's too small to square isn't reported as none" {
   level = fit(summarize([[1e-170], [1e-170]]), "y")
   expect level.validate(summarize([[3e-170]])).rmse.is_near(2e-170, 1e-184)
+}
+
+test "the validation error is right at any scale that an F64 can hold" (seed: Int) {
+  var rng = random.new(seed)
+  (slope, unit) = (10.0.powi(rng.between(-139, 139)), 10.0.powi(rng.between(-139, 139)))
+  model = fit(summarize([[-slope, -1.0], [0.0, 0.0], [slope, 1.0]]), "y")
+
+  // The errors are slope * unit times 1 and -1, or times -1 and -7.
+  for (first, second, rmse) in [(-1.0, 1.0, 1.0), (1.0, 7.0, 5.0)] {
+    validation = model.validate(summarize([[0.0, first * unit], [0.0, second * unit]]))
+    expect (validation.rmse / slope / unit).is_near(rmse, 1e-13)
+  }
 }
 
 test "an error that an F64 can't hold is refused" {

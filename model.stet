@@ -3,9 +3,10 @@
 import math
 import unicode
 import ./fitting/selection { Choice, LeftOut }
-import ./fitting/sweep { Solution, resolution, rounding }
+import ./fitting/sweep { Solution, correlation, rounding }
 import ./problem { Problem }
 import ./summary { Summary }
+import ./sums/moments { Moments }
 import ./sums/precise { Precise }
 
 pub data Term {
@@ -151,22 +152,37 @@ pub fn Model.validate(self, held_back: Summary) -> Validation fails Problem {
   for column in columns { held_back.check_spread(column) }
 
   moments = held_back.moments
-  var mean_error = 0.0, centered_squares = 0.0, parts_length = 0.0
+  var mean_error = 0.0
   for i, a in columns {
     mean_error += weights[i] * moments.means[a].minus(training_means[i])
-    parts_length += weights[i].abs() * moments.length(a)
+  }
+
+  root_rows = F64(held_back.rows()).sqrt()
+  rmse = mean_error.hypot(combined_length(moments, columns, weights) / root_rows)
+  spread = moments.length(columns[0]) / root_rows
+  r_squared = if spread > 0.0 { some(1.0 - (rmse / spread).powi(2)) } else { none }
+  if not rmse.is_finite() or not (r_squared else 0.0).is_finite() { fail :overflow }
+
+  Validation { rows: held_back.rows(), rmse, mean_error, r_squared }
+}
+
+// The length of a weighted sum of centered columns, or the least that sums can resolve. Its parts
+// are scaled before they're squared, since squares in the data's units could round to 0.
+fn combined_length(moments: Moments, columns: [Size], weights: [F64]) -> F64 {
+  lengths = List.filled_by(moments.means.size, column => moments.length(column))
+  parts = List.filled_by(columns.size, i => weights[i] * lengths[columns[i]])
+  parts_length = math.sum_of(parts, part => part.abs())
+  if parts_length == 0.0 { return 0.0 }
+
+  fractions = parts.map(part => part / parts_length)
+  var square = 0.0
+  for i, a in columns {
     for j, b in columns {
-      centered_squares += weights[i] * moments.product(a, b) * weights[j]
+      square += fractions[i] * correlation(moments, lengths, a, b) * fractions[j]
     }
   }
 
-  rows = F64(held_back.rows())
-  squares = max(centered_squares, resolution(parts_length).powi(2)) + rows * mean_error.powi(2)
-  total = moments.product(columns[0], columns[0])
-  r_squared = if total > 0.0 { some(1.0 - squares / total) } else { none }
-  if not [centered_squares, squares, r_squared else 0.0].all(x => x.is_finite()) { fail :overflow }
-
-  Validation { rows: held_back.rows(), rmse: (squares / rows).sqrt(), mean_error, r_squared }
+  parts_length * max(square, rounding).sqrt()
 }
 
 // A table of the terms, and a line for each candidate that was left out.

@@ -102,7 +102,7 @@ pub fn Sweep.new(moments: Moments, target: Size, candidates: [Size]) -> Sweep {
   Sweep { moments, target, predictors: [], lengths, residuals, places, weights, products }
 }
 
-fn correlation(moments: Moments, lengths: [F64], a: Size, b: Size) -> F64 {
+pub fn correlation(moments: Moments, lengths: [F64], a: Size, b: Size) -> F64 {
   scale = lengths[a] * lengths[b]
   if scale > 0.0 { moments.product(a, b) / scale } else { 0.0 }
 }
@@ -214,13 +214,10 @@ inline fn add_multiple(edit values: [Vector], factor: F64, others: [Vector]) -> 
   add_lanes(magnitudes)
 }
 
-// The shortest residual that sums can tell from none, given the total length of its parts.
-pub fn resolution(parts_length: F64) -> F64 { rounding.sqrt() * parts_length }
-
 // The share of a column's variance that the predictors leave. In a perfect fit only rounding is
 // left, which may be negative. So this is never less than the sums can resolve, and claims no false
 // certainty.
-fn Residual.unexplained(self) -> F64 { max(@share, resolution(@parts_length).powi(2)) }
+fn Residual.unexplained(self) -> F64 { max(@share, rounding * @parts_length.powi(2)) }
 
 fn Residual.negligible_length(self) -> F64 { repeat_fraction * @parts_length }
 

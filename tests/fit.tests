@@ -125,6 +125,19 @@ test "a copy, a change of units, a total and a constant are left out and named" 
   _ = expect_plain_coefficients(model, rows)
 }
 
+// b less a leaves `gap`, and those two parts have a total spread of 2.
+test "the bar for a repeat is the one that the README states" {
+  (gap, terms) = each((1.99e-5, 1), (2.01e-5, 2))
+  rows: List<List<F64>> = [
+    [1.0, 1.0, 1.0 + gap],
+    [2.0, 1.0, 1.0 - gap],
+    [4.0, -1.0, -1.0 + gap],
+    [8.0, -1.0, -1.0 - gap],
+  ]
+
+  expect fit_all(rows).terms.size == terms
+}
+
 // Rounding leaves far more of such a column than it does of a copy.
 test "a short duration repeats its start and end times" (seed: Int) {
   rows = draw(seed, 100, z => {
@@ -167,6 +180,11 @@ test "what can't be fitted is refused" {
   expect fit_all([[1.0, 2.0], [2.0, 3.0]]) fails :too_few_rows(3)
   expect fit_all(draw(1, 9, z => [z[0], 1e-200 * z[0]])) fails :too_small("a")
   expect fit_all(draw(1, 9, z => [1e-150 * z[0], z[0]])) fails :too_small("y")
+}
+
+test "a column that varies too little isn't taken for a constant, whichever batch it varies in" {
+  rows: List<List<F64>> = [[1.0, 0.0], [2.0, 0.0], [3.0, 1e-200], [4.0, -1e-200]]
+  expect fit_all(each(rows, rows.reversed()), 2) fails :too_small("a")
 }
 
 // The rest of the block is then the same distance from its first row, so rounding errors add up.

@@ -56,4 +56,7 @@ test "a term's tolerance is the one that the README states" {
   model = fit(summarize(rows), "y", Options { required: ["a", "b"] })
   expect model.terms.size == 2
   for term in model.terms { expect term.tolerance.is_near(stated, 1e-9 * stated) }
+
+  // The intercept's is each of those times a mean of 2.5, and a little for its own rounding.
+  expect 5.0 * stated < model.intercept.tolerance < 7.0 * stated
 }

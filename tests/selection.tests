@@ -1,5 +1,5 @@
 import random
-import runfit { Model, Options, Summary, fit }
+import runfit { LeftOut, Model, Options, Summary, fit }
 import ./plain
 import ./samples { draw, position, summarize }
 
@@ -73,6 +73,18 @@ test "a candidate enters just when its own term would clear the bar, at any scal
 // A number from 1 down to 10^-digits.
 fn tiny(edit rng: random.Rng, digits: Int) -> F64 { 10.0.pow(-F64(digits) * rng.float()) }
 
+// a and the error are each 1 or -1, in every pairing, so the slope's t is slope * √(rows - 2).
+test "the default bar is the one that the README states, up to a trillion rows" {
+  (doublings, ratio) = (each(0, 3, 4, 18, 38), each(0.999, 1.001))
+  count = F64(4 << doublings)
+  slope = ratio * max(2.0, count.ln().sqrt()) / (count - 2.0).sqrt()
+  var summary =
+    summarize([[slope + 1.0, 1.0], [slope - 1.0, 1.0], [1.0 - slope, -1.0], [-1.0 - slope, -1.0]])
+
+  for _ in 0..doublings { summary.merge(copy summary) }
+  expect chosen(fit(summary, "y")) == if ratio > 1.0 { "a" } else { "" }
+}
+
 test "the first of several copies is kept, however the rows are batched" (
   seed: Int,
   batch_rows: u8,
@@ -120,16 +132,16 @@ fn unrelated_rows(seed: Int, count: Size, width: Size) -> List<List<F64>> {
   rows
 }
 
-fn named_repeats(rows: [List<F64>], options: Options) -> List<Text> {
+fn left_out_of(rows: [List<F64>], options: Options) -> List<LeftOut> {
   names = List.filled_by(rows[0].size, at => "{at}")
   var summary = Summary.new(names)
   summary.add(rows.flatten())
-  left_out = fit(summary, "0", options).left_out
-  left_out.filter(column => column.reason is :repeats(_)).map(column => column.name)
+  fit(summary, "0", options).left_out
 }
 
 test "with twice as many columns as rows, noise isn't named as a repeat" {
-  expect named_repeats(unrelated_rows(1, 150, 300), Options {}).is_empty()
+  left_out = left_out_of(unrelated_rows(1, 150, 300), Options {})
+  expect left_out.size > 150 and left_out.all(column => column.reason is :not_useful)
 }
 
 test "however few rows there are to spare, just the true repeat is named" (seed: Int, size: u8) {
@@ -138,7 +150,9 @@ test "however few rows there are to spare, just the true repeat is named" (seed:
 
   // With a bar of 0, the model itself uses up the rows.
   for min_t in [0.0, 5.0] {
-    expect named_repeats(rows, Options { required: ["1", "2"], min_t }) == ["150"]
+    left_out = left_out_of(rows, Options { required: ["1", "2"], min_t })
+    repeats = left_out.filter(column => column.reason is :repeats(_))
+    expect repeats == [LeftOut { name: "150", reason: :repeats(["1", "2"]) }]
   }
 }
 

@@ -100,3 +100,16 @@ test "a prediction needs a value for each predictor, and no others" {
   expect line().predict(_ => F64.nan()) is none
   expect line().predict(_ => F64.max_value()) fails :overflow
 }
+
+test "predictions use every term, and a large offset costs them no digits" (seed: Int) {
+  rows = draw(seed, 50, z => [z[0] + z[1] - z[2], (7.0 * z[1]).round(), (90.0 + z[2]).round()])
+  expected = plain.fit(rows, 0, [1, 2]).coefficients
+  for offset in [0.0, 1e15] {
+    moved = rows.map(row => copy [row[0], row[1] + offset, row[2] - offset][..])
+    model = fit(summarize(moved, 7), "y", Options { required: ["b", "a"] })
+    for at, row in rows {
+      prediction = model.predict(name => moved[at][position(name)]) else panic("it's complete")
+      expect prediction.is_near(expected[0] + expected[1] * row[1] + expected[2] * row[2], 1e-12)
+    }
+  }
+}

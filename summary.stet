@@ -23,7 +23,11 @@ pub Summary is Bytes
 
 // Makes a summary of no rows. Any of its columns can later be a target or a predictor.
 pub fn Summary.new(columns: [Str]) -> Summary fails Problem {
+  claim fails == (columns.is_empty() or any at, name in columns { columns[..at].has(name) })
   claim if succeeds { result.rows() == 0 and result.skipped == 0 }
+  claim if succeeds {
+    result.columns.size == columns.size and every at, name in columns { result.columns[at] == name }
+  }
 
   if columns.is_empty() { fail :no_columns }
   var seen = Set<Text>()

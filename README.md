@@ -98,14 +98,15 @@ Proved, for every call that doesn't panic:
 - The step that centers a few rows writes each complete row's deviations once, and nothing of an incomplete row. The proof stops there, so gathering those, multiplying them and adding them up are only tested. A batch with no complete row changes no sum.
 - A merge adds both row counts exactly. It's refused exactly when the columns differ or the total would pass 2⁶³ − 1.
 - A batch or a merge that's refused leaves the summary as it was.
-- A summary's columns have different names. For one that's read from bytes, that's checked as it's read.
+- `Summary.new` refuses just an empty list or a repeated name, and keeps the names in order. A summary's columns have different names. For one that's read from bytes, that's checked as it's read.
 - In a model, each candidate is either a term or named in `left_out`, just once, and no other column is either. The target is never a term, and there are at least two more rows than terms.
-- No predictor enters a model, even a required one, unless it passes the test for repeats against those already there. The arithmetic of that test is only tested.
+- A fit is only refused for a name that isn't a column, the target as its own predictor, fewer rows than the required predictors plus two, or a column that varies too little. Measuring that variation is only tested.
+- No predictor enters a model, even a required one, unless it passes the test for repeats against those already there. The arithmetic of that test, and bringing it up to date as each predictor enters, are only tested.
 
 Only tested:
 - All the floating-point results. The sums, coefficients, standard errors, choices of predictors and validation errors are compared with plain versions that work on the rows (tests/plain.tests), and the fit with NIST's certified answers for the Longley data.
 - The tolerance. tests/rounding.tests works out a batch's worst rounding, to first order, from the limits on the center and on the chains of additions, and fails if it passes 9e-14. Other tests check those limits with misleading samples, and with values that make rounding errors add up. What the merges and the fit add is only tested, against plain fits.
-- Which columns count as repeats, the reason that's given for leaving a column out, and when a fit or a validation is refused.
+- Which columns count as repeats, the reason that's given for leaving a column out, that a fit is refused for a column that varies too little, and when a validation is refused.
 - That the bits are the same on 1, 2, 3 or 8 cores, and with or without AVX-512 (test/same-bits.sh). It takes a processor with AVX-512 to test the latter.
 - That the cell that's named as too large is the first one, and that a summary reads back from bytes.
 

@@ -45,6 +45,9 @@ pub fn fit(training: Summary, target: Str, options: Options = Options {}) -> Mod
   // A degree of freedom is kept for the error.
   claim if succeeds { result.terms.size + 2 <= result.rows == training.rows() }
 
+  // It's never refused without cause.
+  claim if fails problem { options.is_refusal(training, target, problem) }
+
   choice = selection.select(training, target, options)
   spec chosen = choice.solution.predictors
   fitted = model.of(training, choice)

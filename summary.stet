@@ -119,12 +119,23 @@ pub fn Summary.cross_product(self, a: Str, b: Str) -> F64? {
 }
 
 internal fn Summary.position(self, column: Str) -> Size fails Problem {
+  claim if succeeds { @columns.find(column) == result }
+  claim if fails problem {
+    problem is :unknown_column(name) and name == column and not @columns.has(name)
+  }
+
   @columns.find(column) else fail :unknown_column(column)
 }
 
 // Refuses a column that varies too little to measure, which would otherwise pass for a constant.
 internal fn Summary.check_spread(self, column: Size) fails Problem {
+  claim if fails problem { problem is :too_small(_) and @has_tiny_column() }
+
   if @moments.varies[column] and @moments.length(column) == 0.0 {
     fail :too_small(@columns[column])
   }
+}
+
+pub spec fn Summary.has_tiny_column(self) -> Bool {
+  any column in 0..@columns.size { @moments.varies[column] and @moments.length(column) == 0.0 }
 }

@@ -26,6 +26,18 @@ pub spec fn Options.offers(self, target: Str, name: Str) -> Bool {
   @required.has(name) or if @candidates is some(names) { names.has(name) } else { name != target }
 }
 
+// Whether this is a true reason to refuse such a fit.
+pub spec fn Options.is_refusal(self, training: Summary, target: Str, problem: Problem) -> Bool {
+  match problem {
+    :unknown_column(name) =>
+      not training.columns.has(name) and (name == target or @offers(target, name))
+    :target_as_predictor => @offers(target, target)
+    :too_few_rows(_) => training.rows() < @required.size + 2
+    :too_small(_) => training.has_tiny_column()
+    else => false
+  }
+}
+
 pub type Reason =
   // It has the same value in every row, so it repeats the intercept.
   | constant
@@ -123,6 +135,8 @@ pub fn select(training: Summary, target: Str, options: Options) -> Choice fails 
     every name in options.required + (options.candidates else []) { names.has(name) }
   }
 
+  claim if fails problem { options.is_refusal(training, target, problem) }
+
   target_at = training.position(target)
   required = positions(training, options.required)
   offered = options.candidates else training.columns.filter(name => name != target)
@@ -136,8 +150,8 @@ pub fn select(training: Summary, target: Str, options: Options) -> Choice fails 
 
   var selection = Selection.new(training, target_at, candidates)
   spec start = selection
-  for column in required {
-    invariant selection.follows(start)
+  for at, column in required {
+    invariant selection.follows(start) and selection.sweep.predictors.size <= at
 
     if not selection.waiting.has(column) { continue }
     if selection.spare_rows() < 1 { fail :too_few_rows(training.rows() + 1) }
@@ -163,6 +177,11 @@ fn positions(training: Summary, names: [Text]) -> List<Size> fails Problem {
 
   claim if succeeds {
     every name in names { training.columns.has(name) }
+  }
+
+  claim if succeeds { result.size == names.size }
+  claim if fails problem {
+    problem is :unknown_column(name) and names.has(name) and not training.columns.has(name)
   }
 
   names.map(name => training.position(name))
@@ -196,7 +215,15 @@ fn Selection.new(training: Summary, target: Size, take candidates: List<Size>) -
     every earlier in 0..later { candidates[earlier] < candidates[later] }
   }
 
-  claim if succeeds { result.has_no_repeat_waiting() }
+  claim if succeeds {
+    result.has_no_repeat_waiting() and result.sweep.predictors.is_empty()
+  }
+
+  claim if fails problem {
+    (problem is :too_few_rows(_) and training.rows() < 2)
+      or (problem is :too_small(_) and training.has_tiny_column())
+  }
+
   claim if succeeds {
     result.is_sound()
       and result.names == training.columns

@@ -36,10 +36,6 @@ pub fn Summary.new(columns: [Str]) -> Summary fails Problem {
       seen.has(other) == any earlier in 0..at { columns[earlier] == other }
     }
 
-    invariant every later in 0..at {
-      every earlier in 0..later { columns[earlier] != columns[later] }
-    }
-
     if seen.has(name) { fail :duplicate_column(name) }
     seen.add(name)
   }

@@ -1,0 +1,69 @@
+// A year of taxi trips, whose start and end times are nearly alike and far from zero.
+
+import runfit { Model, Options, Summary, fit }
+
+fn value(column: Str, trip: Int) -> F64 {
+  start = F64(1_700_000_000 + 30_000 * trip)
+  seconds = F64(60 + 37 * trip % 841)
+  miles = seconds / 128.0 + F64(trip % 11) / 4.0
+  match column {
+    "fare" => 3.0 + seconds / 64.0 + 2.0 * miles + F64(trip % 7 - 3) / 16.0
+    "start" => start
+    "end" => start + seconds
+    "seconds" => seconds
+    "miles" => miles
+    "meter" => seconds / 64.0 + miles
+    "km" => (miles * 1.609344 * 1e4).round() / 1e4
+    "near" => seconds / 128.0 + F64(trip % 11) / 64.0
+    else => panic("no column is named {column}")
+  }
+}
+
+// Each test is tried with several sizes of batch.
+fn trips(predictors: [Text]) -> Summary {
+  columns: List<Text> = ["fare"] + predictors
+  rows = List.filled_by(1000, trip => columns.map(column => value(column, trip)))
+  var summary = Summary.new(columns)
+  for batch in rows.chunks(each(1, 37, 1000)) { summary.add(batch.flatten()) }
+  summary
+}
+
+fn fit_fare(required: [Text]) -> Model { fit(trips(required), "fare", Options { required }) }
+
+fn chosen(model: Model) -> Text { model.terms.map(term => term.name).join(" ") }
+fn reasons(model: Model) -> Text { model.left_out.map(column => "{column}").join("; ") }
+
+fn expect_tariff(model: Model) {
+  expect chosen(model) == "start end miles"
+  expect model.residual_error.is_near(0.125, 0.002)
+
+  expected = [2.89608214, -0.01563553683, 0.01563553689, 1.99963454]
+  for at, term in [model.intercept] + model.terms {
+    expect term.coefficient.is_near(expected[at], term.tolerance)
+  }
+}
+
+test "a distance is no repeat of the start and end times, required or not" {
+  columns: List<Text> = ["start", "end", "miles"]
+  expect_tariff(fit(trips(columns), "fare", Options { required: columns[..each(3, 2)] }))
+}
+
+test "a duration repeats the start and end times" {
+  model = fit_fare(["start", "end", "miles", "seconds"])
+  expect_tariff(model)
+  expect reasons(model) == "seconds repeats start, end"
+}
+
+test "a meter repeats the times and the distance" {
+  model = fit_fare(["start", "end", "miles", "meter"])
+  expect_tariff(model)
+  expect reasons(model) == "meter repeats start, end, miles"
+}
+
+test "a rounded change of units is a repeat" {
+  expect reasons(fit_fare(["miles", "km"])) == "km repeats miles"
+}
+
+test "a column is a repeat if the sums can't resolve what the times leave of it" {
+  expect reasons(fit_fare(["start", "end", "near"])) == "near repeats start, end"
+}

@@ -85,6 +85,19 @@ fn Direction.remove(edit self, basis: [Direction]) {
   }
 }
 
+// Whether a column repeats some others, by the README's rule with each bar times `slack`.
+pub fn repeats(rows: [List<F64>], at: Int, others: [Int], slack: F64) -> Bool {
+  best = fit(rows, at, others)
+  own = length(centered(column(rows, at)))
+  var parts = own
+  for number, other in others {
+    parts += best.coefficients[number + 1].abs() * length(centered(column(rows, other)))
+  }
+
+  left = best.squared_error.sqrt() / slack
+  left <= 1e-6 * parts or (left <= 1e-5 * parts and left <= 0.01 * own)
+}
+
 // Forward selection that fits the rows again for every candidate at every step.
 pub fn select(rows: [List<F64>], target: Int) -> List<Int> {
   var chosen = List<Int>()

@@ -1,0 +1,50 @@
+// Which columns are repeats, where their parts are far larger than they are.
+
+import random
+import runfit { Options, fit }
+import ./plain
+import ./samples { draw, names, position, summarize }
+
+// A number from 10^low to 10^high.
+fn scale(edit rng: random.Rng, low: F64, high: F64) -> F64 {
+  10.0.pow(low + (high - low) * rng.float())
+}
+
+test "a column is left out as a repeat just when its rows say that it's one" (
+  seed: Int,
+  batch_rows: u8,
+) {
+  var rng = random.new(seed)
+  gap = scale(edit rng, -4.5, -1.0)
+  own = scale(edit rng, -6.0, -4.5) / gap
+  rows = draw(seed, 200, z => [z[3] + 0.1 * z[0], z[1], z[1] + gap * z[2], z[2] + own * z[3]])
+  summary = summarize(rows, 1 + Int(batch_rows))
+
+  // c is required, is found by the search, or is only given a reason.
+  for (count, max_added) in [(3, 0), (2, 1), (2, 0)] {
+    model = fit(summary, "y", Options { required: names[1..=count], max_added })
+    if model.left_out.any(column => column.reason is :repeats(_)) {
+      expect plain.repeats(rows, 3, [1, 2], 1.01)
+    } else {
+      expect not plain.repeats(rows, 3, [1, 2], 0.99) and model.terms.size == count + max_added
+    }
+  }
+}
+
+// Every choice of three signs, so that the three are uncorrelated and each has a spread of 1.
+fn of_signs(make: fn(F64, F64, F64) -> List<F64>) -> List<List<F64>> {
+  signs = [1.0, -1.0]
+  List.filled_by(8, at => make(signs[at % 2], signs[at / 2 % 2], signs[at / 4]))
+}
+
+// c has a spread of 1, and a and b leave `left` of it. The parts' total spread is `parts`.
+test "each bar for a repeat is the one that the README states" {
+  (parts, bar) = each((100.0, 1e-3), (3000.0, 0.01), (50_000.0, 0.05))
+  left = bar * each(0.995, 1.005)
+  explained = (1.0 - left * left).sqrt()
+  gap = 2.0 * explained / (parts - 1.0)
+  summary = summarize(of_signs((u, v, w) => [u * v, u, u + gap * v, explained * v + left * w]))
+
+  model = fit(summary, "y", Options { required: ["a", "b", "c"] })
+  expect (model.term("c") is none) == (left < bar)
+}

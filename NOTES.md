@@ -4,15 +4,14 @@
 - **May the held-back summaries help to choose predictors?** SPEC.md can be read either way. Here they never do, since an error measured on rows that guided the choice looks better than it is.
 - **What makes a predictor useful?** SPEC.md doesn't say. Here its coefficient has to be more than max(2, √ln rows) standard errors from zero, which for many rows is the Bayesian information criterion (BIC), unless the caller sets another bar.
 - **Which of two copies is the repeat?** Here it's the later column, unless the caller requires that one.
-- **How close is a repeat?** Here it's within 1e-5 of its parts' total spread, which can take in a useful column when two others are nearly alike. With a year of trips' start and end times in the model, a distance that has a correlation of 0.95 with their duration is left out as a repeat of the two. A smaller bar would keep it, but the sums would give its coefficient only about three digits. Passing the duration in place of the end time avoids this.
 - **Is a column that differs only by rounding a repeat?** Not here, where values are taken as exact. So a total of shares that's 1 ± 1e-16 isn't `constant`, and can get a coefficient of 1e14, and x + 1e12 doesn't repeat an x whose spread is 1. A bar that grew with a column's mean would catch both, but would also drop real variation in the last digits, or in a few rows of many.
 - **Should a saved summary have a checksum?** Here it has none, so damaged bytes often read back and give a wrong model, or one with NaNs. Adding one would change the saved format.
 
 ## Rules that must always hold
 1. Every row that I add is counted exactly once, as used or as skipped, however I batch and merge.
 2. A row with a missing value changes none of my means or sums.
-3. My coefficients agree with a plain fit of the same rows, within the stated tolerance.
-4. A predictor that merely repeats others is never in my model, and I'm told its name.
+3. Every coefficient, the intercept too, agrees with a plain fit of the same rows within its tolerance, also when a predictor only just escapes being a repeat.
+4. A column that repeats the predictors before it, by README.md's rule, is never in my model, and I'm told its name. An exact combination of them never enters, however I batch and merge.
 5. The validation error is what I'd get by predicting each held-back row, and those rows never shape the model.
 6. A batch or a merge that's refused leaves my summary as it was.
 7. A batch is refused only for a partial row, a value that's too large or too many rows, and always for those.

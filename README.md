@@ -55,7 +55,7 @@ A call that's refused fails with a `Problem`. To keep squares within an F64, a v
 
 ## Choosing predictors
 
-`fit` keeps adding the candidate that explains the most, while its coefficient would be more than max(2, √ln rows) standard errors from zero, and further from it than its `tolerance`. Every other candidate is named in `left_out`, as `constant`, `repeats(columns)`, `not_useful` or `no_room`. A column repeats others if subtracting a combination of them leaves at most 1e-5 of the total spread of the parts.
+`fit` keeps adding the candidate that explains the most, while its coefficient would be more than max(2, √ln rows) standard errors from zero, and further from it than its `tolerance`. Every other candidate is named in `left_out`, as `constant`, `repeats(columns)`, `not_useful` or `no_room`.
 
 | `Options` field | Meaning |
 |-|-|
@@ -65,6 +65,16 @@ A call that's refused fails with a `Problem`. To keep squares within an F64, a v
 | `min_t` | Another bar for usefulness, in standard errors. |
 
 Any such search can miss predictors that only help together, so require those. The standard errors are the usual ones, which assume independent errors of equal variance, and don't allow for the search.
+
+### Repeats
+
+A column repeats others when subtracting their best combination leaves either
+- at most 1e-6 of the total spread of the parts, or
+- at most 1e-5 of that total, and also at most 1% of the column's own spread.
+
+Spread is standard deviation, and the parts are the column itself and each of the others times its weight. The rule has its limits:
+- Large parts that nearly cancel can hide a real difference. The cube of a calendar year repeats the year and its square, so subtract a base year first. Likewise, pass a duration in place of an end time.
+- A copy that a huge offset has rounded, such as x + 1e12, may not be called a repeat. Keep just one of the two in `required` and `candidates`, or don't add the offset.
 
 ## Tolerance
 

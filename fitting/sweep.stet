@@ -13,8 +13,13 @@ import ./rows { Rows }
 pub const rounding = 1e-13
 
 // A combination of columns has canceled if this fraction of its parts' lengths is all that's left.
-// Its square is 1,000 times `rounding`, so rounding can't make a repeat look new.
-const repeat_fraction = 1e-5
+// Its square is 10 times `rounding`, so rounding can't make an exact repeat look new.
+const unresolved_fraction = 1e-6
+
+// Rounded data leaves more, so it has also canceled if what's left is within both of these. Parts
+// that are nearly alike can dwarf the column, and then the first alone would take most of it.
+const parts_fraction = 1e-5
+const own_fraction = 0.01
 
 // What the predictors leave of a column.
 type Residual {
@@ -219,7 +224,9 @@ inline fn add_multiple(edit values: [Vector], factor: F64, others: [Vector]) -> 
 // certainty.
 fn Residual.unexplained(self) -> F64 { max(@share, rounding * @parts_length.powi(2)) }
 
-fn Residual.negligible_length(self) -> F64 { repeat_fraction * @parts_length }
+fn Residual.negligible_length(self) -> F64 {
+  max(unresolved_fraction * @parts_length, min(parts_fraction * @parts_length, own_fraction))
+}
 
 fn Residual.has_canceled(self) -> Bool { not (@share > @negligible_length().powi(2)) }
 

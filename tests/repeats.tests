@@ -1,7 +1,7 @@
 // Which columns are repeats, where their parts are far larger than they are.
 
 import random
-import runfit { Options, fit }
+import runfit { LeftOut, Model, Options, fit }
 import ./plain
 import ./samples { draw, names, position, summarize }
 
@@ -47,4 +47,52 @@ test "each bar for a repeat is the one that the README states" {
 
   model = fit(summary, "y", Options { required: ["a", "b", "c"] })
   expect (model.term("c") is none) == (left < bar)
+}
+
+fn fit_all(rows: [List<F64>], batch_rows: Size = 1000) -> Model {
+  fit(summarize(rows, batch_rows), "y", Options { required: names[1..rows[0].size] })
+}
+
+fn reasons(model: Model) -> Text { model.left_out.map(column => "{column}").join("; ") }
+
+// b's part and what's left are each under the bar of 2e-5, but together they're over it.
+test "a small part is named if the column is no repeat without it" {
+  rows = of_signs((u, v, w) => [u * v, u, v, u + 1.8e-5 * (v + w)])
+  expect reasons(fit_all(rows)) == "c repeats a, b"
+}
+
+// j is the time from h to i, plus seven fees. The times leave 18% of its spread.
+test "a total of a duration and many small fees doesn't repeat just the times" {
+  rows = draw(1, 1000, z => {
+    fees = copy z[3..10]
+    [z[0]] + fees + [z[1], z[1] + 2.5e-5 * z[2], z[2] + 0.07 * fees.sum()]
+  })
+
+  expect reasons(fit_all(rows)) == "j repeats a, b, c, d, e, f, g, h, i"
+}
+
+test "a repeat really repeats the columns that it's named with" (seed: Int, batch_rows: u8) {
+  var rng = random.new(seed)
+  gap = scale(edit rng, -4.0, 0.0)
+  small = scale(edit rng, -6.5, -4.5) / gap
+  rows = draw(seed, 200, z => {
+    [z[0], z[3], z[4], z[5], z[1], z[1] + gap * z[2], z[2] + small * (z[3] + z[4] + z[5])]
+  })
+
+  [LeftOut { name: "f", reason: :repeats(parts) }] =
+    fit_all(rows, 1 + Int(batch_rows)).left_out else panic("f is an exact combination")
+  expect plain.repeats(rows, 6, parts.map(name => position(name)), 1.01)
+}
+
+// a and b are nearly alike, and leave a little over 1e-6 of c's parts.
+test "a copy is named with its original alone, however the rows are batched" (
+  seed: Int,
+  batch_rows: u8,
+) {
+  rows = draw(seed, 300, z => {
+    c = z[2] + 0.03 * z[3]
+    [z[3] + z[0], z[1], z[1] + 1e-4 * z[2], c, 1.8 * c + 32.0, -0.3 * c]
+  })
+
+  expect reasons(fit_all(rows, 1 + Int(batch_rows))) == "d repeats c; e repeats c"
 }

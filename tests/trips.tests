@@ -64,6 +64,10 @@ test "a rounded change of units is a repeat" {
   expect reasons(fit_fare(["miles", "km"])) == "km repeats miles"
 }
 
+test "a change of units isn't said to repeat the times too" {
+  expect reasons(fit_fare(["start", "end", "miles", "km"])) == "km repeats miles"
+}
+
 test "a column is a repeat if the sums can't resolve what the times leave of it" {
   expect reasons(fit_fare(["start", "end", "near"])) == "near repeats start, end"
 }

@@ -23,6 +23,7 @@
 - An infinity is refused as too large, and isn't taken as missing. But a row with a missing value is skipped, whatever else it holds.
 - Bytes that give two columns the same name don't read back as a summary.
 - A predictor that has entered is never removed, even if later ones make it useless.
+- A repeat is named with its largest parts: as many as it takes for it to repeat just those, and for the rest together to make up at most 1% of its spread.
 - A repeat is named as one even if what it repeats was left out too. But at most rows − 2 columns are searched for its parts, the model's first, so with more candidates than that, a repeat of a later one is left out for another reason.
 - A combination of more than about nine tenths as many columns as there are rows could match by chance. So a column that only such a combination matches is left out as `no_room` or `not_useful`, and isn't called a repeat.
 - A constant target is fitted by its intercept, with no error and no `r_squared`.

@@ -206,6 +206,17 @@ inline fn dot(a: [Vector], b: [Vector]) -> F64 {
   add_lanes(sum)
 }
 
+inline fn weighted_squares(values: [Vector], weights: [Vector]) -> F64 {
+  require values.size == weights.size
+
+  var sum = [0.0; lanes]
+  for at, vector in values {
+    sum = plus_products(sum, vector, plus_products([0.0; lanes], vector, weights[at]))
+  }
+
+  add_lanes(sum)
+}
+
 // Returns the total magnitude of the new values.
 inline fn add_multiple(edit values: [Vector], factor: F64, others: [Vector]) -> F64 {
   require values.size == others.size
@@ -224,11 +235,10 @@ inline fn add_multiple(edit values: [Vector], factor: F64, others: [Vector]) -> 
 // certainty.
 fn Residual.unexplained(self) -> F64 { max(@share, rounding * @parts_length.powi(2)) }
 
-fn Residual.negligible_length(self) -> F64 {
-  max(unresolved_fraction * @parts_length, min(parts_fraction * @parts_length, own_fraction))
+fn Residual.has_canceled(self) -> Bool {
+  bar = max(unresolved_fraction * @parts_length, min(parts_fraction * @parts_length, own_fraction))
+  not (@share > bar.powi(2))
 }
-
-fn Residual.has_canceled(self) -> Bool { not (@share > @negligible_length().powi(2)) }
 
 // The further share of the target's variance that a candidate would explain if it entered.
 pub fn Sweep.gain(self, candidate: Size) -> F64 {
@@ -259,15 +269,37 @@ fn Sweep.residual_after(self, pivot: Pivot, column: Size) -> Residual {
 pub fn Sweep.repeated_by(self, candidate: Size) -> List<Size>? {
   claim (result is none) == @is_new(candidate)
 
-  residual = @residual(candidate)
-  if not residual.has_canceled() { return none }
+  if @residual(candidate).has_canceled() { @parts_of(candidate).sorted() } else { none }
+}
 
-  var parts = List<Size>()
-  for at, weight in @weights_of(candidate) {
-    if weight.abs() > residual.negligible_length() { parts.push(@predictors[at]) }
+// A repeat's largest parts, as many as it takes for it to repeat just those and for the rest to
+// make up little of it. The rest are judged together, as small ones add up and large ones can
+// cancel.
+simd fn Sweep.parts_of(self, repeat: Size) -> List<Size> {
+  (residual, weights) = (@residual(repeat), @weights_of(repeat))
+  var parts = List<Size>(), parts_length = 1.0
+
+  // The other parts' total is kept as its product with each predictor's residual. Its share of the
+  // variance is the sum of their squares, each over that residual's share.
+  var rest = copy @products.row(@place(repeat))[..weights.size.ceil_div(lanes)]
+  var per_share = List.filled(rest.size, [0.0; lanes])
+  for at in 0..weights.size {
+    per_share[at / lanes][at % lanes] = 1.0 / @residuals[at].share
   }
 
-  parts.sorted()
+  for at in List.filled_by(weights.size, at => at).sorted_by(at => -weights[at].abs()) {
+    rest_share = weighted_squares(rest, per_share)
+    left = Residual { ..residual, share: residual.share + rest_share, parts_length }
+    if left.has_canceled() and rest_share <= own_fraction.powi(2) { break }
+
+    products = @products.row(at)
+    _ = add_multiple(edit rest[..products.size], -weights[at], products)
+    rest[at / lanes][at % lanes] -= weights[at] * @residuals[at].share
+    parts.push(@predictors[at])
+    parts_length += weights[at].abs()
+  }
+
+  parts
 }
 
 // The first of some candidates that would be a combination of the predictors if `next` entered.

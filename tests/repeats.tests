@@ -1,7 +1,7 @@
 // Which columns are repeats, where their parts are far larger than they are.
 
 import random
-import runfit { LeftOut, Model, Options, fit }
+import runfit { LeftOut, Model, Options, Summary, fit }
 import ./plain
 import ./samples { draw, names, position, summarize }
 
@@ -95,4 +95,19 @@ test "a copy is named with its original alone, however the rows are batched" (
   })
 
   expect reasons(fit_all(rows, 1 + Int(batch_rows))) == "d repeats c; e repeats c"
+}
+
+// Beside a and b, either of c and d can stand in for the other, and d only just escapes being a
+// repeat. The table is wide and has few different values, so that rounding errors add up.
+test "the first of two stand-ins is kept, however the rows are batched" {
+  size = 1.0 + F64(each(30..50)) / 997.0
+  rows = of_signs((v, w, u) => {
+    a = size * u
+    [w + u * v, a, a + size * 1e-4 * v, w, v + 0.0201 * w] + List.filled(9, 1.0)
+  })
+
+  var summary = Summary.new(names + ["k", "l", "m"])
+  for batch in rows.repeat(256).chunks(each(8, 256, 2048)) { summary.add(batch.flatten()) }
+  model = fit(summary, "y", Options { required: ["a", "b"], candidates: ["c", "d"] })
+  expect reasons(model) == "d repeats a, b, c"
 }

@@ -4,7 +4,7 @@ import ../problem { Problem }
 import ../summary { Summary }
 import ./sweep { Solution, Sweep }
 
-// Columns that repeat each other have gains that are much closer than this ratio.
+// But for rounding, columns that repeat each other have gains that are much closer than this ratio.
 const near_tie = 0.999
 
 pub type Threshold = F64 where it >= 0.0
@@ -274,8 +274,11 @@ fn Selection.best_candidate(self) -> Size? {
   claim if result is some(column) { @waiting.has(column) }
 
   best = try @waiting.max_by(column => @sweep.gain(column))
-  bar = near_tie * @sweep.gain(best)
-  rivals = @waiting.filter(column => column < best and @sweep.gain(column) >= bar)
+  bar = near_tie * @sweep.gain(best) * (1.0 - @sweep.gain_doubt(best))
+  rivals = @waiting.filter(column => {
+    column < best and @sweep.gain(column) * (1.0 + @sweep.gain_doubt(column)) >= bar
+  })
+
   if rivals.is_empty() { return best }
 
   @sweep.first_repeat_after(best, rivals) else best

@@ -245,6 +245,12 @@ pub fn Sweep.gain(self, candidate: Size) -> F64 {
   @residual(candidate).with_target.powi(2) / @residual(candidate).share
 }
 
+// The fraction of a candidate's gain that may be rounding. It's a tenth for one that only just
+// escapes being a repeat.
+pub fn Sweep.gain_doubt(self, candidate: Size) -> F64 {
+  rounding * @residual(candidate).parts_length.powi(2) / @residual(candidate).share
+}
+
 // How many standard errors from zero a candidate's coefficient would be if it entered, with
 // `spare_rows` degrees of freedom left. One that would be within its tolerance of zero counts as 0.
 pub fn Sweep.t_to_enter(self, candidate: Size, spare_rows: Int) -> F64 {

@@ -15,6 +15,10 @@ fn value(column: Str, trip: Int) -> F64 {
     "meter" => seconds / 64.0 + miles
     "km" => (miles * 1.609344 * 1e4).round() / 1e4
     "near" => seconds / 128.0 + F64(trip % 11) / 64.0
+    "total" => 1.0 + F64(trip % 2) * 2.0.powi(-52)
+    "total_50" => 1.0 + F64(trip % 2) * 2.0.powi(-50)
+    "total_49" => 1.0 + F64(trip % 2) * 2.0.powi(-49)
+    "negated_total" => -value("total", trip)
     else => panic("no column is named {column}")
   }
 }
@@ -70,4 +74,16 @@ test "a change of units isn't said to repeat the times too" {
 
 test "a column is a repeat if the sums can't resolve what the times leave of it" {
   expect reasons(fit_fare(["start", "end", "near"])) == "near repeats start, end"
+}
+
+test "a total that's 1 but for its last bits is constant" {
+  total: Text = each("total", "total_50", "negated_total")
+  model = fit_fare(["miles", total])
+  expect chosen(model) == "miles" and reasons(model) == "{total} is constant"
+  expect model.intercept.coefficient.is_near(1.9582598263, 5e-11)
+  expect model.terms[0].coefficient.is_near(3.7084383381, 5e-11)
+}
+
+test "a total that varies by one more bit is a term" {
+  expect chosen(fit_fare(["miles", "total_49"])) == "miles total_49"
 }

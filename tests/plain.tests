@@ -85,6 +85,11 @@ fn Direction.remove(edit self, basis: [Direction]) {
   }
 }
 
+// Whether a candidate is constant, by the README's rule with its bar times `slack`.
+pub fn is_constant(values: [F64], slack: F64) -> Bool {
+  length(centered(values)) / F64(values.size).sqrt() <= slack * 5e-16 * mean(values).abs()
+}
+
 // Whether a column repeats some others, by the README's rule with each bar times `slack`.
 pub fn repeats(rows: [List<F64>], at: Int, others: [Int], slack: F64) -> Bool {
   best = fit(rows, at, others)

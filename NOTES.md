@@ -4,7 +4,6 @@
 - **May the held-back summaries help to choose predictors?** SPEC.md can be read either way. Here they never do, since an error measured on rows that guided the choice looks better than it is.
 - **What makes a predictor useful?** SPEC.md doesn't say. Here its coefficient has to be more than max(2, √ln rows) standard errors from zero, which for many rows is the Bayesian information criterion (BIC), unless the caller sets another bar.
 - **Which of two copies is the repeat?** Here it's the later column, unless the caller requires that one.
-- **Is a column that differs only by rounding a repeat?** Not here, where values are taken as exact. So a total of shares that's 1 ± 1e-16 isn't `constant`, and can get a coefficient of 1e14, and x + 1e12 doesn't repeat an x whose spread is 1. A bar that grew with a column's mean would catch both, but would also drop real variation in the last digits, or in a few rows of many.
 - **Should a saved summary have a checksum?** Here it has none, so damaged bytes often read back and give a wrong model, or one with NaNs. Adding one would change the saved format.
 
 ## Rules that must always hold
@@ -26,6 +25,7 @@
 - A repeat is named with its largest parts: as many as it takes for it to repeat just those, and for the rest together to make up at most 1% of its spread.
 - A repeat is named as one even if what it repeats was left out too. But at most rows − 2 columns are searched for its parts, the model's first, so with more candidates than that, a repeat of a later one is left out for another reason.
 - A combination of more than about nine tenths as many columns as there are rows could match by chance. So a column that only such a combination matches is left out as `no_room` or `not_useful`, and isn't called a repeat.
+- A column that varies by under 1e-140 is refused by a fit, even if it would count as constant.
 - A constant target is fitted by its intercept, with no error and no `r_squared`.
 - A held-back summary needs only the model's target and predictors, in any order, and at least one complete row.
 - A prediction or a validation whose arithmetic overflows is refused, and never returned as an infinity or a NaN.

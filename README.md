@@ -59,7 +59,7 @@ A call that's refused fails with a `Problem`. To keep squares within an F64, a v
 
 | `Options` field | Meaning |
 |-|-|
-| `required` | Predictors that enter first, useful or not. Repeats are still left out. |
+| `required` | Predictors that enter first, useful or not. Repeats and constants are still left out. |
 | `candidates` | The columns to choose more from, which by default are all but the target. With `[]` you get a plain fit of `required`. |
 | `max_added` | The most predictors to add to the required ones. |
 | `min_t` | Another bar for usefulness, in standard errors. |
@@ -75,6 +75,12 @@ A column repeats others when subtracting their best combination leaves either
 Spread is standard deviation, and the parts are the column itself and each of the others times its weight. The rule has its limits:
 - Large parts that nearly cancel can hide a real difference. The cube of a calendar year repeats the year and its square, so subtract a base year first. Likewise, pass a duration in place of an end time.
 - A copy that a huge offset has rounded, such as x + 1e12, may not be called a repeat. Keep just one of the two in `required` and `candidates`, or don't add the offset.
+
+### Constants
+
+A candidate is `constant` when its standard deviation, the root of its mean squared deviation, is at most 5e-16 of the absolute value of its mean. So a total of shares that's 1 but for its last bit is left out, even if it's required, and is never named as a part of a repeat. The rule changes no mean or cross product, and doesn't apply to the target or to held-back summaries.
+
+Its limit is that real variation in a column's last bits counts as none. To keep that, subtract a base value before you add the rows.
 
 ## Tolerance
 

@@ -39,7 +39,7 @@ pub spec fn Options.is_refusal(self, training: Summary, target: Str, problem: Pr
 }
 
 pub type Reason =
-  // It has the same value in every row, so it repeats the intercept.
+  // It has the same value in every row, but for rounding, so it repeats the intercept.
   | constant
   // It's a linear combination of these columns.
   | repeats(List<Text>)

@@ -21,6 +21,10 @@ const unresolved_fraction = 1e-6
 const parts_fraction = 1e-5
 const own_fraction = 0.01
 
+// A candidate whose standard deviation is at most this fraction of its mean varies only by
+// rounding.
+const constant_fraction = 5e-16
+
 // What the predictors leave of a column.
 type Residual {
   column: Size,
@@ -41,7 +45,7 @@ pub type Sweep {
   pub readonly target: Size,
   // In the order that they entered.
   pub readonly predictors: List<Size>,
-  // Each centered column's length in its own units, or 0 if it has no measurable spread.
+  // Each centered column's length in its own units, or 0 if it counts as constant.
   lengths: List<F64>,
   // First each predictor's, as it was when it entered. The target's and the waiting candidates'
   // follow in any order.
@@ -85,7 +89,9 @@ pub fn Sweep.new(moments: Moments, target: Size, candidates: [Size]) -> Sweep {
   claim result.is_sound() and result.target == target and result.predictors.is_empty()
 
   width = moments.means.size
-  lengths = List.filled_by(width, column => moments.length(column))
+  lengths = List.filled_by(width, column => {
+    if column != target and is_constant(moments, column) { 0.0 } else { moments.length(column) }
+  })
 
   var residuals = List<Residual>(), places = List<Size?>.filled(width, none)
   columns = candidates + [target]
@@ -105,6 +111,11 @@ pub fn Sweep.new(moments: Moments, target: Size, candidates: [Size]) -> Sweep {
 
   (weights, products) = (Rows.new(residuals.size), Rows.new(residuals.size))
   Sweep { moments, target, predictors: [], lengths, residuals, places, weights, products }
+}
+
+fn is_constant(moments: Moments, column: Size) -> Bool {
+  deviation = moments.length(column) / F64(moments.rows).sqrt()
+  deviation <= constant_fraction * moments.means[column].high.abs()
 }
 
 pub fn correlation(moments: Moments, lengths: [F64], a: Size, b: Size) -> F64 {

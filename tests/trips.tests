@@ -87,3 +87,9 @@ test "a total that's 1 but for its last bits is constant" {
 test "a total that varies by one more bit is a term" {
   expect chosen(fit_fare(["miles", "total_49"])) == "miles total_49"
 }
+
+test "the intercept's tolerance shows that the times' errors cancel" {
+  intercept = fit_fare(["start", "end"]).intercept
+  expect intercept.coefficient.is_near(2.79780731, intercept.tolerance)
+  expect intercept.tolerance < 0.1
+}

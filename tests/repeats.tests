@@ -3,12 +3,7 @@
 import random
 import runfit { LeftOut, Model, Options, Summary, fit }
 import ./plain
-import ./samples { draw, names, position, summarize }
-
-// A number from 10^low to 10^high.
-fn scale(edit rng: random.Rng, low: F64, high: F64) -> F64 {
-  10.0.pow(low + (high - low) * rng.float())
-}
+import ./samples { draw, names, of_signs, position, scale, summarize }
 
 test "a column is left out as a repeat just when its rows say that it's one" (
   seed: Int,
@@ -29,12 +24,6 @@ test "a column is left out as a repeat just when its rows say that it's one" (
       expect not plain.repeats(rows, 3, [1, 2], 0.99) and model.terms.size == count + max_added
     }
   }
-}
-
-// Every choice of three signs, so that the three are uncorrelated and each has a spread of 1.
-fn of_signs(make: fn(F64, F64, F64) -> List<F64>) -> List<List<F64>> {
-  signs = [1.0, -1.0]
-  List.filled_by(8, at => make(signs[at % 2], signs[at / 2 % 2], signs[at / 4]))
 }
 
 // c has a spread of 1, and a and b leave `left` of it. The parts' total spread is `parts`.

@@ -18,6 +18,17 @@ pub fn draw(seed: Int, count: Size, make: fn([F64]) -> List<F64>) -> List<List<F
   rows
 }
 
+// Every choice of three signs, so that the three are uncorrelated and each has a spread of 1.
+pub fn of_signs(make: fn(F64, F64, F64) -> List<F64>) -> List<List<F64>> {
+  signs = [1.0, -1.0]
+  List.filled_by(8, at => make(signs[at % 2], signs[at / 2 % 2], signs[at / 4]))
+}
+
+// A number from 10^low to 10^high.
+pub fn scale(edit rng: random.Rng, low: F64, high: F64) -> F64 {
+  10.0.pow(low + (high - low) * rng.float())
+}
+
 // Summarizes each batch by itself, and merges the summaries.
 pub fn summarize(rows: [List<F64>], batch_rows: Size = 1000) -> Summary {
   empty = Summary.new(names[..rows[0].size].map(name => name[..]))

@@ -88,7 +88,15 @@ Each coefficient agrees with a plain least-squares fit of the same rows and pred
 
     1e-13 × (1 + Σ|b|) × Σ|row j of R⁻¹| × sd(target) / sd(predictor j)
 
-where b is the standardized coefficients and R is the predictors' correlation matrix. For up to ten moderately correlated predictors, it's under 1e-10 of that ratio of standard deviations, and it widens as predictors grow alike. It doesn't grow with the number of rows or merges, or with large offsets such as timestamps. The intercept's does grow with the offsets, since it adds up each predictor's tolerance times its mean.
+where b is the standardized coefficients and R is the predictors' correlation matrix. For up to ten moderately correlated predictors, it's under 1e-10 of that ratio of standard deviations, and it widens as predictors grow alike. It doesn't grow with the number of rows or merges, or with large offsets such as timestamps.
+
+The intercept is the target's mean less each coefficient times its predictor's mean, so its tolerance does grow with the offsets. With k predictors, and m for each one's mean over its standard deviation, it's the sum of
+
+    1e-13 × (1 + Σ|b|) × Σ|R⁻¹ m| × sd(target)
+    k × 2⁻⁵² × (1 + Σ|b|) × Σ(√R⁻¹[j, j] × |m[j]|) × sd(target)
+    1e-13 × (size(target) + Σ(|coefficient j| × size(predictor j)))
+
+where a column's size is |mean| + sd. The first line is for rounding in the cross products. That moves nearly alike predictors' coefficients in opposite directions, and their errors cancel in R⁻¹ m as they do in the intercept. The second is for the fit's own rounding of each coefficient, which needn't cancel, and the third is for the means and the subtraction.
 
 Sums can't resolve an error below 3.2e-7 × (1 + Σ|b|) × sd(target). So a perfect fit reports about that much error, with standard errors to match, and not zero.
 

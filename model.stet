@@ -106,10 +106,11 @@ fn intercept(training: Summary, solution: Solution, terms: [Term], residual_erro
 
   var coefficient = means[solution.target], leverage = 1.0 / rows
   var tolerance = rounding * sizes[solution.target]
+    + solution.tolerance_of_sum(distances) * solution.lengths[solution.target]
   for at, a in solution.predictors {
     term = terms[at]
     coefficient -= term.coefficient * means[a]
-    tolerance += term.tolerance * means[a].abs() + rounding * term.coefficient.abs() * sizes[a]
+    tolerance += rounding * term.coefficient.abs() * sizes[a]
     leverage += distances[at] * math.dot(solution.inverse_row(at), distances)
   }
 

@@ -389,3 +389,16 @@ pub fn Solution.inverse_row(self, predictor: Size) -> [F64] {
 pub fn Solution.tolerance(self, predictor: Size) -> F64 {
   rounding * @parts_length * math.sum_of(@inverse_row(predictor), entry => entry.abs())
 }
+
+// The same for the sum of each weight times an amount. Errors in the correlations move the weights
+// together, so they can cancel in it. The sweep's own rounding needn't. Each predictor that enters
+// rounds a weight once, at a size that the root of its entry on the inverse's diagonal limits.
+pub fn Solution.tolerance_of_sum(self, amounts: [F64]) -> F64 {
+  var together = 0.0, apart = 0.0
+  for at, amount in amounts {
+    together += math.dot(@inverse_row(at), amounts).abs()
+    apart += @inverse_row(at)[at].sqrt() * amount.abs()
+  }
+
+  @parts_length * (rounding * together + F64(amounts.size) * F64.epsilon() * apart)
+}

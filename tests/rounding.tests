@@ -57,6 +57,11 @@ test "a term's tolerance is the one that the README states" {
   expect model.terms.size == 2
   for term in model.terms { expect term.tolerance.is_near(stated, 1e-9 * stated) }
 
-  // The intercept's is each of those times a mean of 2.5, and a little for its own rounding.
-  expect 5.0 * stated < model.intercept.tolerance < 7.0 * stated
+  // Every mean is 2.5. The entries in a row of R⁻¹ add up to 1 / 1.6, and its diagonal is 1.25².
+  (sd, target_sd) = (1.25.sqrt(), 3.25.sqrt())
+  m = 2.5 / sd
+  from_predictors = 1e-13 * 2.0 * m / 1.6 + 2.0 * F64.epsilon() * 2.0 * 1.25 * m
+  of_intercept = (1.0 + 3.0 / spread_ratio) * target_sd * from_predictors
+    + 1e-13 * (2.5 + target_sd + 3.0 * (2.5 + sd))
+  expect model.intercept.tolerance.is_near(of_intercept, 1e-9 * of_intercept)
 }

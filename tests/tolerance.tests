@@ -53,11 +53,16 @@ test "in standard errors, the intercept's tolerance is no wider than about the p
   }
 }
 
-// y is exactly c, so the intercept is 0. a and b are mirror images with one mean and one spread, so
-// errors in the sums cancel entirely, and only the fit's own rounding is left.
+// y is c and an error that no column explains, so the intercept is 0. a and b have large weights
+// until c enters. Errors in the sums cancel here, so what's left is the fit's own rounding.
 test "the intercept is within its tolerance when large weights come and go" {
-  (gap, own) = (2.0.powi(-14), F64(each(30..130)) / 1000.0)
-  rows = of_signs((u, v, w) => [v + own * w, 1e6 + u - gap * v, 1e6 + u + gap * v, v + own * w])
-  intercept = fit_first(3, rows, each(1, 8)).intercept
-  expect intercept.coefficient.is_near(0.0, intercept.tolerance)
+  (gap, own) = (2.0.powi(-14), F64(each(40..140)) / 1024.0)
+  rows = of_signs((u, v, w) => {
+    c = v + own * w
+    [c + u * v, 1e6 + u, 1e6 + u + gap * v, c]
+  })
+
+  model = fit_first(3, rows, each(1, 8))
+  expect model.terms.size == 3
+    and model.intercept.coefficient.is_near(0.0, model.intercept.tolerance)
 }

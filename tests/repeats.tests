@@ -100,3 +100,31 @@ test "the first of two stand-ins is kept, however the rows are batched" {
   model = fit(summary, "y", Options { required: ["a", "b"], candidates: ["c", "d"] })
   expect reasons(model) == "d repeats a, b, c"
 }
+
+// The values are whole numbers, so d is exact. b is near its bar for repeating a, and so is c for
+// repeating both.
+test "an exact combination never enters beside its parts, however the rows are batched" (
+  seed: Int,
+  batch_rows: u8,
+) {
+  var rng = random.new(seed)
+  gap = scale(edit rng, -4.5, -3.0)
+  own = max(2.5e-6 / gap, 0.013) * scale(edit rng, 0.0, 0.5)
+  (times, amount) = (F64(rng.between(-3, 3)), F64(rng.between(1, 3)))
+  rows = draw(seed, 200, z => {
+    (a, seconds) = ((1.8e9 + 1e8 * z[1]).round(), (1e8 * gap * z[2]).round())
+    c = seconds + (1e8 * gap * own * z[3]).round()
+    [z[0] + z[1] + z[2] + z[3], a, a + seconds, c, times * seconds + amount * c]
+  })
+
+  summary = summarize(rows, 1 + Int(batch_rows))
+  for options in [
+    Options { required: ["a", "b", "c", "d"] },
+    Options { required: ["d", "c", "b", "a"] },
+    Options { required: ["a", "b"], min_t: 0.0 },
+    Options { min_t: 0.0 },
+  ] {
+    model = fit(summary, "y", options)
+    expect model.terms.size <= 3 and model.left_out.all(column => column.reason is :repeats(_))
+  }
+}

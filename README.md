@@ -45,17 +45,19 @@ demo/main.stet does the same for a million taxi trips: `stet build demo/main.ste
 | `summary.merge(other)` | Adds a summary that has the same columns in the same order. |
 | `summary.rows()`, `summary.skipped` | Count the rows that were used, and those that were skipped. |
 | `summary.mean(a)`, `summary.cross_product(a, b)` | Read the sums. |
-| `bytes.encode(summary)`, `bytes.try_decode<Summary>(data)` | Keep a summary for later, or send it elsewhere. There's no checksum. |
+| `bytes.encode(summary)`, `bytes.try_decode<Summary>(data)` | Keep a summary for later, or send it elsewhere. |
 | `runfit.fit(training, target, options)` | Returns a `Model`, with `intercept`, `terms`, `left_out`, `residual_error` and `r_squared`. |
 | `model.term(name)` | Gives a predictor's `coefficient`, `standard_error` and `tolerance`. |
 | `model.validate(held_back)` | Gives `rows`, `rmse`, `mean_error` and `r_squared` on another summary. |
 | `model.predict(name => row.get(name))` | Predicts one row, or returns none if it lacks a predictor. |
 
+A saved summary has no checksum. Damaged bytes may read back and give a wrong model, so keep a checksum beside them, and check it before you decode.
+
 A call that's refused fails with a `Problem`. To keep squares within an F64, a value can't be beyond ±1e140, and a fitted column that varies needs a standard deviation of at least 1e-140.
 
 ## Choosing predictors
 
-`fit` keeps adding the candidate that explains the most, while its coefficient would be more than max(2, √ln rows) standard errors from zero, and further from it than its `tolerance`. Every other candidate is named in `left_out`, as `constant`, `repeats(columns)`, `not_useful` or `no_room`.
+`fit` keeps adding the candidate that explains the most, while its coefficient would be more than max(2, √ln rows) standard errors from zero, and further from it than its `tolerance`. Every other candidate is named in `left_out`, as `constant`, `repeats(columns)`, `not_useful` or `no_room`. Held-back rows never guide the choice.
 
 | `Options` field | Meaning |
 |-|-|
@@ -72,7 +74,7 @@ A column repeats others when subtracting their best combination leaves either
 - at most 1e-6 of the total spread of the parts, or
 - at most 1e-5 of that total, and also at most 1% of the column's own spread.
 
-Spread is standard deviation, and the parts are the column itself and each of the others times its weight. The rule has its limits:
+Spread is standard deviation, and the parts are the column itself and each of the others times its weight. Of two copies, the later column is the repeat, unless you require it. The rule has its limits:
 - Large parts that nearly cancel can hide a real difference. The cube of a calendar year repeats the year and its square, so subtract a base year first. Likewise, pass a duration in place of an end time.
 - A copy that a huge offset has rounded, such as x + 1e12, may not be called a repeat. Keep just one of the two in `required` and `candidates`, or don't add the offset.
 
@@ -129,8 +131,8 @@ Proved, for every call that doesn't panic:
 
 Only tested:
 - All the floating-point results. The sums, coefficients, standard errors, choices of predictors and validation errors are compared with plain versions that work on the rows (tests/plain.tests), and the fit with NIST's certified answers for the Longley data.
-- The tolerance. tests/rounding.tests works out a batch's worst rounding, to first order, from the limits on the center and on the chains of additions, and fails if it passes 9e-14. Other tests check those limits with misleading samples, and with values that make rounding errors add up. What the merges and the fit add is only tested, against plain fits.
-- Which columns count as repeats, the reason that's given for leaving a column out, that a fit is refused for a column that varies too little, and when a validation is refused.
+- The tolerance. tests/rounding.tests works out a batch's worst rounding, to first order, from the limits on the center and on the chains of additions, and fails if it passes 9e-14. Other tests check those limits with misleading samples, and with values that make rounding errors add up. What the merges and the fit add is only tested, against plain fits, and so is the intercept's tolerance. tests/tolerance.tests does that with predictors that only just escape being repeats.
+- Which columns count as repeats or constants, the reason that's given for leaving a column out, the parts that a repeat is named with, that a fit is refused for a column that varies too little, and when a validation is refused.
 - That the bits are the same on 1, 2, 3 or 8 cores, and with or without AVX-512 (test/same-bits.sh). It takes a processor with AVX-512 to test the latter.
 - That the cell that's named as too large is the first one, and that a summary reads back from bytes.
 

@@ -128,3 +128,13 @@ test "an exact combination never enters beside its parts, however the rows are b
     expect model.terms.size <= 3 and model.left_out.all(column => column.reason is :repeats(_))
   }
 }
+
+test "a year's cube repeats the year and its square, until a base year is subtracted" {
+  (base, expected) = each((0, "c repeats a, b"), (2000, ""))
+  rows = List<List<F64>>.filled_by(31, at => {
+    year = F64(1990 + at - base)
+    [F64(at % 7), year, year.powi(2), year.powi(3)]
+  })
+
+  expect reasons(fit_all(rows)) == expected
+}

@@ -2,20 +2,21 @@
 
 ## Rules that must always hold
 1. Every row that I add is counted exactly once, as used or as skipped, however I batch and merge.
-2. A row with a missing value changes none of my means or sums.
-3. Every coefficient, the intercept too, agrees with a plain fit of the same rows within its tolerance, also when a predictor only just escapes being a repeat.
+2. A row with a missing value, or with a weight of zero or NaN, is skipped. It changes none of my means or sums, nor the total weight.
+3. Every coefficient, the intercept too, agrees with a plain weighted fit of the same rows within its tolerance, however uneven the weights are, however I batch and merge, and also when a predictor only just escapes being a repeat.
 4. A column that repeats the predictors before it, by README.md's rule, is never in my model, and I'm told its name. An exact combination of them never enters, however I batch and merge.
-5. The validation error is what I'd get by predicting each held-back row, and those rows never guide the choice of predictors or shape the model.
+5. The validation error is what I'd get by predicting each held-back row and weighting it by its own weight, and those rows never guide the choice of predictors or shape the model.
 6. A batch or a merge that's refused leaves my summary as it was.
-7. A batch is refused only for a partial row, a value that's too large or too many rows, and always for those.
+7. A batch is refused only for a partial row, too many rows, weights that aren't one for each row, or a used row with a value that's too large or a weight outside 1e-9 to 1e9, and always for those.
 8. Each candidate is either in my model or named as left out, and never both.
 9. The same batches and merges give me the same bits on any number of cores, with or without AVX-512.
+10. A weight says how precise a row is, and doesn't stand for more rows. Multiplying every weight by one number changes no model, but for rounding.
 
 ## Other rules
 - Of two copies, the later column is the repeat, unless the caller requires that one. If both are required, the first in `required` is kept.
-- Every model has an intercept, and keeps a degree of freedom for its error. So k predictors take k + 2 complete rows.
-- An infinity is refused as too large, and isn't taken as missing. But a row with a missing value is skipped, whatever else it holds.
-- A saved summary keeps its format, and gets no checksum.
+- Every model has an intercept, and keeps a degree of freedom for its error. So k predictors take k + 2 used rows, whatever they weigh.
+- An infinity is refused as too large, and isn't taken as missing. But a row that's skipped, for a missing value or for its weight, may hold anything else.
+- A saved summary gets no checksum. One that was saved before there were weights reads back with every row's weight 1.
 - Bytes that give two columns the same name don't read back as a summary.
 - A predictor that has entered is never removed, even if later ones make it useless.
 - A repeat is named with its largest parts: as many as it takes for subtracting just those, with the same weights, to meet the rule for a repeat, and for the rest together to make up at most 1% of its spread.
@@ -23,5 +24,5 @@
 - A combination of more than about nine tenths as many columns as there are rows could match by chance. So a column that only such a combination matches is left out as `no_room` or `not_useful`, and isn't called a repeat.
 - A column that varies by under 1e-140 is refused by a fit, even if it would count as constant.
 - A constant target is fitted by its intercept, with no error and no `r_squared`.
-- A held-back summary needs only the model's target and predictors, in any order, and at least one complete row.
+- A held-back summary needs only the model's target and predictors, in any order, and at least one used row.
 - A prediction or a validation whose arithmetic overflows is refused, and never returned as an infinity or a NaN.

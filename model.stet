@@ -12,7 +12,8 @@ import ./sums/precise { Precise }
 pub data Term {
   name: Text,
   coefficient: F64,
-  // The usual least-squares uncertainty, which assumes independent errors of equal variance.
+  // The usual least-squares uncertainty, which assumes independent errors whose variance is
+  // inversely proportional to their rows' weights.
   standard_error: F64,
   // How far rounding may have moved the coefficient from that of an exact fit to the same rows.
   tolerance: F64,
@@ -27,7 +28,7 @@ pub type Model {
   pub readonly terms: List<Term>,
   // Every other candidate, in the order of the columns.
   pub readonly left_out: List<LeftOut>,
-  // The estimated standard deviation of a row's error.
+  // The estimated standard deviation of the error of a row of average weight.
   pub readonly residual_error: F64,
   // The share of the target's variance that's explained, or none if the target is constant.
   pub readonly r_squared: F64?,
@@ -36,7 +37,8 @@ pub type Model {
   predictor_means: List<Precise>,
 }
 
-// How well a model predicts some rows. A row's error is its target less the prediction.
+// How well a model predicts some rows, each of which counts by its own weight. A row's error is its
+// target less the prediction.
 pub data Validation {
   rows: Int,
   // The root of the mean squared error.
@@ -58,7 +60,9 @@ pub fn of(training: Summary, take choice: Choice) -> Model {
   Choice { solution, left_out } = take choice
   (target, lengths) = (solution.target, solution.lengths[..])
   spare_rows = training.rows() - solution.predictors.size - 1
-  residual_error = lengths[target] * (solution.unexplained / F64(spare_rows)).sqrt()
+
+  // The standard deviation of the error of a row of weight 1.
+  unit_error = lengths[target] * (solution.unexplained / F64(spare_rows)).sqrt()
 
   terms = List.filled_by(solution.predictors.size, at => {
     column = solution.predictors[at]
@@ -66,7 +70,7 @@ pub fn of(training: Summary, take choice: Choice) -> Model {
     Term {
       name: training.columns[column],
       coefficient: solution.weights[at] * to_units,
-      standard_error: residual_error * solution.inverse_row(at)[at].sqrt() / lengths[column],
+      standard_error: unit_error * solution.inverse_row(at)[at].sqrt() / lengths[column],
       tolerance: solution.tolerance(at) * to_units,
     }
   })
@@ -74,10 +78,10 @@ pub fn of(training: Summary, take choice: Choice) -> Model {
   Model {
     target: training.columns[target],
     rows: training.rows(),
-    intercept: intercept(training, solution, terms, residual_error),
+    intercept: intercept(training, solution, terms, unit_error),
     terms,
     left_out,
-    residual_error,
+    residual_error: unit_error / (training.total_weight() / F64(training.rows())).sqrt(),
     r_squared: if lengths[target] > 0.0 { 1.0 - solution.unexplained } else { none },
     target_mean: training.moments.means[target],
     predictor_means: solution.predictors.map(column => training.moments.means[column]),
@@ -98,13 +102,13 @@ pub proof fn count_by_name(terms: [Term], columns: [Size], names: [Text], name: 
 }
 
 // The fit passes through the means, so the intercept is its prediction from there back to zero.
-fn intercept(training: Summary, solution: Solution, terms: [Term], residual_error: F64) -> Term {
+fn intercept(training: Summary, solution: Solution, terms: [Term], unit_error: F64) -> Term {
   means = training.moments.means.map(mean => mean.high)
-  rows = F64(training.rows())
-  sizes = List.filled_by(means.size, at => means[at].abs() + solution.lengths[at] / rows.sqrt())
+  weight = training.total_weight()
+  sizes = List.filled_by(means.size, at => means[at].abs() + solution.lengths[at] / weight.sqrt())
   distances = solution.predictors.map(column => means[column] / solution.lengths[column])
 
-  var coefficient = means[solution.target], leverage = 1.0 / rows
+  var coefficient = means[solution.target], leverage = 1.0 / weight
   var tolerance = rounding * sizes[solution.target]
     + solution.tolerance_of_sum(distances) * solution.lengths[solution.target]
   for at, a in solution.predictors {
@@ -114,12 +118,7 @@ fn intercept(training: Summary, solution: Solution, terms: [Term], residual_erro
     leverage += distances[at] * math.dot(solution.inverse_row(at), distances)
   }
 
-  Term {
-    name: "(intercept)",
-    coefficient,
-    standard_error: residual_error * leverage.sqrt(),
-    tolerance,
-  }
+  Term { name: "(intercept)", coefficient, standard_error: unit_error * leverage.sqrt(), tolerance }
 }
 
 // Returns none if the column isn't one of the model's predictors.
@@ -158,9 +157,9 @@ pub fn Model.validate(self, held_back: Summary) -> Validation fails Problem {
     mean_error += weights[i] * moments.means[a].minus(training_means[i])
   }
 
-  root_rows = F64(held_back.rows()).sqrt()
-  rmse = mean_error.hypot(combined_length(moments, columns, weights) / root_rows)
-  spread = moments.length(columns[0]) / root_rows
+  root_weight = held_back.total_weight().sqrt()
+  rmse = mean_error.hypot(combined_length(moments, columns, weights) / root_weight)
+  spread = moments.length(columns[0]) / root_weight
   r_squared = if spread > 0.0 { some(1.0 - (rmse / spread).powi(2)) } else { none }
   if not rmse.is_finite() or not (r_squared else 0.0).is_finite() { fail :overflow }
 

@@ -46,6 +46,9 @@ pub fn Summary.new(columns: [Str]) -> Summary fails Problem {
 // The number of complete rows, which are the ones in the sums.
 pub fn Summary.rows(self) -> Int { @moments.rows }
 
+// The sum of those rows' weights. A row that was added without one has weight 1.
+pub fn Summary.total_weight(self) -> F64 { @moments.total_weight() }
+
 // Adds a batch, which holds one row after another, with NaN for a missing value.
 pub fn Summary.add(edit self, values: [F64]) fails Problem {
   spec names = old @columns
@@ -103,13 +106,13 @@ pub fn Summary.merge(edit self, other: Summary) fails Problem {
 
 fn Summary.has_room_for(self, rows: Int) -> Bool { rows <= Int.max_value() - @skipped - @rows() }
 
-// Returns none if there's no such column, or no complete row.
+// The weighted mean, or none if there's no such column or no used row.
 pub fn Summary.mean(self, column: Str) -> F64? {
   if @rows() == 0 { return none }
   @moments.means[try @columns.find(column)].high
 }
 
-// The sum of (a - mean a) * (b - mean b) over the complete rows, or none for an unknown column.
+// The used rows' sum of weight * (a - mean a) * (b - mean b), or none for an unknown column.
 pub fn Summary.cross_product(self, a: Str, b: Str) -> F64? {
   @moments.product(try @columns.find(a), try @columns.find(b))
 }

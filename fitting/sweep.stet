@@ -114,7 +114,7 @@ pub fn Sweep.new(moments: Moments, target: Size, candidates: [Size]) -> Sweep {
 }
 
 fn is_constant(moments: Moments, column: Size) -> Bool {
-  deviation = moments.length(column) / F64(moments.rows).sqrt()
+  deviation = moments.length(column) / moments.total_weight().sqrt()
   deviation <= constant_fraction * moments.means[column].high.abs()
 }
 

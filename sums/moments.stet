@@ -1,4 +1,4 @@
-// The means and centered cross products of some complete rows, and how two such sets merge.
+// The weighted means and centered cross products of some rows, and how two such sets merge.
 
 import ./deviations { Deviations }
 import ./triangle { for_each_row, triangle }
@@ -9,10 +9,13 @@ pub const smallest_deviation = 1e-140
 
 pub data Moments {
   rows: Int where it >= 0,
+  // The rows' total weight, or none if they were all added without one. Summaries that were saved
+  // before there were weights lack it.
+  weight: Precise? = none,
   means: List<Precise>,
   // Whether each column has two different values. Its squares can't tell, as tiny ones round to 0.
   varies: List<Bool>,
-  // The lower triangle of the matrix of sums of (a - mean a) * (b - mean b), row by row.
+  // The lower triangle of the matrix of sums of weight * (a - mean a) * (b - mean b), row by row.
   products: List<Precise>,
 }
 
@@ -37,10 +40,15 @@ pub fn Moments.product(self, a: Int, b: Int) -> F64 {
   @products[triangle(max(a, b)) + min(a, b)].high
 }
 
+pub fn Moments.total_weight(self) -> F64 { total_of(@rows, @weight).high }
+
+// Past 2^53 rows this is rounded, which is as near as a share of them needs.
+fn total_of(rows: Int, weight: Precise?) -> Precise { weight else Precise { high: F64(rows) } }
+
 // The square root of a column's centered squares, or 0 if it has no measurable spread.
 pub fn Moments.length(self, column: Int) -> F64 {
   length = @product(column, column).sqrt()
-  if length >= smallest_deviation * F64(@rows).sqrt() { length } else { 0.0 }
+  if length >= smallest_deviation * @total_weight().sqrt() { length } else { 0.0 }
 }
 
 // Chan's update: the products add up, with a term for the gap between the two sets' means.
@@ -55,7 +63,7 @@ pub fn Moments.merge(edit self, other: Moments) {
     return
   }
 
-  gaps = @merge_means(other.rows, other.means, other.varies)
+  gaps = @merge_means(other.rows, other.weight, other.means, other.varies)
   for_each_row(
     edit @products,
     gaps.sizes.size,
@@ -69,7 +77,7 @@ pub fn Moments.add(edit self, added: Deviations) {
   claim @rows == old @rows + added.rows
 
   was_empty = @rows == 0
-  gaps = @merge_means(added.rows, added.means(), added.varies)
+  gaps = @merge_means(added.rows, none, added.means(), added.varies)
   for_each_row(edit @products, gaps.sizes.size, (a, edit row) => {
     if was_empty { row.fill(Precise {}) }
     add_row(edit row, a, added, gaps)
@@ -79,35 +87,44 @@ pub fn Moments.add(edit self, added: Deviations) {
 // Each product grows by `weight` times its two columns' gaps.
 type Gaps { sizes: List<F64>, weight: F64 }
 
-fn Moments.merge_means(edit self, added_rows: Int, means: [Precise], varies: [Bool]) -> Gaps {
+fn Moments.merge_means(
+  edit self,
+  added_rows: Int,
+  added_weight: Precise?,
+  means: [Precise],
+  varies: [Bool],
+) -> Gaps {
   require 0 < added_rows <= Int.max_value() - @rows
   claim @rows == old @rows + added_rows
 
   if @rows == 0 {
     @rows = added_rows
+    @weight = added_weight
     @means.copy_from(means)
     @varies.copy_from(varies)
     return Gaps { sizes: List.filled(means.size, 0.0), weight: 0.0 }
   }
 
-  rows = @rows + added_rows
-  own_share = F64(@rows) / F64(rows)
-  added_share = F64(added_rows) / F64(rows)
+  (own, added) = (total_of(@rows, @weight), total_of(added_rows, added_weight))
+  is_heavier = (own.high, @rows) >= (added.high, added_rows)
+  @rows += added_rows
+  if @weight is not none or added_weight is not none { @weight = own.plus_both(added, 0.0) }
+
+  own_share = own.high / @total_weight()
+  added_share = added.high / @total_weight()
   sizes = List.filled_by(@means.size, column => means[column].minus(@means[column]))
   for column, gap in sizes {
     @varies[column] = @varies[column] or varies[column] or gap != 0.0
 
-    // The step is rounded, so it starts from the larger set's mean, which makes it the shorter one.
-    @means[column] = if @rows >= added_rows {
+    // The step is rounded, so it starts from the heavier set's mean, which makes it the shorter.
+    @means[column] = if is_heavier {
       @means[column].plus(gap * added_share)
     } else {
       means[column].plus(-gap * own_share)
     }
   }
 
-  weight = F64(@rows) * added_share
-  @rows = rows
-  Gaps { sizes, weight }
+  Gaps { sizes, weight: own.high * added_share }
 }
 
 simd fn merge_row(edit row: [Precise], a: Size, other: Moments, gaps: Gaps) {

@@ -41,3 +41,36 @@ test "rounding doesn't pile up when it's the larger set that's merged into the s
 
   expect total.product(0, 0) == 100_000.0 * pair.product(0, 0)
 }
+
+fn weighted_point(x: F64, y: F64, weight: F64) -> Moments {
+  Moments { ..point(x, y), weight: Precise { high: weight } }
+}
+
+test "points with and without weights merge by weight, and still count as one row each" {
+  var total = point(1.0, 0.0)
+  for (x, y, weight) in [(3.0, 1.0, 2.0), (4.0, 2.0, 3.0), (8.0, 3.0, 2.0)] {
+    total.merge(weighted_point(x, y, weight))
+  }
+
+  expect total.rows == 4 and total.total_weight() == 8.0
+  expect total.means.map(mean => mean.high) == [4.375, 1.75]
+  expect total.product(0, 0).is_near(41.875, 1e-15 * 41.875)
+  expect total.product(0, 1).is_near(16.75, 1e-15 * 16.75)
+  expect total.product(1, 1).is_near(7.5, 1e-15 * 7.5)
+}
+
+test "one heavy row's mean keeps its digits beside many light rows, in either direction" {
+  var light = weighted_point(0.1, 0.0, 1e-9)
+  light.merge(copy light)
+  heavy = weighted_point(0.0, 0.0, 1e9)
+  (first, second) = each((light, heavy), (heavy, light))
+  var total = copy first
+  total.merge(second)
+  expect total.means[0].high.is_near(2e-19, 1e-34)
+}
+
+test "weights that are too light to change the total one at a time still add up" {
+  var total = weighted_point(0.0, 0.0, 1e9)
+  for _ in 0..1000 { total.merge(weighted_point(0.0, 0.0, 1e-9)) }
+  expect total.total_weight() == 1e9 + 1e-6
+}

@@ -21,7 +21,7 @@ pub data Term {
 
 pub type Model {
   pub readonly target: Text,
-  // The number of complete rows that it was fitted to.
+  // The number of used rows that it was fitted to.
   pub readonly rows: Int,
   pub readonly intercept: Term,
   // The predictors, in the order that they entered.

@@ -43,7 +43,7 @@ pub fn Summary.new(columns: [Str]) -> Summary fails Problem {
   Summary { columns: columns.map(name => "{name}"), skipped: 0, moments: Moments.new(columns.size) }
 }
 
-// The number of complete rows, which are the ones in the sums.
+// The number of used rows, which are the ones in the sums.
 pub fn Summary.rows(self) -> Int { @moments.rows }
 
 // The sum of those rows' weights. A row that was added without one has weight 1.
@@ -53,19 +53,19 @@ pub fn Summary.total_weight(self) -> F64 { @moments.total_weight() }
 pub fn Summary.add(edit self, values: [F64]) fails Problem {
   spec names = old @columns
   spec batch_rows = values.size / names.size
-  spec complete = rules.count(:complete, values, names.size)
+  spec used = rules.count(:used, values, names.size)
   spec is_valid = values.size % names.size == 0
     and old @rows() + old @skipped + batch_rows <= Int.max_value()
-    and rules.count(:too_large, values, names.size) == 0
+    and rules.count(:faulty, values, names.size) == 0
 
   claim succeeds == is_valid
-  claim if succeeds { @rows() == old @rows() + complete }
-  claim if succeeds { @skipped == old @skipped + batch_rows - complete }
-  claim if complete == 0 { identical(@moments, old @moments) }
+  claim if succeeds { @rows() == old @rows() + used }
+  claim if succeeds { @skipped == old @skipped + batch_rows - used }
+  claim if used == 0 { identical(@moments, old @moments) }
   claim @columns == names
   claim if fails { identical(self, old self) }
 
-  // The cell that's named is too large, and its row is complete.
+  // The cell that's named is too large, and its row is used.
   claim if fails problem {
     if problem is :too_large(cell) {
       any at, name in names {

@@ -11,16 +11,16 @@ import ./screen { TooLarge }
 import ./tiles { very_wide }
 import ./wide
 
-// Adds the complete rows in `values`, which holds one row after another.
+// Adds the used rows in `values`, which holds one row after another.
 pub fn add(edit moments: Moments, values: [F64], width: Size) fails TooLarge {
   require width > 0, values.size % width == 0
   require moments.rows <= Int.max_value() - values.size / width
-  claim fails == (count(:too_large, values, width) > 0)
+  claim fails == (count(:faulty, values, width) > 0)
   claim if succeeds {
-    moments.rows == old moments.rows + count(:complete, values, width)
+    moments.rows == old moments.rows + count(:used, values, width)
   }
 
-  claim if fails or count(:complete, values, width) == 0 { identical(moments, old moments) }
+  claim if fails or count(:used, values, width) == 0 { identical(moments, old moments) }
   claim if fails problem { is_culprit(values, width, problem.at) }
 
   (rows, round_rows) = (values.size / width, max_rows(width))
@@ -32,8 +32,8 @@ pub fn add(edit moments: Moments, values: [F64], width: Size) fails TooLarge {
   // A later round may still be refused, so the rounds are kept apart until the end.
   var rounds = Moments.new(width)
   for number in 0..rows.ceil_div(round_rows) {
-    invariant rounds.rows == count_first(:complete, values, width, min(number * round_rows, rows))
-    invariant count_first(:too_large, values, width, min(number * round_rows, rows)) == 0
+    invariant rounds.rows == count_first(:used, values, width, min(number * round_rows, rows))
+    invariant count_first(:faulty, values, width, min(number * round_rows, rows)) == 0
 
     (from, to) = (number * round_rows, min((number + 1) * round_rows, rows))
     proof rules.count_of_slice(values, width, from, to)
@@ -54,16 +54,16 @@ fn max_rows(width: Size) -> Size {
   if width <= narrow.max_width { narrow.max_rows } else { wide.max_rows(width) }
 }
 
-// Returns none if no row is complete.
+// Returns none if no row is used.
 fn sum_round(values: [F64], width: Size) -> Deviations? fails TooLarge {
   require width > 0, values.size % width == 0
   proved require values.size <= max_rows(width) * width
-  spec complete = count(:complete, values, width)
+  spec used = count(:used, values, width)
 
-  claim fails == (count(:too_large, values, width) > 0)
+  claim fails == (count(:faulty, values, width) > 0)
   claim if fails problem { is_culprit(values, width, problem.at) }
   claim if succeeds {
-    if result is some(sums) { sums.rows == complete > 0 } else { complete == 0 }
+    if result is some(sums) { sums.rows == used > 0 } else { used == 0 }
   }
 
   sample = center.sample(values, width)
@@ -76,10 +76,9 @@ fn sum_round(values: [F64], width: Size) -> Deviations? fails TooLarge {
     return Deviations.of_row(guess)
   }
 
-  // A search for a value that's too large would take another pass, so the first says if it's
-  // needed.
+  // A search for a faulty row would take another pass, so the first says if it's needed.
   sums = sum_around(values, guess)
-  if sums.may_be_too_large { screen.check(values, width) }
+  if sums.may_be_faulty { screen.check(values, width) }
 
   // Now and then the sample misleads. Then the first pass has found the means for a second.
   if sums.is_well_centered() {

@@ -9,13 +9,13 @@ const sample_rows = 48
 // A smaller sample can't spare its two extremes.
 const rows_to_trim = 16
 
-// Some rows, whose search for a complete one begins at `start` and wraps around.
+// Some rows, whose search for a used one begins at `start` and wraps around.
 type Stretch { from: Size, start: Size, to: Size }
 
-// Returns complete rows from all over `values`, and at least one if there is one.
+// Returns used rows from all over `values`, and at least one if there is one.
 pub simd fn sample(values: [F64], width: Size) -> List<[F64]> {
   require width > 0
-  claim result.is_empty() == (rules.count(:complete, values, width) == 0)
+  claim result.is_empty() == (rules.count(:used, values, width) == 0)
   claim every row in result { row.size == width }
 
   rows = values.size / width
@@ -42,30 +42,29 @@ pub simd fn sample(values: [F64], width: Size) -> List<[F64]> {
 
   var found = List<[F64]>()
   for number, stretch in stretches {
-    invariant found.is_empty()
-      == (count_first(:complete, values, width, rows * number / count) == 0)
+    invariant found.is_empty() == (count_first(:used, values, width, rows * number / count) == 0)
 
-    row = first_complete(values, width, stretch.start, stretch.to)
-      else first_complete(values, width, stretch.from, stretch.start)
-    if row is some(complete) { found.push(complete) }
+    row = first_used(values, width, stretch.start, stretch.to)
+      else first_used(values, width, stretch.from, stretch.start)
+    if row is some(used) { found.push(used) }
   }
 
   found
 }
 
-inline fn first_complete(values: [F64], width: Size, from: Size, to: Size) -> [F64]? {
+inline fn first_used(values: [F64], width: Size, from: Size, to: Size) -> [F64]? {
   require width > 0, from <= to, to * width <= values.size
-  spec before = count_first(:complete, values, width, from)
+  spec before = count_first(:used, values, width, from)
 
-  claim count_first(:complete, values, width, to) >= before + Int(result is not none)
+  claim count_first(:used, values, width, to) >= before + Int(result is not none)
   claim if result is some(row) {
     row.size == width
   } else {
-    count_first(:complete, values, width, to) == before
+    count_first(:used, values, width, to) == before
   }
 
   for number in from..to {
-    invariant count_first(:complete, values, width, number) == before
+    invariant count_first(:used, values, width, number) == before
 
     row = values[number * width..][..width]
     var missing = 0
@@ -76,7 +75,7 @@ inline fn first_complete(values: [F64], width: Size, from: Size, to: Size) -> [F
     }
 
     if missing == 0 {
-      proof rules.count_grows(:complete, values, width, number + 1, to)
+      proof rules.count_grows(:used, values, width, number + 1, to)
       return row
     }
   }

@@ -1,4 +1,4 @@
-// Sums over some complete rows, of each value's deviation from its column's center.
+// Sums over some used rows, of each value's deviation from its column's center.
 
 import ./precise { Precise }
 import ./rules
@@ -14,8 +14,8 @@ pub const max_indicator_drift = 3.0
 
 pub data Deviations {
   rows: Size,
-  // If this is false, no complete row has a value that's too large.
-  may_be_too_large: Bool,
+  // If this is false, no used row is faulty.
+  may_be_faulty: Bool,
   center: List<F64>,
   totals: List<F64>,
   // Whether any deviation isn't zero. Squares can't tell, as tiny ones round to 0.
@@ -24,10 +24,10 @@ pub data Deviations {
   products: List<F64>,
 }
 
-// Each complete row was counted once, and none that's too large went unnoticed.
+// Each used row was counted once, and none that's faulty went unnoticed.
 pub spec fn Deviations.is_tally_of(self, values: [F64], width: Int) -> Bool {
-  @rows == rules.count(:complete, values, width)
-    and (@may_be_too_large or rules.count(:too_large, values, width) == 0)
+  @rows == rules.count(:used, values, width)
+    and (@may_be_faulty or rules.count(:faulty, values, width) == 0)
 }
 
 // A lone row is its own center, so it has nothing to sum.
@@ -35,7 +35,7 @@ pub fn Deviations.of_row(take row: List<F64>) -> Deviations {
   width = row.size
   Deviations {
     rows: 1,
-    may_be_too_large: false,
+    may_be_faulty: false,
     center: row,
     totals: List.filled(width, 0.0),
     varies: List.filled(width, false),

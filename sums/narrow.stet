@@ -1,7 +1,7 @@
 // Sums a table of a few columns, whose rows are too short to fill vectors.
 //
 // Each group of eight rows is turned on its side, so that a vector holds one column and each lane a
-// row. Every product then fills a vector, and an incomplete row is just a lane of zeros.
+// row. Every product then fills a vector, and a skipped row is just a lane of zeros.
 
 part proofs/narrow
 
@@ -66,7 +66,7 @@ pub fn sum(values: [F64], center: [F64]) -> Deviations {
 // A column's `sums` are its products with each column up to itself, and then its total.
 type Part<width> {
   rows: Size,
-  may_be_too_large: Bool,
+  may_be_faulty: Bool,
   varies: [Bool; width],
   sums: [[F64; width + 1]; width],
 }
@@ -98,7 +98,7 @@ fn sum_parts<width>(values: [F64], center: [F64]) -> Deviations {
 
   var total = Deviations {
     rows: 0,
-    may_be_too_large: false,
+    may_be_faulty: false,
     center,
     totals: List.filled(width, 0.0),
     varies: List.filled(width, false),
@@ -106,9 +106,9 @@ fn sum_parts<width>(values: [F64], center: [F64]) -> Deviations {
   }
 
   for number, part in results {
-    invariant total.rows == count_first(:complete, values, width, min(number * part_rows, rows))
-    invariant total.may_be_too_large
-      or count_first(:too_large, values, width, min(number * part_rows, rows)) == 0
+    invariant total.rows == count_first(:used, values, width, min(number * part_rows, rows))
+    invariant total.may_be_faulty
+      or count_first(:faulty, values, width, min(number * part_rows, rows)) == 0
 
     proof rules.count_of_slice(
       values,
@@ -117,7 +117,7 @@ fn sum_parts<width>(values: [F64], center: [F64]) -> Deviations {
       min((number + 1) * part_rows, rows),
     )
     total.rows += part.rows
-    total.may_be_too_large = total.may_be_too_large | part.may_be_too_large
+    total.may_be_faulty = total.may_be_faulty | part.may_be_faulty
     for a in 0..width {
       total.totals[a] += part.sums[a][width]
       total.varies[a] = total.varies[a] | part.varies[a]
@@ -142,8 +142,8 @@ inline fn Upcoming.fetch(self, group: Size, lines_done: Int, lines: Int) {
 simd fn sum_part<width>(values: [F64], center: [F64; width]) -> Part<width> {
   require width > 0, values.size % width == 0
   proved require values.size <= max_part_rows * width
-  claim result.rows == count(:complete, values, width)
-  claim result.may_be_too_large or count(:too_large, values, width) == 0
+  claim result.rows == count(:used, values, width)
+  claim result.may_be_faulty or count(:faulty, values, width) == 0
 
   group_size = lanes * width
   stream_groups = values.size.ceil_div(group_size).ceil_div(streams)
@@ -153,29 +153,29 @@ simd fn sum_part<width>(values: [F64], center: [F64; width]) -> Part<width> {
 
   var part = Part {
     rows: 0,
-    may_be_too_large: false,
+    may_be_faulty: false,
     varies: [false; width],
     sums: [[0.0; width + 1]; width],
   }
 
   var block = [[zeros; width]; block_groups], sums = [[zeros; width + 1]; width]
-  var complete = 0, large: u8 = 0
+  var used = 0, faulty: u8 = 0
 
-  // A last group that's short is filled up with incomplete rows.
+  // A last group that's short is filled up with skipped rows.
   var last = [F64.nan(); lanes * width]
   last[..values.size % group_size].copy_from(values.last_items(values.size % group_size))
 
   for number in 0..stream_groups.ceil_div(block_turns) {
-    invariant complete == seen(order, :complete, min(number * block_turns, stream_groups) * streams)
-    invariant large != 0
-      or seen(order, :too_large, min(number * block_turns, stream_groups) * streams) == 0
+    invariant used == seen(order, :used, min(number * block_turns, stream_groups) * streams)
+    invariant faulty != 0
+      or seen(order, :faulty, min(number * block_turns, stream_groups) * streams) == 0
 
     first = number * block_turns
     upcoming = Upcoming { values, at: (first + block_turns) * group_size, stride }
     var filled: Size = 0
     for group in 0..min(block_groups, (stream_groups - first) * streams) {
-      invariant complete == seen(order, :complete, first * streams + group)
-      invariant large != 0 or seen(order, :too_large, first * streams + group) == 0
+      invariant used == seen(order, :used, first * streams + group)
+      invariant faulty != 0 or seen(order, :faulty, first * streams + group) == 0
 
       upcoming.fetch(group, 0, width - 2 * band_count(width))
       at = group % streams * stride + (first + group / streams) * group_size
@@ -188,9 +188,9 @@ simd fn sum_part<width>(values: [F64], center: [F64; width]) -> Part<width> {
 
       rows = if at + group_size <= values.size { values[at..][..group_size] } else { last[..] }
       proof rules.count_of_padded(values, width, row, lanes, rows)
-      (found, large_lanes) = center_group(rows, center, edit block[filled])
-      complete += found
-      large |= large_lanes
+      (found, faulty_lanes) = center_group(rows, center, edit block[filled])
+      used += found
+      faulty |= faulty_lanes
       filled += 1
     }
 
@@ -203,7 +203,7 @@ simd fn sum_part<width>(values: [F64], center: [F64; width]) -> Part<width> {
     }
   }
 
-  (part.rows, part.may_be_too_large) = (complete, large != 0)
+  (part.rows, part.may_be_faulty) = (used, faulty != 0)
   for a in 0..width {
     part.sums[a][width] = add_lanes(sums[a][width])
     for b in 0..=a { part.sums[a][b] = add_lanes(sums[a][b]) }
@@ -241,21 +241,21 @@ inline fn columns_of<width>(rows: [F64]) -> [Vector; width] {
   vectors
 }
 
-// Writes each value's deviation, or 0 if its row is incomplete. Returns the number of complete
-// rows, and a bit for each of those that may be too large.
+// Writes each value's deviation, or 0 if its row is skipped. Returns the number of used rows,
+// and a bit for each of those that may be faulty.
 inline fn center_group<width>(
   rows: [F64],
   center: [F64; width],
   edit group: [Vector; width],
 ) -> (Size, u8) {
   require rows.size == lanes * width
-  claim result.0 == count(:complete, rows, width)
-  claim result.1 != 0 or count(:too_large, rows, width) == 0
+  claim result.0 == count(:used, rows, width)
+  claim result.1 != 0 or count(:faulty, rows, width) == 0
   claim every i in 0..width {
     every k in 0..lanes {
       identical(
         group[i][k],
-        if rules.row_is(:complete, rows, width, k) { rows[k * width + i] - center[i] } else { 0.0 },
+        if rules.row_is(:used, rows, width, k) { rows[k * width + i] - center[i] } else { 0.0 },
       )
     }
   }

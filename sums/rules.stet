@@ -1,12 +1,12 @@
 // Which of a batch's rows are used, and which get it refused. Only claims use these, so they share
 // nothing with the code that they judge.
 
-// A row is complete if it has no missing value, and too large if it also has one beyond ±1e140.
-pub type Kind = complete | too_large
+// A row is used if it has no missing value, and faulty if it also has one beyond ±1e140.
+pub type Kind = used | faulty
 
 pub spec fn is_kind(kind: Kind, row: [F64]) -> Bool {
   (every value in row { not value.is_nan() })
-    and (kind == :complete or any value in row { value.abs() > 1e140 })
+    and (kind == :used or any value in row { value.abs() > 1e140 })
 }
 
 // `values` holds one row after another. A row that's past their end is of no kind.
@@ -37,7 +37,7 @@ pub spec fn is_culprit(values: [F64], width: Int, at: Int) -> Bool {
   width > 0
     and 0 <= at < values.size
     and values[at].abs() > 1e140
-    and row_is(:complete, values, width, at / width)
+    and row_is(:used, values, width, at / width)
 }
 
 pub proof fn zero_means_none(kind: Kind, values: [F64], width: Int, rows: Int) {
@@ -54,8 +54,8 @@ pub proof fn count_grows(kind: Kind, values: [F64], width: Int, from: Int, to: I
     <= to - from
 }
 
-pub proof fn too_large_is_complete(values: [F64], width: Int, rows: Int) {
-  claim count_first(:too_large, values, width, rows) <= count_first(:complete, values, width, rows)
+pub proof fn faulty_is_used(values: [F64], width: Int, rows: Int) {
+  claim count_first(:faulty, values, width, rows) <= count_first(:used, values, width, rows)
 }
 
 pub proof fn none_past_the_end(kind: Kind, values: [F64], width: Int, rows: Int) {
@@ -74,7 +74,7 @@ pub proof fn culprit_of_slice(values: [F64], width: Int, from: Int, to: Int, at:
 
 pub proof fn culprit_is_counted(values: [F64], width: Int, at: Int) {
   require is_culprit(values, width, at)
-  claim count(:too_large, values, width) > 0
+  claim count(:faulty, values, width) > 0
 }
 
 // Some whole rows count the same whether or not they're cut out of the batch.

@@ -1,6 +1,6 @@
 // Sums a table whose rows fill more than one vector.
 //
-// A block of rows is copied into panels of eight columns, as deviations and without its incomplete
+// A block of rows is copied into panels of eight columns, as deviations and without its skipped
 // rows. Then the panels are multiplied, a tile at a time, with the tile's sums held in registers.
 
 part proofs/wide
@@ -136,7 +136,7 @@ fn Layout.move_indicators_last(edit self, center: [F64]) {
 }
 
 // `varies` has a bit for each lane of each panel.
-type Part { rows: Size, may_be_too_large: Bool, varies: List<u8>, tiles: Tiles }
+type Part { rows: Size, may_be_faulty: Bool, varies: List<u8>, tiles: Tiles }
 
 pub fn sum(values: [F64], center: [F64]) -> Deviations {
   require center.size > narrow.max_width, values.size % center.size == 0
@@ -147,7 +147,7 @@ pub fn sum(values: [F64], center: [F64]) -> Deviations {
   total = sum_parts(values, layout)
   Deviations {
     rows: total.rows,
-    may_be_too_large: total.may_be_too_large,
+    may_be_faulty: total.may_be_faulty,
     center,
     totals: layout.slots.map(slot => total.tiles.total(slot)),
     varies: layout.slots.map(slot => (total.varies[slot / lanes] >> (slot % lanes)) & 1 != 0),
@@ -160,8 +160,8 @@ fn sum_parts(values: [F64], layout: Layout) -> Part {
   proved require layout.is_sound()
   proved require values.size <= max_rows(layout.width) * layout.width
   claim result.varies.size == layout.center.size
-  claim result.rows == rules.count(:complete, values, layout.width)
-  claim result.may_be_too_large or rules.count(:too_large, values, layout.width) == 0
+  claim result.rows == rules.count(:used, values, layout.width)
+  claim result.may_be_faulty or rules.count(:faulty, values, layout.width) == 0
 
   width = layout.width
   rows = values.size / width
@@ -187,12 +187,12 @@ fn sum_parts(values: [F64], layout: Layout) -> Part {
   if parts.is_empty() { return total }
 
   for at, part in parts {
-    invariant total.rows == count_first(:complete, values, width, rows * (at + 1) / count)
-    invariant total.may_be_too_large
-      or count_first(:too_large, values, width, rows * (at + 1) / count) == 0
+    invariant total.rows == count_first(:used, values, width, rows * (at + 1) / count)
+    invariant total.may_be_faulty
+      or count_first(:faulty, values, width, rows * (at + 1) / count) == 0
 
     total.rows += part.rows
-    total.may_be_too_large = total.may_be_too_large | part.may_be_too_large
+    total.may_be_faulty = total.may_be_faulty | part.may_be_faulty
     for panel, edit bits in total.varies { bits |= part.varies[panel] }
   }
 
@@ -214,8 +214,8 @@ fn sum_part(values: [F64], layout: Layout) -> Part {
   proved require layout.is_sound()
   proved require values.size <= max_part_rows * layout.width
   claim result.varies.size == layout.center.size
-  claim result.rows == rules.count(:complete, values, layout.width)
-  claim result.may_be_too_large or rules.count(:too_large, values, layout.width) == 0
+  claim result.rows == rules.count(:used, values, layout.width)
+  claim result.may_be_faulty or rules.count(:faulty, values, layout.width) == 0
 
   width = layout.width
   panels = layout.center.size
@@ -232,19 +232,19 @@ fn sum_part(values: [F64], layout: Layout) -> Part {
 
   var part = Part {
     rows: 0,
-    may_be_too_large: false,
+    may_be_faulty: false,
     varies: List.filled(panels, u8(0)),
     tiles: Tiles.new(panels),
   }
 
   for number in 0..stream_rows.ceil_div(turn_rows) {
-    invariant part.rows == order.seen(:complete, streams, min(number * turn_rows, stream_rows))
-    invariant part.may_be_too_large
-      or order.seen(:too_large, streams, min(number * turn_rows, stream_rows)) == 0
+    invariant part.rows == order.seen(:used, streams, min(number * turn_rows, stream_rows))
+    invariant part.may_be_faulty
+      or order.seen(:faulty, streams, min(number * turn_rows, stream_rows)) == 0
 
     done = number * turn_rows
     turn = Turn { values, rows, stream_rows, done, count: min(turn_rows, stream_rows - done) }
-    may_be_too_large = match panels {
+    may_be_faulty = match panels {
       2 => pack_few<2>(turn, layout, edit block)
       3 => pack_few<3>(turn, layout, edit block)
       4 => pack_few<4>(turn, layout, edit block)
@@ -255,7 +255,7 @@ fn sum_part(values: [F64], layout: Layout) -> Part {
 
     if not layout.sparse.is_empty() { mark_sparse(layout.swaps, edit block) }
     part.rows += block.rows
-    part.may_be_too_large = part.may_be_too_large | may_be_too_large
+    part.may_be_faulty = part.may_be_faulty | may_be_faulty
     note_varying(block, edit part.varies)
     part.tiles.add_block(block, Upcoming {
       values,
@@ -268,81 +268,80 @@ fn sum_part(values: [F64], layout: Layout) -> Part {
   part
 }
 
-// Returns whether a row may be too large.
+// Returns whether a row may be faulty.
 simd fn pack_few<count>(turn: Turn, layout: Layout, edit block: Block) -> Bool {
   proved require layout.center.size == count
   proved require layout.is_sound() and block.panels.size == layout.center.size
   proved require turn.rows == turn.values.size / layout.width
   claim block.panels.size == old block.panels.size
-  claim block.rows == turn.seen(layout.width, :complete, streams)
-  claim result or turn.seen(layout.width, :too_large, streams) == 0
+  claim block.rows == turn.seen(layout.width, :used, streams)
+  claim result or turn.seen(layout.width, :faulty, streams) == 0
 
   var center = [zeros; count]
   center.copy_from(layout.center)
-  (rows, may_be_too_large) = pack(turn, layout.width, center, edit block.panels[..count])
+  (rows, may_be_faulty) = pack(turn, layout.width, center, edit block.panels[..count])
   block.rows = rows
-  may_be_too_large
+  may_be_faulty
 }
 
 simd fn pack_many(turn: Turn, layout: Layout, edit block: Block) -> Bool {
   proved require layout.is_sound() and block.panels.size == layout.center.size
   proved require turn.rows == turn.values.size / layout.width
   claim block.panels.size == old block.panels.size
-  claim block.rows == turn.seen(layout.width, :complete, streams)
-  claim result or turn.seen(layout.width, :too_large, streams) == 0
+  claim block.rows == turn.seen(layout.width, :used, streams)
+  claim result or turn.seen(layout.width, :faulty, streams) == 0
 
-  (rows, may_be_too_large) = pack(turn, layout.width, layout.center, edit block.panels)
+  (rows, may_be_faulty) = pack(turn, layout.width, layout.center, edit block.panels)
   block.rows = rows
-  may_be_too_large
+  may_be_faulty
 }
 
-// Writes each row's deviations, and lets the next row overwrite those of an incomplete one.
-// Returns the number of complete rows, and whether one of those may be too large.
+// Writes each row's deviations, and lets the next row overwrite those of a skipped one.
+// Returns the number of used rows, and whether one of those may be faulty.
 inline fn pack(turn: Turn, width: Size, center: [Vector], edit panels: [Panel]) -> (Size, Bool) {
   require width >= lanes, center.size == width.ceil_div(lanes), panels.size == center.size
   proved require turn.rows == turn.values.size / width
-  claim result.0 == turn.seen(width, :complete, streams)
-  claim result.1 or turn.seen(width, :too_large, streams) == 0
+  claim result.0 == turn.seen(width, :used, streams)
+  claim result.1 or turn.seen(width, :faulty, streams) == 0
 
-  // Each complete row has a place of its own, so there's none left for an incomplete one.
+  // Each used row has a place of its own, so there's none left for a skipped one.
   claim turn.is_packed(width, center, panels, result.0, streams, 0)
   claim every panel in panels { identical(panel[result.0], zeros) }
 
-  var kept: Size = 0, large = 0
+  var kept: Size = 0, faulty = 0
   for stream in 0..streams {
     invariant kept <= stream * turn_rows
-    invariant kept == turn.seen(width, :complete, stream)
-    invariant large != 0 or turn.seen(width, :too_large, stream) == 0
+    invariant kept == turn.seen(width, :used, stream)
+    invariant faulty != 0 or turn.seen(width, :faulty, stream) == 0
 
     from = stream * turn.stream_rows + turn.done
     to = max(from, min(from + turn.count, turn.rows))
     for number in from..to {
       invariant kept
-        == turn.seen(width, :complete, stream)
-          + count_between(:complete, turn.values, width, from, number)
-      invariant large != 0
-        or turn.seen(width, :too_large, stream)
-            + count_between(:too_large, turn.values, width, from, number)
+        == turn.seen(width, :used, stream) + count_between(:used, turn.values, width, from, number)
+      invariant faulty != 0
+        or turn.seen(width, :faulty, stream)
+            + count_between(:faulty, turn.values, width, from, number)
           == 0
 
       row = turn.values[number * width..][..width]
       spec before = panels
       magnitudes = pack_row(row, center, kept, edit panels)
       proof stays_packed(turn, width, center, before, panels, kept, stream, number - from)
-      is_complete = not vector.has_nan(magnitudes)
-      prove if rules.row_is(:too_large, turn.values, width, number) {
+      is_used = not vector.has_nan(magnitudes)
+      prove if rules.row_is(:faulty, turn.values, width, number) {
         any k in 0..lanes { magnitudes[k] > largest_value }
       }
 
-      kept += Int(is_complete)
-      large |= Int(lanes_above(magnitudes, largest_value)) * Int(is_complete)
+      kept += Int(is_used)
+      faulty |= Int(lanes_above(magnitudes, largest_value)) * Int(is_used)
     }
 
     proof next_stream(turn, width, stream, from, to)
   }
 
   for edit panel in panels { panel[kept] = zeros }
-  (kept, large != 0)
+  (kept, faulty != 0)
 }
 
 // Returns the sum of each lane's magnitudes. None is negative, so even with infinities that's only
@@ -351,8 +350,8 @@ inline fn pack_row(row: [F64], center: [Vector], at: Size, edit panels: [Panel])
   require row.size >= lanes, center.size == row.size.ceil_div(lanes), panels.size == center.size
   require at <= block_rows
   claim holds(panels, at, row, center) and same_before(at, old panels, panels)
-  claim (every k in 0..lanes { not result[k].is_nan() }) == rules.is_kind(:complete, row)
-  claim if rules.is_kind(:too_large, row) {
+  claim (every k in 0..lanes { not result[k].is_nan() }) == rules.is_kind(:used, row)
+  claim if rules.is_kind(:faulty, row) {
     any k in 0..lanes { result[k] > largest_value }
   }
 

@@ -40,27 +40,27 @@ proof fn kinds_by_lane(magnitudes: Vector, columns: [Vector], rows: [F64], width
 
   require every k in 0..lanes { is_magnitude_of(magnitudes[k], columns, k, width) }
   claim every k in 0..lanes {
-    magnitudes[k].is_nan() != rules.row_is(:complete, rows, width, k)
+    magnitudes[k].is_nan() != rules.row_is(:used, rows, width, k)
   }
 
-  claim count(:complete, rows, width) == lanes - vector.nans_in_first(magnitudes, lanes)
-  claim count(:too_large, rows, width) == 0 or any k in 0..lanes { magnitudes[k] > largest_value }
+  claim count(:used, rows, width) == lanes - vector.nans_in_first(magnitudes, lanes)
+  claim count(:faulty, rows, width) == 0 or any k in 0..lanes { magnitudes[k] > largest_value }
 
   prove every k in 0..lanes {
-    magnitudes[k].is_nan() != rules.row_is(:complete, rows, width, k)
-      and if rules.row_is(:too_large, rows, width, k) { magnitudes[k] > largest_value }
+    magnitudes[k].is_nan() != rules.row_is(:used, rows, width, k)
+      and if rules.row_is(:faulty, rows, width, k) { magnitudes[k] > largest_value }
   } by {
     kind_of_lane(magnitudes[k], columns, k, rows[k * width..k * width + width])
   }
 
   prove every k in 0..lanes + 1 {
-    count_first(:complete, rows, width, k) == k - vector.nans_in_first(magnitudes, k)
+    count_first(:used, rows, width, k) == k - vector.nans_in_first(magnitudes, k)
   }
 }
 
 proof fn kind_of_lane(total: F64, columns: [Vector], lane: Int, row: [F64]) {
   require is_magnitude_of(total, columns, lane, row.size)
   require every i in 0..row.size { identical(columns[i][lane], row[i]) }
-  claim total.is_nan() != rules.is_kind(:complete, row)
-  claim if rules.is_kind(:too_large, row) { total > largest_value }
+  claim total.is_nan() != rules.is_kind(:used, row)
+  claim if rules.is_kind(:faulty, row) { total > largest_value }
 }

@@ -4,7 +4,7 @@ part of wide
 
 // Whether this agrees with `count` rows of that kind.
 spec fn Part.has(self, kind: Kind, count: Int) -> Bool {
-  if kind == :complete { @rows == count } else { @may_be_too_large or count == 0 }
+  if kind == :used { @rows == count } else { @may_be_faulty or count == 0 }
 }
 
 proof fn even_parts(rows: Int, count: Int, number: Int) {
@@ -49,8 +49,8 @@ spec fn same_before(at: Int, before: [Panel], after: [Panel]) -> Bool {
   }
 }
 
-// If the row at this offset in the stream's share is complete, it's in the block, right after the
-// complete rows that were read before it.
+// If the row at this offset in the stream's share is used, it's in the block, right after the
+// used rows that were read before it.
 spec fn Turn.has_row(
   self,
   width: Int,
@@ -61,9 +61,8 @@ spec fn Turn.has_row(
   offset: Int,
 ) -> Bool {
   from = stream * @stream_rows + @done
-  place =
-    @seen(width, :complete, stream) + count_between(:complete, @values, width, from, from + offset)
-  not rules.row_is(:complete, @values, width, from + offset)
+  place = @seen(width, :used, stream) + count_between(:used, @values, width, from, from + offset)
+  not rules.row_is(:used, @values, width, from + offset)
     or (place < kept
       and holds(
         panels,
@@ -125,8 +124,8 @@ proof fn next_panel(total: F64, row: [F64], lane: Int, done: Int) {
 proof fn kind_of_row(magnitudes: Vector, row: [F64], last: Int) {
   require (last + 1) * lanes >= row.size
   require every k in 0..lanes { is_magnitude_of(magnitudes[k], row, k, last) }
-  claim (every k in 0..lanes { not magnitudes[k].is_nan() }) == rules.is_kind(:complete, row)
-  claim if rules.is_kind(:too_large, row) {
+  claim (every k in 0..lanes { not magnitudes[k].is_nan() }) == rules.is_kind(:used, row)
+  claim if rules.is_kind(:faulty, row) {
     any k in 0..lanes { magnitudes[k] > largest_value }
   }
 }

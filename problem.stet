@@ -2,6 +2,7 @@
 
 import ./sums/moments { smallest_deviation }
 import ./sums/screen { largest_value }
+import ./sums/weighting { largest_weight, smallest_weight }
 
 // A value's place in a batch. The batch's first row is 0.
 pub data Cell { row: Int, column: Text }
@@ -11,6 +12,8 @@ pub type Problem =
   | duplicate_column(Text)
   | partial_row
   | too_large(Cell)
+  // The first row whose weight is out of range.
+  | bad_weight(Int)
   | different_columns
   | too_many_rows
   | unknown_column(Text)
@@ -26,6 +29,8 @@ Problem is Shown {
       :duplicate_column(name) => "two columns are named {name}"
       :partial_row => "the values don't make whole rows"
       :too_large(cell) => "{cell.column} is beyond ±{largest_value} in row {cell.row} of the batch"
+      :bad_weight(row) =>
+        "the weight isn't from {smallest_weight} to {largest_weight} in row {row} of the batch"
       :different_columns => "the summaries don't have the same columns in the same order"
       :too_many_rows => "the number of rows would pass {Int.max_value()}"
       :unknown_column(name) => "the summary has no column named {name}"
@@ -39,3 +44,5 @@ Problem is Shown {
 
 expect "{Problem.too_large(Cell { row: 7, column: "fare" })}"
   == "fare is beyond ±1e+140 in row 7 of the batch"
+
+expect "{Problem.bad_weight(7)}" == "the weight isn't from 1e-9 to 1000000000 in row 7 of the batch"

@@ -5,6 +5,7 @@ import ./problem { Cell, Problem }
 import ./sums/batch
 import ./sums/moments { Moments }
 import ./sums/rules
+import ./sums/screen { BadWeight, TooLarge }
 
 // All that a fit needs to know about any number of rows. Its size depends only on the columns.
 pub type Summary {
@@ -53,10 +54,10 @@ pub fn Summary.total_weight(self) -> F64 { @moments.total_weight() }
 pub fn Summary.add(edit self, values: [F64]) fails Problem {
   spec names = old @columns
   spec batch_rows = values.size / names.size
-  spec used = rules.count(:used, values, names.size)
+  spec used = rules.count(:used, values, [], names.size)
   spec is_valid = values.size % names.size == 0
     and old @rows() + old @skipped + batch_rows <= Int.max_value()
-    and rules.count(:faulty, values, names.size) == 0
+    and rules.count(:faulty, values, [], names.size) == 0
 
   claim succeeds == is_valid
   claim if succeeds { @rows() == old @rows() + used }
@@ -69,18 +70,29 @@ pub fn Summary.add(edit self, values: [F64]) fails Problem {
   claim if fails problem {
     if problem is :too_large(cell) {
       any at, name in names {
-        name == cell.column and rules.is_culprit(values, names.size, cell.row * names.size + at)
+        name == cell.column and rules.is_culprit(values, [], names.size, cell.row * names.size + at)
       }
     }
   }
 
+  if values.size % @columns.size != 0 { fail :partial_row }
+  @add_rows(values, [])
+}
+
+// With no weights, each row's is 1.
+fn Summary.add_rows(edit self, values: [F64], weights: [F64]) fails Problem {
+  require values.size % @columns.size == 0
+  require weights.is_empty() or weights.size == values.size / @columns.size
+
   width = @columns.size
-  if values.size % width != 0 { fail :partial_row }
   if not @has_room_for(values.size / width) { fail :too_many_rows }
 
   rows_before = @rows()
-  batch.add(edit @moments, values, width) catch e {
-    fail :too_large(Cell { row: e.at / width, column: @columns[e.at % width] })
+  batch.add(edit @moments, values, weights, width) catch fault {
+    match fault {
+      TooLarge(e) => fail :too_large(Cell { row: e.at / width, column: @columns[e.at % width] })
+      BadWeight(e) => fail :bad_weight(e.row)
+    }
   }
 
   skipped: Size = values.size / width - (@rows() - rows_before)

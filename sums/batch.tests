@@ -6,7 +6,7 @@ import ./precise { Precise }
 
 fn reduce(values: [F64], width: Size) -> Moments {
   var moments = Moments.new(width)
-  add(edit moments, values, width)
+  add(edit moments, values, [], width)
   moments
 }
 
@@ -94,7 +94,7 @@ test "the sums are the plain ones wherever a very wide table has its indicators"
 test "a column that only looks like an indicator keeps its other values" {
   var rows = with_indicators(sample(1, 300, 130), at => if at % 3 == 0 { 0.3 } else { none })
   for at, edit row in rows { row[1] = F64(at) }
-  sampled = center.sample(rows.flatten(), 130).map(row => row[1])
+  sampled = center.sample(rows.flatten(), [], 130).map(row => row[1])
   unusual = each(7, 1)
   for edit row in rows {
     if sampled.has(row[1]) or row.any(value => value.is_nan()) { continue }
@@ -122,7 +122,7 @@ test "a sample that misleads costs no digits" {
   width = each(3, 17)
   var rows = sample(4, 2000, width)
   for at, edit row in rows { row[0] = F64(at) }
-  for sampled in center.sample(rows.flatten(), width) {
+  for sampled in center.sample(rows.flatten(), [], width) {
     rows[sampled[0].to_int() else panic("it's a row's number")][2] = 1e6
   }
 
@@ -132,7 +132,7 @@ test "a sample that misleads costs no digits" {
 // Column 0 numbers the rows, and `value` makes the last column, given whether the row is sampled.
 fn with_misleading_sample(width: Size, value: fn(Int, Bool) -> F64) -> List<List<F64>> {
   var rows = List<List<F64>>.filled_by(600, at => List.filled(width, F64(at)))
-  sampled = center.sample(rows.flatten(), width).map(row => row[0])
+  sampled = center.sample(rows.flatten(), [], width).map(row => row[0])
   for at, edit row in rows { row[width - 1] = value(at, sampled.has(row[0])) }
   rows
 }
@@ -140,7 +140,7 @@ fn with_misleading_sample(width: Size, value: fn(Int, Bool) -> F64) -> List<List
 // The square of the distance from the center that was used to the mean, over the variance.
 fn drift_of_last_column(rows: [List<F64>]) -> F64 {
   width = rows[0].size
-  sums = sum_round(rows.flatten(), width) else panic("the rows are complete")
+  sums = sum_round(rows.flatten(), [], width) else panic("the rows are complete")
   column = plain.column(rows, width - 1)
   variance = plain.length(plain.centered(column)).powi(2) / F64(rows.size)
   (sums.center[width - 1] - plain.mean(column)).powi(2) / variance
@@ -205,6 +205,14 @@ test "a lone complete row is found, wherever it is" {
   expect_plain_sums(rows, width)
 }
 
+test "the sample leaves out rows that are skipped for their weight" {
+  (values, kept) = (List.filled_by(101, at => F64(at)), each(0..101))
+  var weights = List.filled(101, each(0.0, F64.nan()))
+  weights[kept] = 2.0
+  rows = center.sample(values, weights, 1)
+  expect not rows.is_empty() and rows.all(row => row[0] == F64(kept))
+}
+
 test "a column varies if one value differs, however little" {
   width = each(2, 17)
   var rows = List.filled(300, List.filled(width, 0.0))
@@ -238,7 +246,7 @@ test "a value that's just too large is refused, whatever is around it" {
 test "a batch that's refused in a later round changes nothing" {
   var moments = reduce([1.0, 2.0], 1), values = List.filled(narrow.max_rows + 9, 1.0)
   values[narrow.max_rows + 5] = 1e200
-  expect add(edit moments, values, 1) fails TooLarge { at: narrow.max_rows + 5 }
+  expect add(edit moments, values, [], 1) fails TooLarge { at: narrow.max_rows + 5 }
   expect moments == reduce([1.0, 2.0], 1)
 }
 

@@ -3,6 +3,7 @@
 must only panic explicitly
 
 import ./rules { count_first }
+import ./weighting
 
 const sample_rows = 48
 
@@ -13,9 +14,10 @@ const rows_to_trim = 16
 type Stretch { from: Size, start: Size, to: Size }
 
 // Returns used rows from all over `values`, and at least one if there is one.
-pub simd fn sample(values: [F64], width: Size) -> List<[F64]> {
+pub simd fn sample(values: [F64], weights: [F64], width: Size) -> List<[F64]> {
   require width > 0
-  claim result.is_empty() == (rules.count(:used, values, width) == 0)
+  require weights.is_empty() or weights.size == values.size / width
+  claim result.is_empty() == (rules.count(:used, values, weights, width) == 0)
   claim every row in result { row.size == width }
 
   rows = values.size / width
@@ -42,29 +44,31 @@ pub simd fn sample(values: [F64], width: Size) -> List<[F64]> {
 
   var found = List<[F64]>()
   for number, stretch in stretches {
-    invariant found.is_empty() == (count_first(:used, values, width, rows * number / count) == 0)
+    invariant found.is_empty()
+      == (count_first(:used, values, weights, width, rows * number / count) == 0)
 
-    row = first_used(values, width, stretch.start, stretch.to)
-      else first_used(values, width, stretch.from, stretch.start)
+    row = first_used(values, weights, width, stretch.start, stretch.to)
+      else first_used(values, weights, width, stretch.from, stretch.start)
     if row is some(used) { found.push(used) }
   }
 
   found
 }
 
-inline fn first_used(values: [F64], width: Size, from: Size, to: Size) -> [F64]? {
+inline fn first_used(values: [F64], weights: [F64], width: Size, from: Size, to: Size) -> [F64]? {
   require width > 0, from <= to, to * width <= values.size
-  spec before = count_first(:used, values, width, from)
+  require weights.is_empty() or to <= weights.size
+  spec before = count_first(:used, values, weights, width, from)
 
-  claim count_first(:used, values, width, to) >= before + Int(result is not none)
+  claim count_first(:used, values, weights, width, to) >= before + Int(result is not none)
   claim if result is some(row) {
     row.size == width
   } else {
-    count_first(:used, values, width, to) == before
+    count_first(:used, values, weights, width, to) == before
   }
 
   for number in from..to {
-    invariant count_first(:used, values, width, number) == before
+    invariant count_first(:used, values, weights, width, number) == before
 
     row = values[number * width..][..width]
     var missing = 0
@@ -74,8 +78,8 @@ inline fn first_used(values: [F64], width: Size, from: Size, to: Size) -> [F64]?
       missing |= Int(value.is_nan())
     }
 
-    if missing == 0 {
-      proof rules.count_grows(:used, values, width, number + 1, to)
+    if missing == 0 and not weighting.skips(weighting.of_row(weights, number)) {
+      proof rules.count_grows(:used, values, weights, width, number + 1, to)
       return row
     }
   }

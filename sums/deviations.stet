@@ -25,9 +25,9 @@ pub data Deviations {
 }
 
 // Each used row was counted once, and none that's faulty went unnoticed.
-pub spec fn Deviations.is_tally_of(self, values: [F64], width: Int) -> Bool {
-  @rows == rules.count(:used, values, width)
-    and (@may_be_faulty or rules.count(:faulty, values, width) == 0)
+pub spec fn Deviations.is_tally_of(self, values: [F64], weights: [F64], width: Int) -> Bool {
+  @rows == rules.count(:used, values, weights, width)
+    and (@may_be_faulty or rules.count(:faulty, values, weights, width) == 0)
 }
 
 // A lone row is its own center, so it has nothing to sum.

@@ -16,6 +16,7 @@ import ./triangle { triangle }
 import ./vector {
   Vector, add_lanes, lanes, lanes_where, load, plus, plus_magnitudes, plus_products, zeros,
 }
+import ./weighting
 
 pub const max_width = 12
 
@@ -42,24 +43,25 @@ pub const longest_chain = block_groups + max_part_blocks + 3 + max_parts
 // Less than this isn't worth waking another core for.
 const min_part_values = 2048
 
-pub fn sum(values: [F64], center: [F64]) -> Deviations {
+pub fn sum(values: [F64], weights: [F64], center: [F64]) -> Deviations {
   require 0 < center.size <= max_width, values.size > 0, values.size % center.size == 0
+  require weights.is_empty() or weights.size == values.size / center.size
   proved require values.size <= max_rows * center.size
-  claim result.is_tally_of(values, center.size) and result.center.size == center.size
+  claim result.is_tally_of(values, weights, center.size) and result.center.size == center.size
 
   match center.size {
-    1 => sum_parts<1>(values, center)
-    2 => sum_parts<2>(values, center)
-    3 => sum_parts<3>(values, center)
-    4 => sum_parts<4>(values, center)
-    5 => sum_parts<5>(values, center)
-    6 => sum_parts<6>(values, center)
-    7 => sum_parts<7>(values, center)
-    8 => sum_parts<8>(values, center)
-    9 => sum_parts<9>(values, center)
-    10 => sum_parts<10>(values, center)
-    11 => sum_parts<11>(values, center)
-    else => sum_parts<12>(values, center)
+    1 => sum_parts<1>(values, weights, center)
+    2 => sum_parts<2>(values, weights, center)
+    3 => sum_parts<3>(values, weights, center)
+    4 => sum_parts<4>(values, weights, center)
+    5 => sum_parts<5>(values, weights, center)
+    6 => sum_parts<6>(values, weights, center)
+    7 => sum_parts<7>(values, weights, center)
+    8 => sum_parts<8>(values, weights, center)
+    9 => sum_parts<9>(values, weights, center)
+    10 => sum_parts<10>(values, weights, center)
+    11 => sum_parts<11>(values, weights, center)
+    else => sum_parts<12>(values, weights, center)
   }
 }
 
@@ -71,10 +73,11 @@ type Part<width> {
   sums: [[F64; width + 1]; width],
 }
 
-fn sum_parts<width>(values: [F64], center: [F64]) -> Deviations {
+fn sum_parts<width>(values: [F64], weights: [F64], center: [F64]) -> Deviations {
   require width > 0, center.size == width, values.size > 0, values.size % width == 0
+  require weights.is_empty() or weights.size == values.size / width
   proved require values.size <= max_rows * width
-  claim result.is_tally_of(values, width) and result.center.size == width
+  claim result.is_tally_of(values, weights, width) and result.center.size == width
 
   // The split doesn't depend on the number of cores, so that every machine gives the same bits.
   rows = values.size / width
@@ -90,7 +93,11 @@ fn sum_parts<width>(values: [F64], center: [F64]) -> Deviations {
   fixed_center.copy_from(center)
   results = parallel.filled_by(rows.ceil_div(part_rows), number => {
     (from, to) = (number * part_rows, min((number + 1) * part_rows, rows))
-    sum_part<width>(values[from * width..to * width], fixed_center)
+    sum_part<width>(
+      values[from * width..to * width],
+      weighting.of_rows(weights, from, to),
+      fixed_center,
+    )
   })
 
   // `longest_chain` counts on this.
@@ -106,12 +113,14 @@ fn sum_parts<width>(values: [F64], center: [F64]) -> Deviations {
   }
 
   for number, part in results {
-    invariant total.rows == count_first(:used, values, width, min(number * part_rows, rows))
+    invariant total.rows
+      == count_first(:used, values, weights, width, min(number * part_rows, rows))
     invariant total.may_be_faulty
-      or count_first(:faulty, values, width, min(number * part_rows, rows)) == 0
+      or count_first(:faulty, values, weights, width, min(number * part_rows, rows)) == 0
 
     proof rules.count_of_slice(
       values,
+      weights,
       width,
       number * part_rows,
       min((number + 1) * part_rows, rows),
@@ -139,16 +148,17 @@ inline fn Upcoming.fetch(self, group: Size, lines_done: Int, lines: Int) {
   for next in 0..lines { @values.prefetch(start + next * lanes) }
 }
 
-simd fn sum_part<width>(values: [F64], center: [F64; width]) -> Part<width> {
+simd fn sum_part<width>(values: [F64], weights: [F64], center: [F64; width]) -> Part<width> {
   require width > 0, values.size % width == 0
+  require weights.is_empty() or weights.size == values.size / width
   proved require values.size <= max_part_rows * width
-  claim result.rows == count(:used, values, width)
-  claim result.may_be_faulty or count(:faulty, values, width) == 0
+  claim result.rows == count(:used, values, weights, width)
+  claim result.may_be_faulty or count(:faulty, values, weights, width) == 0
 
   group_size = lanes * width
   stream_groups = values.size.ceil_div(group_size).ceil_div(streams)
   stride = stream_groups * group_size
-  spec order = Streams { values, width, count: streams, rows: stream_groups * lanes }
+  spec order = Streams { values, weights, width, count: streams, rows: stream_groups * lanes }
   proof reading.cover_the_rows(order)
 
   var part = Part {
@@ -182,12 +192,12 @@ simd fn sum_part<width>(values: [F64], center: [F64; width]) -> Part<width> {
       spec row = group % streams * order.rows + (first + group / streams) * lanes
       proof next_group(order, first * streams + group, row)
       if at >= values.size {
-        proof rules.count_of_padded(values, width, row, lanes, [])
+        proof rules.count_of_padded(values, weights, width, row, lanes, [], [])
         continue
       }
 
       rows = if at + group_size <= values.size { values[at..][..group_size] } else { last[..] }
-      proof rules.count_of_padded(values, width, row, lanes, rows)
+      proof rules.count_of_padded(values, weights, width, row, lanes, rows, [])
       (found, faulty_lanes) = center_group(rows, center, edit block[filled])
       used += found
       faulty |= faulty_lanes
@@ -249,13 +259,13 @@ inline fn center_group<width>(
   edit group: [Vector; width],
 ) -> (Size, u8) {
   require rows.size == lanes * width
-  claim result.0 == count(:used, rows, width)
-  claim result.1 != 0 or count(:faulty, rows, width) == 0
+  claim result.0 == count(:used, rows, [], width)
+  claim result.1 != 0 or count(:faulty, rows, [], width) == 0
   claim every i in 0..width {
     every k in 0..lanes {
       identical(
         group[i][k],
-        if rules.row_is(:used, rows, width, k) { rows[k * width + i] - center[i] } else { 0.0 },
+        if rules.row_is(:used, rows, [], width, k) { rows[k * width + i] - center[i] } else { 0.0 },
       )
     }
   }

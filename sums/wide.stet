@@ -16,6 +16,7 @@ import ./streams as reading { Streams }
 import ./triangle { triangle }
 import ./tiles { Block, Marks, Panel, Tiles, Upcoming, block_rows, streams, very_wide }
 import ./vector { Vector, lanes, lanes_above, lanes_where, load, minus, plus_magnitudes, zeros }
+import ./weighting
 
 // This keeps each chain of additions short, which limits its rounding.
 const max_part_blocks = 64
@@ -138,13 +139,14 @@ fn Layout.move_indicators_last(edit self, center: [F64]) {
 // `varies` has a bit for each lane of each panel.
 type Part { rows: Size, may_be_faulty: Bool, varies: List<u8>, tiles: Tiles }
 
-pub fn sum(values: [F64], center: [F64]) -> Deviations {
+pub fn sum(values: [F64], weights: [F64], center: [F64]) -> Deviations {
   require center.size > narrow.max_width, values.size % center.size == 0
+  require weights.is_empty() or weights.size == values.size / center.size
   proved require values.size <= max_rows(center.size) * center.size
-  claim result.is_tally_of(values, center.size) and result.center.size == center.size
+  claim result.is_tally_of(values, weights, center.size) and result.center.size == center.size
 
   layout = Layout.new(center)
-  total = sum_parts(values, layout)
+  total = sum_parts(values, weights, layout)
   Deviations {
     rows: total.rows,
     may_be_faulty: total.may_be_faulty,
@@ -155,13 +157,14 @@ pub fn sum(values: [F64], center: [F64]) -> Deviations {
   }
 }
 
-fn sum_parts(values: [F64], layout: Layout) -> Part {
+fn sum_parts(values: [F64], weights: [F64], layout: Layout) -> Part {
   require layout.width > narrow.max_width
+  require weights.is_empty() or weights.size == values.size / layout.width
   proved require layout.is_sound()
   proved require values.size <= max_rows(layout.width) * layout.width
   claim result.varies.size == layout.center.size
-  claim result.rows == rules.count(:used, values, layout.width)
-  claim result.may_be_faulty or rules.count(:faulty, values, layout.width) == 0
+  claim result.rows == rules.count(:used, values, weights, layout.width)
+  claim result.may_be_faulty or rules.count(:faulty, values, weights, layout.width) == 0
 
   width = layout.width
   rows = values.size / width
@@ -169,27 +172,34 @@ fn sum_parts(values: [F64], layout: Layout) -> Part {
   var parts = parallel.filled_by(count, number => {
     (from, to) = (rows * number / count, rows * (number + 1) / count)
     proof even_parts(rows, count, number)
-    sum_part(values[from * width..to * width], layout)
+    sum_part(values[from * width..to * width], weighting.of_rows(weights, from, to), layout)
   })
 
   prove every number, part in parts {
     every kind: Kind {
       part.has(
         kind,
-        count_between(kind, values, width, rows * number / count, rows * (number + 1) / count),
+        count_between(
+          kind,
+          values,
+          weights,
+          width,
+          rows * number / count,
+          rows * (number + 1) / count,
+        ),
       )
     }
   } by {
-    rules.count_of_slice(values, width, rows * number / count, rows * (number + 1) / count)
+    rules.count_of_slice(values, weights, width, rows * number / count, rows * (number + 1) / count)
   }
 
   var total = parts.remove(0)
   if parts.is_empty() { return total }
 
   for at, part in parts {
-    invariant total.rows == count_first(:used, values, width, rows * (at + 1) / count)
+    invariant total.rows == count_first(:used, values, weights, width, rows * (at + 1) / count)
     invariant total.may_be_faulty
-      or count_first(:faulty, values, width, rows * (at + 1) / count) == 0
+      or count_first(:faulty, values, weights, width, rows * (at + 1) / count) == 0
 
     total.rows += part.rows
     total.may_be_faulty = total.may_be_faulty | part.may_be_faulty
@@ -203,25 +213,27 @@ fn sum_parts(values: [F64], layout: Layout) -> Part {
 // A block's rows: `count` from each stream, after the `done` that earlier blocks took.
 type Turn {
   values: [F64],
+  weights: [F64],
   rows: Size,
   stream_rows: Size,
   done: Size,
   count: Int where 0 <= it <= turn_rows,
 }
 
-fn sum_part(values: [F64], layout: Layout) -> Part {
+fn sum_part(values: [F64], weights: [F64], layout: Layout) -> Part {
   require layout.width >= lanes
+  require weights.is_empty() or weights.size == values.size / layout.width
   proved require layout.is_sound()
   proved require values.size <= max_part_rows * layout.width
   claim result.varies.size == layout.center.size
-  claim result.rows == rules.count(:used, values, layout.width)
-  claim result.may_be_faulty or rules.count(:faulty, values, layout.width) == 0
+  claim result.rows == rules.count(:used, values, weights, layout.width)
+  claim result.may_be_faulty or rules.count(:faulty, values, weights, layout.width) == 0
 
   width = layout.width
   panels = layout.center.size
   rows = values.size / width
   stream_rows = rows.ceil_div(streams)
-  spec order = Streams { values, width, count: streams, rows: stream_rows }
+  spec order = Streams { values, weights, width, count: streams, rows: stream_rows }
   proof reading.cover_the_rows(order)
 
   var block = Block {
@@ -243,7 +255,15 @@ fn sum_part(values: [F64], layout: Layout) -> Part {
       or order.seen(:faulty, streams, min(number * turn_rows, stream_rows)) == 0
 
     done = number * turn_rows
-    turn = Turn { values, rows, stream_rows, done, count: min(turn_rows, stream_rows - done) }
+    turn = Turn {
+      values,
+      weights,
+      rows,
+      stream_rows,
+      done,
+      count: min(turn_rows, stream_rows - done),
+    }
+
     may_be_faulty = match panels {
       2 => pack_few<2>(turn, layout, edit block)
       3 => pack_few<3>(turn, layout, edit block)
@@ -318,10 +338,11 @@ inline fn pack(turn: Turn, width: Size, center: [Vector], edit panels: [Panel]) 
     to = max(from, min(from + turn.count, turn.rows))
     for number in from..to {
       invariant kept
-        == turn.seen(width, :used, stream) + count_between(:used, turn.values, width, from, number)
+        == turn.seen(width, :used, stream)
+          + count_between(:used, turn.values, turn.weights, width, from, number)
       invariant faulty != 0
         or turn.seen(width, :faulty, stream)
-            + count_between(:faulty, turn.values, width, from, number)
+            + count_between(:faulty, turn.values, turn.weights, width, from, number)
           == 0
 
       row = turn.values[number * width..][..width]
@@ -329,7 +350,7 @@ inline fn pack(turn: Turn, width: Size, center: [Vector], edit panels: [Panel]) 
       magnitudes = pack_row(row, center, kept, edit panels)
       proof stays_packed(turn, width, center, before, panels, kept, stream, number - from)
       is_used = not vector.has_nan(magnitudes)
-      prove if rules.row_is(:faulty, turn.values, width, number) {
+      prove if rules.row_is(:faulty, turn.values, turn.weights, width, number) {
         any k in 0..lanes { magnitudes[k] > largest_value }
       }
 
@@ -350,8 +371,8 @@ inline fn pack_row(row: [F64], center: [Vector], at: Size, edit panels: [Panel])
   require row.size >= lanes, center.size == row.size.ceil_div(lanes), panels.size == center.size
   require at <= block_rows
   claim holds(panels, at, row, center) and same_before(at, old panels, panels)
-  claim (every k in 0..lanes { not result[k].is_nan() }) == rules.is_kind(:used, row)
-  claim if rules.is_kind(:faulty, row) {
+  claim (every k in 0..lanes { not result[k].is_nan() }) == rules.is_kind(:used, row, 1.0)
+  claim if rules.is_kind(:faulty, row, 1.0) {
     any k in 0..lanes { result[k] > largest_value }
   }
 

@@ -23,12 +23,12 @@ fn main() {
   }
 }
 
-fn check(width: Size, rows: Size, longest_chain: Int, sum: fn([F64], [F64]) -> Deviations) {
+fn check(width: Size, rows: Size, longest_chain: Int, sum: fn([F64], [F64], [F64]) -> Deviations) {
   center = List.filled(width, 0.0)
   for first in 0..halvings by width {
     tiny = List.filled_by(width, at => (0.99 * half_step).ldexp(-((first + at) % halvings)))
-    for_totals = sum(after_ones(tiny, rows), center)
-    for_squares = sum(after_ones(tiny.map(value => value.sqrt()), rows), center)
+    for_totals = sum(after_ones(tiny, rows), [], center)
+    for_squares = sum(after_ones(tiny.map(value => value.sqrt()), rows), [], center)
     for at, value in tiny {
       for got in [for_totals.totals[at], for_squares.squares(at)] {
         lost = (got - 1.0 - F64(rows - 1) * value).abs() / half_step

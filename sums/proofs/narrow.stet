@@ -13,7 +13,7 @@ proof fn next_group(order: Streams, groups: Int, row: Int) {
   require row == groups % streams * order.rows + groups / streams * lanes
   claim every kind: Kind {
     seen(order, kind, groups + 1) - seen(order, kind, groups)
-      == count_between(kind, order.values, order.width, row, row + lanes)
+      == count_between(kind, order.values, order.weights, order.width, row, row + lanes)
   }
 }
 
@@ -40,27 +40,27 @@ proof fn kinds_by_lane(magnitudes: Vector, columns: [Vector], rows: [F64], width
 
   require every k in 0..lanes { is_magnitude_of(magnitudes[k], columns, k, width) }
   claim every k in 0..lanes {
-    magnitudes[k].is_nan() != rules.row_is(:used, rows, width, k)
+    magnitudes[k].is_nan() != rules.row_is(:used, rows, [], width, k)
   }
 
-  claim count(:used, rows, width) == lanes - vector.nans_in_first(magnitudes, lanes)
-  claim count(:faulty, rows, width) == 0 or any k in 0..lanes { magnitudes[k] > largest_value }
+  claim count(:used, rows, [], width) == lanes - vector.nans_in_first(magnitudes, lanes)
+  claim count(:faulty, rows, [], width) == 0 or any k in 0..lanes { magnitudes[k] > largest_value }
 
   prove every k in 0..lanes {
-    magnitudes[k].is_nan() != rules.row_is(:used, rows, width, k)
-      and if rules.row_is(:faulty, rows, width, k) { magnitudes[k] > largest_value }
+    magnitudes[k].is_nan() != rules.row_is(:used, rows, [], width, k)
+      and if rules.row_is(:faulty, rows, [], width, k) { magnitudes[k] > largest_value }
   } by {
     kind_of_lane(magnitudes[k], columns, k, rows[k * width..k * width + width])
   }
 
   prove every k in 0..lanes + 1 {
-    count_first(:used, rows, width, k) == k - vector.nans_in_first(magnitudes, k)
+    count_first(:used, rows, [], width, k) == k - vector.nans_in_first(magnitudes, k)
   }
 }
 
 proof fn kind_of_lane(total: F64, columns: [Vector], lane: Int, row: [F64]) {
   require is_magnitude_of(total, columns, lane, row.size)
   require every i in 0..row.size { identical(columns[i][lane], row[i]) }
-  claim total.is_nan() != rules.is_kind(:used, row)
-  claim if rules.is_kind(:faulty, row) { total > largest_value }
+  claim total.is_nan() != rules.is_kind(:used, row, 1.0)
+  claim if rules.is_kind(:faulty, row, 1.0) { total > largest_value }
 }

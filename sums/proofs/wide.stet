@@ -15,7 +15,7 @@ proof fn even_parts(rows: Int, count: Int, number: Int) {
 
 // How many rows of this kind the turn takes from the first `count` streams.
 spec fn Turn.seen(self, width: Int, kind: Kind, count: Int) -> Int {
-  order = Streams { values: @values, width, count: streams, rows: @stream_rows }
+  order = Streams { values: @values, weights: @weights, width, count: streams, rows: @stream_rows }
   order.seen(kind, count, @done + @count) - order.seen(kind, count, @done)
 }
 
@@ -25,9 +25,12 @@ proof fn next_stream(turn: Turn, width: Int, stream: Int, from: Int, to: Int) {
   require to == max(from, min(from + turn.count, turn.rows))
   claim every kind: Kind {
     turn.seen(width, kind, stream + 1)
-      == turn.seen(width, kind, stream) + count_between(kind, turn.values, width, from, to)
+      == turn.seen(width, kind, stream)
+        + count_between(kind, turn.values, turn.weights, width, from, to)
   } by {
-    if to < from + turn.count { rules.none_past_the_end(kind, turn.values, width, to) }
+    if to < from + turn.count {
+      rules.none_past_the_end(kind, turn.values, turn.weights, width, to)
+    }
   }
 }
 
@@ -61,8 +64,9 @@ spec fn Turn.has_row(
   offset: Int,
 ) -> Bool {
   from = stream * @stream_rows + @done
-  place = @seen(width, :used, stream) + count_between(:used, @values, width, from, from + offset)
-  not rules.row_is(:used, @values, width, from + offset)
+  place = @seen(width, :used, stream)
+    + count_between(:used, @values, @weights, width, from, from + offset)
+  not rules.row_is(:used, @values, @weights, width, from + offset)
     or (place < kept
       and holds(
         panels,
@@ -124,8 +128,8 @@ proof fn next_panel(total: F64, row: [F64], lane: Int, done: Int) {
 proof fn kind_of_row(magnitudes: Vector, row: [F64], last: Int) {
   require (last + 1) * lanes >= row.size
   require every k in 0..lanes { is_magnitude_of(magnitudes[k], row, k, last) }
-  claim (every k in 0..lanes { not magnitudes[k].is_nan() }) == rules.is_kind(:used, row)
-  claim if rules.is_kind(:faulty, row) {
+  claim (every k in 0..lanes { not magnitudes[k].is_nan() }) == rules.is_kind(:used, row, 1.0)
+  claim if rules.is_kind(:faulty, row, 1.0) {
     any k in 0..lanes { magnitudes[k] > largest_value }
   }
 }

@@ -1,0 +1,27 @@
+// A batch's weights. It has one for each row, or else none, and then each row's weight is 1.
+
+must only panic explicitly
+
+import ./rules
+
+pub const smallest_weight = 1e-9
+pub const largest_weight = 1e9
+
+// Whether a row with this weight is skipped, whatever its values.
+pub inline fn skips(weight: F64) -> Bool { weight == 0.0 or weight.is_nan() }
+
+pub inline fn is_in_range(weight: F64) -> Bool { smallest_weight <= weight <= largest_weight }
+
+pub inline fn of_row(weights: [F64], number: Size) -> F64 {
+  require weights.is_empty() or number < weights.size
+  claim identical(result, rules.weight_of(weights, number))
+
+  if weights.is_empty() { 1.0 } else { weights[number] }
+}
+
+pub inline fn of_rows(weights: [F64], from: Size, to: Size) -> [F64] {
+  require from <= to, weights.is_empty() or to <= weights.size
+  claim identical(result, rules.weights_between(weights, from, to))
+
+  if weights.is_empty() { weights } else { weights[from..to] }
+}

@@ -86,7 +86,7 @@ fn sum_round(values: [F64], weights: [F64], width: Size) -> Deviations? fails To
   if width > very_wide { center.snap_indicators(sample, edit guess) }
   if values.size == width {
     screen.check(values, weights, width)
-    return Deviations.of_row(guess)
+    return Deviations.of_row(guess, weights)
   }
 
   // A search for a faulty row would take another pass, so the first says if it's needed.

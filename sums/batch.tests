@@ -4,9 +4,9 @@ import ../tests/plain
 import ./deviations
 import ./precise { Precise }
 
-fn reduce(values: [F64], width: Size) -> Moments {
+fn reduce(values: [F64], width: Size, weights: [F64] = []) -> Moments {
   var moments = Moments.new(width)
-  add(edit moments, values, [], width)
+  add(edit moments, values, weights, width)
   moments
 }
 
@@ -26,17 +26,24 @@ fn sample(seed: Int, count: Size, width: Size) -> List<List<F64>> {
   rows
 }
 
-fn expect_plain_sums(rows: [List<F64>], width: Size) {
-  got = reduce(rows.flatten(), width)
-  kept = plain.complete(rows)
+fn expect_plain_sums(rows: [List<F64>], width: Size, weights: [F64] = []) {
+  got = reduce(rows.flatten(), width, weights)
+  (kept, kept_weights) = plain.used(rows, weights)
   expect got.rows == kept.size
   if kept.is_empty() { return }
 
-  columns = List.filled_by(width, at => plain.centered(plain.column(kept, at)))
+  weight = math.exact_sum(kept_weights)
+  expect got.total_weight().is_near(weight, 1e-15 * weight)
+
+  columns = List.filled_by(width, at => plain.deviations(plain.column(kept, at), kept_weights))
   lengths = columns.map(column => plain.length(column))
+  heaviest = kept_weights.find_max_by(amount => amount) else panic("a row is used")
   for a in 0..width {
-    first_deviation = Precise { high: kept[0][a] }.minus(got.means[a])
-    expect first_deviation.is_near(columns[a][0], 1e-14 * lengths[a])
+    deviation = Precise { high: kept[heaviest][a] }.minus(got.means[a])
+    expect (deviation * kept_weights[heaviest].sqrt()).is_near(
+      columns[a][heaviest],
+      1e-14 * lengths[a],
+    )
     expect got.varies[a] == kept.any(row => row[a] != kept[0][a])
     for b in 0..=a {
       exact = math.exact_dot(columns[a], columns[b])
@@ -275,4 +282,84 @@ test "the first value that's too large is the one reported, whichever core finds
   values[65_536 + 5] = 1e200
   values[2 * 65_536] = 1e200
   expect reduce(values, 8) fails screen.TooLarge { at: 65_536 + 5 }
+}
+
+// Weights from 10^-digits to 10^digits, and about a tenth that skip their rows.
+fn uneven(seed: Int, count: Size, digits: F64) -> List<F64> {
+  var rng = random.new(seed), weights = List<F64>()
+  for _ in 0..count {
+    weights.push(
+      if rng.chance(0.1) {
+        [0.0, -0.0, F64.nan()][rng.below(3)]
+      } else {
+        10.0.pow(digits * (2.0 * rng.float() - 1.0))
+      }
+    )
+  }
+
+  weights
+}
+
+test "weighted sums are the plain ones at each width that has code of its own" {
+  (width, count) = (each(1..=narrow.max_width), each(1, 2, 7, 8, 9, 65, 129))
+  expect_plain_sums(sample(width, count, width), width, uneven(count, count, 2.0))
+}
+
+test "weighted sums are the plain ones for any shape, however uneven the weights" (
+  seed: Int,
+  count: u16,
+  columns: u8,
+  digits: u8,
+) {
+  (width, rows) = (Int(columns) % 12 + 1, sample(seed, count % 530, Int(columns) % 12 + 1))
+  expect_plain_sums(rows, width, uneven(~seed, rows.size, F64(digits % 10)))
+}
+
+test "weighted sums are the plain ones when a batch is split among cores or rounds" {
+  (count, width) = each((5003, 3), (narrow.max_rows + 300, 1))
+  expect_plain_sums(sample(1, count, width), width, uneven(2, count, 1.0))
+}
+
+test "one row that outweighs the rest costs no digits, whether or not it's skipped" {
+  (width, heavy) = (each(3, 12), each(0, 301, 599))
+  var rows = sample(7, 600, width), weights = List.filled(600, 1e-9)
+  rows[heavy].fill(each(0.1, -1e12, F64.nan()))
+  weights[heavy] = 1e9
+  expect_plain_sums(rows, width, weights)
+}
+
+test "a column of two neighboring floats keeps its digits with weights" {
+  (width, tenths) = (each(3, 12), each(1, 4, 5, 6))
+  var rows = sample(6, 600, width)
+  for at, edit row in rows {
+    row[1] = if at % 10 < tenths { 1e15 } else { 1e15 + 0.125 }
+  }
+
+  expect_plain_sums(rows, width, uneven(1, 600, each(0.1, 9.0)))
+}
+
+test "a column varies if a used row's value differs, however light that row is" {
+  (width, weight) = (each(2, 12), each(1e-9, 0.0))
+  var rows = List.filled(300, List.filled(width, 0.0)), weights = List.filled(300, 0.1)
+  (rows[150][width - 1], weights[150]) = (5e-324, weight)
+  expect reduce(rows.flatten(), width, weights).varies
+    == List.filled_by(width, at => at == width - 1 and weight > 0.0)
+}
+
+test "a weight that's just out of range is refused, wherever it is" {
+  (width, row) = (each(1, 3, 12), each(0, 1, 50, 99))
+  values = List.filled(100 * width, 1.0)
+  var weights = List.filled(100, each(1e-9, 1e9))
+  expect reduce(values, width, weights).rows == 100
+
+  weights[row] = each(0.999999e-9, 1.000001e9, -1.0, F64.infinity())
+  expect reduce(values, width, weights) fails BadWeight { row }
+}
+
+test "the first bad weight is the one reported, whichever round or core finds it" {
+  values = List.filled(narrow.max_rows + 20_000, 1.0)
+  var moments = reduce([1.0, 2.0], 1), weights = copy values
+  (weights[narrow.max_rows + 5], weights[values.size - 1]) = (-1.0, -1.0)
+  expect add(edit moments, values, weights, 1) fails BadWeight { row: narrow.max_rows + 5 }
+  expect moments == reduce([1.0, 2.0], 1)
 }

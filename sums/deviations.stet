@@ -1,4 +1,5 @@
-// Sums over some used rows, of each value's deviation from its column's center.
+// Sums over some used rows, of each value's deviation from its column's center. Each term is
+// multiplied by its row's weight.
 
 import ./precise { Precise }
 import ./rules
@@ -8,12 +9,14 @@ import ./triangle { triangle }
 // that distance at most this share of the variance, their rounding error grows at most 3.3 times.
 pub const max_drift = 0.5
 
-// An indicator's own sums are exact, so it can be centered on a value that a quarter of its rows
-// have.
+// Without weights an indicator's own sums are exact, so it can be centered on a value that a
+// quarter of its rows have.
 pub const max_indicator_drift = 3.0
 
 pub data Deviations {
   rows: Size,
+  // Their total weight, or none if the batch has no weights.
+  weight: Precise?,
   // If this is false, no used row is faulty.
   may_be_faulty: Bool,
   center: List<F64>,
@@ -31,10 +34,11 @@ pub spec fn Deviations.is_tally_of(self, values: [F64], weights: [F64], width: I
 }
 
 // A lone row is its own center, so it has nothing to sum.
-pub fn Deviations.of_row(take row: List<F64>) -> Deviations {
+pub fn Deviations.of_row(take row: List<F64>, weights: [F64]) -> Deviations {
   width = row.size
   Deviations {
     rows: 1,
+    weight: weights.first().map(weight => Precise { high: weight }),
     may_be_faulty: false,
     center: row,
     totals: List.filled(width, 0.0),
@@ -46,7 +50,9 @@ pub fn Deviations.of_row(take row: List<F64>) -> Deviations {
 pub fn Deviations.squares(self, column: Size) -> F64 { @products[triangle(column) + column] }
 
 // How far a column's mean is from its center.
-pub fn Deviations.shift(self, column: Size) -> F64 { @totals[column] / F64(@rows) }
+pub fn Deviations.shift(self, column: Size) -> F64 {
+  @totals[column] / (@weight?.high else F64(@rows))
+}
 
 pub fn Deviations.means(self) -> List<Precise> {
   claim result.size == @center.size
@@ -57,7 +63,8 @@ pub fn Deviations.means(self) -> List<Precise> {
 pub fn Deviations.is_well_centered(self) -> Bool {
   for column, total in @totals {
     from_shift = total * @shift(column)
-    limit = if @squares(column) == total.abs() { max_indicator_drift } else { max_drift }
+    is_exact = @weight is none and @squares(column) == total.abs()
+    limit = if is_exact { max_indicator_drift } else { max_drift }
     if from_shift > limit * (@squares(column) - from_shift) { return false }
   }
 

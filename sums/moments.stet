@@ -77,7 +77,7 @@ pub fn Moments.add(edit self, added: Deviations) {
   claim @rows == old @rows + added.rows
 
   was_empty = @rows == 0
-  gaps = @merge_means(added.rows, none, added.means(), added.varies)
+  gaps = @merge_means(added.rows, added.weight, added.means(), added.varies)
   for_each_row(edit @products, gaps.sizes.size, (a, edit row) => {
     if was_empty { row.fill(Precise {}) }
     add_row(edit row, a, added, gaps)

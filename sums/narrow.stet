@@ -9,12 +9,13 @@ must only panic explicitly
 
 import parallel
 import ./deviations { Deviations }
+import ./precise { Precise }
 import ./rules { Kind, count, count_between, count_first }
 import ./screen { largest_value }
 import ./streams as reading { Streams }
 import ./triangle { triangle }
 import ./vector {
-  Vector, add_lanes, lanes, lanes_where, load, plus, plus_magnitudes, plus_products, zeros,
+  Vector, add_lanes, lanes, lanes_where, load, plus, plus_magnitudes, plus_products, times, zeros,
 }
 import ./weighting
 
@@ -68,6 +69,7 @@ pub fn sum(values: [F64], weights: [F64], center: [F64]) -> Deviations {
 // A column's `sums` are its products with each column up to itself, and then its total.
 type Part<width> {
   rows: Size,
+  weight: Precise,
   may_be_faulty: Bool,
   varies: [Bool; width],
   sums: [[F64; width + 1]; width],
@@ -105,6 +107,7 @@ fn sum_parts<width>(values: [F64], weights: [F64], center: [F64]) -> Deviations 
 
   var total = Deviations {
     rows: 0,
+    weight: if weights.is_empty() { none } else { Precise {} },
     may_be_faulty: false,
     center,
     totals: List.filled(width, 0.0),
@@ -126,6 +129,7 @@ fn sum_parts<width>(values: [F64], weights: [F64], center: [F64]) -> Deviations 
       min((number + 1) * part_rows, rows),
     )
     total.rows += part.rows
+    total.weight = total.weight.map(weight => weight.plus_both(part.weight, 0.0))
     total.may_be_faulty = total.may_be_faulty | part.may_be_faulty
     for a in 0..width {
       total.totals[a] += part.sums[a][width]
@@ -163,17 +167,19 @@ simd fn sum_part<width>(values: [F64], weights: [F64], center: [F64; width]) -> 
 
   var part = Part {
     rows: 0,
+    weight: Precise {},
     may_be_faulty: false,
     varies: [false; width],
     sums: [[0.0; width + 1]; width],
   }
 
   var block = [[zeros; width]; block_groups], sums = [[zeros; width + 1]; width]
-  var used = 0, faulty: u8 = 0
+  var block_weights = [zeros; block_groups], used = 0, faulty: u8 = 0
 
   // A last group that's short is filled up with skipped rows.
-  var last = [F64.nan(); lanes * width]
+  var last = [F64.nan(); lanes * width], last_weights = zeros
   last[..values.size % group_size].copy_from(values.last_items(values.size % group_size))
+  last_weights[..weights.size % lanes].copy_from(weights.last_items(weights.size % lanes))
 
   for number in 0..stream_groups.ceil_div(block_turns) {
     invariant used == seen(order, :used, min(number * block_turns, stream_groups) * streams)
@@ -189,7 +195,7 @@ simd fn sum_part<width>(values: [F64], weights: [F64], center: [F64; width]) -> 
 
       upcoming.fetch(group, 0, width - 2 * band_count(width))
       at = group % streams * stride + (first + group / streams) * group_size
-      spec row = group % streams * order.rows + (first + group / streams) * lanes
+      row = (group % streams * stream_groups + first + group / streams) * lanes
       proof next_group(order, first * streams + group, row)
       if at >= values.size {
         proof rules.count_of_padded(values, weights, width, row, lanes, [], [])
@@ -197,14 +203,32 @@ simd fn sum_part<width>(values: [F64], weights: [F64], center: [F64; width]) -> 
       }
 
       rows = if at + group_size <= values.size { values[at..][..group_size] } else { last[..] }
-      proof rules.count_of_padded(values, weights, width, row, lanes, rows, [])
-      (found, faulty_lanes) = center_group(rows, center, edit block[filled])
+      row_weights = if weights.is_empty() {
+        weights
+      } else if at + group_size <= values.size {
+        weights.prefetch(row + 2 * block_turns * lanes)
+        weights[row..][..lanes]
+      } else {
+        last_weights[..]
+      }
+
+      proof rules.count_of_padded(values, weights, width, row, lanes, rows, row_weights)
+      (found, faulty_lanes) =
+        center_group(rows, row_weights, center, edit block[filled], edit block_weights[filled])
       used += found
       faulty |= faulty_lanes
       filled += 1
     }
 
-    add_bands(block[..filled], upcoming, edit sums)
+    if weights.is_empty() {
+      add_bands(block[..filled], none, upcoming, edit sums)
+    } else {
+      add_bands(block[..filled], block_weights[..filled], upcoming, edit sums)
+      var lane_weights = zeros
+      for group in block_weights[..filled] { lane_weights = plus(lane_weights, group) }
+      part.weight = part.weight.plus(add_lanes(lane_weights))
+    }
+
     for column in 0..width {
       if not part.varies[column] {
         part.varies[column] =
@@ -251,28 +275,50 @@ inline fn columns_of<width>(rows: [F64]) -> [Vector; width] {
   vectors
 }
 
-// Writes each value's deviation, or 0 if its row is skipped. Returns the number of used rows,
-// and a bit for each of those that may be faulty.
+// Writes each value's deviation, and any weights, with 0 for a row that's skipped. Returns the
+// number of used rows, and a bit for each of those that may be faulty.
 inline fn center_group<width>(
   rows: [F64],
+  weights: [F64],
   center: [F64; width],
   edit group: [Vector; width],
+  edit group_weights: Vector,
 ) -> (Size, u8) {
-  require rows.size == lanes * width
-  claim result.0 == count(:used, rows, [], width)
-  claim result.1 != 0 or count(:faulty, rows, [], width) == 0
+  require rows.size == lanes * width, weights.is_empty() or weights.size == lanes
+  claim result.0 == count(:used, rows, weights, width)
+  claim result.1 != 0 or count(:faulty, rows, weights, width) == 0
   claim every i in 0..width {
     every k in 0..lanes {
       identical(
         group[i][k],
-        if rules.row_is(:used, rows, [], width, k) { rows[k * width + i] - center[i] } else { 0.0 },
+        if rules.row_is(:used, rows, weights, width, k) {
+          rows[k * width + i] - center[i]
+        } else {
+          0.0
+        },
       )
     }
   }
 
+  claim every k, weight in weights {
+    identical(
+      group_weights[k],
+      if rules.row_is(:used, rows, weights, width, k) { weight } else { 0.0 },
+    )
+  }
+
   columns = columns_of<width>(rows)
-  magnitudes = row_magnitudes(columns)
-  proof kinds_by_lane(magnitudes, columns, rows, width)
+  var magnitudes = row_magnitudes(columns)
+  spec of_values = magnitudes
+  if not weights.is_empty() {
+    given = load(weights, 0)
+    for k in 0..lanes { magnitudes[k] = weighting.mark(magnitudes[k], given[k]) }
+    for k in 0..lanes {
+      group_weights[k] = if magnitudes[k].is_nan() { 0.0 } else { given[k] }
+    }
+  }
+
+  proof kinds_by_lane(magnitudes, of_values, columns, rows, weights, width)
   write_deviations(columns, center, magnitudes, edit group)
   (lanes - vector.count_nans(magnitudes), vector.lanes_above(magnitudes, largest_value))
 }
@@ -319,18 +365,24 @@ inline fn write_deviations<width>(
 // The triangle is summed in bands of columns, each with as many sums as AVX-512's registers hold.
 inline fn add_bands<width>(
   block: [[Vector; width]],
+  weights: [Vector]?,
   upcoming: Upcoming,
   edit sums: [[Vector; width + 1]; width],
 ) {
+  require if weights is some(given) { given.size == block.size }
+
   lines = width - 2 * band_count(width)
-  add_band<width, 0, 5>(block, upcoming, lines, edit sums)
-  if width > 5 { add_band<width, 5, 8>(block, upcoming, lines + 2, edit sums) }
+  add_band<width, 0, 5>(block, weights, upcoming, lines, edit sums)
+  if width > 5 {
+    add_band<width, 5, 8>(block, weights, upcoming, lines + 2, edit sums)
+  }
+
   if width > 8 {
-    add_band<width, 8, 10>(block, upcoming, lines + 4, edit sums)
+    add_band<width, 8, 10>(block, weights, upcoming, lines + 4, edit sums)
   }
 
   if width > 10 {
-    add_band<width, 10, 12>(block, upcoming, lines + 6, edit sums)
+    add_band<width, 10, 12>(block, weights, upcoming, lines + 6, edit sums)
   }
 }
 
@@ -338,18 +390,22 @@ inline fn band_count(width: Int) -> Int { 1 + Int(width > 5) + Int(width > 8) + 
 
 inline fn add_band<width, from, to>(
   block: [[Vector; width]],
+  weights: [Vector]?,
   upcoming: Upcoming,
   lines_done: Int,
   edit sums: [[Vector; width + 1]; width],
 ) {
+  require if weights is some(given) { given.size == block.size }
+
   var band = [[zeros; width + 1]; width]
   for number, group in block {
     upcoming.fetch(number, lines_done, 2)
     for a in 0..width {
       if not (from <= a < to) { continue }
-      band[a][width] = plus(band[a][width], group[a])
+      weighted = if weights is some(given) { times(given[number], group[a]) } else { group[a] }
+      band[a][width] = plus(band[a][width], weighted)
       for b in 0..width {
-        if b <= a { band[a][b] = plus_products(band[a][b], group[a], group[b]) }
+        if b <= a { band[a][b] = plus_products(band[a][b], weighted, group[b]) }
       }
     }
   }

@@ -31,6 +31,12 @@ pub inline fn minus(a: Vector, b: Vector) -> Vector {
   difference
 }
 
+pub inline fn times(a: Vector, b: Vector) -> Vector {
+  var product = zeros
+  for k in 0..lanes { product[k] = a[k] * b[k] }
+  product
+}
+
 pub inline fn plus_products(sum: Vector, a: Vector, b: Vector) -> Vector {
   var total = zeros
   for k in 0..lanes { total[k] = a[k].mul_add(b[k], sum[k]) }

@@ -12,6 +12,13 @@ pub inline fn skips(weight: F64) -> Bool { weight == 0.0 or weight.is_nan() }
 
 pub inline fn is_in_range(weight: F64) -> Bool { smallest_weight <= weight <= largest_weight }
 
+// A row's magnitude is a NaN if it has a missing value, and huge if it may be faulty. This makes it
+// say the same of the row's weight.
+pub inline fn mark(magnitude: F64, weight: F64) -> F64 {
+  checked = if is_in_range(weight) or magnitude.is_nan() { magnitude } else { F64.infinity() }
+  if skips(weight) { F64.nan() } else { checked }
+}
+
 pub inline fn of_row(weights: [F64], number: Size) -> F64 {
   require weights.is_empty() or number < weights.size
   claim identical(result, rules.weight_of(weights, number))

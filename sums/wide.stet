@@ -149,6 +149,7 @@ pub fn sum(values: [F64], weights: [F64], center: [F64]) -> Deviations {
   total = sum_parts(values, weights, layout)
   Deviations {
     rows: total.rows,
+    weight: none,
     may_be_faulty: total.may_be_faulty,
     center,
     totals: layout.slots.map(slot => total.tiles.total(slot)),

@@ -1,4 +1,6 @@
 // The slow, obvious way, from the rows themselves. It calls nothing of the package's.
+//
+// Where `weights` is left out, each row's weight is 1.
 
 import math
 
@@ -6,19 +8,48 @@ pub fn complete(rows: [List<F64>]) -> List<List<F64>> {
   rows.filter(row => not row.any(value => value.is_nan()))
 }
 
+// The rows that aren't skipped, and their weights.
+pub fn used(rows: [List<F64>], weights: [F64]) -> (List<List<F64>>, List<F64>) {
+  var kept = List<List<F64>>(), kept_weights = List<F64>()
+  for at, weight in or_ones(weights, rows.size) {
+    if weight == 0.0 or weight.is_nan() or rows[at].any(value => value.is_nan()) { continue }
+    kept.push(rows[at])
+    kept_weights.push(weight)
+  }
+
+  (kept, kept_weights)
+}
+
+fn or_ones(weights: [F64], rows: Size) -> List<F64> {
+  if weights.is_empty() { List.filled(rows, 1.0) } else { copy weights }
+}
+
 pub fn column(rows: [List<F64>], at: Int) -> List<F64> { rows.map(row => row[at]) }
 
-pub fn mean(values: [F64]) -> F64 { math.exact_sum(values) / F64(values.size) }
+pub fn mean(values: [F64], weights: [F64] = []) -> F64 {
+  amounts = or_ones(weights, values.size)
+  math.exact_dot(values, amounts) / math.exact_sum(amounts)
+}
 
 // The second pass removes what rounding the mean left behind.
-pub fn centered(values: [F64]) -> List<F64> {
+pub fn centered(values: [F64], weights: [F64] = []) -> List<F64> {
   var rest = copy values
   for _ in 0..2 {
-    middle = mean(rest)
+    middle = mean(rest, weights)
     for edit value in rest { value -= middle }
   }
 
   rest
+}
+
+// Each value times the root of its weight, so that plain sums of products are the weighted ones.
+pub fn scaled(values: [F64], weights: [F64]) -> List<F64> {
+  amounts = or_ones(weights, values.size)
+  List.filled_by(values.size, at => values[at] * amounts[at].sqrt())
+}
+
+pub fn deviations(values: [F64], weights: [F64]) -> List<F64> {
+  scaled(centered(values, weights), weights)
 }
 
 pub fn length(values: [F64]) -> F64 { math.exact_dot(values, values).sqrt() }

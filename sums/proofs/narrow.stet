@@ -32,29 +32,41 @@ proof fn next_column(total: F64, columns: [Vector], lane: Int, done: Int) {
   claim is_magnitude_of(total + columns[done][lane].abs(), columns, lane, done + 1)
 }
 
-proof fn kinds_by_lane(magnitudes: Vector, columns: [Vector], rows: [F64], width: Int) {
+proof fn kinds_by_lane(
+  magnitudes: Vector,
+  of_values: Vector,
+  columns: [Vector],
+  rows: [F64],
+  weights: [F64],
+  width: Int,
+) {
   require width > 0, columns.size == width, rows.size == lanes * width
   require every i in 0..width {
     every k in 0..lanes { identical(columns[i][k], rows[k * width + i]) }
   }
 
-  require every k in 0..lanes { is_magnitude_of(magnitudes[k], columns, k, width) }
-  claim every k in 0..lanes {
-    magnitudes[k].is_nan() != rules.row_is(:used, rows, [], width, k)
+  require every k in 0..lanes { is_magnitude_of(of_values[k], columns, k, width) }
+  require every k in 0..lanes {
+    identical(magnitudes[k], weighting.mark(of_values[k], rules.weight_of(weights, k)))
   }
 
-  claim count(:used, rows, [], width) == lanes - vector.nans_in_first(magnitudes, lanes)
-  claim count(:faulty, rows, [], width) == 0 or any k in 0..lanes { magnitudes[k] > largest_value }
+  claim every k in 0..lanes {
+    magnitudes[k].is_nan() != rules.row_is(:used, rows, weights, width, k)
+  }
+
+  claim count(:used, rows, weights, width) == lanes - vector.nans_in_first(magnitudes, lanes)
+  claim count(:faulty, rows, weights, width) == 0
+    or any k in 0..lanes { magnitudes[k] > largest_value }
 
   prove every k in 0..lanes {
-    magnitudes[k].is_nan() != rules.row_is(:used, rows, [], width, k)
-      and if rules.row_is(:faulty, rows, [], width, k) { magnitudes[k] > largest_value }
+    magnitudes[k].is_nan() != rules.row_is(:used, rows, weights, width, k)
+      and if rules.row_is(:faulty, rows, weights, width, k) { magnitudes[k] > largest_value }
   } by {
-    kind_of_lane(magnitudes[k], columns, k, rows[k * width..k * width + width])
+    kind_of_lane(of_values[k], columns, k, rows[k * width..k * width + width])
   }
 
   prove every k in 0..lanes + 1 {
-    count_first(:used, rows, [], width, k) == k - vector.nans_in_first(magnitudes, k)
+    count_first(:used, rows, weights, width, k) == k - vector.nans_in_first(magnitudes, k)
   }
 }
 

@@ -305,23 +305,38 @@ test "weighted sums are the plain ones at each width that has code of its own" {
   expect_plain_sums(sample(width, count, width), width, uneven(count, count, 2.0))
 }
 
+test "weighted sums are the plain ones for any number of panels and bands" {
+  width = each(13, 16, 24, 25, 33, 48, 49, 73, 190)
+  expect_plain_sums(sample(width, 90, width), width, uneven(width, 90, 2.0))
+}
+
+test "weighted sums are the plain ones wherever a very wide table has its indicators" {
+  (width, period, digits) = each((129, 1, 0.5), (131, 4, 9.0), (170, 2, 2.0))
+  rows = with_indicators(sample(width, 90, width), at => {
+    if at % period == 0 { F64(at % 11) / 10.0 } else { none }
+  })
+
+  expect_plain_sums(rows, width, uneven(width, 90, digits))
+}
+
 test "weighted sums are the plain ones for any shape, however uneven the weights" (
   seed: Int,
   count: u16,
   columns: u8,
   digits: u8,
 ) {
-  (width, rows) = (Int(columns) % 12 + 1, sample(seed, count % 530, Int(columns) % 12 + 1))
+  width = Int(columns) % 26 + 1
+  rows = sample(seed, count % 530, width)
   expect_plain_sums(rows, width, uneven(~seed, rows.size, F64(digits % 10)))
 }
 
 test "weighted sums are the plain ones when a batch is split among cores or rounds" {
-  (count, width) = each((5003, 3), (narrow.max_rows + 300, 1))
+  (count, width) = each((5003, 3), (3001, 13), (narrow.max_rows + 300, 1))
   expect_plain_sums(sample(1, count, width), width, uneven(2, count, 1.0))
 }
 
 test "one row that outweighs the rest costs no digits, whether or not it's skipped" {
-  (width, heavy) = (each(3, 12), each(0, 301, 599))
+  (width, heavy) = (each(3, 13), each(0, 301, 599))
   var rows = sample(7, 600, width), weights = List.filled(600, 1e-9)
   rows[heavy].fill(each(0.1, -1e12, F64.nan()))
   weights[heavy] = 1e9
@@ -329,7 +344,7 @@ test "one row that outweighs the rest costs no digits, whether or not it's skipp
 }
 
 test "a column of two neighboring floats keeps its digits with weights" {
-  (width, tenths) = (each(3, 12), each(1, 4, 5, 6))
+  (width, tenths) = (each(3, 13), each(1, 4, 5, 6))
   var rows = sample(6, 600, width)
   for at, edit row in rows {
     row[1] = if at % 10 < tenths { 1e15 } else { 1e15 + 0.125 }
@@ -339,15 +354,36 @@ test "a column of two neighboring floats keeps its digits with weights" {
 }
 
 test "a column varies if a used row's value differs, however light that row is" {
-  (width, weight) = (each(2, 12), each(1e-9, 0.0))
+  (width, weight) = (each(2, 17), each(1e-9, 0.0))
   var rows = List.filled(300, List.filled(width, 0.0)), weights = List.filled(300, 0.1)
   (rows[150][width - 1], weights[150]) = (5e-324, weight)
   expect reduce(rows.flatten(), width, weights).varies
     == List.filled_by(width, at => at == width - 1 and weight > 0.0)
 }
 
+test "what a skipped row holds or weighs changes no bit of the weighted sums" (
+  seed: Int,
+  columns: u8,
+  filler: F64,
+) {
+  width = Int(columns) % 26 + 1
+  var rows = sample(seed, 200, width), weights = uneven(~seed, 200, 3.0)
+  before = reduce(rows.flatten(), width, weights)
+  for at, edit row in rows {
+    if weights[at] > 0.0 and not row.any(value => value.is_nan()) { continue }
+    row.fill(filler)
+    if at % 2 == 0 {
+      weights[at] = 0.0
+    } else {
+      (row[at % width], weights[at]) = (F64.nan(), filler)
+    }
+  }
+
+  expect reduce(rows.flatten(), width, weights) == before
+}
+
 test "a weight that's just out of range is refused, wherever it is" {
-  (width, row) = (each(1, 3, 12), each(0, 1, 50, 99))
+  (width, row) = (each(1, 3, 17, 130), each(0, 1, 50, 99))
   values = List.filled(100 * width, 1.0)
   var weights = List.filled(100, each(1e-9, 1e9))
   expect reduce(values, width, weights).rows == 100

@@ -27,7 +27,13 @@ pub type RowCount = Int where 0 <= it <= block_rows
 
 // A *slot* is a column's place in a block: its panel's number times 8, plus its lane.
 // The last few panels may be *sparse*, which means mostly zeros, and have an item in `sparse` too.
-pub data Block { rows: RowCount, panels: List<Panel>, sparse: List<Marks> }
+// If the rows have weights, `weighted` has each panel again, with each row times its weight.
+pub data Block { rows: RowCount, panels: List<Panel>, weighted: List<Panel>, sparse: List<Marks> }
+
+// Each total is of a column in these, and each product is of one of these and a plain one.
+inline fn Block.across(self) -> [Panel] {
+  if @weighted.is_empty() { @panels } else { @weighted }
+}
 
 // For each lane, a bit for each row that has `unit`, which is 1 or -1, and for each that has any
 // other value but 0. A lane that holds no column of its own has a `unit` of 0, and no bits.
@@ -61,9 +67,15 @@ pub fn Tiles.add_block(edit self, block: Block, upcoming: Upcoming) {
   share = Upcoming { ..upcoming, size: upcoming.size.ceil_div(tiles) }
   if block.panels.size * lanes <= very_wide {
     for band in 0..bands {
-      panels = block.panels[band * band_panels..]
+      (across, panels) = (block.across()[band * band_panels..], block.panels[band * band_panels..])
       edit band_sums = sums[starts[band]..starts[band + 1]]
-      add_band<in_loops>(panels, block.rows, share.after(starts[band] / band_slots), edit band_sums)
+      add_band<in_loops>(
+        across,
+        panels,
+        block.rows,
+        share.after(starts[band] / band_slots),
+        edit band_sums,
+      )
     }
   } else {
     bounds = List.filled_by(bands.ceil_div(2) + 1, pair => starts[min(2 * pair, bands)])
@@ -92,17 +104,23 @@ inline fn Upcoming.fetch(self) {
 // Sparse panels are multiplied by two bands at once, since one has too few sums to hide how long
 // each addition takes.
 fn add_band_pair(block: Block, first: Size, share: Upcoming, edit sums: [Vector]) {
-  panels = block.panels[first..]
+  (across, panels) = (block.across()[first..], block.panels[first..])
   dense = min(max(panels.size - block.sparse.size, 2 * band_panels), panels.size)
   sums.edit_split(band_size(panels.size), (edit early, edit late) => {
-    add_band<between_loops>(panels[..dense], block.rows, share, edit early)
+    add_band<between_loops>(across, panels[..dense], block.rows, share, edit early)
     if dense > band_panels {
-      add_band<between_loops>(panels[band_panels..dense], block.rows, share.after(dense), edit late)
+      add_band<between_loops>(
+        across[band_panels..],
+        panels[band_panels..dense],
+        block.rows,
+        share.after(dense),
+        edit late,
+      )
     }
 
     if dense < panels.size {
       add_sparse(
-        panels,
+        across,
         panels[dense..],
         block.sparse.last_items(panels.size - dense),
         share.after(2 * dense - band_panels),
@@ -117,9 +135,15 @@ fn add_band_pair(block: Block, first: Size, share: Upcoming, edit sums: [Vector]
 const in_loops = 1
 const between_loops = 0
 
-// Multiplies the first three panels by all of them.
-simd fn add_band<fetching>(panels: [Panel], rows: RowCount, share: Upcoming, edit sums: [Vector]) {
-  for at, panel in panels.first_items(band_panels) {
+// Multiplies the first three of `across` by all the panels.
+simd fn add_band<fetching>(
+  across: [Panel],
+  panels: [Panel],
+  rows: RowCount,
+  share: Upcoming,
+  edit sums: [Vector],
+) {
+  for at, panel in across.first_items(band_panels) {
     sums[at] = plus(sums[at], total_of(panel[..rows]))
   }
 
@@ -127,9 +151,9 @@ simd fn add_band<fetching>(panels: [Panel], rows: RowCount, share: Upcoming, edi
   for down, factors in panels {
     edit tile = sums[band_panels..].chunk(down, band_slots)
     match down {
-      0 => add_tile<1, fetching>(panels[..1], factors, steps, share, edit tile)
-      1 => add_tile<2, fetching>(panels[..2], factors, steps, share.after(1), edit tile)
-      else => add_tile<3, fetching>(panels[..3], factors, steps, share.after(down), edit tile)
+      0 => add_tile<1, fetching>(across[..1], factors, steps, share, edit tile)
+      1 => add_tile<2, fetching>(across[..2], factors, steps, share.after(1), edit tile)
+      else => add_tile<3, fetching>(across[..3], factors, steps, share.after(down), edit tile)
     }
   }
 }

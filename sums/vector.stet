@@ -69,6 +69,15 @@ pub inline fn add_lanes(a: Vector) -> F64 {
   ((a[0] + a[4]) + (a[2] + a[6])) + ((a[1] + a[5]) + (a[3] + a[7]))
 }
 
+// Each lane adds up every eighth value.
+pub inline fn total(values: [F64]) -> F64 {
+  var sums = zeros
+  for at in 0..values.size / lanes { sums = plus(sums, load(values, at * lanes)) }
+  var sum = add_lanes(sums)
+  for value in values.last_items(values.size % lanes) { sum += value }
+  sum
+}
+
 // Bit k is set if lane k passes the test.
 pub inline fn lanes_where(a: Vector, passes: fn(F64) -> Bool) -> u8 {
   var found: u8 = 0

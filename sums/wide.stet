@@ -10,12 +10,15 @@ must only panic explicitly
 import parallel
 import ./deviations { Deviations }
 import ./narrow
+import ./precise { Precise }
 import ./rules { Kind, count_between, count_first }
 import ./screen { largest_value }
 import ./streams as reading { Streams }
 import ./triangle { triangle }
 import ./tiles { Block, Marks, Panel, Tiles, Upcoming, block_rows, streams, very_wide }
-import ./vector { Vector, lanes, lanes_above, lanes_where, load, minus, plus_magnitudes, zeros }
+import ./vector {
+  Vector, lanes, lanes_above, lanes_where, load, minus, plus_magnitudes, times, zeros,
+}
 import ./weighting
 
 // This keeps each chain of additions short, which limits its rounding.
@@ -137,7 +140,7 @@ fn Layout.move_indicators_last(edit self, center: [F64]) {
 }
 
 // `varies` has a bit for each lane of each panel.
-type Part { rows: Size, may_be_faulty: Bool, varies: List<u8>, tiles: Tiles }
+type Part { rows: Size, weight: Precise, may_be_faulty: Bool, varies: List<u8>, tiles: Tiles }
 
 pub fn sum(values: [F64], weights: [F64], center: [F64]) -> Deviations {
   require center.size > narrow.max_width, values.size % center.size == 0
@@ -149,7 +152,7 @@ pub fn sum(values: [F64], weights: [F64], center: [F64]) -> Deviations {
   total = sum_parts(values, weights, layout)
   Deviations {
     rows: total.rows,
-    weight: none,
+    weight: if weights.is_empty() { none } else { total.weight },
     may_be_faulty: total.may_be_faulty,
     center,
     totals: layout.slots.map(slot => total.tiles.total(slot)),
@@ -203,6 +206,7 @@ fn sum_parts(values: [F64], weights: [F64], layout: Layout) -> Part {
       or count_first(:faulty, values, weights, width, rows * (at + 1) / count) == 0
 
     total.rows += part.rows
+    total.weight = total.weight.plus_both(part.weight, 0.0)
     total.may_be_faulty = total.may_be_faulty | part.may_be_faulty
     for panel, edit bits in total.varies { bits |= part.varies[panel] }
   }
@@ -220,6 +224,9 @@ type Turn {
   done: Size,
   count: Int where 0 <= it <= turn_rows,
 }
+
+// The weights of a block's rows.
+type RowWeights = [F64; block_rows]
 
 fn sum_part(values: [F64], weights: [F64], layout: Layout) -> Part {
   require layout.width >= lanes
@@ -240,11 +247,15 @@ fn sum_part(values: [F64], weights: [F64], layout: Layout) -> Part {
   var block = Block {
     rows: 0,
     panels: List.filled(panels, [zeros; block_rows + 1]),
+    weighted: List.filled(if weights.is_empty() { 0 } else { panels }, [zeros; block_rows + 1]),
     sparse: layout.sparse,
   }
 
+  var block_weights = [0.0; block_rows]
+
   var part = Part {
     rows: 0,
+    weight: Precise {},
     may_be_faulty: false,
     varies: List.filled(panels, u8(0)),
     tiles: Tiles.new(panels),
@@ -266,15 +277,19 @@ fn sum_part(values: [F64], weights: [F64], layout: Layout) -> Part {
     }
 
     may_be_faulty = match panels {
-      2 => pack_few<2>(turn, layout, edit block)
-      3 => pack_few<3>(turn, layout, edit block)
-      4 => pack_few<4>(turn, layout, edit block)
-      5 => pack_few<5>(turn, layout, edit block)
-      6 => pack_few<6>(turn, layout, edit block)
-      else => pack_many(turn, layout, edit block)
+      2 => pack_few<2>(turn, layout, edit block, edit block_weights)
+      3 => pack_few<3>(turn, layout, edit block, edit block_weights)
+      4 => pack_few<4>(turn, layout, edit block, edit block_weights)
+      5 => pack_few<5>(turn, layout, edit block, edit block_weights)
+      6 => pack_few<6>(turn, layout, edit block, edit block_weights)
+      else => pack_many(turn, layout, edit block, edit block_weights)
     }
 
     if not layout.sparse.is_empty() { mark_sparse(layout.swaps, edit block) }
+    if not weights.is_empty() {
+      part.weight = part.weight.plus(weigh(block_weights, edit block))
+    }
+
     part.rows += block.rows
     part.may_be_faulty = part.may_be_faulty | may_be_faulty
     note_varying(block, edit part.varies)
@@ -290,38 +305,52 @@ fn sum_part(values: [F64], weights: [F64], layout: Layout) -> Part {
 }
 
 // Returns whether a row may be faulty.
-simd fn pack_few<count>(turn: Turn, layout: Layout, edit block: Block) -> Bool {
+simd fn pack_few<count>(
+  turn: Turn,
+  layout: Layout,
+  edit block: Block,
+  edit weights: RowWeights,
+) -> Bool {
   proved require layout.center.size == count
   proved require layout.is_sound() and block.panels.size == layout.center.size
   proved require turn.rows == turn.values.size / layout.width
+  proved require turn.weights.is_empty() or turn.weights.size == turn.rows
   claim block.panels.size == old block.panels.size
   claim block.rows == turn.seen(layout.width, :used, streams)
   claim result or turn.seen(layout.width, :faulty, streams) == 0
 
   var center = [zeros; count]
   center.copy_from(layout.center)
-  (rows, may_be_faulty) = pack(turn, layout.width, center, edit block.panels[..count])
+  (rows, may_be_faulty) = pack(turn, layout.width, center, edit block.panels[..count], edit weights)
   block.rows = rows
   may_be_faulty
 }
 
-simd fn pack_many(turn: Turn, layout: Layout, edit block: Block) -> Bool {
+simd fn pack_many(turn: Turn, layout: Layout, edit block: Block, edit weights: RowWeights) -> Bool {
   proved require layout.is_sound() and block.panels.size == layout.center.size
   proved require turn.rows == turn.values.size / layout.width
+  proved require turn.weights.is_empty() or turn.weights.size == turn.rows
   claim block.panels.size == old block.panels.size
   claim block.rows == turn.seen(layout.width, :used, streams)
   claim result or turn.seen(layout.width, :faulty, streams) == 0
 
-  (rows, may_be_faulty) = pack(turn, layout.width, layout.center, edit block.panels)
+  (rows, may_be_faulty) = pack(turn, layout.width, layout.center, edit block.panels, edit weights)
   block.rows = rows
   may_be_faulty
 }
 
-// Writes each row's deviations, and lets the next row overwrite those of a skipped one.
-// Returns the number of used rows, and whether one of those may be faulty.
-inline fn pack(turn: Turn, width: Size, center: [Vector], edit panels: [Panel]) -> (Size, Bool) {
+// Writes each row's deviations and any weight, and lets the next row overwrite those of a skipped
+// one. Returns the number of used rows, and whether one of those may be faulty.
+inline fn pack(
+  turn: Turn,
+  width: Size,
+  center: [Vector],
+  edit panels: [Panel],
+  edit weights: RowWeights,
+) -> (Size, Bool) {
   require width >= lanes, center.size == width.ceil_div(lanes), panels.size == center.size
   proved require turn.rows == turn.values.size / width
+  proved require turn.weights.is_empty() or turn.weights.size == turn.rows
   claim result.0 == turn.seen(width, :used, streams)
   claim result.1 or turn.seen(width, :faulty, streams) == 0
 
@@ -350,9 +379,16 @@ inline fn pack(turn: Turn, width: Size, center: [Vector], edit panels: [Panel]) 
       spec before = panels
       magnitudes = pack_row(row, center, kept, edit panels)
       proof stays_packed(turn, width, center, before, panels, kept, stream, number - from)
-      is_used = not vector.has_nan(magnitudes)
-      prove if rules.row_is(:faulty, turn.values, turn.weights, width, number) {
+      var is_used = not vector.has_nan(magnitudes)
+      prove if rules.is_kind(:faulty, row, 1.0) {
         any k in 0..lanes { magnitudes[k] > largest_value }
+      }
+
+      if not turn.weights.is_empty() {
+        weight = turn.weights[number]
+        weights[kept] = weight
+        is_used = is_used and not weighting.skips(weight)
+        faulty |= Int(is_used and not weighting.is_in_range(weight))
       }
 
       kept += Int(is_used)
@@ -441,6 +477,21 @@ simd fn mark_sparse(swaps: [(Size, Size)], edit block: Block) {
 
     block.sparse[at] = Marks { unit, units, others: nonzero }
   }
+}
+
+// Fills in the weighted panels, and returns the block's total weight.
+simd fn weigh(weights: RowWeights, edit block: Block) -> F64 {
+  proved require block.weighted.size == block.panels.size
+  claim block.rows == old block.rows and block.panels.size == old block.panels.size
+
+  rows = block.rows
+  for number, edit panel in block.weighted {
+    deviations = block.panels[number]
+    for row in 0..rows { panel[row] = times([weights[row]; lanes], deviations[row]) }
+    panel[rows] = zeros
+  }
+
+  vector.total(weights[..rows])
 }
 
 simd fn note_varying(block: Block, edit varies: [u8]) {

@@ -11,6 +11,7 @@ pub type Problem =
   | no_columns
   | duplicate_column(Text)
   | partial_row
+  | wrong_number_of_weights
   | too_large(Cell)
   // The first row whose weight is out of range.
   | bad_weight(Int)
@@ -28,6 +29,7 @@ Problem is Shown {
       :no_columns => "a summary needs at least one column"
       :duplicate_column(name) => "two columns are named {name}"
       :partial_row => "the values don't make whole rows"
+      :wrong_number_of_weights => "the batch doesn't have exactly one weight for each row"
       :too_large(cell) => "{cell.column} is beyond ±{largest_value} in row {cell.row} of the batch"
       :bad_weight(row) =>
         "the weight isn't from {smallest_weight} to {largest_weight} in row {row} of the batch"

@@ -10,7 +10,7 @@ import ./sums/screen { BadWeight, TooLarge }
 // All that a fit needs to know about any number of rows. Its size depends only on the columns.
 pub type Summary {
   pub readonly columns: List<Text>,
-  // The number of rows that had a missing value.
+  // The number of rows that had a missing value, or a weight of zero or NaN.
   pub readonly skipped: Int where it >= 0,
   internal readonly moments: Moments,
 } where moments.has_width(columns.size)
@@ -52,37 +52,65 @@ pub fn Summary.total_weight(self) -> F64 { @moments.total_weight() }
 
 // Adds a batch, which holds one row after another, with NaN for a missing value.
 pub fn Summary.add(edit self, values: [F64]) fails Problem {
-  spec names = old @columns
-  spec batch_rows = values.size / names.size
-  spec used = rules.count(:used, values, [], names.size)
-  spec is_valid = values.size % names.size == 0
-    and old @rows() + old @skipped + batch_rows <= Int.max_value()
-    and rules.count(:faulty, values, [], names.size) == 0
-
-  claim succeeds == is_valid
-  claim if succeeds { @rows() == old @rows() + used }
-  claim if succeeds { @skipped == old @skipped + batch_rows - used }
-  claim if used == 0 { identical(@moments, old @moments) }
-  claim @columns == names
+  claim succeeds == (old self).accepts(values, [])
+  claim if succeeds { @has_added(old self, values, []) }
   claim if fails { identical(self, old self) }
-
-  // The cell that's named is too large, and its row is used.
-  claim if fails problem {
-    if problem is :too_large(cell) {
-      any at, name in names {
-        name == cell.column and rules.is_culprit(values, [], names.size, cell.row * names.size + at)
-      }
-    }
-  }
+  claim if fails problem { @names_true_fault(problem, values, []) }
 
   if values.size % @columns.size != 0 { fail :partial_row }
   @add_rows(values, [])
+}
+
+// Adds a batch with a weight for each row, which says how precise that row is. A weight of zero or
+// NaN skips its row.
+pub fn Summary.add_weighted(edit self, values: [F64], weights: [F64]) fails Problem {
+  claim succeeds
+    == (weights.size == values.size / @columns.size and (old self).accepts(values, weights))
+  claim if succeeds { @has_added(old self, values, weights) }
+  claim if fails { identical(self, old self) }
+  claim if fails problem { @names_true_fault(problem, values, weights) }
+
+  if values.size % @columns.size != 0 { fail :partial_row }
+  if weights.size != values.size / @columns.size { fail :wrong_number_of_weights }
+  @add_rows(values, weights)
+}
+
+spec fn Summary.accepts(self, values: [F64], weights: [F64]) -> Bool {
+  values.size % @columns.size == 0
+    and @rows() + @skipped + values.size / @columns.size <= Int.max_value()
+    and rules.count(:faulty, values, weights, @columns.size) == 0
+}
+
+// Each row was counted once, and if none was used, the sums and the total weight are as they were.
+spec fn Summary.has_added(self, before: Summary, values: [F64], weights: [F64]) -> Bool {
+  used = rules.count(:used, values, weights, @columns.size)
+  @columns == before.columns
+    and @rows() == before.rows() + used
+    and @skipped == before.skipped + values.size / @columns.size - used
+    and (used > 0 or identical(@moments, before.moments))
+}
+
+// A cell that's named is too large, and its row is used. A row that's named for its weight is the
+// first used one whose weight is out of range.
+spec fn Summary.names_true_fault(self, problem: Problem, values: [F64], weights: [F64]) -> Bool {
+  width = @columns.size
+  match problem {
+    :too_large(cell) => any at, name in @columns {
+      name == cell.column and rules.is_culprit(values, weights, width, cell.row * width + at)
+    }
+    :bad_weight(row) => rules.is_first_bad_weight(values, weights, width, row)
+    else => true
+  }
 }
 
 // With no weights, each row's is 1.
 fn Summary.add_rows(edit self, values: [F64], weights: [F64]) fails Problem {
   require values.size % @columns.size == 0
   require weights.is_empty() or weights.size == values.size / @columns.size
+  claim succeeds == (old self).accepts(values, weights)
+  claim if succeeds { @has_added(old self, values, weights) }
+  claim if fails { identical(self, old self) }
+  claim if fails problem { @names_true_fault(problem, values, weights) }
 
   width = @columns.size
   if not @has_room_for(values.size / width) { fail :too_many_rows }

@@ -30,6 +30,9 @@ test "what's refused changes nothing" {
   var summary = summary_of([1.0, 2.0])
   expect summary.add([1.0, 2.0, 3.0]) fails :partial_row
   expect summary.add([1.0, 2.0, 3.0, F64.infinity()]) fails :too_large(Cell { row: 1, column: "y" })
+  expect summary.add_weighted([1.0, 2.0, 3.0], [1.0]) fails :partial_row
+  expect summary.add_weighted([], [1.0]) fails :wrong_number_of_weights
+  expect summary.add_weighted([1.0, 1e141], [1e-9]) fails :too_large(Cell { row: 0, column: "y" })
   expect summary.merge(Summary.new(["y", "x"])) fails :different_columns
   expect summary == summary_of([1.0, 2.0])
 }
@@ -46,6 +49,21 @@ test "counts stay exact past 2^53, up to the last Int" {
   expect summary.cross_product("x", "y") is some(sum) and sum.is_finite()
   expect summary.merge(one) fails :too_many_rows
   expect summary.add([F64.nan(), 1.0]) fails :too_many_rows
+}
+
+test "the most rows of the largest values and weights don't overflow" {
+  var pair = summary_of([])
+  pair.add_weighted([1e140, -1e140, -1e140, 1e140], [1e9, 1e9])
+  var summary = copy pair
+  for _ in 0..61 {
+    summary.merge(copy summary)
+    summary.merge(pair)
+  }
+
+  expect summary.rows() == Int.max_value() - 1
+  expect summary.total_weight() == 1e9 * 2.0.powi(63)
+  expect summary.cross_product("x", "y") is some(sum) and sum.is_finite()
+  expect summary.add_weighted([1.0, 2.0, 3.0, 4.0], [0.0, 0.0]) fails :too_many_rows
 }
 
 type Place = left | middle | right

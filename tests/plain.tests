@@ -54,6 +54,10 @@ pub fn deviations(values: [F64], weights: [F64]) -> List<F64> {
 
 pub fn length(values: [F64]) -> F64 { math.exact_dot(values, values).sqrt() }
 
+pub fn spread(values: [F64], weights: [F64]) -> F64 {
+  length(deviations(values, weights)) / math.exact_sum(or_ones(weights, values.size)).sqrt()
+}
+
 // The lists begin with the intercept.
 pub data Fit {
   coefficients: List<F64>,
@@ -63,15 +67,19 @@ pub data Fit {
 }
 
 // Least squares by Gram-Schmidt on the rows, which never forms a matrix of cross products.
-pub fn fit(rows: [List<F64>], target: Int, predictors: [Int]) -> Fit {
+pub fn fit(rows: [List<F64>], target: Int, predictors: [Int], weights: [F64] = []) -> Fit {
   size = predictors.size + 1
   var basis = List<Direction>()
   for at in 0..size {
-    var next = Direction { values: List.filled(rows.size, 1.0), recipe: List.filled(size, 0.0) }
+    var next = Direction {
+      values: scaled(List.filled(rows.size, 1.0), weights),
+      recipe: List.filled(size, 0.0),
+    }
+
     next.recipe[at] = 1.0
     if at > 0 {
-      next.values = centered(column(rows, predictors[at - 1]))
-      next.recipe[0] = -mean(column(rows, predictors[at - 1]))
+      next.values = deviations(column(rows, predictors[at - 1]), weights)
+      next.recipe[0] = -mean(column(rows, predictors[at - 1]), weights)
     }
 
     next.remove(basis)
@@ -83,11 +91,11 @@ pub fn fit(rows: [List<F64>], target: Int, predictors: [Int]) -> Fit {
   }
 
   var residual = Direction {
-    values: centered(column(rows, target)),
+    values: deviations(column(rows, target), weights),
     recipe: List.filled(size, 0.0),
   }
 
-  residual.recipe[0] = -mean(column(rows, target))
+  residual.recipe[0] = -mean(column(rows, target), weights)
   residual.remove(basis)
 
   spare_rows = rows.size - size
@@ -117,17 +125,17 @@ fn Direction.remove(edit self, basis: [Direction]) {
 }
 
 // Whether a candidate is constant, by the README's rule with its bar times `slack`.
-pub fn is_constant(values: [F64], slack: F64) -> Bool {
-  length(centered(values)) / F64(values.size).sqrt() <= slack * 5e-16 * mean(values).abs()
+pub fn is_constant(values: [F64], slack: F64, weights: [F64] = []) -> Bool {
+  spread(values, weights) <= slack * 5e-16 * mean(values, weights).abs()
 }
 
 // Whether a column repeats some others, by the README's rule with each bar times `slack`.
-pub fn repeats(rows: [List<F64>], at: Int, others: [Int], slack: F64) -> Bool {
-  best = fit(rows, at, others)
-  own = length(centered(column(rows, at)))
+pub fn repeats(rows: [List<F64>], at: Int, others: [Int], slack: F64, weights: [F64] = []) -> Bool {
+  best = fit(rows, at, others, weights)
+  own = length(deviations(column(rows, at), weights))
   var parts = own
   for number, other in others {
-    parts += best.coefficients[number + 1].abs() * length(centered(column(rows, other)))
+    parts += best.coefficients[number + 1].abs() * length(deviations(column(rows, other), weights))
   }
 
   left = best.squared_error.sqrt() / slack
@@ -135,14 +143,15 @@ pub fn repeats(rows: [List<F64>], at: Int, others: [Int], slack: F64) -> Bool {
 }
 
 // Forward selection that fits the rows again for every candidate at every step.
-pub fn select(rows: [List<F64>], target: Int) -> List<Int> {
+pub fn select(rows: [List<F64>], target: Int, weights: [F64] = []) -> List<Int> {
   var chosen = List<Int>()
   loop {
     others =
       List.filled_by(rows[0].size, at => Int(at)).filter(at => at != target and not chosen.has(at))
-    best = others.min_by(at => fit(rows, target, chosen + [at]).squared_error) else return chosen
+    best = others.min_by(at => fit(rows, target, chosen + [at], weights).squared_error)
+      else return chosen
 
-    larger = fit(rows, target, chosen + [best])
+    larger = fit(rows, target, chosen + [best], weights)
     t = larger.coefficients[chosen.size + 1] / larger.standard_errors[chosen.size + 1]
     if t * t <= 4.0 or t * t <= F64(rows.size).ln() { return chosen }
     chosen.push(best)

@@ -25,6 +25,7 @@ pub simd fn sample(values: [F64], weights: [F64], width: Size) -> List<[F64]> {
 
   count = min(rows, sample_rows)
   var stretches = List<Stretch>()
+  stretches.reserve(count)
   for number in 0..count {
     invariant stretches.size == number
     invariant every at, each in stretches {
@@ -43,6 +44,7 @@ pub simd fn sample(values: [F64], weights: [F64], width: Size) -> List<[F64]> {
   }
 
   var found = List<[F64]>()
+  found.reserve(count)
   for number, stretch in stretches {
     invariant found.is_empty()
       == (count_first(:used, values, weights, width, rows * number / count) == 0)
@@ -78,7 +80,7 @@ inline fn first_used(values: [F64], weights: [F64], width: Size, from: Size, to:
       missing |= Int(value.is_nan())
     }
 
-    if missing == 0 and not weighting.skips(weighting.of_row(weights, number)) {
+    if missing == 0 and (weights.is_empty() or not weighting.skips(weights[number])) {
       proof rules.count_grows(:used, values, weights, width, number + 1, to)
       return row
     }

@@ -110,8 +110,8 @@ fn Moments.merge_means(
   @rows += added_rows
   if @weight is not none or added_weight is not none { @weight = own.plus_both(added, 0.0) }
 
-  own_share = own.high / @total_weight()
-  added_share = added.high / @total_weight()
+  total = @total_weight()
+  (own_share, added_share) = (own.high / total, added.high / total)
   sizes = List.filled_by(@means.size, column => means[column].minus(@means[column]))
   for column, gap in sizes {
     @varies[column] = @varies[column] or varies[column] or gap != 0.0

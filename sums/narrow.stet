@@ -152,7 +152,22 @@ inline fn Upcoming.fetch(self, group: Size, lines_done: Int, lines: Int) {
   for next in 0..lines { @values.prefetch(start + next * lanes) }
 }
 
+// Each branch gets its own copy of the loops, so a batch without weights never tests for them.
 simd fn sum_part<width>(values: [F64], weights: [F64], center: [F64; width]) -> Part<width> {
+  require width > 0, values.size % width == 0
+  require weights.is_empty() or weights.size == values.size / width
+  proved require values.size <= max_part_rows * width
+  claim result.rows == count(:used, values, weights, width)
+  claim result.may_be_faulty or count(:faulty, values, weights, width) == 0
+
+  if weights.is_empty() {
+    sum_blocks(values, [], center)
+  } else {
+    sum_blocks(values, weights, center)
+  }
+}
+
+inline fn sum_blocks<width>(values: [F64], weights: [F64], center: [F64; width]) -> Part<width> {
   require width > 0, values.size % width == 0
   require weights.is_empty() or weights.size == values.size / width
   proved require values.size <= max_part_rows * width

@@ -339,9 +339,30 @@ simd fn pack_many(turn: Turn, layout: Layout, edit block: Block, edit weights: R
   may_be_faulty
 }
 
+// Each branch gets its own copy of the loops, so a batch without weights never tests for them.
+inline fn pack(
+  turn: Turn,
+  width: Size,
+  center: [Vector],
+  edit panels: [Panel],
+  edit weights: RowWeights,
+) -> (Size, Bool) {
+  require width >= lanes, center.size == width.ceil_div(lanes), panels.size == center.size
+  proved require turn.rows == turn.values.size / width
+  proved require turn.weights.is_empty() or turn.weights.size == turn.rows
+  claim result.0 == turn.seen(width, :used, streams)
+  claim result.1 or turn.seen(width, :faulty, streams) == 0
+
+  if turn.weights.is_empty() {
+    pack_rows(Turn { ..turn, weights: [] }, width, center, edit panels, edit weights)
+  } else {
+    pack_rows(turn, width, center, edit panels, edit weights)
+  }
+}
+
 // Writes each row's deviations and any weight, and lets the next row overwrite those of a skipped
 // one. Returns the number of used rows, and whether one of those may be faulty.
-inline fn pack(
+inline fn pack_rows(
   turn: Turn,
   width: Size,
   center: [Vector],

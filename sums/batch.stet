@@ -93,12 +93,9 @@ fn sum_round(values: [F64], weights: [F64], width: Size) -> Deviations? fails To
   sums = sum_around(values, weights, guess)
   if sums.may_be_faulty { screen.check(values, weights, width) }
 
-  // Now and then the sample misleads. Then the first pass has found the means for a second.
-  if sums.is_well_centered() {
-    sums
-  } else {
-    sum_around(values, weights, sums.means().map(mean => mean.high))
-  }
+  // Now and then the sample misleads, as it does if a few rows outweigh the rest. Then the first
+  // pass has found the means for a second.
+  if sums.is_well_centered() { sums } else { sum_around(values, weights, sums.better_center()) }
 }
 
 fn sum_around(values: [F64], weights: [F64], centers: [F64]) -> Deviations {

@@ -343,6 +343,29 @@ test "one row that outweighs the rest costs no digits, whether or not it's skipp
   expect_plain_sums(rows, width, weights)
 }
 
+// With weights no sums are exact, so an indicator gets no more room than any other column.
+test "the center that's used is near the weighted mean, wherever the weight is" {
+  (width, level) = (each(2, 13, 129), each(1.0, 0.1))
+  rows = with_misleading_sample(width, (at, is_sampled) => {
+    if is_sampled or at % 10 > 0 { 0.0 } else { level }
+  })
+
+  (column, extra) = (plain.column(rows, width - 1), each(4.0, 6.0, 20.0, 1e9))
+  weights = column.map(value => if value == 0.0 { 1.0 } else { extra })
+  sums = sum_round(rows.flatten(), weights, width) else panic("the rows are used")
+  distance = sums.center[width - 1] - plain.mean(column, weights)
+  expect (distance / plain.spread(column, weights)).powi(2) <= deviations.max_drift
+}
+
+test "a second pass with weights leaves a rare indicator centered on zero" {
+  var rows = with_indicators(sample(1, 300, 130), at => if at > 0 { 0.02 } else { none })
+  var weights = List.filled(300, 1.0)
+  rows[7].fill(0.0)
+  (rows[7][0], weights[7]) = (1e6, 1e4)
+  sums = sum_round(rows.flatten(), weights, 130) else panic("a row is used")
+  expect sums.center[0] > 9e5 and sums.center[1..].all(value => value == 0.0)
+}
+
 test "a column of two neighboring floats keeps its digits with weights" {
   (width, tenths) = (each(3, 13), each(1, 4, 5, 6))
   var rows = sample(6, 600, width)

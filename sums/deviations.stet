@@ -61,12 +61,27 @@ pub fn Deviations.means(self) -> List<Precise> {
 }
 
 pub fn Deviations.is_well_centered(self) -> Bool {
-  for column, total in @totals {
-    from_shift = total * @shift(column)
-    is_exact = @weight is none and @squares(column) == total.abs()
-    limit = if is_exact { max_indicator_drift } else { max_drift }
-    if from_shift > limit * (@squares(column) - from_shift) { return false }
+  for column in 0..@totals.size {
+    if @has_drifted(column) { return false }
   }
 
   true
+}
+
+// The center for a second pass. Weights often call for one, so there a column only moves if it has
+// to, and a rare indicator keeps the zeros that make it quick to sum.
+pub fn Deviations.better_center(self) -> List<F64> {
+  claim result.size == @center.size
+
+  means = @means()
+  List.filled_by(@center.size, column => {
+    if @weight is none or @has_drifted(column) { means[column].high } else { @center[column] }
+  })
+}
+
+inline fn Deviations.has_drifted(self, column: Size) -> Bool {
+  from_shift = @totals[column] * @shift(column)
+  is_exact = @weight is none and @squares(column) == @totals[column].abs()
+  limit = if is_exact { max_indicator_drift } else { max_drift }
+  from_shift > limit * (@squares(column) - from_shift)
 }

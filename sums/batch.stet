@@ -50,7 +50,10 @@ pub fn add(edit moments: Moments, values: [F64], weights: [F64], width: Size)
           proof rules.culprit_is_counted(values, weights, width, from * width + e.at)
           fail TooLarge { at: from * width + e.at }
         }
-        BadWeight(e) => fail BadWeight { row: from + e.row }
+        BadWeight(e) => {
+          proof rules.bad_weight_of_slice(values, weights, width, from, to, e.row)
+          fail BadWeight { row: from + e.row }
+        }
       }
     }
 

@@ -133,6 +133,37 @@ pub proof fn culprit_is_counted(values: [F64], weights: [F64], width: Int, at: I
   claim count(:faulty, values, weights, width) > 0
 }
 
+// A slice's first bad weight is the batch's first, if no row before the slice is faulty.
+pub proof fn bad_weight_of_slice(
+  values: [F64],
+  weights: [F64],
+  width: Int,
+  from: Int,
+  to: Int,
+  row: Int,
+) {
+  require width > 0, 0 <= from <= to, to * width <= values.size
+  require weights.is_empty() or to <= weights.size
+  require count_first(:faulty, values, weights, width, from) == 0
+  require is_first_bad_weight(
+    values[from * width..to * width],
+    weights_between(weights, from, to),
+    width,
+    row,
+  )
+  claim is_first_bad_weight(values, weights, width, from + row)
+
+  zero_means_none(:faulty, values, weights, width, from)
+  prove every number in from..=from + row {
+    has_bad_weight(values, weights, width, number) == has_bad_weight(
+      values[from * width..to * width],
+      weights_between(weights, from, to),
+      width,
+      number - from,
+    )
+  }
+}
+
 // Some whole rows count the same whether or not they're cut out of the batch.
 pub proof fn count_of_slice(values: [F64], weights: [F64], width: Int, from: Int, to: Int) {
   require width > 0, 0 <= from <= to, to * width <= values.size

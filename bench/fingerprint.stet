@@ -22,18 +22,24 @@ fn main() {
     longest = if width <= 128 { 210_000 } else { 20_000 }
     values = pattern.repeat(longest / pattern_rows + 1)
     names = List.filled_by(width, at => "x{at}")
-    var summary = Summary.new(names)
+    weights = List.filled_by(longest, row => 0.1 * F64(row % 13).powi(5))
+    var summary = Summary.new(names), weighted = Summary.new(names)
     for rows in [1, 7, 300, 5000, longest] {
       summary.add(values.last_items(rows * width))
+      weighted.add_weighted(values.last_items(rows * width), weights.last_items(rows))
       Console.print("{rows} rows of {width}: {hash(bytes.encode(summary))}")
+      Console.print("{rows} weighted rows of {width}: {hash(bytes.encode(weighted))}")
     }
 
-    model = runfit.fit(summary, "x0")
-    terms = ([model.intercept] + model.terms).map(term => "{term}").join(" ")
-    Console.print(
-      "model of {width}: {hash("{terms} {model.left_out} {model.validate(summary).rmse}")}"
-    )
+    Console.print("model of {width}: {hash_of_model(summary)}")
+    Console.print("weighted model of {width}: {hash_of_model(weighted)}")
   }
+}
+
+fn hash_of_model(summary: Summary) -> Text {
+  model = runfit.fit(summary, "x0")
+  terms = ([model.intercept] + model.terms).map(term => "{term}").join(" ")
+  hash("{terms} {model.left_out} {model.validate(summary).rmse}")
 }
 
 fn hash(data: [u8]) -> Text { codec.hex(sha256.sha256(data)) }

@@ -41,6 +41,10 @@ pub const max_rows = max_parts * max_part_rows
 // among the parts. tests/rounding.tests checks that the stated tolerance has room for them.
 pub const longest_chain = block_groups + max_part_blocks + 3 + max_parts
 
+// The same for a row's weight, in its block and across the lanes. The blocks' totals add up
+// precisely.
+pub const longest_weight_chain = block_groups + 3
+
 // Less than this isn't worth waking another core for.
 const min_part_values = 2048
 

@@ -45,6 +45,10 @@ pub fn max_rows(width: Size) -> Size { max_parts(width) * max_part_rows }
 // tests/rounding.tests checks that the stated tolerance has room for them.
 pub fn longest_chain(width: Size) -> Int { block_rows + max_part_blocks + max_parts(width) }
 
+// The same for a row's weight: in its lane, across the lanes and with the block's last few. The
+// blocks' totals add up precisely.
+pub const longest_weight_chain = block_rows / lanes + 3 + (lanes - 1)
+
 // This doesn't depend on the number of cores, so that every machine gives the same bits.
 fn part_count(rows: Size, width: Size) -> Size {
   // `longest_chain` counts on these.

@@ -6,6 +6,7 @@
 
 import ../sums/deviations { Deviations }
 import ../sums/narrow
+import ../sums/precise { Precise }
 import ../sums/wide
 
 const half_step = F64.epsilon() / 2.0
@@ -16,26 +17,50 @@ const halvings = 20
 fn main() {
   for width in [1, 5, 12] {
     check(width, narrow.max_rows, narrow.longest_chain, narrow.sum)
+    check_weight(width, narrow.max_rows, narrow.longest_weight_chain, narrow.sum)
   }
 
   for width in [13, 40, 141] {
     check(width, wide.max_rows(width), wide.longest_chain(width), wide.sum)
+    check_weight(width, wide.max_rows(width), wide.longest_weight_chain, wide.sum)
   }
 }
 
 fn check(width: Size, rows: Size, longest_chain: Int, sum: fn([F64], [F64], [F64]) -> Deviations) {
-  center = List.filled(width, 0.0)
+  (center, ones) = (List.filled(width, 0.0), List.filled(rows, 1.0))
   for first in 0..halvings by width {
     tiny = List.filled_by(width, at => (0.99 * half_step).ldexp(-((first + at) % halvings)))
-    for_totals = sum(after_ones(tiny, rows), [], center)
-    for_squares = sum(after_ones(tiny.map(value => value.sqrt()), rows), [], center)
-    for at, value in tiny {
-      for got in [for_totals.totals[at], for_squares.squares(at)] {
-        lost = (got - 1.0 - F64(rows - 1) * value).abs() / half_step
-        if not (lost <= F64(longest_chain)) {
-          panic("column {at} of {width} lost {lost} roundings, and {longest_chain} are allowed")
+    (plain, roots) = (after_ones(tiny, rows), after_ones(tiny.map(value => value.sqrt()), rows))
+    for weights in [ones[..0], ones[..]] {
+      (for_totals, for_squares) = (sum(plain, weights, center), sum(roots, weights, center))
+      for at, value in tiny {
+        for got in [for_totals.totals[at], for_squares.squares(at)] {
+          lost = (got - 1.0 - F64(rows - 1) * value).abs() / half_step
+          if not (lost <= F64(longest_chain)) {
+            panic("column {at} of {width} lost {lost} roundings, and {longest_chain} are allowed")
+          }
         }
       }
+    }
+  }
+}
+
+// The same for the total weight, from nearly the largest weight down to nearly the smallest.
+fn check_weight(
+  width: Size,
+  rows: Size,
+  longest_chain: Int,
+  sum: fn([F64], [F64], [F64]) -> Deviations,
+) {
+  (heavy, values) = (2.0.powi(29), List.filled(rows * width, 0.0))
+  for halving in 0..6 {
+    light = (0.99 * half_step * heavy).ldexp(-halving)
+    var weights = List.filled(rows, light)
+    weights[0] = heavy
+    total = sum(values, weights, values[..width]).weight else panic("it has weights")
+    lost = (total.minus(Precise { high: heavy }) - F64(rows - 1) * light).abs() / heavy / half_step
+    if not (lost <= F64(longest_chain)) {
+      panic("the weight of {width} columns lost {lost} roundings, and {longest_chain} are allowed")
     }
   }
 }

@@ -25,6 +25,17 @@ fn main() {
 
   var summary = Summary.new(["y", "x", "triple"])
   for _ in 0..batches { summary.add(values) }
+  check(summary, batches)
+
+  // The two errors at each x weigh the same, so the exact fit is the same too.
+  weights = [3.0, 3.0, 3000.0, 3000.0, -1.0].repeat(batch_rows / 5)
+  var weighted = Summary.new(["y", "x", "triple"])
+  for _ in 0..batches { weighted.add_weighted(values, weights) }
+  check(weighted, batches)
+  if weighted.total_weight() != 6006.0 * F64(weighted.skipped) { panic("wrong total weight") }
+}
+
+fn check(summary: Summary, batches: Int) {
   if summary.skipped != batches * batch_rows / 5 or summary.rows() != 4 * summary.skipped {
     panic("miscounted: {summary.rows()} used and {summary.skipped} skipped")
   }

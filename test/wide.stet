@@ -9,7 +9,10 @@ import runfit { Summary }
 const pattern_rows = 40
 
 fn main() {
-  for (width, repeats) in [(12, 6000), (40, 4000), (141, 500)] { check(width, repeats) }
+  for (width, repeats) in [(12, 6000), (40, 4000), (141, 500)] {
+    check(width, repeats, false)
+    check(width, repeats, true)
+  }
 }
 
 // Measurements and timestamps, between indicators that are usually 0 and ones that are usually 1.
@@ -27,7 +30,7 @@ fn made_up_column(edit rng: random.Rng, at: Size) -> List<F64> {
   column
 }
 
-fn check(width: Size, repeats: Size) {
+fn check(width: Size, repeats: Size, has_weights: Bool) {
   var rng = random.new(width), columns = List<List<F64>>(), pattern = List<F64>()
   for at in 0..width { columns.push(made_up_column(edit rng, at)) }
   for row in 0..pattern_rows { pattern.append(columns.map(column => column[row])) }
@@ -36,13 +39,24 @@ fn check(width: Size, repeats: Size) {
 
   names = List.filled_by(width, at => "x{at}")
   var summary = Summary.new(names)
-  summary.add(pattern.repeat(repeats))
+  weights = List.filled_by(pattern_rows, row => if has_weights { 0.1 * 1.3.powi(row) } else { 1.0 })
+  if has_weights {
+    // The incomplete row's weight would be refused in any other.
+    summary.add_weighted(pattern.repeat(repeats), (weights + [-1.0]).repeat(repeats))
+  } else {
+    summary.add(pattern.repeat(repeats))
+  }
+
   if summary.rows() != pattern_rows * repeats or summary.skipped != repeats {
     panic("miscounted: {summary.rows()} used and {summary.skipped} skipped")
   }
 
   // The second pass removes what rounding the mean left behind.
-  centered = columns.map(column => less_mean(less_mean(column)))
+  centered = columns.map(column => {
+    deviations = less_mean(less_mean(column, weights), weights)
+    List.filled_by(pattern_rows, row => deviations[row] * weights[row].sqrt())
+  })
+
   lengths = centered.map(column => math.exact_dot(column, column).sqrt())
   for a in 0..width {
     for b in 0..=a {
@@ -55,7 +69,7 @@ fn check(width: Size, repeats: Size) {
   }
 }
 
-fn less_mean(values: [F64]) -> List<F64> {
-  mean = math.exact_sum(values) / F64(values.size)
+fn less_mean(values: [F64], weights: [F64]) -> List<F64> {
+  mean = math.exact_dot(values, weights) / math.exact_sum(weights)
   values.map(value => value - mean)
 }

@@ -46,6 +46,33 @@ test "the worst rounding in a batch leaves a tenth of the tolerance for the fit"
   }
 }
 
+// The total weight is rounded too, by `share` of a chain's error. That moves each mean by a share
+// of its distance from its center, and scales what a later merge adds for the gaps.
+fn weighted_growth(a: Column, b: Column, share: F64) -> F64 {
+  (a_distance, b_distance) = (a.drift.sqrt(), b.drift.sqrt())
+  in_batch = a.length() * b.length()
+    + a.length() * b_distance
+    + b.length() * a_distance
+    + share * a_distance * b_distance
+  in_merge = (a.length() + share * a_distance).hypot(b.length() + share * b_distance).hypot(share)
+  in_batch.hypot(in_merge)
+}
+
+// If a column varies by less than its last bit, even the nearest F64 can be a standard deviation
+// from its mean, and no exact sums make up for that. A candidate like that is a constant, but a
+// target isn't.
+test "so does the worst rounding in a batch with weights" {
+  measurement = Column { drift: max_drift, has_exact_total: false }
+  last_bit = Column { drift: 1.1, has_exact_total: false }
+  weight_roundings = max(narrow.longest_weight_chain, wide.longest_weight_chain) + 1
+  for width in 1..=10_000 {
+    // Multiplying by the weight is one more.
+    roundings = F64(longest_chain(width) + other_roundings + 1)
+    worst_growth = weighted_growth(last_bit, measurement, F64(weight_roundings) / roundings)
+    expect worst_growth * roundings * F64.epsilon() / 2.0 <= 0.9 * rounding
+  }
+}
+
 // So that a wider tolerance can't be what makes the other tests pass.
 test "a term's tolerance is the one that the README states" {
   // a and b have the same spread and a correlation of 0.6, and y is 2 a - b.

@@ -16,10 +16,9 @@
 - Of two copies, the later column is the repeat, unless the caller requires that one. If both are required, the first in `required` is kept.
 - Every model has an intercept, and keeps a degree of freedom for its error. So k predictors take k + 2 used rows, whatever they weigh.
 - An infinity is refused as too large, and isn't taken as missing. But a row that's skipped, for a missing value or for its weight, may hold anything else.
-- A saved summary gets no checksum. One that was saved before there were weights reads back with every row's weight 1.
 - Bytes that give two columns the same name don't read back as a summary.
 - A predictor that has entered is never removed, even if later ones make it useless.
-- A repeat is named with its largest parts: as many as it takes for subtracting just those, with the same weights, to meet the rule for a repeat, and for the rest together to make up at most 1% of its spread.
+- A repeat is named with its largest parts: as many as it takes for subtracting just those, with the same multiples, to meet the rule for a repeat, and for the rest together to make up at most 1% of its spread.
 - A repeat is named as one even if what it repeats was left out too. But at most rows − 2 columns are searched for its parts, the model's first, so with more candidates than that, a repeat of a later one is left out for another reason.
 - A combination of more than about nine tenths as many columns as there are rows could match by chance. So a column that only such a combination matches is left out as `no_room` or `not_useful`, and isn't called a repeat.
 - A column that varies by under 1e-140 is refused by a fit, even if it would count as constant.

@@ -42,8 +42,10 @@ demo/main.stet does the same for a million taxi trips: `stet build demo/main.ste
 |-|-|
 | `Summary.new(columns)` | Makes an empty summary. It takes about 8 × columns² bytes, however many rows go in. |
 | `summary.add(values)` | Adds a batch. A row with a NaN in any column is skipped. |
+| `summary.add_weighted(values, weights)` | Adds a batch with one weight for each row. |
 | `summary.merge(other)` | Adds a summary that has the same columns in the same order. |
 | `summary.rows()`, `summary.skipped` | Count the rows that were used, and those that were skipped. |
+| `summary.total_weight()` | Gives the total weight of the used rows, or 0 if there are none. |
 | `summary.mean(a)`, `summary.cross_product(a, b)` | Read the sums. |
 | `bytes.encode(summary)`, `bytes.try_decode<Summary>(data)` | Keep a summary for later, or send it elsewhere. |
 | `runfit.fit(training, target, options)` | Returns a `Model`, with `intercept`, `terms`, `left_out`, `residual_error` and `r_squared`. |
@@ -51,9 +53,36 @@ demo/main.stet does the same for a million taxi trips: `stet build demo/main.ste
 | `model.validate(held_back)` | Gives `rows`, `rmse`, `mean_error` and `r_squared` on another summary. |
 | `model.predict(name => row.get(name))` | Predicts one row, or returns none if it lacks a predictor. |
 
-A saved summary has no checksum. Damaged bytes may read back and give a wrong model, so keep a checksum beside them, and check it before you decode.
+A saved summary has no checksum. Damaged bytes may read back and give a wrong model, so keep a checksum beside them, and check it before you decode. One that was saved before there were weights reads back with every weight 1, but that older package can't read what this one saves.
 
 A call that's refused fails with a `Problem`. To keep squares within an F64, a value can't be beyond ±1e140, and a fitted column that varies needs a standard deviation of at least 1e-140.
+
+## Weights
+
+A weight says how precise a row is. A row that's added without one has weight 1, so one summary takes batches of both kinds, and any two with the same columns merge.
+
+```stet
+var days = Summary.new(["spend", "price"])
+
+// Each day's spend is an average, so its weight is its number of customers.
+days.add_weighted([44.0, 8.0, 49.0, 9.0, 40.0, 10.0, 38.0, 11.0], [900.0, 3.0, 3000.0, 1200.0])
+Console.print("{days.rows()} days and {days.total_weight()} customers")
+Console.print("{runfit.fit(days, "spend")}")
+```
+```text
+4 days and 5103 customers
+spend        coefficient  standard error
+(intercept)     60.04279            1.24
+price          -2.003914           0.125
+```
+
+**The standard errors assume that a row's variance is inversely proportional to its weight.** A survey's weights needn't satisfy that, and then the standard errors, and the search that goes by them, can mislead.
+
+- A row whose weight is zero or NaN is skipped, whatever its values, and a row with a missing value is skipped, whatever its weight. Any other row's weight must be from 1e-9 to 1e9, or the batch is refused with `bad_weight(row)`, for the first such row, counting from 0. A batch without exactly one weight for each row is refused with `wrong_number_of_weights`.
+- Means are weighted, and a cross product is the sum of each row's weight times its two deviations. Everywhere on this page, a column's standard deviation or spread is the root of its cross product with itself over the total weight. So repeats and constants are judged by weight too.
+- A fit and its search make Σ(weight × error²) least, and `r_squared` uses the weighted sums. Multiplying every weight by one number changes no model, but for rounding.
+- A weight doesn't stand for more rows. The degrees of freedom, the rows that a fit needs and the default bar for usefulness go by the count of used rows. With n of those and k predictors, `residual_error` is that of a row of average weight: √(Σ(weight × error²) / total weight × n / (n − k − 1)).
+- A validation's `rmse`, `mean_error` and `r_squared` are weighted by the held-back rows' own weights, whether or not the training rows had any. Predicting takes no weight.
 
 ## Choosing predictors
 
@@ -66,7 +95,7 @@ A call that's refused fails with a `Problem`. To keep squares within an F64, a v
 | `max_added` | The most predictors to add to the required ones. |
 | `min_t` | Another bar for usefulness, in standard errors. |
 
-Any such search can miss predictors that only help together, so require those. The standard errors are the usual ones, which assume independent errors of equal variance, and don't allow for the search.
+Any such search can miss predictors that only help together, so require those. The standard errors are the usual ones, which assume independent errors, of equal variance where the weights are equal, and don't allow for the search.
 
 ### Repeats
 
@@ -74,23 +103,23 @@ A column repeats others when subtracting their best combination leaves either
 - at most 1e-6 of the total spread of the parts, or
 - at most 1e-5 of that total, and also at most 1% of the column's own spread.
 
-Spread is standard deviation, and the parts are the column itself and each of the others times its weight. Of two copies, the later column is the repeat, unless you require it. The rule has its limits:
+Spread is standard deviation, and the parts are the column itself and each of the others times its multiple in the combination. Of two copies, the later column is the repeat, unless you require it. The rule has its limits:
 - Large parts that nearly cancel can hide a real difference. The cube of a calendar year repeats the year and its square, so subtract a base year first. Likewise, pass a duration in place of an end time.
 - A copy that a huge offset has rounded, such as x + 1e12, may not be called a repeat. Keep just one of the two in `required` and `candidates`, or don't add the offset.
 
 ### Constants
 
-A candidate is `constant` when its standard deviation, the root of its mean squared deviation, is at most 5e-16 of the absolute value of its mean. So a total of shares that's 1 but for its last bit is left out, even if it's required, and is never named as a part of a repeat. The rule changes no mean or cross product, and doesn't apply to the target or to held-back summaries.
+A candidate is `constant` when its standard deviation, the root of its weighted mean squared deviation, is at most 5e-16 of the absolute value of its mean. So a total of shares that's 1 but for its last bit is left out, even if it's required, and is never named as a part of a repeat. The rule changes no mean or cross product, and doesn't apply to the target or to held-back summaries.
 
 Its limit is that real variation in a column's last bits counts as none. To keep that, subtract a base value before you add the rows.
 
 ## Tolerance
 
-Each coefficient agrees with a plain least-squares fit of the same rows and predictors to within its term's `tolerance`. For predictor j that's
+Each coefficient agrees with a plain least-squares fit of the same rows, weights and predictors to within its term's `tolerance`. For predictor j that's
 
     1e-13 × (1 + Σ|b|) × Σ|row j of R⁻¹| × sd(target) / sd(predictor j)
 
-where b is the standardized coefficients and R is the predictors' correlation matrix. For up to ten moderately correlated predictors, it's under 1e-10 of that ratio of standard deviations, and it widens as predictors grow alike. It doesn't grow with the number of rows or merges, or with large offsets such as timestamps.
+where b is the standardized coefficients and R is the predictors' correlation matrix. For up to ten moderately correlated predictors, it's under 1e-10 of that ratio of standard deviations, and it widens as predictors grow alike. It doesn't grow with the number of rows or merges, with uneven weights, or with large offsets such as timestamps.
 
 The intercept is the target's mean less each coefficient times its predictor's mean, so its tolerance does grow with the offsets. With k predictors, and m for each one's mean over its standard deviation, it's the sum of
 
@@ -116,12 +145,22 @@ To repeat one, run `stet build bench/year.stet -o tmp/year && tmp/year 40 100000
 
 A batch of a few thousand rows or more is split among cores. The sums don't depend on how many there are, or on whether they have AVX-512. Adding a row at a time is about 200 times slower.
 
+Weights usually add 10% to 50% to a batch's time. A batch is read twice if a sample of its rows misjudges the weighted means, as it does when an unusual row outweighs the rest, and in a table of over 128 columns that has common indicators. These are the times with weights over those without, from `stet build bench/weights.stet -o tmp/weights && tmp/weights 40 1000 25`, where a quarter of the columns are indicators.
+
+| Columns | Weights from 3 to 3,000, in 1,000 rows | In 100,000 | One row outweighs the rest, in 1,000 rows | In 100,000 |
+|-:|-:|-:|-:|-:|
+| 1 | 1.4 | 1.8 | 2.1 | 3.5 |
+| 2 | 1.4 | 1.4 | 2.0 | 2.9 |
+| 10 | 1.1 | 1.3 | 1.9 | 2.5 |
+| 40 | 1.2 | 1.2 | 2.2 | 2.4 |
+| 500 | 1.9 | 1.9 | 1.9 | 2.1 |
+
 ## What's proved, and what's tested
 
 Proved, for every call that doesn't panic:
-- A batch is accepted exactly when its values make whole rows, no complete row has a value beyond ±1e140, and the total of rows stays within 2⁶³ − 1. A cell that's named as too large really is, and its row is complete.
-- A batch that's accepted raises `rows()` by exactly its number of rows with no missing value, and `skipped` by the rest. That's proved through the vector code, across its rounds, parts and streams.
-- The step that centers a few rows writes each complete row's deviations once, and nothing of an incomplete row. The proof stops there, so gathering those, multiplying them and adding them up are only tested. A batch with no complete row changes no sum.
+- A batch is accepted exactly when its values make whole rows, any weights are one for each row, no used row has a value beyond ±1e140 or a weight outside 1e-9 to 1e9, and the total of rows stays within 2⁶³ − 1. A cell that's named as too large really is, and its row is used. A row that's named for its weight is the first used one whose weight is out of range.
+- A batch that's accepted raises `rows()` by exactly its number of used rows, which have no missing value and no weight of zero or NaN, and `skipped` by the rest. That's proved through the vector code, across its rounds, parts and streams.
+- The step that centers a few rows writes each used row's deviations once, and none of a skipped row's. The proof stops there, so gathering those, weighting them, multiplying them and adding them up are only tested. A batch with no used row changes no sum, nor the total weight.
 - A merge adds both row counts exactly. It's refused exactly when the columns differ or the total would pass 2⁶³ − 1.
 - A batch or a merge that's refused leaves the summary as it was.
 - `Summary.new` refuses just an empty list or a repeated name, and keeps the names in order. A summary's columns have different names. For one that's read from bytes, that's checked as it's read.
@@ -130,10 +169,10 @@ Proved, for every call that doesn't panic:
 - No predictor enters a model, even a required one, unless it passes the test for repeats against those already there. The arithmetic of that test, and bringing it up to date as each predictor enters, are only tested.
 
 Only tested:
-- All the floating-point results. The sums, coefficients, standard errors, choices of predictors and validation errors are compared with plain versions that work on the rows (tests/plain.tests), and the fit with NIST's certified answers for the Longley data.
-- The tolerance. tests/rounding.tests works out a batch's worst rounding, to first order, from the limits on the center and on the chains of additions, and fails if it passes 9e-14. Other tests check those limits with misleading samples, and with values that make rounding errors add up. What the merges and the fit add is only tested, against plain fits, and so is the intercept's tolerance. tests/tolerance.tests does that with predictors that only just escape being repeats.
+- All the floating-point results. The total weight, sums, coefficients, standard errors, choices of predictors and validation errors are compared with plain versions that work on the rows (tests/plain.tests), with and without weights, and the fit with NIST's certified answers for the Longley data.
+- The tolerance. tests/rounding.tests works out a batch's worst rounding, with and without weights, to first order, from the limits on the center and on the chains of additions, and fails if it passes 9e-14. Other tests check those limits with misleading samples, and with values that make rounding errors add up. What the merges and the fit add is only tested, against plain fits, and so is the intercept's tolerance. tests/tolerance.tests does that with predictors that only just escape being repeats, and tests/weights.tests with weights that span the whole range.
 - Which columns count as repeats or constants, the reason that's given for leaving a column out, the parts that a repeat is named with, that a fit is refused for a column that varies too little, and when a validation is refused.
 - That the bits are the same on 1, 2, 3 or 8 cores, and with or without AVX-512 (test/same-bits.sh). It takes a processor with AVX-512 to test the latter.
-- That the cell that's named as too large is the first one, and that a summary reads back from bytes.
+- That the cell that's named as too large is the first one, which other problem a refused batch is given, and that a summary reads back from bytes, old ones too.
 
-The code that reads a batch's rows (batch, center, screen, narrow and wide in sums/) is proved never to index out of range or overflow. Elsewhere, as in the tiles, the merges and the fit, what isn't proved of that is checked at run time.
+The code that reads a batch's rows (batch, center, screen, weighting, narrow and wide in sums/) is proved never to index out of range or overflow. Elsewhere, as in the tiles, the merges and the fit, what isn't proved of that is checked at run time.

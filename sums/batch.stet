@@ -47,6 +47,8 @@ pub fn add(edit moments: Moments, values: [F64], weights: [F64], width: Size)
       match fault {
         TooLarge(e) => {
           proof rules.culprit_of_slice(values, weights, width, from, to, e.at)
+
+          // One such value makes the whole batch faulty.
           proof rules.culprit_is_counted(values, weights, width, from * width + e.at)
           fail TooLarge { at: from * width + e.at }
         }

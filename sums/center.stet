@@ -81,6 +81,7 @@ inline fn first_used(values: [F64], weights: [F64], width: Size, from: Size, to:
     }
 
     if missing == 0 and (weights.is_empty() or not weighting.skips(weights[number])) {
+      // The rows after this one can only add to the count.
       proof rules.count_grows(:used, values, weights, width, number + 1, to)
       return row
     }

@@ -152,16 +152,6 @@ pub proof fn bad_weight_of_slice(
     row,
   )
   claim is_first_bad_weight(values, weights, width, from + row)
-
-  zero_means_none(:faulty, values, weights, width, from)
-  prove every number in from..=from + row {
-    has_bad_weight(values, weights, width, number) == has_bad_weight(
-      values[from * width..to * width],
-      weights_between(weights, from, to),
-      width,
-      number - from,
-    )
-  }
 }
 
 // Some whole rows count the same whether or not they're cut out of the batch.

@@ -33,6 +33,7 @@ pub simd fn check(values: [F64], weights: [F64], width: Size) fails TooLarge | B
     at = from + offset
     start = at - at % width
     if is_used(values[start..][..width], weighting.of_row(weights, at / width)) {
+      // This is the row that makes the count positive.
       prove row_is(:faulty, values, weights, width, at / width)
       fail TooLarge { at }
     }

@@ -405,9 +405,6 @@ inline fn pack_rows(
       magnitudes = pack_row(row, center, kept, edit panels)
       proof stays_packed(turn, width, center, before, panels, kept, stream, number - from)
       var is_used = not vector.has_nan(magnitudes)
-      prove if rules.is_kind(:faulty, row, 1.0) {
-        any k in 0..lanes { magnitudes[k] > largest_value }
-      }
 
       if not turn.weights.is_empty() {
         weight = turn.weights[number]

@@ -330,6 +330,12 @@ test "weighted sums are the plain ones for any shape, however uneven the weights
   expect_plain_sums(rows, width, uneven(~seed, rows.size, F64(digits % 10)))
 }
 
+test "a mean keeps its digits when the weights leave far less spread than its last bit" {
+  expect_plain_sums([[1000000000.0048207], [1000000000.0060622]], 1, [
+    1.5059469354183555e-8, 790750.5841515716,
+  ])
+}
+
 test "weighted sums are the plain ones when a batch is split among cores or rounds" {
   (count, width) = each((5003, 3), (3001, 13), (narrow.max_rows + 300, 1))
   expect_plain_sums(sample(1, count, width), width, uneven(2, count, 1.0))

@@ -31,10 +31,11 @@ pub fn mean(values: [F64], weights: [F64] = []) -> F64 {
   math.exact_dot(values, amounts) / math.exact_sum(amounts)
 }
 
-// The second pass removes what rounding the mean left behind.
+// Each later pass removes what rounding the mean left behind. With uneven weights it takes three,
+// as the spread can be far less than the mean's last bit.
 pub fn centered(values: [F64], weights: [F64] = []) -> List<F64> {
   var rest = copy values
-  for _ in 0..2 {
+  for _ in 0..3 {
     middle = mean(rest, weights)
     for edit value in rest { value -= middle }
   }

@@ -17,6 +17,10 @@ pub type Problem =
   | bad_weight(Int)
   | different_columns
   | too_many_rows
+  // The summary to take out has more of these than the one that it would come out of.
+  | more_used_rows
+  | more_skipped_rows
+  | no_weight_left
   | unknown_column(Text)
   | target_as_predictor
   | too_few_rows(Int)
@@ -35,6 +39,9 @@ Problem is Shown {
         "the weight isn't from {smallest_weight} to {largest_weight} in row {row} of the batch"
       :different_columns => "the summaries don't have the same columns in the same order"
       :too_many_rows => "the number of rows would pass {Int.max_value()}"
+      :more_used_rows => "the summary to take out has more used rows than this one"
+      :more_skipped_rows => "the summary to take out has more skipped rows than this one"
+      :no_weight_left => "the used rows that remain would have no weight, or less than none"
       :unknown_column(name) => "the summary has no column named {name}"
       :target_as_predictor => "the target can't be one of its own predictors"
       :too_few_rows(needed) => "too few complete rows: it takes at least {needed}"

@@ -144,6 +144,18 @@ pub fn Summary.merge(edit self, other: Summary) fails Problem {
   @skipped += other.skipped
 }
 
+// Takes out the rows of another summary, however they got into this one. It can't tell whether they
+// ever did, so that's up to the caller.
+pub fn Summary.take_out(edit self, other: Summary) fails Problem {
+  if @columns != other.columns { fail :different_columns }
+  if other.rows() > @rows() { fail :more_used_rows }
+  if other.skipped > @skipped { fail :more_skipped_rows }
+  if not @moments.can_spare(other.moments) { fail :no_weight_left }
+
+  @moments.take_out(other.moments)
+  @skipped -= other.skipped
+}
+
 fn Summary.has_room_for(self, rows: Int) -> Bool { rows <= Int.max_value() - @skipped - @rows() }
 
 // The weighted mean, or none if there's no such column or no used row.

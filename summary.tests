@@ -49,6 +49,10 @@ test "counts stay exact past 2^53, up to the last Int" {
   expect summary.cross_product("x", "y") is some(sum) and sum.is_finite()
   expect summary.merge(one) fails :too_many_rows
   expect summary.add([F64.nan(), 1.0]) fails :too_many_rows
+
+  summary.take_out(one)
+  expect summary.rows() == Int.max_value() - 1
+  expect summary.cross_product("x", "y") is some(sum) and sum.is_finite()
 }
 
 test "the most rows of the largest values and weights don't overflow" {
@@ -64,6 +68,21 @@ test "the most rows of the largest values and weights don't overflow" {
   expect summary.total_weight() == 1e9 * 2.0.powi(63)
   expect summary.cross_product("x", "y") is some(sum) and sum.is_finite()
   expect summary.add_weighted([1.0, 2.0, 3.0, 4.0], [0.0, 0.0]) fails :too_many_rows
+}
+
+fn weighing(weights: [F64]) -> Summary {
+  var summary = summary_of([])
+  for weight in weights { summary.add_weighted([1.0, 2.0], [weight]) }
+  summary
+}
+
+test "what rounding leaves of no weight is none, but the lightest row's is some" {
+  var summary = weighing([0.1, 0.2])
+  expect summary.take_out(weighing([0.3])) fails :no_weight_left
+
+  summary = weighing([1e9, 1e-9])
+  summary.take_out(weighing([1e9]))
+  expect summary.rows() == 1 and summary.total_weight() == 1e-9
 }
 
 type Place = left | middle | right

@@ -1,8 +1,10 @@
-// The weighted means and centered cross products of some rows, and how two such sets merge.
+// The weighted means and centered cross products of some rows, and how two such sets merge or
+// come apart.
 
 import ./deviations { Deviations }
 import ./triangle { for_each_row, triangle }
 import ./precise { Precise }
+import ./weighting { smallest_weight }
 
 // A standard deviation below this has a square that's too close to underflow to keep its digits.
 pub const smallest_deviation = 1e-140
@@ -84,6 +86,48 @@ pub fn Moments.add(edit self, added: Deviations) {
   })
 }
 
+// Whether any rows that remained after taking out `other` would have some weight. Every row has at
+// least `smallest_weight`, so less than half of that is only what rounding has left of none.
+pub fn Moments.can_spare(self, other: Moments) -> Bool {
+  require other.rows <= @rows
+
+  other.rows == 0
+    or other.rows == @rows
+    or total_of(@rows - other.rows, @weight_without(other)).high >= smallest_weight / 2.0
+}
+
+fn Moments.weight_without(self, other: Moments) -> Precise? {
+  if @weight is none and other.weight is none { return none }
+  total_of(@rows, @weight).plus_both(total_of(other.rows, other.weight).negated(), 0.0)
+}
+
+// Chan's update in reverse. Its gaps are from the means of all the rows to those that are leaving.
+pub fn Moments.take_out(edit self, other: Moments) {
+  require other.rows <= @rows, @can_spare(other)
+  claim @rows == old @rows - other.rows
+
+  if other.rows == 0 { return }
+  if other.rows == @rows {
+    self = Moments.new(@means.size)
+    return
+  }
+
+  total = @total_weight()
+  @weight = @weight_without(other)
+  @rows -= other.rows
+
+  ratio = other.total_weight() / @total_weight()
+  sizes = List.filled_by(@means.size, column => other.means[column].minus(@means[column]))
+  for column, gap in sizes { @means[column] = @means[column].plus(-gap * ratio) }
+
+  gaps = Gaps { sizes, weight: -total * ratio }
+  for_each_row(
+    edit @products,
+    gaps.sizes.size,
+    (a, edit row) => take_out_row(edit row, a, other, gaps),
+  )
+}
+
 // Each product grows by `weight` times its two columns' gaps.
 type Gaps { sizes: List<F64>, weight: F64 }
 
@@ -132,6 +176,14 @@ simd fn merge_row(edit row: [Precise], a: Size, other: Moments, gaps: Gaps) {
   weighted_gap = gaps.weight * gaps.sizes[a]
   for b in 0..row.size {
     row[b] = row[b].plus_both(products[b], weighted_gap * sizes[b])
+  }
+}
+
+simd fn take_out_row(edit row: [Precise], a: Size, other: Moments, gaps: Gaps) {
+  (products, sizes) = (other.products[triangle(a)..][..row.size], gaps.sizes[..row.size])
+  weighted_gap = gaps.weight * gaps.sizes[a]
+  for b in 0..row.size {
+    row[b] = row[b].plus_both(products[b].negated(), weighted_gap * sizes[b])
   }
 }
 

@@ -4,6 +4,7 @@
 import ./deviations { Deviations }
 import ./triangle { for_each_row, triangle }
 import ./precise { Precise }
+import ./removed { Removed }
 import ./weighting { smallest_weight }
 
 // A standard deviation below this has a square that's too close to underflow to keep its digits.
@@ -19,6 +20,8 @@ pub data Moments {
   varies: List<Bool>,
   // The lower triangle of the matrix of sums of weight * (a - mean a) * (b - mean b), row by row.
   products: List<Precise>,
+  // It's none if no used row has been taken out of these sums, or of any that went into them.
+  removed: Removed? = none,
 }
 
 pub fn Moments.new(width: Size) -> Moments {
@@ -36,6 +39,7 @@ pub fn Moments.has_width(self, width: Size) -> Bool {
   @means.size == width
     and @varies.size == width
     and 2 * i128(@products.size) == i128(width) * (width + 1)
+    and (@removed?.has_width(width) else true)
 }
 
 pub fn Moments.product(self, a: Int, b: Int) -> F64 {
@@ -48,8 +52,23 @@ pub fn Moments.total_weight(self) -> F64 { total_of(@rows, @weight).high }
 fn total_of(rows: Int, weight: Precise?) -> Precise { weight else Precise { high: F64(rows) } }
 
 // The square root of a column's centered squares, or 0 if it has no measurable spread.
-pub fn Moments.length(self, column: Int) -> F64 {
-  length = @product(column, column).sqrt()
+pub fn Moments.length(self, column: Int) -> F64 { @measurable(@product(column, column).sqrt()) }
+
+// The length that a column's rounding errors are a share of. It's the column's own until rows are
+// taken out. Those count twice, as they were rounded both on their way in and on their way out.
+pub fn Moments.scale(self, column: Int) -> F64 {
+  removed = @removed else return @length(column)
+  left_behind = 2.0.sqrt() * removed.length_around(column, @means[column])
+  @measurable(@squares(column).sqrt().hypot(left_behind))
+}
+
+// Likewise the weight that the total's errors are a share of, over that total.
+pub fn Moments.turnover(self) -> F64 { 1.0 + 2.0 * (@removed?.weight else 0.0) / @total_weight() }
+
+// Rounding can leave a column's squares below zero when all its variation is taken out.
+fn Moments.squares(self, column: Int) -> F64 { max(@product(column, column), 0.0) }
+
+fn Moments.measurable(self, length: F64) -> F64 {
   if length >= smallest_deviation * @total_weight().sqrt() { length } else { 0.0 }
 }
 
@@ -71,6 +90,12 @@ pub fn Moments.merge(edit self, other: Moments) {
     gaps.sizes.size,
     (a, edit row) => merge_row(edit row, a, other, gaps),
   )
+
+  if other.removed is some(removed) { @remember(removed) }
+}
+
+fn Moments.remember(edit self, removed: Removed) {
+  if edit @removed is some(own) { own.merge(removed) } else { @removed = removed }
 }
 
 // The same update, which first moves the new rows' products from their center to their means.
@@ -126,6 +151,15 @@ pub fn Moments.take_out(edit self, other: Moments) {
     gaps.sizes.size,
     (a, edit row) => take_out_row(edit row, a, other, gaps),
   )
+
+  // The gaps' terms were rounded too, even if the rows that they were measured from later leave.
+  root_weight = gaps.weight.abs().sqrt()
+  lengths = List.filled_by(gaps.sizes.size, column => {
+    other.squares(column).sqrt().hypot(root_weight * gaps.sizes[column])
+  })
+
+  @remember(Removed { weight: other.total_weight(), means: other.means, lengths })
+  if other.removed is some(removed) { @remember(removed) }
 }
 
 // Each product grows by `weight` times its two columns' gaps.

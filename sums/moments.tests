@@ -74,3 +74,38 @@ test "weights that are too light to change the total one at a time still add up"
   for _ in 0..1000 { total.merge(weighted_point(0.0, 0.0, 1e-9)) }
   expect total.total_weight() == 1e9 + 1e-6
 }
+
+// The rows are 1 and 3, and then 8 comes and goes. Its own squares around 2 are 36, and its gap's
+// term is 24.
+fn without_eight() -> Moments {
+  var total = point(1.0, 5.0)
+  for x in [3.0, 8.0] { total.merge(point(x, 5.0)) }
+  total.take_out(point(8.0, 5.0))
+  total
+}
+
+test "rows that were taken out count twice in a column's scale, and not in its length" {
+  total = without_eight()
+  expect total.length(0).is_near(2.0.sqrt(), 1e-14) and total.turnover() == 2.0
+  expect total.scale(0).is_near((2.0 + 2.0 * 60.0).sqrt(), 1e-14) and total.scale(1) == 0.0
+}
+
+test "they still count in whatever those sums are merged into or taken out of" {
+  var pair = point(1.0, 5.0)
+  pair.merge(point(3.0, 5.0))
+  expect pair.scale(0) == pair.length(0) and pair.turnover() == 1.0
+
+  var merged = copy pair
+  merged.merge(without_eight())
+  expect merged.scale(0).is_near((4.0 + 2.0 * 60.0).sqrt(), 1e-14)
+
+  pair.merge(copy pair)
+  pair.take_out(without_eight())
+  expect pair.scale(0).is_near((2.0 + 2.0 * 62.0).sqrt(), 1e-14)
+}
+
+test "they're forgotten once no row remains" {
+  var total = without_eight()
+  total.take_out(without_eight())
+  expect total == Moments.new(2)
+}

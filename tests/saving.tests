@@ -1,7 +1,8 @@
 import bytes { Bytes }
 import codec
-import runfit { Summary, fit }
+import runfit { Options, Summary, fit }
 import ../sums/moments { Moments }
+import ../sums/removed { Removed }
 import ./samples { draw, summarize }
 
 test "a summary that's read back from bytes gives the very same model" (seed: Int) {
@@ -23,9 +24,44 @@ test "a summary that was saved before there were weights reads back, with every 
   var summary = Summary.new(["y", "x"])
   summary.add([1.0, 0.0, 3.0, 1.0, F64.nan(), 9.0, 4.0, 2.0, 8.0, 3.0])
 
-  saved = codec.from_hex(saved_before_weights) else panic("it's hexadecimal")
-  restored = bytes.try_decode<Summary>(saved) else panic("it should read back")
+  restored = from_hex(saved_before_weights)
   expect restored == summary and restored.total_weight() == 4.0
+}
+
+// And it wrote these for the same batch with weights, before anything could be taken out.
+const saved_with_weights = "832f4f8f9099cb851f78af9933a719cedff642010104a302d0252084"
+  + "e20000000000000000e20000000000f04440e20000000000000000e20000000000c03040"
+  + "e20000000000000000e20000000000001e4082d0252084e20000000000000000e20000000000002040a202d0252084"
+  + "e20000000000000000e20000000000801140e20000000000000000e2000000000000fc3f624179417801"
+
+fn from_hex(hex: Str) -> Summary {
+  saved = codec.from_hex(hex) else panic("it's hexadecimal")
+  bytes.try_decode<Summary>(saved) else panic("it should read back")
+}
+
+test "a summary that an older package saved can be on either side of a take-out" {
+  (hex, weights) = each(
+    (saved_before_weights, [1.0, 1.0, 1.0, 1.0, 1.0]),
+    (saved_with_weights, [1.0, 2.0, 1.0, 3.0, 2.0]),
+  )
+
+  var first = Summary.new(["y", "x"]), rest = Summary.new(["y", "x"])
+  first.add([1.0, 0.0])
+  rest.add_weighted([3.0, 1.0, F64.nan(), 9.0, 4.0, 2.0, 8.0, 3.0], weights[1..])
+
+  var as_holder = from_hex(hex), as_part = copy first
+  as_holder.take_out(first)
+  as_part.merge(rest)
+  as_part.merge(rest)
+  as_part.take_out(from_hex(hex))
+
+  expected = fit(rest, "y", Options { required: ["x"] }).terms[0].coefficient
+  for summary in [as_holder, as_part] {
+    expect summary.rows() == 3 and summary.skipped == 1
+    expect summary.total_weight() == rest.total_weight()
+    expect fit(summary, "y", Options { required: ["x"] }).term("x") is some(term)
+      and term.coefficient.is_near(expected, 1e-13)
+  }
 }
 
 data Forged is Bytes { columns: List<Text>, skipped: Int, moments: Moments }
@@ -45,4 +81,7 @@ test "bytes with impossible names, sizes or counts are refused" {
     ..sound,
     moments: Moments { ..sound.moments, rows: Int.max_value() },
   })
+
+  removed = Removed { weight: 1.0, means: sound.moments.means, lengths: [1.0] }
+  expect not is_accepted(Forged { ..sound, moments: Moments { ..sound.moments, removed } })
 }

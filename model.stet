@@ -3,11 +3,12 @@
 import math
 import unicode
 import ./fitting/selection { Choice, LeftOut }
-import ./fitting/sweep { Solution, correlation, rounding }
+import ./fitting/sweep { Solution, correlation }
 import ./problem { Problem }
 import ./summary { Summary }
 import ./sums/moments { Moments }
 import ./sums/precise { Precise }
+import ./sums/resolution { rounding }
 
 pub data Term {
   name: Text,
@@ -58,19 +59,20 @@ pub fn of(training: Summary, take choice: Choice) -> Model {
   claim training.columns.get((old choice).solution.target) == result.target
 
   Choice { solution, left_out } = take choice
-  (target, lengths) = (solution.target, solution.lengths[..])
+  (target, scales) = (solution.target, solution.scales[..])
   spare_rows = training.rows() - solution.predictors.size - 1
 
   // The standard deviation of the error of a row of weight 1.
-  unit_error = lengths[target] * (solution.unexplained / F64(spare_rows)).sqrt()
+  unit_error = scales[target] * (solution.unexplained / F64(spare_rows)).sqrt()
 
+  length = resolution.relative_length(training.moments, target)
   terms = List.filled_by(solution.predictors.size, at => {
     column = solution.predictors[at]
-    to_units = lengths[target] / lengths[column]
+    to_units = scales[target] / scales[column]
     Term {
       name: training.columns[column],
       coefficient: solution.weights[at] * to_units,
-      standard_error: unit_error * solution.inverse_row(at)[at].sqrt() / lengths[column],
+      standard_error: unit_error * solution.inverse_row(at)[at].sqrt() / scales[column],
       tolerance: solution.tolerance(at) * to_units,
     }
   })
@@ -82,7 +84,7 @@ pub fn of(training: Summary, take choice: Choice) -> Model {
     terms,
     left_out,
     residual_error: unit_error / (training.total_weight() / F64(training.rows())).sqrt(),
-    r_squared: if lengths[target] > 0.0 { 1.0 - solution.unexplained } else { none },
+    r_squared: if length > 0.0 { 1.0 - solution.unexplained / length.powi(2) } else { none },
     target_mean: training.moments.means[target],
     predictor_means: solution.predictors.map(column => training.moments.means[column]),
   }
@@ -105,12 +107,15 @@ pub proof fn count_by_name(terms: [Term], columns: [Size], names: [Text], name: 
 fn intercept(training: Summary, solution: Solution, terms: [Term], unit_error: F64) -> Term {
   means = training.moments.means.map(mean => mean.high)
   weight = training.total_weight()
-  sizes = List.filled_by(means.size, at => means[at].abs() + solution.lengths[at] / weight.sqrt())
-  distances = solution.predictors.map(column => means[column] / solution.lengths[column])
+  sizes = List.filled_by(means.size, at => {
+    means[at].abs() + solution.scales[at] / weight.sqrt() * training.moments.turnover().sqrt()
+  })
+
+  distances = solution.predictors.map(column => means[column] / solution.scales[column])
 
   var coefficient = means[solution.target], leverage = 1.0 / weight
   var tolerance = rounding * sizes[solution.target]
-    + solution.tolerance_of_sum(distances) * solution.lengths[solution.target]
+    + solution.tolerance_of_sum(distances) * solution.scales[solution.target]
   for at, a in solution.predictors {
     term = terms[at]
     coefficient -= term.coefficient * means[a]
@@ -160,7 +165,8 @@ pub fn Model.validate(self, held_back: Summary) -> Validation fails Problem {
   root_weight = held_back.total_weight().sqrt()
   rmse = mean_error.hypot(combined_length(moments, columns, weights) / root_weight)
   spread = moments.length(columns[0]) / root_weight
-  r_squared = if spread > 0.0 { some(1.0 - (rmse / spread).powi(2)) } else { none }
+  varies = resolution.relative_length(moments, columns[0]) > 0.0
+  r_squared = if varies { some(1.0 - (rmse / spread).powi(2)) } else { none }
   if not rmse.is_finite() or not (r_squared else 0.0).is_finite() { fail :overflow }
 
   Validation { rows: held_back.rows(), rmse, mean_error, r_squared }
@@ -169,20 +175,20 @@ pub fn Model.validate(self, held_back: Summary) -> Validation fails Problem {
 // The length of a weighted sum of centered columns, or the least that sums can resolve. Its parts
 // are scaled before they're squared, since squares in the data's units could round to 0.
 fn combined_length(moments: Moments, columns: [Size], weights: [F64]) -> F64 {
-  lengths = List.filled_by(moments.means.size, column => moments.length(column))
-  parts = List.filled_by(columns.size, i => weights[i] * lengths[columns[i]])
-  parts_length = math.sum_of(parts, part => part.abs())
-  if parts_length == 0.0 { return 0.0 }
+  scales = List.filled_by(moments.means.size, column => moments.scale(column))
+  parts = List.filled_by(columns.size, i => weights[i] * scales[columns[i]])
+  parts_scale = math.sum_of(parts, part => part.abs())
+  if parts_scale == 0.0 { return 0.0 }
 
-  fractions = parts.map(part => part / parts_length)
+  fractions = parts.map(part => part / parts_scale)
   var square = 0.0
   for i, a in columns {
     for j, b in columns {
-      square += fractions[i] * correlation(moments, lengths, a, b) * fractions[j]
+      square += fractions[i] * correlation(moments, scales, a, b) * fractions[j]
     }
   }
 
-  parts_length * max(square, rounding).sqrt()
+  parts_scale * max(square, rounding).sqrt()
 }
 
 // A table of the terms, and a line for each candidate that was left out.

@@ -4,6 +4,7 @@ import bytes { Bytes }
 import ./problem { Cell, Problem }
 import ./sums/batch
 import ./sums/moments { Moments }
+import ./sums/resolution
 import ./sums/rules
 import ./sums/screen { BadWeight, TooLarge }
 
@@ -182,9 +183,13 @@ internal fn Summary.position(self, column: Str) -> Size fails Problem {
 internal fn Summary.check_spread(self, column: Size) fails Problem {
   claim if fails problem { problem is :too_small(_) and @has_tiny_column() }
 
-  if @moments.varies[column] and @moments.length(column) == 0.0 {
-    fail :too_small(@columns[column])
-  }
+  if @is_tiny(column) { fail :too_small(@columns[column]) }
+}
+
+fn Summary.is_tiny(self, column: Size) -> Bool {
+  @moments.varies[column]
+    and @moments.length(column) == 0.0
+    and not resolution.is_unresolved(@moments, column)
 }
 
 pub spec fn Summary.has_tiny_column(self) -> Bool {

@@ -1,23 +1,18 @@
 // Regresses the target and each candidate on a growing set of predictors.
 //
-// Everything here is in standard units, where each centered column has length 1. So no threshold
-// depends on the units that the data came in.
+// Everything here is in standard units, where each column's scale is 1. So no threshold depends on
+// the units that the data came in, and rounding moves every correlation alike. A column's scale is
+// its centered length, unless rows have been taken out. Then its length, or spread, is under 1.
 
 import math
 import ../sums/moments { Moments }
+import ../sums/resolution { rounding, unresolved_fraction }
 import ../sums/vector { Vector, add_lanes, lanes, plus_magnitudes, plus_multiple, plus_products }
 import ./rows { Rows }
 
-// How far rounding may move a correlation. A batch's sums can lose 9e-14 at worst, as
-// tests/rounding.tests works out. Merges add next to nothing, and the rest is room for the sweeps.
-pub const rounding = 1e-13
-
-// A combination of columns has canceled if this fraction of its parts' lengths is all that's left.
-// Its square is 10 times `rounding`, so rounding can't make an exact repeat look new.
-const unresolved_fraction = 1e-6
-
-// Rounded data leaves more, so it has also canceled if what's left is within both of these. Parts
-// that are nearly alike can dwarf the column, and then the first alone would take most of it.
+// Rounded data leaves more of a combination than `unresolved_fraction`, so it has also canceled if
+// what's left is within both of these. Parts that are nearly alike can dwarf the column, and then
+// the first alone would take most of it.
 const parts_fraction = 1e-5
 const own_fraction = 0.01
 
@@ -28,12 +23,12 @@ const constant_fraction = 5e-16
 // What the predictors leave of a column.
 type Residual {
   column: Size,
-  // Its share of the column's variance.
+  // Its squares, as a share of the square of the column's scale.
   share: F64,
   // Its product with the target's residual.
   with_target: F64,
-  // The total length of the parts that make it: the column itself and each weighted predictor.
-  parts_length: F64 = 1.0,
+  // The total scale of the parts that make it: the column itself and each weighted predictor.
+  parts_scale: F64 = 1.0,
 }
 
 // A column that's about to be predictor `number`. `steps` is its products, each divided by the
@@ -45,8 +40,8 @@ pub type Sweep {
   pub readonly target: Size,
   // In the order that they entered.
   pub readonly predictors: List<Size>,
-  // Each centered column's length in its own units, or 0 if it counts as constant.
-  lengths: List<F64>,
+  // Each column's scale in its own units, or 0 if it counts as constant.
+  scales: List<F64>,
   // First each predictor's, as it was when it entered. The target's and the waiting candidates'
   // follow in any order.
   residuals: List<Residual>,
@@ -89,8 +84,8 @@ pub fn Sweep.new(moments: Moments, target: Size, candidates: [Size]) -> Sweep {
   claim result.is_sound() and result.target == target and result.predictors.is_empty()
 
   width = moments.means.size
-  lengths = List.filled_by(width, column => {
-    if column != target and is_constant(moments, column) { 0.0 } else { moments.length(column) }
+  scales = List.filled_by(width, column => {
+    if column != target and is_constant(moments, column) { 0.0 } else { moments.scale(column) }
   })
 
   var residuals = List<Residual>(), places = List<Size?>.filled(width, none)
@@ -104,13 +99,18 @@ pub fn Sweep.new(moments: Moments, target: Size, candidates: [Size]) -> Sweep {
     }
 
     places[column] = residuals.size
-    share = if lengths[column] > 0.0 { 1.0 } else { 0.0 }
-    with_target = correlation(moments, lengths, column, target)
+    share = if scales[column] > 0.0 {
+      (moments.squares(column).sqrt() / scales[column]).powi(2)
+    } else {
+      0.0
+    }
+
+    with_target = correlation(moments, scales, column, target)
     residuals.push(Residual { column, share, with_target })
   }
 
   (weights, products) = (Rows.new(residuals.size), Rows.new(residuals.size))
-  Sweep { moments, target, predictors: [], lengths, residuals, places, weights, products }
+  Sweep { moments, target, predictors: [], scales, residuals, places, weights, products }
 }
 
 fn is_constant(moments: Moments, column: Size) -> Bool {
@@ -118,8 +118,8 @@ fn is_constant(moments: Moments, column: Size) -> Bool {
   deviation <= constant_fraction * moments.means[column].high.abs()
 }
 
-pub fn correlation(moments: Moments, lengths: [F64], a: Size, b: Size) -> F64 {
-  scale = lengths[a] * lengths[b]
+pub fn correlation(moments: Moments, scales: [F64], a: Size, b: Size) -> F64 {
+  scale = scales[a] * scales[b]
   if scale > 0.0 { moments.product(a, b) / scale } else { 0.0 }
 }
 
@@ -146,7 +146,7 @@ pub simd fn Sweep.enter(edit self, column: Size) {
 
   // These are scattered, so they're read together, where the waits for memory overlap.
   waiting = @residuals[place + 1..]
-  correlations = waiting.map(other => correlation(@moments, @lengths, other.column, column))
+  correlations = waiting.map(other => correlation(@moments, @scales, other.column, column))
   for offset, with_pivot in correlations {
     at = place + 1 + offset
     @residuals[at].remove(pivot, with_pivot, edit @weights.row(at), edit @products.row(at))
@@ -204,7 +204,7 @@ inline fn Residual.remove(
   weight = product / pivot.residual.share
   @share -= weight * product
   @with_target -= weight * pivot.residual.with_target
-  @parts_length = 1.0 + weight.abs() + add_multiple(edit weights[..size], -weight, pivot.weights)
+  @parts_scale = 1.0 + weight.abs() + add_multiple(edit weights[..size], -weight, pivot.weights)
   weights[pivot.number / lanes][pivot.number % lanes] = weight
   products[pivot.number / lanes][pivot.number % lanes] = product
 }
@@ -244,10 +244,10 @@ inline fn add_multiple(edit values: [Vector], factor: F64, others: [Vector]) -> 
 // The share of a column's variance that the predictors leave. In a perfect fit only rounding is
 // left, which may be negative. So this is never less than the sums can resolve, and claims no false
 // certainty.
-fn Residual.unexplained(self) -> F64 { max(@share, rounding * @parts_length.powi(2)) }
+fn Residual.unexplained(self) -> F64 { max(@share, rounding * @parts_scale.powi(2)) }
 
 fn Residual.has_canceled(self) -> Bool {
-  bar = max(unresolved_fraction * @parts_length, min(parts_fraction * @parts_length, own_fraction))
+  bar = max(unresolved_fraction * @parts_scale, min(parts_fraction * @parts_scale, own_fraction))
   not (@share > bar.powi(2))
 }
 
@@ -259,7 +259,7 @@ pub fn Sweep.gain(self, candidate: Size) -> F64 {
 // The fraction of a candidate's gain that may be rounding. It's a tenth for one that only just
 // escapes being a repeat.
 pub fn Sweep.gain_doubt(self, candidate: Size) -> F64 {
-  rounding * @residual(candidate).parts_length.powi(2) / @residual(candidate).share
+  rounding * @residual(candidate).parts_scale.powi(2) / @residual(candidate).share
 }
 
 // How many standard errors from zero a candidate's coefficient would be if it entered, with
@@ -267,7 +267,7 @@ pub fn Sweep.gain_doubt(self, candidate: Size) -> F64 {
 pub fn Sweep.t_to_enter(self, candidate: Size, spare_rows: Int) -> F64 {
   pivot = @pivot(candidate)
   left = @residual_after(pivot, @target)
-  doubt = rounding * left.parts_length * pivot.residual.parts_length
+  doubt = rounding * left.parts_scale * pivot.residual.parts_scale
   if pivot.residual.with_target.abs() <= doubt { return 0.0 }
   (@gain(candidate) * F64(spare_rows) / left.unexplained()).sqrt()
 }
@@ -277,7 +277,7 @@ fn Sweep.residual_after(self, pivot: Pivot, column: Size) -> Residual {
   place = @place(column)
   var trial = @residuals[place]
   var weights = copy @weights.row(place), products = copy @products.row(place)
-  with_pivot = correlation(@moments, @lengths, column, pivot.residual.column)
+  with_pivot = correlation(@moments, @scales, column, pivot.residual.column)
   trial.remove(pivot, with_pivot, edit weights, edit products)
   trial
 }
@@ -294,7 +294,7 @@ pub fn Sweep.repeated_by(self, candidate: Size) -> List<Size>? {
 // cancel.
 simd fn Sweep.parts_of(self, repeat: Size) -> List<Size> {
   (residual, weights) = (@residual(repeat), @weights_of(repeat))
-  var parts = List<Size>(), parts_length = 1.0
+  var parts = List<Size>(), parts_scale = 1.0
 
   // The other parts' total is kept as its product with each predictor's residual. Its share of the
   // variance is the sum of their squares, each over that residual's share.
@@ -306,14 +306,14 @@ simd fn Sweep.parts_of(self, repeat: Size) -> List<Size> {
 
   for at in List.filled_by(weights.size, at => at).sorted_by(at => -weights[at].abs()) {
     rest_share = weighted_squares(rest, per_share)
-    left = Residual { ..residual, share: residual.share + rest_share, parts_length }
+    left = Residual { ..residual, share: residual.share + rest_share, parts_scale }
     if left.has_canceled() and rest_share <= own_fraction.powi(2) { break }
 
     products = @products.row(at)
     _ = add_multiple(edit rest[..products.size], -weights[at], products)
     rest[at / lanes][at % lanes] -= weights[at] * @residuals[at].share
     parts.push(@predictors[at])
-    parts_length += weights[at].abs()
+    parts_scale += weights[at].abs()
   }
 
   parts
@@ -335,10 +335,10 @@ pub fn Sweep.first_repeat_after(self, next: Size, candidates: [Size]) -> Size? {
 pub data Solution {
   target: Size,
   predictors: List<Size>,
-  lengths: List<F64>,
+  scales: List<F64>,
   weights: List<F64>,
   unexplained: F64,
-  parts_length: F64,
+  parts_scale: F64,
   // The inverse of the predictors' correlation matrix, row by row.
   inverse: List<F64>,
 }
@@ -350,10 +350,10 @@ pub fn Sweep.solution(self) -> Solution {
   Solution {
     target: @target,
     predictors: @predictors,
-    lengths: @lengths,
+    scales: @scales,
     weights: @weights_of(@target),
     unexplained: residual.unexplained(),
-    parts_length: residual.parts_length,
+    parts_scale: residual.parts_scale,
     inverse: @inverse(),
   }
 }
@@ -387,7 +387,7 @@ pub fn Solution.inverse_row(self, predictor: Size) -> [F64] {
 
 // How far a weight moves, to first order, if each correlation is off by `rounding`.
 pub fn Solution.tolerance(self, predictor: Size) -> F64 {
-  rounding * @parts_length * math.sum_of(@inverse_row(predictor), entry => entry.abs())
+  rounding * @parts_scale * math.sum_of(@inverse_row(predictor), entry => entry.abs())
 }
 
 // The same for the sum of each weight times an amount. Errors in the correlations move the weights
@@ -400,5 +400,5 @@ pub fn Solution.tolerance_of_sum(self, amounts: [F64]) -> F64 {
     apart += @inverse_row(at)[at].sqrt() * amount.abs()
   }
 
-  @parts_length * (rounding * together + F64(amounts.size) * F64.epsilon() * apart)
+  @parts_scale * (rounding * together + F64(amounts.size) * F64.epsilon() * apart)
 }

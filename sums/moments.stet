@@ -66,7 +66,7 @@ pub fn Moments.scale(self, column: Int) -> F64 {
 pub fn Moments.turnover(self) -> F64 { 1.0 + 2.0 * (@removed?.weight else 0.0) / @total_weight() }
 
 // Rounding can leave a column's squares below zero when all its variation is taken out.
-fn Moments.squares(self, column: Int) -> F64 { max(@product(column, column), 0.0) }
+pub fn Moments.squares(self, column: Int) -> F64 { max(@product(column, column), 0.0) }
 
 fn Moments.measurable(self, length: F64) -> F64 {
   if length >= smallest_deviation * @total_weight().sqrt() { length } else { 0.0 }

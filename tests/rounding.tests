@@ -5,9 +5,9 @@
 // of additions are no longer than they're said to be.
 
 import runfit { Options, fit }
-import ../fitting/sweep { rounding }
 import ../sums/deviations { max_drift, max_indicator_drift }
 import ../sums/narrow
+import ../sums/resolution { rounding }
 import ../sums/wide
 import ./samples { summarize }
 

@@ -8,6 +8,11 @@ import ./samples { draw, summarize }
 test "a summary that's read back from bytes gives the very same model" (seed: Int) {
   var summary = summarize(draw(seed, 50, z => [z[0] + 3.0 * z[1], 1e12 + z[1], 4.0]), 7)
   summary.add([1.0, F64.nan(), 2.0])
+  if each(false, true) {
+    withdrawn = summarize([[900.0, 1e12, 5.0]])
+    summary.merge(withdrawn)
+    summary.take_out(withdrawn)
+  }
 
   restored = bytes.try_decode<Summary>(bytes.encode(summary)) else panic("it should read back")
   expect restored.rows() == 50 and restored.skipped == 1

@@ -1,0 +1,217 @@
+// Summaries that rows were taken out of, against plain fits of the rows that remain.
+
+import random
+import runfit { Model, Options, Summary, fit }
+import ./plain
+import ./samples { draw, names, of_signs, position, scale, summarize }
+
+data Rows { values: List<List<F64>>, weights: List<F64> }
+
+fn unweighted(values: [List<F64>]) -> Rows {
+  Rows { values, weights: List.filled(values.size, 1.0) }
+}
+
+fn Rows.summary(self, batch_rows: Size) -> Summary {
+  var summary = Summary.new(names[..@values[0].size].map(name => name[..]))
+  for from in 0..@values.size by batch_rows {
+    to = min(from + batch_rows, @values.size)
+    if @weights[from..to].all(weight => weight == 1.0) {
+      summary.add(@values[from..to].flatten())
+    } else {
+      summary.add_weighted(@values[from..to].flatten(), @weights[from..to])
+    }
+  }
+
+  summary
+}
+
+// The withdrawn rows share batches with the others, so their summary is rounded another way.
+fn remainder(kept: Rows, withdrawn: Rows, batch_rows: Size = 1000) -> Summary {
+  both = Rows { values: kept.values + withdrawn.values, weights: kept.weights + withdrawn.weights }
+  var summary = both.summary(batch_rows)
+  summary.take_out(withdrawn.summary(7))
+  summary
+}
+
+fn fit_all(summary: Summary) -> Model {
+  fit(summary, "y", Options { required: summary.columns[1..] })
+}
+
+fn reasons(model: Model) -> Text { model.left_out.map(column => "{column}").join("; ") }
+
+fn expect_plain_fit(model: Model, rows: Rows) -> plain.Fit {
+  expected = plain.fit(rows.values, 0, model.terms.map(term => position(term.name)), rows.weights)
+  for at, term in [model.intercept] + model.terms {
+    expect term.coefficient.is_near(expected.coefficients[at], term.tolerance)
+  }
+
+  expected
+}
+
+// In each column, the withdrawn rows may be up to 10^digits times as far out, or as spread out, and
+// they may be that much heavier.
+fn kept_and_withdrawn(seed: Int, digits: F64) -> (Rows, Rows) {
+  var rng = random.new(seed), units = List<(F64, F64)>(), changes = List<(F64, F64)>()
+  width = 2 + rng.below(4)
+  for _ in 0..width {
+    units.push((scale(edit rng, -60.0, 60.0), scale(edit rng, -1.0, 10.0)))
+    (shift, stretch) = (scale(edit rng, 0.0, digits), scale(edit rng, 0.0, digits))
+    changes.push((shift * F64(rng.below(2)), stretch * F64(rng.below(2))))
+  }
+
+  var kept = unweighted(draw(seed, 30 + rng.below(100), z => {
+    List.filled_by(width, at => units[at].0 * (units[at].1 + z[at] + z[11]))
+  }))
+
+  var withdrawn = unweighted(draw(~seed, 1 + rng.below(200), z => {
+    List.filled_by(width, at => units[at].0 * (units[at].1 + changes[at].0 + changes[at].1 * z[at]))
+  }))
+
+  if rng.chance(0.7) {
+    heavier = scale(edit rng, 0.0, digits)
+    for edit weight in kept.weights { weight = scale(edit rng, -8.9, -7.0) }
+    for edit weight in withdrawn.weights { weight = heavier * scale(edit rng, -8.9, -7.1) }
+  }
+
+  (kept, withdrawn)
+}
+
+test "what remains has the plain fit's predictors, coefficients and errors" (
+  seed: Int,
+  batch_rows: u8,
+) {
+  (kept, withdrawn) = kept_and_withdrawn(seed, 1.5)
+  summary = remainder(kept, withdrawn, 1 + Int(batch_rows))
+  model = fit(summary, "y")
+  expect model.terms.map(term => position(term.name)) == plain.select(kept.values, 0, kept.weights)
+
+  expected = expect_plain_fit(model, kept)
+  for at, term in [model.intercept] + model.terms {
+    expect term.standard_error.is_near(expected.standard_errors[at], 1e-7 * term.standard_error)
+  }
+
+  squares = plain.length(plain.deviations(plain.column(kept.values, 0), kept.weights)).powi(2)
+  for share in [model.r_squared, model.validate(summary).r_squared] {
+    expect share is some(explained)
+      and explained.is_near(1.0 - expected.squared_error / squares, 1e-7)
+  }
+}
+
+test "coefficients are within their tolerance when what was taken out dwarfs what remains" (
+  seed: Int,
+  batch_rows: u8,
+) {
+  (kept, withdrawn) = kept_and_withdrawn(seed, 3.5)
+  _ = expect_plain_fit(fit_all(remainder(kept, withdrawn, 1 + Int(batch_rows))), kept)
+}
+
+// Each day has three rows, and a is their time.
+fn day(number: Int) -> Rows {
+  values = draw(number, 3, z => {
+    [F64(number) / 9.0 + z[2] + z[0], 1.8e9 + 86_400.0 * (F64(number) + z[1] / 9.0), z[2]]
+  })
+
+  Rows { values, weights: [0.1, 1.0 + F64(number % 7) / 3.0, 30.0] }
+}
+
+test "a window that has slid for ten years still has the plain fit" {
+  var window = day(0).summary(3), kept = Rows { values: [], weights: [] }
+  for number in 1..3650 {
+    window.merge(day(number).summary(3))
+    if number >= 365 { window.take_out(day(number - 365).summary(2)) }
+    if number >= 3650 - 365 {
+      kept.values.append(day(number).values)
+      kept.weights.append(day(number).weights)
+    }
+  }
+
+  model = fit(window, "y")
+  expect model.rows == 3 * 365 and model.terms.size == 2
+  _ = expect_plain_fit(model, kept)
+  for term in [model.intercept] + model.terms { expect term.tolerance < 1e-4 * term.standard_error }
+}
+
+// y is 2 a and an error. Each has a mean of 0, and so has the row that comes and goes.
+test "the tolerances after a take-out are the ones that the README states" {
+  kept = unweighted(of_signs((u, v, _) => [2.0 * u + v, u]))
+  model = fit_all(remainder(kept, unweighted([[300.0, 0.0], [-300.0, 0.0]])))
+
+  // Only y is worn. Its squares are 40, and 180,000 were taken out.
+  (wear, target_sd) = ((1.0 + 2.0 * 180_000.0 / 40.0).sqrt(), 5.0.sqrt())
+  stated = 1e-13 * (wear + 2.0 / target_sd) * target_sd
+  expect model.terms[0].tolerance.is_near(stated, 1e-9 * stated)
+
+  of_intercept = 1e-13 * (wear * target_sd + 2.0) * (1.0 + 2.0 * 2.0 / 8.0).sqrt()
+  expect model.intercept.tolerance.is_near(of_intercept, 1e-9 * of_intercept)
+}
+
+// `column` has this value in the rows that remain, and only varies in the withdrawn ones.
+fn with_constant(seed: Int, column: Size, level: F64) -> (Rows, Rows) {
+  var kept = unweighted(draw(seed, 50, z => [z[0] + z[1], z[1], z[2]]))
+  for edit row in kept.values { row[column] = level }
+  (kept, unweighted(draw(~seed, 20, z => [z[0] + z[1] + z[2], z[1], z[2]])))
+}
+
+test "a candidate that only varied in what was taken out is constant, until it varies again" (
+  seed: Int,
+  batch_rows: u8,
+) {
+  (kept, withdrawn) = with_constant(seed, 2, each(0.0, 1.0, -0.3))
+  var summary = remainder(kept, withdrawn, 1 + Int(batch_rows))
+  expect reasons(fit_all(summary)) == "b is constant"
+  _ = expect_plain_fit(fit_all(summary), kept)
+
+  summary.add(withdrawn.values[..2].flatten())
+  expect fit_all(summary).terms.size == 2
+  _ = expect_plain_fit(fit_all(summary), unweighted(kept.values + withdrawn.values[..2]))
+}
+
+test "a target that only varied in what was taken out is fitted by its intercept" (seed: Int) {
+  (kept, withdrawn) = with_constant(seed, 0, each(0.0, 7.1))
+  summary = remainder(kept, withdrawn)
+  model = fit(summary, "y", Options { min_t: 0.0 })
+  expect model.terms.is_empty() and model.r_squared is none and model.residual_error < 1e-5
+  expect model.validate(summary).r_squared is none
+  _ = expect_plain_fit(model, kept)
+  _ = expect_plain_fit(fit_all(summary), kept)
+}
+
+test "held-back rows that remain give their own error, even if a predictor is constant in them" (
+  seed: Int,
+  size: u8,
+) {
+  (kept, withdrawn) = with_constant(seed, 2, each(0.0, 1.0))
+  model = fit_all(withdrawn.summary(1000))
+  rows = kept.values[..1 + Int(size) % 50]
+  errors = rows.map(row => row[0] - (model.predict(name => row[position(name)]) else F64.nan()))
+
+  validation = model.validate(remainder(unweighted(rows), withdrawn))
+  expect validation.rows == rows.size and validation.mean_error.is_near(plain.mean(errors), 1e-12)
+
+  // A lone row's errors have no spread, and then the least that the sums resolve is reported.
+  slack = if rows.size == 1 { 1e-9 } else { 1e-12 }
+  expect validation.rmse.powi(2).is_near(plain.length(errors).powi(2) / F64(rows.size), slack)
+}
+
+// The values are whole numbers, so c is exact in the rows that remain.
+test "an exact combination never enters, however far from one the withdrawn rows were" (
+  seed: Int,
+  batch_rows: u8,
+) {
+  var rng = random.new(seed)
+  far = scale(edit rng, 2.0, 6.5)
+  kept = draw(seed, 100, z => {
+    (a, b) = ((1e3 * z[1]).round(), (1e9 + 1e3 * z[2]).round())
+    [z[0] + z[1] + z[2], a, b, 3.0 * a - b]
+  })
+
+  withdrawn = draw(~seed, 100, z => [z[0], far * z[1], 1e9 + far * z[2], far * z[3] - 1e9])
+  summary = remainder(unweighted(kept), unweighted(withdrawn), 1 + Int(batch_rows))
+  expect reasons(fit_all(summary)) == "c repeats a, b"
+  expect fit(summary, "y", Options { min_t: 0.0 }).terms.size == 2
+}
+
+test "a column that's left varying by under 1e-140 is refused, as in any summary" {
+  kept = unweighted(of_signs((u, v, _) => [u, 1e-141 * v]))
+  expect fit_all(remainder(kept, unweighted([[0.0, 1e-138]]))) fails :too_small("a")
+}

@@ -7,7 +7,9 @@
 import math
 import ../sums/moments { Moments }
 import ../sums/resolution { rounding, unresolved_fraction }
-import ../sums/vector { Vector, add_lanes, lanes, plus_magnitudes, plus_multiple, plus_products }
+import ../sums/vector {
+  Vector, abs, add_lanes, lanes, plus_magnitudes, plus_multiple, plus_products,
+}
 import ./rows { Rows }
 
 // Rounded data leaves more of a combination than `unresolved_fraction`, so it has also canceled if
@@ -29,11 +31,21 @@ type Residual {
   with_target: F64,
   // The total scale of the parts that make it: the column itself and each weighted predictor.
   parts_scale: F64 = 1.0,
+  // The column's own spread, and those parts' total.
+  spread: F64,
+  parts_spread: F64,
 }
 
 // A column that's about to be predictor `number`. `steps` is its products, each divided by the
 // share that that predictor had.
-type Pivot { residual: Residual, number: Size, weights: List<Vector>, steps: List<Vector> }
+type Pivot {
+  residual: Residual,
+  number: Size,
+  weights: List<Vector>,
+  steps: List<Vector>,
+  // Each predictor's spread and then its own, or none if nothing was taken out and they're all 1.
+  spreads: List<Vector>?,
+}
 
 pub type Sweep {
   moments: read Moments,
@@ -99,14 +111,20 @@ pub fn Sweep.new(moments: Moments, target: Size, candidates: [Size]) -> Sweep {
     }
 
     places[column] = residuals.size
-    share = if scales[column] > 0.0 {
-      (moments.squares(column).sqrt() / scales[column]).powi(2)
+    spread = if scales[column] > 0.0 {
+      moments.squares(column).sqrt() / scales[column]
     } else {
       0.0
     }
 
     with_target = correlation(moments, scales, column, target)
-    residuals.push(Residual { column, share, with_target })
+    residuals.push(Residual {
+      column,
+      share: spread.powi(2),
+      with_target,
+      spread,
+      parts_spread: spread,
+    })
   }
 
   (weights, products) = (Rows.new(residuals.size), Rows.new(residuals.size))
@@ -185,7 +203,22 @@ fn Sweep.pivot(self, column: Size) -> Pivot {
   size = number.ceil_div(lanes)
   var steps = copy @products.row(place)[..size]
   for at in 0..number { steps[at / lanes][at % lanes] /= @residuals[at].share }
-  Pivot { residual: @residuals[place], number, weights: @weights.row(place)[..size], steps }
+  spreads = if @moments.removed is none { none } else { some(@spreads_with(column)) }
+  Pivot {
+    residual: @residuals[place],
+    number,
+    weights: @weights.row(place)[..size],
+    steps,
+    spreads,
+  }
+}
+
+fn Sweep.spreads_with(self, column: Size) -> List<Vector> {
+  number = @predictors.size
+  var spreads = List.filled(number / lanes + 1, [0.0; lanes])
+  for at in 0..number { spreads[at / lanes][at % lanes] = @residuals[at].spread }
+  spreads[number / lanes][number % lanes] = @residual(column).spread
+  spreads
 }
 
 // Takes out what the pivot explains, given the two columns' correlation.
@@ -207,6 +240,11 @@ inline fn Residual.remove(
   @parts_scale = 1.0 + weight.abs() + add_multiple(edit weights[..size], -weight, pivot.weights)
   weights[pivot.number / lanes][pivot.number % lanes] = weight
   products[pivot.number / lanes][pivot.number % lanes] = product
+  @parts_spread = if pivot.spreads is some(spreads) {
+    @spread + weighted_magnitudes(weights[..spreads.size], spreads)
+  } else {
+    @parts_scale
+  }
 }
 
 inline fn dot(a: [Vector], b: [Vector]) -> F64 {
@@ -225,6 +263,14 @@ inline fn weighted_squares(values: [Vector], weights: [Vector]) -> F64 {
     sum = plus_products(sum, vector, plus_products([0.0; lanes], vector, weights[at]))
   }
 
+  add_lanes(sum)
+}
+
+inline fn weighted_magnitudes(values: [Vector], weights: [Vector]) -> F64 {
+  require values.size == weights.size
+
+  var sum = [0.0; lanes]
+  for at, vector in values { sum = plus_products(sum, abs(vector), weights[at]) }
   add_lanes(sum)
 }
 
@@ -247,8 +293,8 @@ inline fn add_multiple(edit values: [Vector], factor: F64, others: [Vector]) -> 
 fn Residual.unexplained(self) -> F64 { max(@share, rounding * @parts_scale.powi(2)) }
 
 fn Residual.has_canceled(self) -> Bool {
-  bar = max(unresolved_fraction * @parts_scale, min(parts_fraction * @parts_scale, own_fraction))
-  not (@share > bar.powi(2))
+  for_rounded_data = min(parts_fraction * @parts_spread, own_fraction * @spread)
+  not (@share > max(unresolved_fraction * @parts_scale, for_rounded_data).powi(2))
 }
 
 // The further share of the target's variance that a candidate would explain if it entered.
@@ -294,7 +340,7 @@ pub fn Sweep.repeated_by(self, candidate: Size) -> List<Size>? {
 // cancel.
 simd fn Sweep.parts_of(self, repeat: Size) -> List<Size> {
   (residual, weights) = (@residual(repeat), @weights_of(repeat))
-  var parts = List<Size>(), parts_scale = 1.0
+  var parts = List<Size>(), parts_scale = 1.0, parts_spread = residual.spread
 
   // The other parts' total is kept as its product with each predictor's residual. Its share of the
   // variance is the sum of their squares, each over that residual's share.
@@ -304,16 +350,18 @@ simd fn Sweep.parts_of(self, repeat: Size) -> List<Size> {
     per_share[at / lanes][at % lanes] = 1.0 / @residuals[at].share
   }
 
-  for at in List.filled_by(weights.size, at => at).sorted_by(at => -weights[at].abs()) {
+  sizes = List.filled_by(weights.size, at => weights[at].abs() * @residuals[at].spread)
+  for at in List.filled_by(weights.size, at => at).sorted_by(at => -sizes[at]) {
     rest_share = weighted_squares(rest, per_share)
-    left = Residual { ..residual, share: residual.share + rest_share, parts_scale }
-    if left.has_canceled() and rest_share <= own_fraction.powi(2) { break }
+    left = Residual { ..residual, share: residual.share + rest_share, parts_scale, parts_spread }
+    if left.has_canceled() and rest_share <= (own_fraction * residual.spread).powi(2) { break }
 
     products = @products.row(at)
     _ = add_multiple(edit rest[..products.size], -weights[at], products)
     rest[at / lanes][at % lanes] -= weights[at] * @residuals[at].share
     parts.push(@predictors[at])
     parts_scale += weights[at].abs()
+    parts_spread += sizes[at]
   }
 
   parts

@@ -215,3 +215,22 @@ test "a column that's left varying by under 1e-140 is refused, as in any summary
   kept = unweighted(of_signs((u, v, _) => [u, 1e-141 * v]))
   expect fit_all(remainder(kept, unweighted([[0.0, 1e-138]]))) fails :too_small("a")
 }
+
+// c has a spread of 1, and a and b leave `left` of it. The parts' total spread is `parts`.
+test "the bars for a repeat in rounded data go by the rows that remain" {
+  (parts, bar) = each((100.0, 1e-3), (1500.0, 0.01))
+  left = bar * each(0.995, 1.005)
+  explained = (1.0 - left * left).sqrt()
+  gap = 2.0 * explained / (parts - 1.0)
+  rows = of_signs((u, v, w) => [u * v, u, u + gap * v, explained * v + left * w])
+
+  model = fit_all(remainder(unweighted(rows), unweighted(rows.repeat(10))))
+  expect reasons(model) == if left < bar { "c repeats a, b" } else { "" }
+}
+
+// a's part is 2% of c, but only a millionth of what was taken out of c.
+test "a repeat's parts are judged by the rows that remain" {
+  kept = unweighted(of_signs((u, v, w) => [w, u, v, 0.02 * u + v]))
+  withdrawn = unweighted([[0.0, 0.0, 0.0, 4e4], [0.0, 0.0, 0.0, -4e4]])
+  expect reasons(fit_all(remainder(kept, withdrawn))) == "c repeats a, b"
+}

@@ -1,5 +1,8 @@
 # Notes
 
+## Open question
+- Should a fit be refused whenever a take-out leaves a column with no variation that the sums can resolve? They can't tell a column that has become constant from one that a wild value has drowned. Refusing both would stop a window from being fitted once a promotion has left it, so for now the column's mean decides, as README.md says under "Taking rows out". That can call a drowned column constant.
+
 ## Rules that must always hold
 1. Every row that I add is counted exactly once, as used or as skipped, and both counts stay exact, however I batch, merge and take out.
 2. A row with a missing value, or with a weight of zero or NaN, is skipped. It changes none of my means or sums, nor the total weight.

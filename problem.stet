@@ -25,6 +25,8 @@ pub type Problem =
   | target_as_predictor
   | too_few_rows(Int)
   | too_small(Text)
+  // The rounding of rows that were taken out has drowned what remains of this column.
+  | lost_to_rounding(Text)
   | overflow
 
 Problem is Shown {
@@ -46,6 +48,8 @@ Problem is Shown {
       :target_as_predictor => "the target can't be one of its own predictors"
       :too_few_rows(needed) => "too few complete rows: it takes at least {needed}"
       :too_small(name) => "{name} varies by less than {smallest_deviation}, so scale it up"
+      :lost_to_rounding(name) =>
+        "what was taken out dwarfs what remains of {name}, so build the summary again"
       :overflow => "the answer is too large for an F64"
     }
   }

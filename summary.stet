@@ -181,8 +181,9 @@ internal fn Summary.position(self, column: Str) -> Size fails Problem {
 
 // Refuses a column that varies too little to measure, which would otherwise pass for a constant.
 internal fn Summary.check_spread(self, column: Size) fails Problem {
-  claim if fails problem { problem is :too_small(_) and @has_tiny_column() }
+  claim if fails problem { @cannot_measure(problem) }
 
+  if resolution.is_lost(@moments, column) { fail :lost_to_rounding(@columns[column]) }
   if @is_tiny(column) { fail :too_small(@columns[column]) }
 }
 
@@ -192,6 +193,13 @@ fn Summary.is_tiny(self, column: Size) -> Bool {
     and not resolution.is_unresolved(@moments, column)
 }
 
-pub spec fn Summary.has_tiny_column(self) -> Bool {
-  any column in 0..@columns.size { @moments.varies[column] and @moments.length(column) == 0.0 }
+// Whether this is true of some column. None is lost unless a used row has been taken out.
+pub spec fn Summary.cannot_measure(self, problem: Problem) -> Bool {
+  any column in 0..@columns.size {
+    match problem {
+      :too_small(_) => @moments.varies[column] and @moments.length(column) == 0.0
+      :lost_to_rounding(_) => @moments.removed is not none and resolution.is_lost(@moments, column)
+      else => false
+    }
+  }
 }

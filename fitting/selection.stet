@@ -33,8 +33,7 @@ pub spec fn Options.is_refusal(self, training: Summary, target: Str, problem: Pr
       not training.columns.has(name) and (name == target or @offers(target, name))
     :target_as_predictor => @offers(target, target)
     :too_few_rows(_) => training.rows() < @required.size + 2
-    :too_small(_) => training.has_tiny_column()
-    else => false
+    else => training.cannot_measure(problem)
   }
 }
 
@@ -220,8 +219,7 @@ fn Selection.new(training: Summary, target: Size, take candidates: List<Size>) -
   }
 
   claim if fails problem {
-    (problem is :too_few_rows(_) and training.rows() < 2)
-      or (problem is :too_small(_) and training.has_tiny_column())
+    (problem is :too_few_rows(_) and training.rows() < 2) or training.cannot_measure(problem)
   }
 
   claim if succeeds {

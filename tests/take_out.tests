@@ -105,6 +105,92 @@ test "coefficients are within their tolerance when what was taken out dwarfs wha
   _ = expect_plain_fit(fit_all(remainder(kept, withdrawn, 1 + Int(batch_rows))), kept)
 }
 
+// The root of the squares of all the rows' distances from the kept ones' mean, over theirs alone.
+fn dwarfing(kept: Rows, withdrawn: Rows, column: Int) -> F64 {
+  mean = plain.mean(plain.column(kept.values, column), kept.weights)
+  distances = plain.column(withdrawn.values, column).map(value => value - mean)
+  own = plain.length(plain.deviations(plain.column(kept.values, column), kept.weights))
+  plain.length(plain.scaled(distances, withdrawn.weights)).hypot(own) / own
+}
+
+test "beyond that, they're still within it, or else the fit is refused for a column that's lost" (
+  seed: Int,
+  batch_rows: u8,
+) {
+  (kept, withdrawn) = kept_and_withdrawn(seed, 10.0)
+  summary = remainder(kept, withdrawn, 1 + Int(batch_rows))
+  model = fit_all(summary) catch problem {
+    :lost_to_rounding(name) = problem else panic("it was refused because {problem}")
+    expect dwarfing(kept, withdrawn, position(name)) > 4e5
+      or withdrawn.weights.sum() > 4e11 * kept.weights.sum()
+    return
+  }
+
+  _ = expect_plain_fit(model, kept)
+}
+
+test "a column that a wild value has drowned is refused, and the others can still be fitted" {
+  (column, wild) = (each(0, 1), each(999_999_999.0, -1e12, 1e15))
+  kept = unweighted(draw(1, 1000, z => [40.0 + z[0] + z[1] + z[2], 9.0 + z[1], z[2]]))
+  var withdrawn = unweighted([[40.0, 9.0, 0.0]])
+  withdrawn.values[0][column] = wild
+
+  summary = remainder(kept, withdrawn)
+  expect fit(summary, "y") fails :lost_to_rounding(name) and name == names[column]
+  expect fit_all(kept.summary(1000)).validate(summary) fails :lost_to_rounding(_)
+  if column == 1 {
+    _ = expect_plain_fit(fit(summary, "y", Options { candidates: ["b"] }), kept)
+  }
+}
+
+// a's squares are 8, and its scale is twice the withdrawn rows' distance from its mean.
+test "the bars for a lost column are the ones that the README states" {
+  (mean, wear, expected) = each(
+    (1e9, 0.99e6, ""),
+    (1e9, 1.01e6, "lost"),
+    (1e9, 3.1e6, "lost"),
+    (1e9, 3.2e6, "a is constant"),
+    (1010.0, 1e7, "a is constant"),
+    (990.0, 1e7, "lost"),
+    (1.3e-6, 1e7, "lost"),
+    (0.0, 1e7, "a is constant"),
+  )
+
+  far = wear * 2.0.sqrt()
+  kept = unweighted(of_signs((u, v, _) => [u, mean + v]))
+  summary = remainder(kept, unweighted([[0.0, mean + far], [0.0, mean - far]]))
+  expect (reasons(fit_all(summary)) catch :lost_to_rounding("a") { "lost" }) == expected
+}
+
+// The heavy row is at the means, so it's only the weight that's drowned.
+test "rows whose weight is drowned are refused, until more rows are added" {
+  values = of_signs((u, v, _) => [2.0 * u + v, u])
+  kept = Rows { values, weights: List.filled(8, 1e-7) }
+  var summary = remainder(kept, Rows { values: [[0.0, 0.0]], weights: [1e9] })
+  expect summary.rows() == 8
+  expect fit(summary, "y") fails :lost_to_rounding("y")
+
+  summary.add(values.flatten())
+  _ = expect_plain_fit(fit_all(summary), unweighted(values))
+}
+
+test "taking out rows that were never put in can't crash a fit or a validation" (
+  seed: Int,
+  other_seed: Int,
+) {
+  (kept, withdrawn) = kept_and_withdrawn(seed, 10.0)
+  var rng = random.new(other_seed), stranger = copy withdrawn
+  for edit row in stranger.values {
+    for edit value in row { value *= 1.0 + rng.normal() * scale(edit rng, -16.0, 3.0) }
+  }
+
+  var summary = kept.summary(1000)
+  summary.merge(withdrawn.summary(1000))
+  summary.take_out(stranger.summary(1000)) catch :no_weight_left { return }
+  expect summary.rows() == kept.values.size
+  _ = fit_all(summary).validate(summary) catch _ { return }
+}
+
 // Each day has three rows, and a is their time.
 fn day(number: Int) -> Rows {
   values = draw(number, 3, z => {

@@ -167,7 +167,16 @@ pub fn Summary.mean(self, column: Str) -> F64? {
 
 // The used rows' sum of weight * (a - mean a) * (b - mean b), or none for an unknown column.
 pub fn Summary.cross_product(self, a: Str, b: Str) -> F64? {
-  @moments.product(try @columns.find(a), try @columns.find(b))
+  (first, second) = (try @columns.find(a), try @columns.find(b))
+
+  // A take-out leaves rounding where there should be 0. It stays in the sums, where later rows
+  // can cancel it, but isn't shown where it's plainly impossible.
+  if @moments.removed is not none {
+    if @rows() == 1 { return 0.0 }
+    if first == second { return @moments.squares(first) }
+  }
+
+  @moments.product(first, second)
 }
 
 internal fn Summary.position(self, column: Str) -> Size fails Problem {

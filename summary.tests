@@ -1,4 +1,5 @@
 import math
+import random
 import ./tests/plain
 
 fn summary_of(values: [F64]) -> Summary {
@@ -117,5 +118,92 @@ test "any mix of batches and merges agrees with lists of the rows" (steps: List<
     ys = plain.centered(plain.column(kept, 1))
     expect summary.cross_product("x", "y") is some(sum)
       and sum.is_near(math.exact_dot(xs, ys), 1e-14 * plain.length(xs) * plain.length(ys))
+  }
+}
+
+test "a take-out leaves no squares below zero, and a lone row no products" (seed: Int) {
+  var rng = random.new(seed)
+  withdrawn = List.filled_by(20, at => F64(at) + F64(seed % 1000) / 7.0)
+  for count in 1..=2 {
+    kept = copy [0.1, rng.normal(), 0.1, rng.normal()][..2 * count]
+    var summary = summary_of(kept + withdrawn)
+    summary.take_out(summary_of(withdrawn))
+    expect summary.cross_product("x", "x") is some(squares) and 0.0 <= squares < 1e-9
+    expect summary.rows() > 1 or summary.cross_product("x", "y") == 0.0
+  }
+}
+
+type Row { x: i8?, y: i8?, weight: u8 }
+
+// A take-out is of every row, or every second or third, whichever batches they came in.
+type Change = add(List<Row>) | merge(List<Row>) | take_out(Place) | take_out_remainder(Place)
+
+fn Row.values(self) -> List<F64> { [cell(@x, 1e12), cell(@y, 0.0)] }
+
+fn Summary.add_all(edit self, rows: [Row]) {
+  values = rows.flat_map(row => row.values())
+  if rows.all(row => row.weight == 1) {
+    @add(values)
+  } else {
+    @add_weighted(values, rows.map(row => F64(row.weight)))
+  }
+}
+
+fn summary_of_rows(rows: [Row]) -> Summary {
+  var summary = summary_of([])
+  summary.add_all(rows)
+  summary
+}
+
+fn remove_every(edit rows: List<Row>, stride: Place) -> List<Row> {
+  var removed = List<Row>()
+  for at in reverse 0..rows.size {
+    if at % (Int(stride) + 1) == 0 { removed.push(rows.remove(at)) }
+  }
+
+  removed
+}
+
+test "any mix of batches, merges and take-outs agrees with a list of the rows" (
+  changes: List<Change>,
+) {
+  var summary = summary_of([]), rows = List<Row>()
+  for change in changes {
+    match change {
+      :add(added) => {
+        summary.add_all(added)
+        rows.extend(added)
+      }
+      :merge(added) => {
+        summary.merge(summary_of_rows(added))
+        rows.extend(added)
+      }
+      :take_out(stride) => summary.take_out(summary_of_rows(remove_every(edit rows, stride)))
+      // What's taken out is itself what a take-out left.
+      :take_out_remainder(stride) => {
+        var leaving = summary_of_rows(rows)
+        _ = remove_every(edit rows, stride)
+        leaving.take_out(summary_of_rows(rows))
+        summary.take_out(leaving)
+      }
+    }
+
+    (kept, weights) = plain.used(rows.map(row => row.values()), rows.map(row => F64(row.weight)))
+    expect summary.rows() == kept.size and summary.skipped == rows.size - kept.size
+    expect summary.total_weight() == weights.sum()
+    if kept.is_empty() {
+      expect summary.moments == summary_of([]).moments
+      continue
+    }
+
+    // The package's own scales are the bound, as it's they that its tolerances rely on.
+    (x_scale, y_scale) = (summary.moments.scale(0), summary.moments.scale(1))
+    (xs, ys) = (plain.column(kept, 0), plain.column(kept, 1))
+    product = math.exact_dot(plain.deviations(xs, weights), plain.deviations(ys, weights))
+    expect summary.cross_product("x", "y") is some(sum)
+      and sum.is_near(product, 1e-14 * x_scale * y_scale)
+
+    size = 13.0 + y_scale * (summary.moments.turnover() / weights.sum()).sqrt()
+    expect summary.mean("y") is some(mean) and mean.is_near(plain.mean(ys, weights), 1e-14 * size)
   }
 }

@@ -148,6 +148,24 @@ pub fn Summary.merge(edit self, other: Summary) fails Problem {
 // Takes out the rows of another summary, however they got into this one. It can't tell whether they
 // ever did, so that's up to the caller.
 pub fn Summary.take_out(edit self, other: Summary) fails Problem {
+  spec before = old self
+
+  claim fails
+    == (before.columns != other.columns
+      or other.rows() > before.rows()
+      or other.skipped > before.skipped
+      or not before.moments.can_spare(other.moments))
+  claim if fails problem { before.refuses_to_take_out(other, problem) }
+  claim if fails { identical(self, before) }
+  claim @columns == before.columns
+  claim if succeeds { @rows() == before.rows() - other.rows() }
+  claim if succeeds { @skipped == before.skipped - other.skipped }
+  claim if other.rows() == 0 { identical(@moments, before.moments) }
+  claim if succeeds and other.rows() > 0 and @rows() == 0 { @moments.is_blank() }
+
+  // A fit divides by the weight of the rows that are left.
+  claim if succeeds and other.rows() > 0 and @rows() > 0 { @total_weight() > 0.0 }
+
   if @columns != other.columns { fail :different_columns }
   if other.rows() > @rows() { fail :more_used_rows }
   if other.skipped > @skipped { fail :more_skipped_rows }
@@ -155,6 +173,17 @@ pub fn Summary.take_out(edit self, other: Summary) fails Problem {
 
   @moments.take_out(other.moments)
   @skipped -= other.skipped
+}
+
+// Whether this is a true reason to refuse.
+spec fn Summary.refuses_to_take_out(self, other: Summary, problem: Problem) -> Bool {
+  match problem {
+    :different_columns => @columns != other.columns
+    :more_used_rows => other.rows() > @rows()
+    :more_skipped_rows => other.skipped > @skipped
+    :no_weight_left => 0 < other.rows() < @rows() and not @moments.can_spare(other.moments)
+    else => false
+  }
 }
 
 fn Summary.has_room_for(self, rows: Int) -> Bool { rows <= Int.max_value() - @skipped - @rows() }

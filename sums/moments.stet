@@ -25,7 +25,7 @@ pub data Moments {
 }
 
 pub fn Moments.new(width: Size) -> Moments {
-  claim result.rows == 0
+  claim result.rows == 0 and result.is_blank()
 
   Moments {
     rows: 0,
@@ -33,6 +33,15 @@ pub fn Moments.new(width: Size) -> Moments {
     varies: List.filled(width, false),
     products: List.filled(triangle(width), Precise {}),
   }
+}
+
+// Nothing is left of any row, not even its rounding.
+pub spec fn Moments.is_blank(self) -> Bool {
+  @weight is none
+    and @removed is none
+    and not @varies.has(true)
+    and (every mean in @means { mean == Precise {} })
+    and every product in @products { product == Precise {} }
 }
 
 pub fn Moments.has_width(self, width: Size) -> Bool {
@@ -130,6 +139,9 @@ fn Moments.weight_without(self, other: Moments) -> Precise? {
 pub fn Moments.take_out(edit self, other: Moments) {
   require other.rows <= @rows, @can_spare(other)
   claim @rows == old @rows - other.rows
+  claim if other.rows == 0 { identical(self, old self) }
+  claim if other.rows > 0 and @rows == 0 { @is_blank() }
+  claim if other.rows > 0 and @rows > 0 { @total_weight() > 0.0 }
 
   if other.rows == 0 { return }
   if other.rows == @rows {

@@ -33,6 +33,11 @@ fn main() {
 
     Console.print("model of {width}: {hash_of_model(summary)}")
     Console.print("weighted model of {width}: {hash_of_model(weighted)}")
+
+    var withdrawn = Summary.new(names)
+    withdrawn.add_weighted(values.last_items(4000 * width), weights.last_items(4000))
+    weighted.take_out(withdrawn)
+    Console.print("remainder of {width}: {hash(bytes.encode(weighted))} {hash_of_model(weighted)}")
   }
 }
 

@@ -33,9 +33,16 @@ fn main() {
   for _ in 0..batches { weighted.add_weighted(values, weights) }
   check(weighted, batches)
   if weighted.total_weight() != 6006.0 * F64(weighted.skipped) { panic("wrong total weight") }
+
+  // All the batches but one come back out, by a summary that was cut up another way.
+  var half = Summary.new(["y", "x", "triple"]), withdrawn = copy half
+  half.add_weighted(values[..values.size / 2], weights[..weights.size / 2])
+  for _ in 0..2 * (batches - 1) { withdrawn.merge(half) }
+  weighted.take_out(withdrawn)
+  check(weighted, 1, F64(batches) * 1e-13)
 }
 
-fn check(summary: Summary, batches: Int) {
+fn check(summary: Summary, batches: Int, error_slack: F64 = 1e-13) {
   if summary.skipped != batches * batch_rows / 5 or summary.rows() != 4 * summary.skipped {
     panic("miscounted: {summary.rows()} used and {summary.skipped} skipped")
   }
@@ -44,5 +51,5 @@ fn check(summary: Summary, batches: Int) {
   slope = model.term("x") else panic("x wasn't chosen")
   if not slope.coefficient.is_near(2.0, slope.tolerance) { panic("wrong slope") }
   if "{model.left_out[0]}" != "triple repeats x" { panic("the repeat wasn't named") }
-  if not model.validate(summary).rmse.is_near(0.5, 1e-13) { panic("wrong error") }
+  if not model.validate(summary).rmse.is_near(0.5, error_slack) { panic("wrong error") }
 }

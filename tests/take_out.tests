@@ -320,3 +320,48 @@ test "a repeat's parts are judged by the rows that remain" {
   withdrawn = unweighted([[0.0, 0.0, 0.0, 4e4], [0.0, 0.0, 0.0, -4e4]])
   expect reasons(fit_all(remainder(kept, withdrawn))) == "c repeats a, b"
 }
+
+test "a wide table's sums come apart too, and its repeat is named" {
+  width = 140
+  labels = List.filled_by(width, at => if at == 0 { "y" } else { "x{at}" })
+  var rng = random.new(1), rows = List<List<F64>>()
+  for number in 0..500 {
+    var row = List<F64>()
+    for at in 0..width {
+      row.push(if at % 4 == 3 { F64(rng.below(2)) } else { rng.normal() })
+    }
+
+    if number >= 200 { row[139] = row[1] - row[12] + row[19] }
+    rows.push(row)
+  }
+
+  var summary = Summary.new(labels.map(label => label[..])), withdrawn = copy summary
+  summary.add(rows.flatten())
+  withdrawn.add(rows[..200].flatten())
+  summary.take_out(withdrawn)
+
+  model = fit(summary, "y", Options { required: labels[1..20] + ["x138"], candidates: ["x139"] })
+  expect reasons(model) == "x139 repeats x1, x12, x19"
+
+  expected = plain.fit(rows[200..], 0, List.filled_by(19, at => Int(at) + 1) + [138])
+  for at, term in [model.intercept] + model.terms {
+    expect term.coefficient.is_near(expected.coefficients[at], term.tolerance)
+  }
+}
+
+test "the largest and smallest values and weights come out without overflow" {
+  (unit, weight) = (each(1e139, 1e-138), each(1e9, 1e-9))
+  values = of_signs((u, v, _) => [unit * (2.0 * u + v), unit * u])
+  kept = Rows { values, weights: List.filled(8, weight) }
+  var part = kept.summary(8)
+  for _ in 0..58 { part.merge(copy part) }
+
+  var summary = copy part
+  for _ in 0..100 {
+    summary.merge(part)
+    summary.take_out(part)
+  }
+
+  expect fit_all(summary).terms[0].tolerance < 1e-10
+  _ = expect_plain_fit(fit_all(summary), kept)
+}

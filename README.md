@@ -1,6 +1,6 @@
 # runfit
 
-A Stet package that fits linear models to more rows than memory holds. It reduces each batch, with SIMD, to means and centered cross products. Those summaries merge, and from them alone it chooses predictors and gives coefficients, standard errors and validation error. No row is kept or read again.
+A Stet package that fits linear models to more rows than memory holds. It reduces each batch, with SIMD, to means and centered cross products. Those summaries merge and come apart again, and from them alone it chooses predictors and gives coefficients, standard errors and validation error. No row is kept or read again.
 
 Add it to a program with `stet add DIR stats/runfit`, where DIR is this folder.
 
@@ -44,6 +44,7 @@ demo/main.stet does the same for a million taxi trips: `stet build demo/main.ste
 | `summary.add(values)` | Adds a batch. A row with a NaN in any column is skipped. |
 | `summary.add_weighted(values, weights)` | Adds a batch with one weight for each row. |
 | `summary.merge(other)` | Adds a summary that has the same columns in the same order. |
+| `summary.take_out(other)` | Takes out the rows of such a summary. |
 | `summary.rows()`, `summary.skipped` | Count the rows that were used, and those that were skipped. |
 | `summary.total_weight()` | Gives the total weight of the used rows, or 0 if there are none. |
 | `summary.mean(a)`, `summary.cross_product(a, b)` | Read the sums. |
@@ -53,7 +54,7 @@ demo/main.stet does the same for a million taxi trips: `stet build demo/main.ste
 | `model.validate(held_back)` | Gives `rows`, `rmse`, `mean_error` and `r_squared` on another summary. |
 | `model.predict(name => row.get(name))` | Predicts one row, or returns none if it lacks a predictor. |
 
-A saved summary has no checksum. Damaged bytes may read back and give a wrong model, so keep a checksum beside them, and check it before you decode. One that was saved before there were weights reads back with every weight 1, but that older package can't read what this one saves.
+A saved summary has no checksum. Damaged bytes may read back and give a wrong model, so keep a checksum beside them, and check it before you decode. One that an older package saved reads back, with every weight 1 if it's from before there were weights. But an older package can't read what this one saves.
 
 A call that's refused fails with a `Problem`. To keep squares within an F64, a value can't be beyond ±1e140, and a fitted column that varies needs a standard deviation of at least 1e-140.
 
@@ -83,6 +84,46 @@ price          -2.003914           0.125
 - A fit and its search make Σ(weight × error²) least, and `r_squared` uses the weighted sums. Multiplying every weight by one number changes no model, but for rounding.
 - A weight doesn't stand for more rows. The degrees of freedom, the rows that a fit needs and the default bar for usefulness go by the count of used rows. With n of those and k predictors, `residual_error` is that of a row of average weight: √(Σ(weight × error²) / total weight × n / (n − k − 1)).
 - A validation's `rmse`, `mean_error` and `r_squared` are weighted by the held-back rows' own weights, whether or not the training rows had any. Predicting takes no weight.
+
+## Taking rows out
+
+`take_out` is the opposite of `merge`, and takes about as long, however many rows there are: 0.1 ms at 500 columns. It doesn't matter whether the rows got in by a merge or in batches. So to keep the last 365 days, merge the new day and take out the oldest.
+
+```stet
+var days = Summary.new(["spend", "price"])
+days.add([44.0, 8.0, 42.5, 9.0, 90.0, 9.5, 39.5, 10.0, 38.0, 11.0])
+
+// The third day has to be withdrawn.
+var withdrawn = Summary.new(["spend", "price"])
+withdrawn.add([90.0, 9.5])
+days.take_out(withdrawn)
+Console.print("{days.rows()} days")
+Console.print("{runfit.fit(days, "spend")}")
+```
+```text
+4 days
+spend        coefficient  standard error
+(intercept)        60.95            2.03
+price               -2.1           0.212
+```
+
+**A summary doesn't know which rows it holds, so it's up to you to take out only rows that you put in, with the weights that they had.** Otherwise you'll get wrong answers, and may not be told.
+
+- Both row counts fall by the other summary's. If it has no used row, nothing else changes. If no used row remains, the sums are those of a new summary.
+- It's refused with `different_columns`, `more_used_rows` or `more_skipped_rows`, or with `no_weight_left` if used rows would remain with no weight or less. A total under 5e-10 counts as none, since that's half of what one row must weigh.
+
+### Limits
+
+The rows leave, but their rounding stays. That matters when they dwarf the rows that remain, in their values or their weights, and it adds up over take-outs. A summary keeps track of it, through merges and saves, as each column's *wear*:
+
+    √(1 + 2 × Q / S)
+
+S is the column's cross product with itself. Q is the weighted squares of every row that was ever taken out, measured from the present mean, and the squares that lay between each take-out's mean and the rest's. Once a window has turned over k times, a steady column's wear is about √(1 + 2k), and a timestamp's about 3k^1.5. After ten years of a 365-day window, that's 5 and 100. To clear it, build the summary again from its parts.
+
+- **Tolerances widen,** by about the square of the wear. The formulas under "Tolerance" hold with each standard deviation multiplied by its wear, also where it standardizes b and R. The one in a column's size is further multiplied by √(1 + 2 × weight taken out / total weight). The least error that a fit or a validation reports grows likewise. A cross product is good to 1e-13 of the product of its columns' √S × wear.
+- **The first bar for a repeat rises,** as each part's spread is multiplied by its wear. So an exact combination still never enters. But with a wear of 1e5, a column that differs from others by a tenth of its spread can be called a repeat.
+- **Past a wear of 1e6, the column is lost.** One value that's 2e7 standard deviations out does that to 1,000 rows. A fit or a validation that needs the column is refused with `lost_to_rounding(column)`, and its mean and cross products may be far off. Every column is lost, and the total weight may be far off, if over 5e11 times that weight was taken out.
+- **A column that has become constant** has such a wear too, and the sums can't tell the two apart. It counts as constant, and isn't refused, if its wear is past 3.2e6 and its mean is either zero but for rounding or at least 1e-4 of its standard deviation times its wear. So a promotion that has left the window is `constant`. But so is a drowned column that varied by under about 0.5% of its mean, or whose mean was drowned too, as 1,000 prices are by one of 1e17. After you withdraw values that wild, build the summary again.
 
 ## Choosing predictors
 
@@ -119,7 +160,7 @@ Each coefficient agrees with a plain least-squares fit of the same rows, weights
 
     1e-13 × (1 + Σ|b|) × Σ|row j of R⁻¹| × sd(target) / sd(predictor j)
 
-where b is the standardized coefficients and R is the predictors' correlation matrix. For up to ten moderately correlated predictors, it's under 1e-10 of that ratio of standard deviations, and it widens as predictors grow alike. It doesn't grow with the number of rows or merges, with uneven weights, or with large offsets such as timestamps.
+where b is the standardized coefficients and R is the predictors' correlation matrix. For up to ten moderately correlated predictors, it's under 1e-10 of that ratio of standard deviations, and it widens as predictors grow alike. It doesn't grow with the number of rows or merges, with uneven weights, or with large offsets such as timestamps. It does grow when rows are taken out.
 
 The intercept is the target's mean less each coefficient times its predictor's mean, so its tolerance does grow with the offsets. With k predictors, and m for each one's mean over its standard deviation, it's the sum of
 
@@ -162,17 +203,19 @@ Proved, for every call that doesn't panic:
 - A batch that's accepted raises `rows()` by exactly its number of used rows, which have no missing value and no weight of zero or NaN, and `skipped` by the rest. That's proved through the vector code, across its rounds, parts and streams.
 - The step that centers a few rows writes each used row's deviations once, and none of a skipped row's. The proof stops there, so gathering those, weighting them, multiplying them and adding them up are only tested. A batch with no used row changes no sum, nor the total weight.
 - A merge adds both row counts exactly. It's refused exactly when the columns differ or the total would pass 2⁶³ − 1.
-- A batch or a merge that's refused leaves the summary as it was.
+- A take-out lowers both row counts exactly. It's refused exactly when the columns differ, the other summary has more used or more skipped rows, or the test of the remaining weight fails, and the problem that's given is a true one. The arithmetic of that test is only tested. If the other has no used row, no sum changes. Otherwise, either used rows remain with a total weight above zero, or none does and the sums are a new summary's.
+- A batch, a merge or a take-out that's refused leaves the summary as it was.
 - `Summary.new` refuses just an empty list or a repeated name, and keeps the names in order. A summary's columns have different names. For one that's read from bytes, that's checked as it's read.
 - In a model, each candidate is either a term or named in `left_out`, just once, and no other column is either. The target is never a term, and there are at least two more rows than terms.
-- A fit is only refused for a name that isn't a column, the target as its own predictor, fewer rows than the required predictors plus two, or a column that varies too little. Measuring that variation is only tested.
+- A fit is only refused for a name that isn't a column, the target as its own predictor, fewer rows than the required predictors plus two, a column that varies too little, or one that's lost in a summary that has a record of rows taken out. Keeping that record, and measuring the variation and the loss, are only tested.
 - No predictor enters a model, even a required one, unless it passes the test for repeats against those already there. The arithmetic of that test, and bringing it up to date as each predictor enters, are only tested.
 
 Only tested:
 - All the floating-point results. The total weight, sums, coefficients, standard errors, choices of predictors and validation errors are compared with plain versions that work on the rows (tests/plain.tests), with and without weights, and the fit with NIST's certified answers for the Longley data.
 - The tolerance. tests/rounding.tests works out a batch's worst rounding, with and without weights, to first order, from the limits on the center and on the chains of additions, and fails if it passes 9e-14. Other tests check those limits with misleading samples, and with values that make rounding errors add up. What the merges and the fit add is only tested, against plain fits, and so is the intercept's tolerance. tests/tolerance.tests does that with predictors that only just escape being repeats, and tests/weights.tests with weights that span the whole range.
-- Which columns count as repeats or constants, the reason that's given for leaving a column out, the parts that a repeat is named with, that a fit is refused for a column that varies too little, and when a validation is refused.
+- The sums, wear and tolerances after a take-out. tests/take_out.tests compares them with plain fits of the rows that remain, with withdrawn rows that are up to 1e10 times as far out and as heavy, and with a window that slides for ten years.
+- Which columns count as repeats, constants or lost, the reason that's given for leaving a column out, the parts that a repeat is named with, that a fit is refused for a column that varies too little, and when a validation is refused.
 - That the bits are the same on 1, 2, 3 or 8 cores, and with or without AVX-512 (test/same-bits.sh). It takes a processor with AVX-512 to test the latter.
 - That the cell that's named as too large is the first one, which other problem a refused batch is given, and that a summary reads back from bytes, old ones too.
 
-The code that reads a batch's rows (batch, center, screen, weighting, narrow and wide in sums/) is proved never to index out of range or overflow. Elsewhere, as in the tiles, the merges and the fit, what isn't proved of that is checked at run time.
+The code that reads a batch's rows (batch, center, screen, weighting, narrow and wide in sums/) is proved never to index out of range or overflow. Elsewhere, as in the tiles, the merges, the take-outs and the fit, what isn't proved of that is checked at run time.

@@ -123,7 +123,7 @@ S is the column's cross product with itself. Q is the weighted squares of every 
 - **Tolerances widen,** by about the square of the wear. The formulas under "Tolerance" hold with each standard deviation multiplied by its wear, also where it standardizes b and R. The one in a column's size is further multiplied by √(1 + 2 × weight taken out / total weight). The least error that a fit or a validation reports grows likewise. A cross product is good to 1e-13 of the product of its columns' √S × wear.
 - **The first bar for a repeat rises,** as each part's spread is multiplied by its wear. So an exact combination still never enters. But with a wear of 1e5, a column that differs from others by a tenth of its spread can be called a repeat.
 - **Past a wear of 1e6, the column is lost.** One value that's 2e7 standard deviations out does that to 1,000 rows. A fit or a validation that needs the column is refused with `lost_to_rounding(column)`, and its mean and cross products may be far off. Every column is lost, and the total weight may be far off, if over 5e11 times that weight was taken out.
-- **A column that has become constant** has such a wear too, and the sums can't tell the two apart. It counts as constant, and isn't refused, if its wear is past 3.2e6 and its mean is either zero but for rounding or at least 1e-4 of its standard deviation times its wear. So a promotion that has left the window is `constant`. But so is a drowned column that varied by under about 0.5% of its mean, or whose mean was drowned too, as 1,000 prices are by one of 1e17. After you withdraw values that wild, build the summary again.
+- **A column that has become constant** has such a wear too, and the sums can't tell the two apart. It counts as constant, and isn't refused, if its wear is past 3.2e6 and its mean is either zero but for rounding or at least 1e-4 of its standard deviation times its wear. So a promotion that has left the window is `constant`. But so is a drowned column that varied by under 0.3% of its mean, or whose mean was drowned too, as 1,000 prices are by one of 1e17. After you withdraw values that wild, build the summary again. If just one row remains, its columns are known to be constant, and each mean only has to be zero or good to 1%.
 
 ## Choosing predictors
 

@@ -178,7 +178,7 @@ fn combined_length(moments: Moments, columns: [Size], weights: [F64]) -> F64 {
   scales = List.filled_by(moments.means.size, column => moments.scale(column))
   parts = List.filled_by(columns.size, i => weights[i] * scales[columns[i]])
   parts_scale = math.sum_of(parts, part => part.abs())
-  if parts_scale == 0.0 { return 0.0 }
+  if parts_scale == 0.0 or moments.rows == 1 { return 0.0 }
 
   fractions = parts.map(part => part / parts_scale)
   var square = 0.0

@@ -45,6 +45,9 @@ fn passes_for_constant(moments: Moments, column: Int) -> Bool {
 
   level = moments.means[column].high.abs()
   scale = moments.scale(column) / moments.total_weight().sqrt()
-  unresolved_fraction * scale <= hidden_fraction * level
-    or level <= rounding * scale * moments.turnover().sqrt()
+  doubt = rounding * scale * moments.turnover().sqrt()
+
+  // A lone row has no spread to hide, so only its mean is in doubt.
+  hidden = if moments.rows == 1 { doubt } else { unresolved_fraction * scale }
+  hidden <= hidden_fraction * level or level <= doubt
 }

@@ -273,10 +273,14 @@ test "held-back rows that remain give their own error, even if a predictor is co
 
   validation = model.validate(remainder(unweighted(rows), withdrawn))
   expect validation.rows == rows.size and validation.mean_error.is_near(plain.mean(errors), 1e-12)
+  expect validation.rmse.powi(2).is_near(plain.length(errors).powi(2) / F64(rows.size), 1e-12)
+}
 
-  // A lone row's errors have no spread, and then the least that the sums resolve is reported.
-  slack = if rows.size == 1 { 1e-9 } else { 1e-12 }
-  expect validation.rmse.powi(2).is_near(plain.length(errors).powi(2) / F64(rows.size), slack)
+test "a lone row that remains can be validated on, however near zero its values are" {
+  values = of_signs((u, v, _) => [2.0 * u + v, u])
+  model = fit_all(summarize(values))
+  validation = model.validate(remainder(unweighted([[3e-6, 1e-6]]), unweighted(values)))
+  expect validation.rmse.is_near(1e-6, 1e-14) and validation.r_squared is none
 }
 
 // The values are whole numbers, so c is exact in the rows that remain.

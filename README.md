@@ -200,22 +200,25 @@ Weights usually add 10% to 50% to a batch's time. A batch is read twice if a sam
 
 Proved, for every call that doesn't panic:
 - A batch is accepted exactly when its values make whole rows, any weights are one for each row, no used row has a value beyond ±1e140 or a weight outside 1e-9 to 1e9, and the total of rows stays within 2⁶³ − 1. A cell that's named as too large really is, and its row is used. A row that's named for its weight is the first used one whose weight is out of range.
-- A batch that's accepted raises `rows()` by exactly its number of used rows, which have no missing value and no weight of zero or NaN, and `skipped` by the rest. That's proved through the vector code, across its rounds, parts and streams.
-- The step that centers a few rows writes each used row's deviations once, and none of a skipped row's. The proof stops there, so gathering those, weighting them, multiplying them and adding them up are only tested. A batch with no used row changes no sum, nor the total weight.
+- A batch that's accepted raises `rows()` by exactly its number of used rows, which have no missing value and no weight of zero or NaN, and `skipped` by the rest.
+- A skipped row adds to no sum. That's proved for a batch with no used row, which changes no sum, nor the total weight. For other batches only the first step is proved: it copies each used row once, as distances from a center, and leaves out the skipped ones. The rest of the summing is only tested.
 - A merge adds both row counts exactly. It's refused exactly when the columns differ or the total would pass 2⁶³ − 1.
-- A take-out lowers both row counts exactly. It's refused exactly when the columns differ, the other summary has more used or more skipped rows, or the test of the remaining weight fails, and the problem that's given is a true one. The arithmetic of that test is only tested. If the other has no used row, no sum changes. Otherwise, either used rows remain with a total weight above zero, or none does and the sums are a new summary's.
+- A take-out lowers both row counts exactly. If the other summary has no used row, no sum changes. Otherwise, either used rows remain with a total weight above zero, or none does and the sums are a new summary's.
+- A take-out is refused exactly when the columns differ, the other summary has more used or more skipped rows, or used rows would remain and the package finds no weight left. The problem that's given is one that applies.
 - A batch, a merge or a take-out that's refused leaves the summary as it was.
 - `Summary.new` refuses just an empty list or a repeated name, and keeps the names in order. A summary's columns have different names. For one that's read from bytes, that's checked as it's read.
 - In a model, each candidate is either a term or named in `left_out`, just once, and no other column is either. The target is never a term, and there are at least two more rows than terms.
-- A fit is only refused for a name that isn't a column, the target as its own predictor, fewer rows than the required predictors plus two, a column that varies too little, or one that's lost in a summary that has a record of rows taken out. Keeping that record, and measuring the variation and the loss, are only tested.
-- No predictor enters a model, even a required one, unless it passes the test for repeats against those already there. The arithmetic of that test, and bringing it up to date as each predictor enters, are only tested.
+- A fit is only refused for a name that isn't a column, the target as its own predictor, fewer rows than the required predictors plus two, or a column that the package finds to be lost or to vary too little. It's only tested that the fit needs that last column, and names it rightly.
+- No predictor enters a model, even a required one, if the package finds that it repeats those already there.
+
+Where a rule says "the package finds", it's proved that the package acts on what it finds, but not that the finding is right. That comes from rounded sums, and is only tested. After a take-out it can be wrong, as "Limits" above and REVIEWS.md show.
 
 Only tested:
 - All the floating-point results. The total weight, sums, coefficients, standard errors, choices of predictors and validation errors are compared with plain versions that work on the rows (tests/plain.tests), with and without weights, and the fit with NIST's certified answers for the Longley data.
 - The tolerance. tests/rounding.tests works out a batch's worst rounding, with and without weights, to first order, from the limits on the center and on the chains of additions, and fails if it passes 9e-14. Other tests check those limits with misleading samples, and with values that make rounding errors add up. What the merges and the fit add is only tested, against plain fits, and so is the intercept's tolerance. tests/tolerance.tests does that with predictors that only just escape being repeats, and tests/weights.tests with weights that span the whole range.
 - The sums, wear and tolerances after a take-out. tests/take_out.tests compares them with plain fits of the rows that remain, with withdrawn rows that are up to 1e10 times as far out and as heavy, and with a window that slides for ten years.
-- Which columns count as repeats, constants or lost, the reason that's given for leaving a column out, the parts that a repeat is named with, that a fit is refused for a column that varies too little, and when a validation is refused.
+- Which columns count as repeats, constants or lost, that none is lost unless rows were taken out, the reason that's given for leaving a column out, the parts that a repeat is named with, that a fit is refused for a column that varies too little, and when a validation is refused.
 - That the bits are the same on 1, 2, 3 or 8 cores, and with or without AVX-512 (test/same-bits.sh). It takes a processor with AVX-512 to test the latter.
 - That the cell that's named as too large is the first one, which other problem a refused batch is given, and that a summary reads back from bytes, old ones too.
 
-The code that reads a batch's rows (batch, center, screen, weighting, narrow and wide in sums/) is proved never to index out of range or overflow. Elsewhere, as in the tiles, the merges, the take-outs and the fit, what isn't proved of that is checked at run time.
+The code that reads a batch's rows (batch, center, screen, weighting, narrow and wide in sums/) is proved never to index out of range or overflow an integer. Elsewhere, as in multiplying wide tables, merging, taking out and fitting, such a slip would be caught at run time, with a panic.

@@ -47,3 +47,33 @@ README.md or NOTES.md names each of these. I tried them, and each gives a mislea
 6. **A real predictor can be called a repeat or a constant without any take-out.** With daily start times in seconds, and end times 0 to 30 seconds later, "end repeats start", though the duration explains nearly all of the target. The cube of the years 2000 to 2020 repeats the year and its square. A column that's 1e16 or 1e16 + 2 is constant.
 7. **A copy with a huge offset enters.** With x from 0 to 1 and x + 1e12 both required, a slope of 1 became 56 and −55, though with standard errors of 89.
 8. **The search misses predictors that only help together.** For a target that's the small difference of two columns, it took neither, where requiring both gives an `r_squared` of 0.9999.
+
+## 2027-01-07, of 22598b8
+
+The code is the same as above, so I looked where that review didn't, again from a caller of my own. The store days and s(i, j) are as above.
+- 65,000 fits with no take-out, at scales from 1e-125 to 1e120, with offsets, weights and the options. I compared their standard errors, validations and predictions with exact fractions, and checked the printed tables and that the search left out nothing useful. All were right, but for the least error in gap 1.
+- 158,000 fits of summaries that were merged with, or had taken out of them, the results of other take-outs, with a save at each step. Row counts were exact, and no coefficient was off by over 0.4% of its tolerance.
+- Batches of up to 400,000 rows or 2,000 columns, with a third of the rows skipped in one run. The cross products that I sampled were right to 2e-15. A value that's too large in the last used row was named rightly.
+- Builds from before weights and before take-outs. Their summaries read back, and they refuse newer ones. 1,500 fits and their validations have the same bits as before take-outs.
+- Summaries of 3,000 columns saved and read back, a summary merged with and taken out of itself, and 32 tasks at once. All were fine.
+
+### Bugs, worst first
+
+**1. Keeping a checkpoint up to date by take-outs drops a real predictor, and then gets every fit refused, within 44 rounds.** It needs no odd value, and only takes out rows that were put in.
+- Input: `live` and `checkpoint` each start with store days 0 to 99. In each round, add the next 100 days to `live`. Find what's new by taking `checkpoint` out of a copy of `live`, and merge that difference into `checkpoint`. Validate a model of `spend` on the difference, and fit `spend` on `checkpoint`.
+- Right: `checkpoint` holds the same rows as `live`, so it gives the same model. In round 43, `promo` is 0.5019995, at 16 standard errors. The ticket says that I can "validate on, add to, merge, save and take out of the result, as with any summary". Counting each row once for each time that it was taken out, README.md's formula gives `spend` a wear of 6.6 by then, and a column is only lost past 1e6.
+- Got: the tolerances about double each round. That of `price` is 0.013 in round 38, for 4.7e-13 from `live`. From round 39, the validation is refused with `lost_to_rounding`. In round 43, the fit is accepted, with "promo explains too little" and an intercept of 60.163, for 59.998. From round 44, the fit is refused as lost too. Yet in each of those rounds, and in round 60, `checkpoint`'s cross products equal `live`'s exactly.
+
+**2. Columns that have decayed to almost zero make `add` up to 75 times slower.**
+- Input: a carry-over, such as an advertisement's, that starts at 100 and is multiplied by 0.9 each hour. Within a year it's 2.5e-323, and stays there. Give some columns that value in every other row, and 0 in the rest, as for stores that never had the advertisement. The other columns are random, from 0 to 1.
+- Right: about the time of any other batch of that size. These values are allowed, and if the columns had ordinary values in an earlier batch, the fit is accepted. README.md's "Speed" names no such case.
+- Got: a million rows of 500 columns, in batches of 10,000, took 74 s with 125 such columns, and 1.0 s with none. 100 million rows of 40 columns, in batches of 100,000, took 15.5 s with just one, and 1.3 s with none. That's on a Xeon with AVX-512.
+
+### Known gaps, for the owner to decide
+
+1. **The least error that sums can resolve is reported as if it were measured, with no take-out at all.** README.md gives that floor for "a perfect fit", but it also reaches fits that aren't perfect, their searches and their validations. No field says that it was reached.
+   - For i = 0 to 1,023, take `departure` = 1.8e9 + 30,000 i, which is a year in seconds, `rain` = s(i, 1), and `arrival` = departure + 600 + 0.3 × rain + s(i, 1023) / 100. A plain fit has an error of 0.010, and `rain` at 950 standard errors. The package gives 5.6, and "rain explains too little". With 0.5 × rain it enters, but validating on the same rows gives an `rmse` of 5.61, where predicting each gives 0.010. NOTES.md's rule 5 makes no exception for that.
+   - The floor adds up over predictors, so the negative `r_squared` of the first review's bug 2 doesn't need a take-out. For j = 0 to 63, require 4000 u, 4000 u + v and 50 v + w, where u, v and w are s(i, 3j + 1), s(i, 3j + 2) and s(i, 3j + 3). The target is the sum of the w's, plus s(i, 1023) / 10. No column is called a repeat, and `r_squared` is −0.024, for 0.9998. With j = 0 to 9, it's 0.840, for 0.999.
+2. **A validation is refused for a predictor that has died away.** Add `ads` = 100 / 2^i to the store days' `spend`, fit it on `price` and `ads` for days 0 to 499, and validate on days 500 to 599. That's refused with "ads varies by less than 1e-140, so scale it up", though the column can't move any prediction. With zeros in its place, `rmse` is 0.990522. README.md and NOTES.md give this limit for a fit, and don't say that held-back rows have it too.
+
+A smaller thing: `too_few_rows` only ever asks for one more row. With 10 required predictors and 3 rows, it says "it takes at least 4", and it takes 12.

@@ -1,54 +1,10 @@
-// A store's days, whose spend is an average over 1 to 256 customers.
+// The cases on weights and take-outs that were worked out for a store's days.
 
 import bytes
 import runfit { Model, Options, Summary, fit }
-
-fn price(day: Int) -> F64 { 8.0 + F64(day % 11) / 4.0 }
-
-fn promo(day: Int) -> F64 { F64(Int(day % 3 == 0)) }
-
-fn spend(day: Int) -> F64 {
-  60.0 - 2.0 * price(day) + promo(day) / 2.0 + 4.0 * F64(day % 7 - 3) / 2.0.powi(day % 5)
-}
-
-fn customers(day: Int) -> F64 { 4.0.powi(day % 5) }
-
-fn days(from: Int, to: Int) -> List<Int> { List.filled_by(to - from, at => from + at) }
-
-fn values(some_days: [Int]) -> List<F64> {
-  some_days.map(day => copy [spend(day), price(day), promo(day)][..]).flatten()
-}
-
-fn unweighted(some_days: [Int]) -> Summary {
-  var summary = Summary.new(["spend", "price", "promo"])
-  summary.add(values(some_days))
-  summary
-}
-
-fn weighted(some_days: [Int], weight: fn(Int) -> F64, batch_rows: Size = 1000) -> Summary {
-  var summary = unweighted([])
-  for batch in some_days.chunks(batch_rows) {
-    summary.add_weighted(values(batch), batch.map(weight))
-  }
-
-  summary
-}
-
-fn by_customers() -> Summary { weighted(days(0, 1000), customers) }
-
-// Whether a number rounds to this figure, at the places that it shows.
-fn shows(number: F64?, figure: Str) -> Bool {
-  places = (figure.cut('.').1 else "").size
-  number?.to_fixed(places) == figure
-}
-
-fn expect_figures(numbers: [F64], figures: [Str]) {
-  expect numbers.size == figures.size
-  for at, number in numbers { expect shows(number, figures[at]) }
-}
-
-fn coefficients(model: Model) -> List<F64> {
-  ([model.intercept] + model.terms).map(term => term.coefficient)
+import ./store_days {
+  between, by_customers, coefficients, customers, days, expect_figures, price, shows, spend,
+  unweighted, values, weighted,
 }
 
 fn standard_errors(model: Model) -> List<F64> {
@@ -194,8 +150,6 @@ test "taking out a used row and a skipped one leaves the sums worked out by hand
   expect_figures(coefficients(model), ["0.7000000", "2.200000"])
   expect shows(model.term("x")?.standard_error, "0.4242641")
 }
-
-fn between(from: Int, to: Int) -> Summary { weighted(days(from, to), customers, 2000) }
 
 fn expect_model_from_day_100(summary: Summary) {
   expect summary.rows() == 900 and summary.total_weight() == 61_380.0

@@ -3,41 +3,12 @@
 import random
 import runfit { Model, Options, Summary, fit }
 import ./plain
+import ./remainders { Rows, reasons, remainder, unweighted }
 import ./samples { draw, names, of_signs, position, scale, summarize }
-
-data Rows { values: List<List<F64>>, weights: List<F64> }
-
-fn unweighted(values: [List<F64>]) -> Rows {
-  Rows { values, weights: List.filled(values.size, 1.0) }
-}
-
-fn Rows.summary(self, batch_rows: Size) -> Summary {
-  var summary = Summary.new(names[..@values[0].size].map(name => name[..]))
-  for from in 0..@values.size by batch_rows {
-    to = min(from + batch_rows, @values.size)
-    if @weights[from..to].all(weight => weight == 1.0) {
-      summary.add(@values[from..to].flatten())
-    } else {
-      summary.add_weighted(@values[from..to].flatten(), @weights[from..to])
-    }
-  }
-
-  summary
-}
-
-// The withdrawn rows share batches with the others, so their summary is rounded another way.
-fn remainder(kept: Rows, withdrawn: Rows, batch_rows: Size = 1000) -> Summary {
-  both = Rows { values: kept.values + withdrawn.values, weights: kept.weights + withdrawn.weights }
-  var summary = both.summary(batch_rows)
-  summary.take_out(withdrawn.summary(7))
-  summary
-}
 
 fn fit_all(summary: Summary) -> Model {
   fit(summary, "y", Options { required: summary.columns[1..] })
 }
-
-fn reasons(model: Model) -> Text { model.left_out.map(column => "{column}").join("; ") }
 
 fn expect_plain_fit(model: Model, rows: Rows) -> plain.Fit {
   expected = plain.fit(rows.values, 0, model.terms.map(term => position(term.name)), rows.weights)

@@ -1,0 +1,53 @@
+// A store's days, whose spend is an average over 1 to 256 customers.
+
+import runfit { Model, Summary }
+
+pub fn price(day: Int) -> F64 { 8.0 + F64(day % 11) / 4.0 }
+
+pub fn promo(day: Int) -> F64 { F64(Int(day % 3 == 0)) }
+
+pub fn spend(day: Int) -> F64 {
+  60.0 - 2.0 * price(day) + promo(day) / 2.0 + 4.0 * F64(day % 7 - 3) / 2.0.powi(day % 5)
+}
+
+pub fn customers(day: Int) -> F64 { 4.0.powi(day % 5) }
+
+pub fn days(from: Int, to: Int) -> List<Int> { List.filled_by(to - from, at => from + at) }
+
+pub fn values(some_days: [Int]) -> List<F64> {
+  some_days.map(day => copy [spend(day), price(day), promo(day)][..]).flatten()
+}
+
+pub fn unweighted(some_days: [Int]) -> Summary {
+  var summary = Summary.new(["spend", "price", "promo"])
+  summary.add(values(some_days))
+  summary
+}
+
+pub fn weighted(some_days: [Int], weight: fn(Int) -> F64, batch_rows: Size = 1000) -> Summary {
+  var summary = unweighted([])
+  for batch in some_days.chunks(batch_rows) {
+    summary.add_weighted(values(batch), batch.map(weight))
+  }
+
+  summary
+}
+
+pub fn by_customers() -> Summary { weighted(days(0, 1000), customers) }
+
+pub fn between(from: Int, to: Int) -> Summary { weighted(days(from, to), customers, 2000) }
+
+// Whether a number rounds to this figure, at the places that it shows.
+pub fn shows(number: F64?, figure: Str) -> Bool {
+  places = (figure.cut('.').1 else "").size
+  number?.to_fixed(places) == figure
+}
+
+pub fn expect_figures(numbers: [F64], figures: [Str]) {
+  expect numbers.size == figures.size
+  for at, number in numbers { expect shows(number, figures[at]) }
+}
+
+pub fn coefficients(model: Model) -> List<F64> {
+  ([model.intercept] + model.terms).map(term => term.coefficient)
+}

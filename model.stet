@@ -31,6 +31,9 @@ pub type Model {
   pub readonly left_out: List<LeftOut>,
   // The estimated standard deviation of the error of a row of average weight.
   pub readonly residual_error: F64,
+  // Whether the sums can't resolve that error to 1%, so that it's only an upper bound. So then are
+  // the standard errors.
+  pub readonly error_is_bound: Bool,
   // The share of the target's variance that's explained, or none if the target is constant.
   pub readonly r_squared: F64?,
   // Predictions start from the training means. Starting from the intercept would lose digits.
@@ -44,6 +47,8 @@ pub data Validation {
   rows: Int,
   // The root of the mean squared error.
   rmse: F64,
+  // Whether the sums can't resolve that to 1%, so that it's only an upper bound.
+  error_is_bound: Bool,
   mean_error: F64,
   // Below 0 if these rows' own mean would predict them better. It's none if their target is
   // constant.
@@ -84,6 +89,7 @@ pub fn of(training: Summary, take choice: Choice) -> Model {
     terms,
     left_out,
     residual_error: unit_error / (training.total_weight() / F64(training.rows())).sqrt(),
+    error_is_bound: false,
     r_squared: if length > 0.0 { 1.0 - solution.unexplained / length.powi(2) } else { none },
     target_mean: training.moments.means[target],
     predictor_means: solution.predictors.map(column => training.moments.means[column]),
@@ -169,7 +175,7 @@ pub fn Model.validate(self, held_back: Summary) -> Validation fails Problem {
   r_squared = if varies { some(1.0 - (rmse / spread).powi(2)) } else { none }
   if not rmse.is_finite() or not (r_squared else 0.0).is_finite() { fail :overflow }
 
-  Validation { rows: held_back.rows(), rmse, mean_error, r_squared }
+  Validation { rows: held_back.rows(), rmse, error_is_bound: false, mean_error, r_squared }
 }
 
 // The length of a weighted sum of centered columns, or the least that sums can resolve. Its parts

@@ -31,4 +31,13 @@ pub fn remainder(kept: Rows, withdrawn: Rows, batch_rows: Size = 1000) -> Summar
   summary
 }
 
+// What's left after a row is merged in and taken out again.
+pub fn withdrawing(before: Summary, row: [F64]) -> Summary {
+  var summary = copy before, lone = Summary.new(before.columns)
+  lone.add(row)
+  summary.merge(lone)
+  summary.take_out(lone)
+  summary
+}
+
 pub fn reasons(model: Model) -> Text { model.left_out.map(column => "{column}").join("; ") }

@@ -24,6 +24,17 @@ pub fn of_signs(make: fn(F64, F64, F64) -> List<F64>) -> List<List<F64>> {
   List.filled_by(8, at => make(signs[at % 2], signs[at / 2 % 2], signs[at / 4]))
 }
 
+// Columns of signs that are uncorrelated over rows 0 to 1,023, and each have a spread of 1.
+pub fn sign(row: Int, column: Int) -> F64 {
+  if u64(row & column).count_ones() % 2 == 1 { -1.0 } else { 1.0 }
+}
+
+pub fn tabulate(columns: [Text], count: Size, make: fn(Int) -> List<F64>) -> Summary {
+  var summary = Summary.new(columns)
+  summary.add(List.filled_by(count, row => make(row)).flatten())
+  summary
+}
+
 // A number from 10^low to 10^high.
 pub fn scale(edit rng: random.Rng, low: F64, high: F64) -> F64 {
   10.0.pow(low + (high - low) * rng.float())

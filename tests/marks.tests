@@ -1,8 +1,11 @@
 // An error is within 1% of the plain one, or else it's marked and no less.
 
-import runfit { Options, Summary, fit }
-import ./remainders { reasons, withdrawing }
-import ./samples { sign, tabulate }
+import math
+import random
+import runfit { Model, Options, Summary, fit }
+import ./plain
+import ./remainders { Rows, reasons, remainder, unweighted, withdrawing }
+import ./samples { draw, of_signs, position, scale, sign, summarize, tabulate }
 import ./store_days { between, by_customers, customers, days, price, promo, shows }
 
 fn expect_honest(error: F64, is_bound: Bool, plain_error: F64) {
@@ -67,4 +70,101 @@ test "a validation is marked after a wild value is withdrawn from the held-back 
   model = fit(by_customers(), "spend")
   validation = model.validate(withdrawing(between(1000, 1100), [5e7, 8.0, 0.0]))
   expect validation.error_is_bound and validation.rmse >= 0.981099
+}
+
+// The noise may be far below what sums resolve, and b may nearly repeat a. c is no use.
+fn hard_rows(seed: Int, shape: Int) -> Rows {
+  var rng = random.new(shape)
+  (noise, gap) = (scale(edit rng, -9.0, 0.0), scale(edit rng, -4.0, 0.0))
+  (slope, offset) = (rng.normal(), scale(edit rng, -1.0, 3.0))
+  var rows = unweighted(draw(seed, 10 + rng.below(100), z => {
+    [z[1] + slope * z[2] + noise * z[0], offset + z[1], z[1] + gap * z[2], z[3]]
+  }))
+
+  if rng.chance(0.5) {
+    for edit weight in rows.weights { weight = scale(edit rng, -5.0, -3.0) }
+  }
+
+  rows
+}
+
+// Mostly a row comes and goes, which may be wild in any column, or far heavier than the rest.
+fn worn(rows: Rows, seed: Int) -> Summary {
+  var rng = random.new(seed), wild = copy rows.values[0]
+  if rng.chance(0.3) { return rows.summary(1 + rng.below(100)) }
+  for edit value in wild {
+    if rng.chance(0.5) { value += scale(edit rng, -3.0, 6.0) }
+  }
+
+  weight = if rng.chance(0.3) { scale(edit rng, 0.0, 9.0) } else { rows.weights[0] }
+  remainder(rows, Rows { values: [wild], weights: [weight] }, 1 + rng.below(100))
+}
+
+fn plain_rmse(model: Model, rows: Rows) -> F64 {
+  squares = rows.values.map(row => {
+    (row[0] - (model.predict(name => row[position(name)]) else panic("it's complete"))).powi(2)
+  })
+
+  plain.mean(squares, rows.weights).sqrt()
+}
+
+test "a model's error is the plain one or is marked, whatever its rows and their history" (
+  seed: Int,
+  history: Int,
+) {
+  rows = hard_rows(seed, ~seed)
+  options = each(Options {}, Options { required: ["a", "b"] })
+  model = fit(worn(rows, history), "y", options) catch :lost_to_rounding(_) { return }
+
+  expected = plain.fit(rows.values, 0, model.terms.map(term => position(term.name)), rows.weights)
+  average_weight = math.exact_sum(rows.weights) / F64(model.rows)
+  error = (expected.squared_error / F64(expected.spare_rows) / average_weight).sqrt()
+  expect_honest(model.residual_error, model.error_is_bound, error)
+  expect model.r_squared is some(share) and 0.0 <= share <= 1.0
+
+  for column in model.left_out {
+    expect "{column}"
+      != if model.error_is_bound {
+        "{column.name} explains too little"
+      } else {
+        "{column.name} may be hidden by rounding"
+      }
+  }
+}
+
+test "so is a validation's, however far the held-back rows are from the training rows" (
+  seed: Int,
+  history: Int,
+) {
+  model = fit(hard_rows(seed, ~seed).summary(1000), "y", Options { required: ["a", "b"] })
+  var rows = hard_rows(seed ^ 1, ~seed)
+  miss = each(0.0, 1e-6, 1.0)
+  for edit row in rows.values { row[0] += miss }
+
+  validation = model.validate(worn(rows, history)) catch :lost_to_rounding(_) { return }
+  expect_honest(validation.rmse, validation.error_is_bound, plain_rmse(model, rows))
+}
+
+// y is a and an error, so 1 + Σ|b| is 2. Marking every error would pass the tests above.
+test "an error is marked just where the README says, and is then little more than the plain one" {
+  (ratio, floor) = (each(0.0, 0.99, 1.01), 2.0 * 1e-13.sqrt())
+  noise = ratio * 7.125 * floor
+  summary = summarize(of_signs((u, v, _) => [u + noise * v, u]))
+  model = fit(summary, "y")
+  validation = model.validate(summary)
+  expect model.error_is_bound == (ratio < 1.0) and validation.error_is_bound == (ratio < 1.0)
+
+  expected = if ratio < 1.0 { noise.hypot(floor) } else { noise }
+  expect validation.rmse.is_near(expected, 1e-3 * expected)
+  expect (model.residual_error * 0.75.sqrt()).is_near(expected, 1e-3 * expected)
+}
+
+// The slope is only nearly a third, and multiplying by it rounds away what that misses by.
+test "a miss that's lost in the rounding of a far prediction is marked" {
+  model = fit(summarize(of_signs((u, _, _) => [u, 3.0 * u])), "y")
+  far = 2.0.powi(60)
+  miss = model.terms[0].coefficient.mul_add(3.0 * far, -far).abs()
+  validation = model.validate(summarize([[far, 3.0 * far]]))
+  expect miss > 0.0
+  expect_honest(validation.rmse, validation.error_is_bound, miss)
 }

@@ -49,9 +49,9 @@ demo/main.stet does the same for a million taxi trips: `stet build demo/main.ste
 | `summary.total_weight()` | Gives the total weight of the used rows, or 0 if there are none. |
 | `summary.mean(a)`, `summary.cross_product(a, b)` | Read the sums. |
 | `bytes.encode(summary)`, `bytes.try_decode<Summary>(data)` | Keep a summary for later, or send it elsewhere. |
-| `runfit.fit(training, target, options)` | Returns a `Model`, with `intercept`, `terms`, `left_out`, `residual_error` and `r_squared`. |
+| `runfit.fit(training, target, options)` | Returns a `Model`, with `intercept`, `terms`, `left_out`, `residual_error`, `error_is_bound` and `r_squared`. |
 | `model.term(name)` | Gives a predictor's `coefficient`, `standard_error` and `tolerance`. |
-| `model.validate(held_back)` | Gives `rows`, `rmse`, `mean_error` and `r_squared` on another summary. |
+| `model.validate(held_back)` | Gives `rows`, `rmse`, `error_is_bound`, `mean_error` and `r_squared` on another summary. |
 | `model.predict(name => row.get(name))` | Predicts one row, or returns none if it lacks a predictor. |
 
 A saved summary has no checksum. Damaged bytes may read back and give a wrong model, so keep a checksum beside them, and check it before you decode. One that an older package saved reads back, with every weight 1 if it's from before there were weights. But an older package can't read what this one saves.
@@ -120,14 +120,14 @@ The rows leave, but their rounding stays. That matters when they dwarf the rows 
 
 S is the column's cross product with itself. Q is the weighted squares of every row that was ever taken out, measured from the present mean, and the squares that lay between each take-out's mean and the rest's. Once a window has turned over k times, a steady column's wear is about √(1 + 2k), and a timestamp's about 3k^1.5. After ten years of a 365-day window, that's 5 and 100. To clear it, build the summary again from its parts.
 
-- **Tolerances widen,** by about the square of the wear. The formulas under "Tolerance" hold with each standard deviation multiplied by its wear, also where it standardizes b and R. The one in a column's size is further multiplied by √(1 + 2 × weight taken out / total weight). The least error that a fit or a validation reports grows likewise. A cross product is good to 1e-13 of the product of its columns' √S × wear.
+- **Tolerances widen,** by about the square of the wear. The formulas under "Tolerance" hold with each standard deviation multiplied by its wear, also where it standardizes b and R. The one in a column's size is further multiplied by √(1 + 2 × weight taken out / total weight). The error that rounding can hide grows likewise, so more errors are marked. A cross product is good to 1e-13 of the product of its columns' √S × wear.
 - **The first bar for a repeat rises,** as each part's spread is multiplied by its wear. So an exact combination still never enters. But with a wear of 1e5, a column that differs from others by a tenth of its spread can be called a repeat.
 - **Past a wear of 1e6, the column is lost.** One value that's 2e7 standard deviations out does that to 1,000 rows. A fit or a validation that needs the column is refused with `lost_to_rounding(column)`, and its mean and cross products may be far off. Every column is lost, and the total weight may be far off, if over 5e11 times that weight was taken out.
 - **A column that has become constant** has such a wear too, and the sums can't tell the two apart. It counts as constant, and isn't refused, if its wear is past 3.2e6 and its mean is either zero but for rounding or at least 1e-4 of its standard deviation times its wear. So a promotion that has left the window is `constant`. But so is a drowned column that varied by under 0.3% of its mean, or whose mean was drowned too, as 1,000 prices are by one of 1e17. After you withdraw values that wild, build the summary again. If just one row remains, its columns are known to be constant, and each mean only has to be zero or good to 1%.
 
 ## Choosing predictors
 
-`fit` keeps adding the candidate that explains the most, while its coefficient would be more than max(2, √ln rows) standard errors from zero, and further from it than its `tolerance`. Every other candidate is named in `left_out`, as `constant`, `repeats(columns)`, `not_useful` or `no_room`. Held-back rows never guide the choice.
+`fit` keeps adding the candidate that explains the most, while its coefficient would be more than max(2, √ln rows) standard errors from zero, and further from it than its `tolerance`. Every other candidate is named in `left_out`, as `constant`, `repeats(columns)`, `not_useful`, `rounding` or `no_room`. Held-back rows never guide the choice.
 
 | `Options` field | Meaning |
 |-|-|
@@ -170,7 +170,17 @@ The intercept is the target's mean less each coefficient times its predictor's m
 
 where a column's size is |mean| + sd. The first line is for rounding in the cross products. That moves nearly alike predictors' coefficients in opposite directions, and their errors cancel in R⁻¹ m as they do in the intercept. The second is for the fit's own rounding of each coefficient, which needn't cancel, and the third is for the means and the subtraction.
 
-Sums can't resolve an error below 3.2e-7 × (1 + Σ|b|) × sd(target). So a perfect fit reports about that much error, with standard errors to match, and not zero.
+### Errors that the sums can't resolve
+
+A model's `residual_error` and a validation's `rmse` are within 1% of what the rows themselves give, unless `error_is_bound` is true. Such a *marked* error is the most that the rows could give, and theirs may be far less.
+
+Rounding can hide an error of 3.2e-7 × (1 + Σ|b|) × sd(target). An error is marked when it's under about 7 times that, and the square of that amount is then added to its own. So a perfect fit is marked, and reports about that much error. A validation is also marked if rounding in the means could move it by 1%, as when its rows are very far from the training rows and are still predicted almost exactly.
+
+- A marked model's standard errors are upper bounds too, and it prints a line that says so. Its coefficients keep their tolerances.
+- It leaves candidates out for `rounding` in place of `not_useful`, since their use may be hidden. The search takes the error as measured, or as the amount above if that's more. So a term that it adds can show as little as 0.7 of the bar for usefulness.
+- `r_squared` goes by the marked error, so the rows' own may be higher. A model's is never below 0.
+
+To resolve a smaller error, make the parts smaller: fit a trip's duration, and not its arrival from its departure.
 
 ## Speed
 

@@ -8,7 +8,7 @@ import ./problem { Problem }
 import ./summary { Summary }
 import ./sums/moments { Moments }
 import ./sums/precise { Precise }
-import ./sums/resolution { rounding }
+import ./sums/resolution { Estimate, rounding }
 
 pub data Term {
   name: Text,
@@ -70,7 +70,14 @@ pub fn of(training: Summary, take choice: Choice) -> Model {
   // The standard deviation of the error of a row of weight 1.
   unit_error = scales[target] * (solution.unexplained / F64(spare_rows)).sqrt()
 
+  // A bound on the error can pass the target's whole spread, but a fit never leaves more than that.
   length = resolution.relative_length(training.moments, target)
+  r_squared = if length > 0.0 {
+    some(max(1.0 - solution.unexplained / length.powi(2), 0.0))
+  } else {
+    none
+  }
+
   terms = List.filled_by(solution.predictors.size, at => {
     column = solution.predictors[at]
     to_units = scales[target] / scales[column]
@@ -89,8 +96,8 @@ pub fn of(training: Summary, take choice: Choice) -> Model {
     terms,
     left_out,
     residual_error: unit_error / (training.total_weight() / F64(training.rows())).sqrt(),
-    error_is_bound: false,
-    r_squared: if length > 0.0 { 1.0 - solution.unexplained / length.powi(2) } else { none },
+    error_is_bound: solution.is_bound,
+    r_squared,
     target_mean: training.moments.means[target],
     predictor_means: solution.predictors.map(column => training.moments.means[column]),
   }
@@ -163,28 +170,43 @@ pub fn Model.validate(self, held_back: Summary) -> Validation fails Problem {
   for column in columns { held_back.check_spread(column) }
 
   moments = held_back.moments
-  var mean_error = 0.0
+  var mean_error = 0.0, doubt = 0.0
   for i, a in columns {
-    mean_error += weights[i] * moments.means[a].minus(training_means[i])
+    gap = weights[i] * moments.means[a].minus(training_means[i])
+    mean_error += gap
+
+    // The mean is rounded, and so is each step that adds up the gaps.
+    doubt += weights[i].abs() * resolution.mean_doubt(moments, a)
+      + F64(columns.size + 2) * F64.epsilon() * gap.abs()
   }
 
   root_weight = held_back.total_weight().sqrt()
-  rmse = mean_error.hypot(combined_length(moments, columns, weights) / root_weight)
+  length = combined_length(moments, columns, weights)
+  error = Estimate {
+    value: mean_error.hypot(length.value / root_weight),
+    least: mean_error.hypot(length.least / root_weight) - doubt,
+    most: mean_error.hypot(length.most / root_weight) + doubt,
+  }
+
+  error_is_bound = not error.is_resolved()
+  rmse = if error_is_bound { error.most } else { error.value }
   spread = moments.length(columns[0]) / root_weight
   varies = resolution.relative_length(moments, columns[0]) > 0.0
   r_squared = if varies { some(1.0 - (rmse / spread).powi(2)) } else { none }
   if not rmse.is_finite() or not (r_squared else 0.0).is_finite() { fail :overflow }
 
-  Validation { rows: held_back.rows(), rmse, error_is_bound: false, mean_error, r_squared }
+  Validation { rows: held_back.rows(), rmse, error_is_bound, mean_error, r_squared }
 }
 
-// The length of a weighted sum of centered columns, or the least that sums can resolve. Its parts
-// are scaled before they're squared, since squares in the data's units could round to 0.
-fn combined_length(moments: Moments, columns: [Size], weights: [F64]) -> F64 {
+// The length of a weighted sum of centered columns. Its parts are scaled before they're squared,
+// since squares in the data's units could round to 0.
+fn combined_length(moments: Moments, columns: [Size], weights: [F64]) -> Estimate {
   scales = List.filled_by(moments.means.size, column => moments.scale(column))
   parts = List.filled_by(columns.size, i => weights[i] * scales[columns[i]])
   parts_scale = math.sum_of(parts, part => part.abs())
-  if parts_scale == 0.0 or moments.rows == 1 { return 0.0 }
+  if parts_scale == 0.0 or moments.rows == 1 {
+    return Estimate { value: 0.0, least: 0.0, most: 0.0 }
+  }
 
   fractions = parts.map(part => part / parts_scale)
   var square = 0.0
@@ -194,10 +216,12 @@ fn combined_length(moments: Moments, columns: [Size], weights: [F64]) -> F64 {
     }
   }
 
-  parts_scale * max(square, rounding).sqrt()
+  Estimate { value, least, most } = resolution.length_of(moments, square, 1.0)
+  Estimate { value: parts_scale * value, least: parts_scale * least, most: parts_scale * most }
 }
 
-// A table of the terms, and a line for each candidate that was left out.
+// A table of the terms, a line if the error is only a bound, and one for each candidate that was
+// left out.
 Model is Shown {
   fn text(self) -> Text {
     var cells: List<List<Text>> = [[@target, "coefficient", "standard error"]]
@@ -205,8 +229,13 @@ Model is Shown {
       cells.push([term.name, rounded(term.coefficient, 7), rounded(term.standard_error, 3)])
     }
 
-    lines = unicode.format_table(cells, [:left, :right, :right])
-    lines.trim_end() + @left_out.map(column => "\nleft out: {column}").join("")
+    var lines: Text = unicode.format_table(cells, [:left, :right, :right]).trim_end()
+    if @error_is_bound {
+      lines.add("\nrounding: the error is at most about {rounded(@residual_error, 3)}, ")
+      lines.add("and the standard errors are upper bounds too")
+    }
+
+    lines + @left_out.map(column => "\nleft out: {column}").join("")
   }
 }
 

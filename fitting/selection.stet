@@ -43,6 +43,8 @@ pub type Reason =
   // It's a linear combination of these columns.
   | repeats(List<Text>)
   | not_useful
+  // It doesn't seem useful, but the model's error is only an upper bound, which could hide its use.
+  | rounding
   // The search stopped early, at `max_added` or because there were too few rows to go on.
   | no_room
 
@@ -54,6 +56,7 @@ LeftOut is Shown {
       :constant => "{@name} is constant"
       :repeats(names) => "{@name} repeats {names.join(", ")}"
       :not_useful => "{@name} explains too little"
+      :rounding => "{@name} may be hidden by rounding"
       :no_room => "{@name} had no room"
     }
   }
@@ -159,7 +162,9 @@ pub fn select(training: Summary, target: Str, options: Options) -> Choice fails 
 
   reason = selection.add_useful(options)
   solution = selection.sweep.solution()
-  selection.leave_out_rest(reason)
+  selection.leave_out_rest(
+    if reason is :not_useful and solution.is_bound { :rounding } else { reason }
+  )
   Choice { solution, left_out: selection.left_out() }
 }
 

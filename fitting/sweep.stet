@@ -385,7 +385,9 @@ pub data Solution {
   predictors: List<Size>,
   scales: List<F64>,
   weights: List<F64>,
+  // The share of the target that's left, or the most that could be if the sums can't resolve it.
   unexplained: F64,
+  is_bound: Bool,
   parts_scale: F64,
   // The inverse of the predictors' correlation matrix, row by row.
   inverse: List<F64>,
@@ -395,12 +397,17 @@ pub fn Sweep.solution(self) -> Solution {
   claim result.target == @target and result.predictors == @predictors
 
   residual = @residual(@target)
+  left = resolution.length_of(@moments, residual.share, residual.parts_scale)
+
+  // A constant target is known to have no error.
+  is_bound = @scales[@target] > 0.0 and not left.is_resolved()
   Solution {
     target: @target,
     predictors: @predictors,
     scales: @scales,
     weights: @weights_of(@target),
-    unexplained: residual.unexplained(),
+    unexplained: if is_bound { left.most.powi(2) } else { residual.unexplained() },
+    is_bound,
     parts_scale: residual.parts_scale,
     inverse: @inverse(),
   }

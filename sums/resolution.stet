@@ -11,6 +11,9 @@ pub const rounding = 1e-13
 // Its square is 10 times `rounding`, so rounding can't make an exact repeat look new.
 pub const unresolved_fraction = 1e-6
 
+// An error is resolved if the rows' own can't be further from it than this fraction.
+const error_fraction = 0.01
+
 // An unresolved column passes for a constant if the spread that it could hide is at most this
 // fraction of its mean.
 const hidden_fraction = 0.01
@@ -45,9 +48,33 @@ fn passes_for_constant(moments: Moments, column: Int) -> Bool {
 
   level = moments.means[column].high.abs()
   scale = moments.scale(column) / moments.total_weight().sqrt()
-  doubt = rounding * scale * moments.turnover().sqrt()
+  doubt = mean_doubt(moments, column)
 
   // A lone row has no spread to hide, so only its mean is in doubt.
   hidden = if moments.rows == 1 { doubt } else { unresolved_fraction * scale }
   hidden <= hidden_fraction * level or level <= doubt
+}
+
+// How far rounding may have moved a column's mean.
+pub fn mean_doubt(moments: Moments, column: Int) -> F64 {
+  rounding * moments.scale(column) / moments.total_weight().sqrt() * moments.turnover().sqrt()
+}
+
+// An error as the sums give it, and the least and the most that the rows themselves could give.
+pub data Estimate { value: F64, least: F64, most: F64 }
+
+pub fn Estimate.is_resolved(self) -> Bool {
+  (1.0 - error_fraction) * @most <= @value <= (1.0 + error_fraction) * @least
+}
+
+// The length of a combination of columns, from its squares and the total scale of its parts. When
+// they cancel only rounding is left, which may be negative. An error is such a length over the root
+// of the total weight, so its bounds allow for the rounding in that too.
+pub fn length_of(moments: Moments, squares: F64, parts_scale: F64) -> Estimate {
+  (doubt, weight_doubt) = (rounding * parts_scale.powi(2), rounding * moments.turnover())
+  Estimate {
+    value: max(squares, doubt).sqrt(),
+    least: (max(squares - doubt, 0.0) / (1.0 + weight_doubt)).sqrt(),
+    most: ((max(squares, 0.0) + doubt) / max(1.0 - weight_doubt, 0.0)).sqrt(),
+  }
 }

@@ -25,7 +25,9 @@ test "an arrival's error is too small beside a year of departures, and is marked
   model = fit(summary, "y")
   expect model.error_is_bound and model.residual_error >= 0.010014
   expect reasons(model) == "rain may be hidden by rounding"
-  expect "{model}".contains("\nrounding: the error is at most {model.residual_error.to_fixed(2)}")
+  expect "{model}".contains(
+    "\nrounding: the error is at most about {model.residual_error.to_fixed(2)}"
+  )
   expect model.validate(summary).error_is_bound
 }
 

@@ -1,3 +1,4 @@
+import math
 import random
 import runfit { LeftOut, Model, Options, Summary, fit }
 import ./plain
@@ -61,13 +62,29 @@ test "a candidate enters just when its own term would clear the bar, at any scal
     [z[1] + z[2] + effect * z[3] + noise * z[0], z[1], z[1] + gap * z[2], z[3]]
   }))
 
-  term = fit(summary, "y", Options { required: ["a", "b", "c"] }).terms[2]
-  t = term.coefficient.abs() / term.standard_error
+  model = fit(summary, "y", Options { required: ["a", "b", "c"] })
+  term = model.terms[2]
+  t = term.coefficient.abs() / term.standard_error * bound_over_estimate(model, summary)
   for (min_t, expected) in [(0.99 * t, "a b c"), (1.01 * t, "a b")] {
     // Rounding may be all there is to a coefficient that's so near zero.
     if expected == "a b c" and term.coefficient.abs() <= term.tolerance { continue }
     expect chosen(fit(summary, "y", Options { required: ["a", "b"], min_t })) == expected
   }
+}
+
+// A marked error's squares have all that rounding could hide added to them. The search goes by the
+// larger of the two alone.
+fn bound_over_estimate(model: Model, summary: Summary) -> F64 {
+  if not model.error_is_bound { return 1.0 }
+  parts = length(summary, "y")
+    + math.sum_of(model.terms, term => term.coefficient.abs() * length(summary, term.name))
+  hidden = 1e-13 * parts.powi(2)
+  bound = model.residual_error.powi(2) * F64(model.rows - model.terms.size - 1)
+  (bound / max(bound - hidden, hidden)).sqrt()
+}
+
+fn length(summary: Summary, name: Str) -> F64 {
+  (summary.cross_product(name, name) else panic("no column is named {name}")).sqrt()
 }
 
 // A number from 1 down to 10^-digits.

@@ -1,8 +1,10 @@
 // A fit is refused, and doesn't guess, when a take-out's rounding could be what it's looking at.
 
+import random
 import runfit { Options, Summary, fit }
-import ./remainders { reasons, withdrawing }
-import ./samples { tabulate }
+import ./plain
+import ./remainders { reasons, remainder, unweighted, withdrawing }
+import ./samples { draw, names, scale, summarize, tabulate }
 import ./store_days { between, by_customers, customers, days, price, promo, shows, spend, weighted }
 
 test "a withdrawn fill value gets the fit refused, however wild it is" {
@@ -59,4 +61,56 @@ test "a lost column only stops a validation whose error it could move" {
   expect model.validate(withdrawing(held_back, [44.0, 8.0, 999_999_999.0])) fails :lost_to_rounding(
     "promo"
   )
+}
+
+// y and a each vary, around zero or far from it, and one has a value of any size that comes and
+// goes.
+fn with_wild_value(seed: Int) -> (List<List<F64>>, List<F64>, Size) {
+  var rng = random.new(seed)
+  (column, level) = (rng.below(2), scale(edit rng, -1.0, 12.0) * F64(rng.below(2)))
+  rows = draw(seed, 20 + rng.below(50), z => [level + z[0] + z[1], level + z[1]])
+  var wild = copy rows[0]
+  wild[column] += rng.normal() * scale(edit rng, 0.0, if rng.chance(0.7) { 12.0 } else { 130.0 })
+  (rows, wild, column)
+}
+
+// By the README's formula. The gap's term is nearly the wild value's square again.
+fn wear_of(values: [F64], wild: F64) -> F64 {
+  (count, distance) = (F64(values.size), wild - plain.mean(values))
+  taken_out = distance.powi(2) * (1.0 + count / (count + 1.0))
+  (1.0 + 2.0 * taken_out / plain.length(plain.centered(values)).powi(2)).sqrt()
+}
+
+test "a column that varies is never taken for a constant, and is lost just past a wear of 1e6" (
+  seed: Int,
+) {
+  (rows, wild, column) = with_wild_value(seed)
+  wear = wear_of(plain.column(rows, column), wild[column])
+  model = fit(withdrawing(summarize(rows), wild), "y", Options { required: ["a"] }) catch problem {
+    expect problem == :lost_to_rounding(names[column]) and wear > 0.99e6
+    return
+  }
+
+  expect wear < 1.01e6 and model.terms.size == 1 and model.r_squared is not none
+}
+
+test "a validation is never marked for a lost column, and has no r_squared for a lost target" (
+  seed: Int,
+) {
+  (rows, wild, column) = with_wild_value(seed)
+  is_lost = wear_of(plain.column(rows, column), wild[column]) > 1.01e6
+
+  // A model that misses by far more has an error that even a lost column can't move.
+  miss = each(0.0, 1e4)
+  training: List<List<F64>> = rows.map(row => [row[0] + miss, row[1]])
+  model = fit(summarize(training), "y", Options { required: ["a"] })
+  validation = model.validate(withdrawing(summarize(rows), wild)) catch problem {
+    expect problem == :lost_to_rounding(names[column])
+    expect wear_of(plain.column(rows, column), wild[column]) > 0.99e6
+    expect miss == 0.0 or (wild[column] - rows[0][column]).abs() > 1e8
+    return
+  }
+
+  expect not (is_lost and validation.error_is_bound)
+  expect not (is_lost and column == 0 and validation.r_squared is not none)
 }

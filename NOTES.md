@@ -1,8 +1,5 @@
 # Notes
 
-## Open question
-- Should a fit be refused whenever a take-out leaves a column with no variation that the sums can resolve? They can't tell a column that has become constant from one that a wild value has drowned. Refusing both would stop a window from being fitted once a promotion has left it, so for now the column's mean decides, as README.md says under "Taking rows out". That can call a drowned column constant.
-
 ## Rules that must always hold
 1. Every row that I add is counted exactly once, as used or as skipped, and both counts stay exact, however I batch, merge and take out.
 2. A row with a missing value, or with a weight of zero or NaN, is skipped. It changes none of my means or sums, nor the total weight.
@@ -15,6 +12,7 @@
 9. The same batches, merges and take-outs give me the same bits on any number of cores, with or without AVX-512.
 10. A weight says how precise a row is, and doesn't stand for more rows. Multiplying every weight by one number changes no model, but for rounding.
 11. A model's or a validation's error that isn't marked is within 1% of what the rows themselves give, and one that's marked is no less. No model's `r_squared` is below 0.
+12. A column whose variation a take-out has drowned is never called constant.
 
 ## Other rules
 - Of two copies, the later column is the repeat, unless the caller requires that one. If both are required, the first in `required` is kept.
@@ -26,7 +24,7 @@
 - A repeat is named as one even if what it repeats was left out too. But at most rows − 2 columns are searched for its parts, the model's first, so with more candidates than that, a repeat of a later one is left out for another reason.
 - A combination of more than about nine tenths as many columns as there are rows could match by chance. So a column that only such a combination matches is left out as `no_room`, `not_useful` or `rounding`, and isn't called a repeat.
 - A column that varies by under 1e-140 is refused by a fit, even if it would count as constant.
-- A constant target is fitted by its intercept, with no error, no mark and no `r_squared`. If it only became constant by a take-out, its error is marked.
+- A constant target is fitted by its intercept, with no error, no mark and no `r_squared`. If it only became constant by a take-out, it's lost.
 - A held-back summary needs only the model's target and predictors, in any order, and at least one used row.
 - A prediction or a validation whose arithmetic overflows is refused, and never returned as an infinity or a NaN.
 - A take-out with several faults is refused for the first of these: the columns, the used rows, the skipped rows, the weight.

@@ -122,12 +122,14 @@ S is the column's cross product with itself. Q is the weighted squares of every 
 
 - **Tolerances widen,** by about the square of the wear. The formulas under "Tolerance" hold with each standard deviation multiplied by its wear, also where it standardizes b and R. The one in a column's size is further multiplied by √(1 + 2 × weight taken out / total weight). The error that rounding can hide grows likewise, so more errors are marked. A cross product is good to 1e-13 of the product of its columns' √S × wear.
 - **The first bar for a repeat rises,** as each part's spread is multiplied by its wear. So an exact combination still never enters. But with a wear of 1e5, a column that differs from others by a tenth of its spread can be called a repeat.
-- **Past a wear of 1e6, the column is lost.** One value that's 2e7 standard deviations out does that to 1,000 rows. A fit or a validation that needs the column is refused with `lost_to_rounding(column)`, and its mean and cross products may be far off. Every column is lost, and the total weight may be far off, if over 5e11 times that weight was taken out.
-- **A column that has become constant** has such a wear too, and the sums can't tell the two apart. It counts as constant, and isn't refused, if its wear is past 3.2e6 and its mean is either zero but for rounding or at least 1e-4 of its standard deviation times its wear. So a promotion that has left the window is `constant`. But so is a drowned column that varied by under 0.3% of its mean, or whose mean was drowned too, as 1,000 prices are by one of 1e17. After you withdraw values that wild, build the summary again. If just one row remains, its columns are known to be constant, and each mean only has to be zero or good to 1%.
+- **Past a wear of 1e6, the column is lost,** whatever its mean. One value that's 2e7 standard deviations out does that to 1,000 rows, and 208 days do it to the timestamp in an hour's window of minutes. A fit that has the column as its target or a candidate is refused with `lost_to_rounding(column)`, and its mean and cross products may be far off. Every column is lost, and the total weight may be far off, if over 5e11 times that weight was taken out.
+- **A column that has become constant is lost too,** since the sums can't tell it from one that's drowned. So is a promotion that has left the window. A column that was constant in every row, those that left included, is still `constant`.
+- **To fit without lost candidates,** set `leave_out_lost`, and they're named in `left_out` as `lost`. The model may then lack a predictor that matters. A lost target or required predictor is refused anyway.
+- **A lost column only stops a validation** that needs it and whose error would be marked. A lost target gives no `r_squared`.
 
 ## Choosing predictors
 
-`fit` keeps adding the candidate that explains the most, while its coefficient would be more than max(2, √ln rows) standard errors from zero, and further from it than its `tolerance`. Every other candidate is named in `left_out`, as `constant`, `repeats(columns)`, `not_useful`, `rounding` or `no_room`. Held-back rows never guide the choice.
+`fit` keeps adding the candidate that explains the most, while its coefficient would be more than max(2, √ln rows) standard errors from zero, and further from it than its `tolerance`. Every other candidate is named in `left_out`, as `constant`, `repeats(columns)`, `not_useful`, `rounding`, `no_room` or `lost`. Held-back rows never guide the choice.
 
 | `Options` field | Meaning |
 |-|-|
@@ -135,6 +137,7 @@ S is the column's cross product with itself. Q is the weighted squares of every 
 | `candidates` | The columns to choose more from, which by default are all but the target. With `[]` you get a plain fit of `required`. |
 | `max_added` | The most predictors to add to the required ones. |
 | `min_t` | Another bar for usefulness, in standard errors. |
+| `leave_out_lost` | Leaves out a candidate that's lost to a take-out, where by default the fit is refused. |
 
 Any such search can miss predictors that only help together, so require those. The standard errors are the usual ones, which assume independent errors, of equal variance where the weights are equal, and don't allow for the search.
 

@@ -51,7 +51,7 @@ pub data Validation {
   error_is_bound: Bool,
   mean_error: F64,
   // Below 0 if these rows' own mean would predict them better. It's none if their target is
-  // constant.
+  // constant, or lost to a take-out.
   r_squared: F64?,
 }
 
@@ -71,9 +71,9 @@ pub fn of(training: Summary, take choice: Choice) -> Model {
   unit_error = scales[target] * (solution.unexplained / F64(spare_rows)).sqrt()
 
   // A bound on the error can pass the target's whole spread, but a fit never leaves more than that.
-  length = resolution.relative_length(training.moments, target)
-  r_squared = if length > 0.0 {
-    some(max(1.0 - solution.unexplained / length.powi(2), 0.0))
+  r_squared = if scales[target] > 0.0 {
+    spread = training.moments.length(target) / scales[target]
+    some(max(1.0 - solution.unexplained / spread.powi(2), 0.0))
   } else {
     none
   }
@@ -167,7 +167,7 @@ pub fn Model.validate(self, held_back: Summary) -> Validation fails Problem {
   training_means = [@target_mean] + @predictor_means
 
   if held_back.rows() == 0 { fail :too_few_rows(1) }
-  for column in columns { held_back.check_spread(column) }
+  for column in columns { held_back.check_not_tiny(column) }
 
   moments = held_back.moments
   var mean_error = 0.0, doubt = 0.0
@@ -188,10 +188,15 @@ pub fn Model.validate(self, held_back: Summary) -> Validation fails Problem {
     most: mean_error.hypot(length.most / root_weight) + doubt,
   }
 
+  // A lost column does no harm while its part is too small to move the error.
   error_is_bound = not error.is_resolved()
+  if error_is_bound {
+    for column in columns { held_back.check_not_lost(column) }
+  }
+
   rmse = if error_is_bound { error.most } else { error.value }
   spread = moments.length(columns[0]) / root_weight
-  varies = resolution.relative_length(moments, columns[0]) > 0.0
+  varies = spread > 0.0 and not resolution.is_lost(moments, columns[0])
   r_squared = if varies { some(1.0 - (rmse / spread).powi(2)) } else { none }
   if not rmse.is_finite() or not (r_squared else 0.0).is_finite() { fail :overflow }
 

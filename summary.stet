@@ -217,18 +217,23 @@ internal fn Summary.position(self, column: Str) -> Size fails Problem {
   @columns.find(column) else fail :unknown_column(column)
 }
 
-// Refuses a column that varies too little to measure, which would otherwise pass for a constant.
-internal fn Summary.check_spread(self, column: Size) fails Problem {
+internal fn Summary.check_not_lost(self, column: Size) fails Problem {
   claim if fails problem { @cannot_measure(problem) }
 
   if resolution.is_lost(@moments, column) { fail :lost_to_rounding(@columns[column]) }
+}
+
+// Refuses a column that varies too little to measure, which would otherwise pass for a constant.
+internal fn Summary.check_not_tiny(self, column: Size) fails Problem {
+  claim if fails problem { @cannot_measure(problem) }
+
   if @is_tiny(column) { fail :too_small(@columns[column]) }
 }
 
 fn Summary.is_tiny(self, column: Size) -> Bool {
   @moments.varies[column]
     and @moments.length(column) == 0.0
-    and not resolution.is_unresolved(@moments, column)
+    and not resolution.is_lost(@moments, column)
 }
 
 // Whether this is true of some column. None is lost unless a used row has been taken out.

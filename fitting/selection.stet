@@ -19,6 +19,9 @@ pub data Options {
   // A candidate is useful if its coefficient would be more than this many standard errors from
   // zero. The default is the square root of ln(rows), as in BIC, but at least 2.
   min_t: Threshold? = none,
+  // Whether a candidate that's lost to a take-out is left out, where it would get the fit refused.
+  // A lost target or required predictor is refused either way.
+  leave_out_lost: Bool = false,
 }
 
 // Whether a fit of `target` with these options considers this column.
@@ -47,6 +50,8 @@ pub type Reason =
   | rounding
   // The search stopped early, at `max_added` or because there were too few rows to go on.
   | no_room
+  // The rounding of rows that were taken out keeps the sums from judging it.
+  | lost
 
 pub data LeftOut { name: Text, reason: Reason }
 
@@ -58,6 +63,7 @@ LeftOut is Shown {
       :not_useful => "{@name} explains too little"
       :rounding => "{@name} may be hidden by rounding"
       :no_room => "{@name} had no room"
+      :lost => "{@name} is lost to a take-out's rounding"
     }
   }
 }
@@ -151,6 +157,7 @@ pub fn select(training: Summary, target: Str, options: Options) -> Choice fails 
   if candidates.has(target_at) { fail :target_as_predictor }
 
   var selection = Selection.new(training, target_at, candidates)
+  selection.refuse_lost(options)
   spec start = selection
   for at, column in required {
     invariant selection.follows(start) and selection.sweep.predictors.size <= at
@@ -241,7 +248,8 @@ fn Selection.new(training: Summary, target: Size, take candidates: List<Size>) -
   }
 
   if training.rows() < 2 { fail :too_few_rows(2) }
-  for column in [target] + candidates { training.check_spread(column) }
+  training.check_not_lost(target)
+  for column in [target] + candidates { training.check_not_tiny(column) }
 
   var selection = Selection {
     sweep: Sweep.new(training.moments, target, candidates),
@@ -253,6 +261,16 @@ fn Selection.new(training: Summary, target: Size, take candidates: List<Size>) -
 
   selection.drop_repeats()
   selection
+}
+
+// Refuses the fit if it can't do without a candidate that's been found to be lost.
+fn Selection.refuse_lost(self, options: Options) fails Problem {
+  for column, name in @names {
+    if @reasons[column] is some(:lost)
+        and (not options.leave_out_lost or options.required.has(name)) {
+      fail :lost_to_rounding(name)
+    }
+  }
 }
 
 // Adds candidates one at a time, and returns the reason that it stopped.
@@ -345,7 +363,9 @@ fn Selection.drop_repeats(edit self) {
     }
 
     parts = @sweep.repeated_by(column) else continue
-    @reasons[column] = if parts.is_empty() {
+    @reasons[column] = if @sweep.is_lost(column) {
+      :lost
+    } else if parts.is_empty() {
       :constant
     } else if @could_match_by_chance(parts.size) {
       :no_room

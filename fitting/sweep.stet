@@ -335,6 +335,8 @@ pub fn Sweep.repeated_by(self, candidate: Size) -> List<Size>? {
   if @residual(candidate).has_canceled() { @parts_of(candidate).sorted() } else { none }
 }
 
+pub fn Sweep.is_lost(self, candidate: Size) -> Bool { resolution.is_lost(@moments, candidate) }
+
 // A repeat's largest parts, as many as it takes for it to repeat just those and for the rest to
 // make up little of it. The rest are judged together, as small ones add up and large ones can
 // cancel.

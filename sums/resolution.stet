@@ -14,45 +14,13 @@ pub const unresolved_fraction = 1e-6
 // An error is resolved if the rows' own can't be further from it than this fraction.
 const error_fraction = 0.01
 
-// An unresolved column passes for a constant if the spread that it could hide is at most this
-// fraction of its mean.
-const hidden_fraction = 0.01
-
-// Whether a column's variation has all been taken out, as far as the sums can tell.
-pub fn is_unresolved(moments: Moments, column: Int) -> Bool {
-  moments.removed is not none
-    and moments.squares(column).sqrt() < unresolved_fraction * moments.scale(column)
-}
-
-// A column's length as a fraction of its scale, or 0 if it has no measurable spread.
-pub fn relative_length(moments: Moments, column: Int) -> F64 {
-  length = moments.length(column)
-  if length == 0.0 or is_unresolved(moments, column) { 0.0 } else { length / moments.scale(column) }
-}
-
-// Whether so much was taken out that the sums no longer describe a column's remaining rows. That's
-// so for every column if rounding could be a tenth of the total weight.
+// Whether so much was taken out that the sums no longer describe a column's remaining rows. They
+// can't tell if it has become constant or been drowned. Every column is lost if rounding could be a
+// tenth of the total weight.
 pub fn is_lost(moments: Moments, column: Int) -> Bool {
   if moments.removed is none { return false }
   if not (moments.turnover() * unresolved_fraction.powi(2) <= 1.0) { return true }
-  is_unresolved(moments, column) and not passes_for_constant(moments, column)
-}
-
-// The sums can't tell a constant from a spread that rounding has drowned, so this goes by the mean.
-// Either it dwarfs any such spread, or it's zero but for rounding, as an unused indicator's is.
-fn passes_for_constant(moments: Moments, column: Int) -> Bool {
-  // Squares that are more than rounding show that it isn't one.
-  if moments.product(column, column).abs().sqrt() > rounding.sqrt() * moments.scale(column) {
-    return false
-  }
-
-  level = moments.means[column].high.abs()
-  scale = moments.scale(column) / moments.total_weight().sqrt()
-  doubt = mean_doubt(moments, column)
-
-  // A lone row has no spread to hide, so only its mean is in doubt.
-  hidden = if moments.rows == 1 { doubt } else { unresolved_fraction * scale }
-  hidden <= hidden_fraction * level or level <= doubt
+  moments.squares(column).sqrt() < unresolved_fraction * moments.scale(column)
 }
 
 // How far rounding may have moved a column's mean.

@@ -1,25 +1,74 @@
 // A fit is refused, and doesn't guess, when a take-out's rounding could be what it's looking at.
 
 import random
-import runfit { Options, Summary, fit }
+import runfit { LeftOut, Options, Summary, fit }
 import ./plain
 import ./remainders { reasons, remainder, unweighted, withdrawing }
 import ./samples { draw, names, scale, summarize, tabulate }
-import ./store_days { between, by_customers, customers, days, price, promo, shows, spend, weighted }
+import ./store_days {
+  between, by_customers, coefficients, customers, days, expect_figures, price, promo, shows, spend,
+  weighted,
+}
+
+const lenient = Options { leave_out_lost: true }
 
 test "a withdrawn fill value gets the fit refused, however wild it is" {
   summary = withdrawing(by_customers(), [44.0, each(1e15, 1e20, 3.4e38), 0.0])
   expect fit(summary, "spend") fails :lost_to_rounding("price")
+  expect fit(summary, "spend", Options { ..lenient, required: ["price"] }) fails :lost_to_rounding(
+    "price"
+  )
+
+  model = fit(summary, "spend", lenient)
+  expect_figures(coefficients(model), ["41.493564", "0.5001508"])
+  expect model.left_out == [LeftOut { name: "price", reason: :lost }]
 }
 
 test "so does one in the target" {
   summary = withdrawing(by_customers(), [1e20, 8.0, 0.0])
-  expect fit(summary, "spend") fails :lost_to_rounding("spend")
+  expect fit(summary, "spend", each(Options {}, lenient)) fails :lost_to_rounding("spend")
 }
 
 test "a drowned column isn't taken for a constant because its mean is large" {
   summary = tabulate(["y", "pressure"], 1000, day => [spend(day), 1004.0 + price(day)])
   expect fit(withdrawing(summary, [44.0, 99_999_999.0]), "y") fails :lost_to_rounding("pressure")
+}
+
+// There's no promotion from day 300 on.
+fn hundred_days(number: Int) -> Summary {
+  some_days = days(100 * number, 100 * number + 100)
+  rows: List<List<F64>> = some_days.map(day => {
+    running = if day < 300 { promo(day) } else { 0.0 }
+    [spend(day) - (promo(day) - running) / 2.0, price(day), running, 100.0 * price(day)]
+  })
+
+  var summary = Summary.new(["spend", "price", "promo", "cents"])
+  summary.add_weighted(rows.flatten(), some_days.map(customers))
+  summary
+}
+
+fn ten_hundreds(first: Int) -> Summary {
+  var summary = hundred_days(first)
+  for number in first + 1..first + 10 { summary.merge(hundred_days(number)) }
+  summary
+}
+
+test "a window that a promotion has left is fitted if lost candidates may be left out" {
+  var window = ten_hundreds(0)
+  for oldest in 0..5 {
+    window.merge(hundred_days(oldest + 10))
+    window.take_out(hundred_days(oldest))
+  }
+
+  expect fit(window, "spend") fails :lost_to_rounding("promo")
+
+  (model, afresh) = (fit(window, "spend", lenient), fit(ten_hundreds(5), "spend"))
+  expect reasons(model) == "promo is lost to a take-out's rounding; cents repeats price"
+  expect reasons(afresh) == "promo is constant; cents repeats price"
+  for fitted in [model, afresh] {
+    expect_figures(coefficients(fitted), ["60.041685", "-2.0047339"])
+    expect shows(fitted.residual_error, "0.970043") and not fitted.error_is_bound
+  }
 }
 
 fn minute(m: Int) -> Summary {

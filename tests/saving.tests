@@ -16,7 +16,9 @@ test "a summary that's read back from bytes gives the very same model" (seed: In
 
   restored = bytes.try_decode<Summary>(bytes.encode(summary)) else panic("it should read back")
   expect restored.rows() == 50 and restored.skipped == 1
-  expect restored == summary and fit(restored, "y") == fit(summary, "y")
+
+  options = Options { leave_out_lost: true }
+  expect restored == summary and fit(restored, "y", options) == fit(summary, "y", options)
 }
 
 // The package wrote these for the batch below, before it had weights.

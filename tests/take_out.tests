@@ -115,18 +115,9 @@ test "a column that a wild value has drowned is refused, and the others can stil
 }
 
 // a's squares are 8, and its scale is twice the withdrawn rows' distance from its mean.
-test "the bars for a lost column are the ones that the README states" {
-  (mean, wear, expected) = each(
-    (1e9, 0.99e6, ""),
-    (1e9, 1.01e6, "lost"),
-    (1e9, 3.1e6, "lost"),
-    (1e9, 3.2e6, "a is constant"),
-    (1010.0, 1e7, "a is constant"),
-    (990.0, 1e7, "lost"),
-    (1.3e-6, 1e7, "lost"),
-    (0.0, 1e7, "a is constant"),
-  )
-
+test "the bar for a lost column is the one that the README states, whatever its mean" {
+  (mean, wear) = (each(1e9, 1010.0, 990.0, 1.3e-6, 0.0), each(0.99e6, 1.01e6, 3.1e6, 3.2e6, 1e7))
+  expected = if wear < 1e6 { "" } else { "lost" }
   far = wear * 2.0.sqrt()
   kept = unweighted(of_signs((u, v, _) => [u, mean + v]))
   summary = remainder(kept, unweighted([[0.0, mean + far], [0.0, mean - far]]))
@@ -209,28 +200,30 @@ fn with_constant(seed: Int, column: Size, level: F64) -> (Rows, Rows) {
   (kept, unweighted(draw(~seed, 20, z => [z[0] + z[1] + z[2], z[1], z[2]])))
 }
 
-test "a candidate that only varied in what was taken out is constant, until it varies again" (
+test "a candidate that only varied in what was taken out is lost, until it varies again" (
   seed: Int,
   batch_rows: u8,
 ) {
   (kept, withdrawn) = with_constant(seed, 2, each(0.0, 1.0, -0.3))
   var summary = remainder(kept, withdrawn, 1 + Int(batch_rows))
-  expect reasons(fit_all(summary)) == "b is constant"
-  _ = expect_plain_fit(fit_all(summary), kept)
+  expect fit_all(summary) fails :lost_to_rounding("b")
+
+  model = fit(summary, "y", Options { required: ["a"], leave_out_lost: true })
+  expect reasons(model) == "b is lost to a take-out's rounding"
+  _ = expect_plain_fit(model, kept)
 
   summary.add(withdrawn.values[..2].flatten())
   expect fit_all(summary).terms.size == 2
   _ = expect_plain_fit(fit_all(summary), unweighted(kept.values + withdrawn.values[..2]))
 }
 
-test "a target that only varied in what was taken out is fitted by its intercept" (seed: Int) {
+test "a target that only varied in what was taken out is lost, but can be validated on" (
+  seed: Int,
+) {
   (kept, withdrawn) = with_constant(seed, 0, each(0.0, 7.1))
   summary = remainder(kept, withdrawn)
-  model = fit(summary, "y", Options { min_t: 0.0 })
-  expect model.terms.is_empty() and model.r_squared is none and model.residual_error < 1e-5
-  expect model.validate(summary).r_squared is none
-  _ = expect_plain_fit(model, kept)
-  _ = expect_plain_fit(fit_all(summary), kept)
+  expect fit(summary, "y") fails :lost_to_rounding("y")
+  expect fit_all(withdrawn.summary(1000)).validate(summary).r_squared is none
 }
 
 test "held-back rows that remain give their own error, even if a predictor is constant in them" (

@@ -4,7 +4,7 @@ import random
 import runfit { LeftOut, Options, Summary, fit }
 import ./plain
 import ./remainders { reasons, remainder, unweighted, withdrawing }
-import ./samples { draw, names, scale, summarize, tabulate }
+import ./samples { draw, names, scale, sign, summarize, tabulate }
 import ./store_days {
   between, by_customers, coefficients, customers, days, expect_figures, price, promo, shows, spend,
   weighted,
@@ -162,4 +162,59 @@ test "a validation is never marked for a lost column, and has no r_squared for a
 
   expect not (is_lost and validation.error_is_bound)
   expect not (is_lost and column == 0 and validation.r_squared is not none)
+}
+
+test "a worn column isn't called a repeat of one that it only resembles" {
+  summary = tabulate(["y", "a", "b"], 1024, i => {
+    [sign(i, 1) + sign(i, 2) + sign(i, 4) / 10.0, sign(i, 1), sign(i, 1) + sign(i, 2) / 2.0]
+  })
+
+  worn = withdrawing(summary, [0.0, 9_999_999.0, 9_999_999.0])
+  expect fit(worn, "y", each(Options {}, Options { required: ["a", "b"] })) fails :lost_to_rounding(
+    _
+  )
+  expect fit(worn, "y", Options { ..lenient, required: ["a", "b"] }) fails :lost_to_rounding("b")
+  expect fit(worn, "y", Options { ..lenient, required: ["a"] }).left_out
+    == [LeftOut { name: "b", reason: :lost }]
+}
+
+test "strong predictors that are worn aren't passed over" {
+  labels = List.filled_by(30, at => "x{at + 1}")
+  summary = tabulate(["y"] + labels, 1024, i => {
+    signs = List.filled_by(30, at => sign(i, at + 1))
+    [signs.sum() + sign(i, 1023)] + signs
+  })
+
+  worn = withdrawing(summary, List.filled(31, 9_999_999.0))
+  expect fit(worn, "y") fails :lost_to_rounding(_)
+  expect fit(worn, "y", lenient).left_out.all(column => column.reason is :lost)
+}
+
+test "a checkpoint that's kept up by take-outs has the live summary's model, or is refused" {
+  var live = between(0, 100), checkpoint = between(0, 100)
+  for round in 1..=60 {
+    live.merge(between(100 * round, 100 * round + 100))
+    var news = copy live
+    news.take_out(checkpoint)
+    checkpoint.merge(news)
+
+    expected = fit(live, "spend")
+    if round == 43 {
+      expect_figures(coefficients(expected), ["59.997835", "-1.9998783", "0.5019995"])
+    }
+
+    model = fit(checkpoint, "spend") catch :lost_to_rounding(_) {
+      expect round > 40
+      continue
+    }
+
+    if round == 20 {
+      expect_figures(coefficients(model), ["59.96958", "-1.99671", "0.50000"])
+    }
+
+    expect model.terms.map(term => term.name) == ["price", "promo"]
+    for at, term in [model.intercept] + model.terms {
+      expect term.coefficient.is_near(coefficients(expected)[at], term.tolerance)
+    }
+  }
 }

@@ -4,7 +4,7 @@ import random
 import runfit { LeftOut, Options, Summary, fit }
 import ./plain
 import ./remainders { reasons, remainder, unweighted, withdrawing }
-import ./samples { draw, names, scale, sign, summarize, tabulate }
+import ./samples { draw, names, of_signs, position, scale, sign, summarize, tabulate }
 import ./store_days {
   between, by_customers, coefficients, customers, days, expect_figures, price, promo, shows, spend,
   weighted,
@@ -217,4 +217,70 @@ test "a checkpoint that's kept up by take-outs has the live summary's model, or 
       expect term.coefficient.is_near(coefficients(expected)[at], term.tolerance)
     }
   }
+}
+
+// b may be anything from a copy of a to unlike it, and each effect anything from none to plain to
+// see. Each column is worn by its own amount, up to where it's lost.
+fn worn_search(seed: Int) -> (List<List<F64>>, List<F64>) {
+  var rng = random.new(seed), wild = List<F64>()
+  (gap, noise) = (scale(edit rng, -6.0, 0.0), scale(edit rng, -7.0, 0.0))
+  effects = [scale(edit rng, -1.0, 1.0), noise * rng.normal(), noise * rng.normal()]
+  rows = draw(seed, 20 + rng.below(200), z => {
+    [
+      effects[0] * z[1] + effects[1] * z[2] + effects[2] * z[3] + noise * z[0],
+      z[1],
+      z[1] + gap * z[2],
+      z[3],
+    ]
+  })
+
+  for _ in 0..4 { wild.push(scale(edit rng, 0.0, 7.0) * F64(rng.below(2))) }
+  (rows, wild)
+}
+
+test "a candidate that's left out after a take-out would be left out without it, or is called lost" (
+  seed: Int,
+) {
+  (rows, wild) = worn_search(seed)
+  (afresh, options) = (summarize(rows), each(Options {}, Options { required: ["a", "b"] }, lenient))
+  model = fit(withdrawing(afresh, wild), "y", options) catch :lost_to_rounding(_) { return }
+
+  required = model.terms.map(term => term.name)
+  for column in model.left_out {
+    if column.reason is :lost {
+      expect options.leave_out_lost
+      continue
+    }
+
+    // Rounding up to the bar itself can add to a repeat's squares.
+    if column.reason is :repeats(parts) {
+      expect plain.repeats(
+        rows,
+        position(column.name),
+        parts.map(name => position(name)),
+        2.0.sqrt(),
+      )
+    } else {
+      expect fit(afresh, "y", Options { required, candidates: [column.name] }).terms.size
+        == required.size
+    }
+  }
+}
+
+// Refusing every worn fit would pass the test above.
+test "a candidate that's plainly no use is left out as that, however worn the columns are" {
+  rows = of_signs((u, v, w) => [5.0 * u + v, u, w]).repeat(100)
+  wild = each(1e2, 1e4, 1e6)
+  expect reasons(fit(withdrawing(summarize(rows), [wild, wild, wild]), "y"))
+    == "b explains too little"
+}
+
+// Each column's squares are 8, and the withdrawn rows' mean is theirs.
+test "a copy is named as a repeat up to the wear that the README states" {
+  wear = each(1.5, 31.0, 32.0)
+  far = (2.0 * (wear * wear - 1.0)).sqrt()
+  kept = unweighted(of_signs((u, v, _) => [5.0 * u + v, u, u]))
+  summary = remainder(kept, unweighted([[0.0, far, far], [0.0, -far, -far]]))
+  expect fit(summary, "y", lenient).left_out
+    == [LeftOut { name: "b", reason: if wear < 31.6 { :repeats(["a"]) } else { :lost } }]
 }

@@ -121,11 +121,15 @@ The rows leave, but their rounding stays. That matters when they dwarf the rows 
 S is the column's cross product with itself. Q is the weighted squares of every row that was ever taken out, measured from the present mean, and the squares that lay between each take-out's mean and the rest's. Once a window has turned over k times, a steady column's wear is about √(1 + 2k), and a timestamp's about 3k^1.5. After ten years of a 365-day window, that's 5 and 100. To clear it, build the summary again from its parts.
 
 - **Tolerances widen,** by about the square of the wear. The formulas under "Tolerance" hold with each standard deviation multiplied by its wear, also where it standardizes b and R. The one in a column's size is further multiplied by √(1 + 2 × weight taken out / total weight). The error that rounding can hide grows likewise, so more errors are marked. A cross product is good to 1e-13 of the product of its columns' √S × wear.
-- **The first bar for a repeat rises,** as each part's spread is multiplied by its wear. So an exact combination still never enters. But with a wear of 1e5, a column that differs from others by a tenth of its spread can be called a repeat.
 - **Past a wear of 1e6, the column is lost,** whatever its mean. One value that's 2e7 standard deviations out does that to 1,000 rows, and 208 days do it to the timestamp in an hour's window of minutes. A fit that has the column as its target or a candidate is refused with `lost_to_rounding(column)`, and its mean and cross products may be far off. Every column is lost, and the total weight may be far off, if over 5e11 times that weight was taken out.
+- **Below that, a candidate is lost if wear could be what keeps it out,** and the fit is refused for it too. The wear may be its own, the target's or a predictor's.
+  - To enter, a candidate has to clear the first bar for a repeat with each part's spread multiplied by its wear, so an exact combination still never enters. If it doesn't, it's only called a repeat when what's left of it, and what rounding could hide, are each under the usual bar. So an exact copy is named up to a wear of 31, which a steady column has after 500 turnovers, and is then lost. A combination of large parts that nearly cancel, such as a duration beside its start and end, can be lost from a wear of 3.
+  - When the search stops, a candidate is lost if it would be useful with all of wear's rounding counted in its favor. One that's plainly no use is left out as usual, however worn.
+  - The rule assumes the worst rounding, so it can refuse a model that would have been right. It doesn't cover which of two nearly equal candidates enters first.
 - **A column that has become constant is lost too,** since the sums can't tell it from one that's drowned. So is a promotion that has left the window. A column that was constant in every row, those that left included, is still `constant`.
 - **To fit without lost candidates,** set `leave_out_lost`, and they're named in `left_out` as `lost`. The model may then lack a predictor that matters. A lost target or required predictor is refused anyway.
-- **A lost column only stops a validation** that needs it and whose error would be marked. A lost target gives no `r_squared`.
+- **A lost column only stops a validation** that needs it and whose error would be marked. A lost target gives no `r_squared`. Here only a wear past 1e6 counts.
+- **Don't keep a checkpoint current by take-outs.** If you take it out of a copy of a live summary and merge the difference back into it, its old wear comes back with the difference. The square of its wear doubles or more each round, even while its cross products stay right, so within about 40 rounds its fits are marked or refused. Copy the live summary in its place, as in `checkpoint = copy live`, which carries no wear over. The difference from such a copy can still be taken each round.
 
 ## Choosing predictors
 

@@ -25,7 +25,8 @@ pub type Problem =
   | target_as_predictor
   | too_few_rows(Int)
   | too_small(Text)
-  // The rounding of rows that were taken out has drowned what remains of this column.
+  // The rounding of rows that were taken out has drowned this column, or could be what keeps it out
+  // of the model.
   | lost_to_rounding(Text)
   | overflow
 

@@ -157,6 +157,8 @@ pub fn select(training: Summary, target: Str, options: Options) -> Choice fails 
   if candidates.has(target_at) { fail :target_as_predictor }
 
   var selection = Selection.new(training, target_at, candidates)
+
+  // A column that's lost by itself is named first, as its absence could make others seem so.
   selection.refuse_lost(options)
   spec start = selection
   for at, column in required {
@@ -168,6 +170,7 @@ pub fn select(training: Summary, target: Str, options: Options) -> Choice fails 
   }
 
   reason = selection.add_useful(options)
+  selection.refuse_lost(options)
   solution = selection.sweep.solution()
   selection.leave_out_rest(
     if reason is :not_useful and solution.is_bound { :rounding } else { reason }
@@ -282,11 +285,29 @@ fn Selection.add_useful(edit self, options: Options) -> Reason {
   for _ in 0..(options.max_added else @waiting.size) {
     if @spare_rows() < 1 { break }
     best = @best_candidate() else break
-    if @sweep.t_to_enter(best, @spare_rows()) <= min_t { return :not_useful }
+    if @sweep.t_to_enter(best, @spare_rows()) <= min_t {
+      @drop_hidden(min_t)
+      return :not_useful
+    }
+
     @enter(best)
   }
 
   :no_room
+}
+
+// When no candidate seems useful, those are lost that might have but for wear.
+fn Selection.drop_hidden(edit self, min_t: F64) {
+  proved require @is_sound() and @has_no_repeat_waiting()
+  claim @follows(old self)
+
+  for column in @waiting {
+    if not @sweep.wear_could_hide(column, @spare_rows(), min_t) { continue }
+    @reasons[column] = :lost
+    @sweep.drop(column)
+  }
+
+  @waiting.retain(column => @reasons[column] is none)
 }
 
 // Of candidates that could stand in for each other, it returns the first. Rounding would otherwise
@@ -306,7 +327,8 @@ fn Selection.best_candidate(self) -> Size? {
 }
 
 // Gives the remaining candidates this reason, except those that repeat earlier ones. To find those,
-// it enters each in turn, so the sweep is no longer the model's afterward.
+// it enters each in turn, so the sweep is no longer the model's afterward. They're out already, so
+// none is lost if wear hides whether it's a repeat.
 fn Selection.leave_out_rest(edit self, reason: Reason) {
   proved require @is_sound() and @has_no_repeat_waiting()
   claim @names == old @names
@@ -330,7 +352,7 @@ fn Selection.leave_out_rest(edit self, reason: Reason) {
       @has_reason(other) == (entered.has_reason(other) or rest[..at].has(other))
     }
 
-    if @reasons[column] is none | some(:no_room) { @reasons[column] = reason }
+    if @reasons[column] is none | some(:no_room) | some(:lost) { @reasons[column] = reason }
   }
 }
 

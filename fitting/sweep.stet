@@ -292,9 +292,18 @@ inline fn add_multiple(edit values: [Vector], factor: F64, others: [Vector]) -> 
 // certainty.
 fn Residual.unexplained(self) -> F64 { max(@share, rounding * @parts_scale.powi(2)) }
 
-fn Residual.has_canceled(self) -> Bool {
+// The largest share that counts as nothing beside parts of this total size.
+fn Residual.bar(self, parts: F64) -> F64 {
   for_rounded_data = min(parts_fraction * @parts_spread, own_fraction * @spread)
-  not (@share > max(unresolved_fraction * @parts_scale, for_rounded_data).powi(2))
+  max(unresolved_fraction * parts, for_rounded_data).powi(2)
+}
+
+// Whether too little is left for it to enter, because it's a repeat or because it's worn.
+fn Residual.has_canceled(self) -> Bool { not (@share > @bar(@parts_scale)) }
+
+// How much further rounding may have moved two residuals' product than if nothing was taken out.
+fn Residual.wear_with(self, other: Residual) -> F64 {
+  rounding * (@parts_scale * other.parts_scale - @parts_spread * other.parts_spread)
 }
 
 // The further share of the target's variance that a candidate would explain if it entered.
@@ -318,6 +327,21 @@ pub fn Sweep.t_to_enter(self, candidate: Size, spare_rows: Int) -> F64 {
   (@gain(candidate) * F64(spare_rows) / left.unexplained()).sqrt()
 }
 
+// Whether a candidate could clear `min_t` in sums that nothing was taken out of. This is
+// `t_to_enter` by spreads in place of scales, with all of wear's rounding in the candidate's favor.
+pub fn Sweep.wear_could_hide(self, candidate: Size, spare_rows: Int, min_t: F64) -> Bool {
+  if @moments.removed is none or @scales[@target] == 0.0 { return false }
+
+  (own, target) = (@residual(candidate), @residual(@target))
+  parts_spread = @residual_after(@pivot(candidate), @target).parts_spread
+  with_target = own.with_target.abs() + own.wear_with(target)
+  if with_target <= rounding * parts_spread * own.parts_spread { return false }
+
+  gain = with_target.powi(2) / (own.share - own.wear_with(own))
+  left = max(target.share - target.wear_with(target) - gain, rounding * parts_spread.powi(2))
+  (gain * F64(spare_rows) / left).sqrt() > min_t
+}
+
 // What would be left of a column if the pivot entered.
 fn Sweep.residual_after(self, pivot: Pivot, column: Size) -> Residual {
   place = @place(column)
@@ -335,14 +359,22 @@ pub fn Sweep.repeated_by(self, candidate: Size) -> List<Size>? {
   if @residual(candidate).has_canceled() { @parts_of(candidate).sorted() } else { none }
 }
 
-pub fn Sweep.is_lost(self, candidate: Size) -> Bool { resolution.is_lost(@moments, candidate) }
+// Whether wear may be why a candidate has canceled. It's only a repeat if the sums resolve that
+// what's left is under the bar that it would have without any.
+pub fn Sweep.is_lost(self, candidate: Size) -> Bool {
+  if @moments.removed is none { return false }
+  if resolution.is_lost(@moments, candidate) { return true }
+
+  residual = @residual(candidate)
+  @scales[candidate] > 0.0 and residual.unexplained() > residual.bar(residual.parts_spread)
+}
 
 // A repeat's largest parts, as many as it takes for it to repeat just those and for the rest to
 // make up little of it. The rest are judged together, as small ones add up and large ones can
 // cancel.
 simd fn Sweep.parts_of(self, repeat: Size) -> List<Size> {
   (residual, weights) = (@residual(repeat), @weights_of(repeat))
-  var parts = List<Size>(), parts_scale = 1.0, parts_spread = residual.spread
+  var parts = List<Size>(), parts_spread = residual.spread
 
   // The other parts' total is kept as its product with each predictor's residual. Its share of the
   // variance is the sum of their squares, each over that residual's share.
@@ -355,14 +387,16 @@ simd fn Sweep.parts_of(self, repeat: Size) -> List<Size> {
   sizes = List.filled_by(weights.size, at => weights[at].abs() * @residuals[at].spread)
   for at in List.filled_by(weights.size, at => at).sorted_by(at => -sizes[at]) {
     rest_share = weighted_squares(rest, per_share)
-    left = Residual { ..residual, share: residual.share + rest_share, parts_scale, parts_spread }
-    if left.has_canceled() and rest_share <= (own_fraction * residual.spread).powi(2) { break }
+    left = Residual { ..residual, share: residual.share + rest_share, parts_spread }
+    if left.share <= left.bar(parts_spread)
+        and rest_share <= (own_fraction * residual.spread).powi(2) {
+      break
+    }
 
     products = @products.row(at)
     _ = add_multiple(edit rest[..products.size], -weights[at], products)
     rest[at / lanes][at % lanes] -= weights[at] * @residuals[at].share
     parts.push(@predictors[at])
-    parts_scale += weights[at].abs()
     parts_spread += sizes[at]
   }
 

@@ -261,8 +261,11 @@ test "an exact combination never enters, however far from one the withdrawn rows
 
   withdrawn = draw(~seed, 100, z => [z[0], far * z[1], 1e9 + far * z[2], far * z[3] - 1e9])
   summary = remainder(unweighted(kept), unweighted(withdrawn), 1 + Int(batch_rows))
-  expect reasons(fit_all(summary)) == "c repeats a, b"
-  expect fit(summary, "y", Options { min_t: 0.0 }).terms.size == 2
+  expect fit(summary, "y", Options { min_t: 0.0, leave_out_lost: true }).terms.size == 2
+
+  // The parts' wear is about far / 1,000, and it's lost from about 30.
+  reason = reasons(fit_all(summary)) catch :lost_to_rounding("c") { "lost" }
+  expect (reason == "c repeats a, b" and far < 6e4) or (reason == "lost" and far > 1.5e4)
 }
 
 test "a column that's left varying by under 1e-140 is refused, as in any summary" {
@@ -282,11 +285,12 @@ test "the bars for a repeat in rounded data go by the rows that remain" {
   expect reasons(model) == if left < bar { "c repeats a, b" } else { "" }
 }
 
-// a's part is 2% of c, but only a millionth of what was taken out of c.
+// a's part is 2% of c, but under a thousandth of what was taken out of c.
 test "a repeat's parts are judged by the rows that remain" {
   kept = unweighted(of_signs((u, v, w) => [w, u, v, 0.02 * u + v]))
-  withdrawn = unweighted([[0.0, 0.0, 0.0, 4e4], [0.0, 0.0, 0.0, -4e4]])
-  expect reasons(fit_all(remainder(kept, withdrawn))) == "c repeats a, b"
+  (far, expected) = each((80.0, "c repeats a, b"), (4e4, "lost"))
+  summary = remainder(kept, unweighted([[0.0, 0.0, 0.0, far], [0.0, 0.0, 0.0, -far]]))
+  expect (reasons(fit_all(summary)) catch :lost_to_rounding("c") { "lost" }) == expected
 }
 
 test "a wide table's sums come apart too, and its repeat is named" {

@@ -234,3 +234,27 @@ test "a take-out is refused for its columns, its rows or its weight, and changes
   expect summary.take_out(weighted([0], _ => 68_200.0)) fails :no_weight_left
   expect summary == by_customers()
 }
+
+// The advertisement's effect halves each day.
+fn with_ads(from: Int, to: Int) -> Summary {
+  var summary = Summary.new(["spend", "price", "ads"])
+  for batch in days(from, to).chunks(each(1000, 1)) {
+    rows = batch.map(day => {
+      ads = 100.0 / 2.0.powi(day)
+      copy [spend(day) + ads, price(day), ads][..]
+    })
+
+    summary.add_weighted(rows.flatten(), batch.map(customers))
+  }
+
+  summary
+}
+
+test "a predictor that has died away doesn't stop a validation, but still stops a fit" {
+  (model, held_back) = (fit(with_ads(0, 500), "spend"), with_ads(500, 600))
+  expect_figures(coefficients(model), ["60.293915", "-2.0138094", "0.9583725"])
+  expect fit(held_back, "spend") fails :too_small("ads")
+
+  validation = model.validate(held_back)
+  expect shows(validation.rmse, "0.990522") and not validation.error_is_bound
+}

@@ -170,3 +170,20 @@ test "a miss that's lost in the rounding of a far prediction is marked" {
   expect miss > 0.0
   expect_honest(validation.rmse, validation.error_is_bound, miss)
 }
+
+// The slope may be so steep that even a tiny predictor moves the predictions.
+test "a held-back predictor of any size gives the plain error, or a marked one" (seed: Int) {
+  var rng = random.new(seed)
+  (y_unit, a_unit) = (scale(edit rng, -139.0, 0.0), scale(edit rng, -139.0, 0.0))
+  training = draw(seed, 20, z => [y_unit * (z[0] + z[1]), a_unit * z[1]])
+  model = fit(summarize(training), "y", Options { required: ["a"] })
+
+  held_unit = scale(edit rng, each(-143.0, -323.0), -139.0)
+  rows = unweighted(draw(~seed, 20, z => [y_unit * z[0], held_unit * z[1]]))
+  summary = each(rows.summary(1 + rng.below(20)), withdrawing(rows.summary(20), [0.0, held_unit]))
+  validation = model.validate(summary)
+  expect_honest(validation.rmse, validation.error_is_bound, plain_rmse(model, rows))
+  if model.terms[0].coefficient.abs() * 1e-140 < 1e-3 * y_unit {
+    expect not validation.error_is_bound
+  }
+}

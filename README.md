@@ -56,7 +56,7 @@ demo/main.stet does the same for a million taxi trips: `stet build demo/main.ste
 
 A saved summary has no checksum. Damaged bytes may read back and give a wrong model, so keep a checksum beside them, and check it before you decode. One that an older package saved reads back, with every weight 1 if it's from before there were weights. But an older package can't read what this one saves.
 
-A call that's refused fails with a `Problem`. To keep squares within an F64, a value can't be beyond ±1e140, and a fitted column that varies needs a standard deviation of at least 1e-140.
+A call that's refused fails with a `Problem`. To keep squares within an F64, a value can't be beyond ±1e140, and a fitted column that varies needs a standard deviation of at least 1e-140. So does a held-back target, but not a held-back predictor.
 
 ## Weights
 
@@ -181,7 +181,7 @@ where a column's size is |mean| + sd. The first line is for rounding in the cros
 
 A model's `residual_error` and a validation's `rmse` are within 1% of what the rows themselves give, unless `error_is_bound` is true. Such a *marked* error is the most that the rows could give, and theirs may be far less.
 
-Rounding can hide an error of 3.2e-7 × (1 + Σ|b|) × sd(target). An error is marked when it's under about 7 times that, and the square of that amount is then added to its own. So a perfect fit is marked, and reports about that much error. A validation is also marked if rounding in the means could move it by 1%, as when its rows are very far from the training rows and are still predicted almost exactly.
+Rounding can hide an error of 3.2e-7 × (1 + Σ|b|) × sd(target). An error is marked when it's under about 7 times that, and the square of that amount is then added to its own. So a perfect fit is marked, and reports about that much error. A validation is also marked if rounding in the means could move it by 1%, as when its rows are very far from the training rows and are still predicted almost exactly, or if a predictor that varies by under 1e-140 has a coefficient so large that it could.
 
 - A marked model's standard errors are upper bounds too, and it prints a line that says so. Its coefficients keep their tolerances.
 - It leaves candidates out for `rounding` in place of `not_useful`, since their use may be hidden. The search takes the error as measured, or as the amount above if that's more. So a term that it adds can show as little as 0.7 of the bar for usefulness.

@@ -167,7 +167,7 @@ pub fn Model.validate(self, held_back: Summary) -> Validation fails Problem {
   training_means = [@target_mean] + @predictor_means
 
   if held_back.rows() == 0 { fail :too_few_rows(1) }
-  for column in columns { held_back.check_not_tiny(column) }
+  held_back.check_not_tiny(columns[0])
 
   moments = held_back.moments
   var mean_error = 0.0, doubt = 0.0
@@ -175,9 +175,9 @@ pub fn Model.validate(self, held_back: Summary) -> Validation fails Problem {
     gap = weights[i] * moments.means[a].minus(training_means[i])
     mean_error += gap
 
-    // The mean is rounded, and so is each step that adds up the gaps.
-    doubt += weights[i].abs() * resolution.mean_doubt(moments, a)
-      + F64(columns.size + 2) * F64.epsilon() * gap.abs()
+    // Each step that adds up the gaps is rounded too.
+    column_doubt = resolution.mean_doubt(moments, a) + resolution.unseen_spread(moments, a)
+    doubt += weights[i].abs() * column_doubt + F64(columns.size + 2) * F64.epsilon() * gap.abs()
   }
 
   root_weight = held_back.total_weight().sqrt()

@@ -1,6 +1,6 @@
 // What can be told from sums, given their rounding.
 
-import ./moments { Moments }
+import ./moments { Moments, smallest_deviation }
 
 // How far rounding may move a cross product, as a share of its two columns' scales. A batch's sums
 // can lose 9e-14 at worst, as tests/rounding.tests works out. Merges and take-outs add next to
@@ -26,6 +26,11 @@ pub fn is_lost(moments: Moments, column: Int) -> Bool {
 // How far rounding may have moved a column's mean.
 pub fn mean_doubt(moments: Moments, column: Int) -> F64 {
   rounding * moments.scale(column) / moments.total_weight().sqrt() * moments.turnover().sqrt()
+}
+
+// The largest standard deviation that a column could have if it's too small for the sums to show.
+pub fn unseen_spread(moments: Moments, column: Int) -> F64 {
+  if moments.varies[column] and moments.scale(column) == 0.0 { smallest_deviation } else { 0.0 }
 }
 
 // An error as the sums give it, and the least and the most that the rows themselves could give.

@@ -90,7 +90,11 @@ test "the validation error is right at any scale that an F64 can hold" (seed: In
 test "an error that an F64 can't hold is refused" {
   steep = fit(summarize(draw(1, 9, z => [1e100 * z[0], z[0]])), "y", Options { required: ["a"] })
   expect steep.validate(summarize([[0.0, 1e100], [1.0, -1e100]])) fails :overflow
-  expect steep.validate(summarize([[0.0, 1e-200], [1.0, -1e-200]])) fails :too_small("a")
+}
+
+test "a held-back target that varies too little is refused, but a predictor isn't" {
+  expect line().validate(summarize([[1e-200, 0.0], [-1e-200, 1.0]])) fails :too_small("y")
+  expect line().validate(summarize([[0.5, 1e-200], [-1.5, -1e-200]])).rmse.is_near(1.0, 1e-14)
 }
 
 test "a prediction needs a value for each predictor, and no others" {

@@ -203,6 +203,10 @@ To repeat one, run `stet build bench/year.stet -o tmp/year && tmp/year 40 100000
 
 A batch of a few thousand rows or more is split among cores. The sums don't depend on how many there are, or on whether they have AVX-512. Adding a row at a time is about 200 times slower.
 
+Many processors are very slow to multiply numbers under 2.2e-308, or to produce one. So a value's distance from its batch's center, or a gap between two means, counts as 0 if it's under 1e-250, and a column that has decayed that far adds about as fast as zeros. Its mean is then only good to about 1e-250, but it still counts as varying.
+
+**Some values are still slow:** those whose distances multiply, with their weight, to between 5e-324 and 2.2e-308. That's a column whose values in a batch are all from about 1e-162 to 1e-154, or up to 1e-149 with the lightest weights, and a pair of columns such as one near 1e-200 and another near 1e-115. One such column can make a batch take 5 times as long, and a table of little else over 100 times. Write 0 for a value once it no longer matters.
+
 Weights usually add 10% to 50% to a batch's time. A batch is read twice if a sample of its rows misjudges the weighted means, as it does when an unusual row outweighs the rest, and in a table of over 128 columns that has common indicators. These are the times with weights over those without, from `stet build bench/weights.stet -o tmp/weights && tmp/weights 40 1000 25`, where a quarter of the columns are indicators.
 
 | Columns | Weights from 3 to 3,000, in 1,000 rows | In 100,000 | One row outweighs the rest, in 1,000 rows | In 100,000 |

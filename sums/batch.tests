@@ -428,3 +428,25 @@ test "the first bad weight is the one reported, whichever round or core finds it
   expect add(edit moments, values, weights, 1) fails BadWeight { row: narrow.max_rows + 5 }
   expect moments == reduce([1.0, 2.0], 1)
 }
+
+// A very wide table moves such a column to another panel, and columns 6 and 126 are in two panels.
+test "a column of tiny values sums as zeros would, and varies just if they differ" {
+  (width, column) = each((3, 1), (13, 6), (13, 12), (131, 2), (131, 126), (131, 130))
+  (count, has_weights) = (each(1, 70), each(false, true))
+  (usual, other) = (each(0.0, 2.5e-323, 3e-308, -9e-251), each(0.0, 2.5e-323))
+  var rows = List<List<F64>>.filled_by(count, at => List.filled_by(width, x => F64(at * x % 7)))
+  weights = List.filled_by(if has_weights { count } else { 0 }, at => 1.0 + F64(at % 3))
+  for edit row in rows { row[column] = 0.0 }
+  expected = reduce(rows.flatten(), width, weights)
+
+  for at, edit row in rows {
+    row[column] = if at == 33 { other } else { usual }
+  }
+
+  got = reduce(rows.flatten(), width, weights)
+  expect got.products == expected.products
+  expect got.varies[column] == (count > 33 and usual != other)
+  expect got.varies[..column] == expected.varies[..column]
+  expect got.varies[column + 1..] == expected.varies[column + 1..]
+  expect got.means[column].high == usual or (got.varies[column] and got.means[column].high == 0.0)
+}

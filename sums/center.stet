@@ -3,6 +3,7 @@
 must only panic explicitly
 
 import ./rules { count_first }
+import ./tiny
 import ./weighting
 
 const sample_rows = 48
@@ -92,6 +93,7 @@ inline fn first_used(values: [F64], weights: [F64], width: Size, from: Size, to:
 
 // Each column's mean in the sample, leaving out its highest and lowest value, which may be wild.
 // The first row is subtracted before anything is added up, so a constant comes out exactly.
+// Any other tiny column is centered on 0, as subtracting one tiny value from another can be slow.
 pub simd fn of(sample: [[F64]]) -> List<F64> {
   require sample.size > 0
   proved require every row in sample { row.size == sample[0].size }
@@ -112,7 +114,10 @@ pub simd fn of(sample: [[F64]]) -> List<F64> {
       value / F64(sample.size)
     }
 
-    value = origin[column] + offset
+    value = tiny.or_zero(tiny.or_zero(origin[column]) + offset)
+    if value == 0.0 and origin[column] != 0.0 and sample.all(row => row[column] == origin[column]) {
+      value = origin[column]
+    }
   }
 
   center
@@ -129,7 +134,7 @@ inline fn add_offsets(
   require lowest.size == row.size, highest.size == row.size
 
   for column, value in row {
-    offset = value - origin[column]
+    offset = value - tiny.or_zero(origin[column])
     totals[column] += offset
     lowest[column] = if offset < lowest[column] { offset } else { lowest[column] }
     highest[column] = if offset > highest[column] { offset } else { highest[column] }
@@ -142,7 +147,9 @@ pub simd fn snap_indicators(sample: [[F64]], edit center: [F64]) {
 
   var misfits = List.filled(center.size, 0.0)
   for row in sample {
-    for column, value in row[..misfits.size] { misfits[column] += (value * (value - 1.0)).abs() }
+    for column, value in row[..misfits.size] {
+      misfits[column] += if value == 0.0 or value == 1.0 { 0.0 } else { 1.0 }
+    }
   }
 
   for column, edit value in center {

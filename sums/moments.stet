@@ -5,6 +5,7 @@ import ./deviations { Deviations }
 import ./triangle { for_each_row, triangle }
 import ./precise { Precise }
 import ./removed { Removed }
+import ./tiny
 import ./weighting { smallest_weight }
 
 // A standard deviation below this has a square that's too close to underflow to keep its digits.
@@ -154,7 +155,8 @@ pub fn Moments.take_out(edit self, other: Moments) {
   @rows -= other.rows
 
   ratio = other.total_weight() / @total_weight()
-  sizes = List.filled_by(@means.size, column => other.means[column].minus(@means[column]))
+  sizes =
+    List.filled_by(@means.size, column => tiny.or_zero(other.means[column].minus(@means[column])))
   for column, gap in sizes { @means[column] = @means[column].plus(-gap * ratio) }
 
   gaps = Gaps { sizes, weight: -total * ratio }
@@ -202,9 +204,10 @@ fn Moments.merge_means(
 
   total = @total_weight()
   (own_share, added_share) = (own.high / total, added.high / total)
-  sizes = List.filled_by(@means.size, column => means[column].minus(@means[column]))
-  for column, gap in sizes {
+  var sizes = List.filled_by(@means.size, column => means[column].minus(@means[column]))
+  for column, edit gap in sizes {
     @varies[column] = @varies[column] or varies[column] or gap != 0.0
+    gap = tiny.or_zero(gap)
 
     // The step is rounded, so it starts from the heavier set's mean, which makes it the shorter.
     @means[column] = if is_heavier {

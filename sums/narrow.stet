@@ -13,6 +13,7 @@ import ./precise { Precise }
 import ./rules { Kind, count, count_between, count_first }
 import ./screen { largest_value }
 import ./streams as reading { Streams }
+import ./tiny
 import ./triangle { triangle }
 import ./vector {
   Vector, add_lanes, lanes, lanes_where, load, plus, plus_magnitudes, plus_products, times, zeros,
@@ -239,6 +240,18 @@ inline fn sum_blocks<width>(values: [F64], weights: [F64], center: [F64; width])
       filled += 1
     }
 
+    for column in 0..width {
+      if not part.varies[column] {
+        part.varies[column] =
+          block[..filled].any(group => lanes_where(group[column], x => x != 0.0) != 0)
+      }
+
+      // A tiny deviation shows that its column varies, but is slow to multiply.
+      if part.varies[column] and tiny.may_be_near(center[column]) {
+        for edit group in block[..filled] { group[column] = vector.without_tiny(group[column]) }
+      }
+    }
+
     if weights.is_empty() {
       add_bands(block[..filled], none, upcoming, edit sums)
     } else {
@@ -246,13 +259,6 @@ inline fn sum_blocks<width>(values: [F64], weights: [F64], center: [F64; width])
       var lane_weights = zeros
       for group in block_weights[..filled] { lane_weights = plus(lane_weights, group) }
       part.weight = part.weight.plus(add_lanes(lane_weights))
-    }
-
-    for column in 0..width {
-      if not part.varies[column] {
-        part.varies[column] =
-          block[..filled].any(group => lanes_where(group[column], x => x != 0.0) != 0)
-      }
     }
   }
 

@@ -2,6 +2,8 @@
 
 must only panic explicitly
 
+import ./tiny
+
 pub const lanes = 8
 
 pub type Vector = [F64; lanes]
@@ -55,6 +57,12 @@ pub inline fn abs(a: Vector) -> Vector {
   var sizes = zeros
   for k in 0..lanes { sizes[k] = a[k].abs() }
   sizes
+}
+
+pub inline fn without_tiny(a: Vector) -> Vector {
+  var kept = zeros
+  for k in 0..lanes { kept[k] = tiny.or_zero(a[k]) }
+  kept
 }
 
 pub inline fn plus_magnitudes(sum: Vector, a: Vector) -> Vector {

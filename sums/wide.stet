@@ -14,6 +14,7 @@ import ./precise { Precise }
 import ./rules { Kind, count_between, count_first }
 import ./screen { largest_value }
 import ./streams as reading { Streams }
+import ./tiny
 import ./triangle { triangle }
 import ./tiles { Block, Marks, Panel, Tiles, Upcoming, block_rows, streams, very_wide }
 import ./vector {
@@ -79,19 +80,23 @@ spec fn Layout.is_sound(self) -> Bool {
 }
 
 // The last panel overlaps the one before it, so that it can be read without passing the row's end.
+inline fn packed_slot(column: Size, width: Size) -> Size {
+  panels = width.ceil_div(lanes)
+  if column / lanes < panels - 1 { column } else { column + (panels * lanes - width) }
+}
+
 fn Layout.new(center: [F64]) -> Layout {
   require center.size >= lanes
   claim result.width == center.size and result.is_sound()
 
   width = center.size
   panels = width.ceil_div(lanes)
-  overlap = panels * lanes - width
   var layout = Layout {
     width,
     center: List.filled_by(panels, panel => load(center, min(panel * lanes, width - lanes))),
     swaps: [],
     sparse: [],
-    slots: List.filled_by(width, at => if at / lanes < panels - 1 { at } else { at + overlap }),
+    slots: List.filled_by(width, at => packed_slot(at, width)),
   }
 
   if width > very_wide { layout.move_indicators_last(center) }
@@ -105,7 +110,7 @@ fn Layout.move_indicators_last(edit self, center: [F64]) {
   proved require every at, slot in @slots { slot / lanes == at / lanes }
   claim @is_sound() and @width == old @width
 
-  is_indicator = center.map(value => value == 0.0 or value == 1.0)
+  is_indicator = center.map(value => tiny.or_zero(value) == 0.0 or value == 1.0)
   dense = min(is_indicator.count(is_one => not is_one).round_up(lanes), @width)
 
   var early = 0
@@ -138,12 +143,16 @@ fn Layout.move_indicators_last(edit self, center: [F64]) {
   @sparse = List.filled(@center.size - first, Marks { unit: zeros })
   for column, slot in @slots {
     if slot >= first * lanes {
-      @sparse[slot / lanes - first].unit[slot % lanes] = 1.0 - 2.0 * center[column]
+      @sparse[slot / lanes - first].unit[slot % lanes] = if center[column] == 1.0 {
+        -1.0
+      } else {
+        1.0
+      }
     }
   }
 }
 
-// `varies` has a bit for each lane of each panel.
+// `varies` has a bit for each lane of each panel, as it's packed.
 type Part { rows: Size, weight: Precise, may_be_faulty: Bool, varies: List<u8>, tiles: Tiles }
 
 pub fn sum(values: [F64], weights: [F64], center: [F64]) -> Deviations {
@@ -160,7 +169,10 @@ pub fn sum(values: [F64], weights: [F64], center: [F64]) -> Deviations {
     may_be_faulty: total.may_be_faulty,
     center,
     totals: layout.slots.map(slot => total.tiles.total(slot)),
-    varies: layout.slots.map(slot => (total.varies[slot / lanes] >> (slot % lanes)) & 1 != 0),
+    varies: List.filled_by(center.size, column => {
+      slot = packed_slot(column, center.size)
+      (total.varies[slot / lanes] >> (slot % lanes)) & 1 != 0
+    }),
     products: total.tiles.products(layout.slots),
   }
 }
@@ -289,6 +301,8 @@ fn sum_part(values: [F64], weights: [F64], layout: Layout) -> Part {
       else => pack_many(turn, layout, edit block, edit block_weights)
     }
 
+    note_varying(block, edit part.varies)
+    clear_tiny(layout.center, part.varies, edit block)
     if not layout.sparse.is_empty() { mark_sparse(layout.swaps, edit block) }
     if not weights.is_empty() {
       part.weight = part.weight.plus(weigh(block_weights, edit block))
@@ -296,7 +310,6 @@ fn sum_part(values: [F64], weights: [F64], layout: Layout) -> Part {
 
     part.rows += block.rows
     part.may_be_faulty = part.may_be_faulty | may_be_faulty
-    note_varying(block, edit part.varies)
     part.tiles.add_block(block, Upcoming {
       values,
       at: (done + turn_rows) * width,
@@ -524,5 +537,20 @@ simd fn note_varying(block: Block, edit varies: [u8]) {
     for deviations in block.panels[number][..block.rows] {
       bits |= lanes_where(deviations, x => x != 0.0)
     }
+  }
+}
+
+// A tiny deviation shows that its column varies, but is slow to multiply.
+simd fn clear_tiny(center: [Vector], varies: [u8], edit block: Block) {
+  proved require center.size == block.panels.size and varies.size == block.panels.size
+  claim block.rows == old block.rows and block.panels.size == old block.panels.size
+
+  rows = block.rows
+  for number, edit panel in block.panels {
+    if varies[number] & lanes_where(center[number], value => tiny.may_be_near(value)) == 0 {
+      continue
+    }
+
+    for edit deviations in panel[..rows] { deviations = vector.without_tiny(deviations) }
   }
 }

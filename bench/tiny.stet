@@ -1,5 +1,5 @@
 // Times batches that have columns of almost zero against the same batches with zeros there. Many
-// processors take a hundred times as long to multiply a subnormal number.
+// processors take a hundred times as long to multiply a subnormal number. test/tiny.sh runs it.
 
 import random
 import runfit { Options, Summary }

@@ -45,6 +45,11 @@ pub fn fit(training: Summary, target: Str, options: Options = Options {}) -> Mod
   // A degree of freedom is kept for the error.
   claim if succeeds { result.terms.size + 2 <= result.rows == training.rows() }
 
+  // A candidate is only left out as lost if the caller asked for that, and didn't require it.
+  claim if succeeds {
+    every column in result.left_out { options.allows(column) }
+  }
+
   // It's never refused without cause.
   claim if fails problem { options.is_refusal(training, target, problem) }
 

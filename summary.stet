@@ -218,14 +218,18 @@ internal fn Summary.position(self, column: Str) -> Size fails Problem {
 }
 
 internal fn Summary.check_not_lost(self, column: Size) fails Problem {
-  claim if fails problem { @cannot_measure(problem) }
+  claim if fails problem {
+    problem is :lost_to_rounding(name)
+      and @columns.get(column) == name
+      and @moments.removed is not none
+  }
 
   if resolution.is_lost(@moments, column) { fail :lost_to_rounding(@columns[column]) }
 }
 
 // Refuses a column that varies too little to measure, which would otherwise pass for a constant.
 internal fn Summary.check_not_tiny(self, column: Size) fails Problem {
-  claim if fails problem { @cannot_measure(problem) }
+  claim if fails problem { problem is :too_small(_) and @has_tiny_column() }
 
   if @is_tiny(column) { fail :too_small(@columns[column]) }
 }
@@ -236,13 +240,6 @@ fn Summary.is_tiny(self, column: Size) -> Bool {
     and not resolution.is_lost(@moments, column)
 }
 
-// Whether this is true of some column. None is lost unless a used row has been taken out.
-pub spec fn Summary.cannot_measure(self, problem: Problem) -> Bool {
-  any column in 0..@columns.size {
-    match problem {
-      :too_small(_) => @moments.varies[column] and @moments.length(column) == 0.0
-      :lost_to_rounding(_) => @moments.removed is not none and resolution.is_lost(@moments, column)
-      else => false
-    }
-  }
+pub spec fn Summary.has_tiny_column(self) -> Bool {
+  any column in 0..@columns.size { @moments.varies[column] and @moments.length(column) == 0.0 }
 }

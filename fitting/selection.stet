@@ -36,8 +36,16 @@ pub spec fn Options.is_refusal(self, training: Summary, target: Str, problem: Pr
       not training.columns.has(name) and (name == target or @offers(target, name))
     :target_as_predictor => @offers(target, target)
     :too_few_rows(_) => training.rows() < @required.size + 2
-    else => training.cannot_measure(problem)
+    :lost_to_rounding(name) => training.moments.removed is not none
+      and (name == target or @required.has(name) or (@offers(target, name) and not @leave_out_lost))
+    :too_small(_) => training.has_tiny_column()
+    else => false
   }
+}
+
+// Whether a model may be without this column.
+pub spec fn Options.allows(self, column: LeftOut) -> Bool {
+  column.reason is not :lost or (@leave_out_lost and not @required.has(column.name))
 }
 
 pub type Reason =
@@ -95,6 +103,7 @@ spec fn Selection.is_sound(self) -> Bool {
     and (every column in @sweep.predictors { column < @names.size })
     and (every column in 0..@names.size { @states(column) <= 1 })
     and @sweep.predictors.size + 2 <= @rows
+    and (@sweep.is_worn() or every reason in @reasons { reason is not some(:lost) })
 }
 
 spec fn Selection.has_no_repeat_waiting(self) -> Bool {
@@ -108,6 +117,7 @@ spec fn Selection.follows(self, before: Selection) -> Bool {
     and @names == before.names
     and @rows == before.rows
     and @sweep.target == before.sweep.target
+    and @sweep.is_worn() == before.sweep.is_worn()
     and every column in 0..@names.size {
       @states(column) == before.states(column)
         and @sweep.predictors.count_of(column) >= before.sweep.predictors.count_of(column)
@@ -131,7 +141,7 @@ pub fn select(training: Summary, target: Str, options: Options) -> Choice fails 
   }
 
   claim if succeeds {
-    every each in result.left_out { names.has(each.name) }
+    every each in result.left_out { names.has(each.name) and options.allows(each) }
   }
 
   claim if succeeds { result.solution.predictors.size + 2 <= training.rows() }
@@ -159,7 +169,7 @@ pub fn select(training: Summary, target: Str, options: Options) -> Choice fails 
   var selection = Selection.new(training, target_at, candidates)
 
   // A column that's lost by itself is named first, as its absence could make others seem so.
-  selection.refuse_lost(options)
+  refuse_lost(selection.left_out(), options)
   spec start = selection
   for at, column in required {
     invariant selection.follows(start) and selection.sweep.predictors.size <= at
@@ -170,12 +180,28 @@ pub fn select(training: Summary, target: Str, options: Options) -> Choice fails 
   }
 
   reason = selection.add_useful(options)
-  selection.refuse_lost(options)
   solution = selection.sweep.solution()
   selection.leave_out_rest(
     if reason is :not_useful and solution.is_bound { :rounding } else { reason }
   )
-  Choice { solution, left_out: selection.left_out() }
+
+  left_out = selection.left_out()
+  refuse_lost(left_out, options)
+  Choice { solution, left_out }
+}
+
+fn refuse_lost(left_out: [LeftOut], options: Options) fails Problem {
+  claim succeeds == every column in left_out { options.allows(column) }
+  claim if fails problem {
+    any column in left_out {
+      not options.allows(column) and problem == :lost_to_rounding(column.name)
+    }
+  }
+
+  for column in left_out {
+    may_go = options.leave_out_lost and not options.required.has(column.name)
+    if column.reason is :lost and not may_go { fail :lost_to_rounding(column.name) }
+  }
 }
 
 fn positions(training: Summary, names: [Text]) -> List<Size> fails Problem {
@@ -207,7 +233,9 @@ fn Selection.left_out(self) -> List<LeftOut> {
     result.count(each => each.name == @names[column]) == Int(@has_reason(column))
   }
 
-  claim every each in result { @names.has(each.name) }
+  claim every each in result {
+    any column, name in @names { name == each.name and @reasons[column] == each.reason }
+  }
 
   var left_out = List<LeftOut>()
   for column, name in @names {
@@ -234,7 +262,13 @@ fn Selection.new(training: Summary, target: Size, take candidates: List<Size>) -
   }
 
   claim if fails problem {
-    (problem is :too_few_rows(_) and training.rows() < 2) or training.cannot_measure(problem)
+    match problem {
+      :too_few_rows(_) => training.rows() < 2
+      :too_small(_) => training.has_tiny_column()
+      :lost_to_rounding(name) =>
+        training.moments.removed is not none and training.columns.get(target) == name
+      else => false
+    }
   }
 
   claim if succeeds {
@@ -242,6 +276,7 @@ fn Selection.new(training: Summary, target: Size, take candidates: List<Size>) -
       and result.names == training.columns
       and result.rows == training.rows()
       and result.sweep.target == target
+      and result.sweep.is_worn() == (training.moments.removed is not none)
   }
 
   claim if succeeds {
@@ -266,20 +301,10 @@ fn Selection.new(training: Summary, target: Size, take candidates: List<Size>) -
   selection
 }
 
-// Refuses the fit if it can't do without a candidate that's been found to be lost.
-fn Selection.refuse_lost(self, options: Options) fails Problem {
-  for column, name in @names {
-    if @reasons[column] is some(:lost)
-        and (not options.leave_out_lost or options.required.has(name)) {
-      fail :lost_to_rounding(name)
-    }
-  }
-}
-
 // Adds candidates one at a time, and returns the reason that it stopped.
 fn Selection.add_useful(edit self, options: Options) -> Reason {
   proved require @is_sound() and @has_no_repeat_waiting()
-  claim @follows(old self)
+  claim @follows(old self) and result is not :lost
 
   min_t: F64 = options.min_t else max(2.0, F64(@rows).ln().sqrt())
   for _ in 0..(options.max_added else @waiting.size) {
@@ -301,13 +326,25 @@ fn Selection.drop_hidden(edit self, min_t: F64) {
   proved require @is_sound() and @has_no_repeat_waiting()
   claim @follows(old self)
 
-  for column in @waiting {
-    if not @sweep.wear_could_hide(column, @spare_rows(), min_t) { continue }
-    @reasons[column] = :lost
-    @sweep.drop(column)
-  }
+  for column in 0..@names.size {
+    invariant @follows(old self)
 
-  @waiting.retain(column => @reasons[column] is none)
+    if @waiting.has(column) and @sweep.wear_could_hide(column, @spare_rows(), min_t) {
+      @lose(column)
+    }
+  }
+}
+
+fn Selection.lose(edit self, column: Size) {
+  proved require @is_sound()
+    and @has_no_repeat_waiting()
+    and @waiting.has(column)
+    and @sweep.is_worn()
+  claim @follows(old self)
+
+  @reasons[column] = :lost
+  @sweep.drop(column)
+  @waiting.retain(other => other != column)
 }
 
 // Of candidates that could stand in for each other, it returns the first. Rounding would otherwise
@@ -331,7 +368,10 @@ fn Selection.best_candidate(self) -> Size? {
 // none is lost if wear hides whether it's a repeat.
 fn Selection.leave_out_rest(edit self, reason: Reason) {
   proved require @is_sound() and @has_no_repeat_waiting()
-  claim @names == old @names
+  claim @names == old @names and @reasons.size == @names.size
+  claim (old self).sweep.is_worn()
+    or reason is :lost
+    or every each in @reasons { each is not some(:lost) }
   claim every column in 0..@names.size {
     @has_reason(column) == ((old self).has_reason(column) or (old @waiting).has(column))
   }

@@ -79,6 +79,8 @@ pub spec fn Sweep.is_sound(self) -> Bool {
     }
 }
 
+pub spec fn Sweep.is_worn(self) -> Bool { @moments.removed is not none }
+
 // Whether the predictors leave enough of a candidate that it's no repeat of them.
 pub spec fn Sweep.is_new(self, column: Size) -> Bool {
   column < @places.size
@@ -94,6 +96,7 @@ pub fn Sweep.new(moments: Moments, target: Size, candidates: [Size]) -> Sweep {
   }
 
   claim result.is_sound() and result.target == target and result.predictors.is_empty()
+  claim result.is_worn() == (moments.removed is not none)
 
   width = moments.means.size
   scales = List.filled_by(width, column => {
@@ -330,6 +333,8 @@ pub fn Sweep.t_to_enter(self, candidate: Size, spare_rows: Int) -> F64 {
 // Whether a candidate could clear `min_t` in sums that nothing was taken out of. This is
 // `t_to_enter` by spreads in place of scales, with all of wear's rounding in the candidate's favor.
 pub fn Sweep.wear_could_hide(self, candidate: Size, spare_rows: Int, min_t: F64) -> Bool {
+  claim @is_worn() or not result
+
   if @moments.removed is none or @scales[@target] == 0.0 { return false }
 
   (own, target) = (@residual(candidate), @residual(@target))
@@ -362,6 +367,8 @@ pub fn Sweep.repeated_by(self, candidate: Size) -> List<Size>? {
 // Whether wear may be why a candidate has canceled. It's only a repeat if the sums resolve that
 // what's left is under the bar that it would have without any.
 pub fn Sweep.is_lost(self, candidate: Size) -> Bool {
+  claim @is_worn() or not result
+
   if @moments.removed is none { return false }
   if resolution.is_lost(@moments, candidate) { return true }
 

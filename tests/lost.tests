@@ -3,7 +3,7 @@
 import random
 import runfit { LeftOut, Options, Summary, fit }
 import ./plain
-import ./remainders { reasons, remainder, unweighted, withdrawing }
+import ./remainders { Rows, reasons, remainder, unweighted, withdrawing }
 import ./samples { draw, names, of_signs, position, scale, sign, summarize, tabulate }
 import ./store_days {
   between, by_customers, coefficients, customers, days, expect_figures, price, promo, shows, spend,
@@ -283,4 +283,18 @@ test "a copy is named as a repeat up to the wear that the README states" {
   summary = remainder(kept, unweighted([[0.0, far, far], [0.0, -far, -far]]))
   expect fit(summary, "y", lenient).left_out
     == [LeftOut { name: "b", reason: if wear < 31.6 { :repeats(["a"]) } else { :lost } }]
+}
+
+// The heavy rows are all alike, so only the rounding in their total weight moves the mean.
+test "a lone row whose weight is drowned isn't validated on as if it were the rows that left" (
+  seed: Int,
+) {
+  var rng = random.new(seed), heavy = unweighted(List.filled(20_000, [79.0, 0.0]))
+  for edit weight in heavy.weights { weight = scale(edit rng, 8.0, 9.0) }
+
+  model = fit(summarize(of_signs((u, v, _) => [5.0 * u + v, u])), "y")
+  lone = Rows { values: [[80.0, 0.0]], weights: [1e-9] }
+  summary = remainder(lone, heavy) catch :no_weight_left { return }
+  validation = model.validate(summary) catch :lost_to_rounding(_) { return }
+  expect validation.rmse.is_near(80.0, 0.8)
 }

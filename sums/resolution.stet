@@ -14,17 +14,22 @@ pub const unresolved_fraction = 1e-6
 // An error is resolved if the rows' own can't be further from it than this fraction.
 const error_fraction = 0.01
 
+// Whether rounding could be a tenth of the total weight.
+fn is_weight_lost(moments: Moments) -> Bool {
+  not (moments.turnover() * unresolved_fraction.powi(2) <= 1.0)
+}
+
 // Whether so much was taken out that the sums no longer describe a column's remaining rows. They
-// can't tell if it has become constant or been drowned. Every column is lost if rounding could be a
-// tenth of the total weight.
+// can't tell if it has become constant or been drowned.
 pub fn is_lost(moments: Moments, column: Int) -> Bool {
   if moments.removed is none { return false }
-  if not (moments.turnover() * unresolved_fraction.powi(2) <= 1.0) { return true }
-  moments.squares(column).sqrt() < unresolved_fraction * moments.scale(column)
+  is_weight_lost(moments)
+    or moments.squares(column).sqrt() < unresolved_fraction * moments.scale(column)
 }
 
 // How far rounding may have moved a column's mean.
 pub fn mean_doubt(moments: Moments, column: Int) -> F64 {
+  if is_weight_lost(moments) { return F64.infinity() }
   rounding * moments.scale(column) / moments.total_weight().sqrt() * moments.turnover().sqrt()
 }
 

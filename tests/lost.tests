@@ -295,6 +295,5 @@ test "a lone row whose weight is drowned isn't validated on as if it were the ro
   model = fit(summarize(of_signs((u, v, _) => [5.0 * u + v, u])), "y")
   lone = Rows { values: [[80.0, 0.0]], weights: [1e-9] }
   summary = remainder(lone, heavy) catch :no_weight_left { return }
-  validation = model.validate(summary) catch :lost_to_rounding(_) { return }
-  expect validation.rmse.is_near(80.0, 0.8)
+  expect model.validate(summary) fails :lost_to_rounding("y")
 }

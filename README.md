@@ -128,8 +128,8 @@ S is the column's cross product with itself. Q is the weighted squares of every 
   - The rule assumes the worst rounding, so it can refuse a model that would have been right. It doesn't cover which of two nearly equal candidates enters first.
 - **A column that has become constant is lost too,** since the sums can't tell it from one that's drowned. So is a promotion that has left the window. A column that was constant in every row, those that left included, is still `constant`.
 - **To fit without lost candidates,** set `leave_out_lost`, and they're named in `left_out` as `lost`. The model may then lack a predictor that matters. A lost target or required predictor is refused anyway.
-- **A lost column only stops a validation** that needs it and whose error would be marked. A lost target gives no `r_squared`. Here only a wear past 1e6 counts.
-- **Don't keep a checkpoint current by take-outs.** If you take it out of a copy of a live summary and merge the difference back into it, its old wear comes back with the difference. The square of its wear doubles or more each round, even while its cross products stay right, so within about 40 rounds its fits are marked or refused. Copy the live summary in its place, as in `checkpoint = copy live`, which carries no wear over. The difference from such a copy can still be taken each round.
+- **A lost column only stops a validation** that needs it and whose error would be marked. A lost target gives no `r_squared`. Here only a wear past 1e6 or a lost total weight counts.
+- **Don't keep a checkpoint current by take-outs.** If you take it out of a copy of a live summary and merge the difference back into it, its old wear comes back with the difference. The square of its wear about doubles each round, even while its cross products stay right, so its errors are marked after about 35 rounds, and its fits are refused after about 40. Copy the live summary in its place, as in `checkpoint = copy live`, which carries no wear over. The difference from such a copy can still be taken each round.
 
 ## Choosing predictors
 
@@ -229,16 +229,19 @@ Proved, for every call that doesn't panic:
 - A batch, a merge or a take-out that's refused leaves the summary as it was.
 - `Summary.new` refuses just an empty list or a repeated name, and keeps the names in order. A summary's columns have different names. For one that's read from bytes, that's checked as it's read.
 - In a model, each candidate is either a term or named in `left_out`, just once, and no other column is either. The target is never a term, and there are at least two more rows than terms.
-- A fit is only refused for a name that isn't a column, the target as its own predictor, fewer rows than the required predictors plus two, or a column that the package finds to be lost or to vary too little. It's only tested that the fit needs that last column, and names it rightly.
+- A fit is only refused for a name that isn't a column, the target as its own predictor, fewer rows than the required predictors plus two, a column that the package finds to vary too little, or a lost column. It's only tested that the fit needs a column that varies too little, and names it rightly.
+- A fit is only refused as lost if rows were taken out, and names the target, a required predictor or, without `leave_out_lost`, a candidate. A model only names a candidate as `lost` with that option, and never a required one. That the column really is lost is only tested.
 - No predictor enters a model, even a required one, if the package finds that it repeats those already there.
 
-Where a rule says "the package finds", it's proved that the package acts on what it finds, but not that the finding is right. That comes from rounded sums, and is only tested. After a take-out it can be wrong, as "Limits" above and REVIEWS.md show.
+Where a rule says "the package finds", it's proved that the package acts on what it finds, but not that the finding is right. That comes from rounded sums, and is only tested. After a take-out it can be wrong, as REVIEWS.md shows for the weight that's left and for a column that varies too little.
 
 Only tested:
 - All the floating-point results. The total weight, sums, coefficients, standard errors, choices of predictors and validation errors are compared with plain versions that work on the rows (tests/plain.tests), with and without weights, and the fit with NIST's certified answers for the Longley data.
 - The tolerance. tests/rounding.tests works out a batch's worst rounding, with and without weights, to first order, from the limits on the center and on the chains of additions, and fails if it passes 9e-14. Other tests check those limits with misleading samples, and with values that make rounding errors add up. What the merges and the fit add is only tested, against plain fits, and so is the intercept's tolerance. tests/tolerance.tests does that with predictors that only just escape being repeats, and tests/weights.tests with weights that span the whole range.
 - The sums, wear and tolerances after a take-out. tests/take_out.tests compares them with plain fits of the rows that remain, with withdrawn rows that are up to 1e10 times as far out and as heavy, and with a window that slides for ten years.
-- Which columns count as repeats, constants or lost, that none is lost unless rows were taken out, the reason that's given for leaving a column out, the parts that a repeat is named with, that a fit is refused for a column that varies too little, and when a validation is refused.
+- That an error is within 1% or is marked and no less, and that a model's `r_squared` isn't below 0. tests/marks.tests compares errors with plain ones at any noise, with and without wild or heavy rows that come and go.
+- Which columns count as repeats, constants or lost, the reason that's given for leaving a column out, the parts that a repeat is named with, that a fit is refused for a column that varies too little, and when a validation is refused. tests/lost.tests checks that a drowned column is never called constant, and that a candidate that's left out after a take-out would be without it too, unless it's called lost.
+- That tiny values add at most three times as slowly as zeros (test/tiny.sh).
 - That the bits are the same on 1, 2, 3 or 8 cores, and with or without AVX-512 (test/same-bits.sh). It takes a processor with AVX-512 to test the latter.
 - That the cell that's named as too large is the first one, which other problem a refused batch is given, and that a summary reads back from bytes, old ones too.
 

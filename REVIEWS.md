@@ -1,5 +1,7 @@
 # Reviews
 
+Each review describes the code as it was then. Still open are the first one's bugs 3 and 4 and gaps 4 to 8, and the second's smaller thing. The checkpoint's wear still doubles, but its fit is now refused before it drops a predictor.
+
 ## 2027-01-07, of ff9f04e
 
 I drove the package from a caller of my own, and compared its answers with exact fractions.

@@ -19,7 +19,7 @@ pub data Options {
   // A candidate is useful if its coefficient would be more than this many standard errors from
   // zero. The default is the square root of ln(rows), as in BIC, but at least 2.
   min_t: Threshold? = none,
-  // Whether a candidate that's lost to a take-out is left out, where it would get the fit refused.
+  // Whether a candidate that's lost to a take-out is left out. By default the fit is refused.
   // A lost target or required predictor is refused either way.
   leave_out_lost: Bool = false,
 }
@@ -321,7 +321,7 @@ fn Selection.add_useful(edit self, options: Options) -> Reason {
   :no_room
 }
 
-// When no candidate seems useful, those are lost that might have but for wear.
+// When no candidate seems useful, any that wear could be hiding is lost.
 fn Selection.drop_hidden(edit self, min_t: F64) {
   proved require @is_sound() and @has_no_repeat_waiting()
   claim @follows(old self)

@@ -327,8 +327,6 @@ fn Selection.drop_hidden(edit self, min_t: F64) {
   claim @follows(old self)
 
   for column in 0..@names.size {
-    invariant @follows(old self)
-
     if @waiting.has(column) and @sweep.wear_could_hide(column, @spare_rows(), min_t) {
       @lose(column)
     }
@@ -416,6 +414,7 @@ fn Selection.drop_repeats(edit self) {
   claim @follows(old self) and @sweep.predictors == old @sweep.predictors
 
   for done, column in @waiting {
+    // This is why no repeat is left waiting.
     invariant every earlier in 0..done {
       @has_reason(@waiting[earlier]) or @sweep.is_new(@waiting[earlier])
     }

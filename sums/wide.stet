@@ -115,6 +115,7 @@ fn Layout.move_indicators_last(edit self, center: [F64]) {
 
   var early = 0
   for late in dense..@width {
+    // The search for an indicator stays among the dense columns.
     invariant @is_sound() and 0 <= early <= dense
     invariant every at in 0..@width {
       if early <= at < dense or at >= late { @slots[at] / lanes == at / lanes }

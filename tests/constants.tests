@@ -4,6 +4,7 @@ import random
 import runfit { Model, Options, fit }
 import ./plain
 import ./samples { draw, summarize }
+import ./store_days { between, shows, with_spend }
 
 fn reasons(model: Model) -> Text { model.left_out.map(column => "{column}").join("; ") }
 
@@ -80,4 +81,15 @@ test "a held-back predictor's last bits still count" {
 test "a column whose last bits vary by under 1e-140 is still refused" {
   rows: List<List<F64>> = last_bit_rows().map(row => [row[1], 2.0.powi(-430) * row[0]])
   expect fit(summarize(rows), "y") fails :too_small("a")
+}
+
+test "a constant target has no error and no mark, and can be validated on days that vary" {
+  model = fit(with_spend(_ => 40.0), "spend")
+  expect model.intercept.coefficient == 40.0 and model.r_squared is none
+  expect model.residual_error == 0.0 and not model.error_is_bound
+  expect reasons(model) == "price explains too little; promo explains too little"
+
+  validation = model.validate(between(1000, 1100))
+  expect shows(validation.rmse, "2.594080") and not validation.error_is_bound
+  expect shows(validation.mean_error, "1.693402") and shows(validation.r_squared, "-0.742588")
 }

@@ -29,6 +29,26 @@ test "so does one in the target" {
   expect fit(summary, "spend", each(Options {}, lenient)) fails :lost_to_rounding("spend")
 }
 
+test "of several lost columns, the target is named, or else the first that can't be left out" {
+  summary = withdrawing(by_customers(), [44.0, 1e20, 1e20])
+  expect fit(summary, "spend") fails :lost_to_rounding("price")
+
+  with_promo = Options { required: ["promo"] }
+  expect fit(summary, "spend", with_promo) fails :lost_to_rounding("price")
+
+  only_promo = Options { ..with_promo, leave_out_lost: true }
+  expect fit(summary, "spend", only_promo) fails :lost_to_rounding("promo")
+  expect fit(withdrawing(summary, [1e20, 8.0, 0.0]), "spend") fails :lost_to_rounding("spend")
+}
+
+test "a model whose candidates are all lost predicts the mean" {
+  model = fit(withdrawing(by_customers(), [44.0, 1e20, 1e20]), "spend", lenient)
+  expect_figures(coefficients(model), ["41.660997"])
+  expect model.left_out
+    == [LeftOut { name: "price", reason: :lost }, LeftOut { name: "promo", reason: :lost }]
+  expect shows(model.predict(_ => none), "41.660997")
+}
+
 test "a drowned column isn't taken for a constant because its mean is large" {
   summary = tabulate(["y", "pressure"], 1000, day => [spend(day), 1004.0 + price(day)])
   expect fit(withdrawing(summary, [44.0, 99_999_999.0]), "y") fails :lost_to_rounding("pressure")
@@ -217,6 +237,24 @@ test "a checkpoint that's kept up by take-outs has the live summary's model, or 
       expect term.coefficient.is_near(coefficients(expected)[at], term.tolerance)
     }
   }
+}
+
+test "a checkpoint that's copied from the live summary carries no wear over" {
+  var live = between(0, 100), news = between(0, 0)
+  for round in 1..=365 {
+    checkpoint = copy live
+    live.merge(between(100 * round, 100 * round + 100))
+    news = copy live
+    news.take_out(checkpoint)
+  }
+
+  model = fit(news, "spend")
+  expect model.rows == 100
+  expect_figures(coefficients(model), ["59.33924", "-1.927012", "0.5196592"])
+  expect shows(model.residual_error, "0.972842") and not model.error_is_bound
+
+  validation = fit(by_customers(), "spend").validate(news)
+  expect shows(validation.rmse, "0.960087") and not validation.error_is_bound
 }
 
 // b may be anything from a copy of a to unlike it, and each effect anything from none to plain to

@@ -6,7 +6,7 @@ import runfit { Model, Options, Summary, fit }
 import ./plain
 import ./remainders { Rows, reasons, remainder, unweighted, withdrawing }
 import ./samples { draw, of_signs, position, scale, sign, summarize, tabulate }
-import ./store_days { between, by_customers, customers, days, price, promo, shows }
+import ./store_days { between, by_customers, customers, days, price, promo, shows, with_spend }
 
 fn expect_honest(error: F64, is_bound: Bool, plain_error: F64) {
   if is_bound {
@@ -29,6 +29,20 @@ test "an arrival's error is too small beside a year of departures, and is marked
     "\nrounding: the error is at most about {model.residual_error.to_fixed(2)}"
   )
   expect model.validate(summary).error_is_bound
+}
+
+test "a perfect fit prints that it's marked, and is still marked if its search runs out of room" {
+  summary = with_spend(day => 60.0 - 2.0 * price(day))
+  expect "{fit(summary, "spend")}" == """
+    spend        coefficient  standard error
+    (intercept)           60         3.72e-7
+    price                 -2         4.01e-8
+    rounding: the error is at most about 0.000001, and the standard errors are upper bounds too
+    left out: promo may be hidden by rounding
+    """
+
+  limited = fit(summary, "spend", Options { max_added: 1 })
+  expect limited.error_is_bound and "{limited}".ends_with("\nleft out: promo had no room")
 }
 
 test "a perfect fit is still accepted after a take-out, and is marked" {

@@ -4,6 +4,7 @@ import random
 import runfit { LeftOut, Model, Options, Summary, fit }
 import ./plain
 import ./samples { draw, names, of_signs, position, scale, summarize }
+import ./store_days { coefficients, days, expect_figures, price, promo, spend, with_columns }
 
 test "a column is left out as a repeat just when its rows say that it's one" (
   seed: Int,
@@ -137,4 +138,15 @@ test "a year's cube repeats the year and its square, until a base year is subtra
   })
 
   expect reasons(fit_all(rows)) == expected
+}
+
+test "of two copies that are both required, the first in the list is kept" {
+  summary = with_columns(["spend", "price", "promo", "cents"], days(0, 1000), day => {
+    [spend(day), price(day), promo(day), 100.0 * price(day)]
+  })
+
+  model = fit(summary, "spend", Options { required: ["cents", "price"] })
+  expect model.terms.map(term => term.name) == ["cents", "promo"]
+  expect_figures(coefficients(model), ["59.98167", "-0.01998828", "0.5207972"])
+  expect reasons(model) == "price repeats cents"
 }

@@ -37,6 +37,20 @@ pub fn by_customers() -> Summary { weighted(days(0, 1000), customers) }
 
 pub fn between(from: Int, to: Int) -> Summary { weighted(days(from, to), customers, 2000) }
 
+// Days whose columns `make` gives, weighted by their customers.
+pub fn with_columns(columns: [Text], some_days: [Int], make: fn(Int) -> List<F64>) -> Summary {
+  var summary = Summary.new(columns)
+  summary.add_weighted(some_days.flat_map(make), some_days.map(customers))
+  summary
+}
+
+// The first thousand days, with another spend.
+pub fn with_spend(other_spend: fn(Int) -> F64) -> Summary {
+  with_columns(["spend", "price", "promo"], days(0, 1000), day => {
+    [other_spend(day), price(day), promo(day)]
+  })
+}
+
 // Whether a number rounds to this figure, at the places that it shows.
 pub fn shows(number: F64?, figure: Str) -> Bool {
   places = (figure.cut('.').1 else "").size

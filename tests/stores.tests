@@ -235,6 +235,26 @@ test "a take-out is refused for its columns, its rows or its weight, and changes
   expect summary == by_customers()
 }
 
+fn heavy_days(count: Int) -> Summary { weighted(days(0, count), _ => 100_000.0) }
+
+fn with_skipped_row(take summary: Summary) -> Summary {
+  summary.add(missing_price)
+  summary
+}
+
+test "a take-out with several faults is refused for the first, and one of every row isn't" {
+  var summary = by_customers(), swapped = Summary.new(["price", "spend", "promo"])
+  swapped.add_weighted(values(days(0, 1001)), List.filled(1001, 100_000.0))
+  expect summary.take_out(with_skipped_row(swapped)) fails :different_columns
+  expect summary.take_out(with_skipped_row(heavy_days(1001))) fails :more_used_rows
+  expect summary.take_out(with_skipped_row(heavy_days(10))) fails :more_skipped_rows
+  expect summary.take_out(heavy_days(10)) fails :no_weight_left
+  expect summary.total_weight() == 68_200.0
+
+  summary.take_out(heavy_days(1000))
+  expect summary.rows() == 0 and summary.total_weight() == 0.0
+}
+
 // The advertisement's effect halves each day.
 fn with_ads(from: Int, to: Int) -> Summary {
   var summary = Summary.new(["spend", "price", "ads"])

@@ -2,8 +2,9 @@
 
 import math
 import unicode
-import ./fitting/selection { Choice, LeftOut }
+import ./fitting/selection { Choice }
 import ./fitting/sweep { Solution, correlation }
+import ./left_out { LeftOut }
 import ./problem { Problem }
 import ./summary { Summary }
 import ./sums/moments { Moments }

@@ -3,20 +3,22 @@
 pub module
 
 import ./fitting/selection
+import ./left_out
 import ./model
+import ./options
 import ./problem
 import ./summary
 
-pub type Threshold = selection.Threshold
+pub type Threshold = options.Threshold
 
 pub type Summary = summary.Summary
 
-pub type Options = selection.Options
+pub type Options = options.Options
 pub type Model = model.Model
 pub type Term = model.Term
 pub type Validation = model.Validation
-pub type LeftOut = selection.LeftOut
-pub type Reason = selection.Reason
+pub type LeftOut = left_out.LeftOut
+pub type Reason = left_out.Reason
 
 pub type Problem = problem.Problem
 pub type Cell = problem.Cell

@@ -1,52 +1,53 @@
-// Chooses a model's predictors, and says why each other candidate was left out.
+// Chooses a model's predictors. findings.stet then says why each other candidate was left out.
 
-import ../left_out { LeftOut, Reason }
+import ../left_out { LeftOut }
 import ../options { Options }
 import ../problem { Problem }
 import ../summary { Summary }
-import ./sweep { Solution, Sweep }
+import ./findings { Findings, Stop }
+import ./sweep { Obstacle, Solution, Sweep }
 
 // But for rounding, columns that repeat each other have gains that are much closer than this ratio.
 const near_tie = 0.999
 
 pub data Choice { solution: Solution, left_out: List<LeftOut> }
 
-// Each candidate is waiting, is one of the sweep's predictors, or has a reason to be left out.
+// Each candidate is waiting, is one of the sweep's predictors, or has an obstacle to entering.
 type Selection {
   sweep: Sweep,
   waiting: List<Size>,
-  reasons: List<Reason?>,
+  obstacles: List<Obstacle?>,
   names: [Text],
   rows: Int,
 }
 
 // How many of those three a column is.
 spec fn Selection.states(self, column: Size) -> Int {
-  Int(@waiting.has(column)) + @sweep.predictors.count_of(column) + Int(@has_reason(column))
+  Int(@waiting.has(column)) + @sweep.predictors.count_of(column) + Int(@has_obstacle(column))
 }
 
-spec fn Selection.has_reason(self, column: Size) -> Bool {
-  column < @reasons.size and @reasons[column] is not none
+spec fn Selection.has_obstacle(self, column: Size) -> Bool {
+  column < @obstacles.size and @obstacles[column] is not none
 }
 
 spec fn Selection.is_sound(self) -> Bool {
   @sweep.is_sound()
-    and @reasons.size == @names.size
+    and @obstacles.size == @names.size
     and (every column in @waiting { column < @names.size })
     and (every column in @sweep.predictors { column < @names.size })
     and (every column in 0..@names.size { @states(column) <= 1 })
     and @sweep.predictors.size + 2 <= @rows
-    and (@sweep.is_worn() or every reason in @reasons { reason is not some(:lost) })
+    and (@sweep.is_worn() or every obstacle in @obstacles { obstacle is not some(:lost) })
 }
 
-spec fn Selection.has_no_repeat_waiting(self) -> Bool {
+spec fn Selection.all_waiting_can_enter(self) -> Bool {
   every column in @waiting { @sweep.is_new(column) }
 }
 
-// No column was lost or doubled since then, and no predictor was removed.
+// No column has gone missing or been doubled since then, and no predictor or obstacle was removed.
 spec fn Selection.follows(self, before: Selection) -> Bool {
   @is_sound()
-    and @has_no_repeat_waiting()
+    and @all_waiting_can_enter()
     and @names == before.names
     and @rows == before.rows
     and @sweep.target == before.sweep.target
@@ -54,7 +55,7 @@ spec fn Selection.follows(self, before: Selection) -> Bool {
     and every column in 0..@names.size {
       @states(column) == before.states(column)
         and @sweep.predictors.count_of(column) >= before.sweep.predictors.count_of(column)
-        and (@has_reason(column) or not before.has_reason(column))
+        and (not before.has_obstacle(column) or @obstacles[column] == before.obstacles[column])
     }
 }
 
@@ -102,7 +103,7 @@ pub fn select(training: Summary, target: Str, options: Options) -> Choice fails 
   var selection = Selection.new(training, target_at, candidates)
 
   // A column that's lost by itself is named first, as its absence could make others seem so.
-  refuse_lost(selection.left_out(), options)
+  selection.refuse_lost(options)
   spec start = selection
   for at, column in required {
     invariant selection.follows(start) and selection.sweep.predictors.size <= at
@@ -112,28 +113,40 @@ pub fn select(training: Summary, target: Str, options: Options) -> Choice fails 
     selection.enter(column)
   }
 
-  reason = selection.add_useful(options)
-  solution = selection.sweep.solution()
-  selection.leave_out_rest(
-    if reason is :not_useful and solution.is_bound { :rounding } else { reason }
-  )
+  stop = selection.add_useful(options)
+  selection.refuse_lost(options)
 
-  left_out = selection.left_out()
-  refuse_lost(left_out, options)
-  Choice { solution, left_out }
+  solution = selection.sweep.solution()
+  findings = Findings {
+    names: training.columns,
+    rows: training.rows(),
+    stop,
+    error_is_bound: solution.is_bound,
+    passed_over: copy selection.waiting,
+    obstacles: selection.obstacles_if_rest_entered(),
+  }
+
+  Choice { solution, left_out: findings.left_out() }
 }
 
-fn refuse_lost(left_out: [LeftOut], options: Options) fails Problem {
-  claim succeeds == every column in left_out { options.allows(column) }
+// Fails for the first lost candidate that the model may not be without.
+fn Selection.refuse_lost(self, options: Options) fails Problem {
+  proved require @obstacles.size == @names.size
+  claim succeeds == every column, name in @names {
+    @obstacles[column] is not some(:lost) or options.allows(LeftOut { name, reason: :lost })
+  }
+
   claim if fails problem {
-    any column in left_out {
-      not options.allows(column) and problem == :lost_to_rounding(column.name)
+    any column, name in @names {
+      @obstacles[column] is some(:lost)
+        and not options.allows(LeftOut { name, reason: :lost })
+        and problem == :lost_to_rounding(name)
     }
   }
 
-  for column in left_out {
-    may_go = options.leave_out_lost and not options.required.has(column.name)
-    if column.reason is :lost and not may_go { fail :lost_to_rounding(column.name) }
+  for column, name in @names {
+    if @obstacles[column] is not some(:lost) { continue }
+    if not options.leave_out_lost or options.required.has(name) { fail :lost_to_rounding(name) }
   }
 }
 
@@ -160,29 +173,6 @@ fn positions(training: Summary, names: [Text]) -> List<Size> fails Problem {
   names.map(name => training.position(name))
 }
 
-fn Selection.left_out(self) -> List<LeftOut> {
-  proved require every at, name in @names { not @names[..at].has(name) }
-  claim every column in 0..@names.size {
-    result.count(each => each.name == @names[column]) == Int(@has_reason(column))
-  }
-
-  claim every each in result {
-    any column, name in @names { name == each.name and @reasons[column] == each.reason }
-  }
-
-  var left_out = List<LeftOut>()
-  for column, name in @names {
-    invariant every other in 0..@names.size {
-      left_out.count(each => each.name == @names[other])
-        == Int(other < column and @has_reason(other))
-    }
-
-    if @reasons[column] is some(reason) { left_out.push(LeftOut { name, reason }) }
-  }
-
-  left_out
-}
-
 fn Selection.new(training: Summary, target: Size, take candidates: List<Size>) -> Selection
     fails Problem {
   proved require every column in candidates { column < training.columns.size and column != target }
@@ -191,7 +181,7 @@ fn Selection.new(training: Summary, target: Size, take candidates: List<Size>) -
   }
 
   claim if succeeds {
-    result.has_no_repeat_waiting() and result.sweep.predictors.is_empty()
+    result.all_waiting_can_enter() and result.sweep.predictors.is_empty()
   }
 
   claim if fails problem {
@@ -225,19 +215,19 @@ fn Selection.new(training: Summary, target: Size, take candidates: List<Size>) -
   var selection = Selection {
     sweep: Sweep.new(training.moments, target, candidates),
     waiting: candidates,
-    reasons: List<Reason?>.filled(training.columns.size, none),
+    obstacles: List<Obstacle?>.filled(training.columns.size, none),
     names: training.columns,
     rows: training.rows(),
   }
 
-  selection.drop_repeats()
+  selection.drop_blocked()
   selection
 }
 
-// Adds candidates one at a time, and returns the reason that it stopped.
-fn Selection.add_useful(edit self, options: Options) -> Reason {
-  proved require @is_sound() and @has_no_repeat_waiting()
-  claim @follows(old self) and result is not :lost
+// Adds candidates one at a time, and returns why it stopped.
+fn Selection.add_useful(edit self, options: Options) -> Stop {
+  proved require @is_sound() and @all_waiting_can_enter()
+  claim @follows(old self)
 
   min_t: F64 = options.min_t else max(2.0, F64(@rows).ln().sqrt())
   for _ in 0..(options.max_added else @waiting.size) {
@@ -245,18 +235,18 @@ fn Selection.add_useful(edit self, options: Options) -> Reason {
     best = @best_candidate() else break
     if @sweep.t_to_enter(best, @spare_rows()) <= min_t {
       @drop_hidden(min_t)
-      return :not_useful
+      return :nothing_useful
     }
 
     @enter(best)
   }
 
-  :no_room
+  :out_of_room
 }
 
 // When no candidate seems useful, any that wear could be hiding is lost.
 fn Selection.drop_hidden(edit self, min_t: F64) {
-  proved require @is_sound() and @has_no_repeat_waiting()
+  proved require @is_sound() and @all_waiting_can_enter()
   claim @follows(old self)
 
   for column in 0..@names.size {
@@ -268,12 +258,12 @@ fn Selection.drop_hidden(edit self, min_t: F64) {
 
 fn Selection.lose(edit self, column: Size) {
   proved require @is_sound()
-    and @has_no_repeat_waiting()
+    and @all_waiting_can_enter()
     and @waiting.has(column)
     and @sweep.is_worn()
   claim @follows(old self)
 
-  @reasons[column] = :lost
+  @obstacles[column] = :lost
   @sweep.drop(column)
   @waiting.retain(other => other != column)
 }
@@ -294,37 +284,26 @@ fn Selection.best_candidate(self) -> Size? {
   @sweep.first_repeat_after(best, rivals) else best
 }
 
-// Gives the remaining candidates this reason, except those that repeat earlier ones. To find those,
-// it enters each in turn, so the sweep is no longer the model's afterward. They're out already, so
-// none is lost if wear hides whether it's a repeat.
-fn Selection.leave_out_rest(edit self, reason: Reason) {
-  proved require @is_sound() and @has_no_repeat_waiting()
-  claim @names == old @names and @reasons.size == @names.size
-  claim (old self).sweep.is_worn()
-    or reason is :lost
-    or every each in @reasons { each is not some(:lost) }
-  claim every column in 0..@names.size {
-    @has_reason(column) == ((old self).has_reason(column) or (old @waiting).has(column))
-  }
+// Finds the waiting candidates that repeat earlier ones, by entering each in turn. It takes the
+// selection, since that would no longer be the model's.
+fn Selection.obstacles_if_rest_entered(take self) -> List<Obstacle?> {
+  proved require @is_sound() and @all_waiting_can_enter()
+  spec before = old self
 
-  rest = copy @waiting
+  claim result.size == before.obstacles.size
+  claim every column, obstacle in before.obstacles {
+    before.waiting.has(column) or result[column] == obstacle
+  }
 
   // With no spare rows, every column would be a combination of the others.
   while @spare_rows() >= 1 and @waiting.first() is some(column) {
-    invariant @follows(old self)
+    invariant @follows(before)
     decreases @spare_rows()
 
     @enter(column)
   }
 
-  spec entered = self
-  for at, column in rest {
-    invariant every other in 0..@names.size {
-      @has_reason(other) == (entered.has_reason(other) or rest[..at].has(other))
-    }
-
-    if @reasons[column] is none | some(:no_room) | some(:lost) { @reasons[column] = reason }
-  }
+  @obstacles
 }
 
 // The degrees of freedom that would be left to measure the error if one more predictor entered.
@@ -332,47 +311,35 @@ fn Selection.spare_rows(self) -> Int { @rows - @sweep.predictors.size - 2 }
 
 fn Selection.enter(edit self, column: Size) {
   proved require @is_sound()
-    and @has_no_repeat_waiting()
+    and @all_waiting_can_enter()
     and @waiting.has(column)
     and @spare_rows() >= 1
   claim @follows(old self) and @sweep.predictors == old @sweep.predictors + [column]
 
   @sweep.enter(column)
   @waiting.retain(other => other != column)
-  @drop_repeats()
+  @drop_blocked()
 }
 
-fn Selection.drop_repeats(edit self) {
+// Records the obstacle of each waiting candidate that can no longer enter, and drops it.
+fn Selection.drop_blocked(edit self) {
   proved require @is_sound()
   claim @follows(old self) and @sweep.predictors == old @sweep.predictors
 
   for done, column in @waiting {
-    // This is why no repeat is left waiting.
+    // This is why all that are left waiting can enter.
     invariant every earlier in 0..done {
-      @has_reason(@waiting[earlier]) or @sweep.is_new(@waiting[earlier])
+      @has_obstacle(@waiting[earlier]) or @sweep.is_new(@waiting[earlier])
     }
 
     invariant every other in 0..@names.size {
-      @waiting.has(other) or @has_reason(other) == (old self).has_reason(other)
+      @waiting.has(other) or @obstacles[other] == (old @obstacles)[other]
     }
 
-    parts = @sweep.repeated_by(column) else continue
-    @reasons[column] = if @sweep.is_lost(column) {
-      :lost
-    } else if parts.is_empty() {
-      :constant
-    } else if @could_match_by_chance(parts.size) {
-      :no_room
-    } else {
-      :repeats(parts.map(at => @names[at]))
-    }
-
+    obstacle = @sweep.obstacle(column) else continue
+    @obstacles[column] = obstacle
     @sweep.drop(column)
   }
 
-  @waiting.retain(column => @reasons[column] is none)
+  @waiting.retain(column => @obstacles[column] is none)
 }
-
-// Nearly as many columns as there are rows can be combined to match almost any other, so that shows
-// no repeat. The more rows there are, the more have to be spare.
-fn Selection.could_match_by_chance(self, parts: Size) -> Bool { parts + 2 > @rows - @rows / 10 }

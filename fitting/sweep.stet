@@ -357,23 +357,31 @@ fn Sweep.residual_after(self, pivot: Pivot, column: Size) -> Residual {
   trial
 }
 
-// If a candidate is a combination of the predictors, returns those that take part in it.
-pub fn Sweep.repeated_by(self, candidate: Size) -> List<Size>? {
+// What keeps a candidate from entering.
+pub type Obstacle =
+  | constant
+  // It's a combination of these predictors, which are in the order of the columns.
+  | combination(List<Size>)
+  // Wear may be all that keeps it out.
+  | lost
+
+// Returns none if the predictors leave enough of a candidate for it to enter.
+pub fn Sweep.obstacle(self, candidate: Size) -> Obstacle? {
   claim (result is none) == @is_new(candidate)
-
-  if @residual(candidate).has_canceled() { @parts_of(candidate).sorted() } else { none }
-}
-
-// Whether wear may be why a candidate has canceled. It's only a repeat if the sums resolve that
-// what's left is under the bar that it would have without any.
-pub fn Sweep.is_lost(self, candidate: Size) -> Bool {
-  claim @is_worn() or not result
-
-  if @moments.removed is none { return false }
-  if resolution.is_lost(@moments, candidate) { return true }
+  claim @is_worn() or result is not some(:lost)
 
   residual = @residual(candidate)
-  @scales[candidate] > 0.0 and residual.unexplained() > residual.bar(residual.parts_spread)
+  if not residual.has_canceled() { return none }
+  if resolution.is_lost(@moments, candidate) { return :lost }
+  if not (residual.spread > 0.0) { return :constant }
+
+  // It's only a repeat if the sums resolve that what's left is under the bar that it would have
+  // without any wear.
+  if @moments.removed is not none and residual.unexplained() > residual.bar(residual.parts_spread) {
+    return :lost
+  }
+
+  :combination(@parts_of(candidate).sorted())
 }
 
 // A repeat's largest parts, as many as it takes for it to repeat just those and for the rest to

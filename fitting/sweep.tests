@@ -39,9 +39,9 @@ test "a sum is a repeat once both of its parts have entered" {
   summary = sample()
   var sweep = Sweep.new(summary.moments, 3, [0, 1, 2])
   sweep.enter(1)
-  expect sweep.repeated_by(2) is none
+  expect sweep.obstacle(2) is none
   expect sweep.first_repeat_after(0, [2]) is some(2)
   sweep.enter(0)
-  expect sweep.repeated_by(2) is some(parts) and parts == [0, 1]
+  expect sweep.obstacle(2) is some(:combination(parts)) and parts == [0, 1]
   expect 0.0 < solve(2, [1, 0]).unexplained < 1e-12
 }

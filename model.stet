@@ -65,27 +65,27 @@ pub fn of(training: Summary, take choice: Choice) -> Model {
   claim training.columns.get((old choice).solution.target) == result.target
 
   Choice { solution, left_out } = take choice
-  (target, scales) = (solution.target, solution.scales[..])
+  (target, worn_lengths) = (solution.target, solution.worn_lengths[..])
   spare_rows = training.rows() - solution.predictors.size - 1
 
   // The standard deviation of the error of a row of weight 1.
-  unit_error = scales[target] * (solution.unexplained / F64(spare_rows)).sqrt()
+  unit_error = worn_lengths[target] * (solution.unexplained / F64(spare_rows)).sqrt()
 
-  // A bound on the error can pass the target's whole spread, but a fit never leaves more than that.
-  r_squared = if scales[target] > 0.0 {
-    spread = training.moments.length(target) / scales[target]
-    some(max(1.0 - solution.unexplained / spread.powi(2), 0.0))
+  // A bound on the error can pass the target's whole length, but a fit never leaves more than that.
+  r_squared = if worn_lengths[target] > 0.0 {
+    length = training.moments.length(target) / worn_lengths[target]
+    some(max(1.0 - solution.unexplained / length.powi(2), 0.0))
   } else {
     none
   }
 
   terms = List.filled_by(solution.predictors.size, at => {
     column = solution.predictors[at]
-    to_units = scales[target] / scales[column]
+    to_units = worn_lengths[target] / worn_lengths[column]
     Term {
       name: training.columns[column],
       coefficient: solution.weights[at] * to_units,
-      standard_error: unit_error * solution.inverse_row(at)[at].sqrt() / scales[column],
+      standard_error: unit_error * solution.inverse_row(at)[at].sqrt() / worn_lengths[column],
       tolerance: solution.tolerance(at) * to_units,
     }
   })
@@ -122,14 +122,15 @@ fn intercept(training: Summary, solution: Solution, terms: [Term], unit_error: F
   means = training.moments.means.map(mean => mean.high)
   weight = training.total_weight()
   sizes = List.filled_by(means.size, at => {
-    means[at].abs() + solution.scales[at] / weight.sqrt() * training.moments.turnover().sqrt()
+    means[at].abs()
+      + solution.worn_lengths[at] / weight.sqrt() * training.moments.weight_wear().sqrt()
   })
 
-  distances = solution.predictors.map(column => means[column] / solution.scales[column])
+  distances = solution.predictors.map(column => means[column] / solution.worn_lengths[column])
 
   var coefficient = means[solution.target], leverage = 1.0 / weight
   var tolerance = rounding * sizes[solution.target]
-    + solution.tolerance_of_sum(distances) * solution.scales[solution.target]
+    + solution.tolerance_of_sum(distances) * solution.worn_lengths[solution.target]
   for at, a in solution.predictors {
     term = terms[at]
     coefficient -= term.coefficient * means[a]
@@ -189,15 +190,15 @@ pub fn Model.validate(self, held_back: Summary) -> Validation fails Problem {
     most: mean_error.hypot(length.most / root_weight) + doubt,
   }
 
-  // A lost column does no harm while its part is too small to move the error.
+  // A drowned column does no harm while its part is too small to move the error.
   error_is_bound = not error.is_resolved()
   if error_is_bound {
-    for column in columns { held_back.check_not_lost(column) }
+    for column in columns { held_back.check_not_drowned(column) }
   }
 
   rmse = if error_is_bound { error.most } else { error.value }
-  spread = moments.length(columns[0]) / root_weight
-  varies = spread > 0.0 and not resolution.is_lost(moments, columns[0])
+  spread = moments.spread(columns[0])
+  varies = spread > 0.0 and not resolution.is_drowned(moments, columns[0])
   r_squared = if varies { some(1.0 - (rmse / spread).powi(2)) } else { none }
   if not rmse.is_finite() or not (r_squared else 0.0).is_finite() { fail :overflow }
 
@@ -207,23 +208,27 @@ pub fn Model.validate(self, held_back: Summary) -> Validation fails Problem {
 // The length of a weighted sum of centered columns. Its parts are scaled before they're squared,
 // since squares in the data's units could round to 0.
 fn combined_length(moments: Moments, columns: [Size], weights: [F64]) -> Estimate {
-  scales = List.filled_by(moments.means.size, column => moments.scale(column))
-  parts = List.filled_by(columns.size, i => weights[i] * scales[columns[i]])
-  parts_scale = math.sum_of(parts, part => part.abs())
-  if parts_scale == 0.0 or moments.rows == 1 {
+  worn_lengths = List.filled_by(moments.means.size, column => moments.worn_length(column))
+  parts = List.filled_by(columns.size, i => weights[i] * worn_lengths[columns[i]])
+  parts_worn_length = math.sum_of(parts, part => part.abs())
+  if parts_worn_length == 0.0 or moments.rows == 1 {
     return Estimate { value: 0.0, least: 0.0, most: 0.0 }
   }
 
-  fractions = parts.map(part => part / parts_scale)
+  fractions = parts.map(part => part / parts_worn_length)
   var square = 0.0
   for i, a in columns {
     for j, b in columns {
-      square += fractions[i] * correlation(moments, scales, a, b) * fractions[j]
+      square += fractions[i] * correlation(moments, worn_lengths, a, b) * fractions[j]
     }
   }
 
   Estimate { value, least, most } = resolution.length_of(moments, square, 1.0)
-  Estimate { value: parts_scale * value, least: parts_scale * least, most: parts_scale * most }
+  Estimate {
+    value: parts_worn_length * value,
+    least: parts_worn_length * least,
+    most: parts_worn_length * most,
+  }
 }
 
 // A table of the terms, a line if the error is only a bound, and one for each candidate that was

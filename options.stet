@@ -26,7 +26,8 @@ pub spec fn Options.offers(self, target: Str, name: Str) -> Bool {
   @required.has(name) or if @candidates is some(names) { names.has(name) } else { name != target }
 }
 
-// Whether this is a true reason to refuse such a fit.
+// Whether this is a true reason to refuse such a fit. It reads `removed` itself, so that a slip in
+// `is_worn` can't excuse a refusal.
 pub spec fn Options.is_refusal(self, training: Summary, target: Str, problem: Problem) -> Bool {
   match problem {
     :unknown_column(name) =>

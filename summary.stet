@@ -200,7 +200,7 @@ pub fn Summary.cross_product(self, a: Str, b: Str) -> F64? {
 
   // A take-out leaves rounding where there should be 0. It stays in the sums, where later rows
   // can cancel it, but isn't shown where it's plainly impossible.
-  if @moments.removed is not none {
+  if @moments.is_worn() {
     if @rows() == 1 { return 0.0 }
     if first == second { return @moments.squares(first) }
   }
@@ -217,14 +217,12 @@ internal fn Summary.position(self, column: Str) -> Size fails Problem {
   @columns.find(column) else fail :unknown_column(column)
 }
 
-internal fn Summary.check_not_lost(self, column: Size) fails Problem {
+internal fn Summary.check_not_drowned(self, column: Size) fails Problem {
   claim if fails problem {
-    problem is :lost_to_rounding(name)
-      and @columns.get(column) == name
-      and @moments.removed is not none
+    problem is :lost_to_rounding(name) and @columns.get(column) == name and @moments.is_worn()
   }
 
-  if resolution.is_lost(@moments, column) { fail :lost_to_rounding(@columns[column]) }
+  if resolution.is_drowned(@moments, column) { fail :lost_to_rounding(@columns[column]) }
 }
 
 // Refuses a column that varies too little to measure, which would otherwise pass for a constant.
@@ -237,7 +235,7 @@ internal fn Summary.check_not_tiny(self, column: Size) fails Problem {
 fn Summary.is_tiny(self, column: Size) -> Bool {
   @moments.varies[column]
     and @moments.length(column) == 0.0
-    and not resolution.is_lost(@moments, column)
+    and not resolution.is_drowned(@moments, column)
 }
 
 pub spec fn Summary.has_tiny_column(self) -> Bool {

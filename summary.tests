@@ -196,14 +196,14 @@ test "any mix of batches, merges and take-outs agrees with a list of the rows" (
       continue
     }
 
-    // The package's own scales are the bound, as it's they that its tolerances rely on.
-    (x_scale, y_scale) = (summary.moments.scale(0), summary.moments.scale(1))
+    // The package's own worn lengths are the bound, as it's they that its tolerances rely on.
+    (x_length, y_length) = (summary.moments.worn_length(0), summary.moments.worn_length(1))
     (xs, ys) = (plain.column(kept, 0), plain.column(kept, 1))
     product = math.exact_dot(plain.deviations(xs, weights), plain.deviations(ys, weights))
     expect summary.cross_product("x", "y") is some(sum)
-      and sum.is_near(product, 1e-14 * x_scale * y_scale)
+      and sum.is_near(product, 1e-14 * x_length * y_length)
 
-    size = 13.0 + y_scale * (summary.moments.turnover() / weights.sum()).sqrt()
+    size = 13.0 + y_length * (summary.moments.weight_wear() / weights.sum()).sqrt()
     expect summary.mean("y") is some(mean) and mean.is_near(plain.mean(ys, weights), 1e-14 * size)
   }
 }

@@ -37,7 +37,7 @@ spec fn Selection.is_sound(self) -> Bool {
     and (every column in @sweep.predictors { column < @names.size })
     and (every column in 0..@names.size { @states(column) <= 1 })
     and @sweep.predictors.size + 2 <= @rows
-    and (@sweep.is_worn() or every obstacle in @obstacles { obstacle is not some(:lost) })
+    and (@sweep.moments.is_worn() or every obstacle in @obstacles { obstacle is not some(:lost) })
 }
 
 spec fn Selection.all_waiting_can_enter(self) -> Bool {
@@ -51,7 +51,7 @@ spec fn Selection.follows(self, before: Selection) -> Bool {
     and @names == before.names
     and @rows == before.rows
     and @sweep.target == before.sweep.target
-    and @sweep.is_worn() == before.sweep.is_worn()
+    and @sweep.moments.is_worn() == before.sweep.moments.is_worn()
     and every column in 0..@names.size {
       @states(column) == before.states(column)
         and @sweep.predictors.count_of(column) >= before.sweep.predictors.count_of(column)
@@ -188,8 +188,7 @@ fn Selection.new(training: Summary, target: Size, take candidates: List<Size>) -
     match problem {
       :too_few_rows(_) => training.rows() < 2
       :too_small(_) => training.has_tiny_column()
-      :lost_to_rounding(name) =>
-        training.moments.removed is not none and training.columns.get(target) == name
+      :lost_to_rounding(name) => training.moments.is_worn() and training.columns.get(target) == name
       else => false
     }
   }
@@ -199,7 +198,7 @@ fn Selection.new(training: Summary, target: Size, take candidates: List<Size>) -
       and result.names == training.columns
       and result.rows == training.rows()
       and result.sweep.target == target
-      and result.sweep.is_worn() == (training.moments.removed is not none)
+      and result.sweep.moments.is_worn() == training.moments.is_worn()
   }
 
   claim if succeeds {
@@ -209,7 +208,7 @@ fn Selection.new(training: Summary, target: Size, take candidates: List<Size>) -
   }
 
   if training.rows() < 2 { fail :too_few_rows(2) }
-  training.check_not_lost(target)
+  training.check_not_drowned(target)
   for column in [target] + candidates { training.check_not_tiny(column) }
 
   var selection = Selection {
@@ -260,7 +259,7 @@ fn Selection.lose(edit self, column: Size) {
   proved require @is_sound()
     and @all_waiting_can_enter()
     and @waiting.has(column)
-    and @sweep.is_worn()
+    and @sweep.moments.is_worn()
   claim @follows(old self)
 
   @obstacles[column] = :lost

@@ -1,8 +1,8 @@
 // Regresses the target and each candidate on a growing set of predictors.
 //
-// Everything here is in standard units, where each column's scale is 1. So no threshold depends on
-// the units that the data came in, and rounding moves every correlation alike. A column's scale is
-// its centered length, unless rows have been taken out. Then its length, or spread, is under 1.
+// Each column is measured in units of its worn length (sums/wear.stet). So no threshold depends on
+// the units that the data came in, and rounding moves every correlation alike. A column's own
+// length is then 1 over its wear.
 
 import math
 import ../sums/moments { Moments }
@@ -25,15 +25,16 @@ const constant_fraction = 5e-16
 // What the predictors leave of a column.
 type Residual {
   column: Size,
-  // Its squares, as a share of the square of the column's scale.
+  // Its squares, as a share of the square of the column's worn length.
   share: F64,
   // Its product with the target's residual.
   with_target: F64,
-  // The total scale of the parts that make it: the column itself and each weighted predictor.
-  parts_scale: F64 = 1.0,
-  // The column's own spread, and those parts' total.
-  spread: F64,
-  parts_spread: F64,
+  // The column's own length.
+  length: F64,
+  // Totals over the parts that make it: the column itself and each weighted predictor. The two are
+  // the same if there's no wear.
+  parts_length: F64,
+  parts_worn_length: F64 = 1.0,
 }
 
 // A column that's about to be predictor `number`. `steps` is its products, each divided by the
@@ -43,17 +44,17 @@ type Pivot {
   number: Size,
   weights: List<Vector>,
   steps: List<Vector>,
-  // Each predictor's spread and then its own, or none if nothing was taken out and they're all 1.
-  spreads: List<Vector>?,
+  // Each predictor's length and then its own, or none if there's no wear and they're all 1.
+  lengths: List<Vector>?,
 }
 
 pub type Sweep {
-  moments: read Moments,
+  pub readonly moments: read Moments,
   pub readonly target: Size,
   // In the order that they entered.
   pub readonly predictors: List<Size>,
-  // Each column's scale in its own units, or 0 if it counts as constant.
-  scales: List<F64>,
+  // Each column's worn length in the data's units, or 0 if it counts as constant.
+  worn_lengths: List<F64>,
   // First each predictor's, as it was when it entered. The target's and the waiting candidates'
   // follow in any order.
   residuals: List<Residual>,
@@ -79,8 +80,6 @@ pub spec fn Sweep.is_sound(self) -> Bool {
     }
 }
 
-pub spec fn Sweep.is_worn(self) -> Bool { @moments.removed is not none }
-
 // Whether the predictors leave enough of a candidate that it's no repeat of them.
 pub spec fn Sweep.is_new(self, column: Size) -> Bool {
   column < @places.size
@@ -96,11 +95,15 @@ pub fn Sweep.new(moments: Moments, target: Size, candidates: [Size]) -> Sweep {
   }
 
   claim result.is_sound() and result.target == target and result.predictors.is_empty()
-  claim result.is_worn() == (moments.removed is not none)
+  claim result.moments.is_worn() == moments.is_worn()
 
   width = moments.means.size
-  scales = List.filled_by(width, column => {
-    if column != target and is_constant(moments, column) { 0.0 } else { moments.scale(column) }
+  worn_lengths = List.filled_by(width, column => {
+    if column != target and is_constant(moments, column) {
+      0.0
+    } else {
+      moments.worn_length(column)
+    }
   })
 
   var residuals = List<Residual>(), places = List<Size?>.filled(width, none)
@@ -114,34 +117,33 @@ pub fn Sweep.new(moments: Moments, target: Size, candidates: [Size]) -> Sweep {
     }
 
     places[column] = residuals.size
-    spread = if scales[column] > 0.0 {
-      moments.squares(column).sqrt() / scales[column]
+    length = if worn_lengths[column] > 0.0 {
+      moments.squares(column).sqrt() / worn_lengths[column]
     } else {
       0.0
     }
 
-    with_target = correlation(moments, scales, column, target)
+    with_target = correlation(moments, worn_lengths, column, target)
     residuals.push(Residual {
       column,
-      share: spread.powi(2),
+      share: length.powi(2),
       with_target,
-      spread,
-      parts_spread: spread,
+      length,
+      parts_length: length,
     })
   }
 
   (weights, products) = (Rows.new(residuals.size), Rows.new(residuals.size))
-  Sweep { moments, target, predictors: [], scales, residuals, places, weights, products }
+  Sweep { moments, target, predictors: [], worn_lengths, residuals, places, weights, products }
 }
 
 fn is_constant(moments: Moments, column: Size) -> Bool {
-  deviation = moments.length(column) / moments.total_weight().sqrt()
-  deviation <= constant_fraction * moments.means[column].high.abs()
+  moments.spread(column) <= constant_fraction * moments.means[column].high.abs()
 }
 
-pub fn correlation(moments: Moments, scales: [F64], a: Size, b: Size) -> F64 {
-  scale = scales[a] * scales[b]
-  if scale > 0.0 { moments.product(a, b) / scale } else { 0.0 }
+pub fn correlation(moments: Moments, worn_lengths: [F64], a: Size, b: Size) -> F64 {
+  unit = worn_lengths[a] * worn_lengths[b]
+  if unit > 0.0 { moments.product(a, b) / unit } else { 0.0 }
 }
 
 fn Sweep.place(self, column: Size) -> Size {
@@ -167,7 +169,7 @@ pub simd fn Sweep.enter(edit self, column: Size) {
 
   // These are scattered, so they're read together, where the waits for memory overlap.
   waiting = @residuals[place + 1..]
-  correlations = waiting.map(other => correlation(@moments, @scales, other.column, column))
+  correlations = waiting.map(other => correlation(@moments, @worn_lengths, other.column, column))
   for offset, with_pivot in correlations {
     at = place + 1 + offset
     @residuals[at].remove(pivot, with_pivot, edit @weights.row(at), edit @products.row(at))
@@ -206,22 +208,22 @@ fn Sweep.pivot(self, column: Size) -> Pivot {
   size = number.ceil_div(lanes)
   var steps = copy @products.row(place)[..size]
   for at in 0..number { steps[at / lanes][at % lanes] /= @residuals[at].share }
-  spreads = if @moments.removed is none { none } else { some(@spreads_with(column)) }
+  lengths = if @moments.is_worn() { some(@lengths_with(column)) } else { none }
   Pivot {
     residual: @residuals[place],
     number,
     weights: @weights.row(place)[..size],
     steps,
-    spreads,
+    lengths,
   }
 }
 
-fn Sweep.spreads_with(self, column: Size) -> List<Vector> {
+fn Sweep.lengths_with(self, column: Size) -> List<Vector> {
   number = @predictors.size
-  var spreads = List.filled(number / lanes + 1, [0.0; lanes])
-  for at in 0..number { spreads[at / lanes][at % lanes] = @residuals[at].spread }
-  spreads[number / lanes][number % lanes] = @residual(column).spread
-  spreads
+  var lengths = List.filled(number / lanes + 1, [0.0; lanes])
+  for at in 0..number { lengths[at / lanes][at % lanes] = @residuals[at].length }
+  lengths[number / lanes][number % lanes] = @residual(column).length
+  lengths
 }
 
 // Takes out what the pivot explains, given the two columns' correlation.
@@ -240,13 +242,14 @@ inline fn Residual.remove(
   weight = product / pivot.residual.share
   @share -= weight * product
   @with_target -= weight * pivot.residual.with_target
-  @parts_scale = 1.0 + weight.abs() + add_multiple(edit weights[..size], -weight, pivot.weights)
+  @parts_worn_length =
+    1.0 + weight.abs() + add_multiple(edit weights[..size], -weight, pivot.weights)
   weights[pivot.number / lanes][pivot.number % lanes] = weight
   products[pivot.number / lanes][pivot.number % lanes] = product
-  @parts_spread = if pivot.spreads is some(spreads) {
-    @spread + weighted_magnitudes(weights[..spreads.size], spreads)
+  @parts_length = if pivot.lengths is some(lengths) {
+    @length + weighted_magnitudes(weights[..lengths.size], lengths)
   } else {
-    @parts_scale
+    @parts_worn_length
   }
 }
 
@@ -290,23 +293,21 @@ inline fn add_multiple(edit values: [Vector], factor: F64, others: [Vector]) -> 
   add_lanes(magnitudes)
 }
 
-// The share of a column's variance that the predictors leave. In a perfect fit only rounding is
-// left, which may be negative. So this is never less than the sums can resolve, and claims no false
-// certainty.
-fn Residual.unexplained(self) -> F64 { max(@share, rounding * @parts_scale.powi(2)) }
+// The share that the predictors leave, or the least that the sums can resolve if that's more.
+fn Residual.unexplained(self) -> F64 { resolution.floored(@share, @parts_worn_length) }
 
 // The largest share that counts as nothing beside parts of this total size.
 fn Residual.bar(self, parts: F64) -> F64 {
-  for_rounded_data = min(parts_fraction * @parts_spread, own_fraction * @spread)
+  for_rounded_data = min(parts_fraction * @parts_length, own_fraction * @length)
   max(unresolved_fraction * parts, for_rounded_data).powi(2)
 }
 
 // Whether too little is left for it to enter, because it's a repeat or because it's worn.
-fn Residual.has_canceled(self) -> Bool { not (@share > @bar(@parts_scale)) }
+fn Residual.has_canceled(self) -> Bool { not (@share > @bar(@parts_worn_length)) }
 
-// How much further rounding may have moved two residuals' product than if nothing was taken out.
-fn Residual.wear_with(self, other: Residual) -> F64 {
-  rounding * (@parts_scale * other.parts_scale - @parts_spread * other.parts_spread)
+// How much further rounding may have moved two residuals' product than if there were no wear.
+fn Residual.wear_doubt(self, other: Residual) -> F64 {
+  rounding * (@parts_worn_length * other.parts_worn_length - @parts_length * other.parts_length)
 }
 
 // The further share of the target's variance that a candidate would explain if it entered.
@@ -317,7 +318,7 @@ pub fn Sweep.gain(self, candidate: Size) -> F64 {
 // The fraction of a candidate's gain that may be rounding. It's a tenth for one that only just
 // escapes being a repeat.
 pub fn Sweep.gain_doubt(self, candidate: Size) -> F64 {
-  rounding * @residual(candidate).parts_scale.powi(2) / @residual(candidate).share
+  resolution.squares_doubt(@residual(candidate).parts_worn_length) / @residual(candidate).share
 }
 
 // How many standard errors from zero a candidate's coefficient would be if it entered, with
@@ -325,25 +326,25 @@ pub fn Sweep.gain_doubt(self, candidate: Size) -> F64 {
 pub fn Sweep.t_to_enter(self, candidate: Size, spare_rows: Int) -> F64 {
   pivot = @pivot(candidate)
   left = @residual_after(pivot, @target)
-  doubt = rounding * left.parts_scale * pivot.residual.parts_scale
+  doubt = rounding * left.parts_worn_length * pivot.residual.parts_worn_length
   if pivot.residual.with_target.abs() <= doubt { return 0.0 }
   (@gain(candidate) * F64(spare_rows) / left.unexplained()).sqrt()
 }
 
 // Whether a candidate could clear `min_t` in sums that nothing was taken out of. This is
-// `t_to_enter` by spreads in place of scales, with all of wear's rounding in the candidate's favor.
+// `t_to_enter` by lengths that aren't worn, with all of wear's rounding in the candidate's favor.
 pub fn Sweep.wear_could_hide(self, candidate: Size, spare_rows: Int, min_t: F64) -> Bool {
-  claim @is_worn() or not result
+  claim @moments.is_worn() or not result
 
-  if @moments.removed is none or @scales[@target] == 0.0 { return false }
+  if not @moments.is_worn() or @worn_lengths[@target] == 0.0 { return false }
 
   (own, target) = (@residual(candidate), @residual(@target))
-  parts_spread = @residual_after(@pivot(candidate), @target).parts_spread
-  with_target = own.with_target.abs() + own.wear_with(target)
-  if with_target <= rounding * parts_spread * own.parts_spread { return false }
+  parts_length = @residual_after(@pivot(candidate), @target).parts_length
+  with_target = own.with_target.abs() + own.wear_doubt(target)
+  if with_target <= rounding * parts_length * own.parts_length { return false }
 
-  gain = with_target.powi(2) / (own.share - own.wear_with(own))
-  left = max(target.share - target.wear_with(target) - gain, rounding * parts_spread.powi(2))
+  gain = with_target.powi(2) / (own.share - own.wear_doubt(own))
+  left = resolution.floored(target.share - target.wear_doubt(target) - gain, parts_length)
   (gain * F64(spare_rows) / left).sqrt() > min_t
 }
 
@@ -352,7 +353,7 @@ fn Sweep.residual_after(self, pivot: Pivot, column: Size) -> Residual {
   place = @place(column)
   var trial = @residuals[place]
   var weights = copy @weights.row(place), products = copy @products.row(place)
-  with_pivot = correlation(@moments, @scales, column, pivot.residual.column)
+  with_pivot = correlation(@moments, @worn_lengths, column, pivot.residual.column)
   trial.remove(pivot, with_pivot, edit weights, edit products)
   trial
 }
@@ -368,16 +369,16 @@ pub type Obstacle =
 // Returns none if the predictors leave enough of a candidate for it to enter.
 pub fn Sweep.obstacle(self, candidate: Size) -> Obstacle? {
   claim (result is none) == @is_new(candidate)
-  claim @is_worn() or result is not some(:lost)
+  claim @moments.is_worn() or result is not some(:lost)
 
   residual = @residual(candidate)
   if not residual.has_canceled() { return none }
-  if resolution.is_lost(@moments, candidate) { return :lost }
-  if not (residual.spread > 0.0) { return :constant }
+  if resolution.is_drowned(@moments, candidate) { return :lost }
+  if not (residual.length > 0.0) { return :constant }
 
   // It's only a repeat if the sums resolve that what's left is under the bar that it would have
   // without any wear.
-  if @moments.removed is not none and residual.unexplained() > residual.bar(residual.parts_spread) {
+  if @moments.is_worn() and residual.unexplained() > residual.bar(residual.parts_length) {
     return :lost
   }
 
@@ -389,7 +390,7 @@ pub fn Sweep.obstacle(self, candidate: Size) -> Obstacle? {
 // cancel.
 simd fn Sweep.parts_of(self, repeat: Size) -> List<Size> {
   (residual, weights) = (@residual(repeat), @weights_of(repeat))
-  var parts = List<Size>(), parts_spread = residual.spread
+  var parts = List<Size>(), parts_length = residual.length
 
   // The other parts' total is kept as its product with each predictor's residual. Its share of the
   // variance is the sum of their squares, each over that residual's share.
@@ -399,12 +400,12 @@ simd fn Sweep.parts_of(self, repeat: Size) -> List<Size> {
     per_share[at / lanes][at % lanes] = 1.0 / @residuals[at].share
   }
 
-  sizes = List.filled_by(weights.size, at => weights[at].abs() * @residuals[at].spread)
+  sizes = List.filled_by(weights.size, at => weights[at].abs() * @residuals[at].length)
   for at in List.filled_by(weights.size, at => at).sorted_by(at => -sizes[at]) {
     rest_share = weighted_squares(rest, per_share)
-    left = Residual { ..residual, share: residual.share + rest_share, parts_spread }
-    if left.share <= left.bar(parts_spread)
-        and rest_share <= (own_fraction * residual.spread).powi(2) {
+    left = Residual { ..residual, share: residual.share + rest_share, parts_length }
+    if left.share <= left.bar(parts_length)
+        and rest_share <= (own_fraction * residual.length).powi(2) {
       break
     }
 
@@ -412,7 +413,7 @@ simd fn Sweep.parts_of(self, repeat: Size) -> List<Size> {
     _ = add_multiple(edit rest[..products.size], -weights[at], products)
     rest[at / lanes][at % lanes] -= weights[at] * @residuals[at].share
     parts.push(@predictors[at])
-    parts_spread += sizes[at]
+    parts_length += sizes[at]
   }
 
   parts
@@ -434,12 +435,12 @@ pub fn Sweep.first_repeat_after(self, next: Size, candidates: [Size]) -> Size? {
 pub data Solution {
   target: Size,
   predictors: List<Size>,
-  scales: List<F64>,
+  worn_lengths: List<F64>,
   weights: List<F64>,
   // The share of the target that's left, or the most that could be if the sums can't resolve it.
   unexplained: F64,
   is_bound: Bool,
-  parts_scale: F64,
+  parts_worn_length: F64,
   // The inverse of the predictors' correlation matrix, row by row.
   inverse: List<F64>,
 }
@@ -448,18 +449,18 @@ pub fn Sweep.solution(self) -> Solution {
   claim result.target == @target and result.predictors == @predictors
 
   residual = @residual(@target)
-  left = resolution.length_of(@moments, residual.share, residual.parts_scale)
+  left = resolution.length_of(@moments, residual.share, residual.parts_worn_length)
 
   // A constant target is known to have no error.
-  is_bound = @scales[@target] > 0.0 and not left.is_resolved()
+  is_bound = @worn_lengths[@target] > 0.0 and not left.is_resolved()
   Solution {
     target: @target,
     predictors: @predictors,
-    scales: @scales,
+    worn_lengths: @worn_lengths,
     weights: @weights_of(@target),
     unexplained: if is_bound { left.most.powi(2) } else { residual.unexplained() },
     is_bound,
-    parts_scale: residual.parts_scale,
+    parts_worn_length: residual.parts_worn_length,
     inverse: @inverse(),
   }
 }
@@ -493,7 +494,7 @@ pub fn Solution.inverse_row(self, predictor: Size) -> [F64] {
 
 // How far a weight moves, to first order, if each correlation is off by `rounding`.
 pub fn Solution.tolerance(self, predictor: Size) -> F64 {
-  rounding * @parts_scale * math.sum_of(@inverse_row(predictor), entry => entry.abs())
+  rounding * @parts_worn_length * math.sum_of(@inverse_row(predictor), entry => entry.abs())
 }
 
 // The same for the sum of each weight times an amount. Errors in the correlations move the weights
@@ -506,5 +507,5 @@ pub fn Solution.tolerance_of_sum(self, amounts: [F64]) -> F64 {
     apart += @inverse_row(at)[at].sqrt() * amount.abs()
   }
 
-  @parts_scale * (rounding * together + F64(amounts.size) * F64.epsilon() * apart)
+  @parts_worn_length * (rounding * together + F64(amounts.size) * F64.epsilon() * apart)
 }

@@ -1,6 +1,8 @@
 // The weighted means and centered cross products of some rows, and how two such sets merge or
 // come apart.
 
+part wear
+
 import ./deviations { Deviations }
 import ./triangle { for_each_row, triangle }
 import ./precise { Precise }
@@ -21,7 +23,7 @@ pub data Moments {
   varies: List<Bool>,
   // The lower triangle of the matrix of sums of weight * (a - mean a) * (b - mean b), row by row.
   products: List<Precise>,
-  // It's none if no used row has been taken out of these sums, or of any that went into them.
+  // It's none until the sums are worn.
   removed: Removed? = none,
 }
 
@@ -64,16 +66,8 @@ fn total_of(rows: Int, weight: Precise?) -> Precise { weight else Precise { high
 // The square root of a column's centered squares, or 0 if it has no measurable spread.
 pub fn Moments.length(self, column: Int) -> F64 { @measurable(@product(column, column).sqrt()) }
 
-// The length that a column's rounding errors are a share of. It's the column's own until rows are
-// taken out. Those count twice, as they were rounded both on their way in and on their way out.
-pub fn Moments.scale(self, column: Int) -> F64 {
-  removed = @removed else return @length(column)
-  left_behind = 2.0.sqrt() * removed.length_around(column, @means[column])
-  @measurable(@squares(column).sqrt().hypot(left_behind))
-}
-
-// Likewise the weight that the total's errors are a share of, over that total.
-pub fn Moments.turnover(self) -> F64 { 1.0 + 2.0 * (@removed?.weight else 0.0) / @total_weight() }
+// A column's standard deviation, or likewise 0.
+pub fn Moments.spread(self, column: Int) -> F64 { @length(column) / @total_weight().sqrt() }
 
 // Rounding can leave a column's squares below zero when all its variation is taken out.
 pub fn Moments.squares(self, column: Int) -> F64 { max(@product(column, column), 0.0) }

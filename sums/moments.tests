@@ -84,24 +84,25 @@ fn without_eight() -> Moments {
   total
 }
 
-test "rows that were taken out count twice in a column's scale, and not in its length" {
+test "rows that were taken out count twice in a column's worn length, and not in its own" {
   total = without_eight()
-  expect total.length(0).is_near(2.0.sqrt(), 1e-14) and total.turnover() == 2.0
-  expect total.scale(0).is_near((2.0 + 2.0 * 60.0).sqrt(), 1e-14) and total.scale(1) == 0.0
+  expect total.length(0).is_near(2.0.sqrt(), 1e-14) and total.weight_wear() == 2.0
+  expect total.worn_length(0).is_near((2.0 + 2.0 * 60.0).sqrt(), 1e-14)
+    and total.worn_length(1) == 0.0
 }
 
 test "they still count in whatever those sums are merged into or taken out of" {
   var pair = point(1.0, 5.0)
   pair.merge(point(3.0, 5.0))
-  expect pair.scale(0) == pair.length(0) and pair.turnover() == 1.0
+  expect pair.worn_length(0) == pair.length(0) and pair.weight_wear() == 1.0
 
   var merged = copy pair
   merged.merge(without_eight())
-  expect merged.scale(0).is_near((4.0 + 2.0 * 60.0).sqrt(), 1e-14)
+  expect merged.worn_length(0).is_near((4.0 + 2.0 * 60.0).sqrt(), 1e-14)
 
   pair.merge(copy pair)
   pair.take_out(without_eight())
-  expect pair.scale(0).is_near((2.0 + 2.0 * 62.0).sqrt(), 1e-14)
+  expect pair.worn_length(0).is_near((2.0 + 2.0 * 62.0).sqrt(), 1e-14)
 }
 
 test "they're forgotten once no row remains" {

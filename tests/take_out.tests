@@ -114,7 +114,7 @@ test "a column that a wild value has drowned is refused, and the others can stil
   }
 }
 
-// a's squares are 8, and its scale is twice the withdrawn rows' distance from its mean.
+// a's squares are 8, and its worn length is twice the withdrawn rows' distance from its mean.
 test "the bar for a lost column is the one that the README states, whatever its mean" {
   (mean, wear) = (each(1e9, 1010.0, 990.0, 1.3e-6, 0.0), each(0.99e6, 1.01e6, 3.1e6, 3.2e6, 1e7))
   expected = if wear < 1e6 { "" } else { "lost" }

@@ -1,12 +1,12 @@
 // Columns that vary only in their last bits.
 
 import random
-import runfit { Model, Options, fit }
+import runfit { Options, fit }
+import ./figures { shows }
+import ./models { reasons }
 import ./plain
 import ./samples { draw, summarize }
-import ./store_days { between, shows, with_spend }
-
-fn reasons(model: Model) -> Text { model.left_out.map(column => "{column}").join("; ") }
+import ./store_days { between, with_spend }
 
 test "a candidate is constant just when its rows say so, and then repeats nothing" (
   seed: Int,

@@ -1,15 +1,12 @@
 import random
 import runfit { LeftOut, Model, Options, fit }
+import ./models { all_terms, chosen, fit_all, reasons }
 import ./plain
 import ./samples { draw, names, position, summarize }
 
-fn fit_all(rows: [List<F64>], batch_rows: Size = 1000) -> Model {
-  fit(summarize(rows, batch_rows), "y", Options { required: names[1..rows[0].size] })
-}
-
 fn expect_plain_coefficients(model: Model, rows: [List<F64>]) -> plain.Fit {
   expected = plain.fit(plain.complete(rows), 0, model.terms.map(term => position(term.name)))
-  for at, term in [model.intercept] + model.terms {
+  for at, term in all_terms(model) {
     expect term.coefficient.is_near(expected.coefficients[at], term.tolerance)
   }
 
@@ -17,7 +14,7 @@ fn expect_plain_coefficients(model: Model, rows: [List<F64>]) -> plain.Fit {
 }
 
 test "a line through four points is the one worked out by hand" {
-  model = fit_all([[2.0, 1.0], [1.0, 2.0], [6.0, 4.0], [7.0, 5.0]])
+  model = fit_all(summarize([[2.0, 1.0], [1.0, 2.0], [6.0, 4.0], [7.0, 5.0]]))
   expect model.rows == 4 and model.term("y") is none
   expect model.intercept.coefficient.is_near(-0.5, 1e-14)
   expect model.intercept.standard_error.is_near((1.75 * 1.15).sqrt(), 1e-14)
@@ -57,9 +54,9 @@ test "Longley's employment figures give the certified answers" {
     (1829.15146461355, 455.478499142212),
   ]
 
-  model = fit_all(rows, each(1, 5, 16))
+  model = fit_all(summarize(rows, each(1, 5, 16)))
   expect model.terms.size == 6
-  for at, term in [model.intercept] + model.terms {
+  for at, term in all_terms(model) {
     (coefficient, standard_error) = certified[at]
     expect term.coefficient.is_near(coefficient, min(term.tolerance, 1e-10 * coefficient.abs()))
     expect term.standard_error.is_near(standard_error, 1e-10 * standard_error)
@@ -79,10 +76,10 @@ test "any batching, units and gaps give the plain fit" (seed: Int, size: u8, bat
 
   for _ in 0..10 { rows[rng.below(rows.size)][rng.below(width)] = F64.nan() }
 
-  model = fit_all(rows, 1 + 2 * Int(batch_rows))
+  model = fit_all(summarize(rows, 1 + 2 * Int(batch_rows)))
   expect model.terms.size == width - 1
   expected = expect_plain_coefficients(model, rows)
-  for at, term in [model.intercept] + model.terms {
+  for at, term in all_terms(model) {
     expect term.standard_error.is_near(expected.standard_errors[at], 1e-11 * term.standard_error)
   }
 
@@ -93,7 +90,7 @@ test "any batching, units and gaps give the plain fit" (seed: Int, size: u8, bat
 test "predictors that are nearly alike stay within their tolerance" (seed: Int) {
   for gap in [1e-2, 1e-3, 1e-4] {
     rows = draw(seed, 300, z => [z[0] + z[1] + z[3], z[0], z[0] + gap * z[1], z[0] + gap * z[2]])
-    model = fit_all(rows)
+    model = fit_all(summarize(rows))
     expect model.terms.size == 3
     _ = expect_plain_coefficients(model, rows)
   }
@@ -114,8 +111,8 @@ test "a trillion rows lose no more digits than a hundred" {
 
 test "a copy, a change of units, a total and a constant are left out and named" (seed: Int) {
   rows = draw(seed, 50, z => [z[0], z[1], z[2], z[1], 1.8 * z[2] + 32.0, z[1] + z[2], 0.1, z[3]])
-  model = fit_all(rows, 9)
-  expect model.terms.map(term => term.name) == ["a", "b", "g"]
+  model = fit_all(summarize(rows, 9))
+  expect chosen(model) == "a b g"
   expect model.left_out.sorted_by(column => column.name[..]) == [
     LeftOut { name: "c", reason: :repeats(["a"]) },
     LeftOut { name: "d", reason: :repeats(["b"]) },
@@ -135,7 +132,7 @@ test "the bar for a repeat is the one that the README states" {
     [8.0, -1.0, -1.0 - gap],
   ]
 
-  expect fit_all(rows).terms.size == terms
+  expect fit_all(summarize(rows)).terms.size == terms
 }
 
 // Rounding leaves far more of such a column than it does of a copy.
@@ -146,16 +143,16 @@ test "a short duration repeats its start and end times" (seed: Int) {
     [z[0], start, start + duration, duration]
   })
 
-  expect fit_all(rows).left_out.map(column => "{column}") == ["c repeats a, b"]
+  expect reasons(fit_all(summarize(rows))) == "c repeats a, b"
 }
 
 test "a perfect fit has tiny uncertainties, and never zero or NaN" (seed: Int) {
-  model = fit_all(draw(seed, 40, z => [1.0 + 2.0 * z[0] - z[1], z[0], z[1]]))
+  model = fit_all(summarize(draw(seed, 40, z => [1.0 + 2.0 * z[0] - z[1], z[0], z[1]])))
   expect model.terms.size == 2 and model.terms.all(term => 0.0 < term.standard_error < 1e-6)
 }
 
 test "a constant target is its own intercept" {
-  model = fit_all(draw(1, 300, z => [0.1, z[0]]), 70)
+  model = fit_all(summarize(draw(1, 300, z => [0.1, z[0]]), 70))
   expect model.intercept.coefficient == 0.1 and model.terms[0].coefficient == 0.0
   expect model.residual_error == 0.0 and model.r_squared is none
 }
@@ -176,22 +173,22 @@ test "r_squared starts at 0, and each predictor raises it toward 1" (seed: Int, 
 
 test "what can't be fitted is refused" {
   expect fit(summarize([[1.0, 2.0]]), "z") fails :unknown_column("z")
-  expect fit_all([[1.0, 2.0], [F64.nan(), 3.0]]) fails :too_few_rows(2)
-  expect fit_all([[1.0, 2.0], [2.0, 3.0]]) fails :too_few_rows(3)
-  expect fit_all(draw(1, 9, z => [z[0], 1e-200 * z[0]])) fails :too_small("a")
-  expect fit_all(draw(1, 9, z => [1e-150 * z[0], z[0]])) fails :too_small("y")
+  expect fit_all(summarize([[1.0, 2.0], [F64.nan(), 3.0]])) fails :too_few_rows(2)
+  expect fit_all(summarize([[1.0, 2.0], [2.0, 3.0]])) fails :too_few_rows(3)
+  expect fit_all(summarize(draw(1, 9, z => [z[0], 1e-200 * z[0]]))) fails :too_small("a")
+  expect fit_all(summarize(draw(1, 9, z => [1e-150 * z[0], z[0]]))) fails :too_small("y")
 }
 
 test "a column that varies too little isn't taken for a constant, whichever batch it varies in" {
   rows: List<List<F64>> = [[1.0, 0.0], [2.0, 0.0], [3.0, 1e-200], [4.0, -1e-200]]
-  expect fit_all(each(rows, rows.reversed()), 2) fails :too_small("a")
+  expect fit_all(summarize(each(rows, rows.reversed()), 2)) fails :too_small("a")
 }
 
 // The rest of the block is then the same distance from its first row, so rounding errors add up.
 test "a lone spike in a block's first row stays within the tolerance" {
   spike = F64(each(1..100)) / 97.0
   rows = List<List<F64>>.filled_by(256, at => [if at == 0 { spike } else { 0.0 }])
-  _ = expect_plain_coefficients(fit_all(rows), rows)
+  _ = expect_plain_coefficients(fit_all(summarize(rows)), rows)
 }
 
 // The other way round is more usual, but nothing tells a caller which summary should be edited.

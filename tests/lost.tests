@@ -2,13 +2,12 @@
 
 import random
 import runfit { LeftOut, Options, Summary, fit }
+import ./figures { expect_figures, shows }
+import ./models { all_terms, chosen, coefficients, reasons }
 import ./plain
-import ./remainders { Rows, reasons, remainder, unweighted, withdrawing }
+import ./remainders { Rows, remainder, unweighted, withdrawing }
 import ./samples { draw, names, of_signs, position, scale, sign, summarize, tabulate }
-import ./store_days {
-  between, by_customers, coefficients, customers, days, expect_figures, price, promo, shows, spend,
-  weighted,
-}
+import ./store_days { between, by_customers, customers, days, price, promo, spend, weighted }
 
 const lenient = Options { leave_out_lost: true }
 
@@ -232,8 +231,8 @@ test "a checkpoint that's kept up by take-outs has the live summary's model, or 
       expect_figures(coefficients(model), ["59.96958", "-1.99671", "0.50000"])
     }
 
-    expect model.terms.map(term => term.name) == ["price", "promo"]
-    for at, term in [model.intercept] + model.terms {
+    expect chosen(model) == "price promo"
+    for at, term in all_terms(model) {
       expect term.coefficient.is_near(coefficients(expected)[at], term.tolerance)
     }
   }

@@ -3,10 +3,12 @@
 import math
 import random
 import runfit { Model, Options, Summary, fit }
+import ./figures { shows }
+import ./models { reasons }
 import ./plain
-import ./remainders { Rows, reasons, remainder, unweighted, withdrawing }
+import ./remainders { Rows, remainder, unweighted, withdrawing }
 import ./samples { draw, of_signs, position, scale, sign, summarize, tabulate }
-import ./store_days { between, by_customers, customers, days, price, promo, shows, with_spend }
+import ./store_days { between, by_customers, customers, price, promo, with_spend }
 
 fn expect_honest(error: F64, is_bound: Bool, plain_error: F64) {
   if is_bound {

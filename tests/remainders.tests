@@ -1,6 +1,6 @@
 // Summaries that rows were taken out of.
 
-import runfit { Model, Summary }
+import runfit { Summary }
 import ./samples { names }
 
 pub data Rows { values: List<List<F64>>, weights: List<F64> }
@@ -39,5 +39,3 @@ pub fn withdrawing(before: Summary, row: [F64]) -> Summary {
   summary.take_out(lone)
   summary
 }
-
-pub fn reasons(model: Model) -> Text { model.left_out.map(column => "{column}").join("; ") }

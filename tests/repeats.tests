@@ -1,10 +1,12 @@
 // Which columns are repeats, where their parts are far larger than they are.
 
 import random
-import runfit { LeftOut, Model, Options, Summary, fit }
+import runfit { LeftOut, Options, Summary, fit }
+import ./figures { expect_figures }
+import ./models { chosen, coefficients, fit_all, reasons }
 import ./plain
 import ./samples { draw, names, of_signs, position, scale, summarize }
-import ./store_days { coefficients, days, expect_figures, price, promo, spend, with_columns }
+import ./store_days { days, price, promo, spend, with_columns }
 
 test "a column is left out as a repeat just when its rows say that it's one" (
   seed: Int,
@@ -39,16 +41,10 @@ test "each bar for a repeat is the one that the README states" {
   expect (model.term("c") is none) == (left < bar)
 }
 
-fn fit_all(rows: [List<F64>], batch_rows: Size = 1000) -> Model {
-  fit(summarize(rows, batch_rows), "y", Options { required: names[1..rows[0].size] })
-}
-
-fn reasons(model: Model) -> Text { model.left_out.map(column => "{column}").join("; ") }
-
 // b's part and what's left are each under the bar of 2e-5, but together they're over it.
 test "a small part is named if the column is no repeat without it" {
   rows = of_signs((u, v, w) => [u * v, u, v, u + 1.8e-5 * (v + w)])
-  expect reasons(fit_all(rows)) == "c repeats a, b"
+  expect reasons(fit_all(summarize(rows))) == "c repeats a, b"
 }
 
 // j is the time from h to i, plus seven fees. The times leave 18% of its spread.
@@ -58,7 +54,7 @@ test "a total of a duration and many small fees doesn't repeat just the times" {
     [z[0]] + fees + [z[1], z[1] + 2.5e-5 * z[2], z[2] + 0.07 * fees.sum()]
   })
 
-  expect reasons(fit_all(rows)) == "j repeats a, b, c, d, e, f, g, h, i"
+  expect reasons(fit_all(summarize(rows))) == "j repeats a, b, c, d, e, f, g, h, i"
 }
 
 test "a repeat really repeats the columns that it's named with" (seed: Int, batch_rows: u8) {
@@ -70,7 +66,7 @@ test "a repeat really repeats the columns that it's named with" (seed: Int, batc
   })
 
   [LeftOut { name: "f", reason: :repeats(parts) }] =
-    fit_all(rows, 1 + Int(batch_rows)).left_out else panic("f is an exact combination")
+    fit_all(summarize(rows, 1 + Int(batch_rows))).left_out else panic("f is an exact combination")
   expect plain.repeats(rows, 6, parts.map(name => position(name)), 1.01)
 }
 
@@ -84,7 +80,7 @@ test "a copy is named with its original alone, however the rows are batched" (
     [z[3] + z[0], z[1], z[1] + 1e-4 * z[2], c, 1.8 * c + 32.0, -0.3 * c]
   })
 
-  expect reasons(fit_all(rows, 1 + Int(batch_rows))) == "d repeats c; e repeats c"
+  expect reasons(fit_all(summarize(rows, 1 + Int(batch_rows)))) == "d repeats c; e repeats c"
 }
 
 // Beside a and b, either of c and d can stand in for the other, and d only just escapes being a
@@ -137,7 +133,7 @@ test "a year's cube repeats the year and its square, until a base year is subtra
     [F64(at % 7), year, year.powi(2), year.powi(3)]
   })
 
-  expect reasons(fit_all(rows)) == expected
+  expect reasons(fit_all(summarize(rows))) == expected
 }
 
 test "of two copies that are both required, the first in the list is kept" {
@@ -146,7 +142,7 @@ test "of two copies that are both required, the first in the list is kept" {
   })
 
   model = fit(summary, "spend", Options { required: ["cents", "price"] })
-  expect model.terms.map(term => term.name) == ["cents", "promo"]
+  expect chosen(model) == "cents promo"
   expect_figures(coefficients(model), ["59.98167", "-0.01998828", "0.5207972"])
   expect reasons(model) == "price repeats cents"
 }

@@ -1,11 +1,9 @@
 import math
 import random
 import runfit { LeftOut, Model, Options, Summary, fit }
+import ./models { chosen, reasons }
 import ./plain
-import ./samples { draw, position, summarize }
-
-fn chosen(model: Model) -> Text { model.terms.map(term => term.name).join(" ") }
-fn reasons(model: Model) -> Text { model.left_out.map(column => "{column}").join("; ") }
+import ./samples { draw, position, scale, summarize }
 
 // c matters most and then a, while b is noise.
 fn sample() -> Summary {
@@ -57,7 +55,8 @@ test "a small effect is found beside two predictors that are nearly alike" {
 
 test "a candidate enters just when its own term would clear the bar, at any scale" (seed: Int) {
   var rng = random.new(seed)
-  (gap, effect, noise) = (tiny(edit rng, 4), tiny(edit rng, 8), tiny(edit rng, 8))
+  (gap, effect, noise) =
+    (scale(edit rng, 0.0, -4.0), scale(edit rng, 0.0, -8.0), scale(edit rng, 0.0, -8.0))
   summary = summarize(draw(seed, 200, z => {
     [z[1] + z[2] + effect * z[3] + noise * z[0], z[1], z[1] + gap * z[2], z[3]]
   }))
@@ -86,9 +85,6 @@ fn bound_over_estimate(model: Model, summary: Summary) -> F64 {
 fn length(summary: Summary, name: Str) -> F64 {
   (summary.cross_product(name, name) else panic("no column is named {name}")).sqrt()
 }
-
-// A number from 1 down to 10^-digits.
-fn tiny(edit rng: random.Rng, digits: Int) -> F64 { 10.0.pow(-F64(digits) * rng.float()) }
 
 // a and the error are each 1 or -1, in every pairing, so the slope's t is slope * √(rows - 2).
 test "the default bar is the one that the README states, up to a trillion rows" {

@@ -1,6 +1,6 @@
 // A store's days, whose spend is an average over 1 to 256 customers.
 
-import runfit { Model, Summary }
+import runfit { Summary }
 
 pub fn price(day: Int) -> F64 { 8.0 + F64(day % 11) / 4.0 }
 
@@ -49,19 +49,4 @@ pub fn with_spend(other_spend: fn(Int) -> F64) -> Summary {
   with_columns(["spend", "price", "promo"], days(0, 1000), day => {
     [other_spend(day), price(day), promo(day)]
   })
-}
-
-// Whether a number rounds to this figure, at the places that it shows.
-pub fn shows(number: F64?, figure: Str) -> Bool {
-  places = (figure.cut('.').1 else "").size
-  number?.to_fixed(places) == figure
-}
-
-pub fn expect_figures(numbers: [F64], figures: [Str]) {
-  expect numbers.size == figures.size
-  for at, number in numbers { expect shows(number, figures[at]) }
-}
-
-pub fn coefficients(model: Model) -> List<F64> {
-  ([model.intercept] + model.terms).map(term => term.coefficient)
 }

@@ -2,18 +2,15 @@
 
 import bytes
 import runfit { Model, Options, Summary, fit }
+import ./figures { expect_figures, shows }
+import ./models { chosen, coefficients, reasons, standard_errors }
 import ./store_days {
-  between, by_customers, coefficients, customers, days, expect_figures, price, shows, spend,
-  unweighted, values, weighted,
-}
-
-fn standard_errors(model: Model) -> List<F64> {
-  ([model.intercept] + model.terms).map(term => term.standard_error)
+  between, by_customers, customers, days, price, spend, unweighted, values, weighted,
 }
 
 fn expect_model_by_customers(summary: Summary) {
   model = fit(summary, "spend")
-  expect model.rows == 1000 and model.terms.map(term => term.name) == ["price", "promo"]
+  expect model.rows == 1000 and chosen(model) == "price promo"
   expect_figures(coefficients(model), ["59.98166884", "-1.998828359", "0.520797231"])
   expect_figures(standard_errors(model), ["0.3610244", "0.03881975", "0.06496906"])
   expect shows(model.residual_error, "0.9695183") and shows(model.r_squared, "0.7310845")
@@ -38,8 +35,7 @@ test "four weighted rows give the sums and the line worked out by hand" {
 test "the promotion is only found when days are weighted by their customers" {
   expect by_customers().rows() == 1000 and by_customers().total_weight() == 68_200.0
   expect_model_by_customers(by_customers())
-  expect fit(unweighted(days(0, 1000)), "spend").left_out.map(column => "{column}")
-    == ["promo explains too little"]
+  expect reasons(fit(unweighted(days(0, 1000)), "spend")) == "promo explains too little"
 }
 
 fn read_back(summary: Summary) -> Summary {
@@ -131,7 +127,7 @@ fn fit_shelf(quiet_weight: F64) -> Model {
 
 test "a column that only differs in very light rows is a repeat" {
   expect fit_shelf(1.0).terms.size == 2
-  expect fit_shelf(1e-9).left_out.map(column => "{column}") == ["shelf repeats price"]
+  expect reasons(fit_shelf(1e-9)) == "shelf repeats price"
   expect_figures(coefficients(fit_shelf(1e-9)), ["60.13672253", "-1.996724627"])
 }
 
@@ -155,7 +151,7 @@ fn expect_model_from_day_100(summary: Summary) {
   expect summary.rows() == 900 and summary.total_weight() == 61_380.0
 
   model = fit(summary, "spend")
-  expect model.terms.map(term => term.name) == ["price", "promo"]
+  expect chosen(model) == "price promo"
   expect_figures(coefficients(model), ["59.907083", "-1.9901972", "0.5177878"])
   expect shows(model.residual_error, "0.968914")
 }

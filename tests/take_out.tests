@@ -2,17 +2,14 @@
 
 import random
 import runfit { Model, Options, Summary, fit }
+import ./models { all_terms, fit_all, reasons }
 import ./plain
-import ./remainders { Rows, reasons, remainder, unweighted }
+import ./remainders { Rows, remainder, unweighted }
 import ./samples { draw, names, of_signs, position, scale, summarize }
-
-fn fit_all(summary: Summary) -> Model {
-  fit(summary, "y", Options { required: summary.columns[1..] })
-}
 
 fn expect_plain_fit(model: Model, rows: Rows) -> plain.Fit {
   expected = plain.fit(rows.values, 0, model.terms.map(term => position(term.name)), rows.weights)
-  for at, term in [model.intercept] + model.terms {
+  for at, term in all_terms(model) {
     expect term.coefficient.is_near(expected.coefficients[at], term.tolerance)
   }
 
@@ -57,7 +54,7 @@ test "what remains has the plain fit's predictors, coefficients and errors" (
   expect model.terms.map(term => position(term.name)) == plain.select(kept.values, 0, kept.weights)
 
   expected = expect_plain_fit(model, kept)
-  for at, term in [model.intercept] + model.terms {
+  for at, term in all_terms(model) {
     expect term.standard_error.is_near(expected.standard_errors[at], 1e-7 * term.standard_error)
   }
 
@@ -176,7 +173,7 @@ test "a window that has slid for ten years still has the plain fit" {
   model = fit(window, "y")
   expect model.rows == 3 * 365 and model.terms.size == 2
   _ = expect_plain_fit(model, kept)
-  for term in [model.intercept] + model.terms { expect term.tolerance < 1e-4 * term.standard_error }
+  for term in all_terms(model) { expect term.tolerance < 1e-4 * term.standard_error }
 }
 
 // y is 2 a and an error. Each has a mean of 0, and so has the row that comes and goes.
@@ -316,7 +313,7 @@ test "a wide table's sums come apart too, and its repeat is named" {
   expect reasons(model) == "x139 repeats x1, x12, x19"
 
   expected = plain.fit(rows[200..], 0, List.filled_by(19, at => Int(at) + 1) + [138])
-  for at, term in [model.intercept] + model.terms {
+  for at, term in all_terms(model) {
     expect term.coefficient.is_near(expected.coefficients[at], term.tolerance)
   }
 }

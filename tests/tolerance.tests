@@ -2,6 +2,7 @@
 
 import random
 import runfit { Model, Options, fit }
+import ./models { all_terms }
 import ./plain
 import ./samples { draw, names, of_signs, position, scale, summarize }
 
@@ -36,7 +37,7 @@ test "every coefficient is within its tolerance when predictors only just escape
   for count in 2..=3 {
     model = fit_first(count, rows, 1 + Int(batch_rows))
     expected = plain.fit(rows, 0, model.terms.map(term => position(term.name)))
-    for at, term in [model.intercept] + model.terms {
+    for at, term in all_terms(model) {
       expect term.coefficient.is_near(expected.coefficients[at], term.tolerance)
     }
   }

@@ -1,6 +1,7 @@
 // A year of taxi trips, whose start and end times are nearly alike and far from zero.
 
 import runfit { Model, Options, Summary, fit }
+import ./models { all_terms, chosen, reasons }
 
 fn value(column: Str, trip: Int) -> F64 {
   start = F64(1_700_000_000 + 30_000 * trip)
@@ -34,9 +35,6 @@ fn trips(predictors: [Text]) -> Summary {
 
 fn fit_fare(required: [Text]) -> Model { fit(trips(required), "fare", Options { required }) }
 
-fn chosen(model: Model) -> Text { model.terms.map(term => term.name).join(" ") }
-fn reasons(model: Model) -> Text { model.left_out.map(column => "{column}").join("; ") }
-
 fn expect_tariff(model: Model) {
   expect chosen(model) == "start end miles"
 
@@ -44,7 +42,7 @@ fn expect_tariff(model: Model) {
   expect model.error_is_bound and model.residual_error.is_near(0.125.hypot(0.086), 0.002)
 
   expected = [2.89608214, -0.01563553683, 0.01563553689, 1.99963454]
-  for at, term in [model.intercept] + model.terms {
+  for at, term in all_terms(model) {
     expect term.coefficient.is_near(expected[at], term.tolerance)
   }
 }

@@ -2,7 +2,8 @@
 
 import math
 import random
-import runfit { Model, Options, Summary, fit }
+import runfit { Model, Summary, fit }
+import ./models { all_terms, fit_all }
 import ./plain
 import ./samples { draw, names, position, scale }
 
@@ -40,10 +41,6 @@ fn summarize(rows: [List<F64>], weights: [F64], batch_rows: Size = 1000) -> Summ
   total
 }
 
-fn fit_all(summary: Summary) -> Model {
-  fit(summary, "y", Options { required: summary.columns[1..] })
-}
-
 fn predictors(model: Model) -> List<Int> { model.terms.map(term => position(term.name)) }
 
 test "any weights, units, gaps and batching give the plain weighted fit" (
@@ -74,7 +71,7 @@ test "any weights, units, gaps and batching give the plain weighted fit" (
 
   model = fit_all(summary)
   expected = plain.fit(kept, 0, predictors(model), kept_weights)
-  for at, term in [model.intercept] + model.terms {
+  for at, term in all_terms(model) {
     expect term.coefficient.is_near(expected.coefficients[at], term.tolerance)
   }
 
@@ -116,7 +113,7 @@ test "the search and the errors are the plain weighted ones, in any unit of weig
   expect predictors(model) == plain.select(rows, 0, weights)
 
   expected = plain.fit(rows, 0, predictors(model), weights)
-  for at, term in [model.intercept] + model.terms {
+  for at, term in all_terms(model) {
     expect term.coefficient.is_near(expected.coefficients[at], term.tolerance)
     expect term.standard_error.is_near(expected.standard_errors[at], 1e-9 * term.standard_error)
   }
@@ -150,8 +147,8 @@ test "equal weights give the tolerances of no weights" {
   (rows, _) = averages(1, 50)
   expected = fit_all(summarize(rows, List.filled(50, 1.0)))
   model = fit_all(summarize(rows, List.filled(50, each(1e-9, 0.3, 1e9))))
-  for at, term in [model.intercept] + model.terms {
-    tolerance = ([expected.intercept] + expected.terms)[at].tolerance
+  for at, term in all_terms(model) {
+    tolerance = all_terms(expected)[at].tolerance
     expect term.tolerance.is_near(tolerance, 1e-9 * tolerance)
   }
 }

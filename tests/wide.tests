@@ -2,6 +2,7 @@
 
 import random
 import runfit { Options, Summary, fit }
+import ./models { all_terms }
 import ./plain
 
 // Column 0 depends on the first few others, every fourth is an indicator, and the last is a repeat.
@@ -43,7 +44,7 @@ test "seventy predictors give the plain fit, and a repeat of two of them is name
   expect model.terms.size == 70 and "{model.left_out[63]}" == "134 repeats 2, 4"
 
   expected = plain.fit(plain.complete(rows), 0, model.terms.map(term => position(term.name)))
-  for at, term in [model.intercept] + model.terms {
+  for at, term in all_terms(model) {
     expect term.coefficient.is_near(expected.coefficients[at], term.tolerance)
     expect term.standard_error.is_near(expected.standard_errors[at], 1e-11 * term.standard_error)
   }

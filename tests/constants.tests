@@ -5,8 +5,9 @@ import runfit { Options, fit }
 import ./figures { shows }
 import ./models { reasons }
 import ./plain
-import ./samples { draw, summarize }
+import ./samples { draw }
 import ./store_days { between, with_spend }
+import ./summaries { summarize }
 
 test "a candidate is constant just when its rows say so, and then repeats nothing" (
   seed: Int,

@@ -2,7 +2,8 @@ import random
 import runfit { LeftOut, Model, Options, fit }
 import ./models { all_terms, chosen, fit_all, reasons }
 import ./plain
-import ./samples { draw, names, position, summarize }
+import ./samples { draw, names, position }
+import ./summaries { summarize }
 
 fn expect_plain_coefficients(model: Model, rows: [List<F64>]) -> plain.Fit {
   expected = plain.fit(plain.complete(rows), 0, model.terms.map(term => position(term.name)))

@@ -5,9 +5,9 @@ import runfit { LeftOut, Options, Summary, fit }
 import ./figures { expect_figures, shows }
 import ./models { all_terms, chosen, coefficients, reasons }
 import ./plain
-import ./remainders { Rows, remainder, unweighted, withdrawing }
-import ./samples { draw, names, of_signs, position, scale, sign, summarize, tabulate }
+import ./samples { draw, names, of_signs, position, scale, sign }
 import ./store_days { between, by_customers, customers, days, price, promo, spend, weighted }
+import ./summaries { Rows, remainder, summarize, tabulate, withdrawing }
 
 const lenient = Options { leave_out_lost: true }
 
@@ -316,8 +316,8 @@ test "a candidate that's plainly no use is left out as that, however worn the co
 test "a copy is named as a repeat up to the wear that the README states" {
   wear = each(1.5, 31.0, 32.0)
   far = (2.0 * (wear * wear - 1.0)).sqrt()
-  kept = unweighted(of_signs((u, v, _) => [5.0 * u + v, u, u]))
-  summary = remainder(kept, unweighted([[0.0, far, far], [0.0, -far, -far]]))
+  kept = Rows(of_signs((u, v, _) => [5.0 * u + v, u, u]))
+  summary = remainder(kept, Rows([[0.0, far, far], [0.0, -far, -far]]))
   expect fit(summary, "y", lenient).left_out
     == [LeftOut { name: "b", reason: if wear < 31.6 { :repeats(["a"]) } else { :lost } }]
 }
@@ -326,7 +326,7 @@ test "a copy is named as a repeat up to the wear that the README states" {
 test "a lone row whose weight is drowned isn't validated on as if it were the rows that left" (
   seed: Int,
 ) {
-  var rng = random.new(seed), heavy = unweighted(List.filled(20_000, [79.0, 0.0]))
+  var rng = random.new(seed), heavy = Rows(List.filled(20_000, [79.0, 0.0]))
   for edit weight in heavy.weights { weight = scale(edit rng, 8.0, 9.0) }
 
   model = fit(summarize(of_signs((u, v, _) => [5.0 * u + v, u])), "y")

@@ -6,9 +6,9 @@ import runfit { Model, Options, Summary, fit }
 import ./figures { shows }
 import ./models { reasons }
 import ./plain
-import ./remainders { Rows, remainder, unweighted, withdrawing }
-import ./samples { draw, of_signs, position, scale, sign, summarize, tabulate }
+import ./samples { draw, of_signs, position, scale, sign }
 import ./store_days { between, by_customers, customers, price, promo, with_spend }
+import ./summaries { Rows, remainder, summarize, tabulate, withdrawing }
 
 fn expect_honest(error: F64, is_bound: Bool, plain_error: F64) {
   if is_bound {
@@ -95,7 +95,7 @@ fn hard_rows(seed: Int, shape: Int) -> Rows {
   var rng = random.new(shape)
   (noise, gap) = (scale(edit rng, -9.0, 0.0), scale(edit rng, -4.0, 0.0))
   (slope, offset) = (rng.normal(), scale(edit rng, -1.0, 3.0))
-  var rows = unweighted(draw(seed, 10 + rng.below(100), z => {
+  var rows = Rows(draw(seed, 10 + rng.below(100), z => {
     [z[1] + slope * z[2] + noise * z[0], offset + z[1], z[1] + gap * z[2], z[3]]
   }))
 
@@ -154,7 +154,7 @@ test "so is a validation's, however far the held-back rows are from the training
   seed: Int,
   history: Int,
 ) {
-  model = fit(hard_rows(seed, ~seed).summary(1000), "y", Options { required: ["a", "b"] })
+  model = fit(hard_rows(seed, ~seed).summary(), "y", Options { required: ["a", "b"] })
   var rows = hard_rows(seed ^ 1, ~seed)
   miss = each(0.0, 1e-6, 1.0)
   for edit row in rows.values { row[0] += miss }
@@ -195,7 +195,7 @@ test "a held-back predictor of any size gives the plain error, or a marked one" 
   model = fit(summarize(training), "y", Options { required: ["a"] })
 
   held_unit = scale(edit rng, each(-143.0, -323.0), -139.0)
-  rows = unweighted(draw(~seed, 20, z => [y_unit * z[0], held_unit * z[1]]))
+  rows = Rows(draw(~seed, 20, z => [y_unit * z[0], held_unit * z[1]]))
   summary = each(rows.summary(1 + rng.below(20)), withdrawing(rows.summary(20), [0.0, held_unit]))
   validation = model.validate(summary)
   expect_honest(validation.rmse, validation.error_is_bound, plain_rmse(model, rows))

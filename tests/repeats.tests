@@ -1,12 +1,13 @@
 // Which columns are repeats, where their parts are far larger than they are.
 
 import random
-import runfit { LeftOut, Options, Summary, fit }
+import runfit { LeftOut, Options, fit }
 import ./figures { expect_figures }
 import ./models { chosen, coefficients, fit_all, reasons }
 import ./plain
-import ./samples { draw, names, of_signs, position, scale, summarize }
+import ./samples { draw, names, of_signs, position, scale }
 import ./store_days { days, price, promo, spend, with_columns }
+import ./summaries { Rows, summarize }
 
 test "a column is left out as a repeat just when its rows say that it's one" (
   seed: Int,
@@ -92,8 +93,7 @@ test "the first of two stand-ins is kept, however the rows are batched" {
     [w + u * v, a, a + size * 1e-4 * v, w, v + 0.0201 * w] + List.filled(9, 1.0)
   })
 
-  var summary = Summary.new(names + ["k", "l", "m"])
-  for batch in rows.repeat(256).chunks(each(8, 256, 2048)) { summary.add(batch.flatten()) }
+  summary = Rows(rows.repeat(256)).summary(each(8, 256, 2048))
   model = fit(summary, "y", Options { required: ["a", "b"], candidates: ["c", "d"] })
   expect reasons(model) == "d repeats a, b, c"
 }

@@ -9,7 +9,7 @@ import ../sums/deviations { max_drift, max_indicator_drift }
 import ../sums/narrow
 import ../sums/resolution { rounding }
 import ../sums/wide
-import ./samples { summarize }
+import ./summaries { summarize }
 
 // The two deviations are rounded before the chain, and the move to the means and the merge after.
 const other_roundings = 10

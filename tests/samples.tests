@@ -1,11 +1,17 @@
 // Rows for the tests. The first column is always the target, y.
 
 import random
-import runfit { Summary }
 
 pub const names: List<Text> = ["y", "a", "b", "c", "d", "e", "f", "g", "h", "i", "j"]
 
-pub fn position(name: Str) -> Int { names.find(name) else panic("no column is named {name}") }
+// Past j, a column is named for its position, as in x11.
+pub fn column_names(width: Size) -> List<Text> {
+  List.filled_by(width, at => if at < names.size { names[at] } else { "x{at}" })
+}
+
+pub fn position(name: Str) -> Int {
+  names.find(name) else name.trim_prefix("x").to_int() else panic("no column is named {name}")
+}
 
 // Makes each row from a dozen independent normal numbers.
 pub fn draw(seed: Int, count: Size, make: fn([F64]) -> List<F64>) -> List<List<F64>> {
@@ -29,26 +35,7 @@ pub fn sign(row: Int, column: Int) -> F64 {
   if u64(row & column).count_ones() % 2 == 1 { -1.0 } else { 1.0 }
 }
 
-pub fn tabulate(columns: [Text], count: Size, make: fn(Int) -> List<F64>) -> Summary {
-  var summary = Summary.new(columns)
-  summary.add(List.filled_by(count, row => make(row)).flatten())
-  summary
-}
-
 // A number from 10^low to 10^high.
 pub fn scale(edit rng: random.Rng, low: F64, high: F64) -> F64 {
   10.0.pow(low + (high - low) * rng.float())
-}
-
-// Summarizes each batch by itself, and merges the summaries.
-pub fn summarize(rows: [List<F64>], batch_rows: Size = 1000) -> Summary {
-  empty = Summary.new(names[..rows[0].size].map(name => name[..]))
-  var total = copy empty
-  for batch in rows.chunks(batch_rows) {
-    var part = copy empty
-    part.add(batch.flatten())
-    total.merge(part)
-  }
-
-  total
 }

@@ -3,22 +3,19 @@ import codec
 import runfit { Options, Summary, fit }
 import ../sums/moments { Moments }
 import ../sums/removed { Removed }
-import ./samples { draw, summarize }
+import ./samples { draw }
+import ./summaries { read_back, summarize, withdrawing }
 
 test "a summary that's read back from bytes gives the very same model" (seed: Int) {
   var summary = summarize(draw(seed, 50, z => [z[0] + 3.0 * z[1], 1e12 + z[1], 4.0]), 7)
   summary.add([1.0, F64.nan(), 2.0])
-  if each(false, true) {
-    withdrawn = summarize([[900.0, 1e12, 5.0]])
-    summary.merge(withdrawn)
-    summary.take_out(withdrawn)
-  }
+  if each(false, true) { summary = withdrawing(summary, [900.0, 1e12, 5.0]) }
 
-  restored = bytes.try_decode<Summary>(bytes.encode(summary)) else panic("it should read back")
+  restored = read_back(summary)
   expect restored.rows() == 50 and restored.skipped == 1
 
   options = Options { leave_out_lost: true }
-  expect restored == summary and fit(restored, "y", options) == fit(summary, "y", options)
+  expect fit(restored, "y", options) == fit(summary, "y", options)
 }
 
 // The package wrote these for the batch below, before it had weights.

@@ -3,7 +3,8 @@ import random
 import runfit { LeftOut, Model, Options, Summary, fit }
 import ./models { chosen, reasons }
 import ./plain
-import ./samples { draw, position, scale, summarize }
+import ./samples { draw, position, scale }
+import ./summaries { Rows, summarize }
 
 // c matters most and then a, while b is noise.
 fn sample() -> Summary {
@@ -135,7 +136,7 @@ test "with more columns than rows, one degree of freedom is kept" {
   expect model.left_out.count(column => column.reason is :no_room) == 5
 }
 
-// Every value is drawn by itself, so no column repeats others. They're named by their positions.
+// Every value is drawn by itself, so no column repeats others.
 fn unrelated_rows(seed: Int, count: Size, width: Size) -> List<List<F64>> {
   var rng = random.new(seed), rows = List.filled(count, List<F64>())
   for edit row in rows {
@@ -145,15 +146,8 @@ fn unrelated_rows(seed: Int, count: Size, width: Size) -> List<List<F64>> {
   rows
 }
 
-fn left_out_of(rows: [List<F64>], options: Options) -> List<LeftOut> {
-  names = List.filled_by(rows[0].size, at => "{at}")
-  var summary = Summary.new(names)
-  summary.add(rows.flatten())
-  fit(summary, "0", options).left_out
-}
-
 test "with twice as many columns as rows, noise isn't named as a repeat" {
-  left_out = left_out_of(unrelated_rows(1, 150, 300), Options {})
+  left_out = fit(Rows(unrelated_rows(1, 150, 300)).summary(), "y").left_out
   expect left_out.size > 150 and left_out.all(column => column.reason is :not_useful)
 }
 
@@ -163,9 +157,9 @@ test "however few rows there are to spare, just the true repeat is named" (seed:
 
   // With a bar of 0, the model itself uses up the rows.
   for min_t in [0.0, 5.0] {
-    left_out = left_out_of(rows, Options { required: ["1", "2"], min_t })
+    left_out = fit(Rows(rows).summary(), "y", Options { required: ["a", "b"], min_t }).left_out
     repeats = left_out.filter(column => column.reason is :repeats(_))
-    expect repeats == [LeftOut { name: "150", reason: :repeats(["1", "2"]) }]
+    expect repeats == [LeftOut { name: "x150", reason: :repeats(["a", "b"]) }]
   }
 }
 

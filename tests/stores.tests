@@ -1,12 +1,12 @@
 // The cases on weights and take-outs that were worked out for a store's days.
 
-import bytes
 import runfit { Model, Options, Summary, fit }
 import ./figures { expect_figures, shows }
 import ./models { chosen, coefficients, reasons, standard_errors }
 import ./store_days {
   between, by_customers, customers, days, price, spend, unweighted, values, weighted,
 }
+import ./summaries { read_back }
 
 fn expect_model_by_customers(summary: Summary) {
   model = fit(summary, "spend")
@@ -36,12 +36,6 @@ test "the promotion is only found when days are weighted by their customers" {
   expect by_customers().rows() == 1000 and by_customers().total_weight() == 68_200.0
   expect_model_by_customers(by_customers())
   expect reasons(fit(unweighted(days(0, 1000)), "spend")) == "promo explains too little"
-}
-
-fn read_back(summary: Summary) -> Summary {
-  restored = bytes.try_decode<Summary>(bytes.encode(summary)) else panic("it should read back")
-  expect restored == summary
-  restored
 }
 
 test "saved summaries with and without weights merge in either direction" {

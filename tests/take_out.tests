@@ -1,11 +1,11 @@
 // Summaries that rows were taken out of, against plain fits of the rows that remain.
 
 import random
-import runfit { Model, Options, Summary, fit }
+import runfit { Model, Options, fit }
 import ./models { all_terms, fit_all, reasons }
 import ./plain
-import ./remainders { Rows, remainder, unweighted }
-import ./samples { draw, names, of_signs, position, scale, summarize }
+import ./samples { draw, names, of_signs, position, scale }
+import ./summaries { Rows, remainder, summarize }
 
 fn expect_plain_fit(model: Model, rows: Rows) -> plain.Fit {
   expected = plain.fit(rows.values, 0, model.terms.map(term => position(term.name)), rows.weights)
@@ -27,11 +27,11 @@ fn kept_and_withdrawn(seed: Int, digits: F64) -> (Rows, Rows) {
     changes.push((shift * F64(rng.below(2)), stretch * F64(rng.below(2))))
   }
 
-  var kept = unweighted(draw(seed, 30 + rng.below(100), z => {
+  var kept = Rows(draw(seed, 30 + rng.below(100), z => {
     List.filled_by(width, at => units[at].0 * (units[at].1 + z[at] + z[11]))
   }))
 
-  var withdrawn = unweighted(draw(~seed, 1 + rng.below(200), z => {
+  var withdrawn = Rows(draw(~seed, 1 + rng.below(200), z => {
     List.filled_by(width, at => units[at].0 * (units[at].1 + changes[at].0 + changes[at].1 * z[at]))
   }))
 
@@ -99,13 +99,13 @@ test "beyond that, they're still within it, or else the fit is refused for a col
 
 test "a column that a wild value has drowned is refused, and the others can still be fitted" {
   (column, wild) = (each(0, 1), each(999_999_999.0, -1e12, 1e15))
-  kept = unweighted(draw(1, 1000, z => [40.0 + z[0] + z[1] + z[2], 9.0 + z[1], z[2]]))
-  var withdrawn = unweighted([[40.0, 9.0, 0.0]])
+  kept = Rows(draw(1, 1000, z => [40.0 + z[0] + z[1] + z[2], 9.0 + z[1], z[2]]))
+  var withdrawn = Rows([[40.0, 9.0, 0.0]])
   withdrawn.values[0][column] = wild
 
   summary = remainder(kept, withdrawn)
   expect fit(summary, "y") fails :lost_to_rounding(name) and name == names[column]
-  expect fit_all(kept.summary(1000)).validate(summary) fails :lost_to_rounding(_)
+  expect fit_all(kept.summary()).validate(summary) fails :lost_to_rounding(_)
   if column == 1 {
     _ = expect_plain_fit(fit(summary, "y", Options { candidates: ["b"] }), kept)
   }
@@ -116,8 +116,8 @@ test "the bar for a lost column is the one that the README states, whatever its 
   (mean, wear) = (each(1e9, 1010.0, 990.0, 1.3e-6, 0.0), each(0.99e6, 1.01e6, 3.1e6, 3.2e6, 1e7))
   expected = if wear < 1e6 { "" } else { "lost" }
   far = wear * 2.0.sqrt()
-  kept = unweighted(of_signs((u, v, _) => [u, mean + v]))
-  summary = remainder(kept, unweighted([[0.0, mean + far], [0.0, mean - far]]))
+  kept = Rows(of_signs((u, v, _) => [u, mean + v]))
+  summary = remainder(kept, Rows([[0.0, mean + far], [0.0, mean - far]]))
   expect (reasons(fit_all(summary)) catch :lost_to_rounding("a") { "lost" }) == expected
 }
 
@@ -130,7 +130,7 @@ test "rows whose weight is drowned are refused, until more rows are added" {
   expect fit(summary, "y") fails :lost_to_rounding("y")
 
   summary.add(values.flatten())
-  _ = expect_plain_fit(fit_all(summary), unweighted(values))
+  _ = expect_plain_fit(fit_all(summary), Rows(values))
 }
 
 test "taking out rows that were never put in can't crash a fit or a validation" (
@@ -143,9 +143,9 @@ test "taking out rows that were never put in can't crash a fit or a validation" 
     for edit value in row { value *= 1.0 + rng.normal() * scale(edit rng, -16.0, 3.0) }
   }
 
-  var summary = kept.summary(1000)
-  summary.merge(withdrawn.summary(1000))
-  summary.take_out(stranger.summary(1000)) catch :no_weight_left { return }
+  var summary = kept.summary()
+  summary.merge(withdrawn.summary())
+  summary.take_out(stranger.summary()) catch :no_weight_left { return }
   expect summary.rows() == kept.values.size
   _ = fit_all(summary).validate(summary) catch _ { return }
 }
@@ -178,8 +178,8 @@ test "a window that has slid for ten years still has the plain fit" {
 
 // y is 2 a and an error. Each has a mean of 0, and so has the row that comes and goes.
 test "the tolerances after a take-out are the ones that the README states" {
-  kept = unweighted(of_signs((u, v, _) => [2.0 * u + v, u]))
-  model = fit_all(remainder(kept, unweighted([[300.0, 0.0], [-300.0, 0.0]])))
+  kept = Rows(of_signs((u, v, _) => [2.0 * u + v, u]))
+  model = fit_all(remainder(kept, Rows([[300.0, 0.0], [-300.0, 0.0]])))
 
   // Only y is worn. Its squares are 40, and 180,000 were taken out.
   (wear, target_sd) = ((1.0 + 2.0 * 180_000.0 / 40.0).sqrt(), 5.0.sqrt())
@@ -192,9 +192,9 @@ test "the tolerances after a take-out are the ones that the README states" {
 
 // `column` has this value in the rows that remain, and only varies in the withdrawn ones.
 fn with_constant(seed: Int, column: Size, level: F64) -> (Rows, Rows) {
-  var kept = unweighted(draw(seed, 50, z => [z[0] + z[1], z[1], z[2]]))
+  var kept = Rows(draw(seed, 50, z => [z[0] + z[1], z[1], z[2]]))
   for edit row in kept.values { row[column] = level }
-  (kept, unweighted(draw(~seed, 20, z => [z[0] + z[1] + z[2], z[1], z[2]])))
+  (kept, Rows(draw(~seed, 20, z => [z[0] + z[1] + z[2], z[1], z[2]])))
 }
 
 test "a candidate that only varied in what was taken out is lost, until it varies again" (
@@ -211,7 +211,7 @@ test "a candidate that only varied in what was taken out is lost, until it varie
 
   summary.add(withdrawn.values[..2].flatten())
   expect fit_all(summary).terms.size == 2
-  _ = expect_plain_fit(fit_all(summary), unweighted(kept.values + withdrawn.values[..2]))
+  _ = expect_plain_fit(fit_all(summary), Rows(kept.values + withdrawn.values[..2]))
 }
 
 test "a target that only varied in what was taken out is lost, but can be validated on" (
@@ -220,7 +220,7 @@ test "a target that only varied in what was taken out is lost, but can be valida
   (kept, withdrawn) = with_constant(seed, 0, each(0.0, 7.1))
   summary = remainder(kept, withdrawn)
   expect fit(summary, "y") fails :lost_to_rounding("y")
-  expect fit_all(withdrawn.summary(1000)).validate(summary).r_squared is none
+  expect fit_all(withdrawn.summary()).validate(summary).r_squared is none
 }
 
 test "held-back rows that remain give their own error, even if a predictor is constant in them" (
@@ -228,11 +228,11 @@ test "held-back rows that remain give their own error, even if a predictor is co
   size: u8,
 ) {
   (kept, withdrawn) = with_constant(seed, 2, each(0.0, 1.0))
-  model = fit_all(withdrawn.summary(1000))
+  model = fit_all(withdrawn.summary())
   rows = kept.values[..1 + Int(size) % 50]
   errors = rows.map(row => row[0] - (model.predict(name => row[position(name)]) else F64.nan()))
 
-  validation = model.validate(remainder(unweighted(rows), withdrawn))
+  validation = model.validate(remainder(Rows(rows), withdrawn))
   expect validation.rows == rows.size and validation.mean_error.is_near(plain.mean(errors), 1e-12)
   expect validation.rmse.powi(2).is_near(plain.length(errors).powi(2) / F64(rows.size), 1e-12)
 }
@@ -240,7 +240,7 @@ test "held-back rows that remain give their own error, even if a predictor is co
 test "a lone row that remains can be validated on, however near zero its values are" {
   values = of_signs((u, v, _) => [2.0 * u + v, u])
   model = fit_all(summarize(values))
-  validation = model.validate(remainder(unweighted([[3e-6, 1e-6]]), unweighted(values)))
+  validation = model.validate(remainder(Rows([[3e-6, 1e-6]]), Rows(values)))
   expect validation.rmse.is_near(1e-6, 1e-14) and validation.r_squared is none
 }
 
@@ -257,7 +257,7 @@ test "an exact combination never enters, however far from one the withdrawn rows
   })
 
   withdrawn = draw(~seed, 100, z => [z[0], far * z[1], 1e9 + far * z[2], far * z[3] - 1e9])
-  summary = remainder(unweighted(kept), unweighted(withdrawn), 1 + Int(batch_rows))
+  summary = remainder(Rows(kept), Rows(withdrawn), 1 + Int(batch_rows))
   expect fit(summary, "y", Options { min_t: 0.0, leave_out_lost: true }).terms.size == 2
 
   // The parts' wear is about far / 1,000, and it's lost from about 30.
@@ -266,8 +266,8 @@ test "an exact combination never enters, however far from one the withdrawn rows
 }
 
 test "a column that's left varying by under 1e-140 is refused, as in any summary" {
-  kept = unweighted(of_signs((u, v, _) => [u, 1e-141 * v]))
-  expect fit_all(remainder(kept, unweighted([[0.0, 1e-138]]))) fails :too_small("a")
+  kept = Rows(of_signs((u, v, _) => [u, 1e-141 * v]))
+  expect fit_all(remainder(kept, Rows([[0.0, 1e-138]]))) fails :too_small("a")
 }
 
 // c has a spread of 1, and a and b leave `left` of it. The parts' total spread is `parts`.
@@ -278,21 +278,20 @@ test "the bars for a repeat in rounded data go by the rows that remain" {
   gap = 2.0 * explained / (parts - 1.0)
   rows = of_signs((u, v, w) => [u * v, u, u + gap * v, explained * v + left * w])
 
-  model = fit_all(remainder(unweighted(rows), unweighted(rows.repeat(10))))
+  model = fit_all(remainder(Rows(rows), Rows(rows.repeat(10))))
   expect reasons(model) == if left < bar { "c repeats a, b" } else { "" }
 }
 
 // a's part is 2% of c, but under a thousandth of what was taken out of c.
 test "a repeat's parts are judged by the rows that remain" {
-  kept = unweighted(of_signs((u, v, w) => [w, u, v, 0.02 * u + v]))
+  kept = Rows(of_signs((u, v, w) => [w, u, v, 0.02 * u + v]))
   (far, expected) = each((80.0, "c repeats a, b"), (4e4, "lost"))
-  summary = remainder(kept, unweighted([[0.0, 0.0, 0.0, far], [0.0, 0.0, 0.0, -far]]))
+  summary = remainder(kept, Rows([[0.0, 0.0, 0.0, far], [0.0, 0.0, 0.0, -far]]))
   expect (reasons(fit_all(summary)) catch :lost_to_rounding("c") { "lost" }) == expected
 }
 
 test "a wide table's sums come apart too, and its repeat is named" {
   width = 140
-  labels = List.filled_by(width, at => if at == 0 { "y" } else { "x{at}" })
   var rng = random.new(1), rows = List<List<F64>>()
   for number in 0..500 {
     var row = List<F64>()
@@ -304,13 +303,12 @@ test "a wide table's sums come apart too, and its repeat is named" {
     rows.push(row)
   }
 
-  var summary = Summary.new(labels.map(label => label[..])), withdrawn = copy summary
-  summary.add(rows.flatten())
-  withdrawn.add(rows[..200].flatten())
-  summary.take_out(withdrawn)
+  var summary = Rows(rows).summary()
+  summary.take_out(Rows(rows[..200]).summary())
 
-  model = fit(summary, "y", Options { required: labels[1..20] + ["x138"], candidates: ["x139"] })
-  expect reasons(model) == "x139 repeats x1, x12, x19"
+  required = summary.columns[1..20] + ["x138"]
+  model = fit(summary, "y", Options { required, candidates: ["x139"] })
+  expect reasons(model) == "x139 repeats a, x12, x19"
 
   expected = plain.fit(rows[200..], 0, List.filled_by(19, at => Int(at) + 1) + [138])
   for at, term in all_terms(model) {

@@ -4,7 +4,8 @@ import random
 import runfit { Model, Options, fit }
 import ./models { all_terms }
 import ./plain
-import ./samples { draw, names, of_signs, position, scale, summarize }
+import ./samples { draw, names, of_signs, position, scale }
+import ./summaries { summarize }
 
 // b only just escapes repeating a, and c repeating both, or else they're well clear of it.
 fn close_rows(seed: Int) -> List<List<F64>> {

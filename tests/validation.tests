@@ -1,7 +1,8 @@
 import random
 import runfit { Model, Options, Summary, fit }
 import ./plain
-import ./samples { draw, position, summarize }
+import ./samples { draw, position }
+import ./summaries { summarize }
 
 // The model is y = 1.5 a - 0.5, and b is left out.
 fn line() -> Model {

@@ -1,12 +1,14 @@
 // Tables with enough columns to fill many vectors.
 
 import random
-import runfit { Options, Summary, fit }
+import runfit { Options, fit }
 import ./models { all_terms }
 import ./plain
+import ./samples { position }
+import ./summaries { Rows }
 
-// Column 0 depends on the first few others, every fourth is an indicator, and the last is a repeat.
-fn draw(seed: Int, count: Size, width: Size) -> List<List<F64>> {
+// y depends on the first few other columns, every fourth is an indicator, and the last is a repeat.
+fn wide_rows(seed: Int, count: Size, width: Size) -> List<List<F64>> {
   var rng = random.new(seed), rows = List<List<F64>>()
   for number in 0..count {
     factor = rng.normal()
@@ -24,24 +26,12 @@ fn draw(seed: Int, count: Size, width: Size) -> List<List<F64>> {
   rows
 }
 
-fn summarize(rows: [List<F64>]) -> Summary {
-  names = List.filled_by(rows[0].size, at => "{at}")
-  var summary = Summary.new(names)
-  summary.add(rows[..100].flatten())
-  summary.add(rows[100..].flatten())
-  summary
-}
-
-fn position(name: Str) -> Int {
-  name.to_int() else panic("columns are named by their positions")
-}
-
 test "seventy predictors give the plain fit, and a repeat of two of them is named" {
   set_time_limit(120s)
-  rows = draw(1, 200, 135)
-  summary = summarize(rows)
-  model = fit(summary, "0", Options { required: summary.columns[1..=70], max_added: 0 })
-  expect model.terms.size == 70 and "{model.left_out[63]}" == "134 repeats 2, 4"
+  rows = wide_rows(1, 200, 135)
+  summary = Rows(rows).summary(100)
+  model = fit(summary, "y", Options { required: summary.columns[1..=70], max_added: 0 })
+  expect model.terms.size == 70 and "{model.left_out[63]}" == "x134 repeats b, d"
 
   expected = plain.fit(plain.complete(rows), 0, model.terms.map(term => position(term.name)))
   for at, term in all_terms(model) {
@@ -51,8 +41,8 @@ test "seventy predictors give the plain fit, and a repeat of two of them is name
 }
 
 test "a long search makes the choices of plain forward selection" {
-  rows = draw(each(1..=3), 200, 19).map(row => copy row[..18])
-  model = fit(summarize(rows), "0")
+  rows = wide_rows(each(1..=3), 200, 19).map(row => copy row[..18])
+  model = fit(Rows(rows).summary(100), "y")
   expect model.terms.size > 8
   expect model.terms.map(term => position(term.name)) == plain.select(plain.complete(rows), 0)
 }

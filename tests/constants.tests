@@ -6,7 +6,7 @@ import ./figures { shows }
 import ./models { reasons }
 import ./plain
 import ./samples { draw }
-import ./store_days { between, with_spend }
+import ./store_days { between, days, price, promo, with_columns }
 import ./summaries { summarize }
 
 test "a candidate is constant just when its rows say so, and then repeats nothing" (
@@ -85,7 +85,11 @@ test "a column whose last bits vary by under 1e-140 is still refused" {
 }
 
 test "a constant target has no error and no mark, and can be validated on days that vary" {
-  model = fit(with_spend(_ => 40.0), "spend")
+  summary = with_columns(["spend", "price", "promo"], days(0, 1000), day => {
+    [40.0, price(day), promo(day)]
+  })
+
+  model = fit(summary, "spend")
   expect model.intercept.coefficient == 40.0 and model.r_squared is none
   expect model.residual_error == 0.0 and not model.error_is_bound
   expect reasons(model) == "price explains too little; promo explains too little"

@@ -1,18 +1,10 @@
 import random
-import runfit { LeftOut, Model, Options, fit }
-import ./models { all_terms, chosen, fit_all, reasons }
-import ./plain
-import ./samples { draw, names, position }
-import ./summaries { summarize }
-
-fn expect_plain_coefficients(model: Model, rows: [List<F64>]) -> plain.Fit {
-  expected = plain.fit(plain.complete(rows), 0, model.terms.map(term => position(term.name)))
-  for at, term in all_terms(model) {
-    expect term.coefficient.is_near(expected.coefficients[at], term.tolerance)
-  }
-
-  expected
+import runfit { LeftOut, Options, fit }
+import ./models {
+  all_terms, chosen, expect_plain_coefficients, expect_plain_standard_errors, fit_all, reasons,
 }
+import ./samples { draw, names }
+import ./summaries { Rows, summarize }
 
 test "a line through four points is the one worked out by hand" {
   model = fit_all(summarize([[2.0, 1.0], [1.0, 2.0], [6.0, 4.0], [7.0, 5.0]]))
@@ -79,10 +71,8 @@ test "any batching, units and gaps give the plain fit" (seed: Int, size: u8, bat
 
   model = fit_all(summarize(rows, 1 + 2 * Int(batch_rows)))
   expect model.terms.size == width - 1
-  expected = expect_plain_coefficients(model, rows)
-  for at, term in all_terms(model) {
-    expect term.standard_error.is_near(expected.standard_errors[at], 1e-11 * term.standard_error)
-  }
+  expect_plain_coefficients(model, Rows(rows))
+  expect_plain_standard_errors(model, Rows(rows), 1e-11)
 
   // A tolerance that allowed anything would be no use.
   for at, term in model.terms { expect term.tolerance < 1e-10 * units[0].0 / units[at + 1].0 }
@@ -93,7 +83,7 @@ test "predictors that are nearly alike stay within their tolerance" (seed: Int) 
     rows = draw(seed, 300, z => [z[0] + z[1] + z[3], z[0], z[0] + gap * z[1], z[0] + gap * z[2]])
     model = fit_all(summarize(rows))
     expect model.terms.size == 3
-    _ = expect_plain_coefficients(model, rows)
+    expect_plain_coefficients(model, Rows(rows))
   }
 }
 
@@ -107,7 +97,7 @@ test "a trillion rows lose no more digits than a hundred" {
 
   model = fit(total, "y")
   expect model.terms.size == 2 and model.terms.all(term => term.tolerance < 1e-11)
-  _ = expect_plain_coefficients(model, rows)
+  expect_plain_coefficients(model, Rows(rows))
 }
 
 test "a copy, a change of units, a total and a constant are left out and named" (seed: Int) {
@@ -120,7 +110,7 @@ test "a copy, a change of units, a total and a constant are left out and named" 
     LeftOut { name: "e", reason: :repeats(["a", "b"]) },
     LeftOut { name: "f", reason: :constant },
   ]
-  _ = expect_plain_coefficients(model, rows)
+  expect_plain_coefficients(model, Rows(rows))
 }
 
 // b less a leaves `gap`, and those two parts have a total spread of 2.
@@ -189,7 +179,7 @@ test "a column that varies too little isn't taken for a constant, whichever batc
 test "a lone spike in a block's first row stays within the tolerance" {
   spike = F64(each(1..100)) / 97.0
   rows = List<List<F64>>.filled_by(256, at => [if at == 0 { spike } else { 0.0 }])
-  _ = expect_plain_coefficients(fit_all(summarize(rows)), rows)
+  expect_plain_coefficients(fit_all(summarize(rows)), Rows(rows))
 }
 
 // The other way round is more usual, but nothing tells a caller which summary should be edited.
@@ -203,5 +193,5 @@ test "merging the history into each new day's summary stays within the tolerance
     history = today
   }
 
-  _ = expect_plain_coefficients(fit(history, "y", Options { required: ["a"] }), rows)
+  expect_plain_coefficients(fit(history, "y", Options { required: ["a"] }), Rows(rows))
 }

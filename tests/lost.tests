@@ -3,11 +3,13 @@
 import random
 import runfit { LeftOut, Options, Summary, fit }
 import ./figures { expect_figures, shows }
-import ./models { all_terms, chosen, coefficients, reasons }
+import ./models { chosen, coefficients, expect_within_tolerance, reasons }
 import ./plain
 import ./samples { draw, names, of_signs, position, scale, sign }
-import ./store_days { between, by_customers, customers, days, price, promo, spend, weighted }
-import ./summaries { Rows, remainder, summarize, tabulate, withdrawing }
+import ./store_days {
+  between, by_customers, customers, days, price, promo, spend, weighted, with_columns,
+}
+import ./summaries { Rows, remainder, summarize, tabulate, thirty_worn_predictors, withdrawing }
 
 const lenient = Options { leave_out_lost: true }
 
@@ -56,14 +58,10 @@ test "a drowned column isn't taken for a constant because its mean is large" {
 // There's no promotion from day 300 on.
 fn hundred_days(number: Int) -> Summary {
   some_days = days(100 * number, 100 * number + 100)
-  rows: List<List<F64>> = some_days.map(day => {
+  with_columns(["spend", "price", "promo", "cents"], some_days, day => {
     running = if day < 300 { promo(day) } else { 0.0 }
     [spend(day) - (promo(day) - running) / 2.0, price(day), running, 100.0 * price(day)]
   })
-
-  var summary = Summary.new(["spend", "price", "promo", "cents"])
-  summary.add_weighted(rows.flatten(), some_days.map(customers))
-  summary
 }
 
 fn ten_hundreds(first: Int) -> Summary {
@@ -198,13 +196,7 @@ test "a worn column isn't called a repeat of one that it only resembles" {
 }
 
 test "strong predictors that are worn aren't passed over" {
-  labels = List.filled_by(30, at => "x{at + 1}")
-  summary = tabulate(["y"] + labels, 1024, i => {
-    signs = List.filled_by(30, at => sign(i, at + 1))
-    [signs.sum() + sign(i, 1023)] + signs
-  })
-
-  worn = withdrawing(summary, List.filled(31, 9_999_999.0))
+  worn = thirty_worn_predictors()
   expect fit(worn, "y") fails :lost_to_rounding(_)
   expect fit(worn, "y", lenient).left_out.all(column => column.reason is :lost)
 }
@@ -232,9 +224,7 @@ test "a checkpoint that's kept up by take-outs has the live summary's model, or 
     }
 
     expect chosen(model) == "price promo"
-    for at, term in all_terms(model) {
-      expect term.coefficient.is_near(coefficients(expected)[at], term.tolerance)
-    }
+    expect_within_tolerance(model, coefficients(expected))
   }
 }
 

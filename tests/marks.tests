@@ -2,13 +2,12 @@
 
 import math
 import random
-import runfit { Model, Options, Summary, fit }
+import runfit { Options, Summary, fit }
 import ./figures { shows }
-import ./models { reasons }
-import ./plain
-import ./samples { draw, of_signs, position, scale, sign }
-import ./store_days { between, by_customers, customers, price, promo, with_spend }
-import ./summaries { Rows, remainder, summarize, tabulate, withdrawing }
+import ./models { fit_all, plain_fit, plain_rmse, reasons }
+import ./samples { draw, of_signs, scale, sign }
+import ./store_days { between, by_customers, days, price, promo, with_columns }
+import ./summaries { Rows, remainder, summarize, tabulate, thirty_worn_predictors, withdrawing }
 
 fn expect_honest(error: F64, is_bound: Bool, plain_error: F64) {
   if is_bound {
@@ -34,7 +33,7 @@ test "an arrival's error is too small beside a year of departures, and is marked
 }
 
 test "a perfect fit prints that it's marked, and is still marked if its search runs out of room" {
-  summary = with_spend(day => 60.0 - 2.0 * price(day))
+  summary = exact_days(0, 1000, 1000)
   expect "{fit(summary, "spend")}" == """
     spend        coefficient  standard error
     (intercept)           60         3.72e-7
@@ -57,13 +56,10 @@ test "a perfect fit is still accepted after a take-out, and is marked" {
   expect shows(model.term("price")?.coefficient, "-2.000000")
 }
 
-fn exact_days(from: Int, to: Int) -> Summary {
-  var summary = Summary.new(["spend", "price", "promo"])
-  for day in from..to {
-    summary.add_weighted([60.0 - 2.0 * price(day), price(day), promo(day)], [customers(day)])
-  }
+fn exact_row(day: Int) -> List<F64> { [60.0 - 2.0 * price(day), price(day), promo(day)] }
 
-  summary
+fn exact_days(from: Int, to: Int, batch_rows: Size = 1) -> Summary {
+  with_columns(["spend", "price", "promo"], days(from, to), exact_row, batch_rows)
 }
 
 test "an ordinary error isn't marked" {
@@ -73,13 +69,7 @@ test "an ordinary error isn't marked" {
 }
 
 test "thirty predictors keep an r_squared of 0 or more after a wild row is withdrawn" {
-  labels = List.filled_by(30, at => "x{at + 1}")
-  summary = tabulate(["y"] + labels, 1024, i => {
-    signs = List.filled_by(30, at => sign(i, at + 1))
-    [signs.sum() + sign(i, 1023)] + signs
-  })
-
-  model = fit(withdrawing(summary, List.filled(31, 9_999_999.0)), "y", Options { required: labels })
+  model = fit_all(thirty_worn_predictors())
   expect model.terms.size == 30 and model.r_squared is some(share) and share >= 0.0
   expect_honest(model.residual_error, model.error_is_bound, 1.015489)
 }
@@ -118,14 +108,6 @@ fn worn(rows: Rows, seed: Int) -> Summary {
   remainder(rows, Rows { values: [wild], weights: [weight] }, 1 + rng.below(100))
 }
 
-fn plain_rmse(model: Model, rows: Rows) -> F64 {
-  squares = rows.values.map(row => {
-    (row[0] - (model.predict(name => row[position(name)]) else panic("it's complete"))).powi(2)
-  })
-
-  plain.mean(squares, rows.weights).sqrt()
-}
-
 test "a model's error is the plain one or is marked, whatever its rows and their history" (
   seed: Int,
   history: Int,
@@ -134,7 +116,7 @@ test "a model's error is the plain one or is marked, whatever its rows and their
   options = each(Options {}, Options { required: ["a", "b"] })
   model = fit(worn(rows, history), "y", options) catch :lost_to_rounding(_) { return }
 
-  expected = plain.fit(rows.values, 0, model.terms.map(term => position(term.name)), rows.weights)
+  expected = plain_fit(model, rows)
   average_weight = math.exact_sum(rows.weights) / F64(model.rows)
   error = (expected.squared_error / F64(expected.spare_rows) / average_weight).sqrt()
   expect_honest(model.residual_error, model.error_is_bound, error)

@@ -1,9 +1,9 @@
 import math
 import random
 import runfit { LeftOut, Model, Options, Summary, fit }
-import ./models { chosen, reasons }
+import ./models { chosen, predictors, reasons }
 import ./plain
-import ./samples { draw, position, scale }
+import ./samples { draw, scale }
 import ./summaries { Rows, summarize }
 
 // c matters most and then a, while b is noise.
@@ -32,7 +32,7 @@ test "the choices are those of plain forward selection" (seed: Int, size: u8) {
   })
 
   model = fit(summarize(rows, 50), "y")
-  expect model.terms.map(term => position(term.name)) == plain.select(rows, 0)
+  expect predictors(model) == plain.select(rows, 0)
 
   accounted_for = model.terms.map(term => term.name) + model.left_out.map(column => column.name)
   expect accounted_for.sorted() == ["a", "b", "c", "d", "e"]

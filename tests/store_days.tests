@@ -38,15 +38,16 @@ pub fn by_customers() -> Summary { weighted(days(0, 1000), customers) }
 pub fn between(from: Int, to: Int) -> Summary { weighted(days(from, to), customers, 2000) }
 
 // Days whose columns `make` gives, weighted by their customers.
-pub fn with_columns(columns: [Text], some_days: [Int], make: fn(Int) -> List<F64>) -> Summary {
+pub fn with_columns(
+  columns: [Text],
+  some_days: [Int],
+  make: fn(Int) -> List<F64>,
+  batch_rows: Size = 1000,
+) -> Summary {
   var summary = Summary.new(columns)
-  summary.add_weighted(some_days.flat_map(make), some_days.map(customers))
-  summary
-}
+  for batch in some_days.chunks(batch_rows) {
+    summary.add_weighted(batch.flat_map(make), batch.map(customers))
+  }
 
-// The first thousand days, with another spend.
-pub fn with_spend(other_spend: fn(Int) -> F64) -> Summary {
-  with_columns(["spend", "price", "promo"], days(0, 1000), day => {
-    [other_spend(day), price(day), promo(day)]
-  })
+  summary
 }

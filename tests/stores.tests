@@ -4,7 +4,7 @@ import runfit { Model, Options, Summary, fit }
 import ./figures { expect_figures, shows }
 import ./models { chosen, coefficients, reasons, standard_errors }
 import ./store_days {
-  between, by_customers, customers, days, price, spend, unweighted, values, weighted,
+  between, by_customers, customers, days, price, spend, unweighted, values, weighted, with_columns,
 }
 import ./summaries { read_back }
 
@@ -246,18 +246,13 @@ test "a take-out with several faults is refused for the first, and one of every 
 }
 
 // The advertisement's effect halves each day.
+fn ads_row(day: Int) -> List<F64> {
+  ads = 100.0 / 2.0.powi(day)
+  [spend(day) + ads, price(day), ads]
+}
+
 fn with_ads(from: Int, to: Int) -> Summary {
-  var summary = Summary.new(["spend", "price", "ads"])
-  for batch in days(from, to).chunks(each(1000, 1)) {
-    rows = batch.map(day => {
-      ads = 100.0 / 2.0.powi(day)
-      copy [spend(day) + ads, price(day), ads][..]
-    })
-
-    summary.add_weighted(rows.flatten(), batch.map(customers))
-  }
-
-  summary
+  with_columns(["spend", "price", "ads"], days(from, to), ads_row, each(1000, 1))
 }
 
 test "a predictor that has died away doesn't stop a validation, but still stops a fit" {

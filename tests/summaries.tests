@@ -3,7 +3,7 @@
 import bytes
 import runfit { Summary }
 import ./plain
-import ./samples { column_names }
+import ./samples { column_names, sign }
 
 pub data Rows { values: List<List<F64>>, weights: List<F64> }
 
@@ -93,4 +93,15 @@ pub fn read_back(summary: Summary) -> Summary {
   restored = bytes.try_decode<Summary>(bytes.encode(summary)) else panic("it should read back")
   expect restored == summary
   restored
+}
+
+// y is the total of thirty uncorrelated predictors and an error. A row that's wild in every column
+// has come and gone.
+pub fn thirty_worn_predictors() -> Summary {
+  summary = tabulate(column_names(31), 1024, i => {
+    signs = List.filled_by(30, at => sign(i, at + 1))
+    [signs.sum() + sign(i, 1023)] + signs
+  })
+
+  withdrawing(summary, List.filled(31, 9_999_999.0))
 }

@@ -1,20 +1,14 @@
 // Summaries that rows were taken out of, against plain fits of the rows that remain.
 
 import random
-import runfit { Model, Options, fit }
-import ./models { all_terms, fit_all, reasons }
+import runfit { Options, fit }
+import ./models {
+  all_terms, chosen, expect_plain_coefficients, expect_plain_standard_errors, fit_all, plain_fit,
+  prediction_errors, predictors, reasons,
+}
 import ./plain
 import ./samples { draw, names, of_signs, position, scale }
 import ./summaries { Rows, remainder, summarize }
-
-fn expect_plain_fit(model: Model, rows: Rows) -> plain.Fit {
-  expected = plain.fit(rows.values, 0, model.terms.map(term => position(term.name)), rows.weights)
-  for at, term in all_terms(model) {
-    expect term.coefficient.is_near(expected.coefficients[at], term.tolerance)
-  }
-
-  expected
-}
 
 // In each column, the withdrawn rows may be up to 10^digits times as far out, or as spread out, and
 // they may be that much heavier.
@@ -51,13 +45,12 @@ test "what remains has the plain fit's predictors, coefficients and errors" (
   (kept, withdrawn) = kept_and_withdrawn(seed, 1.5)
   summary = remainder(kept, withdrawn, 1 + Int(batch_rows))
   model = fit(summary, "y")
-  expect model.terms.map(term => position(term.name)) == plain.select(kept.values, 0, kept.weights)
+  expect predictors(model) == plain.select(kept.values, 0, kept.weights)
 
-  expected = expect_plain_fit(model, kept)
-  for at, term in all_terms(model) {
-    expect term.standard_error.is_near(expected.standard_errors[at], 1e-7 * term.standard_error)
-  }
+  expect_plain_coefficients(model, kept)
+  expect_plain_standard_errors(model, kept, 1e-7)
 
+  expected = plain_fit(model, kept)
   squares = plain.length(plain.deviations(plain.column(kept.values, 0), kept.weights)).powi(2)
   for share in [model.r_squared, model.validate(summary).r_squared] {
     expect share is some(explained)
@@ -70,7 +63,7 @@ test "coefficients are within their tolerance when what was taken out dwarfs wha
   batch_rows: u8,
 ) {
   (kept, withdrawn) = kept_and_withdrawn(seed, 3.5)
-  _ = expect_plain_fit(fit_all(remainder(kept, withdrawn, 1 + Int(batch_rows))), kept)
+  expect_plain_coefficients(fit_all(remainder(kept, withdrawn, 1 + Int(batch_rows))), kept)
 }
 
 // The root of the squares of all the rows' distances from the kept ones' mean, over theirs alone.
@@ -94,7 +87,7 @@ test "beyond that, they're still within it, or else the fit is refused for a col
     return
   }
 
-  _ = expect_plain_fit(model, kept)
+  expect_plain_coefficients(model, kept)
 }
 
 test "a column that a wild value has drowned is refused, and the others can still be fitted" {
@@ -107,7 +100,7 @@ test "a column that a wild value has drowned is refused, and the others can stil
   expect fit(summary, "y") fails :lost_to_rounding(name) and name == names[column]
   expect fit_all(kept.summary()).validate(summary) fails :lost_to_rounding(_)
   if column == 1 {
-    _ = expect_plain_fit(fit(summary, "y", Options { candidates: ["b"] }), kept)
+    expect_plain_coefficients(fit(summary, "y", Options { candidates: ["b"] }), kept)
   }
 }
 
@@ -130,7 +123,7 @@ test "rows whose weight is drowned are refused, until more rows are added" {
   expect fit(summary, "y") fails :lost_to_rounding("y")
 
   summary.add(values.flatten())
-  _ = expect_plain_fit(fit_all(summary), Rows(values))
+  expect_plain_coefficients(fit_all(summary), Rows(values))
 }
 
 test "taking out rows that were never put in can't crash a fit or a validation" (
@@ -172,7 +165,7 @@ test "a window that has slid for ten years still has the plain fit" {
 
   model = fit(window, "y")
   expect model.rows == 3 * 365 and model.terms.size == 2
-  _ = expect_plain_fit(model, kept)
+  expect_plain_coefficients(model, kept)
   for term in all_terms(model) { expect term.tolerance < 1e-4 * term.standard_error }
 }
 
@@ -207,11 +200,11 @@ test "a candidate that only varied in what was taken out is lost, until it varie
 
   model = fit(summary, "y", Options { required: ["a"], leave_out_lost: true })
   expect reasons(model) == "b is lost to a take-out's rounding"
-  _ = expect_plain_fit(model, kept)
+  expect_plain_coefficients(model, kept)
 
   summary.add(withdrawn.values[..2].flatten())
   expect fit_all(summary).terms.size == 2
-  _ = expect_plain_fit(fit_all(summary), Rows(kept.values + withdrawn.values[..2]))
+  expect_plain_coefficients(fit_all(summary), Rows(kept.values + withdrawn.values[..2]))
 }
 
 test "a target that only varied in what was taken out is lost, but can be validated on" (
@@ -230,7 +223,7 @@ test "held-back rows that remain give their own error, even if a predictor is co
   (kept, withdrawn) = with_constant(seed, 2, each(0.0, 1.0))
   model = fit_all(withdrawn.summary())
   rows = kept.values[..1 + Int(size) % 50]
-  errors = rows.map(row => row[0] - (model.predict(name => row[position(name)]) else F64.nan()))
+  errors = prediction_errors(model, rows)
 
   validation = model.validate(remainder(Rows(rows), withdrawn))
   expect validation.rows == rows.size and validation.mean_error.is_near(plain.mean(errors), 1e-12)
@@ -309,11 +302,8 @@ test "a wide table's sums come apart too, and its repeat is named" {
   required = summary.columns[1..20] + ["x138"]
   model = fit(summary, "y", Options { required, candidates: ["x139"] })
   expect reasons(model) == "x139 repeats a, x12, x19"
-
-  expected = plain.fit(rows[200..], 0, List.filled_by(19, at => Int(at) + 1) + [138])
-  for at, term in all_terms(model) {
-    expect term.coefficient.is_near(expected.coefficients[at], term.tolerance)
-  }
+  expect chosen(model) == required.join(" ")
+  expect_plain_coefficients(model, Rows(rows[200..]))
 }
 
 test "the largest and smallest values and weights come out without overflow" {
@@ -330,5 +320,5 @@ test "the largest and smallest values and weights come out without overflow" {
   }
 
   expect fit_all(summary).terms[0].tolerance < 1e-10
-  _ = expect_plain_fit(fit_all(summary), kept)
+  expect_plain_coefficients(fit_all(summary), kept)
 }

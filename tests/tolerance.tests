@@ -2,10 +2,9 @@
 
 import random
 import runfit { Model, Options, fit }
-import ./models { all_terms }
-import ./plain
-import ./samples { draw, names, of_signs, position, scale }
-import ./summaries { summarize }
+import ./models { expect_plain_coefficients }
+import ./samples { draw, names, of_signs, scale }
+import ./summaries { Rows, summarize }
 
 // b only just escapes repeating a, and c repeating both, or else they're well clear of it.
 fn close_rows(seed: Int) -> List<List<F64>> {
@@ -37,10 +36,7 @@ test "every coefficient is within its tolerance when predictors only just escape
   rows = close_rows(seed)
   for count in 2..=3 {
     model = fit_first(count, rows, 1 + Int(batch_rows))
-    expected = plain.fit(rows, 0, model.terms.map(term => position(term.name)))
-    for at, term in all_terms(model) {
-      expect term.coefficient.is_near(expected.coefficients[at], term.tolerance)
-    }
+    expect_plain_coefficients(model, Rows(rows))
   }
 }
 

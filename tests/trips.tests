@@ -1,7 +1,7 @@
 // A year of taxi trips, whose start and end times are nearly alike and far from zero.
 
 import runfit { Model, Options, Summary, fit }
-import ./models { all_terms, chosen, reasons }
+import ./models { chosen, expect_within_tolerance, reasons }
 
 fn value(column: Str, trip: Int) -> F64 {
   start = F64(1_700_000_000 + 30_000 * trip)
@@ -25,8 +25,8 @@ fn value(column: Str, trip: Int) -> F64 {
 }
 
 // Each test is tried with several sizes of batch.
-fn trips(predictors: [Text]) -> Summary {
-  columns: List<Text> = ["fare"] + predictors
+fn trips(others: [Text]) -> Summary {
+  columns: List<Text> = ["fare"] + others
   rows = List.filled_by(1000, trip => columns.map(column => value(column, trip)))
   var summary = Summary.new(columns)
   for batch in rows.chunks(each(1, 37, 1000)) { summary.add(batch.flatten()) }
@@ -41,10 +41,7 @@ fn expect_tariff(model: Model) {
   // The error is 0.125, but the times' parts are so large that rounding could hide 0.086.
   expect model.error_is_bound and model.residual_error.is_near(0.125.hypot(0.086), 0.002)
 
-  expected = [2.89608214, -0.01563553683, 0.01563553689, 1.99963454]
-  for at, term in all_terms(model) {
-    expect term.coefficient.is_near(expected[at], term.tolerance)
-  }
+  expect_within_tolerance(model, [2.89608214, -0.01563553683, 0.01563553689, 1.99963454])
 }
 
 test "a distance is no repeat of the start and end times, required or not" {

@@ -2,8 +2,11 @@
 
 import math
 import random
-import runfit { Model, Summary, fit }
-import ./models { all_terms, fit_all }
+import runfit { Summary, fit }
+import ./models {
+  all_terms, expect_plain_coefficients, expect_plain_standard_errors, fit_all, plain_fit,
+  plain_rmse, prediction_errors, predictors,
+}
 import ./plain
 import ./samples { draw, position, scale }
 import ./summaries { Rows }
@@ -21,8 +24,6 @@ fn uneven(edit rng: random.Rng, count: Size) -> List<F64> {
 
   weights
 }
-
-fn predictors(model: Model) -> List<Int> { model.terms.map(term => position(term.name)) }
 
 test "any weights, units, gaps and batching give the plain weighted fit" (
   seed: Int,
@@ -51,10 +52,7 @@ test "any weights, units, gaps and batching give the plain weighted fit" (
   expect summary.rows() == kept.values.size and summary.skipped == rows.size - kept.values.size
 
   model = fit_all(summary)
-  expected = plain.fit(kept.values, 0, predictors(model), kept.weights)
-  for at, term in all_terms(model) {
-    expect term.coefficient.is_near(expected.coefficients[at], term.tolerance)
-  }
+  expect_plain_coefficients(model, kept)
 
   // A repeat is judged as each predictor enters, so the later ones have no say.
   entered = predictors(model)
@@ -94,12 +92,10 @@ test "the search and the errors are the plain weighted ones, in any unit of weig
   model = fit(in_unit.summary(17, :by_turns), "y")
   expect predictors(model) == plain.select(rows.values, 0, rows.weights)
 
-  expected = plain.fit(rows.values, 0, predictors(model), rows.weights)
-  for at, term in all_terms(model) {
-    expect term.coefficient.is_near(expected.coefficients[at], term.tolerance)
-    expect term.standard_error.is_near(expected.standard_errors[at], 1e-9 * term.standard_error)
-  }
+  expect_plain_coefficients(model, rows)
+  expect_plain_standard_errors(model, rows, 1e-9)
 
+  expected = plain_fit(model, rows)
   mean_square = expected.squared_error / math.exact_sum(rows.weights)
   residual_error = (mean_square * F64(rows.values.size) / F64(expected.spare_rows)).sqrt()
   expect model.residual_error.is_near(residual_error, 1e-9 * residual_error)
@@ -113,9 +109,7 @@ test "the validation error is that of predicting each held-back row, by its own 
   (training, rows) = (averages(seed, 100), averages(seed +% 1, 50))
   for given in [training, Rows(training.values)] {
     model = fit_all(given.summary())
-    errors =
-      rows.values.map(row => row[0] - (model.predict(name => row[position(name)]) else F64.nan()))
-    rmse = plain.mean(errors.map(error => error * error), rows.weights).sqrt()
+    (errors, rmse) = (prediction_errors(model, rows.values), plain_rmse(model, rows))
     unexplained = (rmse / plain.spread(plain.column(rows.values, 0), rows.weights)).powi(2)
 
     validation = model.validate(rows.summary(17, :by_turns))

@@ -2,9 +2,8 @@
 
 import random
 import runfit { Options, fit }
-import ./models { all_terms }
+import ./models { expect_plain_coefficients, expect_plain_standard_errors, predictors }
 import ./plain
-import ./samples { position }
 import ./summaries { Rows }
 
 // y depends on the first few other columns, every fourth is an indicator, and the last is a repeat.
@@ -33,16 +32,13 @@ test "seventy predictors give the plain fit, and a repeat of two of them is name
   model = fit(summary, "y", Options { required: summary.columns[1..=70], max_added: 0 })
   expect model.terms.size == 70 and "{model.left_out[63]}" == "x134 repeats b, d"
 
-  expected = plain.fit(plain.complete(rows), 0, model.terms.map(term => position(term.name)))
-  for at, term in all_terms(model) {
-    expect term.coefficient.is_near(expected.coefficients[at], term.tolerance)
-    expect term.standard_error.is_near(expected.standard_errors[at], 1e-11 * term.standard_error)
-  }
+  expect_plain_coefficients(model, Rows(rows))
+  expect_plain_standard_errors(model, Rows(rows), 1e-11)
 }
 
 test "a long search makes the choices of plain forward selection" {
   rows = wide_rows(each(1..=3), 200, 19).map(row => copy row[..18])
   model = fit(Rows(rows).summary(100), "y")
   expect model.terms.size > 8
-  expect model.terms.map(term => position(term.name)) == plain.select(plain.complete(rows), 0)
+  expect predictors(model) == plain.select(plain.complete(rows), 0)
 }

@@ -14,20 +14,20 @@ pub fn customers(day: Int) -> F64 { 4.0.powi(day % 5) }
 
 pub fn days(from: Int, to: Int) -> List<Int> { List.filled_by(to - from, at => from + at) }
 
-pub fn values(some_days: [Int]) -> List<F64> {
+pub fn values_of(some_days: [Int]) -> List<F64> {
   some_days.map(day => copy [spend(day), price(day), promo(day)][..]).flatten()
 }
 
 pub fn unweighted(some_days: [Int]) -> Summary {
   var summary = Summary.new(["spend", "price", "promo"])
-  summary.add(values(some_days))
+  summary.add(values_of(some_days))
   summary
 }
 
 pub fn weighted(some_days: [Int], weight: fn(Int) -> F64, batch_rows: Size = 1000) -> Summary {
   var summary = unweighted([])
   for batch in some_days.chunks(batch_rows) {
-    summary.add_weighted(values(batch), batch.map(weight))
+    summary.add_weighted(values_of(batch), batch.map(weight))
   }
 
   summary

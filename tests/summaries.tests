@@ -105,3 +105,13 @@ pub fn thirty_worn_predictors() -> Summary {
 
   withdrawing(summary, List.filled(31, 9_999_999.0))
 }
+
+pub fn expect_same_sums(summary: Summary, before: Summary) {
+  expect summary.total_weight() == before.total_weight()
+  for a in summary.columns {
+    expect summary.mean(a) == before.mean(a)
+    for b in summary.columns {
+      expect summary.cross_product(a, b) == before.cross_product(a, b)
+    }
+  }
+}

@@ -1,14 +1,136 @@
-// Summaries that rows were taken out of, against plain fits of the rows that remain.
+// Summaries that rows were taken out of, against worked cases and plain fits of what remains.
 
 import random
-import runfit { Options, fit }
+import runfit { Options, Summary, fit }
+import ./figures { expect_figures, shows }
 import ./models {
-  all_terms, chosen, expect_plain_coefficients, expect_plain_standard_errors, fit_all, plain_fit,
-  prediction_errors, predictors, reasons,
+  all_terms, chosen, coefficients, expect_plain_coefficients, expect_plain_standard_errors, fit_all,
+  plain_fit, prediction_errors, predictors, reasons,
 }
 import ./plain
 import ./samples { draw, names, of_signs, position, scale }
-import ./summaries { Rows, remainder, summarize }
+import ./store_days { between, by_customers, customers, days, unweighted, values_of, weighted }
+import ./summaries { Rows, expect_same_sums, read_back, remainder, summarize }
+
+test "taking out a used row and a skipped one leaves the sums worked out by hand" {
+  var summary = Summary.new(["y", "x"]), other = Summary.new(["y", "x"])
+  summary.add([1.0, 0.0, 6.0, 5.0, 3.0, 1.0, F64.nan(), 1.0, 4.0, 2.0, 2.0, F64.nan(), 8.0, 3.0])
+  other.add([6.0, 5.0, F64.nan(), 1.0])
+  summary.take_out(other)
+  expect summary.rows() == 4 and summary.skipped == 1 and summary.total_weight() == 4.0
+  expect shows(summary.mean("y"), "4.000000") and shows(summary.mean("x"), "1.500000")
+  expect shows(summary.cross_product("y", "y"), "26.00000")
+  expect shows(summary.cross_product("y", "x"), "11.00000")
+  expect shows(summary.cross_product("x", "x"), "5.000000")
+
+  model = fit(summary, "y")
+  expect_figures(coefficients(model), ["0.7000000", "2.200000"])
+  expect shows(model.term("x")?.standard_error, "0.4242641")
+}
+
+fn expect_model_from_day_100(summary: Summary) {
+  expect summary.rows() == 900 and summary.total_weight() == 61_380.0
+
+  model = fit(summary, "spend")
+  expect chosen(model) == "price promo"
+  expect_figures(coefficients(model), ["59.907083", "-1.9901972", "0.5177878"])
+  expect shows(model.residual_error, "0.968914")
+}
+
+test "days can be taken out of the batch that they came in" {
+  var summary = by_customers()
+  summary.take_out(between(0, 100))
+  expect_model_from_day_100(summary)
+}
+
+test "a window slides by merging the newest days and taking out the oldest" {
+  hundreds = List.filled_by(16, at => between(100 * at, 100 * at + 100))
+  var window = unweighted([])
+  for hundred in hundreds[..10] { window.merge(hundred) }
+  for oldest in 0..5 {
+    window.merge(hundreds[oldest + 10])
+    window.take_out(hundreds[oldest])
+  }
+
+  expect window.rows() == 1000 and window.total_weight() == 68_200.0
+
+  model = fit(window, "spend")
+  expect_figures(coefficients(model), ["60.045950", "-2.0046643", "0.4853045"])
+  expect shows(model.validate(hundreds[15]).rmse, "0.960305")
+}
+
+test "days that were merged twice come out once, between saves" {
+  var doubled = by_customers()
+  doubled.merge(between(300, 400))
+
+  var summary = read_back(doubled)
+  summary.take_out(read_back(between(300, 400)))
+  mended = read_back(summary)
+  expect mended.rows() == 1000 and mended.total_weight() == 68_200.0
+  expect_figures(coefficients(fit(mended, "spend")), ["59.981669", "-1.9988284", "0.5207972"])
+}
+
+test "a summary without weights comes out of one with them" {
+  var summary = by_customers()
+  summary.take_out(unweighted(days(0, 1000).filter(day => day % 5 == 0)))
+  expect summary.rows() == 800 and summary.total_weight() == 68_000.0
+  expect_figures(coefficients(fit(summary, "spend")), ["59.979882", "-1.9986662", "0.5221762"])
+}
+
+const missing_price = [40.0, F64.nan(), 0.0]
+
+test "taking out no used row changes no sum, and taking out them all starts afresh" {
+  var summary = by_customers(), one_skipped = unweighted([])
+  summary.add(missing_price.repeat(3))
+  one_skipped.add(missing_price)
+
+  before = copy summary
+  summary.take_out(unweighted([]))
+  expect summary == before
+
+  summary.take_out(one_skipped)
+  expect summary.rows() == 1000 and summary.skipped == 2
+  expect_same_sums(summary, before)
+
+  summary.take_out(by_customers())
+  expect summary.rows() == 0 and summary.skipped == 2
+  expect summary.total_weight() == 0.0 and summary.mean("spend") is none
+  expect_same_sums(summary, unweighted([]))
+
+  summary.add_weighted(values_of(days(100, 1000)), days(100, 1000).map(customers))
+  expect_model_from_day_100(summary)
+}
+
+test "a take-out is refused for its columns, its rows or its weight, and changes nothing" {
+  var summary = by_customers(), with_skipped = between(0, 1)
+  with_skipped.add(missing_price)
+  expect summary.take_out(Summary.new(["price", "spend", "promo"])) fails :different_columns
+  expect summary.take_out(between(0, 1001)) fails :more_used_rows
+  expect summary.take_out(with_skipped) fails :more_skipped_rows
+  expect summary.take_out(weighted([0], _ => 100_000.0)) fails :no_weight_left
+  expect summary.take_out(weighted([0], _ => 68_200.0)) fails :no_weight_left
+  expect summary == by_customers()
+}
+
+fn heavy_days(count: Int) -> Summary { weighted(days(0, count), _ => 100_000.0) }
+
+fn with_skipped_row(take summary: Summary) -> Summary {
+  summary.add(missing_price)
+  summary
+}
+
+test "a take-out with several faults is refused for the first, and one of every row isn't" {
+  var summary = by_customers(), swapped = Summary.new(["price", "spend", "promo"])
+  swapped.add_weighted(values_of(days(0, 1001)), List.filled(1001, 100_000.0))
+  expect summary.take_out(with_skipped_row(swapped)) fails :different_columns
+  expect summary.take_out(with_skipped_row(heavy_days(1001))) fails :more_used_rows
+  expect summary.take_out(with_skipped_row(heavy_days(10))) fails :more_skipped_rows
+  expect summary.take_out(heavy_days(10)) fails :no_weight_left
+  expect summary.total_weight() == 68_200.0
+
+  summary.take_out(heavy_days(1000))
+  expect summary.rows() == 0 and summary.total_weight() == 0.0
+}
 
 // In each column, the withdrawn rows may be up to 10^digits times as far out, or as spread out, and
 // they may be that much heavier.
@@ -144,7 +266,7 @@ test "taking out rows that were never put in can't crash a fit or a validation" 
 }
 
 // Each day has three rows, and a is their time.
-fn day(number: Int) -> Rows {
+fn rows_of_day(number: Int) -> Rows {
   values = draw(number, 3, z => {
     [F64(number) / 9.0 + z[2] + z[0], 1.8e9 + 86_400.0 * (F64(number) + z[1] / 9.0), z[2]]
   })
@@ -153,13 +275,13 @@ fn day(number: Int) -> Rows {
 }
 
 test "a window that has slid for ten years still has the plain fit" {
-  var window = day(0).summary(3), kept = Rows { values: [], weights: [] }
+  var window = rows_of_day(0).summary(3), kept = Rows { values: [], weights: [] }
   for number in 1..3650 {
-    window.merge(day(number).summary(3))
-    if number >= 365 { window.take_out(day(number - 365).summary(2)) }
+    window.merge(rows_of_day(number).summary(3))
+    if number >= 365 { window.take_out(rows_of_day(number - 365).summary(2)) }
     if number >= 3650 - 365 {
-      kept.values.append(day(number).values)
-      kept.weights.append(day(number).weights)
+      kept.values.append(rows_of_day(number).values)
+      kept.weights.append(rows_of_day(number).weights)
     }
   }
 

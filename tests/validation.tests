@@ -1,7 +1,10 @@
 import random
 import runfit { Model, Options, Summary, fit }
+import ./figures { expect_figures, shows }
+import ./models { coefficients }
 import ./plain
 import ./samples { draw, position }
+import ./store_days { days, price, spend, with_columns }
 import ./summaries { summarize }
 
 // The model is y = 1.5 a - 0.5, and b is left out.
@@ -117,4 +120,23 @@ test "predictions use every term, and a large offset costs them no digits" (seed
       expect prediction.is_near(expected[0] + expected[1] * row[1] + expected[2] * row[2], 1e-12)
     }
   }
+}
+
+// The advertisement's effect halves each day.
+fn ads_row(day: Int) -> List<F64> {
+  ads = 100.0 / 2.0.powi(day)
+  [spend(day) + ads, price(day), ads]
+}
+
+fn with_ads(from: Int, to: Int) -> Summary {
+  with_columns(["spend", "price", "ads"], days(from, to), ads_row, each(1000, 1))
+}
+
+test "a predictor that has died away doesn't stop a validation, but still stops a fit" {
+  (model, held_back) = (fit(with_ads(0, 500), "spend"), with_ads(500, 600))
+  expect_figures(coefficients(model), ["60.293915", "-2.0138094", "0.9583725"])
+  expect fit(held_back, "spend") fails :too_small("ads")
+
+  validation = model.validate(held_back)
+  expect shows(validation.rmse, "0.990522") and not validation.error_is_bound
 }

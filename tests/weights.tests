@@ -1,15 +1,124 @@
-// Weighted summaries, against plain weighted fits of their rows.
+// Weighted summaries, against worked cases and plain weighted fits of their rows.
 
 import math
 import random
-import runfit { Summary, fit }
+import runfit { Model, Options, Summary, fit }
+import ./figures { expect_figures, shows }
 import ./models {
-  all_terms, expect_plain_coefficients, expect_plain_standard_errors, fit_all, plain_fit,
-  plain_rmse, prediction_errors, predictors,
+  all_terms, chosen, coefficients, expect_plain_coefficients, expect_plain_standard_errors, fit_all,
+  plain_fit, plain_rmse, prediction_errors, predictors, reasons, standard_errors,
 }
 import ./plain
 import ./samples { draw, position, scale }
-import ./summaries { Rows }
+import ./store_days { by_customers, customers, days, price, spend, unweighted, values_of, weighted }
+import ./summaries { Rows, expect_same_sums, read_back }
+
+fn expect_model_by_customers(summary: Summary) {
+  model = fit(summary, "spend")
+  expect model.rows == 1000 and chosen(model) == "price promo"
+  expect_figures(coefficients(model), ["59.98166884", "-1.998828359", "0.520797231"])
+  expect_figures(standard_errors(model), ["0.3610244", "0.03881975", "0.06496906"])
+  expect shows(model.residual_error, "0.9695183") and shows(model.r_squared, "0.7310845")
+}
+
+test "four weighted rows give the sums and the line worked out by hand" {
+  var summary = Summary.new(["y", "x"])
+  expect summary.total_weight() == 0.0
+
+  summary.add_weighted([1.0, 0.0, 3.0, 1.0, 4.0, 2.0, 8.0, 3.0], [1.0, 2.0, 3.0, 2.0])
+  expect summary.rows() == 4 and summary.total_weight() == 8.0
+  expect summary.mean("y") == 4.375 and summary.mean("x") == 1.75
+  expect summary.cross_product("y", "y") == 41.875
+  expect summary.cross_product("y", "x") == 16.75 and summary.cross_product("x", "x") == 7.5
+
+  model = fit(summary, "y")
+  expect_figures(coefficients(model), ["0.46666667", "2.2333333"])
+  expect_figures(standard_errors(model), ["1.0913804", "0.54569018"])
+  expect shows(model.residual_error, "1.0567245") and shows(model.r_squared, "0.89333333")
+}
+
+test "the promotion is only found when days are weighted by their customers" {
+  expect by_customers().rows() == 1000 and by_customers().total_weight() == 68_200.0
+  expect_model_by_customers(by_customers())
+  expect reasons(fit(unweighted(days(0, 1000)), "spend")) == "promo explains too little"
+}
+
+test "saved summaries with and without weights merge in either direction" {
+  quiet = read_back(unweighted(days(0, 1000).filter(day => day % 5 == 0)))
+  busy = read_back(weighted(days(0, 1000).filter(day => day % 5 != 0), customers))
+  (first, second) = each((quiet, busy), (busy, quiet))
+  var total = copy first
+  total.merge(second)
+  expect total.rows() == 1000 and total.skipped == 0 and total.total_weight() == 68_200.0
+  expect_model_by_customers(total)
+}
+
+test "the weights' unit doesn't change the model" {
+  expect_model_by_customers(weighted(days(0, 1000), day => customers(day) / 2.0.powi(20)))
+}
+
+test "rows that are skipped for a weight or a missing value change no bit" {
+  var summary = by_customers()
+  summary.add_weighted(
+    [F64.infinity(), 9.0, 0.0, 40.0, 9.0, 0.0, 40.0, F64.nan(), 0.0, 40.0, 9.0, 1.0],
+    [0.0, F64.nan(), -1.0, -0.0],
+  )
+
+  expect summary.rows() == 1000 and summary.skipped == 4
+
+  expect_same_sums(summary, by_customers())
+}
+
+test "a batch is refused for its first bad weight, or for the number of its weights" {
+  var summary = by_customers()
+  batch = values_of([0, 1, 2])
+  for weight in [-1.0, F64.infinity(), 2e9, 1e-10] {
+    expect summary.add_weighted(batch, [1.0, weight, -2.0]) fails :bad_weight(1)
+  }
+
+  for count in [0, 2, 4] {
+    expect summary.add_weighted(batch, List.filled(count, 1.0)) fails :wrong_number_of_weights
+  }
+
+  expect summary == by_customers()
+  summary.add_weighted(batch, [1e-9, 1.0, 1e9])
+  expect summary.rows() == 1003
+}
+
+test "held-back days count by their own weights" {
+  model = fit(by_customers(), "spend")
+  (held_back, rmse, mean_error, r_squared) = each(
+    (weighted(days(1000, 1100), customers), "0.9810988", "-0.02007274", "0.7507395"),
+    (unweighted(days(1000, 1100)), "4.149455", "0.09061575", "0.1040282"),
+  )
+
+  validation = model.validate(held_back)
+  expect validation.rows == 100 and shows(validation.r_squared, r_squared)
+  expect shows(validation.rmse, rmse) and shows(validation.mean_error, mean_error)
+}
+
+test "one day that outweighs the rest leaves them the slopes, however they're batched" {
+  summary = weighted(days(0, 1000), day => if day == 501 { 1e9 } else { 1e-9 }, each(1000, 7, 1))
+  model = fit(summary, "spend", Options { required: ["price", "promo"] })
+  expect_figures(coefficients(model), ["57.59703373", "-1.738037171", "2.414319395"])
+}
+
+// The shelf price is only different on days with one customer, which have this weight.
+fn fit_shelf(quiet_weight: F64) -> Model {
+  var summary = Summary.new(["spend", "price", "shelf"])
+  for day in 0..1000 {
+    (extra, weight) = if day % 5 == 0 { (1.0, quiet_weight) } else { (0.0, customers(day)) }
+    summary.add_weighted([spend(day), price(day), price(day) + extra], [weight])
+  }
+
+  fit(summary, "spend", Options { required: ["price", "shelf"] })
+}
+
+test "a column that only differs in very light rows is a repeat" {
+  expect fit_shelf(1.0).terms.size == 2
+  expect reasons(fit_shelf(1e-9)) == "shelf repeats price"
+  expect_figures(coefficients(fit_shelf(1e-9)), ["60.13672253", "-1.996724627"])
+}
 
 // The weights are spread over up to 18 digits, or else a few rows outweigh all the others.
 fn uneven(edit rng: random.Rng, count: Size) -> List<F64> {

@@ -3,7 +3,7 @@
 import random
 import runfit { Options, fit }
 import ./figures { shows }
-import ./models { reasons }
+import ./models { fit_all, reasons }
 import ./plain
 import ./samples { draw }
 import ./store_days { between, days, price, promo, with_columns }
@@ -97,4 +97,10 @@ test "a constant target has no error and no mark, and can be validated on days t
   validation = model.validate(between(1000, 1100))
   expect shows(validation.rmse, "2.594080") and not validation.error_is_bound
   expect shows(validation.mean_error, "1.693402") and shows(validation.r_squared, "-0.742588")
+}
+
+test "a constant target is its own intercept" {
+  model = fit_all(summarize(draw(1, 300, z => [0.1, z[0]]), 70))
+  expect model.intercept.coefficient == 0.1 and model.terms[0].coefficient == 0.0
+  expect model.residual_error == 0.0 and model.r_squared is none
 }

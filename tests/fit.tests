@@ -1,8 +1,6 @@
 import random
-import runfit { LeftOut, Options, fit }
-import ./models {
-  all_terms, chosen, expect_plain_coefficients, expect_plain_standard_errors, fit_all, reasons,
-}
+import runfit { Options, fit }
+import ./models { all_terms, expect_plain_coefficients, expect_plain_standard_errors, fit_all }
 import ./samples { draw, names }
 import ./summaries { Rows, summarize }
 
@@ -100,52 +98,9 @@ test "a trillion rows lose no more digits than a hundred" {
   expect_plain_coefficients(model, Rows(rows))
 }
 
-test "a copy, a change of units, a total and a constant are left out and named" (seed: Int) {
-  rows = draw(seed, 50, z => [z[0], z[1], z[2], z[1], 1.8 * z[2] + 32.0, z[1] + z[2], 0.1, z[3]])
-  model = fit_all(summarize(rows, 9))
-  expect chosen(model) == "a b g"
-  expect model.left_out.sorted_by(column => column.name[..]) == [
-    LeftOut { name: "c", reason: :repeats(["a"]) },
-    LeftOut { name: "d", reason: :repeats(["b"]) },
-    LeftOut { name: "e", reason: :repeats(["a", "b"]) },
-    LeftOut { name: "f", reason: :constant },
-  ]
-  expect_plain_coefficients(model, Rows(rows))
-}
-
-// b less a leaves `gap`, and those two parts have a total spread of 2.
-test "the bar for a repeat is the one that the README states" {
-  (gap, terms) = each((1.99e-5, 1), (2.01e-5, 2))
-  rows: List<List<F64>> = [
-    [1.0, 1.0, 1.0 + gap],
-    [2.0, 1.0, 1.0 - gap],
-    [4.0, -1.0, -1.0 + gap],
-    [8.0, -1.0, -1.0 - gap],
-  ]
-
-  expect fit_all(summarize(rows)).terms.size == terms
-}
-
-// Rounding leaves far more of such a column than it does of a copy.
-test "a short duration repeats its start and end times" (seed: Int) {
-  rows = draw(seed, 100, z => {
-    start = (1.8e9 + 1e7 * z[1]).round()
-    duration = (5000.0 + 1000.0 * z[2]).round()
-    [z[0], start, start + duration, duration]
-  })
-
-  expect reasons(fit_all(summarize(rows))) == "c repeats a, b"
-}
-
 test "a perfect fit has tiny uncertainties, and never zero or NaN" (seed: Int) {
   model = fit_all(summarize(draw(seed, 40, z => [1.0 + 2.0 * z[0] - z[1], z[0], z[1]])))
   expect model.terms.size == 2 and model.terms.all(term => 0.0 < term.standard_error < 1e-6)
-}
-
-test "a constant target is its own intercept" {
-  model = fit_all(summarize(draw(1, 300, z => [0.1, z[0]]), 70))
-  expect model.intercept.coefficient == 0.1 and model.terms[0].coefficient == 0.0
-  expect model.residual_error == 0.0 and model.r_squared is none
 }
 
 test "a model with no predictor explains nothing" {

@@ -3,7 +3,10 @@
 import random
 import runfit { LeftOut, Options, Summary, fit }
 import ./figures { expect_figures, shows }
-import ./models { chosen, coefficients, expect_within_tolerance, reasons }
+import ./models {
+  chosen, coefficients, expect_plain_coefficients, expect_within_tolerance, fit_all,
+  prediction_errors, reasons,
+}
 import ./plain
 import ./samples { draw, names, of_signs, position, scale, sign }
 import ./store_days {
@@ -323,4 +326,87 @@ test "a lone row whose weight is drowned isn't validated on as if it were the ro
   lone = Rows { values: [[80.0, 0.0]], weights: [1e-9] }
   summary = remainder(lone, heavy) catch :no_weight_left { return }
   expect model.validate(summary) fails :lost_to_rounding("y")
+}
+
+test "a column that a wild value has drowned is refused, and the others can still be fitted" {
+  (column, wild) = (each(0, 1), each(999_999_999.0, -1e12, 1e15))
+  kept = Rows(draw(1, 1000, z => [40.0 + z[0] + z[1] + z[2], 9.0 + z[1], z[2]]))
+  var withdrawn = Rows([[40.0, 9.0, 0.0]])
+  withdrawn.values[0][column] = wild
+
+  summary = remainder(kept, withdrawn)
+  expect fit(summary, "y") fails :lost_to_rounding(name) and name == names[column]
+  expect fit_all(kept.summary()).validate(summary) fails :lost_to_rounding(_)
+  if column == 1 {
+    expect_plain_coefficients(fit(summary, "y", Options { candidates: ["b"] }), kept)
+  }
+}
+
+// a's squares are 8, and its worn length is twice the withdrawn rows' distance from its mean.
+test "the bar for a lost column is the one that the README states, whatever its mean" {
+  (mean, wear) = (each(1e9, 1010.0, 990.0, 1.3e-6, 0.0), each(0.99e6, 1.01e6, 3.1e6, 3.2e6, 1e7))
+  expected = if wear < 1e6 { "" } else { "lost" }
+  far = wear * 2.0.sqrt()
+  kept = Rows(of_signs((u, v, _) => [u, mean + v]))
+  summary = remainder(kept, Rows([[0.0, mean + far], [0.0, mean - far]]))
+  expect (reasons(fit_all(summary)) catch :lost_to_rounding("a") { "lost" }) == expected
+}
+
+// The heavy row is at the means, so it's only the weight that's drowned.
+test "rows whose weight is drowned are refused, until more rows are added" {
+  values = of_signs((u, v, _) => [2.0 * u + v, u])
+  kept = Rows { values, weights: List.filled(8, 1e-7) }
+  var summary = remainder(kept, Rows { values: [[0.0, 0.0]], weights: [1e9] })
+  expect summary.rows() == 8
+  expect fit(summary, "y") fails :lost_to_rounding("y")
+
+  summary.add(values.flatten())
+  expect_plain_coefficients(fit_all(summary), Rows(values))
+}
+
+// `column` has this value in the rows that remain, and only varies in the withdrawn ones.
+fn with_constant(seed: Int, column: Size, level: F64) -> (Rows, Rows) {
+  var kept = Rows(draw(seed, 50, z => [z[0] + z[1], z[1], z[2]]))
+  for edit row in kept.values { row[column] = level }
+  (kept, Rows(draw(~seed, 20, z => [z[0] + z[1] + z[2], z[1], z[2]])))
+}
+
+test "a candidate that only varied in what was taken out is lost, until it varies again" (
+  seed: Int,
+  batch_rows: u8,
+) {
+  (kept, withdrawn) = with_constant(seed, 2, each(0.0, 1.0, -0.3))
+  var summary = remainder(kept, withdrawn, 1 + Int(batch_rows))
+  expect fit_all(summary) fails :lost_to_rounding("b")
+
+  model = fit(summary, "y", Options { required: ["a"], leave_out_lost: true })
+  expect reasons(model) == "b is lost to a take-out's rounding"
+  expect_plain_coefficients(model, kept)
+
+  summary.add(withdrawn.values[..2].flatten())
+  expect fit_all(summary).terms.size == 2
+  expect_plain_coefficients(fit_all(summary), Rows(kept.values + withdrawn.values[..2]))
+}
+
+test "a target that only varied in what was taken out is lost, but can be validated on" (
+  seed: Int,
+) {
+  (kept, withdrawn) = with_constant(seed, 0, each(0.0, 7.1))
+  summary = remainder(kept, withdrawn)
+  expect fit(summary, "y") fails :lost_to_rounding("y")
+  expect fit_all(withdrawn.summary()).validate(summary).r_squared is none
+}
+
+test "held-back rows that remain give their own error, even if a predictor is constant in them" (
+  seed: Int,
+  size: u8,
+) {
+  (kept, withdrawn) = with_constant(seed, 2, each(0.0, 1.0))
+  model = fit_all(withdrawn.summary())
+  rows = kept.values[..1 + Int(size) % 50]
+  errors = prediction_errors(model, rows)
+
+  validation = model.validate(remainder(Rows(rows), withdrawn))
+  expect validation.rows == rows.size and validation.mean_error.is_near(plain.mean(errors), 1e-12)
+  expect validation.rmse.powi(2).is_near(plain.length(errors).powi(2) / F64(rows.size), 1e-12)
 }

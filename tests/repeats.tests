@@ -3,11 +3,11 @@
 import random
 import runfit { LeftOut, Options, fit }
 import ./figures { expect_figures }
-import ./models { chosen, coefficients, fit_all, reasons }
+import ./models { chosen, coefficients, expect_plain_coefficients, fit_all, reasons }
 import ./plain
 import ./samples { draw, names, of_signs, position, scale }
 import ./store_days { days, price, promo, spend, with_columns }
-import ./summaries { Rows, summarize }
+import ./summaries { Rows, remainder, summarize }
 
 test "a column is left out as a repeat just when its rows say that it's one" (
   seed: Int,
@@ -145,4 +145,82 @@ test "of two copies that are both required, the first in the list is kept" {
   expect chosen(model) == "cents promo"
   expect_figures(coefficients(model), ["59.98167", "-0.01998828", "0.5207972"])
   expect reasons(model) == "price repeats cents"
+}
+
+// The values are whole numbers, so c is exact in the rows that remain.
+test "an exact combination never enters, however far from one the withdrawn rows were" (
+  seed: Int,
+  batch_rows: u8,
+) {
+  var rng = random.new(seed)
+  far = scale(edit rng, 2.0, 6.5)
+  kept = draw(seed, 100, z => {
+    (a, b) = ((1e3 * z[1]).round(), (1e9 + 1e3 * z[2]).round())
+    [z[0] + z[1] + z[2], a, b, 3.0 * a - b]
+  })
+
+  withdrawn = draw(~seed, 100, z => [z[0], far * z[1], 1e9 + far * z[2], far * z[3] - 1e9])
+  summary = remainder(Rows(kept), Rows(withdrawn), 1 + Int(batch_rows))
+  expect fit(summary, "y", Options { min_t: 0.0, leave_out_lost: true }).terms.size == 2
+
+  // The parts' wear is about far / 1,000, and it's lost from about 30.
+  reason = reasons(fit_all(summary)) catch :lost_to_rounding("c") { "lost" }
+  expect (reason == "c repeats a, b" and far < 6e4) or (reason == "lost" and far > 1.5e4)
+}
+
+// c has a spread of 1, and a and b leave `left` of it. The parts' total spread is `parts`.
+test "the bars for a repeat in rounded data go by the rows that remain" {
+  (parts, bar) = each((100.0, 1e-3), (1500.0, 0.01))
+  left = bar * each(0.995, 1.005)
+  explained = (1.0 - left * left).sqrt()
+  gap = 2.0 * explained / (parts - 1.0)
+  rows = of_signs((u, v, w) => [u * v, u, u + gap * v, explained * v + left * w])
+
+  model = fit_all(remainder(Rows(rows), Rows(rows.repeat(10))))
+  expect reasons(model) == if left < bar { "c repeats a, b" } else { "" }
+}
+
+// a's part is 2% of c, but under a thousandth of what was taken out of c.
+test "a repeat's parts are judged by the rows that remain" {
+  kept = Rows(of_signs((u, v, w) => [w, u, v, 0.02 * u + v]))
+  (far, expected) = each((80.0, "c repeats a, b"), (4e4, "lost"))
+  summary = remainder(kept, Rows([[0.0, 0.0, 0.0, far], [0.0, 0.0, 0.0, -far]]))
+  expect (reasons(fit_all(summary)) catch :lost_to_rounding("c") { "lost" }) == expected
+}
+
+test "a copy, a change of units, a total and a constant are left out and named" (seed: Int) {
+  rows = draw(seed, 50, z => [z[0], z[1], z[2], z[1], 1.8 * z[2] + 32.0, z[1] + z[2], 0.1, z[3]])
+  model = fit_all(summarize(rows, 9))
+  expect chosen(model) == "a b g"
+  expect model.left_out.sorted_by(column => column.name[..]) == [
+    LeftOut { name: "c", reason: :repeats(["a"]) },
+    LeftOut { name: "d", reason: :repeats(["b"]) },
+    LeftOut { name: "e", reason: :repeats(["a", "b"]) },
+    LeftOut { name: "f", reason: :constant },
+  ]
+  expect_plain_coefficients(model, Rows(rows))
+}
+
+// b less a leaves `gap`, and those two parts have a total spread of 2.
+test "the bar for a repeat is the one that the README states" {
+  (gap, terms) = each((1.99e-5, 1), (2.01e-5, 2))
+  rows: List<List<F64>> = [
+    [1.0, 1.0, 1.0 + gap],
+    [2.0, 1.0, 1.0 - gap],
+    [4.0, -1.0, -1.0 + gap],
+    [8.0, -1.0, -1.0 - gap],
+  ]
+
+  expect fit_all(summarize(rows)).terms.size == terms
+}
+
+// Rounding leaves far more of such a column than it does of a copy.
+test "a short duration repeats its start and end times" (seed: Int) {
+  rows = draw(seed, 100, z => {
+    start = (1.8e9 + 1e7 * z[1]).round()
+    duration = (5000.0 + 1000.0 * z[2]).round()
+    [z[0], start, start + duration, duration]
+  })
+
+  expect reasons(fit_all(summarize(rows))) == "c repeats a, b"
 }

@@ -5,10 +5,10 @@ import runfit { Options, Summary, fit }
 import ./figures { expect_figures, shows }
 import ./models {
   all_terms, chosen, coefficients, expect_plain_coefficients, expect_plain_standard_errors, fit_all,
-  plain_fit, prediction_errors, predictors, reasons,
+  plain_fit, predictors, reasons,
 }
 import ./plain
-import ./samples { draw, names, of_signs, position, scale }
+import ./samples { draw, of_signs, position, scale }
 import ./store_days { between, by_customers, customers, days, unweighted, values_of, weighted }
 import ./summaries { Rows, expect_same_sums, read_back, remainder, summarize }
 
@@ -212,42 +212,6 @@ test "beyond that, they're still within it, or else the fit is refused for a col
   expect_plain_coefficients(model, kept)
 }
 
-test "a column that a wild value has drowned is refused, and the others can still be fitted" {
-  (column, wild) = (each(0, 1), each(999_999_999.0, -1e12, 1e15))
-  kept = Rows(draw(1, 1000, z => [40.0 + z[0] + z[1] + z[2], 9.0 + z[1], z[2]]))
-  var withdrawn = Rows([[40.0, 9.0, 0.0]])
-  withdrawn.values[0][column] = wild
-
-  summary = remainder(kept, withdrawn)
-  expect fit(summary, "y") fails :lost_to_rounding(name) and name == names[column]
-  expect fit_all(kept.summary()).validate(summary) fails :lost_to_rounding(_)
-  if column == 1 {
-    expect_plain_coefficients(fit(summary, "y", Options { candidates: ["b"] }), kept)
-  }
-}
-
-// a's squares are 8, and its worn length is twice the withdrawn rows' distance from its mean.
-test "the bar for a lost column is the one that the README states, whatever its mean" {
-  (mean, wear) = (each(1e9, 1010.0, 990.0, 1.3e-6, 0.0), each(0.99e6, 1.01e6, 3.1e6, 3.2e6, 1e7))
-  expected = if wear < 1e6 { "" } else { "lost" }
-  far = wear * 2.0.sqrt()
-  kept = Rows(of_signs((u, v, _) => [u, mean + v]))
-  summary = remainder(kept, Rows([[0.0, mean + far], [0.0, mean - far]]))
-  expect (reasons(fit_all(summary)) catch :lost_to_rounding("a") { "lost" }) == expected
-}
-
-// The heavy row is at the means, so it's only the weight that's drowned.
-test "rows whose weight is drowned are refused, until more rows are added" {
-  values = of_signs((u, v, _) => [2.0 * u + v, u])
-  kept = Rows { values, weights: List.filled(8, 1e-7) }
-  var summary = remainder(kept, Rows { values: [[0.0, 0.0]], weights: [1e9] })
-  expect summary.rows() == 8
-  expect fit(summary, "y") fails :lost_to_rounding("y")
-
-  summary.add(values.flatten())
-  expect_plain_coefficients(fit_all(summary), Rows(values))
-}
-
 test "taking out rows that were never put in can't crash a fit or a validation" (
   seed: Int,
   other_seed: Int,
@@ -305,53 +269,6 @@ test "the tolerances after a take-out are the ones that the README states" {
   expect model.intercept.tolerance.is_near(of_intercept, 1e-9 * of_intercept)
 }
 
-// `column` has this value in the rows that remain, and only varies in the withdrawn ones.
-fn with_constant(seed: Int, column: Size, level: F64) -> (Rows, Rows) {
-  var kept = Rows(draw(seed, 50, z => [z[0] + z[1], z[1], z[2]]))
-  for edit row in kept.values { row[column] = level }
-  (kept, Rows(draw(~seed, 20, z => [z[0] + z[1] + z[2], z[1], z[2]])))
-}
-
-test "a candidate that only varied in what was taken out is lost, until it varies again" (
-  seed: Int,
-  batch_rows: u8,
-) {
-  (kept, withdrawn) = with_constant(seed, 2, each(0.0, 1.0, -0.3))
-  var summary = remainder(kept, withdrawn, 1 + Int(batch_rows))
-  expect fit_all(summary) fails :lost_to_rounding("b")
-
-  model = fit(summary, "y", Options { required: ["a"], leave_out_lost: true })
-  expect reasons(model) == "b is lost to a take-out's rounding"
-  expect_plain_coefficients(model, kept)
-
-  summary.add(withdrawn.values[..2].flatten())
-  expect fit_all(summary).terms.size == 2
-  expect_plain_coefficients(fit_all(summary), Rows(kept.values + withdrawn.values[..2]))
-}
-
-test "a target that only varied in what was taken out is lost, but can be validated on" (
-  seed: Int,
-) {
-  (kept, withdrawn) = with_constant(seed, 0, each(0.0, 7.1))
-  summary = remainder(kept, withdrawn)
-  expect fit(summary, "y") fails :lost_to_rounding("y")
-  expect fit_all(withdrawn.summary()).validate(summary).r_squared is none
-}
-
-test "held-back rows that remain give their own error, even if a predictor is constant in them" (
-  seed: Int,
-  size: u8,
-) {
-  (kept, withdrawn) = with_constant(seed, 2, each(0.0, 1.0))
-  model = fit_all(withdrawn.summary())
-  rows = kept.values[..1 + Int(size) % 50]
-  errors = prediction_errors(model, rows)
-
-  validation = model.validate(remainder(Rows(rows), withdrawn))
-  expect validation.rows == rows.size and validation.mean_error.is_near(plain.mean(errors), 1e-12)
-  expect validation.rmse.powi(2).is_near(plain.length(errors).powi(2) / F64(rows.size), 1e-12)
-}
-
 test "a lone row that remains can be validated on, however near zero its values are" {
   values = of_signs((u, v, _) => [2.0 * u + v, u])
   model = fit_all(summarize(values))
@@ -359,50 +276,9 @@ test "a lone row that remains can be validated on, however near zero its values 
   expect validation.rmse.is_near(1e-6, 1e-14) and validation.r_squared is none
 }
 
-// The values are whole numbers, so c is exact in the rows that remain.
-test "an exact combination never enters, however far from one the withdrawn rows were" (
-  seed: Int,
-  batch_rows: u8,
-) {
-  var rng = random.new(seed)
-  far = scale(edit rng, 2.0, 6.5)
-  kept = draw(seed, 100, z => {
-    (a, b) = ((1e3 * z[1]).round(), (1e9 + 1e3 * z[2]).round())
-    [z[0] + z[1] + z[2], a, b, 3.0 * a - b]
-  })
-
-  withdrawn = draw(~seed, 100, z => [z[0], far * z[1], 1e9 + far * z[2], far * z[3] - 1e9])
-  summary = remainder(Rows(kept), Rows(withdrawn), 1 + Int(batch_rows))
-  expect fit(summary, "y", Options { min_t: 0.0, leave_out_lost: true }).terms.size == 2
-
-  // The parts' wear is about far / 1,000, and it's lost from about 30.
-  reason = reasons(fit_all(summary)) catch :lost_to_rounding("c") { "lost" }
-  expect (reason == "c repeats a, b" and far < 6e4) or (reason == "lost" and far > 1.5e4)
-}
-
 test "a column that's left varying by under 1e-140 is refused, as in any summary" {
   kept = Rows(of_signs((u, v, _) => [u, 1e-141 * v]))
   expect fit_all(remainder(kept, Rows([[0.0, 1e-138]]))) fails :too_small("a")
-}
-
-// c has a spread of 1, and a and b leave `left` of it. The parts' total spread is `parts`.
-test "the bars for a repeat in rounded data go by the rows that remain" {
-  (parts, bar) = each((100.0, 1e-3), (1500.0, 0.01))
-  left = bar * each(0.995, 1.005)
-  explained = (1.0 - left * left).sqrt()
-  gap = 2.0 * explained / (parts - 1.0)
-  rows = of_signs((u, v, w) => [u * v, u, u + gap * v, explained * v + left * w])
-
-  model = fit_all(remainder(Rows(rows), Rows(rows.repeat(10))))
-  expect reasons(model) == if left < bar { "c repeats a, b" } else { "" }
-}
-
-// a's part is 2% of c, but under a thousandth of what was taken out of c.
-test "a repeat's parts are judged by the rows that remain" {
-  kept = Rows(of_signs((u, v, w) => [w, u, v, 0.02 * u + v]))
-  (far, expected) = each((80.0, "c repeats a, b"), (4e4, "lost"))
-  summary = remainder(kept, Rows([[0.0, 0.0, 0.0, far], [0.0, 0.0, 0.0, -far]]))
-  expect (reasons(fit_all(summary)) catch :lost_to_rounding("c") { "lost" }) == expected
 }
 
 test "a wide table's sums come apart too, and its repeat is named" {

@@ -1,13 +1,14 @@
-// Columns that vary only in their last bits.
+// Columns that are constant, or vary only in their last bits.
 
 import random
 import runfit { Options, fit }
 import ./figures { shows }
-import ./models { fit_all, reasons }
+import ./models { chosen, fit_all, reasons }
 import ./plain
 import ./samples { draw }
 import ./store_days { between, days, price, promo, with_columns }
 import ./summaries { summarize }
+import ./trips { fit_fare }
 
 test "a candidate is constant just when its rows say so, and then repeats nothing" (
   seed: Int,
@@ -103,4 +104,16 @@ test "a constant target is its own intercept" {
   model = fit_all(summarize(draw(1, 300, z => [0.1, z[0]]), 70))
   expect model.intercept.coefficient == 0.1 and model.terms[0].coefficient == 0.0
   expect model.residual_error == 0.0 and model.r_squared is none
+}
+
+test "a total that's 1 but for its last bits is constant" {
+  total: Text = each("total", "total_50", "negated_total")
+  model = fit_fare(["miles", total])
+  expect chosen(model) == "miles" and reasons(model) == "{total} is constant"
+  expect model.intercept.coefficient.is_near(1.9582598263, 5e-11)
+  expect model.terms[0].coefficient.is_near(3.7084383381, 5e-11)
+}
+
+test "a total that varies by one more bit is a term" {
+  expect chosen(fit_fare(["miles", "total_49"])) == "miles total_49"
 }

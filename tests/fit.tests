@@ -76,28 +76,6 @@ test "any batching, units and gaps give the plain fit" (seed: Int, size: u8, bat
   for at, term in model.terms { expect term.tolerance < 1e-10 * units[0].0 / units[at + 1].0 }
 }
 
-test "predictors that are nearly alike stay within their tolerance" (seed: Int) {
-  for gap in [1e-2, 1e-3, 1e-4] {
-    rows = draw(seed, 300, z => [z[0] + z[1] + z[3], z[0], z[0] + gap * z[1], z[0] + gap * z[2]])
-    model = fit_all(summarize(rows))
-    expect model.terms.size == 3
-    expect_plain_coefficients(model, Rows(rows))
-  }
-}
-
-test "a trillion rows lose no more digits than a hundred" {
-  rows = draw(1, 100, z => [z[0] + z[1] - z[2], 1e9 + z[1], z[1] + z[2]])
-  var total = summarize(rows, 7), earlier = summarize(rows.reversed(), 13)
-  while total.rows() < 1_000_000_000_000 {
-    earlier.merge(total)
-    swap(edit earlier, edit total)
-  }
-
-  model = fit(total, "y")
-  expect model.terms.size == 2 and model.terms.all(term => term.tolerance < 1e-11)
-  expect_plain_coefficients(model, Rows(rows))
-}
-
 test "a perfect fit has tiny uncertainties, and never zero or NaN" (seed: Int) {
   model = fit_all(summarize(draw(seed, 40, z => [1.0 + 2.0 * z[0] - z[1], z[0], z[1]])))
   expect model.terms.size == 2 and model.terms.all(term => 0.0 < term.standard_error < 1e-6)
@@ -128,25 +106,4 @@ test "what can't be fitted is refused" {
 test "a column that varies too little isn't taken for a constant, whichever batch it varies in" {
   rows: List<List<F64>> = [[1.0, 0.0], [2.0, 0.0], [3.0, 1e-200], [4.0, -1e-200]]
   expect fit_all(summarize(each(rows, rows.reversed()), 2)) fails :too_small("a")
-}
-
-// The rest of the block is then the same distance from its first row, so rounding errors add up.
-test "a lone spike in a block's first row stays within the tolerance" {
-  spike = F64(each(1..100)) / 97.0
-  rows = List<List<F64>>.filled_by(256, at => [if at == 0 { spike } else { 0.0 }])
-  expect_plain_coefficients(fit_all(summarize(rows)), Rows(rows))
-}
-
-// The other way round is more usual, but nothing tells a caller which summary should be edited.
-test "merging the history into each new day's summary stays within the tolerance" {
-  rows = draw(each(1..=3), 5, z => [z[0] + z[1], z[1]])
-  day = summarize(rows)
-  var history = copy day
-  for _ in 0..50_000 {
-    var today = copy day
-    today.merge(history)
-    history = today
-  }
-
-  expect_plain_coefficients(fit(history, "y", Options { required: ["a"] }), Rows(rows))
 }

@@ -1,13 +1,16 @@
-// Which columns are repeats, where their parts are far larger than they are.
+// Which columns are repeats, and the parts that they're named with.
 
 import random
-import runfit { LeftOut, Options, fit }
+import runfit { LeftOut, Model, Options, fit }
 import ./figures { expect_figures }
-import ./models { chosen, coefficients, expect_plain_coefficients, fit_all, reasons }
+import ./models {
+  chosen, coefficients, expect_plain_coefficients, expect_within_tolerance, fit_all, reasons,
+}
 import ./plain
 import ./samples { draw, names, of_signs, position, scale }
 import ./store_days { days, price, promo, spend, with_columns }
 import ./summaries { Rows, remainder, summarize }
+import ./trips { fit_fare, trips }
 
 test "a column is left out as a repeat just when its rows say that it's one" (
   seed: Int,
@@ -223,4 +226,42 @@ test "a short duration repeats its start and end times" (seed: Int) {
   })
 
   expect reasons(fit_all(summarize(rows))) == "c repeats a, b"
+}
+
+fn expect_tariff(model: Model) {
+  expect chosen(model) == "start end miles"
+
+  // The error is 0.125, but the times' parts are so large that rounding could hide 0.086.
+  expect model.error_is_bound and model.residual_error.is_near(0.125.hypot(0.086), 0.002)
+
+  expect_within_tolerance(model, [2.89608214, -0.01563553683, 0.01563553689, 1.99963454])
+}
+
+test "a distance is no repeat of the start and end times, required or not" {
+  columns: List<Text> = ["start", "end", "miles"]
+  expect_tariff(fit(trips(columns), "fare", Options { required: columns[..each(3, 2)] }))
+}
+
+test "a duration repeats the start and end times" {
+  model = fit_fare(["start", "end", "miles", "seconds"])
+  expect_tariff(model)
+  expect reasons(model) == "seconds repeats start, end"
+}
+
+test "a meter repeats the times and the distance" {
+  model = fit_fare(["start", "end", "miles", "meter"])
+  expect_tariff(model)
+  expect reasons(model) == "meter repeats start, end, miles"
+}
+
+test "a rounded change of units is a repeat" {
+  expect reasons(fit_fare(["miles", "km"])) == "km repeats miles"
+}
+
+test "a change of units isn't said to repeat the times too" {
+  expect reasons(fit_fare(["start", "end", "miles", "km"])) == "km repeats miles"
+}
+
+test "a column is a repeat if the sums can't resolve what the times leave of it" {
+  expect reasons(fit_fare(["start", "end", "near"])) == "near repeats start, end"
 }

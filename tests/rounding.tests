@@ -4,12 +4,10 @@
 // sums/batch.tests checks that the center keeps to its limits, and test/chains.stet that the chains
 // of additions are no longer than they're said to be.
 
-import runfit { Options, fit }
 import ../sums/deviations { max_drift, max_indicator_drift }
 import ../sums/narrow
 import ../sums/resolution { rounding }
 import ../sums/wide
-import ./summaries { summarize }
 
 // The two deviations are rounded before the chain, and the move to the means and the merge after.
 const other_roundings = 10
@@ -71,24 +69,4 @@ test "so does the worst rounding in a batch with weights" {
     worst_growth = weighted_growth(last_bit, measurement, F64(weight_roundings) / roundings)
     expect worst_growth * roundings * F64.epsilon() / 2.0 <= 0.9 * rounding
   }
-}
-
-// So that a wider tolerance can't be what makes the other tests pass.
-test "a term's tolerance is the one that the README states" {
-  // a and b have the same spread and a correlation of 0.6, and y is 2 a - b.
-  rows: List<List<F64>> = [[0.0, 1.0, 2.0], [3.0, 2.0, 1.0], [2.0, 3.0, 4.0], [5.0, 4.0, 3.0]]
-  spread_ratio = (13.0 / 5.0).sqrt()
-  stated = 1e-13 * (1.0 + 3.0 / spread_ratio) * (1.6 / 0.64) * spread_ratio
-
-  model = fit(summarize(rows), "y", Options { required: ["a", "b"] })
-  expect model.terms.size == 2
-  for term in model.terms { expect term.tolerance.is_near(stated, 1e-9 * stated) }
-
-  // Every mean is 2.5. The entries in a row of R⁻¹ add up to 1 / 1.6, and its diagonal is 1.25².
-  (sd, target_sd) = (1.25.sqrt(), 3.25.sqrt())
-  m = 2.5 / sd
-  from_predictors = 1e-13 * 2.0 * m / 1.6 + 2.0 * F64.epsilon() * 2.0 * 1.25 * m
-  of_intercept = (1.0 + 3.0 / spread_ratio) * target_sd * from_predictors
-    + 1e-13 * (2.5 + target_sd + 3.0 * (2.5 + sd))
-  expect model.intercept.tolerance.is_near(of_intercept, 1e-9 * of_intercept)
 }

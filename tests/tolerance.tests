@@ -1,10 +1,12 @@
-// Tolerances beside predictors that are nearly alike and far from zero.
+// Each coefficient is within its tolerance where that's hardest, and the tolerance is no wider than
+// README.md says.
 
 import random
 import runfit { Model, Options, fit }
-import ./models { expect_plain_coefficients }
+import ./models { expect_plain_coefficients, fit_all }
 import ./samples { draw, names, of_signs, scale }
 import ./summaries { Rows, summarize }
+import ./trips { fit_fare }
 
 // b only just escapes repeating a, and c repeating both, or else they're well clear of it.
 fn close_rows(seed: Int) -> List<List<F64>> {
@@ -63,4 +65,73 @@ test "the intercept is within its tolerance when large weights come and go" {
   model = fit_first(3, rows, each(1, 8))
   expect model.terms.size == 3
     and model.intercept.coefficient.is_near(0.0, model.intercept.tolerance)
+}
+
+test "the intercept's tolerance shows that the times' errors cancel" {
+  intercept = fit_fare(["start", "end"]).intercept
+  expect intercept.coefficient.is_near(2.79780731, intercept.tolerance)
+  expect intercept.tolerance < 0.1
+}
+
+// So that a wider tolerance can't be what makes the other tests pass.
+test "a term's tolerance is the one that the README states" {
+  // a and b have the same spread and a correlation of 0.6, and y is 2 a - b.
+  rows: List<List<F64>> = [[0.0, 1.0, 2.0], [3.0, 2.0, 1.0], [2.0, 3.0, 4.0], [5.0, 4.0, 3.0]]
+  spread_ratio = (13.0 / 5.0).sqrt()
+  stated = 1e-13 * (1.0 + 3.0 / spread_ratio) * (1.6 / 0.64) * spread_ratio
+
+  model = fit(summarize(rows), "y", Options { required: ["a", "b"] })
+  expect model.terms.size == 2
+  for term in model.terms { expect term.tolerance.is_near(stated, 1e-9 * stated) }
+
+  // Every mean is 2.5. The entries in a row of R⁻¹ add up to 1 / 1.6, and its diagonal is 1.25².
+  (sd, target_sd) = (1.25.sqrt(), 3.25.sqrt())
+  m = 2.5 / sd
+  from_predictors = 1e-13 * 2.0 * m / 1.6 + 2.0 * F64.epsilon() * 2.0 * 1.25 * m
+  of_intercept = (1.0 + 3.0 / spread_ratio) * target_sd * from_predictors
+    + 1e-13 * (2.5 + target_sd + 3.0 * (2.5 + sd))
+  expect model.intercept.tolerance.is_near(of_intercept, 1e-9 * of_intercept)
+}
+
+test "predictors that are nearly alike stay within their tolerance" (seed: Int) {
+  for gap in [1e-2, 1e-3, 1e-4] {
+    rows = draw(seed, 300, z => [z[0] + z[1] + z[3], z[0], z[0] + gap * z[1], z[0] + gap * z[2]])
+    model = fit_all(summarize(rows))
+    expect model.terms.size == 3
+    expect_plain_coefficients(model, Rows(rows))
+  }
+}
+
+test "a trillion rows lose no more digits than a hundred" {
+  rows = draw(1, 100, z => [z[0] + z[1] - z[2], 1e9 + z[1], z[1] + z[2]])
+  var total = summarize(rows, 7), earlier = summarize(rows.reversed(), 13)
+  while total.rows() < 1_000_000_000_000 {
+    earlier.merge(total)
+    swap(edit earlier, edit total)
+  }
+
+  model = fit(total, "y")
+  expect model.terms.size == 2 and model.terms.all(term => term.tolerance < 1e-11)
+  expect_plain_coefficients(model, Rows(rows))
+}
+
+// The rest of the block is then the same distance from its first row, so rounding errors add up.
+test "a lone spike in a block's first row stays within the tolerance" {
+  spike = F64(each(1..100)) / 97.0
+  rows = List<List<F64>>.filled_by(256, at => [if at == 0 { spike } else { 0.0 }])
+  expect_plain_coefficients(fit_all(summarize(rows)), Rows(rows))
+}
+
+// The other way round is more usual, but nothing tells a caller which summary should be edited.
+test "merging the history into each new day's summary stays within the tolerance" {
+  rows = draw(each(1..=3), 5, z => [z[0] + z[1], z[1]])
+  day = summarize(rows)
+  var history = copy day
+  for _ in 0..50_000 {
+    var today = copy day
+    today.merge(history)
+    history = today
+  }
+
+  expect_plain_coefficients(fit(history, "y", Options { required: ["a"] }), Rows(rows))
 }

@@ -84,7 +84,7 @@ pub fn of(training: Summary, take choice: Choice) -> Model {
     to_units = worn_lengths[target] / worn_lengths[column]
     Term {
       name: training.columns[column],
-      coefficient: solution.weights[at] * to_units,
+      coefficient: solution.coefficients[at] * to_units,
       standard_error: unit_error * solution.inverse_row(at)[at].sqrt() / worn_lengths[column],
       tolerance: solution.tolerance(at) * to_units,
     }
@@ -163,9 +163,9 @@ pub fn Model.predict(self, value_of: fn(Str) -> F64?) -> F64? fails Problem {
 
 // Measures the error on a summary's rows. It needs the target and the predictors, in any order.
 pub fn Model.validate(self, held_back: Summary) -> Validation fails Problem {
-  // A row's error is a weighted sum of these columns, each less its training mean.
+  // A row's error is the sum of a multiple of each of these columns, less its training mean.
   columns = [held_back.position(@target)] + @terms.map(term => held_back.position(term.name))
-  weights = [1.0] + @terms.map(term => -term.coefficient)
+  multiples = [1.0] + @terms.map(term => -term.coefficient)
   training_means = [@target_mean] + @predictor_means
 
   if held_back.rows() == 0 { fail :too_few_rows(1) }
@@ -174,16 +174,16 @@ pub fn Model.validate(self, held_back: Summary) -> Validation fails Problem {
   moments = held_back.moments
   var mean_error = 0.0, doubt = 0.0
   for i, a in columns {
-    gap = weights[i] * moments.means[a].minus(training_means[i])
+    gap = multiples[i] * moments.means[a].minus(training_means[i])
     mean_error += gap
 
     // Each step that adds up the gaps is rounded too.
     column_doubt = resolution.mean_doubt(moments, a) + resolution.unseen_spread(moments, a)
-    doubt += weights[i].abs() * column_doubt + F64(columns.size + 2) * F64.epsilon() * gap.abs()
+    doubt += multiples[i].abs() * column_doubt + F64(columns.size + 2) * F64.epsilon() * gap.abs()
   }
 
   root_weight = held_back.total_weight().sqrt()
-  length = combined_length(moments, columns, weights)
+  length = combined_length(moments, columns, multiples)
   error = Estimate {
     value: mean_error.hypot(length.value / root_weight),
     least: mean_error.hypot(length.least / root_weight) - doubt,
@@ -205,11 +205,11 @@ pub fn Model.validate(self, held_back: Summary) -> Validation fails Problem {
   Validation { rows: held_back.rows(), rmse, error_is_bound, mean_error, r_squared }
 }
 
-// The length of a weighted sum of centered columns. Its parts are scaled before they're squared,
+// The length of a combination of centered columns. Its parts are scaled before they're squared,
 // since squares in the data's units could round to 0.
-fn combined_length(moments: Moments, columns: [Size], weights: [F64]) -> Estimate {
+fn combined_length(moments: Moments, columns: [Size], multiples: [F64]) -> Estimate {
   worn_lengths = List.filled_by(moments.means.size, column => moments.worn_length(column))
-  parts = List.filled_by(columns.size, i => weights[i] * worn_lengths[columns[i]])
+  parts = List.filled_by(columns.size, i => multiples[i] * worn_lengths[columns[i]])
   parts_worn_length = math.sum_of(parts, part => part.abs())
   if parts_worn_length == 0.0 or moments.rows == 1 {
     return Estimate { value: 0.0, least: 0.0, most: 0.0 }

@@ -31,8 +31,8 @@ type Residual {
   with_target: F64,
   // The column's own length.
   length: F64,
-  // Totals over the parts that make it: the column itself and each weighted predictor. The two are
-  // the same if there's no wear.
+  // Totals over the parts that make it: the column itself, and each predictor times its multiple.
+  // The two are the same if there's no wear.
   parts_length: F64,
   parts_worn_length: F64 = 1.0,
 }
@@ -42,7 +42,7 @@ type Residual {
 type Pivot {
   residual: Residual,
   number: Size,
-  weights: List<Vector>,
+  multiples: List<Vector>,
   steps: List<Vector>,
   // Each predictor's length and then its own, or none if there's no wear and they're all 1.
   lengths: List<Vector>?,
@@ -60,9 +60,10 @@ pub type Sweep {
   residuals: List<Residual>,
   // Where each column's residual is. It's none once the column has entered or been dropped.
   places: List<Size?>,
-  // A row for each residual, with a weight for each predictor and then zeros. The predictors come
-  // first, so the row at place p needs room for only p of them, and one more for a trial.
-  weights: Rows,
+  // A row for each residual, with the multiple of each predictor that was subtracted, and then
+  // zeros. The predictors come first, so the row at place p needs room for only p of them, and one
+  // more for a trial.
+  multiples: Rows,
   // Likewise the column's product with the residual that each predictor had when it entered.
   products: Rows,
 }
@@ -133,8 +134,8 @@ pub fn Sweep.new(moments: Moments, target: Size, candidates: [Size]) -> Sweep {
     })
   }
 
-  (weights, products) = (Rows.new(residuals.size), Rows.new(residuals.size))
-  Sweep { moments, target, predictors: [], worn_lengths, residuals, places, weights, products }
+  (multiples, products) = (Rows.new(residuals.size), Rows.new(residuals.size))
+  Sweep { moments, target, predictors: [], worn_lengths, residuals, places, multiples, products }
 }
 
 fn is_constant(moments: Moments, column: Size) -> Bool {
@@ -152,8 +153,8 @@ fn Sweep.place(self, column: Size) -> Size {
 
 fn Sweep.residual(self, column: Size) -> Residual { @residuals[@place(column)] }
 
-fn Sweep.weights_of(self, column: Size) -> List<F64> {
-  @weights.numbers(@place(column), @predictors.size)
+fn Sweep.multiples_of(self, column: Size) -> List<F64> {
+  @multiples.numbers(@place(column), @predictors.size)
 }
 
 // Makes a candidate a predictor.
@@ -172,7 +173,7 @@ pub simd fn Sweep.enter(edit self, column: Size) {
   correlations = waiting.map(other => correlation(@moments, @worn_lengths, other.column, column))
   for offset, with_pivot in correlations {
     at = place + 1 + offset
-    @residuals[at].remove(pivot, with_pivot, edit @weights.row(at), edit @products.row(at))
+    @residuals[at].remove(pivot, with_pivot, edit @multiples.row(at), edit @products.row(at))
   }
 }
 
@@ -199,7 +200,7 @@ fn Sweep.move_to(edit self, to: Size, column: Size) {
   from = @place(column)
   @places.swap(column, @residuals[to].column)
   @residuals.swap(from, to)
-  @weights.swap(from, to)
+  @multiples.swap(from, to)
   @products.swap(from, to)
 }
 
@@ -212,7 +213,7 @@ fn Sweep.pivot(self, column: Size) -> Pivot {
   Pivot {
     residual: @residuals[place],
     number,
-    weights: @weights.row(place)[..size],
+    multiples: @multiples.row(place)[..size],
     steps,
     lengths,
   }
@@ -231,7 +232,7 @@ inline fn Residual.remove(
   edit self,
   pivot: Pivot,
   with_pivot: F64,
-  edit weights: [Vector],
+  edit multiples: [Vector],
   edit products: [Vector],
 ) {
   require pivot.residual.share > 0.0
@@ -239,15 +240,15 @@ inline fn Residual.remove(
 
   size = pivot.steps.size
   product = with_pivot - dot(products[..size], pivot.steps)
-  weight = product / pivot.residual.share
-  @share -= weight * product
-  @with_target -= weight * pivot.residual.with_target
+  multiple = product / pivot.residual.share
+  @share -= multiple * product
+  @with_target -= multiple * pivot.residual.with_target
   @parts_worn_length =
-    1.0 + weight.abs() + add_multiple(edit weights[..size], -weight, pivot.weights)
-  weights[pivot.number / lanes][pivot.number % lanes] = weight
+    1.0 + multiple.abs() + add_multiple(edit multiples[..size], -multiple, pivot.multiples)
+  multiples[pivot.number / lanes][pivot.number % lanes] = multiple
   products[pivot.number / lanes][pivot.number % lanes] = product
   @parts_length = if pivot.lengths is some(lengths) {
-    @length + weighted_magnitudes(weights[..lengths.size], lengths)
+    @length + sum_of_magnitudes(multiples[..lengths.size], lengths)
   } else {
     @parts_worn_length
   }
@@ -261,22 +262,23 @@ inline fn dot(a: [Vector], b: [Vector]) -> F64 {
   add_lanes(sum)
 }
 
-inline fn weighted_squares(values: [Vector], weights: [Vector]) -> F64 {
-  require values.size == weights.size
+// Each is multiplied by its factor, here and in the next.
+inline fn sum_of_squares(values: [Vector], factors: [Vector]) -> F64 {
+  require values.size == factors.size
 
   var sum = [0.0; lanes]
   for at, vector in values {
-    sum = plus_products(sum, vector, plus_products([0.0; lanes], vector, weights[at]))
+    sum = plus_products(sum, vector, plus_products([0.0; lanes], vector, factors[at]))
   }
 
   add_lanes(sum)
 }
 
-inline fn weighted_magnitudes(values: [Vector], weights: [Vector]) -> F64 {
-  require values.size == weights.size
+inline fn sum_of_magnitudes(values: [Vector], factors: [Vector]) -> F64 {
+  require values.size == factors.size
 
   var sum = [0.0; lanes]
-  for at, vector in values { sum = plus_products(sum, abs(vector), weights[at]) }
+  for at, vector in values { sum = plus_products(sum, abs(vector), factors[at]) }
   add_lanes(sum)
 }
 
@@ -352,9 +354,9 @@ pub fn Sweep.wear_could_hide(self, candidate: Size, spare_rows: Int, min_t: F64)
 fn Sweep.residual_after(self, pivot: Pivot, column: Size) -> Residual {
   place = @place(column)
   var trial = @residuals[place]
-  var weights = copy @weights.row(place), products = copy @products.row(place)
+  var multiples = copy @multiples.row(place), products = copy @products.row(place)
   with_pivot = correlation(@moments, @worn_lengths, column, pivot.residual.column)
-  trial.remove(pivot, with_pivot, edit weights, edit products)
+  trial.remove(pivot, with_pivot, edit multiples, edit products)
   trial
 }
 
@@ -389,20 +391,20 @@ pub fn Sweep.obstacle(self, candidate: Size) -> Obstacle? {
 // make up little of it. The rest are judged together, as small ones add up and large ones can
 // cancel.
 simd fn Sweep.parts_of(self, repeat: Size) -> List<Size> {
-  (residual, weights) = (@residual(repeat), @weights_of(repeat))
+  (residual, multiples) = (@residual(repeat), @multiples_of(repeat))
   var parts = List<Size>(), parts_length = residual.length
 
   // The other parts' total is kept as its product with each predictor's residual. Its share of the
   // variance is the sum of their squares, each over that residual's share.
-  var rest = copy @products.row(@place(repeat))[..weights.size.ceil_div(lanes)]
+  var rest = copy @products.row(@place(repeat))[..multiples.size.ceil_div(lanes)]
   var per_share = List.filled(rest.size, [0.0; lanes])
-  for at in 0..weights.size {
+  for at in 0..multiples.size {
     per_share[at / lanes][at % lanes] = 1.0 / @residuals[at].share
   }
 
-  sizes = List.filled_by(weights.size, at => weights[at].abs() * @residuals[at].length)
-  for at in List.filled_by(weights.size, at => at).sorted_by(at => -sizes[at]) {
-    rest_share = weighted_squares(rest, per_share)
+  sizes = List.filled_by(multiples.size, at => multiples[at].abs() * @residuals[at].length)
+  for at in List.filled_by(multiples.size, at => at).sorted_by(at => -sizes[at]) {
+    rest_share = sum_of_squares(rest, per_share)
     left = Residual { ..residual, share: residual.share + rest_share, parts_length }
     if left.share <= left.bar(parts_length)
         and rest_share <= (own_fraction * residual.length).powi(2) {
@@ -410,8 +412,8 @@ simd fn Sweep.parts_of(self, repeat: Size) -> List<Size> {
     }
 
     products = @products.row(at)
-    _ = add_multiple(edit rest[..products.size], -weights[at], products)
-    rest[at / lanes][at % lanes] -= weights[at] * @residuals[at].share
+    _ = add_multiple(edit rest[..products.size], -multiples[at], products)
+    rest[at / lanes][at % lanes] -= multiples[at] * @residuals[at].share
     parts.push(@predictors[at])
     parts_length += sizes[at]
   }
@@ -436,7 +438,8 @@ pub data Solution {
   target: Size,
   predictors: List<Size>,
   worn_lengths: List<F64>,
-  weights: List<F64>,
+  // Standardized, by the worn lengths.
+  coefficients: List<F64>,
   // The share of the target that's left, or the most that could be if the sums can't resolve it.
   unexplained: F64,
   is_bound: Bool,
@@ -457,7 +460,7 @@ pub fn Sweep.solution(self) -> Solution {
     target: @target,
     predictors: @predictors,
     worn_lengths: @worn_lengths,
-    weights: @weights_of(@target),
+    coefficients: @multiples_of(@target),
     unexplained: if is_bound { left.most.powi(2) } else { residual.unexplained() },
     is_bound,
     parts_worn_length: residual.parts_worn_length,
@@ -465,18 +468,22 @@ pub fn Sweep.solution(self) -> Solution {
   }
 }
 
-// A predictor's residual was itself less its weighted forerunners. Each adds the products of those
-// amounts, over its share.
+// A predictor's residual was itself less multiples of its forerunners. Each adds the products of
+// those amounts, over its share.
 simd fn Sweep.inverse(self) -> List<F64> {
   size = @predictors.size
   var inverse = List.filled(size * size, 0.0)
   for a in 0..size {
     var row = List.filled(a / lanes + 1, [0.0; lanes])
-    _ = add_multiple(edit row, -1.0 / @residuals[a].share, @weights.row(a))
+    _ = add_multiple(edit row, -1.0 / @residuals[a].share, @multiples.row(a))
     row[a / lanes][a % lanes] = 1.0 / @residuals[a].share
     for later in a + 1..size {
-      weights = @weights.row(later)[..row.size]
-      _ = add_multiple(edit row, weights[a / lanes][a % lanes] / @residuals[later].share, weights)
+      multiples = @multiples.row(later)[..row.size]
+      _ = add_multiple(
+        edit row,
+        multiples[a / lanes][a % lanes] / @residuals[later].share,
+        multiples,
+      )
     }
 
     for b in 0..=a {
@@ -492,14 +499,15 @@ pub fn Solution.inverse_row(self, predictor: Size) -> [F64] {
   @inverse.chunk(predictor, @predictors.size)
 }
 
-// How far a weight moves, to first order, if each correlation is off by `rounding`.
+// How far a coefficient moves, to first order, if each correlation is off by `rounding`.
 pub fn Solution.tolerance(self, predictor: Size) -> F64 {
   rounding * @parts_worn_length * math.sum_of(@inverse_row(predictor), entry => entry.abs())
 }
 
-// The same for the sum of each weight times an amount. Errors in the correlations move the weights
-// together, so they can cancel in it. The sweep's own rounding needn't. Each predictor that enters
-// rounds a weight once, at a size that the root of its entry on the inverse's diagonal limits.
+// The same for the sum of each coefficient times an amount. Errors in the correlations move the
+// coefficients together, so they can cancel in it. The sweep's own rounding needn't. Each predictor
+// that enters rounds a coefficient once, at a size that the root of its entry on the inverse's
+// diagonal limits.
 pub fn Solution.tolerance_of_sum(self, amounts: [F64]) -> F64 {
   var together = 0.0, apart = 0.0
   for at, amount in amounts {

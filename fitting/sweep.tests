@@ -21,10 +21,10 @@ fn solve(target: Size, predictors: [Size]) -> Solution {
   sweep.solution()
 }
 
-test "one predictor's weight is its correlation" {
-  expect solve(1, [0]).weights[0].is_near(0.6, 1e-15)
+test "one predictor's standardized coefficient is its correlation" {
+  expect solve(1, [0]).coefficients[0].is_near(0.6, 1e-15)
   expect solve(1, [0]).unexplained.is_near(0.64, 1e-15)
-  expect solve(3, [0]).weights[0] == 0.0 and solve(3, [0]).worn_lengths[3] == 0.0
+  expect solve(3, [0]).coefficients[0] == 0.0 and solve(3, [0]).worn_lengths[3] == 0.0
 }
 
 test "two predictors give the inverse of their correlations" {

@@ -153,7 +153,7 @@ pub fn Moments.take_out(edit self, other: Moments) {
     List.filled_by(@means.size, column => tiny.or_zero(other.means[column].minus(@means[column])))
   for column, gap in sizes { @means[column] = @means[column].plus(-gap * ratio) }
 
-  gaps = Gaps { sizes, weight: -total * ratio }
+  gaps = Gaps { sizes, factor: -total * ratio }
   for_each_row(
     edit @products,
     gaps.sizes.size,
@@ -161,17 +161,17 @@ pub fn Moments.take_out(edit self, other: Moments) {
   )
 
   // The gaps' terms were rounded too, even if the rows that they were measured from later leave.
-  root_weight = gaps.weight.abs().sqrt()
+  root_factor = gaps.factor.abs().sqrt()
   lengths = List.filled_by(gaps.sizes.size, column => {
-    other.squares(column).sqrt().hypot(root_weight * gaps.sizes[column])
+    other.squares(column).sqrt().hypot(root_factor * gaps.sizes[column])
   })
 
   @remember(Removed { weight: other.total_weight(), means: other.means, lengths })
   if other.removed is some(removed) { @remember(removed) }
 }
 
-// Each product grows by `weight` times its two columns' gaps.
-type Gaps { sizes: List<F64>, weight: F64 }
+// Each product grows by `factor` times its two columns' gaps.
+type Gaps { sizes: List<F64>, factor: F64 }
 
 fn Moments.merge_means(
   edit self,
@@ -188,7 +188,7 @@ fn Moments.merge_means(
     @weight = added_weight
     @means.copy_from(means)
     @varies.copy_from(varies)
-    return Gaps { sizes: List.filled(means.size, 0.0), weight: 0.0 }
+    return Gaps { sizes: List.filled(means.size, 0.0), factor: 0.0 }
   }
 
   (own, added) = (total_of(@rows, @weight), total_of(added_rows, added_weight))
@@ -211,30 +211,30 @@ fn Moments.merge_means(
     }
   }
 
-  Gaps { sizes, weight: own.high * added_share }
+  Gaps { sizes, factor: own.high * added_share }
 }
 
 simd fn merge_row(edit row: [Precise], a: Size, other: Moments, gaps: Gaps) {
   (products, sizes) = (other.products[triangle(a)..][..row.size], gaps.sizes[..row.size])
-  weighted_gap = gaps.weight * gaps.sizes[a]
+  scaled_gap = gaps.factor * gaps.sizes[a]
   for b in 0..row.size {
-    row[b] = row[b].plus_both(products[b], weighted_gap * sizes[b])
+    row[b] = row[b].plus_both(products[b], scaled_gap * sizes[b])
   }
 }
 
 simd fn take_out_row(edit row: [Precise], a: Size, other: Moments, gaps: Gaps) {
   (products, sizes) = (other.products[triangle(a)..][..row.size], gaps.sizes[..row.size])
-  weighted_gap = gaps.weight * gaps.sizes[a]
+  scaled_gap = gaps.factor * gaps.sizes[a]
   for b in 0..row.size {
-    row[b] = row[b].plus_both(products[b].negated(), weighted_gap * sizes[b])
+    row[b] = row[b].plus_both(products[b].negated(), scaled_gap * sizes[b])
   }
 }
 
 simd fn add_row(edit row: [Precise], a: Size, added: Deviations, gaps: Gaps) {
   products = added.products[triangle(a)..][..row.size]
   (totals, sizes) = (added.totals[..row.size], gaps.sizes[..row.size])
-  (shift, weighted_gap) = (added.shift(a), gaps.weight * gaps.sizes[a])
+  (shift, scaled_gap) = (added.shift(a), gaps.factor * gaps.sizes[a])
   for b in 0..row.size {
-    row[b] = row[b].plus(products[b] - shift * totals[b] + weighted_gap * sizes[b])
+    row[b] = row[b].plus(products[b] - shift * totals[b] + scaled_gap * sizes[b])
   }
 }

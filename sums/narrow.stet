@@ -337,7 +337,7 @@ inline fn center_group<width>(
   spec of_values = magnitudes
   if not weights.is_empty() {
     given = load(weights, 0)
-    for k in 0..lanes { magnitudes[k] = weighting.mark(magnitudes[k], given[k]) }
+    for k in 0..lanes { magnitudes[k] = weighting.fold_into(magnitudes[k], given[k]) }
     for k in 0..lanes {
       group_weights[k] = if magnitudes[k].is_nan() { 0.0 } else { given[k] }
     }

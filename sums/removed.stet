@@ -21,10 +21,10 @@ pub fn Removed.length_around(self, column: Int, center: Precise) -> F64 {
 
 pub fn Removed.merge(edit self, other: Removed) {
   share = other.weight / (@weight + other.weight)
-  root_weight = (@weight * share).sqrt()
+  root_factor = (@weight * share).sqrt()
   for column, edit length in @lengths {
     gap = other.means[column].minus(@means[column])
-    length = length.hypot(other.lengths[column]).hypot(root_weight * gap)
+    length = length.hypot(other.lengths[column]).hypot(root_factor * gap)
     @means[column] = @means[column].plus(gap * share)
   }
 

@@ -28,7 +28,12 @@ pub type RowCount = Int where 0 <= it <= block_rows
 // A *slot* is a column's place in a block: its panel's number times 8, plus its lane.
 // The last few panels may be *sparse*, which means mostly zeros, and have an item in `sparse` too.
 // If the rows have weights, `weighted` has each panel again, with each row times its weight.
-pub data Block { rows: RowCount, panels: List<Panel>, weighted: List<Panel>, sparse: List<Marks> }
+pub data Block {
+  rows: RowCount,
+  panels: List<Panel>,
+  weighted: List<Panel>,
+  sparse: List<NonzeroRows>,
+}
 
 // Each total is of a column in these, and each product is of one of these and a plain one.
 inline fn Block.across(self) -> [Panel] {
@@ -37,7 +42,11 @@ inline fn Block.across(self) -> [Panel] {
 
 // For each lane, a bit for each row that has `unit`, which is 1 or -1, and for each that has any
 // other value but 0. A lane that holds no column of its own has a `unit` of 0, and no bits.
-pub data Marks { unit: Vector, units: [u64; lanes] = [0; lanes], others: [u64; lanes] = [0; lanes] }
+pub data NonzeroRows {
+  unit: Vector,
+  units: [u64; lanes] = [0; lanes],
+  others: [u64; lanes] = [0; lanes],
+}
 
 // Some values that will be needed soon: `size` of them from each stream, from `at` in the first.
 pub data Upcoming { values: [F64], at: Size, stride: Size, size: Size }
@@ -225,7 +234,7 @@ inline fn add_tile<count, fetching>(
 simd fn add_sparse(
   panels: [Panel],
   sparse: [Panel],
-  marks: [Marks],
+  nonzero: [NonzeroRows],
   share: Upcoming,
   edit early: [Vector],
   edit late: [Vector],
@@ -241,15 +250,15 @@ simd fn add_sparse(
         late_tile.prefetch((lane + 2) * band_panels + panel)
       }
 
-      unit = marks[down].unit[lane]
-      var sums = [[0.0; lanes]; 2 * band_panels], rows = marks[down].units[lane]
+      unit = nonzero[down].unit[lane]
+      var sums = [[0.0; lanes]; 2 * band_panels], rows = nonzero[down].units[lane]
       while rows != 0 {
         row = masks.first_set_bit(rows)
         rows = masks.clear_first_set_bit(rows)
         for panel in 0..2 * band_panels { sums[panel] = plus(sums[panel], across[panel][row]) }
       }
 
-      rows = marks[down].others[lane]
+      rows = nonzero[down].others[lane]
       while rows != 0 {
         row = masks.first_set_bit(rows)
         rows = masks.clear_first_set_bit(rows)

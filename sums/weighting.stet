@@ -14,7 +14,7 @@ pub inline fn is_in_range(weight: F64) -> Bool { smallest_weight <= weight <= la
 
 // A row's magnitude is a NaN if it has a missing value, and huge if it may be faulty. This makes it
 // say the same of the row's weight.
-pub inline fn mark(magnitude: F64, weight: F64) -> F64 {
+pub inline fn fold_into(magnitude: F64, weight: F64) -> F64 {
   checked = if is_in_range(weight) or magnitude.is_nan() { magnitude } else { F64.infinity() }
   if skips(weight) { F64.nan() } else { checked }
 }

@@ -16,7 +16,7 @@ import ./screen { largest_value }
 import ./streams as reading { Streams }
 import ./tiny
 import ./triangle { triangle }
-import ./tiles { Block, Marks, Panel, Tiles, Upcoming, block_rows, streams, very_wide }
+import ./tiles { Block, NonzeroRows, Panel, Tiles, Upcoming, block_rows, streams, very_wide }
 import ./vector {
   Vector, lanes, lanes_above, lanes_where, load, minus, plus_magnitudes, times, zeros,
 }
@@ -66,7 +66,7 @@ type Layout {
   center: List<Vector>,
   // The pairs of slots that then change places, so that the last panels are sparse.
   swaps: List<(Size, Size)>,
-  sparse: List<Marks>,
+  sparse: List<NonzeroRows>,
   // Where each column ends up.
   slots: List<Size>,
 }
@@ -141,7 +141,7 @@ fn Layout.move_indicators_last(edit self, center: [F64]) {
   }
 
   first = dense.ceil_div(lanes)
-  @sparse = List.filled(@center.size - first, Marks { unit: zeros })
+  @sparse = List.filled(@center.size - first, NonzeroRows { unit: zeros })
   for column, slot in @slots {
     if slot >= first * lanes {
       @sparse[slot / lanes - first].unit[slot % lanes] = if center[column] == 1.0 {
@@ -304,7 +304,7 @@ fn sum_part(values: [F64], weights: [F64], layout: Layout) -> Part {
 
     note_varying(block, edit part.varies)
     clear_tiny(layout.center, part.varies, edit block)
-    if not layout.sparse.is_empty() { mark_sparse(layout.swaps, edit block) }
+    if not layout.sparse.is_empty() { index_sparse(layout.swaps, edit block) }
     if not weights.is_empty() {
       part.weight = part.weight.plus(weigh(block_weights, edit block))
     }
@@ -475,8 +475,8 @@ inline fn pack_row(row: [F64], center: [Vector], at: Size, edit panels: [Panel])
   magnitudes
 }
 
-// Moves the sparse columns to their panels, and marks the rows where each isn't zero.
-simd fn mark_sparse(swaps: [(Size, Size)], edit block: Block) {
+// Moves the sparse columns to their panels, and records the rows where each isn't zero.
+simd fn index_sparse(swaps: [(Size, Size)], edit block: Block) {
   proved require every pair in swaps { pair.0 / lanes < pair.1 / lanes < block.panels.size }
   claim block.rows == old block.rows and block.panels.size == old block.panels.size
 
@@ -511,7 +511,7 @@ simd fn mark_sparse(swaps: [(Size, Size)], edit block: Block) {
       }
     }
 
-    block.sparse[at] = Marks { unit, units, others: nonzero }
+    block.sparse[at] = NonzeroRows { unit, units, others: nonzero }
   }
 }
 

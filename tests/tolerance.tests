@@ -53,9 +53,10 @@ test "in standard errors, the intercept's tolerance is no wider than about the p
   }
 }
 
-// y is c and an error that no column explains, so the intercept is 0. a and b have large weights
-// until c enters. Errors in the sums cancel here, so what's left is the fit's own rounding.
-test "the intercept is within its tolerance when large weights come and go" {
+// y is c and an error that no column explains, so the intercept is 0. a and b have large
+// coefficients until c enters. Errors in the sums cancel here, so what's left is the fit's own
+// rounding.
+test "the intercept is within its tolerance when large coefficients come and go" {
   (gap, own) = (2.0.powi(-14), F64(each(40..140)) / 1024.0)
   rows = of_signs((u, v, w) => {
     c = v + own * w

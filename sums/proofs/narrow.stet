@@ -47,7 +47,7 @@ proof fn kinds_by_lane(
 
   require every k in 0..lanes { is_magnitude_of(of_values[k], columns, k, width) }
   require every k in 0..lanes {
-    identical(magnitudes[k], weighting.mark(of_values[k], rules.weight_of(weights, k)))
+    identical(magnitudes[k], weighting.fold_into(of_values[k], rules.weight_of(weights, k)))
   }
 
   claim every k in 0..lanes {

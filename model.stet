@@ -3,13 +3,13 @@
 import math
 import unicode
 import ./fitting/selection { Choice }
-import ./fitting/sweep { Solution, correlation }
+import ./fitting/sweep { Solution }
 import ./left_out { LeftOut }
+import ./model/validation { Part, Validation }
 import ./problem { Problem }
 import ./summary { Summary }
-import ./sums/moments { Moments }
 import ./sums/precise { Precise }
-import ./sums/resolution { Estimate, rounding }
+import ./sums/resolution { rounding }
 
 pub data Term {
   name: Text,
@@ -40,20 +40,6 @@ pub type Model {
   // Predictions start from the training means. Starting from the intercept would lose digits.
   target_mean: Precise,
   predictor_means: List<Precise>,
-}
-
-// How well a model predicts some rows, each of which counts by its own weight. A row's error is its
-// target less the prediction.
-pub data Validation {
-  rows: Int,
-  // The root of the mean squared error.
-  rmse: F64,
-  // Whether the sums can't resolve that to 1%, so that it's only an upper bound.
-  error_is_bound: Bool,
-  mean_error: F64,
-  // Below 0 if these rows' own mean would predict them better. It's none if their target is
-  // constant, or lost to a take-out.
-  r_squared: F64?,
 }
 
 pub fn of(training: Summary, take choice: Choice) -> Model {
@@ -163,72 +149,14 @@ pub fn Model.predict(self, value_of: fn(Str) -> F64?) -> F64? fails Problem {
 
 // Measures the error on a summary's rows. It needs the target and the predictors, in any order.
 pub fn Model.validate(self, held_back: Summary) -> Validation fails Problem {
-  // A row's error is the sum of a multiple of each of these columns, less its training mean.
-  columns = [held_back.position(@target)] + @terms.map(term => held_back.position(term.name))
-  multiples = [1.0] + @terms.map(term => -term.coefficient)
-  training_means = [@target_mean] + @predictor_means
-
-  if held_back.rows() == 0 { fail :too_few_rows(1) }
-  held_back.check_not_tiny(columns[0])
-
-  moments = held_back.moments
-  var mean_error = 0.0, doubt = 0.0
-  for i, a in columns {
-    gap = multiples[i] * moments.means[a].minus(training_means[i])
-    mean_error += gap
-
-    // Each step that adds up the gaps is rounded too.
-    column_doubt = resolution.mean_doubt(moments, a) + resolution.unseen_spread(moments, a)
-    doubt += multiples[i].abs() * column_doubt + F64(columns.size + 2) * F64.epsilon() * gap.abs()
+  target = Part { column: held_back.position(@target), multiple: 1.0, training_mean: @target_mean }
+  var parts: List<Part> = [target]
+  for at, term in @terms {
+    column = held_back.position(term.name)
+    parts.push(Part { column, multiple: -term.coefficient, training_mean: @predictor_means[at] })
   }
 
-  root_weight = held_back.total_weight().sqrt()
-  length = combined_length(moments, columns, multiples)
-  error = Estimate {
-    value: mean_error.hypot(length.value / root_weight),
-    least: mean_error.hypot(length.least / root_weight) - doubt,
-    most: mean_error.hypot(length.most / root_weight) + doubt,
-  }
-
-  // A drowned column does no harm while its part is too small to move the error.
-  error_is_bound = not error.is_resolved()
-  if error_is_bound {
-    for column in columns { held_back.check_not_drowned(column) }
-  }
-
-  rmse = if error_is_bound { error.most } else { error.value }
-  spread = moments.spread(columns[0])
-  varies = spread > 0.0 and not resolution.is_drowned(moments, columns[0])
-  r_squared = if varies { some(1.0 - (rmse / spread).powi(2)) } else { none }
-  if not rmse.is_finite() or not (r_squared else 0.0).is_finite() { fail :overflow }
-
-  Validation { rows: held_back.rows(), rmse, error_is_bound, mean_error, r_squared }
-}
-
-// The length of a combination of centered columns. Its parts are scaled before they're squared,
-// since squares in the data's units could round to 0.
-fn combined_length(moments: Moments, columns: [Size], multiples: [F64]) -> Estimate {
-  worn_lengths = List.filled_by(moments.means.size, column => moments.worn_length(column))
-  parts = List.filled_by(columns.size, i => multiples[i] * worn_lengths[columns[i]])
-  parts_worn_length = math.sum_of(parts, part => part.abs())
-  if parts_worn_length == 0.0 or moments.rows == 1 {
-    return Estimate { value: 0.0, least: 0.0, most: 0.0 }
-  }
-
-  fractions = parts.map(part => part / parts_worn_length)
-  var square = 0.0
-  for i, a in columns {
-    for j, b in columns {
-      square += fractions[i] * correlation(moments, worn_lengths, a, b) * fractions[j]
-    }
-  }
-
-  Estimate { value, least, most } = resolution.length_of(moments, square, 1.0)
-  Estimate {
-    value: parts_worn_length * value,
-    least: parts_worn_length * least,
-    most: parts_worn_length * most,
-  }
+  validation.of(held_back, parts)
 }
 
 // A table of the terms, a line if the error is only a bound, and one for each candidate that was

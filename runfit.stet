@@ -5,6 +5,7 @@ pub module
 import ./fitting/selection
 import ./left_out
 import ./model
+import ./model/validation
 import ./options
 import ./problem
 import ./summary
@@ -16,7 +17,7 @@ pub type Summary = summary.Summary
 pub type Options = options.Options
 pub type Model = model.Model
 pub type Term = model.Term
-pub type Validation = model.Validation
+pub type Validation = validation.Validation
 pub type LeftOut = left_out.LeftOut
 pub type Reason = left_out.Reason
 

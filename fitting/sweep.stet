@@ -124,7 +124,7 @@ pub fn Sweep.new(moments: Moments, target: Size, candidates: [Size]) -> Sweep {
       0.0
     }
 
-    with_target = correlation(moments, worn_lengths, column, target)
+    with_target = moments.correlation(worn_lengths, column, target)
     residuals.push(Residual {
       column,
       share: length.powi(2),
@@ -140,11 +140,6 @@ pub fn Sweep.new(moments: Moments, target: Size, candidates: [Size]) -> Sweep {
 
 fn is_constant(moments: Moments, column: Size) -> Bool {
   moments.spread(column) <= constant_fraction * moments.means[column].high.abs()
-}
-
-pub fn correlation(moments: Moments, worn_lengths: [F64], a: Size, b: Size) -> F64 {
-  unit = worn_lengths[a] * worn_lengths[b]
-  if unit > 0.0 { moments.product(a, b) / unit } else { 0.0 }
 }
 
 fn Sweep.place(self, column: Size) -> Size {
@@ -170,7 +165,7 @@ pub simd fn Sweep.enter(edit self, column: Size) {
 
   // These are scattered, so they're read together, where the waits for memory overlap.
   waiting = @residuals[place + 1..]
-  correlations = waiting.map(other => correlation(@moments, @worn_lengths, other.column, column))
+  correlations = waiting.map(other => @moments.correlation(@worn_lengths, other.column, column))
   for offset, with_pivot in correlations {
     at = place + 1 + offset
     @residuals[at].remove(pivot, with_pivot, edit @multiples.row(at), edit @products.row(at))
@@ -355,7 +350,7 @@ fn Sweep.residual_after(self, pivot: Pivot, column: Size) -> Residual {
   place = @place(column)
   var trial = @residuals[place]
   var multiples = copy @multiples.row(place), products = copy @products.row(place)
-  with_pivot = correlation(@moments, @worn_lengths, column, pivot.residual.column)
+  with_pivot = @moments.correlation(@worn_lengths, column, pivot.residual.column)
   trial.remove(pivot, with_pivot, edit multiples, edit products)
   trial
 }

@@ -58,6 +58,13 @@ pub fn Moments.product(self, a: Int, b: Int) -> F64 {
   @products[triangle(max(a, b)) + min(a, b)].high
 }
 
+// A product over its two columns' units, or 0 if either has none. With their lengths as the units,
+// it's the usual correlation.
+pub fn Moments.correlation(self, units: [F64], a: Size, b: Size) -> F64 {
+  unit = units[a] * units[b]
+  if unit > 0.0 { @product(a, b) / unit } else { 0.0 }
+}
+
 pub fn Moments.total_weight(self) -> F64 { total_of(@rows, @weight).high }
 
 // Past 2^53 rows this is rounded, which is as near as a share of them needs.

@@ -96,11 +96,7 @@ pub fn Moments.merge(edit self, other: Moments) {
   }
 
   gaps = @merge_means(other.rows, other.weight, other.means, other.varies)
-  for_each_row(
-    edit @products,
-    gaps.sizes.size,
-    (a, edit row) => merge_row(edit row, a, other, gaps),
-  )
+  @merge_products<joining>(other, gaps)
 
   if other.removed is some(removed) { @remember(removed) }
 }
@@ -134,7 +130,7 @@ pub fn Moments.can_spare(self, other: Moments) -> Bool {
 
 fn Moments.weight_without(self, other: Moments) -> Precise? {
   if @weight is none and other.weight is none { return none }
-  total_of(@rows, @weight).plus_both(total_of(other.rows, other.weight).negated(), 0.0)
+  total_of(@rows, @weight).plus_precise(total_of(other.rows, other.weight).negated())
 }
 
 // Chan's update in reverse. Its gaps are from the means of all the rows to those that are leaving.
@@ -161,11 +157,7 @@ pub fn Moments.take_out(edit self, other: Moments) {
   for column, gap in sizes { @means[column] = @means[column].plus(-gap * ratio) }
 
   gaps = Gaps { sizes, factor: -total * ratio }
-  for_each_row(
-    edit @products,
-    gaps.sizes.size,
-    (a, edit row) => take_out_row(edit row, a, other, gaps),
-  )
+  @merge_products<leaving>(other, gaps)
 
   // The gaps' terms were rounded too, even if the rows that they were measured from later leave.
   root_factor = gaps.factor.abs().sqrt()
@@ -201,7 +193,7 @@ fn Moments.merge_means(
   (own, added) = (total_of(@rows, @weight), total_of(added_rows, added_weight))
   is_heavier = (own.high, @rows) >= (added.high, added_rows)
   @rows += added_rows
-  if @weight is not none or added_weight is not none { @weight = own.plus_both(added, 0.0) }
+  if @weight is not none or added_weight is not none { @weight = own.plus_precise(added) }
 
   total = @total_weight()
   (own_share, added_share) = (own.high / total, added.high / total)
@@ -221,22 +213,29 @@ fn Moments.merge_means(
   Gaps { sizes, factor: own.high * added_share }
 }
 
-simd fn merge_row(edit row: [Precise], a: Size, other: Moments, gaps: Gaps) {
+// Which way the other set's rows go. Each way is compiled by itself, so the loop never tests it.
+const joining = 1
+const leaving = 0
+
+fn Moments.merge_products<way>(edit self, other: Moments, gaps: Gaps) {
+  for_each_row(
+    edit @products,
+    gaps.sizes.size,
+    (a, edit row) => merge_row<way>(edit row, a, other, gaps),
+  )
+}
+
+simd fn merge_row<way>(edit row: [Precise], a: Size, other: Moments, gaps: Gaps) {
   (products, sizes) = (other.products[triangle(a)..][..row.size], gaps.sizes[..row.size])
   scaled_gap = gaps.factor * gaps.sizes[a]
   for b in 0..row.size {
-    row[b] = row[b].plus_both(products[b], scaled_gap * sizes[b])
+    product = if way == leaving { products[b].negated() } else { products[b] }
+    row[b] = row[b].plus_both(product, scaled_gap * sizes[b])
   }
 }
 
-simd fn take_out_row(edit row: [Precise], a: Size, other: Moments, gaps: Gaps) {
-  (products, sizes) = (other.products[triangle(a)..][..row.size], gaps.sizes[..row.size])
-  scaled_gap = gaps.factor * gaps.sizes[a]
-  for b in 0..row.size {
-    row[b] = row[b].plus_both(products[b].negated(), scaled_gap * sizes[b])
-  }
-}
-
+// A batch's products are plain F64s around its center. Making a Moments of them for `merge_row`
+// would take another pass over the triangle for every batch.
 simd fn add_row(edit row: [Precise], a: Size, added: Deviations, gaps: Gaps) {
   products = added.products[triangle(a)..][..row.size]
   (totals, sizes) = (added.totals[..row.size], gaps.sizes[..row.size])

@@ -134,7 +134,7 @@ fn sum_parts<width>(values: [F64], weights: [F64], center: [F64]) -> Deviations 
       min((number + 1) * part_rows, rows),
     )
     total.rows += part.rows
-    total.weight = total.weight.map(weight => weight.plus_both(part.weight, 0.0))
+    total.weight = total.weight.map(weight => weight.plus_precise(part.weight))
     total.may_be_faulty = total.may_be_faulty | part.may_be_faulty
     for a in 0..width {
       total.totals[a] += part.sums[a][width]

@@ -21,6 +21,8 @@ pub inline fn Precise.plus_both(self, other: Precise, amount: F64) -> Precise {
   Precise.sum(sum.high, (sum.low + (@low + other.low)) + amount)
 }
 
+pub inline fn Precise.plus_precise(self, other: Precise) -> Precise { @plus_both(other, 0.0) }
+
 pub inline fn Precise.negated(self) -> Precise { Precise { high: -@high, low: -@low } }
 
 // The difference keeps all its digits even when the two numbers are large and close.

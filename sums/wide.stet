@@ -223,7 +223,7 @@ fn sum_parts(values: [F64], weights: [F64], layout: Layout) -> Part {
       or count_first(:faulty, values, weights, width, rows * (at + 1) / count) == 0
 
     total.rows += part.rows
-    total.weight = total.weight.plus_both(part.weight, 0.0)
+    total.weight = total.weight.plus_precise(part.weight)
     total.may_be_faulty = total.may_be_faulty | part.may_be_faulty
     for panel, edit bits in total.varies { bits |= part.varies[panel] }
   }

@@ -11,6 +11,11 @@ const sample_rows = 48
 // A smaller sample can't spare its two extremes.
 const rows_to_trim = 16
 
+// Each search starts this many 256ths further into its stretch than the last, and wraps around.
+// That's nearly the golden ratio's 0.618, whose multiples spread most evenly, and it's odd, so no
+// two start at the same fraction. Another number would change the sums' last bits.
+const golden_step = 159
+
 // Some rows, whose search for a used one begins at `start` and wraps around.
 type Stretch { from: Size, start: Size, to: Size }
 
@@ -38,7 +43,7 @@ pub simd fn sample(values: [F64], weights: [F64], width: Size) -> List<[F64]> {
     (from, to) = (rows * number / count, rows * (number + 1) / count)
 
     // Evenly spaced rows could all have the same hour or shop, so each is moved a different way.
-    start = from + (to - from) * (number * 159 % 256) / 256
+    start = from + (to - from) * (number * golden_step % 256) / 256
     values.prefetch(start * width)
     values.prefetch(start * width + width - 1)
     stretches.push(Stretch { from, start, to })
@@ -74,6 +79,8 @@ inline fn first_used(values: [F64], weights: [F64], width: Size, from: Size, to:
     invariant count_first(:used, values, weights, width, number) == before
 
     row = values[number * width..][..width]
+
+    // This is screen.stet's `is_used` with no early exit, so that the loop can use vectors.
     var missing = 0
     for at, value in row {
       invariant 0 <= missing <= 1 and (missing == 0) == every k in 0..at { not row[k].is_nan() }
@@ -93,7 +100,6 @@ inline fn first_used(values: [F64], weights: [F64], width: Size, from: Size, to:
 
 // Each column's mean in the sample, leaving out its highest and lowest value, which may be wild.
 // The first row is subtracted before anything is added up, so a constant comes out exactly.
-// Any other tiny column is centered on 0, as subtracting one tiny value from another can be slow.
 pub simd fn of(sample: [[F64]]) -> List<F64> {
   require sample.size > 0
   proved require every row in sample { row.size == sample[0].size }
@@ -114,13 +120,21 @@ pub simd fn of(sample: [[F64]]) -> List<F64> {
       value / F64(sample.size)
     }
 
-    value = tiny.or_zero(tiny.or_zero(origin[column]) + offset)
-    if value == 0.0 and origin[column] != 0.0 and sample.all(row => row[column] == origin[column]) {
-      value = origin[column]
-    }
+    mean = tiny.or_zero(origin[column]) + offset
+    value = if tiny.is_tiny(mean) { tiny_center(sample, column) } else { mean }
   }
 
   center
+}
+
+// A tiny column is centered on 0, as subtracting one tiny value from another can be slow. But a
+// constant is its own center, or it would seem to vary.
+inline fn tiny_center(sample: [[F64]], column: Size) -> F64 {
+  require sample.size > 0
+  proved require every row in sample { column < row.size }
+
+  first = sample[0][column]
+  if first != 0.0 and sample.all(row => row[column] == first) { first } else { 0.0 }
 }
 
 inline fn add_offsets(

@@ -7,8 +7,10 @@ must only panic explicitly
 // it. Yet its product with an everyday distance and any weight isn't subnormal.
 const least_distance = 1e-250
 
+pub inline fn is_tiny(distance: F64) -> Bool { distance.abs() < least_distance }
+
 pub inline fn or_zero(distance: F64) -> F64 {
-  if distance.abs() < least_distance { 0.0 } else { distance }
+  if is_tiny(distance) { 0.0 } else { distance }
 }
 
 // Whether another value could be that near. Further from 0, even neighboring floats aren't.

@@ -111,7 +111,7 @@ fn Layout.move_indicators_last(edit self, center: [F64]) {
   claim @is_sound() and @width == old @width
 
   is_indicator = center.map(value => tiny.or_zero(value) == 0.0 or value == 1.0)
-  dense = min(is_indicator.count(is_one => not is_one).round_up(lanes), @width)
+  dense = min(is_indicator.count(each => not each).round_up(lanes), @width)
 
   var early = 0
   for late in dense..@width {
@@ -122,15 +122,15 @@ fn Layout.move_indicators_last(edit self, center: [F64]) {
     }
 
     // There's an early indicator left for each late column that isn't one.
-    invariant is_indicator[late..].count(is_one => not is_one)
-      <= dense - early - is_indicator[early..dense].count(is_one => not is_one)
+    invariant is_indicator[late..].count(each => not each)
+      <= dense - early - is_indicator[early..dense].count(each => not each)
 
     if is_indicator[late] { continue }
     spec start = early
     while not is_indicator[early] {
       invariant start <= early < dense
-      invariant is_indicator[late..].count(is_one => not is_one)
-        <= dense - early - is_indicator[early..dense].count(is_one => not is_one)
+      invariant is_indicator[late..].count(each => not each)
+        <= dense - early - is_indicator[early..dense].count(each => not each)
 
       early += 1
     }
@@ -322,7 +322,8 @@ fn sum_part(values: [F64], weights: [F64], layout: Layout) -> Part {
   part
 }
 
-// Returns whether a row may be faulty.
+// Returns whether a row may be faulty. This is `pack_many` again for speed: with the number of
+// panels fixed, their loop is unrolled and the center can stay in registers.
 simd fn pack_few<count>(
   turn: Turn,
   layout: Layout,

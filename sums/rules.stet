@@ -74,13 +74,6 @@ pub spec fn is_first_bad_weight(values: [F64], weights: [F64], width: Int, numbe
     and every earlier in 0..number { not has_bad_weight(values, weights, width, earlier) }
 }
 
-pub proof fn zero_means_none(kind: Kind, values: [F64], weights: [F64], width: Int, rows: Int) {
-  claim (count_first(kind, values, weights, width, rows) == 0)
-    == every number in 0..rows { not row_is(kind, values, weights, width, number) }
-
-  if rows > 0 { zero_means_none(kind, values, weights, width, rows - 1) }
-}
-
 pub proof fn count_grows(
   kind: Kind,
   values: [F64],
@@ -94,11 +87,6 @@ pub proof fn count_grows(
     <= count_first(kind, values, weights, width, to)
       - count_first(kind, values, weights, width, from)
     <= to - from
-}
-
-pub proof fn faulty_is_used(values: [F64], weights: [F64], width: Int, rows: Int) {
-  claim count_first(:faulty, values, weights, width, rows)
-    <= count_first(:used, values, weights, width, rows)
 }
 
 pub proof fn none_past_the_end(kind: Kind, values: [F64], weights: [F64], width: Int, rows: Int) {

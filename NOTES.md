@@ -17,7 +17,7 @@
 - Bytes that give two columns the same name don't read back as a summary.
 - A take-out with several faults is refused for the first of these: the columns, the used rows, the skipped rows, the weight.
 - A take-out that leaves no used row is accepted whatever the two summaries weigh.
-- Every model has an intercept, and keeps a degree of freedom for its error. So k predictors take k + 2 used rows.
+- Every model has an intercept, and keeps a degree of freedom for its error. So k predictors take k + 2 used rows. But `too_few_rows` only ever asks for one more row than there is, or for 2, even if the required predictors take more.
 - A predictor that has entered is never removed, even if later ones make it useless.
 - If two copies of a column are both required, the first in `required` is kept.
 - A repeat is named with its largest parts: as many as it takes for subtracting just those, with the same multiples, to meet the rule for a repeat, and for the rest together to make up at most 1% of its spread.

@@ -1,8 +1,12 @@
 # runfit
 
-A Stet package that fits linear models to more rows than memory holds. It reduces each batch, with SIMD, to means and centered cross products. Those summaries merge and come apart again, and from them alone it chooses predictors and gives coefficients, standard errors and validation error. No row is kept or read again.
+runfit is a Stet package that fits linear models to more rows than memory holds. You add rows to a *summary* a batch at a time, and it uses SIMD to reduce them to means and centered cross products, which are the sums of one column's deviations times another's. No row is kept or read again. Summaries can be merged, and taken apart again. From a summary alone, the package chooses predictors and gives their coefficients and standard errors, and from another it measures the model's error on rows that you held back.
 
-Add it to a program with `stet add DIR stats/runfit`, where DIR is this folder.
+Everyday use comes first on this page. The exact rules and formulas follow, then the package's speed, and last what's proved and what's only tested.
+
+## A first model
+
+In your program's folder, run `stet add DIR stats/runfit`, where DIR is this folder. Then put this in src/main.stet, and run it with `stet run`.
 
 ```stet
 import stats/runfit { Summary }
@@ -10,7 +14,7 @@ import stats/runfit { Summary }
 fn main() {
   columns = ["sales", "celsius", "fahrenheit"]
 
-  // A batch holds one row after another, and NaN marks a missing value.
+  // A batch holds one row after another, and NaN stands for a missing value.
   var training = Summary.new(columns)
   training.add([31.0, 10.0, 50.0, 39.0, 15.0, 59.0, 50.0, 20.0, 68.0])
 
@@ -34,9 +38,13 @@ left out: fahrenheit repeats celsius
 validation RMSE: 1.00
 ```
 
-demo/main.stet does the same for a million taxi trips: `stet build demo/main.stet -o tmp/demo && tmp/demo`.
+The model says that sales are about 10 + 2 × celsius. The row with a missing value was skipped, and `fahrenheit` was left out because it adds nothing to `celsius`. On the two rows that were held back, the root of the mean squared error (RMSE) is 1.
 
-## Calls
+demo/main.stet does the same for a million taxi trips. To see it, run `stet build demo/main.stet -o tmp/demo && tmp/demo` in this folder.
+
+## Everyday use
+
+This table lists the calls, and the sections after it explain their options and answers.
 
 | Call | What it does |
 |-|-|
@@ -54,11 +62,44 @@ demo/main.stet does the same for a million taxi trips: `stet build demo/main.ste
 | `model.validate(held_back)` | Gives `rows`, `rmse`, `error_is_bound`, `mean_error` and `r_squared` on another summary. |
 | `model.predict(name => row.get(name))` | Predicts one row, or returns none if it lacks a predictor. |
 
-A saved summary has no checksum. Damaged bytes may read back and give a wrong model, so keep a checksum beside them, and check it before you decode. One that an older package saved reads back, with every weight 1 if it's from before there were weights. But an older package can't read what this one saves.
+A call that's refused fails with a `Problem`. To keep squares within an F64, a value can't be beyond ±1e140, and a fitted column that varies needs a standard deviation of at least 1e-140. So does a held-back target, but not a held-back predictor. The problems for those are `too_large` and `too_small`.
 
-A call that's refused fails with a `Problem`. To keep squares within an F64, a value can't be beyond ±1e140, and a fitted column that varies needs a standard deviation of at least 1e-140. So does a held-back target, but not a held-back predictor.
+### Choosing predictors
 
-## Weights
+The *target* is the column to predict, and the *candidates* are the columns that may predict it. `fit` keeps adding the candidate that explains the most, for as long as that one is useful. A useful candidate's coefficient would be more than max(2, √ln rows) standard errors from zero, and further from zero than rounding could move it, which is its `tolerance`. Held-back rows never guide the choice.
+
+Every other candidate is named in `left_out`, with one of these reasons.
+
+| Reason | Meaning |
+|-|-|
+| `constant` | It has the same value in every row, but for rounding. |
+| `repeats(columns)` | It's a *repeat*, which is a copy or a combination of those columns. |
+| `not_useful` | It explains too little. |
+| `rounding` | It seems to explain too little, but the model's error is so small that rounding could hide its use. |
+| `no_room` | The search stopped first, at `max_added` or because there were too few rows to go on. |
+| `lost` | Rows that were taken out left too much rounding behind to judge it. You only see this with `leave_out_lost`. |
+
+To steer the search, pass options, as in `runfit.fit(training, "sales", runfit.Options { required: ["celsius"] })`.
+
+| `Options` field | Meaning |
+|-|-|
+| `required` | These predictors enter first, useful or not. Repeats and constants are still left out. |
+| `candidates` | More predictors are chosen from these columns, which by default are all but the target. With `[]` you get a plain fit of `required`. |
+| `max_added` | At most this many predictors are added to the required ones. |
+| `min_t` | This replaces the bar for usefulness, in standard errors. |
+| `leave_out_lost` | A candidate that's lost to a take-out is left out, where by default the fit is refused. |
+
+Any such search can miss predictors that only help together, so require those. The standard errors are the usual ones, which assume independent errors, of equal variance where the weights are equal, and don't allow for the search.
+
+### Reading a model
+
+A model has an `intercept`, and a term for each predictor in the order that they entered. A term's `standard_error` says how uncertain the data leaves its `coefficient`. Its `tolerance` says how far rounding may have moved the coefficient from that of a plain fit to the rows themselves, and is usually far smaller.
+
+`residual_error` is the size of a typical row's error, and `r_squared` is the share of the target's variance that the model explains. `validate` measures both on held-back rows, as `rmse` and `r_squared`, and its `mean_error` is the mean of their targets less the predictions.
+
+Sums can't resolve an error that's tiny beside the columns, as in a nearly perfect fit. Such an error is *marked*: `error_is_bound` is true, and the error is only an upper bound. Any other error is within 1% of what the rows themselves give.
+
+### Weights
 
 A weight says how precise a row is. A row that's added without one has weight 1, so one summary takes batches of both kinds, and any two with the same columns merge.
 
@@ -80,12 +121,9 @@ price          -2.003914           0.125
 **The standard errors assume that a row's variance is inversely proportional to its weight.** A survey's weights needn't satisfy that, and then the standard errors, and the search that goes by them, can mislead.
 
 - A row whose weight is zero or NaN is skipped, whatever its values, and a row with a missing value is skipped, whatever its weight. Any other row's weight must be from 1e-9 to 1e9, or the batch is refused with `bad_weight(row)`, for the first such row, counting from 0. A batch without exactly one weight for each row is refused with `wrong_number_of_weights`.
-- Means are weighted, and a cross product is the sum of each row's weight times its two deviations. Everywhere on this page, a column's standard deviation or spread is the root of its cross product with itself over the total weight. So repeats and constants are judged by weight too.
-- A fit and its search make Σ(weight × error²) least, and `r_squared` uses the weighted sums. Multiplying every weight by one number changes no model, but for rounding.
-- A weight doesn't stand for more rows. The degrees of freedom, the rows that a fit needs and the default bar for usefulness go by the count of used rows. With n of those and k predictors, `residual_error` is that of a row of average weight: √(Σ(weight × error²) / total weight × n / (n − k − 1)).
 - A validation's `rmse`, `mean_error` and `r_squared` are weighted by the held-back rows' own weights, whether or not the training rows had any. Predicting takes no weight.
 
-## Taking rows out
+### Taking rows out
 
 `take_out` is the opposite of `merge`, and takes about as long, however many rows there are: 0.1 ms at 500 columns. It doesn't matter whether the rows got in by a merge or in batches. So to keep the last 365 days, merge the new day and take out the oldest.
 
@@ -112,38 +150,19 @@ price               -2.1           0.212
 - Both row counts fall by the other summary's. If it has no used row, nothing else changes. If no used row remains, the sums are those of a new summary.
 - It's refused with `different_columns`, `more_used_rows` or `more_skipped_rows`, or with `no_weight_left` if used rows would remain with no weight or less. A total under 5e-10 counts as none, since that's half of what one row must weigh.
 
-### Limits
+Rows that are taken out leave their rounding behind, which is called *wear*. It's slight for a window of ordinary days. But if the rows that leave dwarf those that remain, or a column has become constant, that column can be *lost*, and a fit that needs it is refused with `lost_to_rounding(column)`. Then build the summary again from its parts, or set `leave_out_lost`. "The limits of take-outs", below, has the details.
 
-The rows leave, but their rounding stays. That matters when they dwarf the rows that remain, in their values or their weights, and it adds up over take-outs. A summary keeps track of it, through merges and saves, as each column's *wear*:
+### Saving a summary
 
-    √(1 + 2 × Q / S)
+A saved summary has no checksum. Damaged bytes may read back and give a wrong model, so keep a checksum beside them, and check it before you decode. One that an older package saved reads back, with every weight 1 if it's from before there were weights. But an older package can't read what this one saves.
 
-S is the column's cross product with itself. Q is the weighted squares of every row that was ever taken out, measured from the present mean, and the squares that lay between each take-out's mean and the rest's. Once a window has turned over k times, a steady column's wear is about √(1 + 2k), and a timestamp's about 3k^1.5. After ten years of a 365-day window, that's 5 and 100. To clear it, build the summary again from its parts.
+## Rules and formulas
 
-- **Tolerances widen,** by about the square of the wear. The formulas under "Tolerance" hold with each standard deviation multiplied by its wear, also where it standardizes b and R. The one in a column's size is further multiplied by √(1 + 2 × weight taken out / total weight). The error that rounding can hide grows likewise, so more errors are marked. A cross product is good to 1e-13 of the product of its columns' √S × wear.
-- **Past a wear of 1e6, the column is lost,** whatever its mean. One value that's 2e7 standard deviations out does that to 1,000 rows, and 208 days do it to the timestamp in an hour's window of minutes. A fit that has the column as its target or a candidate is refused with `lost_to_rounding(column)`, and its mean and cross products may be far off. Every column is lost, and the total weight may be far off, if over 5e11 times that weight was taken out.
-- **Below that, a candidate is lost if wear could be what keeps it out,** and the fit is refused for it too. The wear may be its own, the target's or a predictor's.
-  - To enter, a candidate has to clear the first bar for a repeat with each part's spread multiplied by its wear, so an exact combination still never enters. If it doesn't, it's only called a repeat when what's left of it, and what rounding could hide, are each under the usual bar. So an exact copy is named up to a wear of 31, which a steady column has after 500 turnovers, and is then lost. A combination of large parts that nearly cancel, such as a duration beside its start and end, can be lost from a wear of 3.
-  - When the search stops, a candidate is lost if it would be useful with all of wear's rounding counted in its favor. One that's plainly no use is left out as usual, however worn.
-  - The rule assumes the worst rounding, so it can refuse a model that would have been right. It doesn't cover which of two nearly equal candidates enters first.
-- **A column that has become constant is lost too,** since the sums can't tell it from one that's drowned. So is a promotion that has left the window. A column that was constant in every row, those that left included, is still `constant`.
-- **To fit without lost candidates,** set `leave_out_lost`, and they're named in `left_out` as `lost`. The model may then lack a predictor that matters. A lost target or required predictor is refused anyway.
-- **A lost column only stops a validation** that needs it and whose error would be marked. A lost target gives no `r_squared`. Here only a wear past 1e6 or a lost total weight counts.
-- **Don't keep a checkpoint current by take-outs.** If you take it out of a copy of a live summary and merge the difference back into it, its old wear comes back with the difference. The square of its wear about doubles each round, even while its cross products stay right, so its errors are marked after about 35 rounds, and its fits are refused after about 40. Copy the live summary in its place, as in `checkpoint = copy live`, which carries no wear over. The difference from such a copy can still be taken each round.
+### Weighted sums
 
-## Choosing predictors
-
-`fit` keeps adding the candidate that explains the most, while its coefficient would be more than max(2, √ln rows) standard errors from zero, and further from it than its `tolerance`. Every other candidate is named in `left_out`, as `constant`, `repeats(columns)`, `not_useful`, `rounding`, `no_room` or `lost`. Held-back rows never guide the choice.
-
-| `Options` field | Meaning |
-|-|-|
-| `required` | Predictors that enter first, useful or not. Repeats and constants are still left out. |
-| `candidates` | The columns to choose more from, which by default are all but the target. With `[]` you get a plain fit of `required`. |
-| `max_added` | The most predictors to add to the required ones. |
-| `min_t` | Another bar for usefulness, in standard errors. |
-| `leave_out_lost` | Leaves out a candidate that's lost to a take-out, where by default the fit is refused. |
-
-Any such search can miss predictors that only help together, so require those. The standard errors are the usual ones, which assume independent errors, of equal variance where the weights are equal, and don't allow for the search.
+- Means are weighted, and a cross product is the sum of each row's weight times its two deviations. Everywhere on this page, a column's standard deviation or spread is the root of its cross product with itself over the total weight. So repeats and constants are judged by weight too.
+- A fit and its search make Σ(weight × error²) least, and `r_squared` uses the weighted sums. Multiplying every weight by one number changes no model, but for rounding.
+- A weight doesn't stand for more rows. The degrees of freedom, the rows that a fit needs and the default bar for usefulness go by the count of used rows. With n of those and k predictors, `residual_error` is that of a row of average weight: √(Σ(weight × error²) / total weight × n / (n − k − 1)).
 
 ### Repeats
 
@@ -161,7 +180,7 @@ A candidate is `constant` when its standard deviation, the root of its weighted 
 
 Its limit is that real variation in a column's last bits counts as none. To keep that, subtract a base value before you add the rows.
 
-## Tolerance
+### Tolerance
 
 Each coefficient agrees with a plain least-squares fit of the same rows, weights and predictors to within its term's `tolerance`. For predictor j that's
 
@@ -188,6 +207,27 @@ Rounding can hide an error of 3.2e-7 × (1 + Σ|b|) × sd(target). An error is m
 - `r_squared` goes by the marked error, so the rows' own may be higher. A model's is never below 0.
 
 To resolve a smaller error, make the parts smaller: fit a trip's duration, and not its arrival from its departure.
+
+### The limits of take-outs
+
+The rows leave, but their rounding stays. That matters when they dwarf the rows that remain, in their values or their weights, and it adds up over take-outs. A summary keeps track of it, through merges and saves, as each column's *wear*:
+
+    √(1 + 2 × Q / S)
+
+S is the column's cross product with itself. Q is the weighted squares of every row that was ever taken out, measured from the present mean, and the squares that lay between each take-out's mean and the rest's. Once a window has turned over k times, a steady column's wear is about √(1 + 2k), and a timestamp's about 3k^1.5. After ten years of a 365-day window, that's 5 and 100. To clear it, build the summary again from its parts. The total weight has a wear too, which is 1 + 2 × weight taken out / total weight.
+
+- **Tolerances widen,** by about the square of the wear. The formulas under "Tolerance" hold with each standard deviation multiplied by its wear, also where it standardizes b and R. The one in a column's size is further multiplied by the root of the total weight's wear. The error that rounding can hide grows likewise, so more errors are marked. A cross product is good to 1e-13 of the product of its columns' √S × wear.
+- **Past a wear of 1e6, the column is *drowned*, and so is lost,** whatever its mean. One value that's 2e7 standard deviations out does that to 1,000 rows, and 208 days do it to the timestamp in an hour's window of minutes. A fit that has the column as its target or a candidate is refused with `lost_to_rounding(column)`, and its mean and cross products may be far off. Every column is drowned, and the total weight may be far off, if over 5e11 times that weight was taken out.
+- **Below that, a candidate is lost if wear could be what keeps it out,** and the fit is refused for it too. The wear may be its own, the target's or a predictor's.
+  - To enter, a candidate has to clear the first bar for a repeat with each part's spread multiplied by its wear, so an exact combination still never enters. If it doesn't, it's only called a repeat when what's left of it, and what rounding could hide, are each under the usual bar. So an exact copy is named up to a wear of 31, which a steady column has after 500 turnovers, and is then lost. A combination of large parts that nearly cancel, such as a duration beside its start and end, can be lost from a wear of 3.
+  - When the search stops, a candidate is lost if it would be useful with all of wear's rounding counted in its favor. One that's plainly no use is left out as usual, however worn.
+  - The rule assumes the worst rounding, so it can refuse a model that would have been right. It doesn't cover which of two nearly equal candidates enters first.
+- **A column that has become constant is lost too,** since the sums can't tell it from one that's drowned. So is a promotion that has left the window. A column that was constant in every row, those that left included, is still `constant`.
+- **To fit without lost candidates,** set `leave_out_lost`, and they're named in `left_out` as `lost`. The model may then lack a predictor that matters. A lost target or required predictor is refused anyway.
+- **A lost column only stops a validation** that needs it and whose error would be marked. A lost target gives no `r_squared`. Here only a drowned column counts as lost.
+- **Don't keep a checkpoint current by take-outs.** If you take it out of a copy of a live summary and merge the difference back into it, its old wear comes back with the difference. The square of its wear about doubles each round, even while its cross products stay right, so its errors are marked after about 35 rounds, and its fits are refused after about 40. Copy the live summary in its place, as in `checkpoint = copy live`, which carries no wear over. The difference from such a copy can still be taken each round.
+- **A take-out can be refused with `no_weight_left` though weight is left,** when weights near both ends of their range shared a batch. For example, four rows of weight 1e-8 are added in one batch with a row of weight 1e9, and taking out the heavy row is then refused. It's accepted if that row came in by a merge.
+- **A fit is still refused as `too_small` after the only tiny value is withdrawn.** If a column is 0 but for one value of 1e-200, and that row is taken out, the column isn't called `constant`, because the summary remembers that it varied. Leave it out of `candidates`, or build the summary again.
 
 ## Speed
 
@@ -219,7 +259,7 @@ Weights usually add 10% to 50% to a batch's time. A batch is read twice if a sam
 
 ## What's proved, and what's tested
 
-Proved, for every call that doesn't panic:
+These rules are proved, for every call that doesn't panic:
 - A batch is accepted exactly when its values make whole rows, any weights are one for each row, no used row has a value beyond ±1e140 or a weight outside 1e-9 to 1e9, and the total of rows stays within 2⁶³ − 1. A cell that's named as too large really is, and its row is used. A row that's named for its weight is the first used one whose weight is out of range.
 - A batch that's accepted raises `rows()` by exactly its number of used rows, which have no missing value and no weight of zero or NaN, and `skipped` by the rest.
 - A skipped row adds to no sum. That's proved for a batch with no used row, which changes no sum, nor the total weight. For other batches only the first step is proved: it copies each used row once, as distances from a center, and leaves out the skipped ones. The rest of the summing is only tested.
@@ -233,16 +273,16 @@ Proved, for every call that doesn't panic:
 - A fit is only refused as lost if rows were taken out, and names the target, a required predictor or, without `leave_out_lost`, a candidate. A model only names a candidate as `lost` with that option, and never a required one. That the column really is lost is only tested.
 - No predictor enters a model, even a required one, if the package finds that it repeats those already there.
 
-Where a rule says "the package finds", it's proved that the package acts on what it finds, but not that the finding is right. That comes from rounded sums, and is only tested. After a take-out it can be wrong, as REVIEWS.md shows for the weight that's left and for a column that varies too little.
+Where a rule says "the package finds", it's proved that the package acts on what it finds, but not that the finding is right. That comes from rounded sums, and is only tested. After a take-out it can be wrong, as the last two of the limits of take-outs show.
 
-Only tested:
-- All the floating-point results. The total weight, sums, coefficients, standard errors, choices of predictors and validation errors are compared with plain versions that work on the rows (tests/plain.tests), with and without weights, and the fit with NIST's certified answers for the Longley data.
-- The tolerance. tests/rounding.tests works out a batch's worst rounding, with and without weights, to first order, from the limits on the center and on the chains of additions, and fails if it passes 9e-14. Other tests check those limits with misleading samples, and with values that make rounding errors add up. What the merges and the fit add is only tested, against plain fits, and so is the intercept's tolerance. tests/tolerance.tests does that with predictors that only just escape being repeats, and tests/weights.tests with weights that span the whole range.
-- The sums, wear and tolerances after a take-out. tests/take_out.tests compares them with plain fits of the rows that remain, with withdrawn rows that are up to 1e10 times as far out and as heavy, and with a window that slides for ten years.
-- That an error is within 1% or is marked and no less, and that a model's `r_squared` isn't below 0. tests/marks.tests compares errors with plain ones at any noise, with and without wild or heavy rows that come and go.
-- Which columns count as repeats, constants or lost, the reason that's given for leaving a column out, the parts that a repeat is named with, that a fit is refused for a column that varies too little, and when a validation is refused. tests/lost.tests checks that a drowned column is never called constant, and that a candidate that's left out after a take-out would be without it too, unless it's called lost.
-- That tiny values add at most three times as slowly as zeros (test/tiny.sh).
-- That the bits are the same on 1, 2, 3 or 8 cores, and with or without AVX-512 (test/same-bits.sh). It takes a processor with AVX-512 to test the latter.
-- That the cell that's named as too large is the first one, which other problem a refused batch is given, and that a summary reads back from bytes, old ones too.
+The rest is only tested:
+- No floating-point result is proved. The total weight, sums, coefficients, standard errors, choices of predictors and validation errors are compared with plain versions that work on the rows (tests/plain.tests), with and without weights, and the fit with NIST's certified answers for the Longley data.
+- For the tolerance, tests/rounding.tests works out a batch's worst rounding, with and without weights, to first order, from the limits on the center and on the chains of additions, and fails if it passes 9e-14. Other tests check those limits with misleading samples, and with values that make rounding errors add up. What the merges and the fit add is only tested, against plain fits, and so is the intercept's tolerance. tests/tolerance.tests does that with predictors that only just escape being repeats, and tests/weights.tests with weights that span the whole range.
+- tests/take_out.tests compares the sums and coefficients after a take-out with plain fits of the rows that remain, with withdrawn rows that are up to 1e10 times as far out and as heavy, and with a window that slides for ten years. It and tests/lost.tests check the formulas for wear.
+- tests/marks.tests checks that an error is within 1% or is marked and no less, and that a model's `r_squared` isn't below 0. It compares errors with plain ones at any noise, with and without wild or heavy rows that come and go.
+- Tests check which columns count as repeats, constants or lost, the reason that's given for leaving a column out, the parts that a repeat is named with, that a fit is refused for a column that varies too little, and when a validation is refused. tests/lost.tests checks that a drowned column is never called constant, and that a candidate that's left out after a take-out would be without it too, unless it's called lost.
+- test/tiny.sh checks that tiny values add at most three times as slowly as zeros.
+- test/same-bits.sh checks that the bits are the same on 1, 2, 3 or 8 cores, and with or without AVX-512. It takes a processor with AVX-512 to test the latter.
+- Tests check that the cell that's named as too large is the first one, which other problem a refused batch is given, and that a summary reads back from bytes, old ones too.
 
 The code that reads a batch's rows (batch, center, screen, weighting, narrow and wide in sums/) is proved never to index out of range or overflow an integer. Elsewhere, as in multiplying wide tables, merging, taking out and fitting, such a slip would be caught at run time, with a panic.
